@@ -1,0 +1,41 @@
+// A few numbers, so that ranges often touch, with both ends of Int among them.
+table Point | n: Int {
+  least     | Int.min_value()
+  second    | Int.min_value() + 1
+  zero      | 0
+  one       | 1
+  two       | 2
+  three     | 3
+  next_most | Int.max_value() - 1
+  most      | Int.max_value()
+}
+
+fn without(holes: [(Point, Point)]) -> Ranges {
+  var left = between(Int.min_value(), Int.max_value())
+  for (low, high) in holes {
+    left = left.intersection(between(low.n, high.n).complement())
+  }
+
+  left
+}
+
+expect between(3, 2).is_empty()
+
+expect between(1, 9).intersection(between(4, 5).complement()).spans()
+  == [Span { low: 1, high: 3 }, Span { low: 6, high: 9 }]
+
+test "the spans have the set's members, in order, and never touch" (holes: List<(Point, Point)>) {
+  spans = without(holes).spans()
+  for point in Point.all {
+    is_left = not holes.any(((low, high)) => low.n <= point.n <= high.n)
+    expect spans.any(span => span.low <= point.n <= span.high) == is_left
+  }
+
+  expect spans.all(span => span.low <= span.high)
+  for i in 1..spans.size { expect spans[i - 1].high + 1 < spans[i].low }
+}
+
+test "a set is written in only one way" (holes: List<(Point, Point)>) {
+  expect without(holes) == without(holes.reversed())
+  expect without(holes).is_empty() == without(holes).spans().is_empty()
+}
