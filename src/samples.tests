@@ -1,0 +1,40 @@
+// A table so small that generated regions often overlap, and a test can try each of its rows.
+import ./ranges
+import ./region { Region, Row }
+import ./values { Values }
+
+pub type Village = bangula | chapananga | dolo
+pub type Small = Int where 0 <= it <= 3
+
+pub data Sketch {
+  villages: List<Village>,
+  is_all_but: Bool,
+  days: (Small, Small),
+  costs: (Small, Small),
+}
+
+pub fn Sketch.region(self) -> Region {
+  names = Set.of(@villages.map(village => "{village.name}"))
+  villages: Values = if @is_all_but { :all_but(names) } else { :only(names) }
+  Region { columns: [villages, between(@days), between(@costs)] }
+}
+
+fn between(ends: (Small, Small)) -> Values {
+  :numbers(ranges.between(min(ends.0, ends.1), max(ends.0, ends.1)))
+}
+
+pub fn block(villages: [Village], days: (Small, Small), costs: (Small, Small) = (0, 3)) -> Region {
+  Sketch { villages, is_all_but: false, days, costs }.region()
+}
+
+// One of the villages here is in no condition.
+pub fn all_rows() -> List<Row> {
+  var rows = List<Row>()
+  for village in ["bangula", "chapananga", "dolo", "elsewhere"] {
+    for day in 0..=3 {
+      for cost in 0..=3 { rows.push([:text(village), :number(day), :number(cost)]) }
+    }
+  }
+
+  rows
+}

@@ -1,0 +1,72 @@
+// The values in a table's cells, and the sets of them that a condition allows in one column.
+import ./ranges { Ranges }
+
+// A date is kept as its day number.
+pub type Value = text(Text) | number(Int)
+
+pub type Values =
+  | only(Set<Text>)
+  | all_but(Set<Text>)  // This includes texts that no row has yet, such as a new village.
+  | numbers(Ranges)
+
+pub fn Values.has(self, value: Value) -> Bool {
+  match self {
+    :only(texts) => value is :text(text) and texts.has(text)
+    :all_but(texts) => value is :text(text) and not texts.has(text)
+    :numbers(numbers) => value is :number(n) and numbers.has(n)
+  }
+}
+
+pub fn Values.is_empty(self) -> Bool {
+  claim if result {
+    every value: Value { not @has(value) }
+  }
+
+  match self {
+    :only(texts) => texts.is_empty()
+    :all_but(_) => false
+    :numbers(numbers) => numbers.is_empty()
+  }
+}
+
+pub fn Values.intersection(self, other: Values) -> Values {
+  claim every value: Value { result.has(value) == (@has(value) and other.has(value)) }
+
+  match (self, other) {
+    (:only(a), :only(b)) => :only(a.intersection(b))
+    (:only(a), :all_but(b)) => :only(a.difference(b))
+    (:all_but(a), :only(b)) => :only(b.difference(a))
+    (:all_but(a), :all_but(b)) => :all_but(a.union(b))
+    (:numbers(a), :numbers(b)) => :numbers(a.intersection(b))
+    else => panic("a column has texts or numbers, never both")
+  }
+}
+
+pub fn Values.minus(self, other: Values) -> Values {
+  claim every value: Value { result.has(value) == (@has(value) and not other.has(value)) }
+
+  @intersection(other.complement())
+}
+
+pub fn Values.union(self, other: Values) -> Values {
+  claim every value: Value { result.has(value) == (@has(value) or other.has(value)) }
+
+  @complement().minus(other).complement()
+}
+
+pub fn Values.overlaps(self, other: Values) -> Bool {
+  claim if not result {
+    every value: Value { not (@has(value) and other.has(value)) }
+  }
+
+  not @intersection(other).is_empty()
+}
+
+// The other texts, or the other numbers.
+fn Values.complement(self) -> Values {
+  match self {
+    :only(texts) => :all_but(texts)
+    :all_but(texts) => :only(texts)
+    :numbers(numbers) => :numbers(numbers.complement())
+  }
+}
