@@ -1,10 +1,13 @@
 // Sets of whole numbers, such as "up to 5, and 9 to 12".
+import bytes { Bytes }
 
 // Going up the number line, each edge is the first number on the other side: the set starts there,
 // or has just ended. Each set can be written in only one way, so ranges that touch are always one
 // range, and `==` compares the members.
 pub type Ranges { starts_inside: Bool, edges: List<Int> }
   claim every i in 1..@edges.size { @edges[i - 1] < @edges[i] }
+
+pub Ranges is Bytes
 
 // The numbers from `low` to `high`, including both.
 pub data Span { low: Int, high: Int }

@@ -1,0 +1,159 @@
+// Rows on disk. A segment is a file of rows that's written once, and never changed.
+import bytes { Bytes }
+import crc
+import io
+import ./ranges
+import ./region { Region, Row }
+import ./values { Values }
+
+// A catalog's record of a segment. Its fields can't be set from outside, so there's no Segment
+// until its file is durable.
+pub type Segment {
+  pub readonly number: Int,
+  pub readonly row_count: Size,
+  pub readonly bounds: Region,  // Every row is in here, so most requests can skip the file.
+  checksum: u32,
+}
+
+pub Segment is Bytes
+
+data Contents { rows: List<Row> }
+Contents is Bytes { is_saved = true }
+
+// A file is missing, or isn't as it was written.
+pub data Damaged { path: Text }
+
+pub const rows_per_segment = 4096
+
+// Listing more texts than this for one column would bloat the catalog, and skip few files.
+const max_texts_in_bounds = 64
+
+const name_prefix = "rows-"
+
+pub fn Segment.name(self) -> Text { "{name_prefix}{@number}" }
+
+pub fn is_segment_name(name: Str) -> Bool {
+  name.strip_prefix(name_prefix) is some(digits) and digits.parse_digits(10) is not none
+}
+
+// Takes the file's number from the catalog's counter, so that it can't replace one that's in use.
+pub fn save(folder: Path, edit next_number: Int, take rows: List<Row>) -> Segment {
+  require rows.size > 0
+
+  claim before io.save(_, _, durable) { durable }
+  claim if succeeds { io.save returned _ }
+
+  (row_count, bounds) = (rows.size, bounds_of(rows))
+  encoded = bytes.encode(Contents { rows })
+  segment = Segment { number: next_number, row_count, bounds, checksum: crc.crc32c(0, encoded) }
+  next_number += 1
+  io.save("{folder}/{segment.name()}", encoded)
+  segment
+}
+
+pub fn Segment.read(self, folder: Path) -> List<Row> {
+  contents = bytes.try_decode<Contents>(@read_checked(folder)) else fail @damaged(folder)
+  take contents.rows
+}
+
+fn Segment.read_checked(self, folder: Path) -> List<u8> {
+  encoded = io.read("{folder}/{@name()}") catch io.Error { reason: :missing, .. } {
+    fail @damaged(folder)
+  }
+
+  if crc.crc32c(0, encoded) != @checksum { fail @damaged(folder) }
+  encoded
+}
+
+fn Segment.damaged(self, folder: Path) -> Damaged { Damaged { path: "{folder}/{@name()}" } }
+
+// Returns the rows that are in the request, and reads only the files that could have some.
+pub fn select(folder: Path, segments: [Segment], request: Region) -> List<Row> {
+  claim if succeeds {
+    every row in result { request.has(row) }
+  }
+
+  var found = List<Row>()
+  for segment in segments {
+    if not segment.bounds.overlaps(request) { continue }
+    for row in take segment.read(folder) {
+      if request.has(row) { found.push(row) }
+    }
+  }
+
+  found
+}
+
+// Returns segments with the same rows, apart from the unwanted ones. The old files stay as they
+// are.
+pub fn without_rows(
+  folder: Path,
+  edit next_number: Int,
+  segments: [Segment],
+  is_unwanted: fn(Row) -> Bool,
+) -> List<Segment> {
+  var kept = List<Segment>()
+  for segment in segments {
+    var rows = segment.read(folder)
+    rows.retain(row => not is_unwanted(row))
+    if rows.size == segment.row_count {
+      kept.push(segment)
+    } else if rows.size > 0 {
+      kept.push(save(folder, edit next_number, rows))
+    }
+  }
+
+  kept
+}
+
+pub fn row_count(segments: [Segment]) -> Int { segments.sum(segment => segment.row_count) }
+
+fn bounds_of(rows: [Row]) -> Region {
+  require rows.size > 0, every row in rows { row.size == rows[0].size }
+
+  claim every row in rows { result.has(row) }
+
+  var columns = List<Values>()
+  for at, value in rows[0] {
+    invariant columns.size == at
+    invariant every row in rows {
+      every i in 0..at { columns[i].has(row[i]) }
+    }
+
+    columns.push(if value is :text(_) { text_bounds(rows, at) } else { number_bounds(rows, at) })
+  }
+
+  Region { columns }
+}
+
+fn text_bounds(rows: [Row], column: Int) -> Values {
+  claim every row in rows { result.has(row[column]) }
+
+  var texts = Set<Text>()
+  for at, row in rows {
+    invariant every earlier in rows[..at] {
+      earlier[column] is :text(seen) and (texts.size > max_texts_in_bounds or texts.has(seen))
+    }
+
+    :text(text) = row[column] else panic("a column has texts or numbers, never both")
+    if texts.size <= max_texts_in_bounds { texts.add(text) }
+  }
+
+  if texts.size > max_texts_in_bounds { :all_but(Set()) } else { :only(texts) }
+}
+
+fn number_bounds(rows: [Row], column: Int) -> Values {
+  claim every row in rows { result.has(row[column]) }
+
+  var low = Int.max_value(), high = Int.min_value()
+  for at, row in rows {
+    invariant every earlier in rows[..at] {
+      earlier[column] is :number(seen) and low <= seen <= high
+    }
+
+    :number(n) = row[column] else panic("a column has texts or numbers, never both")
+    (low, high) = (min(low, n), max(high, n))
+  }
+
+  :numbers(ranges.between(low, high))
+}
