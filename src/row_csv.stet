@@ -7,7 +7,13 @@ import ./values { Value }
 pub data BadRow { line: Int, message: Text }
 
 // The header has to name each of the table's columns, in any order.
-pub fn read(layout: Schema, text: Str) -> List<Row> {
+pub fn read(layout: Schema, contents: [u8]) -> List<Row> {
+  text = contents.utf8() else {
+    line = contents.split('\n').list().find_where(part => part.utf8() is none)
+      else panic("a line break is never part of a longer character")
+    fail BadRow { line: line + 1, message: "it isn't UTF-8" }
+  }
+
   read_rows(layout, text) catch csv.ParseError(e) {
     fail BadRow { line: e.line, message: "{e.kind.message()}" }
   }

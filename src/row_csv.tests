@@ -18,3 +18,8 @@ test "rows read back as they were written, even with one blank cell" (names: Set
   rows: List<Row> = names.map(name => [:text(name)])
   expect read(layout, write(layout, rows)) == rows
 }
+
+expect read(repairs(), concat(["id,village,date\n1,", [0xff], ",2026-01-01\n"])) fails BadRow {
+  line: 2,
+  ..,
+}

@@ -1,7 +1,7 @@
 // A table's columns, and how their values are written.
 import time
 import ./ranges { Span }
-import ./region { Region }
+import ./region { Region, Row }
 import ./values { Value, Values }
 
 // A mistake in the columns or the conditions that the user typed.
@@ -43,6 +43,10 @@ pub fn parse(words: [Text]) -> Schema {
 
   if columns.is_empty() { fail Mistake { message: "a table needs a column" } }
   Schema { columns }
+}
+
+pub fn sort_by_key(edit rows: List<Row>) {
+  rows.sort_with((a, b) => a[key_column].is_before(b[key_column]))
 }
 
 pub fn Schema.names(self) -> List<Text> { @columns.map(column => copy column.name) }

@@ -4,6 +4,14 @@ import ./ranges { Ranges }
 // A date is kept as its day number.
 pub type Value = text(Text) | number(Int)
 
+pub fn Value.is_before(self, other: Value) -> Bool {
+  match (self, other) {
+    (:text(a), :text(b)) => a < b
+    (:number(a), :number(b)) => a < b
+    else => panic("a column has texts or numbers, never both")
+  }
+}
+
 pub type Values =
   | only(Set<Text>)
   | all_but(Set<Text>)  // This includes texts that no row has yet, such as a new village.

@@ -1,0 +1,68 @@
+// The one file in a store that says which segments count. Replacing it is what commits a change,
+// so a segment that it doesn't name is only litter.
+import crc
+import file_changes
+import file_trees
+import io
+import ./segments { Segment }
+
+// A catalog's file is named for its store's role.
+pub type Role = master | replica
+
+pub type Problem =
+  | not_a_store(folder: Text, Role)
+  | not_empty(folder: Text)
+  | damaged(path: Text)
+  | unknown_format(path: Text)
+
+pub fn create(folder: Path, role: Role, contents: [u8]) {
+  io.make_folders(folder)
+  _lock = io.lock("{folder}/")
+  if io.list_names(folder).any(name => not file_trees.is_unfinished(name)) {
+    fail Problem.not_empty("{folder}")
+  }
+
+  save(folder, role, contents)
+}
+
+// The role is checked first, so that a command that's given one folder as both of its stores
+// doesn't wait for itself.
+pub fn lock(folder: Path, role: Role, is_shared: Bool) -> io.Lock {
+  if not io.exists("{folder}/{role.name}") { fail Problem.not_a_store("{folder}", role) }
+  io.lock("{folder}/", shared: is_shared)
+}
+
+pub fn load<T: Owned>(folder: Path, role: Role, decode: fn([u8]) -> T?) -> T {
+  path: Path = "{folder}/{role.name}"
+  saved = io.read(path)
+  if saved.size < 4 or saved.le32(0) != crc.crc32c(0, saved[4..]) { fail Problem.damaged("{path}") }
+  decode(saved[4..]) else fail Problem.unknown_format("{path}")
+}
+
+pub fn commit(folder: Path, role: Role, contents: [u8], in_use: [Segment]) {
+  // Until the new catalog is durable, a power cut could bring back the one that needs the old
+  // files.
+  claim before io.remove(_, _) { save returned _ }
+  claim if succeeds { save returned _ }
+
+  save(folder, role, contents)
+  sweep(folder, in_use) catch e {
+    Log.line("remainder: the change is saved, but some unused files are left: {e}")
+  }
+}
+
+fn save(folder: Path, role: Role, contents: [u8]) {
+  io.save("{folder}/{role.name}", concat([crc.crc32c(0, contents).le_bytes(), contents]))
+}
+
+// Removes the segments that were replaced, and whatever an interrupted command left behind.
+fn sweep(folder: Path, in_use: [Segment]) {
+  names_in_use = Set.of(in_use.map(segment => segment.name()))
+  for name in io.list_names(folder) {
+    if segments.is_segment_name(name) and not names_in_use.has(name) {
+      io.remove("{folder}/{name}", durable: false)
+    }
+  }
+
+  _ = file_changes.remove_temps(folder)
+}
