@@ -14,11 +14,14 @@ import ./segments
 //
 // Conditions look like village=Dolo,Bangula or pump!=Afridev or date=2026-01-01..2026-03-31.
 type Command =
-  | create(master: cli.File, columns: List<Text>)     // make a master, from NAME:text|number|date
+  | create(master: cli.File, columns: SomeWords)      // make a master, from NAME:text|number|date
   | put(master: cli.File, csv: cli.FileOrDash)        // add or replace rows in a master
+  | delete(master: cli.File, conditions: SomeWords)   // delete rows from a master
   | select(master: cli.File, conditions: List<Text>)  // print rows straight from a master
 
 Command is cli.Cli
+
+type SomeWords = List<Text> where it.size > 0
 
 // What a command prints on standard output and standard error, and its exit code.
 data Reply { output: Text = "", notice: Text = "", exit_code: u8 = 0 }
@@ -33,6 +36,7 @@ fn run(command: Command) -> Reply {
       Reply {}
     }
     :put(folder, file) => put(folder.path(), file.path())
+    :delete(folder, words) => delete(folder.path(), words)
     :select(folder, words) => select(folder.path(), words)
   }
 }
@@ -46,6 +50,12 @@ fn put(folder: Path, file: Path?) -> Reply {
   count = rows.size
   replaced = source.put(rows)
   Reply { output: "added {(count - replaced).with_noun("row", "rows")}, replaced {replaced}\n" }
+}
+
+fn delete(folder: Path, words: [Text]) -> Reply {
+  var source = master.open_to_edit(folder)
+  count = source.delete(conditions.parse(source.layout(), words))
+  Reply { output: "deleted {count.with_noun("row", "rows")}\n" }
 }
 
 fn select(folder: Path, words: [Text]) -> Reply {

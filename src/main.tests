@@ -46,6 +46,14 @@ test "the master answers by key, and a row replaces the one with its key" with s
   })
 }
 
+test "delete removes just the rows that meet its conditions, and needs one" with scenarios {
+  with_master(() => {
+    expect run_command("delete office").exit_code == 2
+    expect output_of("delete office pump=Afridev") == "deleted 2 rows\n"
+    expect output_of("select office") == header + row_2 + row_4
+  })
+}
+
 test "mistakes are explained, and change nothing" with scenarios {
   with_master(() => {
     expect run_command("create office id:number") == refusal(1, "office isn't empty")
@@ -78,11 +86,13 @@ test "a change removes the files that it replaced, and no others" with scenarios
 }
 
 test "whatever fails, the master has the old rows or the new" with scenarios {
-  with_master(() => check_all_or_nothing("put office move.csv", reads: ["select office"]))
+  command = each("put office move.csv", "delete office id=2")
+  with_master(() => check_all_or_nothing(command, reads: ["select office"]))
 }
 
 table Concurrent | arguments: Str {
   put            | "put office move.csv"
+  delete         | "delete office village=Bangula"
   select         | "select office"
 }
 

@@ -73,6 +73,19 @@ pub fn Master.put(edit self, take rows: List<Row>) -> Int {
   count_before - segments.row_count(kept)
 }
 
+// Returns how many rows were deleted.
+pub fn Master.delete(edit self, unwanted: Region) -> Int {
+  count_before = segments.row_count(@saved.segments)
+  @saved.segments = segments.without_rows(
+    @folder,
+    edit @saved.next_segment,
+    @saved.segments,
+    row => unwanted.has(row),
+  )
+  @commit()
+  count_before - segments.row_count(@saved.segments)
+}
+
 // Sorting by the columns after the key puts a village's rows in few segments, so that a fetch reads
 // little of the master.
 fn is_stored_before(a: Row, b: Row) -> Bool {
