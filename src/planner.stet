@@ -30,6 +30,15 @@ pub fn subtract(regions: [Region], holes: [Region]) -> List<Region> {
   combine(split(regions, holes).remaining)
 }
 
+// Returns the parts of the regions that are inside the window.
+pub fn clip(regions: [Region], window: Region) -> List<Region> {
+  claim every row: Row {
+    times_in(result, row) == if window.has(row) { times_in(regions, row) } else { 0 }
+  }
+
+  split_by_one(regions, window).local
+}
+
 fn split(regions: [Region], held: [Region]) -> Plan {
   claim every row: Row {
     times_in(result.local, row) + times_in(result.remaining, row) == times_in(regions, row)

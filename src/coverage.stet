@@ -1,0 +1,148 @@
+// What a replica holds and what it's waiting for. Nothing here touches a file or the clock.
+import bytes { Bytes }
+import ./planner { Plan }
+import ./region { Region, Row, times_in }
+import ./segments { Segment }
+import ./values { Value }
+
+// The segments have every row that the master had in these regions. If there are none, the regions
+// are known to be empty.
+pub data Download {
+  regions: List<Region>,
+  fetched_at: Moment,
+  expires_at: Moment,
+  segments: List<Segment>,
+}
+
+pub type Coverage { pub readonly downloads: List<Download> = [], queue: List<Region> = [] }
+  // Nothing is queued twice, so no row is fetched twice.
+  claim every method {
+    if is_disjoint(old @queue) { is_disjoint(@queue) }
+  }
+
+pub Coverage is Bytes
+
+pub fn Coverage.new() -> Coverage {
+  claim result.downloads.is_empty() and result.queue.is_empty()
+
+  Coverage {}
+}
+
+// Setting the clock back a little costs nothing. But a download that's dated a whole lifetime ahead
+// isn't trusted, or one fetch with a wrong clock could be trusted for years.
+pub fn Download.is_fresh(self, now: Moment) -> Bool {
+  claim if now >= @expires_at { not result }
+  claim if @fetched_at <= now < @expires_at { result }
+
+  now < @expires_at and @fetched_at - now < @expires_at - @fetched_at
+}
+
+pub spec fn Coverage.holds(self, row: [Value], now: Moment) -> Bool {
+  any download in @downloads {
+    download.is_fresh(now) and times_in(download.regions, row) > 0
+  }
+}
+
+pub spec fn Coverage.has_queued(self, row: [Value]) -> Bool { times_in(@queue, row) > 0 }
+
+spec fn is_disjoint(regions: [Region]) -> Bool {
+  every row: Row { times_in(regions, row) <= 1 }
+}
+
+// The regions that haven't expired, with neighbors combined.
+pub fn Coverage.held(self, now: Moment) -> List<Region> {
+  claim every row: Row { (times_in(result, row) > 0) == @holds(row, now) }
+
+  var regions = List<Region>()
+  for at, download in @downloads {
+    invariant every row: Row {
+      (times_in(regions, row) > 0) == any earlier in @downloads[..at] {
+        earlier.is_fresh(now) and times_in(earlier.regions, row) > 0
+      }
+    }
+
+    if download.is_fresh(now) { regions.extend(download.regions) }
+  }
+
+  planner.combine(regions)
+}
+
+pub fn Coverage.fresh_segments(self, now: Moment) -> List<Segment> {
+  claim every segment in result {
+    any download in @downloads { download.is_fresh(now) and download.segments.has(segment) }
+  }
+
+  @downloads.filter(download => download.is_fresh(now)).flat_map(download => copy download.segments)
+}
+
+pub fn Coverage.plan(self, request: Region, now: Moment) -> Plan {
+  claim every row: Row {
+    times_in(result.local, row) == Int(request.has(row) and @holds(row, now))
+      and times_in(result.remaining, row) == Int(request.has(row) and not @holds(row, now))
+  }
+
+  planner.plan(request, @held(now))
+}
+
+// What a fetch of this part of the table has to ask the master for.
+pub fn Coverage.to_fetch(self, part: Region, now: Moment) -> List<Region> {
+  claim every row: Row {
+    (times_in(result, row) > 0) == (part.has(row) and @has_queued(row) and not @holds(row, now))
+  }
+
+  claim if is_disjoint(@queue) { is_disjoint(result) }
+
+  planner.subtract(planner.clip(@queue, part), @held(now))
+}
+
+pub fn Coverage.enqueue(edit self, regions: [Region]) {
+  claim every row: Row {
+    @has_queued(row) == ((old self).has_queued(row) or times_in(regions, row) > 0)
+  }
+
+  claim identical(@downloads, old @downloads)
+
+  for at, piece in regions {
+    invariant every row: Row {
+      @has_queued(row) == ((old self).has_queued(row) or times_in(regions[..at], row) > 0)
+    }
+
+    invariant if is_disjoint(old @queue) { is_disjoint(@queue) }
+
+    @queue.append(planner.subtract([piece], @queue))
+  }
+
+  @queue = planner.combine(@queue)
+}
+
+pub fn Coverage.cancel(edit self, unwanted: Region) {
+  claim every row: Row {
+    @has_queued(row) == ((old self).has_queued(row) and not unwanted.has(row))
+  }
+
+  claim identical(@downloads, old @downloads)
+
+  @queue = planner.subtract(@queue, [unwanted])
+}
+
+// Moves the download's regions from the queue to what's held.
+pub fn Coverage.record(edit self, download: Download) {
+  claim identical(@downloads, old @downloads + [download])
+  claim every row: Row {
+    @has_queued(row) == ((old self).has_queued(row) and times_in(download.regions, row) == 0)
+  }
+
+  @queue = planner.subtract(@queue, download.regions)
+  @downloads.push(download)
+}
+
+// Forgets the downloads that have expired, and returns how many there were.
+pub fn Coverage.expire(edit self, now: Moment) -> Int {
+  claim every row: Row { @holds(row, now) == (old self).holds(row, now) }
+  claim every download in @downloads { download.is_fresh(now) }
+  claim identical(@queue, old @queue)
+
+  count_before = @downloads.size
+  @downloads.retain(download => download.is_fresh(now))
+  count_before - @downloads.size
+}
