@@ -17,12 +17,16 @@ pub type Problem =
 
 pub fn create(folder: Path, role: Role, contents: [u8]) {
   io.make_folders(folder)
+  check_empty(folder)  // It may be a store that this very command has locked.
   _lock = io.lock("{folder}/")
+  check_empty(folder)
+  save(folder, role, contents)
+}
+
+fn check_empty(folder: Path) {
   if io.list_names(folder).any(name => not file_trees.is_unfinished(name)) {
     fail Problem.not_empty("{folder}")
   }
-
-  save(folder, role, contents)
 }
 
 // The role is checked first, so that a command that's given one folder as both of its stores

@@ -6,6 +6,8 @@ import system
 import ./catalog
 import ./conditions
 import ./master
+import ./replica
+import ./report
 import ./row_csv
 import ./schema
 import ./segments
@@ -14,13 +16,23 @@ import ./segments
 //
 // Conditions look like village=Dolo,Bangula or pump!=Afridev or date=2026-01-01..2026-03-31.
 type Command =
-  | create(master: cli.File, columns: SomeWords)      // make a master, from NAME:text|number|date
-  | put(master: cli.File, csv: cli.FileOrDash)        // add or replace rows in a master
-  | delete(master: cli.File, conditions: SomeWords)   // delete rows from a master
+  | create(master: cli.File, columns: SomeWords)  // make a master, from NAME:text|number|date
+  | put(master: cli.File, csv: cli.FileOrDash)  // add or replace rows in a master
+  | delete(master: cli.File, conditions: SomeWords)  // delete rows from a master
   | select(master: cli.File, conditions: List<Text>)  // print rows straight from a master
+  | clone(master: cli.File, replica: cli.File, Clone)  // make a replica that holds nothing yet
+  | plan(replica: cli.File, conditions: List<Text>)  // show a request's local and remaining pieces
+  | query(replica: cli.File, conditions: List<Text>)  // print the local rows, and queue the rest
+  | status(replica: cli.File)  // show what's held and what's left to fetch
+  | cancel(replica: cli.File, conditions: List<Text>)  // take a region off the queue
+
+data Clone {
+  keep: Lifetime = 336h,  // how long each download is trusted
+}
 
 Command is cli.Cli
 
+type Lifetime = Duration where it > 0s, "has to be more than 0"
 type SomeWords = List<Text> where it.size > 0
 
 // What a command prints on standard output and standard error, and its exit code.
@@ -28,6 +40,7 @@ data Reply { output: Text = "", notice: Text = "", exit_code: u8 = 0 }
 
 const exit_failed: u8 = 1
 const exit_mistake: u8 = 2
+const exit_incomplete: u8 = 3
 
 fn run(command: Command) -> Reply {
   match command {
@@ -38,6 +51,11 @@ fn run(command: Command) -> Reply {
     :put(folder, file) => put(folder.path(), file.path())
     :delete(folder, words) => delete(folder.path(), words)
     :select(folder, words) => select(folder.path(), words)
+    :clone(source, folder, options) => clone(source.path(), folder.path(), options.keep)
+    :plan(folder, words) => plan(folder.path(), words)
+    :query(folder, words) => query(folder.path(), words)
+    :status(folder) => status(folder.path())
+    :cancel(folder, words) => cancel(folder.path(), words)
   }
 }
 
@@ -49,19 +67,56 @@ fn put(folder: Path, file: Path?) -> Reply {
   rows = row_csv.read(source.layout(), contents)
   count = rows.size
   replaced = source.put(rows)
-  Reply { output: "added {(count - replaced).with_noun("row", "rows")}, replaced {replaced}\n" }
+  Reply { output: "added {report.rows(count - replaced)}, replaced {replaced}\n" }
 }
 
 fn delete(folder: Path, words: [Text]) -> Reply {
   var source = master.open_to_edit(folder)
   count = source.delete(conditions.parse(source.layout(), words))
-  Reply { output: "deleted {count.with_noun("row", "rows")}\n" }
+  Reply { output: "deleted {report.rows(count)}\n" }
 }
 
 fn select(folder: Path, words: [Text]) -> Reply {
   source = master.open_to_read(folder)
   rows = source.select(conditions.parse(source.layout(), words))
   Reply { output: row_csv.write(source.layout(), rows) }
+}
+
+fn clone(master_folder: Path, folder: Path, lifetime: Duration) -> Reply {
+  replica.create(folder, master.open_to_read(master_folder), lifetime)
+  Reply {}
+}
+
+fn plan(folder: Path, words: [Text]) -> Reply {
+  store = replica.open(folder)
+  request = conditions.parse(store.layout(), words)
+  Reply { output: report.plan(store.layout(), store.coverage().plan(request, store.now)) }
+}
+
+fn query(folder: Path, words: [Text]) -> Reply {
+  var store = replica.open(folder)
+  layout = store.layout()
+  answer = store.query(conditions.parse(layout, words))
+  output = row_csv.write(layout, answer.rows)
+  if answer.queue_failure is some(e) {
+    notice = report.section(layout, "incomplete, and not queued", answer.remaining)
+    return Reply { output, notice: "{notice}remainder: {e.unquoted()}", exit_code: exit_failed }
+  }
+
+  if answer.remaining.is_empty() { return Reply { output } }
+  notice = report.section(layout, "incomplete, and queued", answer.remaining)
+  Reply { output, notice, exit_code: exit_incomplete }
+}
+
+fn status(folder: Path) -> Reply {
+  store = replica.open(folder)
+  Reply { output: report.status(store.layout(), store.coverage(), store.now) }
+}
+
+fn cancel(folder: Path, words: [Text]) -> Reply {
+  var store = replica.open(folder)
+  store.cancel(conditions.parse(store.layout(), words))
+  Reply { output: report.to_fetch(store.layout(), store.coverage(), store.now) }
 }
 
 fn describe(problem: catalog.Problem) -> Text {

@@ -31,6 +31,16 @@ fn with_master(scene: fn()) {
   })
 }
 
+fn with_replica(scene: fn()) {
+  with_master(() => {
+    _ = output_of("clone office phone")
+    scene()
+  })
+}
+
+// Asks for something that isn't all held, which queues the rest.
+fn ask(request: Str) { expect run_command("query phone {request}").exit_code == 3 }
+
 fn damage(path: Str) {
   var contents = read_file_bytes(path) else panic("there's no {path}")
   contents[contents.size / 2] ^= 1
@@ -88,6 +98,40 @@ test "a change removes the files that it replaced, and no others" with scenarios
 test "whatever fails, the master has the old rows or the new" with scenarios {
   command = each("put office move.csv", "delete office id=2")
   with_master(() => check_all_or_nothing(command, reads: ["select office"]))
+}
+
+test "a new replica holds nothing, and queues what it's asked for" with scenarios {
+  with_replica(() => {
+    expect output_of("plan phone village=Dolo") == "local: nothing\nremaining:\n  village=Dolo\n"
+    expect output_of("status phone") == "held: nothing\nto fetch: nothing\n"
+    expect run_command("query phone village=Dolo") == CommandResult {
+      exit_code: 3,
+      stdout: header,
+      stderr: "incomplete, and queued:\n  village=Dolo\n",
+    }
+
+    ask("village=Bangula")
+    expect output_of("status phone") == "held: nothing\nto fetch:\n  village=Bangula,Dolo\n"
+    expect output_of("cancel phone pump=Malda") == "to fetch:\n  village=Bangula,Dolo pump!=Malda\n"
+    expect output_of("cancel phone") == "to fetch: nothing\n"
+  })
+}
+
+test "conditions that no row could meet need nothing from the master" with scenarios {
+  with_replica(() => {
+    expect output_of("query phone id=1 id=2") == header
+    expect output_of("plan phone id=1 id=2") == "local: nothing\nremaining: nothing\n"
+  })
+}
+
+test "a store isn't taken for the other kind, or cloned over" with scenarios {
+  with_replica(() => {
+    expect run_command("query office") == refusal(1, "there's no replica at office")
+    expect run_command("put phone move.csv") == refusal(1, "there's no master at phone")
+    expect run_command("clone office office") == refusal(1, "office isn't empty")
+    expect run_command("clone office phone") == refusal(1, "phone isn't empty")
+    expect run_command("clone office tablet --keep 0s").exit_code == 2
+  })
 }
 
 table Concurrent | arguments: Str {

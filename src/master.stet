@@ -34,6 +34,8 @@ fn open(folder: Path, is_shared: Bool) -> Master {
   Master { folder, saved, lock }
 }
 
+pub fn Master.id(self) -> uuid.Uuid { @saved.id }
+
 pub fn Master.layout(self) -> Schema { @saved.layout }
 
 // Returns the rows in the order of their keys.
