@@ -23,8 +23,10 @@ type Command =
   | clone(master: cli.File, replica: cli.File, Clone)  // make a replica that holds nothing yet
   | plan(replica: cli.File, conditions: List<Text>)  // show a request's local and remaining pieces
   | query(replica: cli.File, conditions: List<Text>)  // print the local rows, and queue the rest
+  | fetch(replica: cli.File, master: cli.File, conditions: List<Text>)  // download the queue
   | status(replica: cli.File)  // show what's held and what's left to fetch
   | cancel(replica: cli.File, conditions: List<Text>)  // take a region off the queue
+  | expire(replica: cli.File)  // free the space of expired downloads
 
 data Clone {
   keep: Lifetime = 336h,  // how long each download is trusted
@@ -54,8 +56,10 @@ fn run(command: Command) -> Reply {
     :clone(source, folder, options) => clone(source.path(), folder.path(), options.keep)
     :plan(folder, words) => plan(folder.path(), words)
     :query(folder, words) => query(folder.path(), words)
+    :fetch(folder, source, words) => fetch(folder.path(), source.path(), words)
     :status(folder) => status(folder.path())
     :cancel(folder, words) => cancel(folder.path(), words)
+    :expire(folder) => expire(folder.path())
   }
 }
 
@@ -108,6 +112,15 @@ fn query(folder: Path, words: [Text]) -> Reply {
   Reply { output, notice, exit_code: exit_incomplete }
 }
 
+fn fetch(folder: Path, master_folder: Path, words: [Text]) -> Reply {
+  var store = replica.open(folder)
+  part = conditions.parse(store.layout(), words)
+  download = store.fetch(master.open_to_read(master_folder), part)
+    else return Reply { output: "nothing to fetch\n" }
+  heading = "fetched {report.rows(segments.row_count(download.segments))}"
+  Reply { output: report.section(store.layout(), heading, download.regions) }
+}
+
 fn status(folder: Path) -> Reply {
   store = replica.open(folder)
   Reply { output: report.status(store.layout(), store.coverage(), store.now) }
@@ -117,6 +130,11 @@ fn cancel(folder: Path, words: [Text]) -> Reply {
   var store = replica.open(folder)
   store.cancel(conditions.parse(store.layout(), words))
   Reply { output: report.to_fetch(store.layout(), store.coverage(), store.now) }
+}
+
+fn expire(folder: Path) -> Reply {
+  var store = replica.open(folder)
+  Reply { output: "removed {store.expire().with_noun("download", "downloads")}\n" }
 }
 
 fn describe(problem: catalog.Problem) -> Text {
@@ -140,6 +158,7 @@ fn main() -> u8 {
       row_csv.BadRow(e) => complain(exit_failed, "line {e.line}: {e.message}")
       catalog.Problem(problem) => complain(exit_failed, describe(problem))
       segments.Damaged(e) => complain(exit_failed, "{e.path} is missing or damaged")
+      replica.WrongMaster(_) => complain(exit_failed, "the replica was cloned from another master")
       io.Error(e) => complain(exit_failed, e.unquoted())
     }
   }

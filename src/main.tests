@@ -1,4 +1,5 @@
 // These tests run the real main on a simulated machine.
+import tasks
 import server/scenarios {
   CommandResult, check_all_or_nothing, check_concurrent, read_file_bytes, run_command,
   start_command, write_file,
@@ -40,6 +41,16 @@ fn with_replica(scene: fn()) {
 
 // Asks for something that isn't all held, which queues the rest.
 fn ask(request: Str) { expect run_command("query phone {request}").exit_code == 3 }
+
+fn hold(request: Str) {
+  ask(request)
+  _ = output_of("fetch phone office")
+}
+
+// The start of the status, which has no times in it.
+fn held_and_to_fetch() -> Text {
+  output_of("status phone").lines().split_where(line => line.contains(" fetched "))[0].join("\n")
+}
 
 fn damage(path: Str) {
   var contents = read_file_bytes(path) else panic("there's no {path}")
@@ -131,6 +142,81 @@ test "a store isn't taken for the other kind, or cloned over" with scenarios {
     expect run_command("clone office office") == refusal(1, "office isn't empty")
     expect run_command("clone office phone") == refusal(1, "phone isn't empty")
     expect run_command("clone office tablet --keep 0s").exit_code == 2
+  })
+}
+
+test "only the remainder of a request is fetched" with scenarios {
+  with_replica(() => {
+    hold("village=Dolo date=2026-01-01..2026-01-31")
+    request = "village=Dolo,Bangula date=2026-01-01..2026-02-28"
+    remainder =
+      "  village=Bangula date=2026-01-01..2026-02-28\n  village=Dolo date=2026-02-01..2026-02-28\n"
+    expect output_of("plan phone {request}")
+      == "local:\n  village=Dolo date=2026-01-01..2026-01-31\nremaining:\n{remainder}"
+    expect run_command("query phone {request}") == CommandResult {
+      exit_code: 3,
+      stdout: header + row_1,
+      stderr: "incomplete, and queued:\n{remainder}",
+    }
+
+    expect output_of("fetch phone office") == "fetched 2 rows:\n{remainder}"
+    expect output_of("query phone {request}") == header + row_1 + row_2 + row_3
+    expect held_and_to_fetch()
+      == "held:\n  village=Bangula,Dolo date=2026-01-01..2026-02-28\nto fetch: nothing"
+  })
+}
+
+test "a region that's known to be empty isn't fetched again until it expires" with scenarios {
+  with_replica(() => {
+    ask("village=Ngabu")
+    expect output_of("fetch phone office") == "fetched 0 rows:\n  village=Ngabu\n"
+    new_row = "5,Ngabu,Malda,2026-04-01\n"
+    _ = output_of("put office -", header + new_row)
+
+    _ = tasks.sleep(335h + 59m)
+    expect output_of("query phone village=Ngabu") == header
+    expect output_of("fetch phone office") == "nothing to fetch\n"
+
+    _ = tasks.sleep(1m)
+    hold("village=Ngabu")
+    expect output_of("query phone village=Ngabu") == header + new_row
+  })
+}
+
+test "an expired download gives no rows, and `expire` frees its space" with scenarios {
+  with_replica(() => {
+    hold("village=Dolo")
+    _ = tasks.sleep(200h)
+    hold("village=Bangula")
+    _ = tasks.sleep(200h)
+    expect run_command("query phone village=Dolo,Bangula").stdout == header + row_3
+    expect output_of("status phone").contains(", expired:\n  village=Dolo\n")
+    expect read_file_bytes("phone/rows-1") is not none
+    expect output_of("expire phone") == "removed 1 download\n"
+    expect read_file_bytes("phone/rows-1") is none
+    expect held_and_to_fetch() == "held:\n  village=Bangula\nto fetch:\n  village=Dolo"
+  })
+}
+
+test "a fetch with conditions leaves the rest of the queue" with scenarios {
+  with_replica(() => {
+    ask("village=Dolo,Bangula")
+    expect output_of("fetch phone office village!=Dolo") == "fetched 1 row:\n  village=Bangula\n"
+    expect held_and_to_fetch() == "held:\n  village=Bangula\nto fetch:\n  village=Dolo"
+  })
+}
+
+test "a master that's absent, damaged or another one never makes a region held" with scenarios {
+  with_replica(() => {
+    ask("village=Dolo")
+    _ = output_of("create other id:number village:text pump:text date:date")
+    damage("office/rows-1")
+    expect run_command("fetch phone usb") == refusal(1, "there's no master at usb")
+    expect run_command("fetch phone phone") == refusal(1, "there's no master at phone")
+    expect run_command("fetch phone other")
+      == refusal(1, "the replica was cloned from another master")
+    expect run_command("fetch phone office") == refusal(1, "office/rows-1 is missing or damaged")
+    expect held_and_to_fetch() == "held: nothing\nto fetch:\n  village=Dolo"
   })
 }
 

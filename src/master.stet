@@ -45,6 +45,18 @@ pub fn Master.select(self, request: Region) -> List<Row> {
   rows
 }
 
+// Passes on the rows in these regions. Each segment that could have some is read once, however many
+// regions there are, since the master may be at the end of a slow link.
+pub fn Master.each_row_in<E>(self, regions: [Region], handle: fn(Row) fails E) {
+  for segment in @saved.segments {
+    nearby = regions.filter(piece => piece.overlaps(segment.bounds))
+    if nearby.is_empty() { continue }
+    for row in segment.read(@folder) {
+      if nearby.any(piece => piece.has(row)) { handle(row) }
+    }
+  }
+}
+
 // Adds the rows, in place of any that have their keys. Returns how many were replaced.
 pub fn Master.put(edit self, take rows: List<Row>) -> Int {
   keys = Set.of(rows.map(row => copy row[key_column]))

@@ -3,11 +3,11 @@ import bytes { Bytes }
 import io
 import uuid
 import ./catalog
-import ./coverage { Coverage }
+import ./coverage { Coverage, Download }
 import ./master { Master }
 import ./region { Region, Row }
 import ./schema { Schema }
-import ./segments
+import ./segments { Segment, rows_per_segment }
 
 data ReplicaCatalog {
   master_id: uuid.Uuid,
@@ -62,6 +62,66 @@ pub fn Replica.query(edit self, request: Region) -> Answer {
 pub fn Replica.cancel(edit self, unwanted: Region) {
   @saved.coverage.cancel(unwanted)
   @commit()
+}
+
+// Another master would call regions empty only because it has a different table.
+pub data WrongMaster {}
+
+// Downloads what's queued in this part of the table. Returns none if there's nothing to fetch.
+pub fn Replica.fetch(edit self, source: Master, part: Region) -> Download? {
+  // A region is held only after every read of the master and every save of its rows has succeeded.
+  claim before Coverage.record(_, download) {
+    last copy_rows(regions: copied) returned saved
+      and identical(download.regions, copied)
+      and identical(download.segments, saved)
+      and segments.save never failed
+      and Segment.read never failed
+  }
+
+  if source.id() != @saved.master_id { fail WrongMaster {} }
+  _ = @saved.coverage.expire(@now)
+  regions = @saved.coverage.to_fetch(part, @now)
+  if regions.is_empty() {
+    @commit()
+    return none
+  }
+
+  saved = copy_rows(source, regions, @folder, edit @saved.next_segment)
+  download = Download {
+    regions,
+    fetched_at: @now,
+    expires_at: @now + @saved.lifetime,
+    segments: saved,
+  }
+
+  @saved.coverage.record(download)
+  @commit()
+  download
+}
+
+fn copy_rows(
+  source: Master,
+  regions: [Region],
+  folder: Path,
+  edit next_segment: Int,
+) -> List<Segment> {
+  var saved = List<Segment>(), rows = List<Row>()
+  source.each_row_in(regions, row => {
+    rows.push(row)
+    if rows.size == rows_per_segment {
+      saved.push(segments.save(folder, edit next_segment, replace(edit rows, [])))
+    }
+  })
+
+  if not rows.is_empty() { saved.push(segments.save(folder, edit next_segment, rows)) }
+  saved
+}
+
+// Removes the downloads that have expired, and returns how many there were.
+pub fn Replica.expire(edit self) -> Int {
+  count = @saved.coverage.expire(@now)
+  @commit()
+  count
 }
 
 fn Replica.commit(self) {

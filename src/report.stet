@@ -1,17 +1,38 @@
 // Plans and coverage, as people read them.
+import time
 import ./conditions
-import ./coverage { Coverage }
+import ./coverage { Coverage, Download }
 import ./planner { Plan }
 import ./region { Region }
 import ./schema { Schema }
+import ./segments
 
 pub fn plan(layout: Schema, parts: Plan) -> Text {
   section(layout, "local", parts.local) + section(layout, "remaining", parts.remaining)
 }
 
 pub fn status(layout: Schema, state: Coverage, now: Moment) -> Text {
-  section(layout, "held", state.held(now)) + to_fetch(layout, state, now)
+  var text = section(layout, "held", state.held(now)) + to_fetch(layout, state, now)
+  for download in state.downloads {
+    text.add(section(layout, summary(download, now), download.regions))
+  }
+
+  text
 }
+
+fn summary(download: Download, now: Moment) -> Text {
+  validity = if download.is_fresh(now) {
+    "expires {to_minute(download.expires_at)}"
+  } else if now < download.fetched_at {
+    "not trusted, as the clock is far behind that"
+  } else {
+    "expired"
+  }
+
+  "{rows(segments.row_count(download.segments))} fetched {to_minute(download.fetched_at)}, {validity}"
+}
+
+fn to_minute(moment: Moment) -> Text { "{time.format(moment)[..16]}Z" }
 
 pub fn to_fetch(layout: Schema, state: Coverage, now: Moment) -> Text {
   section(layout, "to fetch", state.to_fetch(layout.whole_table(), now))
