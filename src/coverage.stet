@@ -5,8 +5,8 @@ import ./region { Region, Row, times_in }
 import ./segments { Segment }
 import ./values { Value }
 
-// The segments have every row that the master had in these regions. If there are none, the regions
-// are known to be empty.
+// The segments have every row that the master had in these regions, apart from any that a later
+// download found elsewhere. If there are none, the regions are known to be empty.
 pub data Download {
   regions: List<Region>,
   fetched_at: Moment,
@@ -134,6 +134,10 @@ pub fn Coverage.record(edit self, download: Download) {
 
   @queue = planner.subtract(@queue, download.regions)
   @downloads.push(download)
+}
+
+pub fn Coverage.replace_segments(edit self, download_at: Int, take segments: List<Segment>) {
+  @downloads[download_at].segments = segments
 }
 
 // Forgets the downloads that have expired, and returns how many there were.

@@ -220,6 +220,16 @@ test "a master that's absent, damaged or another one never makes a region held" 
   })
 }
 
+test "a row that moved in the master is only shown where it was last seen" with scenarios {
+  with_replica(() => {
+    hold("village=Dolo")
+    _ = output_of("put office move.csv")
+    hold("village=Bangula")
+    expect output_of("query phone village=Dolo,Bangula") == header + moved_row_1 + row_2 + row_3
+    expect output_of("query phone village=Dolo") == header + row_2
+  })
+}
+
 table Concurrent | arguments: Str {
   put            | "put office move.csv"
   delete         | "delete office village=Bangula"

@@ -6,8 +6,9 @@ import ./catalog
 import ./coverage { Coverage, Download }
 import ./master { Master }
 import ./region { Region, Row }
-import ./schema { Schema }
+import ./schema { Schema, key_column }
 import ./segments { Segment, rows_per_segment }
+import ./values { Value }
 
 data ReplicaCatalog {
   master_id: uuid.Uuid,
@@ -71,9 +72,9 @@ pub data WrongMaster {}
 pub fn Replica.fetch(edit self, source: Master, part: Region) -> Download? {
   // A region is held only after every read of the master and every save of its rows has succeeded.
   claim before Coverage.record(_, download) {
-    last copy_rows(regions: copied) returned saved
-      and identical(download.regions, copied)
-      and identical(download.segments, saved)
+    last copy_rows(regions: asked) returned rows
+      and identical(download.regions, asked)
+      and identical(download.segments, rows.segments)
       and segments.save never failed
       and Segment.read never failed
   }
@@ -86,12 +87,13 @@ pub fn Replica.fetch(edit self, source: Master, part: Region) -> Download? {
     return none
   }
 
-  saved = copy_rows(source, regions, @folder, edit @saved.next_segment)
+  copied = copy_rows(source, regions, @folder, edit @saved.next_segment)
+  @remove_older_copies(copied.keys)
   download = Download {
     regions,
     fetched_at: @now,
     expires_at: @now + @saved.lifetime,
-    segments: saved,
+    segments: copied.segments,
   }
 
   @saved.coverage.record(download)
@@ -99,14 +101,12 @@ pub fn Replica.fetch(edit self, source: Master, part: Region) -> Download? {
   download
 }
 
-fn copy_rows(
-  source: Master,
-  regions: [Region],
-  folder: Path,
-  edit next_segment: Int,
-) -> List<Segment> {
-  var saved = List<Segment>(), rows = List<Row>()
+data Copied { segments: List<Segment>, keys: Set<Value> }
+
+fn copy_rows(source: Master, regions: [Region], folder: Path, edit next_segment: Int) -> Copied {
+  var saved = List<Segment>(), keys = Set<Value>(), rows = List<Row>()
   source.each_row_in(regions, row => {
+    keys.add(row[key_column])
     rows.push(row)
     if rows.size == rows_per_segment {
       saved.push(segments.save(folder, edit next_segment, replace(edit rows, [])))
@@ -114,7 +114,22 @@ fn copy_rows(
   })
 
   if not rows.is_empty() { saved.push(segments.save(folder, edit next_segment, rows)) }
-  saved
+  Copied { segments: saved, keys }
+}
+
+// A row that was corrected in the master can move from a region that's held to one that's being
+// fetched. Only the newer copy is kept.
+fn Replica.remove_older_copies(edit self, keys: Set<Value>) {
+  if keys.is_empty() { return }
+  for at in 0..@saved.coverage.downloads.size {
+    kept = segments.without_rows(
+      @folder,
+      edit @saved.next_segment,
+      @saved.coverage.downloads[at].segments,
+      row => keys.has(row[key_column]),
+    )
+    @saved.coverage.replace_segments(at, kept)
+  }
 }
 
 // Removes the downloads that have expired, and returns how many there were.
