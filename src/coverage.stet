@@ -136,6 +136,18 @@ pub fn Coverage.record(edit self, download: Download) {
   @downloads.push(download)
 }
 
+// Gives up a download whose rows can't be read, and queues its regions again.
+pub fn Coverage.lose(edit self, download_at: Int) {
+  claim identical(@downloads, (old @downloads).without(download_at))
+  claim every row: Row {
+    @has_queued(row)
+      == ((old self).has_queued(row) or times_in((old @downloads)[download_at].regions, row) > 0)
+  }
+
+  lost = @downloads.remove(download_at)
+  @enqueue(lost.regions)
+}
+
 pub fn Coverage.replace_segments(edit self, download_at: Int, take segments: List<Segment>) {
   @downloads[download_at].segments = segments
 }

@@ -92,9 +92,9 @@ fn clone(master_folder: Path, folder: Path, lifetime: Duration) -> Reply {
 }
 
 fn plan(folder: Path, words: [Text]) -> Reply {
-  store = replica.open(folder)
-  request = conditions.parse(store.layout(), words)
-  Reply { output: report.plan(store.layout(), store.coverage().plan(request, store.now)) }
+  var store = replica.open(folder)
+  parts = store.plan(conditions.parse(store.layout(), words))
+  Reply { output: report.plan(store.layout(), parts) }
 }
 
 fn query(folder: Path, words: [Text]) -> Reply {
@@ -122,14 +122,15 @@ fn fetch(folder: Path, master_folder: Path, words: [Text]) -> Reply {
 }
 
 fn status(folder: Path) -> Reply {
-  store = replica.open(folder)
-  Reply { output: report.status(store.layout(), store.coverage(), store.now) }
+  var store = replica.open(folder)
+  coverage = store.checked_coverage()
+  Reply { output: report.status(store.layout(), coverage, store.now) }
 }
 
 fn cancel(folder: Path, words: [Text]) -> Reply {
   var store = replica.open(folder)
-  store.cancel(conditions.parse(store.layout(), words))
-  Reply { output: report.to_fetch(store.layout(), store.coverage(), store.now) }
+  left = store.cancel(conditions.parse(store.layout(), words))
+  Reply { output: report.section(store.layout(), "to fetch", left) }
 }
 
 fn expire(folder: Path) -> Reply {

@@ -230,6 +230,35 @@ test "a row that moved in the master is only shown where it was last seen" with 
   })
 }
 
+test "a download with a damaged file isn't held, and the next fetch mends it" with scenarios {
+  with_replica(() => {
+    hold("village=Dolo")
+    hold("village=Bangula")
+    damage("phone/rows-1")
+    expect run_command("status phone").stdout
+      .starts_with("held:\n  village=Bangula\nto fetch:\n  village=Dolo\n")
+    expect run_command("plan phone village=Dolo").stdout.starts_with("local: nothing\n")
+    if each(false, true) {
+      answer = run_command("query phone village=Dolo,Bangula")
+      expect (answer.exit_code, answer.stdout) == (3, header + row_3)
+      expect answer.stderr.contains("rows-1 is missing or damaged")
+    }
+
+    expect run_command("fetch phone office").stdout == "fetched 2 rows:\n  village=Dolo\n"
+    expect output_of("query phone village=Dolo,Bangula") == header + row_1 + row_2 + row_3
+  })
+}
+
+test "a damaged catalog is reported, and not taken for an empty one" with scenarios {
+  with_replica(() => {
+    hold("village=Dolo")
+    damage("phone/replica")
+    expect run_command(each("query phone", "fetch phone office"))
+      == refusal(1, "phone/replica is damaged")
+    expect read_file_bytes("phone/rows-1") is not none
+  })
+}
+
 table Concurrent | arguments: Str {
   put            | "put office move.csv"
   delete         | "delete office village=Bangula"

@@ -5,6 +5,7 @@ import uuid
 import ./catalog
 import ./coverage { Coverage, Download }
 import ./master { Master }
+import ./planner { Plan }
 import ./region { Region, Row }
 import ./schema { Schema, key_column }
 import ./segments { Segment, rows_per_segment }
@@ -42,16 +43,40 @@ pub fn open(folder: Path) -> Replica {
 
 pub fn Replica.layout(self) -> Schema { @saved.layout }
 
-pub fn Replica.coverage(self) -> Coverage { @saved.coverage }
+// Returns what's really held, after checking every file.
+pub fn Replica.checked_coverage(edit self) -> Coverage {
+  @drop_damaged(@layout().whole_table())
+  @saved.coverage
+}
+
+pub fn Replica.plan(edit self, request: Region) -> Plan {
+  @drop_damaged(request)
+  @saved.coverage.plan(request, @now)
+}
+
+// Checks the files that this request would read. A download that has lost one is no longer held.
+// That's saved with the next commit, and until then each command finds it out again.
+fn Replica.drop_damaged(edit self, request: Region) {
+  for at in reverse 0..@saved.coverage.downloads.size {
+    download = @saved.coverage.downloads[at]
+    if not download.is_fresh(@now) { continue }
+    damaged = download.segments.first_where(
+      segment => segment.bounds.overlaps(request) and not segment.is_intact(@folder)
+    ) else continue
+    Log.line("remainder: {damaged.name()} is missing or damaged, so its download is no longer held")
+    @saved.coverage.lose(at)
+  }
+}
 
 // The rows of the local pieces, in the order of their keys, and the pieces that remain. The rows
 // are worth having even if the queue couldn't be saved, as on a full disk.
 pub data Answer { rows: List<Row>, remaining: List<Region>, queue_failure: io.Error? = none }
 
 pub fn Replica.query(edit self, request: Region) -> Answer {
+  remaining = @plan(request).remaining
   var rows = segments.select(@folder, @saved.coverage.fresh_segments(@now), request)
   schema.sort_by_key(edit rows)
-  var answer = Answer { rows, remaining: @saved.coverage.plan(request, @now).remaining }
+  var answer = Answer { rows, remaining }
   if not answer.remaining.is_empty() {
     @saved.coverage.enqueue(answer.remaining)
     @commit() catch e { answer.queue_failure = e }
@@ -60,9 +85,12 @@ pub fn Replica.query(edit self, request: Region) -> Answer {
   answer
 }
 
-pub fn Replica.cancel(edit self, unwanted: Region) {
+// Returns what's still to be fetched.
+pub fn Replica.cancel(edit self, unwanted: Region) -> List<Region> {
+  @drop_damaged(@layout().whole_table())
   @saved.coverage.cancel(unwanted)
   @commit()
+  @saved.coverage.to_fetch(@layout().whole_table(), @now)
 }
 
 // Another master would call regions empty only because it has a different table.
@@ -81,6 +109,7 @@ pub fn Replica.fetch(edit self, source: Master, part: Region) -> Download? {
 
   if source.id() != @saved.master_id { fail WrongMaster {} }
   _ = @saved.coverage.expire(@now)
+  @drop_damaged(@layout().whole_table())
   regions = @saved.coverage.to_fetch(part, @now)
   if regions.is_empty() {
     @commit()

@@ -12,7 +12,8 @@ pub fn plan(layout: Schema, parts: Plan) -> Text {
 }
 
 pub fn status(layout: Schema, state: Coverage, now: Moment) -> Text {
-  var text = section(layout, "held", state.held(now)) + to_fetch(layout, state, now)
+  var text = section(layout, "held", state.held(now))
+  text.add(section(layout, "to fetch", state.to_fetch(layout.whole_table(), now)))
   for download in state.downloads {
     text.add(section(layout, summary(download, now), download.regions))
   }
@@ -33,10 +34,6 @@ fn summary(download: Download, now: Moment) -> Text {
 }
 
 fn to_minute(moment: Moment) -> Text { "{time.format(moment)[..16]}Z" }
-
-pub fn to_fetch(layout: Schema, state: Coverage, now: Moment) -> Text {
-  section(layout, "to fetch", state.to_fetch(layout.whole_table(), now))
-}
 
 // A heading, and a line for each region.
 pub fn section(layout: Schema, heading: Str, regions: [Region]) -> Text {

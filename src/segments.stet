@@ -56,6 +56,11 @@ pub fn Segment.read(self, folder: Path) -> List<Row> {
   take contents.rows
 }
 
+pub fn Segment.is_intact(self, folder: Path) -> Bool {
+  _ = @read_checked(folder) catch Damaged(_) { return false }
+  true
+}
+
 fn Segment.read_checked(self, folder: Path) -> List<u8> {
   encoded = io.read("{folder}/{@name()}") catch io.Error { reason: :missing, .. } {
     fail @damaged(folder)
