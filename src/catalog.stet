@@ -50,23 +50,29 @@ pub fn commit(folder: Path, role: Role, contents: [u8], in_use: [Segment]) {
   claim if succeeds { save returned _ }
 
   save(folder, role, contents)
-  sweep(folder, in_use) catch e {
-    Log.line("remainder: the change is saved, but some unused files are left: {e}")
-  }
+  numbers = Set.of(in_use.map(segment => segment.number))
+  sweep(folder, number => not numbers.has(number))
 }
+
+// Removes the segments of a change that failed before its commit, which may have filled the disk.
+// No catalog has ever named a number from `first_new` on.
+pub fn abandon(folder: Path, first_new: Int) { sweep(folder, number => number >= first_new) }
 
 fn save(folder: Path, role: Role, contents: [u8]) {
   io.save("{folder}/{role.name}", concat([crc.crc32c(0, contents).le_bytes(), contents]))
 }
 
-// Removes the segments that were replaced, and whatever an interrupted command left behind.
-fn sweep(folder: Path, in_use: [Segment]) {
-  names_in_use = Set.of(in_use.map(segment => segment.name()))
-  for name in io.list_names(folder) {
-    if segments.is_segment_name(name) and not names_in_use.has(name) {
-      io.remove("{folder}/{name}", durable: false)
+// A failure here harms no data, and the next commit tries again.
+fn sweep(folder: Path, is_unused: fn(Int) -> Bool) {
+  {
+    for name in io.list_names(folder) {
+      if segments.number_in(name) is some(number) and is_unused(number) {
+        io.remove("{folder}/{name}", durable: false)
+      }
     }
-  }
 
-  _ = file_changes.remove_temps(folder)
+    _ = file_changes.remove_temps(folder)
+  } catch e {
+    Log.line("remainder: some unused files are left: {e}")
+  }
 }

@@ -25,6 +25,7 @@ type Command =
   | query(replica: cli.File, conditions: List<Text>)  // print the local rows, and queue the rest
   | fetch(replica: cli.File, master: cli.File, conditions: List<Text>)  // download the queue
   | status(replica: cli.File)  // show what's held and what's left to fetch
+  | downloads(replica: cli.File)  // list each download, and when it expires
   | cancel(replica: cli.File, conditions: List<Text>)  // take a region off the queue
   | expire(replica: cli.File)  // free the space of expired downloads
 
@@ -58,6 +59,7 @@ fn run(command: Command) -> Reply {
     :query(folder, words) => query(folder.path(), words)
     :fetch(folder, source, words) => fetch(folder.path(), source.path(), words)
     :status(folder) => status(folder.path())
+    :downloads(folder) => downloads(folder.path())
     :cancel(folder, words) => cancel(folder.path(), words)
     :expire(folder) => expire(folder.path())
   }
@@ -125,6 +127,12 @@ fn status(folder: Path) -> Reply {
   var store = replica.open(folder)
   coverage = store.checked_coverage()
   Reply { output: report.status(store.layout(), coverage, store.now) }
+}
+
+fn downloads(folder: Path) -> Reply {
+  var store = replica.open(folder)
+  coverage = store.checked_coverage()
+  Reply { output: report.downloads(store.layout(), coverage, store.now) }
 }
 
 fn cancel(folder: Path, words: [Text]) -> Reply {

@@ -1,7 +1,7 @@
 // These tests run the real main on a simulated machine.
 import tasks
 import server/scenarios {
-  CommandResult, check_all_or_nothing, check_concurrent, read_file_bytes, run_command,
+  CommandResult, check_all_or_nothing, check_concurrent, main_host, read_file_bytes, run_command,
   start_command, write_file,
 }
 
@@ -45,11 +45,6 @@ fn ask(request: Str) { expect run_command("query phone {request}").exit_code == 
 fn hold(request: Str) {
   ask(request)
   _ = output_of("fetch phone office")
-}
-
-// The start of the status, which has no times in it.
-fn held_and_to_fetch() -> Text {
-  output_of("status phone").lines().split_where(line => line.contains(" fetched "))[0].join("\n")
 }
 
 fn damage(path: Str) {
@@ -161,8 +156,8 @@ test "only the remainder of a request is fetched" with scenarios {
 
     expect output_of("fetch phone office") == "fetched 2 rows:\n{remainder}"
     expect output_of("query phone {request}") == header + row_1 + row_2 + row_3
-    expect held_and_to_fetch()
-      == "held:\n  village=Bangula,Dolo date=2026-01-01..2026-02-28\nto fetch: nothing"
+    expect output_of("status phone")
+      == "held:\n  village=Bangula,Dolo date=2026-01-01..2026-02-28\nto fetch: nothing\n"
   })
 }
 
@@ -190,11 +185,11 @@ test "an expired download gives no rows, and `expire` frees its space" with scen
     hold("village=Bangula")
     _ = tasks.sleep(200h)
     expect run_command("query phone village=Dolo,Bangula").stdout == header + row_3
-    expect output_of("status phone").contains(", expired:\n  village=Dolo\n")
+    expect output_of("downloads phone").contains(", expired:\n  village=Dolo\n")
     expect read_file_bytes("phone/rows-1") is not none
     expect output_of("expire phone") == "removed 1 download\n"
     expect read_file_bytes("phone/rows-1") is none
-    expect held_and_to_fetch() == "held:\n  village=Bangula\nto fetch:\n  village=Dolo"
+    expect output_of("status phone") == "held:\n  village=Bangula\nto fetch:\n  village=Dolo\n"
   })
 }
 
@@ -202,7 +197,7 @@ test "a fetch with conditions leaves the rest of the queue" with scenarios {
   with_replica(() => {
     ask("village=Dolo,Bangula")
     expect output_of("fetch phone office village!=Dolo") == "fetched 1 row:\n  village=Bangula\n"
-    expect held_and_to_fetch() == "held:\n  village=Bangula\nto fetch:\n  village=Dolo"
+    expect output_of("status phone") == "held:\n  village=Bangula\nto fetch:\n  village=Dolo\n"
   })
 }
 
@@ -216,7 +211,7 @@ test "a master that's absent, damaged or another one never makes a region held" 
     expect run_command("fetch phone other")
       == refusal(1, "the replica was cloned from another master")
     expect run_command("fetch phone office") == refusal(1, "office/rows-1 is missing or damaged")
-    expect held_and_to_fetch() == "held: nothing\nto fetch:\n  village=Dolo"
+    expect output_of("status phone") == "held: nothing\nto fetch:\n  village=Dolo\n"
   })
 }
 
@@ -259,17 +254,94 @@ test "a damaged catalog is reported, and not taken for an empty one" with scenar
   })
 }
 
+test "on a full disk, a query still gives its rows, and a fetch holds nothing" with scenarios {
+  with_replica(() => {
+    hold("village=Dolo")
+    ask("village=Bangula")
+    main_host().edit_disk(disk => disk.free_bytes = 0)
+    answer = run_command("query phone")
+    expect (answer.exit_code, answer.stdout) == (1, header + row_1 + row_2)
+    expect answer.stderr.starts_with("incomplete, and not queued:\n  village!=Dolo\n")
+    expect run_command("fetch phone office").exit_code == 1
+    expect output_of("status phone") == "held:\n  village=Dolo\nto fetch:\n  village=Bangula\n"
+  })
+}
+
+// The master has two segments, and the replica has queued the whole table.
+fn with_long_fetch(scene: fn()) {
+  with_replica(() => {
+    more = List.filled_by(segments.rows_per_segment, i => "{i + 5},Ngabu,Malda,2026-04-01\n")
+    _ = output_of("put office -", header + more.join(""))
+    ask("")
+    scene()
+  })
+}
+
+test "a fetch that loses the master halfway holds nothing, and frees what it wrote" with scenarios {
+  with_long_fetch(() => {
+    damage("office/rows-3")
+    expect run_command("fetch phone office") == refusal(1, "office/rows-3 is missing or damaged")
+    expect output_of("status phone") == "held: nothing\nto fetch:\n  (the whole table)\n"
+    expect read_file_bytes("phone/rows-1") is none
+  })
+}
+
+test "a fetch doesn't read a part of the master that can't have its rows" with scenarios {
+  with_long_fetch(() => {
+    damage("office/rows-3")
+    expect output_of("fetch phone office village=Dolo") == "fetched 2 rows:\n  village=Dolo\n"
+  })
+}
+
+// The next fetch has to drop an expired download, store a new one, and rewrite a third, which has a
+// row that moved.
+fn with_busy_replica(scene: fn()) {
+  with_replica(() => {
+    hold("village='Nchalo Boma'")
+    _ = tasks.sleep(200h)
+    hold("village=Dolo")
+    _ = tasks.sleep(200h)
+    _ = output_of("put office move.csv")
+    ask("village=Bangula,Ngabu")
+    scene()
+  })
+}
+
+const replica_state: List<Text> = [
+  "status phone",
+  "query phone village=Dolo",
+  "query phone village=Bangula,Ngabu",
+]
+
+test "whatever fails, a region is held with all its rows, or is still queued" with scenarios {
+  with_busy_replica(() => check_all_or_nothing("fetch phone office", reads: replica_state))
+}
+
+test "whatever fails, the queue and the downloads are the old ones or the new" with scenarios {
+  command = each("cancel phone village=Ngabu", "expire phone")
+  with_busy_replica(() => check_all_or_nothing(command, reads: ["status phone", "downloads phone"]))
+}
+
+test "whatever fails, a new replica is there whole or not at all" with scenarios {
+  with_master(() => check_all_or_nothing("clone office phone", reads: ["status phone"]))
+}
+
 table Concurrent | arguments: Str {
   put            | "put office move.csv"
   delete         | "delete office village=Bangula"
   select         | "select office"
+  fetch          | "fetch phone office"
+  query          | "query phone pump=Afridev"
+  cancel         | "cancel phone village=Bangula"
+  expire         | "expire phone"
 }
 
 test "two commands at once act as if one ran after the other" (
   first: Concurrent,
   second: Concurrent,
 ) with scenarios {
-  with_master(() => check_concurrent(first.arguments, second.arguments, reads: ["select office"]))
+  reads: List<Text> = ["select office", "status phone"]
+  with_busy_replica(() => check_concurrent(first.arguments, second.arguments, reads))
 }
 
 test "a reader that goes away ends the tool with 141" with scenarios {

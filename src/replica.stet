@@ -98,13 +98,9 @@ pub data WrongMaster {}
 
 // Downloads what's queued in this part of the table. Returns none if there's nothing to fetch.
 pub fn Replica.fetch(edit self, source: Master, part: Region) -> Download? {
-  // A region is held only after every read of the master and every save of its rows has succeeded.
-  claim before Coverage.record(_, download) {
-    last copy_rows(regions: asked) returned rows
-      and identical(download.regions, asked)
-      and identical(download.segments, rows.segments)
-      and segments.save never failed
-      and Segment.read never failed
+  // A region is held only after the whole of its download has succeeded.
+  claim before Coverage.record(_, recorded) {
+    last Replica.download returned stored and identical(recorded, stored)
   }
 
   if source.id() != @saved.master_id { fail WrongMaster {} }
@@ -116,18 +112,30 @@ pub fn Replica.fetch(edit self, source: Master, part: Region) -> Download? {
     return none
   }
 
-  copied = copy_rows(source, regions, @folder, edit @saved.next_segment)
-  @remove_older_copies(copied.keys)
-  download = Download {
-    regions,
-    fetched_at: @now,
-    expires_at: @now + @saved.lifetime,
-    segments: copied.segments,
+  first_new = @saved.next_segment
+  download = @download(source, regions) catch e {
+    catalog.abandon(@folder, first_new)
+    fail e
   }
 
   @saved.coverage.record(download)
   @commit()
   download
+}
+
+// Stores the regions' rows, which don't count until they're recorded and committed.
+fn Replica.download(edit self, source: Master, regions: [Region]) -> Download {
+  claim if succeeds { segments.save never failed and Segment.read never failed }
+  claim if succeeds { identical(result.regions, regions) }
+
+  copied = copy_rows(source, regions, @folder, edit @saved.next_segment)
+  @remove_older_copies(copied.keys)
+  Download {
+    regions,
+    fetched_at: @now,
+    expires_at: @now + @saved.lifetime,
+    segments: copied.segments,
+  }
 }
 
 data Copied { segments: List<Segment>, keys: Set<Value> }

@@ -12,13 +12,15 @@ pub fn plan(layout: Schema, parts: Plan) -> Text {
 }
 
 pub fn status(layout: Schema, state: Coverage, now: Moment) -> Text {
-  var text = section(layout, "held", state.held(now))
-  text.add(section(layout, "to fetch", state.to_fetch(layout.whole_table(), now)))
-  for download in state.downloads {
-    text.add(section(layout, summary(download, now), download.regions))
-  }
+  section(layout, "held", state.held(now))
+    + section(layout, "to fetch", state.to_fetch(layout.whole_table(), now))
+}
 
-  text
+pub fn downloads(layout: Schema, state: Coverage, now: Moment) -> Text {
+  if state.downloads.is_empty() { return "no downloads\n" }
+  state.downloads
+    .map(download => section(layout, summary(download, now), download.regions))
+    .join("")
 }
 
 fn summary(download: Download, now: Moment) -> Text {

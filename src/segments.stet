@@ -32,9 +32,8 @@ const name_prefix = "rows-"
 
 pub fn Segment.name(self) -> Text { "{name_prefix}{@number}" }
 
-pub fn is_segment_name(name: Str) -> Bool {
-  name.strip_prefix(name_prefix) is some(digits) and digits.parse_digits(10) is not none
-}
+// Returns none if the file isn't a segment's.
+pub fn number_in(name: Str) -> Int? { (try name.strip_prefix(name_prefix)).parse_digits(10) }
 
 // Takes the file's number from the catalog's counter, so that it can't replace one that's in use.
 pub fn save(folder: Path, edit next_number: Int, take rows: List<Row>) -> Segment {
