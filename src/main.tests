@@ -1,9 +1,11 @@
 // These tests run the real main on a simulated machine.
+import shlex
 import tasks
 import server/scenarios {
   CommandResult, check_all_or_nothing, check_concurrent, main_host, read_file_bytes, run_command,
   start_command, write_file,
 }
+import ./region
 
 const header = "id,village,pump,date\n"
 const row_1 = "1,Dolo,Afridev,2026-01-05\n"
@@ -349,5 +351,169 @@ test "a reader that goes away ends the tool with 141" with scenarios {
     process = start_command("select office")
     process.close_output()
     expect process.wait_for_exit(1m) == 141
+  })
+}
+
+// ## A model
+// It knows nothing of regions: it keeps a note for each row that the table could have.
+type Small = Int where 1 <= it <= 3
+
+data Cell { id: Small, village: Small, day: Small }
+
+fn Cell.line(self) -> Text { "{@id},v{@village},2026-01-0{@day}\n" }
+
+fn all_cells() -> List<Cell> {
+  var cells = List<Cell>()
+  for id in 1..=3 {
+    for village in 1..=3 {
+      for day in 1..=3 { cells.push(Cell { id, village, day }) }
+    }
+  }
+
+  cells
+}
+
+type Condition =
+  | id_is_not(Small)
+  | in_villages(Small, Small)
+  | not_in(Small)
+  | since(Small)
+  | until(Small)
+
+fn Condition.allows(self, cell: Cell) -> Bool {
+  match self {
+    :id_is_not(id) => cell.id != id
+    :in_villages(a, b) => cell.village == a or cell.village == b
+    :not_in(village) => cell.village != village
+    :since(day) => cell.day >= day
+    :until(day) => cell.day <= day
+  }
+}
+
+fn Condition.word(self) -> Text {
+  match self {
+    :id_is_not(id) => "id!={id}"
+    :in_villages(a, b) => "village=v{a},v{b}"
+    :not_in(village) => "village!=v{village}"
+    :since(day) => "date=2026-01-0{day}.."
+    :until(day) => "date=..2026-01-0{day}"
+  }
+}
+
+type Request = List<Condition> where it.size <= 2
+
+fn words_of(request: [Condition]) -> Text { request.map(condition => condition.word()).join(" ") }
+
+fn cells_in(request: [Condition]) -> List<Cell> {
+  all_cells().filter(cell => request.all(condition => condition.allows(cell)))
+}
+
+// The cells of each region that's printed under the heading. One that's in two is listed twice.
+fn cells_under(heading: Str, output: Str) -> List<Cell> {
+  layout = schema.parse(["id:number", "village:text", "date:date"])
+  var pieces = List<region.Region>(), is_under = false
+  for line in output.lines() {
+    if not line.starts_with("  ") {
+      is_under = line.starts_with(heading)
+    } else if is_under {
+      words = shlex.split(line.replace("(the whole table)", "")) else panic("bad quotes")
+      pieces.push(conditions.parse(layout, words))
+    }
+  }
+
+  all_cells().flat_map(cell => {
+    row = row_csv.read(layout, "id,village,date\n{cell.line()}")[0]
+    List.filled(pieces.count(piece => piece.has(row)), cell)
+  })
+}
+
+type Step =
+  | put(Cell)
+  | delete(Small)
+  | query(Request)
+  | fetch(Request)
+  | query_and_fetch(Request)
+  | cancel(Request)
+  | expire
+  | wait_a_day
+
+type Model {
+  master: Map<Int, Cell> = Map(),
+  replica: Map<Int, Cell> = Map(),  // The newest copy that was fetched of each row.
+  days_left: Map<Cell, Int> = Map(),
+  queued: Set<Cell> = Set(),
+}
+
+fn Model.holds(self, cell: Cell) -> Bool { @days_left.get(cell) is some(days) and days > 0 }
+
+fn Model.query(edit self, request: [Condition]) {
+  cells = cells_in(request)
+  (local, remaining) = (cells.filter(cell => @holds(cell)), cells.filter(cell => not @holds(cell)))
+  parts = output_of("plan phone {words_of(request)}")
+  expect cells_under("local", parts) == local
+  expect cells_under("remaining", parts) == remaining
+
+  answer = run_command("query phone {words_of(request)}")
+  rows = local.filter(cell => @replica.get(cell.id) == cell).map(cell => cell.line())
+  expect answer.stdout == "id,village,date\n{rows.join("")}"
+  expect answer.exit_code == if parts.ends_with("remaining: nothing\n") { 0 } else { 3 }
+  expect cells_under("incomplete", answer.stderr) == remaining
+  @queued.extend(remaining)
+}
+
+fn Model.fetch(edit self, request: [Condition]) {
+  wanted = cells_in(request).filter(cell => @queued.has(cell))
+  expect cells_under("fetched", output_of("fetch phone office {words_of(request)}")) == wanted
+  @replica.retain((_, cell) => not wanted.has(cell))
+  for cell in wanted {
+    @queued.swap_remove(cell)
+    @days_left[cell] = 2
+    if @master.get(cell.id) == cell { @replica[cell.id] = cell }
+  }
+}
+
+fn Model.take_step(edit self, step: Step) {
+  match step {
+    :put(cell) => {
+      _ = output_of("put office -", "id,village,date\n{cell.line()}")
+      @master[cell.id] = cell
+    }
+    :delete(id) => {
+      _ = output_of("delete office id={id}")
+      _ = @master.swap_remove(id)
+    }
+    :query(request) => @query(request)
+    :fetch(request) => @fetch(request)
+    :query_and_fetch(request) => {
+      @query(request)
+      @fetch([])
+    }
+    :cancel(request) => {
+      _ = output_of("cancel phone {words_of(request)}")
+      for cell in cells_in(request) { @queued.swap_remove(cell) }
+    }
+    :expire => _ = output_of("expire phone")
+    :wait_a_day => {
+      _ = tasks.sleep(24h)
+      for _, edit days in @days_left { days -= 1 }
+    }
+  }
+
+  state = output_of("status phone")
+  expect cells_under("held", state) == all_cells().filter(cell => @holds(cell))
+  expect cells_under("to fetch", state) == all_cells().filter(cell => @queued.has(cell))
+}
+
+type Steps = List<Step> where it.size <= 20
+
+test "any run of commands matches the model" (first_rows: [Cell; 3], steps: Steps) with scenarios {
+  set_time_limit(120s)
+  scenarios.run(main, autostart: false, () => {
+    _ = output_of("create office id:number village:text date:date")
+    _ = output_of("clone office phone --keep 2d")
+    var model = Model {}
+    for cell in first_rows { model.take_step(:put(cell)) }
+    for step in steps { model.take_step(step) }
+    model.query([])
   })
 }
