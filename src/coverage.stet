@@ -102,17 +102,7 @@ pub fn Coverage.enqueue(edit self, regions: [Region]) {
 
   claim identical(@downloads, old @downloads)
 
-  for at, piece in regions {
-    invariant every row: Row {
-      @has_queued(row) == ((old self).has_queued(row) or times_in(regions[..at], row) > 0)
-    }
-
-    invariant if is_disjoint(old @queue) { is_disjoint(@queue) }
-
-    @queue.append(planner.subtract([piece], @queue))
-  }
-
-  @queue = planner.combine(@queue)
+  @queue = planner.union(@queue, regions)
 }
 
 pub fn Coverage.cancel(edit self, unwanted: Region) {

@@ -30,6 +30,26 @@ pub fn subtract(regions: [Region], holes: [Region]) -> List<Region> {
   combine(split(regions, holes).remaining)
 }
 
+// Where a new region overlaps old ones, it's the old ones that are cut. So a wide request swallows
+// the narrow ones before it, and isn't broken up by them.
+pub fn union(regions: [Region], more: [Region]) -> List<Region> {
+  claim every row: Row {
+    times_in(result, row) == if times_in(more, row) > 0 { 1 } else { times_in(regions, row) }
+  }
+
+  var all = copy regions
+  for at, piece in more {
+    invariant every row: Row {
+      times_in(all, row) == if times_in(more[..at], row) > 0 { 1 } else { times_in(regions, row) }
+    }
+
+    all = split_by_one(all, piece).remaining
+    all.push(piece)
+  }
+
+  combine(all)
+}
+
 // Returns the parts of the regions that are inside the window.
 pub fn clip(regions: [Region], window: Region) -> List<Region> {
   claim every row: Row {
@@ -39,33 +59,81 @@ pub fn clip(regions: [Region], window: Region) -> List<Region> {
   split_by_one(regions, window).local
 }
 
+// A piece that's still to be split, and the positions of the held regions that overlap it.
+data Unsplit { piece: Region, nearby: List<Int> }
+
+// Whether `nearby` has each held region that shares a row with the piece.
+spec fn has_all_nearby(piece: Region, nearby: [Int], held: [Region]) -> Bool {
+  every at in 0..held.size {
+    nearby.has(at) or every row: Row { not (piece.has(row) and held[at].has(row)) }
+  }
+}
+
+fn unsplit(pieces: [Region], candidates: [Int], held: [Region]) -> List<Unsplit> {
+  proved require every piece in pieces { has_all_nearby(piece, candidates, held) }
+
+  claim every each in result { has_all_nearby(each.piece, each.nearby, held) }
+  claim every row: Row {
+    result.count(each => each.piece.has(row)) == times_in(pieces, row)
+  }
+
+  var waiting = List<Unsplit>()
+  for done, piece in pieces {
+    invariant every each in waiting { has_all_nearby(each.piece, each.nearby, held) }
+    invariant every row: Row {
+      waiting.count(each => each.piece.has(row)) == times_in(pieces[..done], row)
+    }
+
+    waiting.push(Unsplit { piece, nearby: candidates.filter(at => held[at].overlaps(piece)) })
+  }
+
+  waiting
+}
+
+// Each slice of a piece is only compared with the held regions that overlapped that piece, so the
+// lists to search get shorter as the pieces get smaller.
 fn split(regions: [Region], held: [Region]) -> Plan {
   claim every row: Row {
     times_in(result.local, row) + times_in(result.remaining, row) == times_in(regions, row)
   }
 
   claim every row: Row {
-    times_in(result.remaining, row)
-      == if times_in(held, row) > 0 { 0 } else { times_in(regions, row) }
+    if times_in(held, row) > 0 {
+      times_in(result.remaining, row) == 0
+    } else {
+      times_in(result.local, row) == 0
+    }
   }
 
-  var parts = Plan { local: [], remaining: regions }
-  for at, hole in held {
+  all_held = List.filled_by(held.size, at => at)
+  var waiting = unsplit(regions, all_held, held)
+  var local = List<Region>(), remaining = List<Region>()
+  while waiting.pop() is some(next) {
+    invariant every each in waiting { has_all_nearby(each.piece, each.nearby, held) }
     invariant every row: Row {
-      times_in(parts.local, row) + times_in(parts.remaining, row) == times_in(regions, row)
+      times_in(local, row) + times_in(remaining, row) + waiting.count(each => each.piece.has(row))
+        == times_in(regions, row)
     }
 
     invariant every row: Row {
-      times_in(parts.remaining, row)
-        == if times_in(held[..at], row) > 0 { 0 } else { times_in(regions, row) }
+      if times_in(held, row) > 0 {
+        times_in(remaining, row) == 0
+      } else {
+        times_in(local, row) == 0
+      }
     }
 
-    cut = split_by_one(take parts.remaining, hole)
-    parts.local.append(take cut.local)
-    parts.remaining = take cut.remaining
+    if next.nearby.is_empty() {
+      remaining.push(next.piece)
+      continue
+    }
+
+    cut = next.piece.cut(held[next.nearby[0]])
+    if cut.inside is some(shared) { local.push(shared) }
+    waiting.append(unsplit(cut.outside, next.nearby, held))
   }
 
-  parts
+  Plan { local, remaining }
 }
 
 fn split_by_one(take regions: List<Region>, hole: Region) -> Plan {
@@ -101,46 +169,42 @@ fn split_by_one(take regions: List<Region>, hole: Region) -> Plan {
 }
 
 // Joins neighbors until no two are left.
-pub fn combine(regions: [Region]) -> List<Region> {
-  claim every row: Row { times_in(result, row) == times_in(regions, row) }
+pub fn combine(take regions: List<Region>) -> List<Region> {
+  claim every row: Row { times_in(result, row) == times_in(old regions, row) }
 
-  var combined = List<Region>()
-  for at, next in regions {
-    invariant every row: Row { times_in(combined, row) == times_in(regions[..at], row) }
+  var joined = regions
+  while joined.size > 1 {
+    invariant every row: Row { times_in(joined, row) == times_in(old regions, row) }
 
-    var growing = copy next
-    while take_neighbor(edit combined, growing) is some(both) {
-      invariant every row: Row {
-        times_in(combined, row) + Int(growing.has(row)) == times_in(regions[..at + 1], row)
-      }
+    size_before = joined.size
+    for column in reverse 0..joined[0].columns.size {
+      invariant every row: Row { times_in(joined, row) == times_in(old regions, row) }
 
-      growing = both
+      joined = join_along(joined, column)
     }
 
-    combined.push(growing)
+    if joined.size == size_before { break }
   }
 
-  combined
+  joined
 }
 
-// Removes one of the region's neighbors from the list, and returns the two joined.
-fn take_neighbor(edit regions: List<Region>, lone: Region) -> Region? {
-  claim if result is some(both) {
-    every row: Row {
-      times_in(regions, row) + Int(both.has(row)) == times_in(old regions, row) + Int(lone.has(row))
-    }
-  } else {
-    identical(regions, old regions)
-  }
+// The hash only suggests a neighbor, and `join` decides.
+fn join_along(take regions: List<Region>, column: Int) -> List<Region> {
+  claim every row: Row { times_in(result, row) == times_in(old regions, row) }
 
-  for at in 0..regions.size {
-    invariant identical(regions, old regions)
+  var joined = List<Region>(), places = Map<u64, Int>()
+  for at, piece in take regions {
+    invariant every row: Row { times_in(joined, row) == times_in((old regions)[..at], row) }
 
-    if regions[at].join(lone) is some(both) {
-      _ = regions.remove(at)
-      return both
+    hash = piece.hash_without(column)
+    if places.get(hash) is some(place) and joined[place].join(piece) is some(both) {
+      joined[place] = both
+    } else {
+      places[hash] = joined.size
+      joined.push(piece)
     }
   }
 
-  none
+  joined
 }

@@ -3,7 +3,9 @@ import ./samples { Sketch, all_rows, block }
 test "the remainder is what the held regions leave out" {
   parts = plan(block([:bangula, :dolo], (0, 3)), [block([:dolo, :chapananga], (0, 1))])
   expect parts.local == [block([:dolo], (0, 1))]
-  expect parts.remaining == [block([:bangula], (0, 3)), block([:dolo], (2, 3))]
+  expect parts.remaining.size == 2
+  expect parts.remaining.has(block([:bangula], (0, 3)))
+    and parts.remaining.has(block([:dolo], (2, 3)))
 }
 
 test "four quarters combine into one region, even if a corner comes second" {

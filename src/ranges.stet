@@ -1,5 +1,6 @@
 // Sets of whole numbers, such as "up to 5, and 9 to 12".
 import bytes { Bytes }
+import splitmix
 
 // Going up the number line, each edge is the first number on the other side: the set starts there,
 // or has just ended. Each set can be written in only one way, so ranges that touch are always one
@@ -91,6 +92,45 @@ pub fn Ranges.intersection(self, other: Ranges) -> Ranges {
   }
 
   Ranges { starts_inside, edges }
+}
+
+// Like `intersection`, but stops at the first common member, and builds nothing.
+pub fn Ranges.overlaps(self, other: Ranges) -> Bool {
+  claim if not result {
+    every n: Int { not (@has(n) and other.has(n)) }
+  }
+
+  var mine = 0, theirs = 0
+  spec var reached = Int.min_value() - 1
+  while not (@is_inside_after(mine) and other.is_inside_after(theirs)) {
+    invariant is_place_of(@edges, mine, reached) and is_place_of(other.edges, theirs, reached)
+    invariant every n: Int {
+      if n < reached { not (@has(n) and other.has(n)) }
+    }
+
+    prove every n: Int {
+      if reached <= n and is_before(n, @edges, mine) and is_before(n, other.edges, theirs) {
+        edges_up_to(@edges, n) == mine and edges_up_to(other.edges, n) == theirs
+      }
+    } by {
+      counts_to_place(@edges, mine, n)
+      counts_to_place(other.edges, theirs, n)
+    }
+
+    if mine == @edges.size and theirs == other.edges.size { return false }
+    edge = min(@edges.get(mine) else Int.max_value(), other.edges.get(theirs) else Int.max_value())
+    if @edges.get(mine) == edge { mine += 1 }
+    if other.edges.get(theirs) == edge { theirs += 1 }
+    spec reached = edge
+  }
+
+  true
+}
+
+pub fn Ranges.hash(self) -> u64 {
+  var hash = u64(Int(@starts_inside)) +% splitmix.increment
+  for edge in @edges { hash = splitmix.mix(splitmix.mix(hash) ^ u64.wrap(edge)) }
+  hash
 }
 
 // The set's ranges, in order.

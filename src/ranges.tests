@@ -39,3 +39,11 @@ test "a set is written in only one way" (holes: List<(Point, Point)>) {
   expect without(holes) == without(holes.reversed())
   expect without(holes).is_empty() == without(holes).spans().is_empty()
 }
+
+test "sets overlap if their intersection has something" (
+  a: List<(Point, Point)>,
+  b: List<(Point, Point)>,
+) {
+  (first, second) = (without(a), without(b).complement())
+  expect first.overlaps(second) == not first.intersection(second).is_empty()
+}

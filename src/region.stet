@@ -1,4 +1,5 @@
 // A region of a table: the rows that meet one condition in each column.
+import splitmix
 import ./values { Value, Values }
 
 pub type Row = List<Value>
@@ -87,6 +88,18 @@ pub fn Region.join(self, other: Region) -> Region? {
   at = try differing
   if @columns[at].overlaps(other.columns[at]) { return none }
   @with_column(at, @columns[at].union(other.columns[at]))
+}
+
+// Regions that differ only in this column have the same hash.
+pub fn Region.hash_without(self, column: Int) -> u64 {
+  var hash: u64 = 0
+  for at, allowed in @columns {
+    if at != column {
+      hash = splitmix.mix(hash +% splitmix.increment) ^ allowed.hash()
+    }
+  }
+
+  hash
 }
 
 fn Region.with_column(self, at: Int, take allowed: Values) -> Region {

@@ -1,4 +1,6 @@
 // The values in a table's cells, and the sets of them that a condition allows in one column.
+import fnv
+import splitmix
 import ./ranges { Ranges }
 
 // A date is kept as its day number.
@@ -67,7 +69,29 @@ pub fn Values.overlaps(self, other: Values) -> Bool {
     every value: Value { not (@has(value) and other.has(value)) }
   }
 
-  not @intersection(other).is_empty()
+  match (self, other) {
+    (:only(a), :only(b)) => if a.size < b.size { b.has_any(a) } else { a.has_any(b) }
+    (:only(a), :all_but(b)) => not b.has_all(a)
+    (:all_but(a), :only(b)) => not a.has_all(b)
+    (:all_but(_), :all_but(_)) => true
+    (:numbers(a), :numbers(b)) => a.overlaps(b)
+    else => panic("a column has texts or numbers, never both")
+  }
+}
+
+// Equal sets have the same hash, in whatever order their texts were added.
+pub fn Values.hash(self) -> u64 {
+  match self {
+    :only(texts) => hash_of(texts)
+    :all_but(texts) => ~hash_of(texts)
+    :numbers(numbers) => numbers.hash()
+  }
+}
+
+fn hash_of(texts: Set<Text>) -> u64 {
+  var sum: u64 = 0
+  for text in texts { sum = sum +% splitmix.mix(fnv.hash_64(text)) }
+  sum
 }
 
 // The other texts, or the other numbers.
