@@ -1,5 +1,6 @@
 // What a replica holds and what it's waiting for. Nothing here touches a file or the clock.
 import bytes { Bytes }
+import ./neighbors
 import ./planner { Plan }
 import ./region { Region, Row, times_in }
 import ./segments { Segment }
@@ -64,7 +65,7 @@ pub fn Coverage.held(self, now: Moment) -> List<Region> {
     if download.is_fresh(now) { regions.extend(download.regions) }
   }
 
-  planner.combine(regions)
+  neighbors.combine(regions)
 }
 
 pub fn Coverage.fresh_segments(self, now: Moment) -> List<Segment> {

@@ -1,4 +1,5 @@
-// Splits a request into what's held and what's missing, and combines neighboring regions.
+// Splits a request into what's held and what's missing.
+import ./neighbors { combine }
 import ./region { Region, Row, times_in }
 
 pub data Plan { local: List<Region>, remaining: List<Region> }
@@ -166,45 +167,4 @@ fn split_by_one(take regions: List<Region>, hole: Region) -> Plan {
   }
 
   Plan { local, remaining }
-}
-
-// Joins neighbors until no two are left.
-pub fn combine(take regions: List<Region>) -> List<Region> {
-  claim every row: Row { times_in(result, row) == times_in(old regions, row) }
-
-  var joined = regions
-  while joined.size > 1 {
-    invariant every row: Row { times_in(joined, row) == times_in(old regions, row) }
-
-    size_before = joined.size
-    for column in reverse 0..joined[0].columns.size {
-      invariant every row: Row { times_in(joined, row) == times_in(old regions, row) }
-
-      joined = join_along(joined, column)
-    }
-
-    if joined.size == size_before { break }
-  }
-
-  joined
-}
-
-// The hash only suggests a neighbor, and `join` decides.
-fn join_along(take regions: List<Region>, column: Int) -> List<Region> {
-  claim every row: Row { times_in(result, row) == times_in(old regions, row) }
-
-  var joined = List<Region>(), places = Map<u64, Int>()
-  for at, piece in take regions {
-    invariant every row: Row { times_in(joined, row) == times_in((old regions)[..at], row) }
-
-    hash = piece.hash_without(column)
-    if places.get(hash) is some(place) and joined[place].join(piece) is some(both) {
-      joined[place] = both
-    } else {
-      places[hash] = joined.size
-      joined.push(piece)
-    }
-  }
-
-  joined
 }

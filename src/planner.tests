@@ -8,14 +8,10 @@ test "the remainder is what the held regions leave out" {
     and parts.remaining.has(block([:dolo], (2, 3)))
 }
 
-test "four quarters combine into one region, even if a corner comes second" {
-  quarters = [
-    block([:dolo], (0, 1)),
-    block([:bangula], (2, 3)),
-    block([:bangula], (0, 1)),
-    block([:dolo], (2, 3)),
-  ]
-  expect combine(quarters) == [block([:bangula, :dolo], (0, 3))]
+test "a plan's pieces combine back into the request" (request: Sketch, held: List<Sketch>) {
+  if request.region().is_empty() { return }
+  parts = plan(request.region(), held.map(sketch => sketch.region()))
+  expect combine(parts.local + parts.remaining) == [request.region()]
 }
 
 test "no piece of a plan is empty, or has a neighbor left" (request: Sketch, held: List<Sketch>) {

@@ -102,7 +102,7 @@ pub fn Region.hash_without(self, column: Int) -> u64 {
   hash
 }
 
-fn Region.with_column(self, at: Int, take allowed: Values) -> Region {
+pub fn Region.with_column(self, at: Int, take allowed: Values) -> Region {
   var columns = copy @columns
   columns[at] = allowed
   Region { columns }
