@@ -504,7 +504,8 @@ fn Model.take_step(edit self, step: Step) {
   expect cells_under("to fetch", state) == all_cells().filter(cell => @queued.has(cell))
 }
 
-type Steps = List<Step> where it.size <= 20
+// Generated lists are mostly too short to move a row between two fetches, so the length is fixed.
+type Steps = [Step; 40]
 
 test "any run of commands matches the model" (first_rows: [Cell; 3], steps: Steps) with scenarios {
   set_time_limit(120s)
