@@ -59,6 +59,9 @@ pub fn commit(folder: Path, role: Role, contents: [u8], in_use: [Segment]) {
 pub fn abandon(folder: Path, first_new: Int) { sweep(folder, number => number >= first_new) }
 
 fn save(folder: Path, role: Role, contents: [u8]) {
+  claim before io.save(_, _, durable) { durable }
+  claim if succeeds { io.save returned _ }
+
   io.save("{folder}/{role.name}", concat([crc.crc32c(0, contents).le_bytes(), contents]))
 }
 

@@ -5,12 +5,16 @@ import io
 import system
 import ./catalog
 import ./conditions
+import ./coverage
 import ./master
 import ./replica
 import ./report
 import ./row_csv
 import ./schema
 import ./segments
+
+// The only way for a region to become held is a fetch, which has its own claim about that.
+claim never uses coverage.Coverage.record except [replica.Replica.fetch]
 
 // Keeps part of a table for use offline, and fetches only what's missing.
 //
@@ -125,14 +129,14 @@ fn fetch(folder: Path, master_folder: Path, words: [Text]) -> Reply {
 
 fn status(folder: Path) -> Reply {
   var store = replica.open(folder)
-  coverage = store.checked_coverage()
-  Reply { output: report.status(store.layout(), coverage, store.now) }
+  state = store.checked_coverage()
+  Reply { output: report.status(store.layout(), state, store.now) }
 }
 
 fn downloads(folder: Path) -> Reply {
   var store = replica.open(folder)
-  coverage = store.checked_coverage()
-  Reply { output: report.downloads(store.layout(), coverage, store.now) }
+  state = store.checked_coverage()
+  Reply { output: report.downloads(store.layout(), state, store.now) }
 }
 
 fn cancel(folder: Path, words: [Text]) -> Reply {
