@@ -17,5 +17,28 @@
 3. A region counts as held only once all its rows are safely stored, whenever the power or the
    connection fails.
 4. I'm never answered from a region that has expired.
-5. A local piece gives me the rows that the master had there when it was fetched, and no row twice.
+5. A local piece gives me the rows that the master had there when it was fetched, apart from any that
+   a later fetch found had moved. I never get a row twice.
 6. What I've queued stays queued until it's held, or I cancel it.
+
+## Other rules
+- A download expires exactly `--keep` after its fetch began. Until then, the master's changes in its
+  regions aren't seen, so a row that moves into a held region is missing from it.
+- If the clock is a whole `--keep` or more behind a download's date, that download counts as
+  expired. Only `fetch` and `expire` delete expired downloads, so a wrong clock in the field loses
+  nothing once it's put right.
+- A fetch is all or nothing. On a poor connection, give it conditions, and fetch a part at a time.
+- A replica only fetches from the master that it was cloned from, or a copy of it, at any path.
+- If one of a download's files is missing or damaged, the whole download stops being held and goes
+  back on the queue, with a warning. A damaged catalog or master is an error, and is left as it is.
+- If a query can't save its queue, it still prints its rows, and exits with 1.
+- Texts match byte for byte, so `dolo` isn't `Dolo`. `village=` matches a blank text. A number or a
+  date can't be blank.
+- `put` refuses the whole file if any row is bad, or two rows have the same key. Its header names
+  all the columns, in any order.
+- Cells are printed unaltered, so a spreadsheet may run one that starts with `=`.
+- Conditions that no row could meet, such as `id=1 id=2`, have a complete, empty answer. A range
+  that ends before it starts is a mistake.
+- Regions aren't always combined into the fewest possible. With thousands of pieces, only those that
+  line up exactly may be joined.
+- `create` and `clone` need a directory that's new or empty.
