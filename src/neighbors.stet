@@ -92,14 +92,8 @@ fn join_neighbors(take regions: List<Region>) -> List<Region> {
 
   var joined = regions
   while joined.size > 1 {
-    invariant every row: Row { times_in(joined, row) == times_in(old regions, row) }
-
     size_before = joined.size
-    for column in reverse 0..joined[0].columns.size {
-      invariant every row: Row { times_in(joined, row) == times_in(old regions, row) }
-
-      joined = join_along(joined, column)
-    }
+    for column in reverse 0..joined[0].columns.size { joined = join_along(joined, column) }
 
     if joined.size == size_before { break }
   }
@@ -112,9 +106,7 @@ fn join_along(take regions: List<Region>, column: Int) -> List<Region> {
   claim every row: Row { times_in(result, row) == times_in(old regions, row) }
 
   var joined = List<Region>(), places = Map<u64, Int>()
-  for at, piece in take regions {
-    invariant every row: Row { times_in(joined, row) == times_in((old regions)[..at], row) }
-
+  for piece in take regions {
     hash = piece.hash_without(column)
     if places.get(hash) is some(place) and joined[place].join(piece) is some(both) {
       joined[place] = both

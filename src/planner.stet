@@ -79,11 +79,8 @@ fn unsplit(pieces: [Region], candidates: [Int], held: [Region]) -> List<Unsplit>
   }
 
   var waiting = List<Unsplit>()
-  for done, piece in pieces {
+  for piece in pieces {
     invariant every each in waiting { has_all_nearby(each.piece, each.nearby, held) }
-    invariant every row: Row {
-      waiting.count(each => each.piece.has(row)) == times_in(pieces[..done], row)
-    }
 
     waiting.push(Unsplit { piece, nearby: candidates.filter(at => held[at].overlaps(piece)) })
   }
@@ -148,10 +145,6 @@ fn split_by_one(take regions: List<Region>, hole: Region) -> Plan {
 
   var local = List<Region>(), remaining = List<Region>()
   for at, piece in take regions {
-    invariant every row: Row {
-      times_in(local, row) == if hole.has(row) { times_in((old regions)[..at], row) } else { 0 }
-    }
-
     invariant every row: Row {
       times_in(remaining, row) == if hole.has(row) { 0 } else { times_in((old regions)[..at], row) }
     }

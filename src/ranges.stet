@@ -30,7 +30,6 @@ pub fn Ranges.has(self, n: Int) -> Bool {
   claim result == @is_inside_after(edges_up_to(@edges, n))
 
   passed = @edges.partition_point(edge => edge <= n)
-  proof counts_to_place(@edges, passed, n)
   @is_inside_after(passed)
 }
 
@@ -58,7 +57,8 @@ pub fn Ranges.intersection(self, other: Ranges) -> Ranges {
   while mine < @edges.size or theirs < other.edges.size {
     invariant is_place_of(@edges, mine, reached) and is_place_of(other.edges, theirs, reached)
     invariant every kept in edges { kept <= reached }
-    invariant every i in 1..edges.size { edges[i - 1] < edges[i] }
+
+    // The walk is inside both sets just when the edges kept so far end inside the result.
     invariant is_inside == (@is_inside_after(mine) and other.is_inside_after(theirs))
     invariant is_inside == (starts_inside == (edges.size % 2 == 0))
     invariant every n: Int {
@@ -85,7 +85,6 @@ pub fn Ranges.intersection(self, other: Ranges) -> Ranges {
           and edges_up_to(other.edges, n) == theirs
       }
     } by {
-      counts_to_place(edges, edges.size, n)
       counts_to_place(@edges, mine, n)
       counts_to_place(other.edges, theirs, n)
     }

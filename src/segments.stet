@@ -120,9 +120,6 @@ fn bounds_of(rows: [Row]) -> Region {
   var columns = List<Values>()
   for at, value in rows[0] {
     invariant columns.size == at
-    invariant every row in rows {
-      every i in 0..at { columns[i].has(row[i]) }
-    }
 
     columns.push(if value is :text(_) { text_bounds(rows, at) } else { number_bounds(rows, at) })
   }
