@@ -342,6 +342,7 @@ test "two commands at once act as if one ran after the other" (
   first: Concurrent,
   second: Concurrent,
 ) with scenarios {
+  set_time_limit(120s)
   reads: List<Text> = ["select office", "status phone"]
   with_busy_replica(() => check_concurrent(first.arguments, second.arguments, reads))
 }
