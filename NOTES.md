@@ -30,7 +30,11 @@
 - A fetch is all or nothing. On a poor connection, give it conditions, and fetch a part at a time.
 - A replica only fetches from the master that it was cloned from, or a copy of it, at any path.
 - If one of a download's files is missing or damaged, the whole download stops being held and goes
-  back on the queue, with a warning. A damaged catalog or master is an error, and is left as it is.
+  back on the queue, with a warning. `plan` and `query` only check the files that they'd read.
+- A file that gives an I/O error three times in a row counts as damaged for that command. Its
+  download is held again if the disk recovers, unless a fetch, or a cancel of some of that download,
+  has given it up by then. If a file is forbidden or busy, the command fails.
+- A damaged catalog or master is an error, and is left as it is.
 - If a query can't save its queue, it still prints its rows, and exits with 1.
 - Texts match byte for byte, so `dolo` isn't `Dolo`. `village=` matches a blank text. A number or a
   date can't be blank.

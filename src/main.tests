@@ -1,9 +1,10 @@
 // These tests run the real main on a simulated machine.
 import shlex
+import system { At, FsError }
 import tasks
 import server/scenarios {
-  CommandResult, check_all_or_nothing, check_concurrent, main_host, read_file_bytes, run_command,
-  start_command, write_file,
+  CommandResult, check_all_or_nothing, check_concurrent, main_host, read_file, read_file_bytes,
+  remove_file, run_command, start_command, write_file,
 }
 import ./region
 
@@ -25,8 +26,45 @@ fn refusal(exit_code: u8, message: Str) -> CommandResult {
   CommandResult { exit_code, stderr: "remainder: {message}\n" }
 }
 
+// A memory card with bad spots, which the fake disk can't have. A file "bad/PATH" says why reading
+// or removing PATH fails, and how many more times.
+data BadCard {}
+
+BadCard is Fs {
+  forward begin, write, list, list_with_stat, stat_path, prefetch, mkdir, mkdir_above, rename
+
+  fn read(self, at: At, max_bytes: Int) -> Fs.read {
+    if next_fault(at) is some(reason) { return :failed(reason) }
+    Fs.read(at, max_bytes)
+  }
+
+  fn remove(self, at: At) -> Fs.remove {
+    if next_fault(at) is some(reason) { return :failed(reason) }
+    Fs.remove(at)
+  }
+}
+
+// It doesn't use `write_file`, whose log line would land in a running command's output.
+fn set_fault(path: Str, reason: FsError, times: Int = Int.max_value()) {
+  main_host().edit_disk(disk => disk.write_file("bad/{path}", "{reason.name} {times}"))
+}
+
+fn next_fault(at: At) -> FsError? {
+  :path(path) = at else return none
+  note = try read_file("bad/{path.display()}")
+  (name, times) = note.cut(' ')
+  (reason, times_left) = (try FsError.from_name(name), try (try times).to_int())
+  if times_left == 0 { return none }
+  set_fault(path.display(), reason, times_left - 1)
+  reason
+}
+
+fn main_on_card() -> u8 {
+  with Fs = BadCard {} { main() }
+}
+
 fn with_master(scene: fn()) {
-  scenarios.run(main, autostart: false, () => {
+  scenarios.run(main_on_card, autostart: false, () => {
     write_file("move.csv", header + moved_row_1)
     _ = output_of("create office id:number village:text pump:text date:date")
     _ = output_of("put office -", header + row_4 + row_3 + row_2 + row_1)
@@ -49,9 +87,17 @@ fn hold(request: Str) {
   _ = output_of("fetch phone office")
 }
 
-fn damage(path: Str) {
+type Damage = flipped_bit | cut_short | missing | unreadable
+
+fn damage(path: Str, how: Damage = :flipped_bit) {
   var contents = read_file_bytes(path) else panic("there's no {path}")
-  contents[contents.size / 2] ^= 1
+  match how {
+    :flipped_bit => contents[contents.size / 2] ^= 1
+    :cut_short => contents.truncate(contents.size / 2)
+    :missing => return remove_file(path)
+    :unreadable => return set_fault(path, :other)
+  }
+
   write_file(path, contents)
 }
 
@@ -231,18 +277,74 @@ test "a download with a damaged file isn't held, and the next fetch mends it" wi
   with_replica(() => {
     hold("village=Dolo")
     hold("village=Bangula")
-    damage("phone/rows-1")
+    how = each(Damage.all)
+    damage("phone/rows-1", how)
     expect run_command("status phone").stdout
       .starts_with("held:\n  village=Bangula\nto fetch:\n  village=Dolo\n")
     expect run_command("plan phone village=Dolo").stdout.starts_with("local: nothing\n")
     if each(false, true) {
       answer = run_command("query phone village=Dolo,Bangula")
       expect (answer.exit_code, answer.stdout) == (3, header + row_3)
-      expect answer.stderr.contains("rows-1 is missing or damaged")
+      warning = if how is :unreadable { "can't be read" } else { "is missing or damaged" }
+      expect answer.stderr.contains("rows-1 {warning}")
     }
 
     expect run_command("fetch phone office").stdout == "fetched 2 rows:\n  village=Dolo\n"
     expect output_of("query phone village=Dolo,Bangula") == header + row_1 + row_2 + row_3
+  })
+}
+
+test "a read that fails only for a moment loses nothing" with scenarios {
+  with_replica(() => {
+    hold("village=Dolo")
+    set_fault("phone/rows-1", :other, times: each(1, 2))
+    expect output_of("query phone village=Dolo") == header + row_1 + row_2
+  })
+}
+
+test "an unreadable download is held again if the card recovers before a fetch" with scenarios {
+  with_replica(() => {
+    hold("village=Dolo")
+    damage("phone/rows-1", :unreadable)
+    ask("village=Dolo,Bangula")
+    expect run_command("cancel phone village=Bangula").stdout == "to fetch:\n  village=Dolo\n"
+    expect output_of("expire phone") == "removed 0 downloads\n"
+    remove_file("bad/phone/rows-1")
+    expect output_of("query phone village=Dolo") == header + row_1 + row_2
+    expect output_of("status phone") == "held:\n  village=Dolo\nto fetch: nothing\n"
+  })
+}
+
+test "a cancel lists a lost download, and can take it off the queue" with scenarios {
+  with_replica(() => {
+    hold("village=Dolo")
+    damage("phone/rows-1", each(Damage.all))
+    expect run_command("cancel phone village=Ngabu").stdout == "to fetch:\n  village=Dolo\n"
+    left = "to fetch:\n  village=Dolo pump!=Malda\n"
+    expect run_command("cancel phone pump=Malda").stdout == left
+    expect output_of("status phone") == "held: nothing\n{left}"
+  })
+}
+
+test "a file that's forbidden or busy isn't taken for a damaged one" with scenarios {
+  with_replica(() => {
+    hold("village=Dolo")
+    set_fault("phone/rows-1", each(FsError.denied, :busy, :too_many))
+    ended = run_command(each("query phone", "cancel phone", "fetch phone office"))
+    expect (ended.exit_code, ended.stdout) == (1, "")
+    remove_file("bad/phone/rows-1")
+    expect output_of("query phone village=Dolo") == header + row_1 + row_2
+  })
+}
+
+test "a file that can't be read, in the master or as a catalog, is an error" with scenarios {
+  with_replica(() => {
+    ask("village=Dolo")
+    path = each("office/rows-1", "office/master", "phone/replica")
+    damage(path, :unreadable)
+    expect run_command("fetch phone office") == refusal(1, "{path}: the system reported an error")
+    remove_file("bad/{path}")
+    expect output_of("status phone") == "held: nothing\nto fetch:\n  village=Dolo\n"
   })
 }
 

@@ -8,7 +8,7 @@ import ./master { Master }
 import ./planner { Plan }
 import ./region { Region, Row }
 import ./schema { Schema, key_column }
-import ./segments { Segment, rows_per_segment }
+import ./segments { Fault, Segment, rows_per_segment }
 import ./values { Value }
 
 data ReplicaCatalog {
@@ -44,28 +44,45 @@ pub fn open(folder: Path) -> Replica {
 pub fn Replica.layout(self) -> Schema { @saved.layout }
 
 // Returns what's really held, after checking every file.
-pub fn Replica.checked_coverage(edit self) -> Coverage {
-  @drop_damaged(@layout().whole_table())
-  @saved.coverage
-}
+pub fn Replica.checked_coverage(edit self) -> Coverage { @drop_damaged(@layout().whole_table()) }
 
 pub fn Replica.plan(edit self, request: Region) -> Plan {
-  @drop_damaged(request)
-  @saved.coverage.plan(request, @now)
+  @drop_damaged(request).plan(request, @now)
 }
 
-// Checks the files that this request would read. A download that has lost one is no longer held.
-// That's saved with the next commit, and until then each command finds it out again.
-fn Replica.drop_damaged(edit self, request: Region) {
-  for at in reverse 0..@saved.coverage.downloads.size {
-    download = @saved.coverage.downloads[at]
+// Checks the files that this request would read, and returns the coverage without the downloads
+// that have lost one. Their loss is saved with the next commit, and until then each command finds
+// it out again. But a download that's only unreadable stays in the catalog, in case the disk
+// recovers, unless some of it is `unwanted`.
+fn Replica.drop_damaged(edit self, request: Region, unwanted: Region? = none) -> Coverage {
+  var usable = copy @saved.coverage
+  for at in reverse 0..usable.downloads.size {
+    download = usable.downloads[at]
     if not download.is_fresh(@now) { continue }
-    damaged = download.segments.first_where(
-      segment => segment.bounds.overlaps(request) and not segment.is_intact(@folder)
-    ) else continue
-    Log.line("remainder: {damaged.name()} is missing or damaged, so its download is no longer held")
-    @saved.coverage.lose(at)
+    fault = first_fault(@folder, download.segments, request) else continue
+    is_unwanted = unwanted is some(part) and download.regions.any(piece => piece.overlaps(part))
+    if fault is :damaged or is_unwanted { @saved.coverage.lose(at) }
+    usable.lose(at)
   }
+
+  usable
+}
+
+fn first_fault(folder: Path, stored: [Segment], request: Region) -> Fault? {
+  for segment in stored {
+    if not segment.bounds.overlaps(request) { continue }
+    fault = segment.find_fault(folder) else continue
+    name = segment.name()
+    match fault {
+      :damaged =>
+        Log.line("remainder: {name} is missing or damaged, so its download is no longer held")
+      :unreadable => Log.line("remainder: {name} can't be read, so its download isn't held for now")
+    }
+
+    return fault
+  }
+
+  none
 }
 
 // The rows of the local pieces, in the order of their keys, and the pieces that remain. The rows
@@ -73,8 +90,9 @@ fn Replica.drop_damaged(edit self, request: Region) {
 pub data Answer { rows: List<Row>, remaining: List<Region>, queue_failure: io.Error? = none }
 
 pub fn Replica.query(edit self, request: Region) -> Answer {
-  remaining = @plan(request).remaining
-  var rows = segments.select(@folder, @saved.coverage.fresh_segments(@now), request)
+  usable = @drop_damaged(request)
+  remaining = usable.plan(request, @now).remaining
+  var rows = segments.select(@folder, usable.fresh_segments(@now), request)
   schema.sort_by_key(edit rows)
   var answer = Answer { rows, remaining }
   if not answer.remaining.is_empty() {
@@ -87,10 +105,11 @@ pub fn Replica.query(edit self, request: Region) -> Answer {
 
 // Returns what's still to be fetched.
 pub fn Replica.cancel(edit self, unwanted: Region) -> List<Region> {
-  @drop_damaged(@layout().whole_table())
+  var usable = @drop_damaged(@layout().whole_table(), unwanted)
+  usable.cancel(unwanted)
   @saved.coverage.cancel(unwanted)
   @commit()
-  @saved.coverage.to_fetch(@layout().whole_table(), @now)
+  usable.to_fetch(@layout().whole_table(), @now)
 }
 
 // Another master would call regions empty only because it has a different table.
@@ -105,7 +124,9 @@ pub fn Replica.fetch(edit self, source: Master, part: Region) -> Download? {
 
   if source.id() != @saved.master_id { fail WrongMaster {} }
   _ = @saved.coverage.expire(@now)
-  @drop_damaged(@layout().whole_table())
+
+  // With the master in reach, an unreadable download is given up too.
+  @saved.coverage = @checked_coverage()
   regions = @saved.coverage.to_fetch(part, @now)
   if regions.is_empty() {
     @commit()

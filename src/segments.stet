@@ -23,10 +23,15 @@ Contents is Bytes { is_saved = true }
 // A file is missing, or isn't as it was written.
 pub data Damaged { path: Text }
 
+// An unreadable file gives I/O errors, and may be fine once its card is pushed back in.
+pub type Fault = damaged | unreadable
+
 pub const rows_per_segment = 4096
 
 // Listing more texts than this for one column would bloat the catalog, and skip few files.
 const max_texts_in_bounds = 64
+
+const read_attempts = 3
 
 const name_prefix = "rows-"
 
@@ -55,18 +60,38 @@ pub fn Segment.read(self, folder: Path) -> List<Row> {
   take contents.rows
 }
 
-pub fn Segment.is_intact(self, folder: Path) -> Bool {
-  _ = @read_checked(folder) catch Damaged(_) { return false }
-  true
+// Fails on an error that says nothing about the file itself, such as a lack of permission.
+pub fn Segment.find_fault(self, folder: Path) -> Fault? {
+  _ = @read_checked(folder) catch failure {
+    match failure {
+      Damaged(_) => return :damaged
+      io.Error(e) => if e.reason is :other { return :unreadable } else { fail e }
+    }
+  }
+
+  none
 }
 
 fn Segment.read_checked(self, folder: Path) -> List<u8> {
-  encoded = io.read("{folder}/{@name()}") catch io.Error { reason: :missing, .. } {
+  encoded = read_with_retries("{folder}/{@name()}") catch io.Error {
+    reason: :missing | :is_folder | :not_file,
+    ..,
+  } {
     fail @damaged(folder)
   }
 
   if crc.crc32c(0, encoded) != @checksum { fail @damaged(folder) }
   encoded
+}
+
+// One glitch shouldn't cost an answer, or have a whole download fetched again.
+fn read_with_retries(path: Path) -> List<u8> {
+  for _ in 1..read_attempts {
+    contents = io.read(path) catch io.Error { reason: :other, .. } { continue }
+    return contents
+  }
+
+  io.read(path)
 }
 
 fn Segment.damaged(self, folder: Path) -> Damaged { Damaged { path: "{folder}/{@name()}" } }

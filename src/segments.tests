@@ -35,6 +35,14 @@ test "a changed or shortened file is noticed" (position: u16, flip: u8) {
   expect segment.read("store") fails Damaged { .. }
 }
 
+test "a folder in a file's place is damage" {
+  var next_number = 0
+  segment = saved_table(edit next_number)[0]
+  io.remove("store/rows-0")
+  io.make_folders("store/rows-0")
+  expect segment.find_fault("store") == :damaged
+}
+
 test "removing rows rewrites only the segments that had some" {
   var next_number = 0
   saved = saved_table(edit next_number)
