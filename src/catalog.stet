@@ -70,12 +70,15 @@ fn sweep(folder: Path, is_unused: fn(Int) -> Bool) {
   {
     for name in io.list_names(folder) {
       if segments.number_in(name) is some(number) and is_unused(number) {
-        io.remove("{folder}/{name}", durable: false)
+        // One bad file mustn't keep the others from ever being removed.
+        io.remove("{folder}/{name}", durable: false) catch e { warn_of_litter(e) }
       }
     }
 
     _ = file_changes.remove_temps(folder)
   } catch e {
-    Log.line("remainder: some unused files are left: {e}")
+    warn_of_litter(e)
   }
 }
+
+fn warn_of_litter(e: io.Error) { Log.line("remainder: some unused files are left: {e}") }

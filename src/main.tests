@@ -326,6 +326,19 @@ test "a cancel lists a lost download, and can take it off the queue" with scenar
   })
 }
 
+test "a file that can't be removed doesn't keep others from being freed" with scenarios {
+  with_replica(() => {
+    hold("village=Dolo")
+    hold("village=Bangula")
+    damage("phone/rows-1", :unreadable)
+    _ = tasks.sleep(400h)
+    ended = run_command("expire phone")
+    expect (ended.exit_code, ended.stdout) == (0, "removed 2 downloads\n")
+    expect ended.stderr.contains("rows-1")
+    expect read_file_bytes("phone/rows-2") is none
+  })
+}
+
 test "a file that's forbidden or busy isn't taken for a damaged one" with scenarios {
   with_replica(() => {
     hold("village=Dolo")
