@@ -27,6 +27,9 @@
 - If the clock is a whole `--keep` or more behind a download's date, that download counts as
   expired. Only `fetch` and `expire` delete expired downloads, so a wrong clock in the field loses
   nothing once it's put right.
+- Expiry goes by the clock alone, so setting it back revives a download that hasn't been deleted.
+  What's asked for while a download is wrongly taken as expired stays queued, unlisted while it's
+  held, and is fetched once it really expires.
 - A fetch is all or nothing. On a poor connection, give it conditions, and fetch a part at a time.
 - A replica only fetches from the master that it was cloned from, or a copy of it, at any path.
 - If one of a download's files is missing or damaged, the whole download stops being held and goes

@@ -3,8 +3,8 @@ import shlex
 import system { At, FsError }
 import tasks
 import server/scenarios {
-  CommandResult, check_all_or_nothing, check_concurrent, main_host, read_file, read_file_bytes,
-  remove_file, run_command, start_command, write_file,
+  CommandResult, check_all_or_nothing, check_concurrent, main_host, move_clock, read_file,
+  read_file_bytes, remove_file, run_command, start_command, write_file,
 }
 import ./region
 
@@ -238,6 +238,56 @@ test "an expired download gives no rows, and `expire` frees its space" with scen
     expect output_of("expire phone") == "removed 1 download\n"
     expect read_file_bytes("phone/rows-1") is none
     expect output_of("status phone") == "held:\n  village=Bangula\nto fetch:\n  village=Dolo\n"
+  })
+}
+
+test "a wrong clock in the field loses nothing once it's put right" with scenarios {
+  with_replica(() => {
+    hold("village=Dolo")
+    ask("village=Bangula")
+    before = output_of("downloads phone")
+    error = each(-500_000h, -337h, -335h, -1h, 335h, 337h, 500_000h)
+    move_clock(error)
+    command =
+      each("query phone village=Dolo,Bangula", "plan phone", "status phone", "downloads phone")
+    expect run_command(command).exit_code == if command.starts_with("query") { 3 } else { 0 }
+    _ = output_of("cancel phone village=Ngabu")
+
+    move_clock(-error)
+    expect output_of("downloads phone") == before
+    expect output_of("query phone village=Dolo") == header + row_1 + row_2
+    expect output_of("status phone") == "held:\n  village=Dolo\nto fetch:\n  village=Bangula\n"
+  })
+}
+
+test "a download is trusted until the clock is a whole lifetime behind it" with scenarios {
+  with_replica(() => {
+    expect output_of("downloads phone") == "no downloads\n"
+    hold("village=Dolo")
+    heading = "2 rows fetched 2027-03-01T09:00Z"
+    move_clock(-335h - 59m)
+    expect output_of("query phone village=Dolo") == header + row_1 + row_2
+    expect output_of("downloads phone") == "{heading}, expires 2027-03-15T09:00Z:\n  village=Dolo\n"
+
+    move_clock(-2m)
+    answer = run_command("query phone village=Dolo")
+    expect (answer.exit_code, answer.stdout) == (3, header)
+    expect output_of("downloads phone")
+      == "{heading}, not trusted, as the clock is far behind that:\n  village=Dolo\n"
+  })
+}
+
+test "a fetch under a wrong clock leaves no second copy of a row" with scenarios {
+  with_replica(() => {
+    hold("village=Dolo")
+    error = each(-337h, 337h)
+    move_clock(error)
+    hold("village=Dolo")
+
+    // Halfway between the two fetches, the clock could trust them both.
+    move_clock(-error / 2)
+    expect output_of("query phone village=Dolo") == header + row_1 + row_2
+    expect output_of("downloads phone").count("village=Dolo") == 1
   })
 }
 
