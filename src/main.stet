@@ -11,7 +11,7 @@ import ./replica
 import ./report
 import ./row_csv
 import ./schema
-import ./segments
+import ./segments { RowLimit }
 
 // The only way for a region to become held is a fetch, which has its own claim about that.
 claim never uses coverage.Coverage.record except [replica.Replica.fetch]
@@ -49,19 +49,19 @@ const exit_failed: u8 = 1
 const exit_mistake: u8 = 2
 const exit_incomplete: u8 = 3
 
-fn run(command: Command) -> Reply {
+fn run(command: Command, limit: RowLimit) -> Reply {
   match command {
     :create(folder, columns) => {
       master.create(folder.path(), schema.parse(columns))
       Reply {}
     }
-    :put(folder, file) => put(folder.path(), file.path())
+    :put(folder, file) => put(folder.path(), file.path(), limit)
     :delete(folder, words) => delete(folder.path(), words)
     :select(folder, words) => select(folder.path(), words)
     :clone(source, folder, options) => clone(source.path(), folder.path(), options.keep)
     :plan(folder, words) => plan(folder.path(), words)
     :query(folder, words) => query(folder.path(), words)
-    :fetch(folder, source, words) => fetch(folder.path(), source.path(), words)
+    :fetch(folder, source, words) => fetch(folder.path(), source.path(), words, limit)
     :status(folder) => status(folder.path())
     :downloads(folder) => downloads(folder.path())
     :cancel(folder, words) => cancel(folder.path(), words)
@@ -69,14 +69,14 @@ fn run(command: Command) -> Reply {
   }
 }
 
-fn put(folder: Path, file: Path?) -> Reply {
+fn put(folder: Path, file: Path?, limit: RowLimit) -> Reply {
   // The input is read before the lock is taken, since it may be piped from a `select`.
   input = io.reader_or_stdin(file)
   contents = input.read_all()
   var source = master.open_to_edit(folder)
   rows = row_csv.read(source.layout(), contents)
   count = rows.size
-  replaced = source.put(rows)
+  replaced = source.put(rows, limit)
   Reply { output: "added {report.rows(count - replaced)}, replaced {replaced}\n" }
 }
 
@@ -118,10 +118,10 @@ fn query(folder: Path, words: [Text]) -> Reply {
   Reply { output, notice, exit_code: exit_incomplete }
 }
 
-fn fetch(folder: Path, master_folder: Path, words: [Text]) -> Reply {
+fn fetch(folder: Path, master_folder: Path, words: [Text], limit: RowLimit) -> Reply {
   var store = replica.open(folder)
   part = conditions.parse(store.layout(), words)
-  download = store.fetch(master.open_to_read(master_folder), part)
+  download = store.fetch(master.open_to_read(master_folder), part, limit)
     else return Reply { output: "nothing to fetch\n" }
   heading = "fetched {report.rows(segments.row_count(download.segments))}"
   Reply { output: report.section(store.layout(), heading, download.regions) }
@@ -163,9 +163,11 @@ fn complain(exit_code: u8, message: Str) -> u8 {
   io.report(exit_code, "remainder: {system.unquoted_line(message)}")
 }
 
-fn main() -> u8 {
+fn main() -> u8 { run_command_line(segments.rows_per_segment) }
+
+fn run_command_line(limit: RowLimit) -> u8 {
   command = cli.read<Command>("remainder") catch e { return cli.report(e) }
-  reply = run(command) catch failure {
+  reply = run(command, limit) catch failure {
     return match failure {
       schema.Mistake(e) => complain(exit_mistake, e.message)
       row_csv.BadRow(e) => complain(exit_failed, "line {e.line}: {e.message}")

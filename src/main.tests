@@ -59,12 +59,12 @@ fn next_fault(at: At) -> FsError? {
   reason
 }
 
-fn main_on_card() -> u8 {
-  with Fs = BadCard {} { main() }
+fn with_machine(limit: RowLimit, scene: fn()) {
+  scenarios.run(() => with Fs = BadCard {} { run_command_line(limit) }, autostart: false, scene)
 }
 
-fn with_master(scene: fn()) {
-  scenarios.run(main_on_card, autostart: false, () => {
+fn with_master(limit: RowLimit = segments.rows_per_segment, scene: fn()) {
+  with_machine(limit, () => {
     write_file("move.csv", header + moved_row_1)
     _ = output_of("create office id:number village:text pump:text date:date")
     _ = output_of("put office -", header + row_4 + row_3 + row_2 + row_1)
@@ -72,8 +72,8 @@ fn with_master(scene: fn()) {
   })
 }
 
-fn with_replica(scene: fn()) {
-  with_master(() => {
+fn with_replica(limit: RowLimit = segments.rows_per_segment, scene: fn()) {
+  with_master(limit, () => {
     _ = output_of("clone office phone")
     scene()
   })
@@ -462,8 +462,8 @@ test "a fetch doesn't read a part of the master that can't have its rows" with s
 
 // The next fetch has to drop an expired download, store a new one, and rewrite a third, which has a
 // row that moved.
-fn with_busy_replica(scene: fn()) {
-  with_replica(() => {
+fn with_busy_replica(limit: RowLimit = segments.rows_per_segment, scene: fn()) {
+  with_replica(limit, () => {
     hold("village='Nchalo Boma'")
     _ = tasks.sleep(200h)
     hold("village=Dolo")
@@ -481,7 +481,8 @@ const replica_state: List<Text> = [
 ]
 
 test "whatever fails, a region is held with all its rows, or is still queued" with scenarios {
-  with_busy_replica(() => check_all_or_nothing("fetch phone office", reads: replica_state))
+  limit: RowLimit = each(1, segments.rows_per_segment)
+  with_busy_replica(limit, () => check_all_or_nothing("fetch phone office", reads: replica_state))
 }
 
 test "whatever fails, the queue and the downloads are the old ones or the new" with scenarios {
@@ -524,13 +525,20 @@ test "a reader that goes away ends the tool with 141" with scenarios {
 // It knows nothing of regions: it keeps a note for each row that the table could have.
 type Small = Int where 1 <= it <= 3
 
-data Cell { id: Small, village: Small, day: Small }
+type Id = Int where 1 <= it <= 6
+
+data Cell { id: Id, village: Small, day: Small }
 
 fn Cell.line(self) -> Text { "{@id},v{@village},2026-01-0{@day}\n" }
 
+// The last day of 2025 is day 20,453.
+fn Cell.row(self) -> region.Row { [:number(@id), :text("v{@village}"), :number(20_453 + @day)] }
+
+fn csv_of(cells: [Cell]) -> Text { "id,village,date\n{cells.map(cell => cell.line()).join("")}" }
+
 fn all_cells() -> List<Cell> {
   var cells = List<Cell>()
-  for id in 1..=3 {
+  for id in 1..=6 {
     for village in 1..=3 {
       for day in 1..=3 { cells.push(Cell { id, village, day }) }
     }
@@ -588,14 +596,14 @@ fn cells_under(heading: Str, output: Str) -> List<Cell> {
   }
 
   all_cells().flat_map(cell => {
-    row = row_csv.read(layout, "id,village,date\n{cell.line()}")[0]
+    row = cell.row()
     List.filled(pieces.count(piece => piece.has(row)), cell)
   })
 }
 
 type Step =
   | put(Cell)
-  | delete(Small)
+  | delete(Id)
   | query(Request)
   | fetch(Request)
   | query_and_fetch(Request)
@@ -612,6 +620,18 @@ type Model {
 
 fn Model.holds(self, cell: Cell) -> Bool { @days_left.get(cell) is some(days) and days > 0 }
 
+fn Model.put(edit self, cells: [Cell]) {
+  replaced = cells.count(cell => @master.has(cell.id))
+  expect output_of("put office -", csv_of(cells))
+    == "added {report.rows(cells.size - replaced)}, replaced {replaced}\n"
+  for cell in cells { @master[cell.id] = cell }
+  @check_master()
+}
+
+fn Model.check_master(self) {
+  expect output_of("select office") == csv_of(@master.values().sorted_by(cell => cell.id))
+}
+
 fn Model.query(edit self, request: [Condition]) {
   cells = cells_in(request)
   (local, remaining) = (cells.filter(cell => @holds(cell)), cells.filter(cell => not @holds(cell)))
@@ -620,8 +640,7 @@ fn Model.query(edit self, request: [Condition]) {
   expect cells_under("remaining", parts) == remaining
 
   answer = run_command("query phone {words_of(request)}")
-  rows = local.filter(cell => @replica.get(cell.id) == cell).map(cell => cell.line())
-  expect answer.stdout == "id,village,date\n{rows.join("")}"
+  expect answer.stdout == csv_of(local.filter(cell => @replica.get(cell.id) == cell))
   expect answer.exit_code == if parts.ends_with("remaining: nothing\n") { 0 } else { 3 }
   expect cells_under("incomplete", answer.stderr) == remaining
   @queued.extend(remaining)
@@ -640,13 +659,11 @@ fn Model.fetch(edit self, request: [Condition]) {
 
 fn Model.take_step(edit self, step: Step) {
   match step {
-    :put(cell) => {
-      _ = output_of("put office -", "id,village,date\n{cell.line()}")
-      @master[cell.id] = cell
-    }
+    :put(cell) => @put([cell])
     :delete(id) => {
       _ = output_of("delete office id={id}")
       _ = @master.swap_remove(id)
+      @check_master()
     }
     :query(request) => @query(request)
     :fetch(request) => @fetch(request)
@@ -673,13 +690,31 @@ fn Model.take_step(edit self, step: Step) {
 // Generated lists are mostly too short to move a row between two fetches, so the length is fixed.
 type Steps = [Step; 40]
 
-test "any run of commands matches the model" (first_rows: [Cell; 3], steps: Steps) with scenarios {
+// With the small limits, a download takes several files. With 4, a `put` folds some and keeps
+// others.
+table Limit | rows: RowLimit {
+  one       | 1
+  two       | 2
+  four      | 4
+  usual     | segments.rows_per_segment
+}
+
+test "any run of commands matches the model" (
+  limit: Limit,
+  first_rows: [(Small, Small); 6],
+  steps: Steps,
+) with scenarios {
   set_time_limit(120s)
-  scenarios.run(main, autostart: false, () => {
+  with_machine(limit.rows, () => {
     _ = output_of("create office id:number village:text date:date")
     _ = output_of("clone office phone --keep 2d")
     var model = Model {}
-    for cell in first_rows { model.take_step(:put(cell)) }
+    model.put(List.filled_by(6, i => Cell {
+      id: i + 1,
+      village: first_rows[i].0,
+      day: first_rows[i].1,
+    }))
+
     for step in steps { model.take_step(step) }
     model.query([])
   })

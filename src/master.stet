@@ -5,7 +5,7 @@ import uuid
 import ./catalog
 import ./region { Region, Row }
 import ./schema { Schema, key_column }
-import ./segments { Segment, rows_per_segment }
+import ./segments { RowLimit, Segment }
 
 data MasterCatalog {
   id: uuid.Uuid,
@@ -58,7 +58,7 @@ pub fn Master.each_row_in<E>(self, regions: [Region], handle: fn(Row) fails E) {
 }
 
 // Adds the rows, in place of any that have their keys. Returns how many were replaced.
-pub fn Master.put(edit self, take rows: List<Row>) -> Int {
+pub fn Master.put(edit self, take rows: List<Row>, limit: RowLimit) -> Int {
   keys = Set.of(rows.map(row => copy row[key_column]))
   count_before = segments.row_count(@saved.segments)
   kept = segments.without_rows(
@@ -71,7 +71,7 @@ pub fn Master.put(edit self, take rows: List<Row>) -> Int {
   // Small segments are folded into the new ones, so that many small changes don't leave many files.
   @saved.segments.clear()
   for segment in kept {
-    if segment.row_count < rows_per_segment / 2 {
+    if segment.row_count < limit / 2 {
       rows.append(segment.read(@folder))
     } else {
       @saved.segments.push(segment)
@@ -79,7 +79,7 @@ pub fn Master.put(edit self, take rows: List<Row>) -> Int {
   }
 
   rows.sort_with((a, b) => is_stored_before(a, b))
-  for chunk in rows.chunks(rows_per_segment) {
+  for chunk in rows.chunks(limit) {
     @saved.segments.push(segments.save(@folder, edit @saved.next_segment, chunk))
   }
 

@@ -8,7 +8,7 @@ import ./master { Master }
 import ./planner { Plan }
 import ./region { Region, Row }
 import ./schema { Schema, key_column }
-import ./segments { Fault, Segment, rows_per_segment }
+import ./segments { Fault, RowLimit, Segment }
 import ./values { Value }
 
 data ReplicaCatalog {
@@ -116,7 +116,7 @@ pub fn Replica.cancel(edit self, unwanted: Region) -> List<Region> {
 pub data WrongMaster {}
 
 // Downloads what's queued in this part of the table. Returns none if there's nothing to fetch.
-pub fn Replica.fetch(edit self, source: Master, part: Region) -> Download? {
+pub fn Replica.fetch(edit self, source: Master, part: Region, limit: RowLimit) -> Download? {
   // A region is held only after the whole of its download has succeeded.
   claim before Coverage.record(_, recorded) {
     last Replica.download returned stored and identical(recorded, stored)
@@ -134,7 +134,7 @@ pub fn Replica.fetch(edit self, source: Master, part: Region) -> Download? {
   }
 
   first_new = @saved.next_segment
-  download = @download(source, regions) catch e {
+  download = @download(source, regions, limit) catch e {
     catalog.abandon(@folder, first_new)
     fail e
   }
@@ -145,11 +145,11 @@ pub fn Replica.fetch(edit self, source: Master, part: Region) -> Download? {
 }
 
 // Stores the regions' rows, which don't count until they're recorded and committed.
-fn Replica.download(edit self, source: Master, regions: [Region]) -> Download {
+fn Replica.download(edit self, source: Master, regions: [Region], limit: RowLimit) -> Download {
   claim if succeeds { segments.save never failed and Segment.read never failed }
   claim if succeeds { identical(result.regions, regions) }
 
-  copied = copy_rows(source, regions, @folder, edit @saved.next_segment)
+  copied = copy_rows(source, regions, @folder, edit @saved.next_segment, limit)
   @remove_older_copies(copied.keys)
   Download {
     regions,
@@ -161,12 +161,18 @@ fn Replica.download(edit self, source: Master, regions: [Region]) -> Download {
 
 data Copied { segments: List<Segment>, keys: Set<Value> }
 
-fn copy_rows(source: Master, regions: [Region], folder: Path, edit next_segment: Int) -> Copied {
+fn copy_rows(
+  source: Master,
+  regions: [Region],
+  folder: Path,
+  edit next_segment: Int,
+  limit: RowLimit,
+) -> Copied {
   var saved = List<Segment>(), keys = Set<Value>(), rows = List<Row>()
   source.each_row_in(regions, row => {
     keys.add(row[key_column])
     rows.push(row)
-    if rows.size == rows_per_segment {
+    if rows.size == limit {
       saved.push(segments.save(folder, edit next_segment, replace(edit rows, [])))
     }
   })

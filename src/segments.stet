@@ -26,7 +26,10 @@ pub data Damaged { path: Text }
 // An unreadable file gives I/O errors, and may be fine once its card is pushed back in.
 pub type Fault = damaged | unreadable
 
-pub const rows_per_segment = 4096
+// The most rows to put in one file. Tests pass a small limit, so that a few rows take several.
+pub type RowLimit = Size where it > 0
+
+pub const rows_per_segment: RowLimit = 4096
 
 // Listing more texts than this for one column would bloat the catalog, and skip few files.
 const max_texts_in_bounds = 64
