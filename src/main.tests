@@ -527,7 +527,7 @@ type Small = Int where 1 <= it <= 3
 
 type Id = Int where 1 <= it <= 6
 
-data Cell { id: Id, village: Small, day: Small }
+data Cell { id: Id, village: Int, day: Int }
 
 fn Cell.line(self) -> Text { "{@id},v{@village},2026-01-0{@day}\n" }
 
@@ -536,11 +536,12 @@ fn Cell.row(self) -> region.Row { [:number(@id), :text("v{@village}"), :number(2
 
 fn csv_of(cells: [Cell]) -> Text { "id,village,date\n{cells.map(cell => cell.line()).join("")}" }
 
+// Conditions only name 1 to 3, so the cells beyond those stand for all the other values.
 fn all_cells() -> List<Cell> {
   var cells = List<Cell>()
   for id in 1..=6 {
-    for village in 1..=3 {
-      for day in 1..=3 { cells.push(Cell { id, village, day }) }
+    for village in 1..=4 {
+      for day in 0..=4 { cells.push(Cell { id, village, day }) }
     }
   }
 
@@ -601,8 +602,10 @@ fn cells_under(heading: Str, output: Str) -> List<Cell> {
   })
 }
 
+type Days = Int where -3 <= it <= 3
+
 type Step =
-  | put(Cell)
+  | put(Id, Small, Small)
   | delete(Id)
   | query(Request)
   | fetch(Request)
@@ -610,15 +613,28 @@ type Step =
   | cancel(Request)
   | expire
   | wait_a_day
+  | move_clock(Days)
+
+data ModelDownload { cells: List<Cell>, rows: List<Cell>, day: Int }
+
+// It lasts two days. Commands take a few milliseconds, so a clock that's set back by two days is
+// just short of a whole lifetime behind.
+fn ModelDownload.is_fresh(self, today: Int) -> Bool { -2 <= today - @day < 2 }
 
 type Model {
   master: Map<Int, Cell> = Map(),
-  replica: Map<Int, Cell> = Map(),  // The newest copy that was fetched of each row.
-  days_left: Map<Cell, Int> = Map(),
+  downloads: List<ModelDownload> = [],
   queued: Set<Cell> = Set(),
+  today: Int = 0,
 }
 
-fn Model.holds(self, cell: Cell) -> Bool { @days_left.get(cell) is some(days) and days > 0 }
+fn Model.holds(self, cell: Cell) -> Bool {
+  @downloads.any(download => download.is_fresh(@today) and download.cells.has(cell))
+}
+
+fn Model.to_fetch(self, request: [Condition]) -> List<Cell> {
+  cells_in(request).filter(cell => @queued.has(cell) and not @holds(cell))
+}
 
 fn Model.put(edit self, cells: [Cell]) {
   replaced = cells.count(cell => @master.has(cell.id))
@@ -640,26 +656,45 @@ fn Model.query(edit self, request: [Condition]) {
   expect cells_under("remaining", parts) == remaining
 
   answer = run_command("query phone {words_of(request)}")
-  expect answer.stdout == csv_of(local.filter(cell => @replica.get(cell.id) == cell))
-  expect answer.exit_code == if parts.ends_with("remaining: nothing\n") { 0 } else { 3 }
+  rows = local.filter(cell => @downloads.any(download => download.rows.has(cell)))
+  expect answer.stdout == csv_of(rows)
+  expect answer.exit_code == if remaining.is_empty() { 0 } else { 3 }
   expect cells_under("incomplete", answer.stderr) == remaining
   @queued.extend(remaining)
 }
 
 fn Model.fetch(edit self, request: [Condition]) {
-  wanted = cells_in(request).filter(cell => @queued.has(cell))
-  expect cells_under("fetched", output_of("fetch phone office {words_of(request)}")) == wanted
-  @replica.retain((_, cell) => not wanted.has(cell))
-  for cell in wanted {
-    @queued.swap_remove(cell)
-    @days_left[cell] = 2
-    if @master.get(cell.id) == cell { @replica[cell.id] = cell }
+  output = output_of("fetch phone office {words_of(request)}")
+  _ = @drop_expired()
+  cells = @to_fetch(request)
+  expect cells_under("fetched", output) == cells
+  if cells.is_empty() { return }
+
+  rows = cells.filter(cell => @master.get(cell.id) == cell)
+  expect output.starts_with("fetched {report.rows(rows.size)}:")
+  for edit older in @downloads {
+    older.rows.retain(kept => rows.all(row => row.id != kept.id))
   }
+
+  for cell in cells { @queued.swap_remove(cell) }
+  @downloads.push(ModelDownload { cells, rows, day: @today })
+}
+
+fn Model.cancel(edit self, request: [Condition]) {
+  output = output_of("cancel phone {words_of(request)}")
+  for cell in cells_in(request) { @queued.swap_remove(cell) }
+  expect cells_under("to fetch", output) == @to_fetch([])
+}
+
+fn Model.drop_expired(edit self) -> Int {
+  (count_before, today) = (@downloads.size, @today)
+  @downloads.retain(download => download.is_fresh(today))
+  count_before - @downloads.size
 }
 
 fn Model.take_step(edit self, step: Step) {
   match step {
-    :put(cell) => @put([cell])
+    :put(id, village, day) => @put([Cell { id, village, day }])
     :delete(id) => {
       _ = output_of("delete office id={id}")
       _ = @master.swap_remove(id)
@@ -671,20 +706,21 @@ fn Model.take_step(edit self, step: Step) {
       @query(request)
       @fetch([])
     }
-    :cancel(request) => {
-      _ = output_of("cancel phone {words_of(request)}")
-      for cell in cells_in(request) { @queued.swap_remove(cell) }
-    }
-    :expire => _ = output_of("expire phone")
+    :cancel(request) => @cancel(request)
+    :expire => expect output_of("expire phone").starts_with("removed {@drop_expired()} download")
     :wait_a_day => {
       _ = tasks.sleep(24h)
-      for _, edit days in @days_left { days -= 1 }
+      @today += 1
+    }
+    :move_clock(days) => {
+      move_clock(24h * days)
+      @today += days
     }
   }
 
   state = output_of("status phone")
   expect cells_under("held", state) == all_cells().filter(cell => @holds(cell))
-  expect cells_under("to fetch", state) == all_cells().filter(cell => @queued.has(cell))
+  expect cells_under("to fetch", state) == @to_fetch([])
 }
 
 // Generated lists are mostly too short to move a row between two fetches, so the length is fixed.
