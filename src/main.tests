@@ -1,4 +1,5 @@
 // These tests run the real main on a simulated machine.
+import bytes { Bytes }
 import shlex
 import system { At, FsError }
 import tasks
@@ -614,8 +615,13 @@ type Step =
   | expire
   | wait_a_day
   | move_clock(Days)
+  | damage(Id, Damage)  // It hits the file that has this row, or the next row that's stored.
+  | card_recovers
 
-data ModelDownload { cells: List<Cell>, rows: List<Cell>, day: Int }
+// `span` is the cells within the bounds of the file's rows. A request for one of them reads it.
+data BadFile { name: Text, is_unreadable: Bool, span: List<Cell> }
+
+data ModelDownload { cells: List<Cell>, rows: List<Cell>, day: Int, bad_file: BadFile? = none }
 
 // It lasts two days. Commands take a few milliseconds, so a clock that's set back by two days is
 // just short of a whole lifetime behind.
@@ -626,10 +632,64 @@ type Model {
   downloads: List<ModelDownload> = [],
   queued: Set<Cell> = Set(),
   today: Int = 0,
+  bad_spots: Set<Text> = Set(),  // These files can't be removed either, so some are litter.
 }
 
 fn Model.holds(self, cell: Cell) -> Bool {
   @downloads.any(download => download.is_fresh(@today) and download.cells.has(cell))
+}
+
+// The bad file that this request runs into.
+fn ModelDownload.fault_for(self, request: [Condition], today: Int) -> BadFile? {
+  file = try @bad_file
+  if @is_fresh(today) and file.span.any(cell => request.all(condition => condition.allows(cell))) {
+    return file
+  }
+
+  none
+}
+
+// Queues again the downloads whose bad files this request runs into, if they're among those chosen.
+fn Model.give_up(edit self, request: [Condition], is_chosen: fn(ModelDownload, BadFile) -> Bool) {
+  for at in reverse 0..@downloads.size {
+    file = @downloads[at].fault_for(request, @today) else continue
+    if is_chosen(@downloads[at], file) { @queued.extend(@downloads.remove(at).cells) }
+  }
+}
+
+// How the replica looks to a command that checks the files for this request.
+fn Model.as_seen(self, request: [Condition]) -> Model {
+  var seen = copy self
+  seen.give_up(request, (_, _) => true)
+  seen
+}
+
+// Runs a command that has to warn of each bad file that the request runs into, and of no others.
+fn Model.run(self, command: Str, checked: [Condition]) -> CommandResult {
+  ended = run_command(command)
+  warnings = ended.stderr.lines().filter(line => line.starts_with("remainder: rows-"))
+  bad_files = @downloads.filter_map(download => download.fault_for(checked, @today))
+  expect warnings.size == bad_files.size
+  for file in bad_files {
+    problem = if file.is_unreadable { "can't be read" } else { "is missing or damaged" }
+    expect warnings.any(line => line.starts_with("remainder: {file.name} {problem}"))
+  }
+
+  others =
+    ended.stderr.lines().filter(line => not warnings.has(line) and not @is_about_litter(line))
+  CommandResult { ..ended, stderr: others.join("\n") }
+}
+
+fn Model.is_about_litter(self, line: Str) -> Bool {
+  @bad_spots.any(
+    name => line.starts_with("remainder: some unused files are left: \"phone/{name}\"")
+  )
+}
+
+fn Model.output_of(self, command: Str, checked: [Condition] = []) -> Text {
+  ended = @run(command, checked)
+  expect (ended.exit_code, ended.stderr) == (0, "")
+  ended.stdout
 }
 
 fn Model.to_fetch(self, request: [Condition]) -> List<Cell> {
@@ -649,23 +709,28 @@ fn Model.check_master(self) {
 }
 
 fn Model.query(edit self, request: [Condition]) {
-  cells = cells_in(request)
-  (local, remaining) = (cells.filter(cell => @holds(cell)), cells.filter(cell => not @holds(cell)))
-  parts = output_of("plan phone {words_of(request)}")
+  (cells, seen) = (cells_in(request), @as_seen(request))
+  local = cells.filter(cell => seen.holds(cell))
+  remaining = cells.filter(cell => not seen.holds(cell))
+  parts = @output_of("plan phone {words_of(request)}", request)
   expect cells_under("local", parts) == local
   expect cells_under("remaining", parts) == remaining
 
-  answer = run_command("query phone {words_of(request)}")
+  answer = @run("query phone {words_of(request)}", request)
   rows = local.filter(cell => @downloads.any(download => download.rows.has(cell)))
   expect answer.stdout == csv_of(rows)
   expect answer.exit_code == if remaining.is_empty() { 0 } else { 3 }
   expect cells_under("incomplete", answer.stderr) == remaining
+  if remaining.is_empty() { return }
+
+  @give_up(request, (_, file) => not file.is_unreadable)
   @queued.extend(remaining)
 }
 
 fn Model.fetch(edit self, request: [Condition]) {
-  output = output_of("fetch phone office {words_of(request)}")
+  output = @output_of("fetch phone office {words_of(request)}")
   _ = @drop_expired()
+  @give_up([], (_, _) => true)
   cells = @to_fetch(request)
   expect cells_under("fetched", output) == cells
   if cells.is_empty() { return }
@@ -681,9 +746,69 @@ fn Model.fetch(edit self, request: [Condition]) {
 }
 
 fn Model.cancel(edit self, request: [Condition]) {
-  output = output_of("cancel phone {words_of(request)}")
-  for cell in cells_in(request) { @queued.swap_remove(cell) }
-  expect cells_under("to fetch", output) == @to_fetch([])
+  output = @output_of("cancel phone {words_of(request)}")
+  cells = cells_in(request)
+  @give_up(
+    [],
+    (download, file) => not file.is_unreadable or cells.any(cell => download.cells.has(cell)),
+  )
+  for cell in cells { @queued.swap_remove(cell) }
+  expect cells_under("to fetch", output) == @as_seen([]).to_fetch([])
+}
+
+fn Model.expire(edit self) {
+  reads_no_file: List<Condition> = [:since(2), :until(1)]
+  output = @output_of("expire phone", reads_no_file)
+  expect output.starts_with("removed {@drop_expired()} download")
+}
+
+// A download gets one bad file at a time.
+fn Model.damage(edit self, id: Id, how: Damage) {
+  sound = @downloads.filter(download => download.bad_file is none)
+  row = sound.flat_map(download => copy download.rows).min_by(cell => (cell.id - id).floor_mod(6))
+    else return
+  [(name, rows)] = @sound_files().filter(((_, rows)) => rows.has(row))
+    else panic("row {row.id} should be in just one file")
+  damage("phone/{name}", how)
+  if how is :unreadable { @bad_spots.add(name) }
+  span = all_cells().filter(cell => {
+    rows.any(stored => stored.village == cell.village)
+      and rows.any(stored => stored.id <= cell.id)
+      and rows.any(stored => stored.id >= cell.id)
+      and rows.any(stored => stored.day <= cell.day)
+      and rows.any(stored => stored.day >= cell.day)
+  })
+
+  for edit download in @downloads {
+    if download.rows.has(row) {
+      download.bad_file = BadFile { name, is_unreadable: how is :unreadable, span }
+    }
+  }
+}
+
+data FileOfRows { rows: List<region.Row> }
+FileOfRows is Bytes { is_saved = true }
+
+// The name and the rows of each of the replica's files that hasn't been harmed.
+fn Model.sound_files(self) -> List<(Text, List<Cell>)> {
+  harmed = @downloads.filter_map(download => download.bad_file).map(file => copy file.name)
+  main_host().run_function(() => io.list_names("phone")).filter_map(name => {
+    if not name.starts_with("rows-") or harmed.has(name) or @bad_spots.has(name) { return none }
+    contents = read_file_bytes("phone/{name}") else panic("{name} was just listed")
+    file = bytes.try_decode<FileOfRows>(contents) else panic("{name} has no rows")
+    (copy name, all_cells().filter(cell => file.rows.has(cell.row())))
+  })
+}
+
+// Litter stays bad, so that it's never taken for a file that counts.
+fn Model.recover_card(edit self) {
+  for edit download in @downloads {
+    if download.bad_file is some(file) and file.is_unreadable {
+      remove_file("bad/phone/{file.name}")
+      @bad_spots.swap_remove(file.name)
+      download.bad_file = none
+    }
+  }
 }
 
 fn Model.drop_expired(edit self) -> Int {
@@ -707,7 +832,7 @@ fn Model.take_step(edit self, step: Step) {
       @fetch([])
     }
     :cancel(request) => @cancel(request)
-    :expire => expect output_of("expire phone").starts_with("removed {@drop_expired()} download")
+    :expire => @expire()
     :wait_a_day => {
       _ = tasks.sleep(24h)
       @today += 1
@@ -716,15 +841,17 @@ fn Model.take_step(edit self, step: Step) {
       move_clock(24h * days)
       @today += days
     }
+    :damage(id, how) => @damage(id, how)
+    :card_recovers => @recover_card()
   }
 
-  state = output_of("status phone")
-  expect cells_under("held", state) == all_cells().filter(cell => @holds(cell))
-  expect cells_under("to fetch", state) == @to_fetch([])
+  (state, seen) = (@output_of("status phone"), @as_seen([]))
+  expect cells_under("held", state) == all_cells().filter(cell => seen.holds(cell))
+  expect cells_under("to fetch", state) == seen.to_fetch([])
 }
 
 // Generated lists are mostly too short to move a row between two fetches, so the length is fixed.
-type Steps = [Step; 40]
+type Steps = [Step; 60]
 
 // With the small limits, a download takes several files. With 4, a `put` folds some and keeps
 // others.
