@@ -3,7 +3,7 @@ import bytes { Bytes }
 import ./neighbors
 import ./planner { Plan }
 import ./region { Region, Row, times_in }
-import ./segments { Segment }
+import ./segments { Files, Segment, times_stored }
 import ./values { Value }
 
 // The segments have every row that the master had in these regions, apart from any that a later
@@ -44,6 +44,15 @@ pub spec fn Coverage.holds(self, row: [Value], now: Moment) -> Bool {
   }
 }
 
+// How many copies of the row the unexpired downloads have.
+pub spec fn times_fresh(downloads: [Download], files: Files, row: Row, now: Moment) -> Int {
+  downloads.sum(download => if download.is_fresh(now) {
+    times_stored(download.segments, files, row)
+  } else {
+    0
+  })
+}
+
 pub spec fn Coverage.has_queued(self, row: [Value]) -> Bool { times_in(@queue, row) > 0 }
 
 spec fn is_disjoint(regions: [Region]) -> Bool {
@@ -73,7 +82,28 @@ pub fn Coverage.fresh_segments(self, now: Moment) -> List<Segment> {
     any download in @downloads { download.is_fresh(now) and download.segments.has(segment) }
   }
 
-  @downloads.filter(download => download.is_fresh(now)).flat_map(download => copy download.segments)
+  claim every files: Files {
+    every row: Row {
+      times_stored(result, files, row) == times_fresh(@downloads, files, row, now)
+    }
+  }
+
+  var fresh = List<Segment>()
+  for at, download in @downloads {
+    invariant every segment in fresh {
+      any earlier in @downloads { earlier.is_fresh(now) and earlier.segments.has(segment) }
+    }
+
+    invariant every files: Files {
+      every row: Row {
+        times_stored(fresh, files, row) == times_fresh(@downloads[..at], files, row, now)
+      }
+    }
+
+    if download.is_fresh(now) { fresh.extend(download.segments) }
+  }
+
+  fresh
 }
 
 pub fn Coverage.plan(self, request: Region, now: Moment) -> Plan {
@@ -140,6 +170,13 @@ pub fn Coverage.lose(edit self, download_at: Int) {
 }
 
 pub fn Coverage.replace_segments(edit self, download_at: Int, take segments: List<Segment>) {
+  claim identical(@downloads, (old @downloads).with_item_at(download_at, Download {
+    ..(old @downloads)[download_at],
+    segments: old segments,
+  }))
+
+  claim identical(@queue, old @queue)
+
   @downloads[download_at].segments = segments
 }
 

@@ -65,7 +65,7 @@ pub fn Master.put(edit self, take rows: List<Row>, limit: RowLimit) -> Int {
     @folder,
     edit @saved.next_segment,
     @saved.segments,
-    row => keys.has(row[key_column]),
+    row => schema.has_key_in(row, keys),
   )
 
   // Small segments are folded into the new ones, so that many small changes don't leave many files.

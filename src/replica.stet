@@ -190,7 +190,7 @@ fn Replica.remove_older_copies(edit self, keys: Set<Value>) {
       @folder,
       edit @saved.next_segment,
       @saved.coverage.downloads[at].segments,
-      row => keys.has(row[key_column]),
+      row => schema.has_key_in(row, keys),
     )
     @saved.coverage.replace_segments(at, kept)
   }

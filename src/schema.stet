@@ -45,6 +45,11 @@ pub fn parse(words: [Text]) -> Schema {
   Schema { columns }
 }
 
+// Claims ask this of every list of values, so it has an answer even for an empty one.
+pub fn has_key_in(row: Row, keys: Set<Value>) -> Bool {
+  row.get(key_column) is some(key) and keys.has(key)
+}
+
 pub fn sort_by_key(edit rows: List<Row>) {
   rows.sort_with((a, b) => a[key_column].is_before(b[key_column]))
 }

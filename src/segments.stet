@@ -38,7 +38,34 @@ const read_attempts = 3
 
 const name_prefix = "rows-"
 
+// For claims: the rows in each of a store's files, by its number. A file never changes, so one such
+// map describes a folder both before a command and after it.
+pub type Files = Map<Int, List<Row>>
+
+pub spec fn Segment.rows(self, files: Files) -> [Row] { files.get(@number) else [] }
+
+// Whether each read and save in this folder so far has agreed with `files`. A proof can't know that
+// a disk gives back what was saved, so claims about rows have this as their condition.
+pub spec fn folder_has(folder: Path, files: Files) -> Bool {
+  (every Segment.read(segment, from) returned rows {
+    from != folder or rows == segment.rows(files)
+  }) and (every save(to, _, rows) returned segment { to != folder or rows == segment.rows(files) })
+}
+
+pub spec fn are_in_bounds(segments: [Segment], files: Files) -> Bool {
+  every segment in segments {
+    every row in segment.rows(files) { segment.bounds.has(row) }
+  }
+}
+
+// How many copies of the row the segments have.
+pub spec fn times_stored(segments: [Segment], files: Files, row: Row) -> Int {
+  segments.sum(segment => segment.rows(files).count_of(row))
+}
+
 pub fn Segment.name(self) -> Text { "{name_prefix}{@number}" }
+
+fn Segment.path(self, folder: Path) -> Path { "{folder}/{@name()}" }
 
 // Returns none if the file isn't a segment's.
 pub fn number_in(name: Str) -> Int? { (try name.strip_prefix(name_prefix)).parse_digits(10) }
@@ -48,17 +75,39 @@ pub fn save(folder: Path, edit next_number: Int, take rows: List<Row>) -> Segmen
   require rows.size > 0
 
   claim before io.save(_, _, durable) { durable }
-  claim if succeeds { io.save returned _ }
+  claim if succeeds {
+    any io.save(path, written, _) returned _ { result.is_file(folder, path, written, old rows) }
+  }
+
+  claim if succeeds {
+    result.number == old next_number and next_number == result.number + 1
+  }
+
+  claim if succeeds {
+    result.row_count == (old rows).size and every row in old rows { result.bounds.has(row) }
+  }
 
   (row_count, bounds) = (rows.size, bounds_of(rows))
   encoded = bytes.encode(Contents { rows })
   segment = Segment { number: next_number, row_count, bounds, checksum: crc.crc32c(0, encoded) }
   next_number += 1
-  io.save("{folder}/{segment.name()}", encoded)
+  io.save(segment.path(folder), encoded)
   segment
 }
 
+// Whether these are the segment's path and contents, if it has these rows.
+spec fn Segment.is_file(self, folder: Path, path: Path, contents: [u8], rows: [Row]) -> Bool {
+  path == @path(folder)
+    and crc.crc32c(0, contents) == @checksum
+    and bytes.try_decode<Contents>(contents) is some(decoded)
+    and decoded.rows == rows
+}
+
 pub fn Segment.read(self, folder: Path) -> List<Row> {
+  claim if succeeds {
+    any io.read(path, _) returned contents { @is_file(folder, path, contents, result) }
+  }
+
   contents = bytes.try_decode<Contents>(@read_checked(folder)) else fail @damaged(folder)
   take contents.rows
 }
@@ -76,7 +125,7 @@ pub fn Segment.find_fault(self, folder: Path) -> Fault? {
 }
 
 fn Segment.read_checked(self, folder: Path) -> List<u8> {
-  encoded = read_with_retries("{folder}/{@name()}") catch io.Error {
+  encoded = read_with_retries(@path(folder)) catch io.Error {
     reason: :missing | :is_folder | :not_file,
     ..,
   } {
@@ -105,12 +154,30 @@ pub fn select(folder: Path, segments: [Segment], request: Region) -> List<Row> {
     every row in result { request.has(row) }
   }
 
-  var found = List<Row>()
-  for segment in segments {
-    if not segment.bounds.overlaps(request) { continue }
-    for row in take segment.read(folder) {
-      if request.has(row) { found.push(row) }
+  claim every files: Files {
+    if succeeds and folder_has(folder, files) and are_in_bounds(segments, files) {
+      every row: Row {
+        result.count_of(row)
+          == if request.has(row) { times_stored(segments, files, row) } else { 0 }
+      }
     }
+  }
+
+  var found = List<Row>()
+  for at, segment in segments {
+    invariant every files: Files {
+      if folder_has(folder, files) and are_in_bounds(segments, files) {
+        every row: Row {
+          found.count_of(row)
+            == if request.has(row) { times_stored(segments[..at], files, row) } else { 0 }
+        }
+      }
+    }
+
+    if not segment.bounds.overlaps(request) { continue }
+    var rows = segment.read(folder)
+    rows.retain(row => request.has(row))
+    found.append(rows)
   }
 
   found
@@ -124,11 +191,40 @@ pub fn without_rows(
   segments: [Segment],
   is_unwanted: fn(Row) -> Bool,
 ) -> List<Segment> {
+  claim every files: Files {
+    if succeeds and folder_has(folder, files) {
+      every row: Row {
+        times_stored(result, files, row)
+          == if is_unwanted(row) { 0 } else { times_stored(segments, files, row) }
+      }
+    }
+  }
+
+  claim every files: Files {
+    if succeeds and folder_has(folder, files) and are_in_bounds(segments, files) {
+      are_in_bounds(result, files)
+    }
+  }
+
   var kept = List<Segment>()
-  for segment in segments {
+  for at, segment in segments {
+    invariant every files: Files {
+      if folder_has(folder, files) {
+        every row: Row {
+          times_stored(kept, files, row)
+            == if is_unwanted(row) { 0 } else { times_stored(segments[..at], files, row) }
+        }
+      }
+    }
+
+    invariant every files: Files {
+      if folder_has(folder, files) and are_in_bounds(segments, files) { are_in_bounds(kept, files) }
+    }
+
     var rows = segment.read(folder)
+    count_before = rows.size
     rows.retain(row => not is_unwanted(row))
-    if rows.size == segment.row_count {
+    if rows.size == count_before {
       kept.push(segment)
     } else if rows.size > 0 {
       kept.push(save(folder, edit next_number, rows))
