@@ -3,9 +3,9 @@ import bytes { Bytes }
 import io
 import uuid
 import ./catalog
-import ./region { Region, Row }
+import ./region { Region, Row, times_in }
 import ./schema { Schema, key_column }
-import ./segments { RowLimit, Segment }
+import ./segments { Files, RowLimit, Segment, are_in_bounds, folder_has }
 
 data MasterCatalog {
   id: uuid.Uuid,
@@ -45,16 +45,54 @@ pub fn Master.select(self, request: Region) -> List<Row> {
   rows
 }
 
-// Passes on the rows in these regions. Each segment that could have some is read once, however many
-// regions there are, since the master may be at the end of a slow link.
-pub fn Master.each_row_in<E>(self, regions: [Region], handle: fn(Row) fails E) {
-  for segment in @saved.segments {
-    nearby = regions.filter(piece => piece.overlaps(segment.bounds))
-    if nearby.is_empty() { continue }
-    for row in segment.read(@folder) {
-      if nearby.any(piece => piece.has(row)) { handle(row) }
+pub fn Master.segments(self) -> read List<Segment> { @saved.segments }
+
+// Whether these are the rows in the master's files.
+pub spec fn Master.has_files(self, files: Files) -> Bool {
+  folder_has(@folder, files) and are_in_bounds(@saved.segments, files)
+}
+
+// Returns one segment's rows in these regions. It's read once at most, however many regions there
+// are, since the master may be at the end of a slow link.
+pub fn Master.rows_in(self, segment: Segment, regions: [Region]) -> List<Row> {
+  claim every files: Files {
+    if succeeds and @has_files(files) and @saved.segments.has(segment) {
+      every row: Row {
+        result.count_of(row)
+          == if times_in(regions, row) > 0 { segment.rows(files).count_of(row) } else { 0 }
+      }
     }
   }
+
+  nearby = regions.filter(piece => piece.overlaps(segment.bounds))
+  prove every row: Row {
+    if segment.bounds.has(row) {
+      (times_in(regions, row) > 0) == nearby.any(piece => piece.has(row))
+    }
+  }
+
+  prove every files: Files {
+    if @has_files(files) and @saved.segments.has(segment) {
+      every row: Row {
+        segment.bounds.has(row) or segment.rows(files).count_of(row) == 0
+      }
+    }
+  } by {
+    none_outside(segment.rows(files), segment.bounds)
+  }
+
+  if nearby.is_empty() { return [] }
+  var rows = segment.read(@folder)
+  rows.retain(row => nearby.any(piece => piece.has(row)))
+  rows
+}
+
+proof fn none_outside(rows: [Row], bounds: Region) {
+  require every row in rows { bounds.has(row) }
+
+  claim every row: Row { bounds.has(row) or rows.count_of(row) == 0 }
+
+  if rows.size > 0 { none_outside(rows[..rows.size - 1], bounds) }
 }
 
 // Adds the rows, in place of any that have their keys. Returns how many were replaced.

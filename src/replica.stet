@@ -6,9 +6,9 @@ import ./catalog
 import ./coverage { Coverage, Download }
 import ./master { Master }
 import ./planner { Plan }
-import ./region { Region, Row }
+import ./region { Region, Row, times_in }
 import ./schema { Schema, key_column }
-import ./segments { Fault, RowLimit, Segment }
+import ./segments { Fault, Files, RowLimit, Segment, are_in_bounds, folder_has, times_stored }
 import ./values { Value }
 
 data ReplicaCatalog {
@@ -122,6 +122,21 @@ pub fn Replica.fetch(edit self, source: Master, part: Region, limit: RowLimit) -
     last Replica.download returned stored and identical(recorded, stored)
   }
 
+  // The download has each row that the master has in its regions, as often, and no others.
+  claim every master_files: Files {
+    every files: Files {
+      if succeeds
+          and result is some(download)
+          and source.has_files(master_files)
+          and folder_has(@folder, files) {
+        every row: Row {
+          times_stored(download.segments, files, row)
+            == times_offered(source.segments(), master_files, download.regions, row)
+        }
+      }
+    }
+  }
+
   if source.id() != @saved.master_id { fail WrongMaster {} }
   _ = @saved.coverage.expire(@now)
 
@@ -149,6 +164,33 @@ fn Replica.download(edit self, source: Master, regions: [Region], limit: RowLimi
   claim if succeeds { segments.save never failed and Segment.read never failed }
   claim if succeeds { identical(result.regions, regions) }
 
+  claim every master_files: Files {
+    every files: Files {
+      if succeeds and source.has_files(master_files) and folder_has(@folder, files) {
+        every row: Row {
+          times_stored(result.segments, files, row)
+            == times_offered(source.segments(), master_files, regions, row)
+        }
+      }
+    }
+  }
+
+  // The older downloads lose the rows whose keys this one has, and no others.
+  claim every files: Files {
+    if succeeds and folder_has(@folder, files) {
+      every at, older in old @saved.coverage.downloads {
+        every row: Row {
+          times_stored(@saved.coverage.downloads[at].segments, files, row)
+            == if row.get(key_column) is some(key) and has_key(result.segments, files, key) {
+              0
+            } else {
+              times_stored(older.segments, files, row)
+            }
+        }
+      }
+    }
+  }
+
   copied = copy_rows(source, regions, @folder, edit @saved.next_segment, limit)
   @remove_older_copies(copied.keys)
   Download {
@@ -156,6 +198,17 @@ fn Replica.download(edit self, source: Master, regions: [Region], limit: RowLimi
     fetched_at: @now,
     expires_at: @now + @saved.lifetime,
     segments: copied.segments,
+  }
+}
+
+// How many copies of the row a download of these regions from these segments should have.
+spec fn times_offered(source: [Segment], files: Files, regions: [Region], row: Row) -> Int {
+  if times_in(regions, row) > 0 { times_stored(source, files, row) } else { 0 }
+}
+
+spec fn has_key(stored: [Segment], files: Files, key: Value) -> Bool {
+  any segment in stored {
+    any row in segment.rows(files) { row.get(key_column) == key }
   }
 }
 
@@ -168,14 +221,77 @@ fn copy_rows(
   edit next_segment: Int,
   limit: RowLimit,
 ) -> Copied {
-  var saved = List<Segment>(), keys = Set<Value>(), rows = List<Row>()
-  source.each_row_in(regions, row => {
-    keys.add(row[key_column])
-    rows.push(row)
-    if rows.size == limit {
-      saved.push(segments.save(folder, edit next_segment, replace(edit rows, [])))
+  claim every master_files: Files {
+    every files: Files {
+      if succeeds and source.has_files(master_files) and folder_has(folder, files) {
+        every row: Row {
+          times_stored(result.segments, files, row)
+            == times_offered(source.segments(), master_files, regions, row)
+        }
+      }
     }
-  })
+  }
+
+  claim every files: Files {
+    if succeeds and folder_has(folder, files) {
+      are_in_bounds(result.segments, files)
+        and every key: Value { result.keys.has(key) == has_key(result.segments, files, key) }
+    }
+  }
+
+  var saved = List<Segment>(), keys = Set<Value>(), rows = List<Row>()
+  for at, segment in source.segments() {
+    invariant every master_files: Files {
+      every files: Files {
+        if source.has_files(master_files) and folder_has(folder, files) {
+          every row: Row {
+            times_stored(saved, files, row) + rows.count_of(row)
+              == times_offered(source.segments()[..at], master_files, regions, row)
+          }
+        }
+      }
+    }
+
+    invariant every files: Files {
+      if folder_has(folder, files) {
+        are_in_bounds(saved, files) and every key: Value {
+          keys.has(key)
+            == (has_key(saved, files, key) or any row in rows { row.get(key_column) == key })
+        }
+      }
+    }
+
+    found = source.rows_in(segment, regions)
+    spec all_found = found
+    for done, row in take found {
+      invariant every master_files: Files {
+        every files: Files {
+          if source.has_files(master_files) and folder_has(folder, files) {
+            every each: Row {
+              times_stored(saved, files, each) + rows.count_of(each)
+                == all_found[..done].count_of(each)
+                  + times_offered(source.segments()[..at], master_files, regions, each)
+            }
+          }
+        }
+      }
+
+      invariant every files: Files {
+        if folder_has(folder, files) {
+          are_in_bounds(saved, files) and every key: Value {
+            keys.has(key)
+              == (has_key(saved, files, key) or any each in rows { each.get(key_column) == key })
+          }
+        }
+      }
+
+      keys.add(row[key_column])
+      rows.push(row)
+      if rows.size == limit {
+        saved.push(segments.save(folder, edit next_segment, replace(edit rows, [])))
+      }
+    }
+  }
 
   if not rows.is_empty() { saved.push(segments.save(folder, edit next_segment, rows)) }
   Copied { segments: saved, keys }
@@ -184,8 +300,31 @@ fn copy_rows(
 // A row that was corrected in the master can move from a region that's held to one that's being
 // fetched. Only the newer copy is kept.
 fn Replica.remove_older_copies(edit self, keys: Set<Value>) {
+  claim @saved.coverage.downloads.size == old @saved.coverage.downloads.size
+  claim every files: Files {
+    if succeeds and folder_has(@folder, files) {
+      every at, older in old @saved.coverage.downloads {
+        lacks_just(keys, @saved.coverage.downloads[at], older, files)
+      }
+    }
+  }
+
   if keys.is_empty() { return }
+  spec before = @saved.coverage.downloads
   for at in 0..@saved.coverage.downloads.size {
+    invariant @saved.coverage.downloads.size == before.size
+    invariant every later in at..before.size {
+      identical(@saved.coverage.downloads[later], before[later])
+    }
+
+    invariant every files: Files {
+      if folder_has(@folder, files) {
+        every done in 0..at {
+          lacks_just(keys, @saved.coverage.downloads[done], before[done], files)
+        }
+      }
+    }
+
     kept = segments.without_rows(
       @folder,
       edit @saved.next_segment,
@@ -193,6 +332,13 @@ fn Replica.remove_older_copies(edit self, keys: Set<Value>) {
       row => schema.has_key_in(row, keys),
     )
     @saved.coverage.replace_segments(at, kept)
+  }
+}
+
+spec fn lacks_just(keys: Set<Value>, after: Download, before: Download, files: Files) -> Bool {
+  every row: Row {
+    times_stored(after.segments, files, row)
+      == if schema.has_key_in(row, keys) { 0 } else { times_stored(before.segments, files, row) }
   }
 }
 
