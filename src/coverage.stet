@@ -3,7 +3,7 @@ import bytes { Bytes }
 import ./neighbors
 import ./planner { Plan }
 import ./region { Region, Row, times_in }
-import ./segments { Files, Segment, times_stored }
+import ./segments { Files, Segment, are_in_bounds, times_stored }
 import ./values { Value }
 
 // The segments have every row that the master had in these regions, apart from any that a later
@@ -34,6 +34,9 @@ pub fn Coverage.new() -> Coverage {
 pub fn Download.is_fresh(self, now: Moment) -> Bool {
   claim if now >= @expires_at { not result }
   claim if @fetched_at <= now < @expires_at { result }
+  claim if now < @fetched_at < @expires_at {
+    result == (@fetched_at.micros() - now.micros() < @expires_at.micros() - @fetched_at.micros())
+  }
 
   now < @expires_at and @fetched_at - now < @expires_at - @fetched_at
 }
@@ -51,6 +54,21 @@ pub spec fn times_fresh(downloads: [Download], files: Files, row: Row, now: Mome
   } else {
     0
   })
+}
+
+pub spec fn Coverage.has(self, download: Download) -> Bool {
+  any each in @downloads { identical(each, download) }
+}
+
+// Whether each download's rows are inside its regions, and inside its files' bounds.
+pub spec fn Coverage.describes(self, files: Files) -> Bool {
+  every download in @downloads { download.describes(files) }
+}
+
+pub spec fn Download.describes(self, files: Files) -> Bool {
+  are_in_bounds(@segments, files) and every row: Row {
+    times_stored(@segments, files, row) == 0 or times_in(@regions, row) > 0
+  }
 }
 
 pub spec fn Coverage.has_queued(self, row: [Value]) -> Bool { times_in(@queue, row) > 0 }
@@ -88,8 +106,16 @@ pub fn Coverage.fresh_segments(self, now: Moment) -> List<Segment> {
     }
   }
 
+  claim every files: Files {
+    if @describes(files) { are_in_bounds(result, files) }
+  }
+
   var fresh = List<Segment>()
   for at, download in @downloads {
+    invariant every files: Files {
+      if @describes(files) { are_in_bounds(fresh, files) }
+    }
+
     invariant every segment in fresh {
       any earlier in @downloads { earlier.is_fresh(now) and earlier.segments.has(segment) }
     }

@@ -16,6 +16,9 @@ import ./segments { RowLimit }
 // The only way for a region to become held is a fetch, which has its own claim about that.
 claim never uses coverage.Coverage.record except [replica.Replica.fetch]
 
+// A wrong clock in the field loses nothing, since no other command deletes by it.
+claim never uses coverage.Coverage.expire except [replica.Replica.fetch, replica.Replica.expire]
+
 // Keeps part of a table for use offline, and fetches only what's missing.
 //
 // Conditions look like village=Dolo,Bangula or pump!=Afridev or date=2026-01-01..2026-03-31.

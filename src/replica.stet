@@ -3,7 +3,7 @@ import bytes { Bytes }
 import io
 import uuid
 import ./catalog
-import ./coverage { Coverage, Download }
+import ./coverage { Coverage, Download, times_fresh }
 import ./master { Master }
 import ./planner { Plan }
 import ./region { Region, Row, times_in }
@@ -55,8 +55,53 @@ pub fn Replica.plan(edit self, request: Region) -> Plan {
 // it out again. But a download that's only unreadable stays in the catalog, in case the disk
 // recovers, unless some of it is `unwanted`.
 fn Replica.drop_damaged(edit self, request: Region, unwanted: Region? = none) -> Coverage {
+  // Whatever the clock says, a download is only dropped for a fault in one of its own files.
+  claim every download in old @saved.coverage.downloads {
+    (succeeds and result.has(download) and @saved.coverage.has(download))
+      or fails
+      or was_faulty(download)
+  }
+
+  claim if succeeds {
+    every download in result.downloads { (old @saved.coverage).has(download) }
+  }
+
+  // What's no longer held is queued.
+  claim every row: Row {
+    if succeeds
+        and ((old @saved.coverage).has_queued(row) or (old @saved.coverage).holds(row, @now)) {
+      result.has_queued(row) or result.holds(row, @now)
+    }
+  }
+
+  claim every row: Row {
+    if (old @saved.coverage).has_queued(row) {
+      @saved.coverage.has_queued(row) and (fails or result.has_queued(row))
+    }
+  }
+
   var usable = copy @saved.coverage
+  spec before = @saved.coverage
   for at in reverse 0..usable.downloads.size {
+    invariant at <= usable.downloads.size and at <= @saved.coverage.downloads.size
+    invariant every i in 0..at {
+      identical(usable.downloads[i], before.downloads[i])
+        and identical(@saved.coverage.downloads[i], before.downloads[i])
+    }
+
+    invariant every kept in before.downloads {
+      (usable.has(kept) and @saved.coverage.has(kept)) or was_faulty(kept)
+    }
+
+    invariant every kept in usable.downloads { before.has(kept) }
+    invariant every row: Row {
+      if before.holds(row, @now) { usable.has_queued(row) or usable.holds(row, @now) }
+    }
+
+    invariant every row: Row {
+      if before.has_queued(row) { usable.has_queued(row) and @saved.coverage.has_queued(row) }
+    }
+
     download = usable.downloads[at]
     if not download.is_fresh(@now) { continue }
     fault = first_fault(@folder, download.segments, request) else continue
@@ -68,7 +113,17 @@ fn Replica.drop_damaged(edit self, request: Region, unwanted: Region? = none) ->
   usable
 }
 
+spec fn was_faulty(download: Download) -> Bool {
+  any first_fault(_, stored, _) returned fault {
+    fault is not none and identical(stored, download.segments)
+  }
+}
+
 fn first_fault(folder: Path, stored: [Segment], request: Region) -> Fault? {
+  claim if succeeds and result is not none {
+    any Segment.find_fault(segment, _) returned fault { fault == result and stored.has(segment) }
+  }
+
   for segment in stored {
     if not segment.bounds.overlaps(request) { continue }
     fault = segment.find_fault(folder) else continue
@@ -90,6 +145,43 @@ fn first_fault(folder: Path, stored: [Segment], request: Region) -> Fault? {
 pub data Answer { rows: List<Row>, remaining: List<Region>, queue_failure: io.Error? = none }
 
 pub fn Replica.query(edit self, request: Region) -> Answer {
+  claim every download in old @saved.coverage.downloads {
+    fails or @saved.coverage.has(download) or was_faulty(download)
+  }
+
+  // The answer is planned and read from the same downloads.
+  claim if succeeds {
+    last Replica.drop_damaged returned usable and every row: Row {
+      times_in(result.remaining, row) == Int(request.has(row) and not usable.holds(row, @now))
+    }
+  }
+
+  claim every files: Files {
+    if succeeds and folder_has(@folder, files) and (old @saved.coverage).describes(files) {
+      last Replica.drop_damaged returned usable and every row: Row {
+        result.rows.count_of(row)
+          == if request.has(row) { times_fresh(usable.downloads, files, row, @now) } else { 0 }
+      }
+    }
+  }
+
+  claim every row: Row {
+    if succeeds and ((old @saved.coverage).has_queued(row) or times_in(result.remaining, row) > 0) {
+      @saved.coverage.has_queued(row)
+    }
+  }
+
+  // No row comes from a region that has expired, or that's reported as missing.
+  claim every files: Files {
+    if succeeds and folder_has(@folder, files) and (old @saved.coverage).describes(files) {
+      every row: Row {
+        if result.rows.count_of(row) > 0 {
+          (old @saved.coverage).holds(row, @now) and times_in(result.remaining, row) == 0
+        }
+      }
+    }
+  }
+
   usable = @drop_damaged(request)
   remaining = usable.plan(request, @now).remaining
   var rows = segments.select(@folder, usable.fresh_segments(@now), request)
