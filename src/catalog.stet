@@ -47,7 +47,18 @@ pub fn commit(folder: Path, role: Role, contents: [u8], in_use: [Segment]) {
   // Until the new catalog is durable, a power cut could bring back the one that needs the old
   // files.
   claim before io.remove(_, _) { save returned _ }
-  claim if succeeds { save returned _ }
+  claim if succeeds {
+    any save(to, as_role, saved) returned _ {
+      to == folder and as_role == role and saved == contents
+    }
+  }
+
+  claim before remove_segment(_, name) {
+    segments.number_in(name) is some(number)
+      and every segment in in_use { segment.number != number }
+  }
+
+  claim never uses files except [files.read, save, remove_segment, file_changes.remove_temps]
 
   save(folder, role, contents)
   numbers = Set.of(in_use.map(segment => segment.number))
@@ -56,7 +67,13 @@ pub fn commit(folder: Path, role: Role, contents: [u8], in_use: [Segment]) {
 
 // Removes the segments of a change that failed before its commit, which may have filled the disk.
 // No catalog has ever named a number from `first_new` on.
-pub fn abandon(folder: Path, first_new: Int) { sweep(folder, number => number >= first_new) }
+pub fn abandon(folder: Path, first_new: Int) {
+  claim before remove_segment(_, name) {
+    segments.number_in(name) is some(number) and number >= first_new
+  }
+
+  sweep(folder, number => number >= first_new)
+}
 
 fn save(folder: Path, role: Role, contents: [u8]) {
   claim before io.save(_, _, durable) { durable }
@@ -70,8 +87,7 @@ fn sweep(folder: Path, is_unused: fn(Int) -> Bool) {
   {
     for name in io.list_names(folder) {
       if segments.number_in(name) is some(number) and is_unused(number) {
-        // One bad file mustn't keep the others from ever being removed.
-        io.remove("{folder}/{name}", durable: false) catch e { warn_of_litter(e) }
+        remove_segment(folder, name)
       }
     }
 
@@ -79,6 +95,11 @@ fn sweep(folder: Path, is_unused: fn(Int) -> Bool) {
   } catch e {
     warn_of_litter(e)
   }
+}
+
+// It doesn't fail, so that one bad file can't keep the others from ever being removed.
+fn remove_segment(folder: Path, name: Str) {
+  io.remove("{folder}/{name}", durable: false) catch e { warn_of_litter(e) }
 }
 
 fn warn_of_litter(e: io.Error) { Log.line("remainder: some unused files are left: {e}") }

@@ -182,6 +182,10 @@ pub fn Replica.query(edit self, request: Region) -> Answer {
     }
   }
 
+  claim if succeeds and not result.remaining.is_empty() and result.queue_failure is none {
+    @is_committed()
+  }
+
   usable = @drop_damaged(request)
   remaining = usable.plan(request, @now).remaining
   var rows = segments.select(@folder, usable.fresh_segments(@now), request)
@@ -197,6 +201,19 @@ pub fn Replica.query(edit self, request: Region) -> Answer {
 
 // Returns what's still to be fetched.
 pub fn Replica.cancel(edit self, unwanted: Region) -> List<Region> {
+  claim if succeeds { @is_committed() }
+  claim every download in old @saved.coverage.downloads {
+    fails or @saved.coverage.has(download) or was_faulty(download)
+  }
+
+  claim every row: Row {
+    if succeeds and unwanted.has(row) {
+      not @saved.coverage.has_queued(row)
+    } else if succeeds and (old @saved.coverage).has_queued(row) {
+      @saved.coverage.has_queued(row)
+    }
+  }
+
   var usable = @drop_damaged(@layout().whole_table(), unwanted)
   usable.cancel(unwanted)
   @saved.coverage.cancel(unwanted)
@@ -228,6 +245,35 @@ pub fn Replica.fetch(edit self, source: Master, part: Region, limit: RowLimit) -
       }
     }
   }
+
+  claim if succeeds { @is_committed() }
+  claim if succeeds and result is some(download) {
+    @saved.coverage.has(download)
+      and download.fetched_at == @now
+      and download.expires_at == @now + @saved.lifetime
+  }
+
+  // A row leaves the queue only with its download, and none that's asked for is left behind.
+  claim every row: Row {
+    if succeeds and (old @saved.coverage).has_queued(row) {
+      (result is some(download) and times_in(download.regions, row) > 0)
+        or (@saved.coverage.has_queued(row)
+          and (not part.has(row) or (old @saved.coverage).holds(row, @now)))
+    }
+  }
+
+  // Nothing is fetched again before it expires, unless its download has lost a file.
+  claim if succeeds and result is some(download) {
+    every older in old @saved.coverage.downloads {
+      not older.is_fresh(@now) or was_faulty(older) or every row: Row {
+        times_in(older.regions, row) == 0 or times_in(download.regions, row) == 0
+      }
+    }
+  }
+
+  // A file that's in use is never written over, or removed after a failure.
+  claim before segments.save(_, number, _) { number >= old @saved.next_segment }
+  claim before catalog.abandon(_, first_new) { first_new >= old @saved.next_segment }
 
   if source.id() != @saved.master_id { fail WrongMaster {} }
   _ = @saved.coverage.expire(@now)
@@ -436,12 +482,32 @@ spec fn lacks_just(keys: Set<Value>, after: Download, before: Download, files: F
 
 // Removes the downloads that have expired, and returns how many there were.
 pub fn Replica.expire(edit self) -> Int {
+  claim if succeeds { @is_committed() }
+
   count = @saved.coverage.expire(@now)
   @commit()
   count
 }
 
+// Whether the latest commit saved the replica as it is now.
+spec fn Replica.is_committed(self) -> Bool {
+  last Replica.commit(committed) returned _ and identical(committed.saved, @saved)
+}
+
 fn Replica.commit(self) {
+  claim if succeeds {
+    any catalog.commit(folder, _, contents, _) returned _ {
+      folder == @folder and contents == bytes.encode(@saved)
+    }
+  }
+
+  // An expired download keeps its files too, since it's the clock that may be wrong.
+  claim before catalog.commit(_, _, _, in_use) {
+    every download in @saved.coverage.downloads {
+      every segment in download.segments { in_use.has(segment) }
+    }
+  }
+
   in_use = @saved.coverage.downloads.flat_map(download => copy download.segments)
   catalog.commit(@folder, :replica, bytes.encode(@saved), in_use)
 }
