@@ -71,6 +71,11 @@ pub spec fn Download.describes(self, files: Files) -> Bool {
   }
 }
 
+// Whether they differ only in their files.
+pub spec fn Download.is_rewrite_of(self, older: Download) -> Bool {
+  identical(self, Download { ..older, segments: @segments })
+}
+
 pub spec fn Coverage.has_queued(self, row: [Value]) -> Bool { times_in(@queue, row) > 0 }
 
 spec fn is_disjoint(regions: [Region]) -> Bool {

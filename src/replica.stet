@@ -8,7 +8,10 @@ import ./master { Master }
 import ./planner { Plan }
 import ./region { Region, Row, times_in }
 import ./schema { Schema, key_column }
-import ./segments { Fault, Files, RowLimit, Segment, are_in_bounds, folder_has, times_stored }
+import ./segments {
+  Fault, Files, RowLimit, Segment, are_in_bounds, are_numbered_below, folder_has,
+  has_saved_only_below, times_stored,
+}
 import ./values { Value }
 
 data ReplicaCatalog {
@@ -23,6 +26,19 @@ ReplicaCatalog is Bytes { is_saved = true }
 
 // It stays locked for as long as this value lasts. `now` is when it got the lock.
 pub type Replica { folder: Path, saved: ReplicaCatalog, lock: io.Lock, pub readonly now: Moment }
+
+// What claims about rows assume of a catalog. It's true of a new one, and each command keeps it so.
+spec fn ReplicaCatalog.is_sound(self, files: Files) -> Bool {
+  @coverage.describes(files) and every download in @coverage.downloads {
+    are_numbered_below(download.segments, @next_segment)
+  }
+}
+
+spec fn stays_sound(folder: Path, before: ReplicaCatalog, after: ReplicaCatalog) -> Bool {
+  every files: Files {
+    if folder_has(folder, files) and before.is_sound(files) { after.is_sound(files) }
+  }
+}
 
 pub fn create(folder: Path, source: Master, lifetime: Duration) {
   saved = ReplicaCatalog {
@@ -66,6 +82,8 @@ fn Replica.drop_damaged(edit self, request: Region, unwanted: Region? = none) ->
     every download in result.downloads { (old @saved.coverage).has(download) }
   }
 
+  claim every download in @saved.coverage.downloads { (old @saved.coverage).has(download) }
+
   // What's no longer held is queued.
   claim every row: Row {
     if succeeds
@@ -94,6 +112,7 @@ fn Replica.drop_damaged(edit self, request: Region, unwanted: Region? = none) ->
     }
 
     invariant every kept in usable.downloads { before.has(kept) }
+    invariant every kept in @saved.coverage.downloads { before.has(kept) }
     invariant every row: Row {
       if before.holds(row, @now) { usable.has_queued(row) or usable.holds(row, @now) }
     }
@@ -186,6 +205,8 @@ pub fn Replica.query(edit self, request: Region) -> Answer {
     @is_committed()
   }
 
+  claim if succeeds { stays_sound(@folder, old @saved, @saved) }
+
   usable = @drop_damaged(request)
   remaining = usable.plan(request, @now).remaining
   var rows = segments.select(@folder, usable.fresh_segments(@now), request)
@@ -201,7 +222,7 @@ pub fn Replica.query(edit self, request: Region) -> Answer {
 
 // Returns what's still to be fetched.
 pub fn Replica.cancel(edit self, unwanted: Region) -> List<Region> {
-  claim if succeeds { @is_committed() }
+  claim if succeeds { @is_committed() and stays_sound(@folder, old @saved, @saved) }
   claim every download in old @saved.coverage.downloads {
     fails or @saved.coverage.has(download) or was_faulty(download)
   }
@@ -246,6 +267,10 @@ pub fn Replica.fetch(edit self, source: Master, part: Region, limit: RowLimit) -
     }
   }
 
+  claim every master_files: Files {
+    if succeeds and source.has_files(master_files) { stays_sound(@folder, old @saved, @saved) }
+  }
+
   claim if succeeds { @is_committed() }
   claim if succeeds and result is some(download) {
     @saved.coverage.has(download)
@@ -271,8 +296,17 @@ pub fn Replica.fetch(edit self, source: Master, part: Region, limit: RowLimit) -
     }
   }
 
+  claim every older in old @saved.coverage.downloads {
+    fails
+      or not older.is_fresh(@now)
+      or was_faulty(older)
+      or any kept in @saved.coverage.downloads { kept.is_rewrite_of(older) }
+  }
+
   // A file that's in use is never written over, or removed after a failure.
   claim before segments.save(_, number, _) { number >= old @saved.next_segment }
+  claim before segments.save(_, number, _) { has_saved_only_below(number) }
+
   claim before catalog.abandon(_, first_new) { first_new >= old @saved.next_segment }
 
   if source.id() != @saved.master_id { fail WrongMaster {} }
@@ -301,11 +335,14 @@ pub fn Replica.fetch(edit self, source: Master, part: Region, limit: RowLimit) -
 fn Replica.download(edit self, source: Master, regions: [Region], limit: RowLimit) -> Download {
   claim if succeeds { segments.save never failed and Segment.read never failed }
   claim if succeeds { identical(result.regions, regions) }
+  claim if succeeds {
+    are_rewrites(@saved.coverage.downloads, old @saved.coverage.downloads)
+  }
 
   claim every master_files: Files {
     every files: Files {
       if succeeds and source.has_files(master_files) and folder_has(@folder, files) {
-        every row: Row {
+        result.describes(files) and every row: Row {
           times_stored(result.segments, files, row)
             == times_offered(source.segments(), master_files, regions, row)
         }
@@ -327,6 +364,11 @@ fn Replica.download(edit self, source: Master, regions: [Region], limit: RowLimi
         }
       }
     }
+  }
+
+  claim if succeeds {
+    stays_sound(@folder, old @saved, @saved)
+      and are_numbered_below(result.segments, @saved.next_segment)
   }
 
   copied = copy_rows(source, regions, @folder, edit @saved.next_segment, limit)
@@ -377,8 +419,12 @@ fn copy_rows(
     }
   }
 
+  claim next_segment >= old next_segment and has_saved_only_below(next_segment)
+  claim if succeeds { are_numbered_below(result.segments, next_segment) }
+
   var saved = List<Segment>(), keys = Set<Value>(), rows = List<Row>()
   for at, segment in source.segments() {
+    invariant next_segment >= old next_segment and has_saved_only_below(next_segment)
     invariant every master_files: Files {
       every files: Files {
         if source.has_files(master_files) and folder_has(folder, files) {
@@ -402,6 +448,7 @@ fn copy_rows(
     found = source.rows_in(segment, regions)
     spec all_found = found
     for done, row in take found {
+      invariant next_segment >= old next_segment and has_saved_only_below(next_segment)
       invariant every master_files: Files {
         every files: Files {
           if source.has_files(master_files) and folder_has(folder, files) {
@@ -438,7 +485,7 @@ fn copy_rows(
 // A row that was corrected in the master can move from a region that's held to one that's being
 // fetched. Only the newer copy is kept.
 fn Replica.remove_older_copies(edit self, keys: Set<Value>) {
-  claim @saved.coverage.downloads.size == old @saved.coverage.downloads.size
+  claim are_rewrites(@saved.coverage.downloads, old @saved.coverage.downloads)
   claim every files: Files {
     if succeeds and folder_has(@folder, files) {
       every at, older in old @saved.coverage.downloads {
@@ -447,10 +494,13 @@ fn Replica.remove_older_copies(edit self, keys: Set<Value>) {
     }
   }
 
+  claim @saved.next_segment >= old @saved.next_segment and has_saved_only_below(@saved.next_segment)
+  claim if succeeds { stays_sound(@folder, old @saved, @saved) }
+
   if keys.is_empty() { return }
   spec before = @saved.coverage.downloads
   for at in 0..@saved.coverage.downloads.size {
-    invariant @saved.coverage.downloads.size == before.size
+    invariant are_rewrites(@saved.coverage.downloads, before)
     invariant every later in at..before.size {
       identical(@saved.coverage.downloads[later], before[later])
     }
@@ -463,6 +513,10 @@ fn Replica.remove_older_copies(edit self, keys: Set<Value>) {
       }
     }
 
+    invariant @saved.next_segment >= old @saved.next_segment
+      and has_saved_only_below(@saved.next_segment)
+    invariant stays_sound(@folder, old @saved, @saved)
+
     kept = segments.without_rows(
       @folder,
       edit @saved.next_segment,
@@ -471,6 +525,10 @@ fn Replica.remove_older_copies(edit self, keys: Set<Value>) {
     )
     @saved.coverage.replace_segments(at, kept)
   }
+}
+
+spec fn are_rewrites(after: [Download], before: [Download]) -> Bool {
+  after.size == before.size and every at in 0..before.size { after[at].is_rewrite_of(before[at]) }
 }
 
 spec fn lacks_just(keys: Set<Value>, after: Download, before: Download, files: Files) -> Bool {
@@ -482,7 +540,7 @@ spec fn lacks_just(keys: Set<Value>, after: Download, before: Download, files: F
 
 // Removes the downloads that have expired, and returns how many there were.
 pub fn Replica.expire(edit self) -> Int {
-  claim if succeeds { @is_committed() }
+  claim if succeeds { @is_committed() and stays_sound(@folder, old @saved, @saved) }
 
   count = @saved.coverage.expire(@now)
   @commit()

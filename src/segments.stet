@@ -58,6 +58,14 @@ pub spec fn are_in_bounds(segments: [Segment], files: Files) -> Bool {
   }
 }
 
+pub spec fn are_numbered_below(segments: [Segment], next_number: Int) -> Bool {
+  every segment in segments { segment.number < next_number }
+}
+
+pub spec fn has_saved_only_below(next_number: Int) -> Bool {
+  every save(_, _, _) returned segment { segment.number < next_number }
+}
+
 // How many copies of the row the segments have.
 pub spec fn times_stored(segments: [Segment], files: Files, row: Row) -> Int {
   segments.sum(segment => segment.rows(files).count_of(row))
@@ -206,8 +214,14 @@ pub fn without_rows(
     }
   }
 
+  claim next_number >= old next_number and has_saved_only_below(next_number)
+  claim if succeeds and are_numbered_below(segments, old next_number) {
+    are_numbered_below(result, next_number)
+  }
+
   var kept = List<Segment>()
   for at, segment in segments {
+    invariant next_number >= old next_number and has_saved_only_below(next_number)
     invariant every files: Files {
       if folder_has(folder, files) {
         every row: Row {
