@@ -5,7 +5,7 @@ import uuid
 import ./catalog
 import ./region { Region, Row, times_in }
 import ./schema { Schema, key_column }
-import ./segments { Files, RowLimit, Segment, are_in_bounds, folder_has }
+import ./segments { Files, RowLimit, Segment, are_in_bounds, folder_has, times_stored }
 
 data MasterCatalog {
   id: uuid.Uuid,
@@ -40,6 +40,15 @@ pub fn Master.layout(self) -> Schema { @saved.layout }
 
 // Returns the rows in the order of their keys.
 pub fn Master.select(self, request: Region) -> List<Row> {
+  claim every files: Files {
+    if succeeds and @has_files(files) {
+      every row: Row {
+        result.count_of(row)
+          == if request.has(row) { times_stored(@saved.segments, files, row) } else { 0 }
+      }
+    }
+  }
+
   var rows = segments.select(@folder, @saved.segments, request)
   schema.sort_by_key(edit rows)
   rows
@@ -97,6 +106,10 @@ proof fn none_outside(rows: [Row], bounds: Region) {
 
 // Adds the rows, in place of any that have their keys. Returns how many were replaced.
 pub fn Master.put(edit self, take rows: List<Row>, limit: RowLimit) -> Int {
+  claim every files: Files {
+    if succeeds and (old self).has_files(files) { @has_files(files) }
+  }
+
   keys = Set.of(rows.map(row => copy row[key_column]))
   count_before = segments.row_count(@saved.segments)
   kept = segments.without_rows(
@@ -109,6 +122,10 @@ pub fn Master.put(edit self, take rows: List<Row>, limit: RowLimit) -> Int {
   // Small segments are folded into the new ones, so that many small changes don't leave many files.
   @saved.segments.clear()
   for segment in kept {
+    invariant every files: Files {
+      if (old self).has_files(files) { are_in_bounds(@saved.segments, files) }
+    }
+
     if segment.row_count < limit / 2 {
       rows.append(segment.read(@folder))
     } else {
@@ -118,6 +135,10 @@ pub fn Master.put(edit self, take rows: List<Row>, limit: RowLimit) -> Int {
 
   rows.sort_with((a, b) => is_stored_before(a, b))
   for chunk in rows.chunks(limit) {
+    invariant every files: Files {
+      if (old self).has_files(files) { are_in_bounds(@saved.segments, files) }
+    }
+
     @saved.segments.push(segments.save(@folder, edit @saved.next_segment, chunk))
   }
 
@@ -127,6 +148,15 @@ pub fn Master.put(edit self, take rows: List<Row>, limit: RowLimit) -> Int {
 
 // Returns how many rows were deleted.
 pub fn Master.delete(edit self, unwanted: Region) -> Int {
+  claim every files: Files {
+    if succeeds and (old self).has_files(files) {
+      @has_files(files) and every row: Row {
+        times_stored(@saved.segments, files, row)
+          == if unwanted.has(row) { 0 } else { times_stored(old @saved.segments, files, row) }
+      }
+    }
+  }
+
   count_before = segments.row_count(@saved.segments)
   @saved.segments = segments.without_rows(
     @folder,
