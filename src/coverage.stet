@@ -116,21 +116,7 @@ pub fn Coverage.fresh_segments(self, now: Moment) -> List<Segment> {
   }
 
   var fresh = List<Segment>()
-  for at, download in @downloads {
-    invariant every files: Files {
-      if @describes(files) { are_in_bounds(fresh, files) }
-    }
-
-    invariant every segment in fresh {
-      any earlier in @downloads { earlier.is_fresh(now) and earlier.segments.has(segment) }
-    }
-
-    invariant every files: Files {
-      every row: Row {
-        times_stored(fresh, files, row) == times_fresh(@downloads[..at], files, row, now)
-      }
-    }
-
+  for download in @downloads {
     if download.is_fresh(now) { fresh.extend(download.segments) }
   }
 

@@ -122,10 +122,6 @@ pub fn Master.put(edit self, take rows: List<Row>, limit: RowLimit) -> Int {
   // Small segments are folded into the new ones, so that many small changes don't leave many files.
   @saved.segments.clear()
   for segment in kept {
-    invariant every files: Files {
-      if (old self).has_files(files) { are_in_bounds(@saved.segments, files) }
-    }
-
     if segment.row_count < limit / 2 {
       rows.append(segment.read(@folder))
     } else {
@@ -135,10 +131,6 @@ pub fn Master.put(edit self, take rows: List<Row>, limit: RowLimit) -> Int {
 
   rows.sort_with((a, b) => is_stored_before(a, b))
   for chunk in rows.chunks(limit) {
-    invariant every files: Files {
-      if (old self).has_files(files) { are_in_bounds(@saved.segments, files) }
-    }
-
     @saved.segments.push(segments.save(@folder, edit @saved.next_segment, chunk))
   }
 

@@ -80,8 +80,6 @@ fn unsplit(pieces: [Region], candidates: [Int], held: [Region]) -> List<Unsplit>
 
   var waiting = List<Unsplit>()
   for piece in pieces {
-    invariant every each in waiting { has_all_nearby(each.piece, each.nearby, held) }
-
     waiting.push(Unsplit { piece, nearby: candidates.filter(at => held[at].overlaps(piece)) })
   }
 

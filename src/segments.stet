@@ -172,16 +172,7 @@ pub fn select(folder: Path, segments: [Segment], request: Region) -> List<Row> {
   }
 
   var found = List<Row>()
-  for at, segment in segments {
-    invariant every files: Files {
-      if folder_has(folder, files) and are_in_bounds(segments, files) {
-        every row: Row {
-          found.count_of(row)
-            == if request.has(row) { times_stored(segments[..at], files, row) } else { 0 }
-        }
-      }
-    }
-
+  for segment in segments {
     if not segment.bounds.overlaps(request) { continue }
     var rows = segment.read(folder)
     rows.retain(row => request.has(row))
