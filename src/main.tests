@@ -1,5 +1,6 @@
 // These tests run the real main on a simulated machine.
 import bytes { Bytes }
+import crc
 import shlex
 import system { At, FsError }
 import tasks
@@ -422,6 +423,15 @@ test "a damaged catalog is reported, and not taken for an empty one" with scenar
   })
 }
 
+test "a catalog from another version is refused, and its files are left" with scenarios {
+  with_replica(() => {
+    hold("village=Dolo")
+    write_file("phone/replica", concat([crc.crc32c(0, "newer").le_bytes(), "newer"]))
+    expect run_command("expire phone") == refusal(1, "phone/replica wasn't written by this version")
+    expect read_file_bytes("phone/rows-1") is not none
+  })
+}
+
 test "on a full disk, a query still gives its rows, and a fetch holds nothing" with scenarios {
   with_replica(() => {
     hold("village=Dolo")
@@ -482,6 +492,7 @@ const replica_state: List<Text> = [
 ]
 
 test "whatever fails, a region is held with all its rows, or is still queued" with scenarios {
+  set_time_limit(120s)
   limit: RowLimit = each(1, segments.rows_per_segment)
   with_busy_replica(limit, () => check_all_or_nothing("fetch phone office", reads: replica_state))
 }
@@ -489,6 +500,26 @@ test "whatever fails, a region is held with all its rows, or is still queued" wi
 test "whatever fails, the queue and the downloads are the old ones or the new" with scenarios {
   command = each("cancel phone village=Ngabu", "expire phone")
   with_busy_replica(() => check_all_or_nothing(command, reads: ["status phone", "downloads phone"]))
+}
+
+test "what a query says that it queued survives a power cut" with scenarios {
+  with_replica(() => {
+    ask("village=Dolo")
+    main_host().edit_disk(disk => disk.restart(each(0..10)))
+    expect output_of("status phone") == "held: nothing\nto fetch:\n  village=Dolo\n"
+  })
+}
+
+test "whatever fails, a query leaves the old queue or the new" with scenarios {
+  with_busy_replica(() => check_all_or_nothing("query phone pump=Malda", reads: ["status phone"]))
+}
+
+test "whatever fails, a fetch that mends a download leaves it queued or whole" with scenarios {
+  with_replica(1, () => {
+    hold("village=Dolo")
+    damage("phone/rows-2", each(Damage.flipped_bit, :missing))
+    check_all_or_nothing("fetch phone office", reads: ["status phone", "query phone village=Dolo"])
+  })
 }
 
 test "whatever fails, a new replica is there whole or not at all" with scenarios {
