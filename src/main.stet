@@ -19,6 +19,16 @@ claim never uses coverage.Coverage.record except [replica.Replica.fetch]
 // A wrong clock in the field loses nothing, since no other command deletes by it.
 claim never uses coverage.Coverage.expire except [replica.Replica.fetch, replica.Replica.expire]
 
+// Only these change a store, and each has claims about what it keeps.
+claim never uses catalog.commit except [
+  master.Master.put,
+  master.Master.delete,
+  replica.Replica.query,
+  replica.Replica.fetch,
+  replica.Replica.cancel,
+  replica.Replica.expire,
+]
+
 // Keeps part of a table for use offline, and fetches only what's missing.
 //
 // Conditions look like village=Dolo,Bangula or pump!=Afridev or date=2026-01-01..2026-03-31.

@@ -165,6 +165,7 @@ fn first_fault(folder: Path, stored: [Segment], request: Region) -> Fault? {
 pub data Answer { rows: List<Row>, remaining: List<Region>, queue_failure: io.Error? = none }
 
 pub fn Replica.query(edit self, request: Region) -> Answer {
+  // Whatever the clock says, it deletes no sound download.
   claim every download in old @saved.coverage.downloads {
     fails or @saved.coverage.has(download) or was_faulty(download)
   }
