@@ -7,6 +7,9 @@
   date.
 - **Should a region be queued again when it expires?** It isn't, until a query asks for it. The
   queue has only what was missing when someone asked.
+- **When is an unreadable download given up?** A card that fails for a while looks like one that's
+  bad for good. So in the field its download only counts as missing while the errors last, and it's
+  a fetch that deletes it, even one whose conditions leave it on the queue.
 - **Can the mechanic change rows?** The spec only speaks of downloads, so a replica is read-only,
   and changes are made in the master.
 
@@ -37,6 +40,8 @@
 - A file that gives an I/O error three times in a row counts as damaged for that command. Its
   download is held again if the disk recovers, unless a fetch, or a cancel of some of that download,
   has given it up by then. If a file is forbidden or busy, the command fails.
+- `plan`, `status`, `downloads` and a complete query save nothing. So if only they have seen that a
+  download is lost, it leaves the queue when it expires, and waits until it's asked for again.
 - A damaged catalog or master is an error, and is left as it is.
 - If a query can't save its queue, it still prints its rows, and exits with 1.
 - Texts match byte for byte, so `dolo` isn't `Dolo`. `village=` matches a blank text. A number or a

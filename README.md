@@ -84,14 +84,38 @@ These hold for every row that the table could have, and not just those that it h
 - Queueing, canceling and recording a download each change the queue by just their own regions, and
   removing expired downloads doesn't change it.
 - Only a fetch records a download, and only if none of its reads or durable saves of rows failed.
-  A commit removes no file of rows until its catalog is saved.
-- A file's recorded bounds include all its rows.
+- A download has exactly the master's rows in its regions, however many files they take. Storing it
+  takes from older downloads just the rows whose keys it has.
+- A fetch downloads all that's queued, not held and within its conditions. It downloads nothing that
+  an unexpired download covers, and drops no such download, unless one of its files was found bad.
+- A query's rows are exactly those in the request that the unexpired downloads have, apart from
+  downloads that it sets aside, which it only does for a file that was found bad. No row is from an
+  expired region or a remaining piece.
+- Only `fetch` and `expire` delete a download for its date. Whatever the clock says, `query` and
+  `cancel` only drop one with a file that was found bad, and the other commands commit nothing to a
+  replica.
+- A query queues its remainder, and takes nothing off the queue. A fetch takes off only what it
+  downloaded, and a cancel only what it names. Each has committed that before it reports success.
+- A commit removes no file of rows until its catalog is saved, and a replica's removes none that a
+  download still has. A fetch never writes over a file that's in use.
+- A file's recorded bounds include all its rows, and a download's rows are inside its regions.
+- The master's `select` finds, and its `delete` removes, exactly the rows that meet the conditions.
+
+The proofs about rows take it that a file gives back the rows that were saved in it, and that a
+catalog is loaded as it was last committed. They begin after the conditions are read, and end before
+the answer is printed. A proof says what a call does if it finishes, and not that it can't panic.
 
 ## What's only tested
-- That a download has all the master's rows in its regions, and that a query prints the right rows,
-  each once. Random runs of commands are compared with a row-by-row model, and a script checks
-  500,000 rows.
-- That the commands pass the right regions and times to the proved parts, and save the results.
+Random runs of commands are compared with a row-by-row model. They split downloads into several
+files, move the clock both ways, and flip, cut short, remove or make unreadable the replica's
+files. A script checks 500,000 rows.
+- That `put` adds and replaces the right rows, that no answer has a key twice, and that it's in the
+  order of the keys.
+- That a missing, damaged or unreadable file is found, that its download is then set aside, and that
+  `plan`, `status` and `cancel` show it as one to fetch. The I/O errors come from a fake, and not
+  from a real card.
+- That the command line passes the right regions and times to the proved parts, and that a file's
+  name is read back as its number.
 - That a kill, a power cut or a failing disk, at any file operation, leaves the old state or the
   new, and that two commands at once act as if one ran after the other.
 - That neighbors do get combined, and that no piece is empty.
