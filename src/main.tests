@@ -445,6 +445,26 @@ test "on a full disk, a query still gives its rows, and a fetch holds nothing" w
   })
 }
 
+fn free_bytes() -> Int {
+  var free = 0
+  main_host().edit_disk(disk => free = disk.free_bytes)
+  free
+}
+
+fn set_free_bytes(free: Int) { main_host().edit_disk(disk => disk.free_bytes = free) }
+
+fn rows_in_ngabu(count: Size) -> Text {
+  header + List.filled_by(count, i => "{i + 5},Ngabu,Malda,2026-04-01\n").join("")
+}
+
+test "a put that's too big for the disk leaves room for a small one" with scenarios {
+  with_master(4, () => {
+    set_free_bytes(2000)
+    expect run_command("put office -", input: rows_in_ngabu(200)).stderr.contains("disk is full")
+    expect output_of("put office move.csv") == "added 0 rows, replaced 1\n"
+  })
+}
+
 // The master has two segments, and the replica has queued the whole table.
 fn with_long_fetch(scene: fn()) {
   with_replica(() => {
