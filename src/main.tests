@@ -465,6 +465,35 @@ test "a put that's too big for the disk leaves room for a small one" with scenar
   })
 }
 
+test "wherever the disk fills, a command that fails gives back what it took" with scenarios {
+  command = each(Concurrent.all).arguments
+  with_busy_replica(1, () => {
+    for room in 0..10_000 by 25 {
+      set_free_bytes(room)
+      ended = run_command(command)
+      if ended.exit_code is 0 | 3 { return }
+      expect ended.exit_code == 1 and ended.stderr.contains("the disk is full")
+      expect free_bytes() >= room
+    }
+
+    panic("{command} never had enough room")
+  })
+}
+
+test "the files of a killed command don't keep the next from storing its rows" with scenarios {
+  (folder, command) = each(
+    ("office", "put office move.csv"),
+    ("office", "delete office id=2"),
+    ("phone", "fetch phone office"),
+  )
+  with_replica(() => {
+    ask("village=Dolo")
+    write_file("{folder}/rows-50", "x".repeat(5000))
+    set_free_bytes(0)
+    _ = output_of(command)
+  })
+}
+
 // The master has two segments, and the replica has queued the whole table.
 fn with_long_fetch(scene: fn()) {
   with_replica(() => {
