@@ -86,17 +86,19 @@ fn put(folder: Path, file: Path?, limit: RowLimit) -> Reply {
   // The input is read before the lock is taken, since it may be piped from a `select`.
   input = io.reader_or_stdin(file)
   contents = input.read_all()
-  var source = master.open_to_edit(folder)
-  rows = row_csv.read(source.layout(), contents)
-  count = rows.size
-  replaced = source.put(rows, limit)
-  Reply { output: "added {report.rows(count - replaced)}, replaced {replaced}\n" }
+  master.change(folder, (edit source) => {
+    rows = row_csv.read(source.layout(), contents)
+    count = rows.size
+    replaced = source.put(rows, limit)
+    Reply { output: "added {report.rows(count - replaced)}, replaced {replaced}\n" }
+  })
 }
 
 fn delete(folder: Path, words: [Text]) -> Reply {
-  var source = master.open_to_edit(folder)
-  count = source.delete(conditions.parse(source.layout(), words))
-  Reply { output: "deleted {report.rows(count)}\n" }
+  master.change(folder, (edit source) => {
+    count = source.delete(conditions.parse(source.layout(), words))
+    Reply { output: "deleted {report.rows(count)}\n" }
+  })
 }
 
 fn select(folder: Path, words: [Text]) -> Reply {

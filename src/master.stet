@@ -26,12 +26,32 @@ pub fn create(folder: Path, layout: Schema) {
 
 pub fn open_to_read(folder: Path) -> Master { open(folder, is_shared: true) }
 
-pub fn open_to_edit(folder: Path) -> Master { open(folder, is_shared: false) }
+// The files of a change that wasn't committed may have filled the disk. So it removes those of one
+// that was killed, and its own if it fails.
+pub fn change<T: Owned, E>(folder: Path, apply: fn(edit Master) -> T fails E) -> T {
+  var store = open(folder, is_shared: false)
+  first_new = store.saved.next_segment
+  catalog.abandon(folder, first_new)
+  apply(edit store) catch e {
+    if is_uncommitted(folder, first_new) { catalog.abandon(folder, first_new) }
+    fail e
+  }
+}
+
+// Whether no segment from `first_new` on is in use. It asks the disk, since a commit that fails may
+// still have replaced the catalog.
+fn is_uncommitted(folder: Path, first_new: Int) -> Bool {
+  saved = load(folder) catch _ { return false }
+  saved.next_segment <= first_new
+}
 
 fn open(folder: Path, is_shared: Bool) -> Master {
   lock = catalog.lock(folder, :master, is_shared)
-  saved = catalog.load(folder, :master, contents => bytes.try_decode<MasterCatalog>(contents))
-  Master { folder, saved, lock }
+  Master { folder, saved: load(folder), lock }
+}
+
+fn load(folder: Path) -> MasterCatalog {
+  catalog.load(folder, :master, contents => bytes.try_decode<MasterCatalog>(contents))
 }
 
 pub fn Master.id(self) -> uuid.Uuid { @saved.id }

@@ -54,8 +54,11 @@ pub fn create(folder: Path, source: Master, lifetime: Duration) {
 
 pub fn open(folder: Path) -> Replica {
   lock = catalog.lock(folder, :replica, is_shared: false)
-  saved = catalog.load(folder, :replica, contents => bytes.try_decode<ReplicaCatalog>(contents))
-  Replica { folder, saved, lock, now: Clock.now() }
+  Replica { folder, saved: load(folder), lock, now: Clock.now() }
+}
+
+fn load(folder: Path) -> ReplicaCatalog {
+  catalog.load(folder, :replica, contents => bytes.try_decode<ReplicaCatalog>(contents))
 }
 
 pub fn Replica.layout(self) -> Schema { @saved.layout }
@@ -323,14 +326,26 @@ pub fn Replica.fetch(edit self, source: Master, part: Region, limit: RowLimit) -
   }
 
   first_new = @saved.next_segment
+  catalog.abandon(@folder, first_new)  // A fetch that was killed may have filled the disk.
   download = @download(source, regions, limit) catch e {
     catalog.abandon(@folder, first_new)
     fail e
   }
 
   @saved.coverage.record(download)
-  @commit()
+  @commit() catch e {
+    if is_uncommitted(@folder, first_new) { catalog.abandon(@folder, first_new) }
+    fail e
+  }
+
   download
+}
+
+// Whether no segment from `first_new` on is in use. It asks the disk, since a commit that fails may
+// still have replaced the catalog.
+fn is_uncommitted(folder: Path, first_new: Int) -> Bool {
+  saved = load(folder) catch _ { return false }
+  saved.next_segment <= first_new
 }
 
 // Stores the regions' rows, which don't count until they're recorded and committed.
