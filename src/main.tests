@@ -494,6 +494,27 @@ test "the files of a killed command don't keep the next from storing its rows" w
   })
 }
 
+// Dolo is held. Ngabu, which has 200 rows, has expired and is queued again.
+fn with_large_expired(scene: fn()) {
+  with_replica(50, () => {
+    _ = output_of("put office -", rows_in_ngabu(200))
+    hold("village=Ngabu")
+    _ = tasks.sleep(200h)
+    hold("village=Dolo")
+    _ = tasks.sleep(200h)
+    ask("village=Ngabu")
+    scene()
+  })
+}
+
+test "`expire` frees a full disk" with scenarios {
+  with_large_expired(() => {
+    set_free_bytes(0)
+    expect output_of("expire phone") == "removed 1 download\n"
+    ask("village=Bangula")
+  })
+}
+
 // The master has two segments, and the replica has queued the whole table.
 fn with_long_fetch(scene: fn()) {
   with_replica(() => {
