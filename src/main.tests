@@ -515,6 +515,29 @@ test "`expire` frees a full disk" with scenarios {
   })
 }
 
+test "expired downloads never keep a fetch or `expire` from having room" with scenarios {
+  (command, room) = (each("expire phone", "fetch phone office"), each(100, 1000, 3000))
+  with_large_expired(() => {
+    set_free_bytes(room)
+    _ = output_of(command)
+    expect not output_of("downloads phone").contains("expired")
+    expect output_of("query phone village=Dolo") == header + row_1 + row_2
+    _ = output_of("fetch phone office")
+    expect output_of("query phone village=Ngabu") == rows_in_ngabu(200)
+  })
+}
+
+test "whatever fails while a full disk is being freed, what's held stays held" with scenarios {
+  with_large_expired(() => {
+    set_free_bytes(0)
+    check_all_or_nothing("expire phone", reads: [
+      "status phone",
+      "downloads phone",
+      "query phone village=Dolo",
+    ])
+  })
+}
+
 // The master has two segments, and the replica has queued the whole table.
 fn with_long_fetch(scene: fn()) {
   with_replica(() => {
