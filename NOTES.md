@@ -34,6 +34,9 @@
   What's asked for while a download is wrongly taken as expired stays queued, unlisted while it's
   held, and is fetched once it really expires.
 - A fetch is all or nothing. On a poor connection, give it conditions, and fetch a part at a time.
+- A command that runs out of room gives back the space that it took. A fetch then does what `expire`
+  does, and starts again if a download had expired. `expire` works even on a full disk, if it can
+  free enough room for the catalog.
 - A replica only fetches from the master that it was cloned from, or a copy of it, at any path.
 - If one of a download's files is missing or damaged, the whole download stops being held and goes
   back on the queue, with a warning. `plan` and `query` only check the files that they'd read.

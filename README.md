@@ -97,7 +97,8 @@ These hold for every row that the table could have, and not just those that it h
 - A query queues its remainder, and takes nothing off the queue. A fetch takes off only what it
   downloaded, and a cancel only what it names. Each has committed that before it reports success.
 - A commit removes no file of rows until its catalog is saved, and a replica's removes none that a
-  download still has. A fetch never writes over a file that's in use.
+  download still has. If the disk has no room for the catalog, `expire` removes files first, but
+  none that an unexpired download has. A fetch never writes over a file that's in use.
 - A file's recorded bounds include all its rows, and a download's rows are inside its regions.
 - The master's `select` finds, and its `delete` removes, exactly the rows that meet the conditions.
 

@@ -53,14 +53,27 @@ pub fn commit(folder: Path, role: Role, contents: [u8], in_use: [Segment]) {
     }
   }
 
-  claim before remove_segment(_, name) {
-    segments.number_in(name) is some(number)
-      and every segment in in_use { segment.number != number }
-  }
-
+  claim before remove_segment(_, name) { is_unused_name(name, in_use) }
   claim never uses files except [files.read, save, remove_segment, file_changes.remove_temps]
 
   save(folder, role, contents)
+  remove_unused(folder, in_use)
+}
+
+// Removes the files that a commit would, for a disk that has no room for that commit. The catalog
+// may still name them, so it's only for rows that the store can do without.
+pub fn make_room(folder: Path, in_use: [Segment]) {
+  claim before remove_segment(_, name) { is_unused_name(name, in_use) }
+
+  io.sync(folder)  // A command that was killed may not have made its catalog durable.
+  remove_unused(folder, in_use)
+}
+
+spec fn is_unused_name(name: Str, in_use: [Segment]) -> Bool {
+  segments.number_in(name) is some(number) and every segment in in_use { segment.number != number }
+}
+
+fn remove_unused(folder: Path, in_use: [Segment]) {
   numbers = Set.of(in_use.map(segment => segment.number))
   sweep(folder, number => not numbers.has(number))
 }

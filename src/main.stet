@@ -29,6 +29,8 @@ claim never uses catalog.commit except [
   replica.Replica.expire,
 ]
 
+claim never uses catalog.make_room except [replica.Replica.expire]
+
 // Keeps part of a table for use offline, and fetches only what's missing.
 //
 // Conditions look like village=Dolo,Bangula or pump!=Afridev or date=2026-01-01..2026-03-31.
@@ -133,7 +135,15 @@ fn query(folder: Path, words: [Text]) -> Reply {
   Reply { output, notice, exit_code: exit_incomplete }
 }
 
+// A fetch frees expired downloads as it commits, which is too late if it needed their space.
 fn fetch(folder: Path, master_folder: Path, words: [Text], limit: RowLimit) -> Reply {
+  fetch_once(folder, master_folder, words, limit) catch io.Error(e) {
+    if e.reason is not :full or remove_expired(folder) == 0 { fail e }
+    fetch_once(folder, master_folder, words, limit)
+  }
+}
+
+fn fetch_once(folder: Path, master_folder: Path, words: [Text], limit: RowLimit) -> Reply {
   var store = replica.open(folder)
   part = conditions.parse(store.layout(), words)
   download = store.fetch(master.open_to_read(master_folder), part, limit)
@@ -161,8 +171,12 @@ fn cancel(folder: Path, words: [Text]) -> Reply {
 }
 
 fn expire(folder: Path) -> Reply {
+  Reply { output: "removed {remove_expired(folder).with_noun("download", "downloads")}\n" }
+}
+
+fn remove_expired(folder: Path) -> Int {
   var store = replica.open(folder)
-  Reply { output: "removed {store.expire().with_noun("download", "downloads")}\n" }
+  store.expire()
 }
 
 fn describe(problem: catalog.Problem) -> Text {

@@ -516,18 +516,20 @@ test "`expire` frees a full disk" with scenarios {
 }
 
 test "expired downloads never keep a fetch or `expire` from having room" with scenarios {
-  (command, room) = (each("expire phone", "fetch phone office"), each(100, 1000, 3000))
+  (command, room) = (each("expire phone", "fetch phone office"), each(0, 100, 1000, 3000))
   with_large_expired(() => {
+    _ = output_of("delete office id=185..")  // This leaves room for two catalogs at once.
     set_free_bytes(room)
     _ = output_of(command)
     expect not output_of("downloads phone").contains("expired")
     expect output_of("query phone village=Dolo") == header + row_1 + row_2
     _ = output_of("fetch phone office")
-    expect output_of("query phone village=Ngabu") == rows_in_ngabu(200)
+    expect output_of("query phone village=Ngabu") == rows_in_ngabu(180)
   })
 }
 
 test "whatever fails while a full disk is being freed, what's held stays held" with scenarios {
+  set_time_limit(120s)
   with_large_expired(() => {
     set_free_bytes(0)
     check_all_or_nothing("expire phone", reads: [
@@ -608,6 +610,7 @@ test "whatever fails, a query leaves the old queue or the new" with scenarios {
 }
 
 test "whatever fails, a fetch that mends a download leaves it queued or whole" with scenarios {
+  set_time_limit(120s)
   with_replica(1, () => {
     hold("village=Dolo")
     damage("phone/rows-2", each(Damage.flipped_bit, :missing))

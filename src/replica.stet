@@ -457,9 +457,18 @@ spec fn lacks_just(keys: Set<Value>, after: Download, before: Download, files: F
 // Removes the downloads that have expired, and returns how many there were.
 pub fn Replica.expire(edit self) -> Int {
   claim if succeeds { @is_committed() and stays_sound(@folder, old @saved, @saved) }
+  claim before catalog.make_room(_, in_use) {
+    every download in old @saved.coverage.downloads {
+      not download.is_fresh(old @now) or every segment in download.segments { in_use.has(segment) }
+    }
+  }
 
   count = @saved.coverage.expire(@now)
-  @commit()
+  @commit() catch io.Error { reason: :full, .. } {
+    catalog.make_room(@folder, @segments_in_use())
+    @commit()
+  }
+
   count
 }
 
@@ -482,6 +491,9 @@ fn Replica.commit(self) {
     }
   }
 
-  in_use = @saved.coverage.downloads.flat_map(download => copy download.segments)
-  catalog.commit(@folder, :replica, bytes.encode(@saved), in_use)
+  catalog.commit(@folder, :replica, bytes.encode(@saved), @segments_in_use())
+}
+
+fn Replica.segments_in_use(self) -> List<Segment> {
+  @saved.coverage.downloads.flat_map(download => copy download.segments)
 }
