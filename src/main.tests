@@ -649,6 +649,16 @@ test "a reader that goes away ends the tool with 141" with scenarios {
   })
 }
 
+test "a query says that it's incomplete even if its reader goes away" with scenarios {
+  with_replica(() => {
+    hold("village=Dolo")
+    process = start_command("query phone")
+    process.close_output()
+    expect process.wait_for_exit(1m) == 141
+    expect process.stderr() == "incomplete, and queued:\n  village!=Dolo\n"
+  })
+}
+
 // ## A model
 // It knows nothing of regions: it keeps a note for each row that the table could have.
 type Small = Int where 1 <= it <= 3
