@@ -659,6 +659,19 @@ test "a query says that it's incomplete even if its reader goes away" with scena
   })
 }
 
+test "no warning is lost when a reader goes away" with scenarios {
+  with_busy_replica(() => {
+    if each(false, true) { damage("phone/rows-2") }
+    if each(false, true) { set_free_bytes(0) }
+    command = each("query phone", "query phone village=Dolo", "plan phone", "status phone")
+    _ = run_command(command)  // After this, each run says the same.
+    process = start_command(command)
+    process.close_output()
+    expect process.wait_for_exit(1m) == 141
+    expect process.stderr() == run_command(command).stderr
+  })
+}
+
 // ## A model
 // It knows nothing of regions: it keeps a note for each row that the table could have.
 type Small = Int where 1 <= it <= 3
