@@ -57,7 +57,8 @@ A wider request now gets the local rows, and only the rest is queued.
 | `expire REPLICA` | Frees the space of expired downloads, as a fetch also does. |
 
 The exit code is 0 for success, 1 for a failure, 2 for a mistake in the command, and 3 for a query
-whose answer is incomplete. Such a query lists its remaining pieces on standard error.
+whose answer is incomplete. Such a query lists its remaining pieces on standard error, even if its
+reader stops early, as `head` does. The exit code is then 141.
 
 A row has to meet all the conditions, so giving none means the whole table. A comma means "or":
 `village=Dolo,Bangula`. `!=` excludes: `pump!=Malda`. Numbers and dates have ranges, which include

@@ -63,6 +63,7 @@ data Reply { output: Text = "", notice: Text = "", exit_code: u8 = 0 }
 const exit_failed: u8 = 1
 const exit_mistake: u8 = 2
 const exit_incomplete: u8 = 3
+const exit_closed_pipe: u8 = 141
 
 fn run(command: Command, limit: RowLimit) -> Reply {
   match command {
@@ -207,10 +208,16 @@ fn run_command_line(limit: RowLimit) -> u8 {
     }
   }
 
-  io.with_stdout(add => add(reply.output)) catch e {
-    return complain(exit_failed, "the output is incomplete: {e.unquoted()}")
+  var exit_code = reply.exit_code
+  io.write_stdout(reply.output) catch e {
+    exit_code = if e.reason is :closed {
+      exit_closed_pipe
+    } else {
+      complain(exit_failed, "the output is incomplete: {e.unquoted()}")
+    }
   }
 
+  // Someone who only reads the first rows, as with `head`, needs the notice too.
   if not reply.notice.is_empty() { io.print_error(reply.notice.trim_suffix("\n")) }
-  reply.exit_code
+  exit_code
 }
