@@ -180,6 +180,13 @@ test "conditions that no row could meet need nothing from the master" with scena
   })
 }
 
+test "a piece with a stray carriage return can be pasted to cancel it" with scenarios {
+  with_replica(() => {
+    notice = run_command("query phone 'village=Dolo\r'").stderr
+    expect output_of("cancel phone {notice.lines()[1]}") == "to fetch: nothing\n"
+  })
+}
+
 test "a store isn't taken for the other kind, or cloned over" with scenarios {
   with_replica(() => {
     expect run_command("query office") == refusal(1, "there's no replica at office")
