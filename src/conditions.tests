@@ -48,6 +48,17 @@ test "a region reads back as it was written" (
   expect read(write(repairs(), piece)) == piece
 }
 
+test "whatever its name and its texts, a piece is one line that's safe to print" (
+  name: Text,
+  text: Text,
+) {
+  layout = schema.parse([each("village:text", "{name}:text")]) catch _ { return }
+  piece = Region { columns: [:only(Set.of([text]))] }
+  line = write(layout, piece)
+  expect not line.char_list().any(c => c.is_unsafe_to_print())
+  expect parse(layout, shlex.split(line) else panic("bad quotes")) == piece
+}
+
 test "no text makes the reader panic" (column: Int, list: Text) {
   _ = parse(repairs(), ["{repairs().names()[column.floor_mod(3)]}={list}"]) catch _ { return }
 }
