@@ -49,6 +49,7 @@
 - If a query can't save its queue, it still prints its rows, and exits with 1.
 - Texts match byte for byte, so `dolo` isn't `Dolo`. `village=` matches a blank text. A number or a
   date can't be blank.
+- A column's name can't start with `-`, or have `=`, `!`, a control character or a direction mark.
 - `put` refuses the whole file if any row is bad, or two rows have the same key. Its header names
   all the columns, in any order.
 - Cells are printed unaltered, so a spreadsheet may run one that starts with `=`.

@@ -63,7 +63,8 @@ reader stops early, as `head` does. The exit code is then 141.
 A row has to meet all the conditions, so giving none means the whole table. A comma means "or":
 `village=Dolo,Bangula`. `!=` excludes: `pump!=Malda`. Numbers and dates have ranges, which include
 both ends and may leave one open: `id=1..9,40`, `date=2026-01-01..`. In a text, write `\,` for a
-comma and `\\` for a backslash, inside shell quotes. Pieces are printed in this same form.
+comma and `\\` for a backslash, inside shell quotes. A character that can't be shown is written by
+its code in hex, as `\u{d}` for a carriage return. Pieces are printed in this same form.
 
 ## Storage
 Rows are kept in checksummed files (`rows-N`) that never change. One catalog (`master` or `replica`)

@@ -5,6 +5,8 @@ import ./region { Region }
 import ./schema { Column, Kind, Mistake, Schema }
 import ./values { Values }
 
+const comma_or_backslash = ascii_set(`,\`)
+
 // Returns the region that meets all the conditions. With none, that's the whole table.
 pub fn parse(layout: Schema, words: [Text]) -> Region {
   var request = layout.whole_table()
@@ -30,7 +32,7 @@ pub fn parse(layout: Schema, words: [Text]) -> Region {
 
 fn parse_list(column: Column, list: Str) -> Values {
   items = split_items(list) else fail Mistake {
-    message: "{column.name}: a backslash needs a comma or a backslash after it",
+    message: "{column.name}: a backslash needs a comma, a backslash or u\{HEX} after it",
   }
 
   if column.kind is :text { return :only(Set.of(items)) }
@@ -71,24 +73,29 @@ fn parse_number(column: Column, written: Str) -> Int {
 
 // Splits at each comma that has no backslash before it.
 fn split_items(list: Str) -> List<Text>? {
-  var items = List<Text>(), item = "", is_escaped = false
-  for c in list.chars {
-    if is_escaped {
-      if c is not ',' | '\\' { return none }
-      item.push_char(c)
-      is_escaped = false
-    } else if c == '\\' {
-      is_escaped = true
-    } else if c == ',' {
+  var items = List<Text>(), item = "", rest = list
+  while rest.find_in(comma_or_backslash) is some(at) {
+    item.add(rest[..at])
+    if rest[at] == ',' {
       items.push(replace(edit item, ""))
+      rest = rest[at + 1..]
     } else {
+      (c, after) = try read_escape(rest[at + 1..])
       item.push_char(c)
+      rest = after
     }
   }
 
-  if is_escaped { return none }
-  items.push(item)
+  items.push(item + rest)
   items
+}
+
+// Reads what follows a backslash. Returns the character that it stands for, and the rest.
+fn read_escape(text: Str) -> (Char, Str)? {
+  if text.get(0) is some(',' | '\\') { return (Char(text[0]), text[1..]) }
+  (digits, some(rest)) = (try text.strip_prefix(`u{`)).cut('}') else return none
+  code = try u32.of(try digits.parse_digits(16))
+  (try Char.of(code), rest)
 }
 
 // Returns a line that can be pasted into a shell as the conditions of another command.
@@ -111,7 +118,21 @@ pub fn write(layout: Schema, piece: Region) -> Text {
 }
 
 fn write_texts(texts: Set<Text>) -> Text {
-  texts.keys().sorted().map(text => text.replace(`\`, `\\`).replace(",", `\,`)).join(",")
+  texts.keys().sorted().map(text => escape(text)).join(",")
+}
+
+fn escape(text: Str) -> Text {
+  var escaped = ""
+  for c in text.chars {
+    if c.is_unsafe_to_print() {
+      escaped.add("\\u\{{Int(c).hex(1)}}")
+    } else {
+      if c is ',' | '\\' { escaped.push('\\') }
+      escaped.push_char(c)
+    }
+  }
+
+  escaped
 }
 
 fn write_spans(kind: Kind, numbers: Ranges) -> Text {

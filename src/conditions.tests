@@ -13,6 +13,7 @@ expect tidied("id!=-5") == "id=..-6,-4.."
 expect tidied("'village!=Nchalo Boma'") == "village!='Nchalo Boma'"
 expect tidied("date=..2024-02-29,2024-03-01..2024-03-31") == "date=..2024-03-31"
 expect tidied("date=0000-01-01..9999-12-31") == "(the whole table)"
+expect tidied(`'village=\u{44}olo\u{0D}'`) == `village='Dolo'\\'u{d}'`
 expect read("village=Dolo village=Bangula").is_empty()
 expect read(`'village=a\,b,,c..d'`).columns[1] == :only(Set.of<Text>(["a,b", "", "c..d"]))
 
@@ -30,6 +31,10 @@ test "bad conditions are refused" {
     "date=5",
     `'village=a\'`,
     `'village=a\b'`,
+    `'village=\u{d'`,
+    `'village=\u{}'`,
+    `'village=\u{d800}'`,
+    `'village=\u{fffffffffffffffff}'`,
   )
   expect read(line) fails Mistake { .. }
 }

@@ -34,6 +34,10 @@ pub fn parse(words: [Text]) -> Schema {
       fail Mistake { message: "{word}: a name can't be empty, start with -, or have = or ! in it" }
     }
 
+    if name.char_list().any(c => c.is_unsafe_to_print()) {
+      fail Mistake { message: "{word}: a name can't have a control character or a direction mark" }
+    }
+
     if columns.any(column => column.name == name) {
       fail Mistake { message: "there are two columns named {name}" }
     }
