@@ -322,6 +322,16 @@ test "a master that's absent, damaged or another one never makes a region held" 
   })
 }
 
+test "a fetch from its own folder doesn't wait for itself" with scenarios {
+  with_replica(() => {
+    _ = output_of("create phone/master id:number")
+    source = each("phone", "./phone")
+    process = start_command("fetch phone {source}")
+    expect process.wait_for_exit(1m) == 1
+    expect process.stderr() == "remainder: there's no master at {source}\n"
+  })
+}
+
 test "a row that moved in the master is only shown where it was last seen" with scenarios {
   with_replica(() => {
     hold("village=Dolo")
