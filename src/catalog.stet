@@ -29,8 +29,6 @@ fn check_empty(folder: Path) {
   }
 }
 
-// The role is checked first, so that a command that's given one folder as both of its stores
-// doesn't wait for itself.
 pub fn lock(folder: Path, role: Role, is_shared: Bool) -> io.Lock {
   if not io.exists("{folder}/{role.name}") { fail Problem.not_a_store("{folder}", role) }
   io.lock("{folder}/", shared: is_shared)

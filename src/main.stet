@@ -146,6 +146,12 @@ fn fetch(folder: Path, master_folder: Path, words: [Text], limit: RowLimit) -> R
 
 fn fetch_once(folder: Path, master_folder: Path, words: [Text], limit: RowLimit) -> Reply {
   var store = replica.open(folder)
+
+  // Given one folder as both of its stores, it would wait for its own lock.
+  if io.is_same_file(folder, master_folder) {
+    fail catalog.Problem.not_a_store("{master_folder}", :master)
+  }
+
   part = conditions.parse(store.layout(), words)
   download = store.fetch(master.open_to_read(master_folder), part, limit)
     else return Reply { output: "nothing to fetch\n" }
