@@ -37,3 +37,12 @@ quickly() {
 
 quickly 3 query phone
 quickly 3 query phone
+quickly 0 status phone
+quickly 0 cancel phone a=..100
+quickly 0 fetch phone office b=..500
+quickly 0 status phone
+quickly 3 query phone
+quickly 0 fetch phone office
+quickly 0 downloads phone
+quickly 0 expire phone
+quickly 0 query phone
