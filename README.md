@@ -74,8 +74,8 @@ catalog. Commands on one store take turns.
 
 With a million rows (50 MB of CSV), `put` takes about 2 s and fetching them all 0.5 s. An answer is
 held in memory: all million rows take 1 s and 300 MB, and one village's a few milliseconds. With
-hundreds of requests on three columns, planning takes milliseconds. Wide requests that cross each
-other in five columns can make 20,000 pieces, and then a command can take up to 15 s.
+hundreds of requests on three columns, planning takes under a second. Wide requests that cross each
+other in five columns make far more pieces: 150 can make 70,000, and then a query takes up to 8 s.
 
 ## What's proved
 These hold for every row that the table could have, and not just those that it has.

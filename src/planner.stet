@@ -38,17 +38,27 @@ pub fn union(regions: [Region], more: [Region]) -> List<Region> {
     times_in(result, row) == if times_in(more, row) > 0 { 1 } else { times_in(regions, row) }
   }
 
-  var all = copy regions
-  for at, piece in more {
-    invariant every row: Row {
-      times_in(all, row) == if times_in(more[..at], row) > 0 { 1 } else { times_in(regions, row) }
-    }
+  combine(overlay(regions, without_overlaps(more)))
+}
 
-    all = split_by_one(all, piece).remaining
-    all.push(piece)
+// Returns the upper regions, and what they leave uncovered of the lower ones.
+fn overlay(lower: [Region], upper: [Region]) -> List<Region> {
+  claim every row: Row {
+    times_in(result, row)
+      == if times_in(upper, row) > 0 { times_in(upper, row) } else { times_in(lower, row) }
   }
 
-  combine(all)
+  var all = split(lower, upper).remaining
+  all.extend(upper)
+  all
+}
+
+fn without_overlaps(regions: [Region]) -> List<Region> {
+  claim every row: Row { times_in(result, row) == Int(times_in(regions, row) > 0) }
+
+  if regions.size <= 1 { return copy regions }
+  half = regions.size / 2
+  overlay(without_overlaps(regions[..half]), without_overlaps(regions[half..]))
 }
 
 // Returns the parts of the regions that are inside the window.
@@ -60,6 +70,9 @@ pub fn clip(regions: [Region], window: Region) -> List<Region> {
   split_by_one(regions, window).local
 }
 
+// With no more pieces or candidates than this, it's quickest to compare every pair.
+const max_compared_in_pairs = 16
+
 // A piece that's still to be split, and the positions of the held regions that overlap it.
 data Unsplit { piece: Region, nearby: List<Int> }
 
@@ -70,12 +83,21 @@ spec fn has_all_nearby(piece: Region, nearby: [Int], held: [Region]) -> Bool {
   }
 }
 
+// Pieces that are close in a list tend to be close in the table. So a long list is taken by halves,
+// and each half is only compared with the candidates that reach the region around it.
 fn unsplit(pieces: [Region], candidates: [Int], held: [Region]) -> List<Unsplit> {
   proved require every piece in pieces { has_all_nearby(piece, candidates, held) }
 
   claim every each in result { has_all_nearby(each.piece, each.nearby, held) }
   claim every row: Row {
     result.count(each => each.piece.has(row)) == times_in(pieces, row)
+  }
+
+  if min(pieces.size, candidates.size) > max_compared_in_pairs {
+    bounds = region.around(pieces)
+    nearby = candidates.filter(at => held[at].overlaps(bounds))
+    half = pieces.size / 2
+    return unsplit(pieces[..half], nearby, held) + unsplit(pieces[half..], nearby, held)
   }
 
   var waiting = List<Unsplit>()

@@ -90,6 +90,44 @@ pub fn Region.join(self, other: Region) -> Region? {
   @with_column(at, @columns[at].union(other.columns[at]))
 }
 
+// Returns the smallest region that includes all of these.
+pub fn around(regions: [Region]) -> Region {
+  require regions.size > 0
+
+  claim every piece in regions {
+    every row: Row { result.has(row) or not piece.has(row) }
+  }
+
+  var bounds = copy regions[0]
+  for at, piece in regions {
+    invariant every earlier in regions[..at] {
+      every row: Row { bounds.has(row) or not earlier.has(row) }
+    }
+
+    bounds.widen(piece)
+  }
+
+  bounds
+}
+
+fn Region.widen(edit self, other: Region) {
+  require @columns.size == other.columns.size
+
+  claim every row: Row { @has(row) or not ((old self).has(row) or other.has(row)) }
+
+  for at, allowed in other.columns {
+    invariant @columns.size == other.columns.size
+    invariant every i in 0..@columns.size {
+      every value: Value {
+        @columns[i].has(value)
+          == ((old @columns)[i].has(value) or (i < at and other.columns[i].has(value)))
+      }
+    }
+
+    if @columns[at] != allowed { @columns[at] = @columns[at].union(allowed) }
+  }
+}
+
 // Regions that differ only in this column have the same hash.
 pub fn Region.hash_without(self, column: Int) -> u64 {
   var hash: u64 = 0
