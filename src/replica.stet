@@ -67,6 +67,13 @@ pub fn Replica.layout(self) -> Schema { @saved.layout }
 pub fn Replica.checked_coverage(edit self) -> Coverage { @drop_damaged(@layout().whole_table()) }
 
 pub fn Replica.plan(edit self, request: Region) -> Plan {
+  claim if succeeds {
+    last Replica.drop_damaged returned usable and every row: Row {
+      times_in(result.local, row) == Int(request.has(row) and usable.holds(row, @now))
+        and times_in(result.remaining, row) == Int(request.has(row) and not usable.holds(row, @now))
+    }
+  }
+
   @drop_damaged(request).plan(request, @now)
 }
 
@@ -102,6 +109,17 @@ fn Replica.drop_damaged(edit self, request: Region, unwanted: Region? = none) ->
     }
   }
 
+  // Only what was held is added to the queue.
+  claim every row: Row {
+    if succeeds and result.has_queued(row) {
+      (old @saved.coverage).has_queued(row) or (old @saved.coverage).holds(row, @now)
+    }
+  }
+
+  claim every row: Row {
+    if succeeds and @saved.coverage.has_queued(row) { result.has_queued(row) }
+  }
+
   var usable = copy @saved.coverage
   spec before = @saved.coverage
   for at in reverse 0..usable.downloads.size {
@@ -123,6 +141,14 @@ fn Replica.drop_damaged(edit self, request: Region, unwanted: Region? = none) ->
 
     invariant every row: Row {
       if before.has_queued(row) { usable.has_queued(row) and @saved.coverage.has_queued(row) }
+    }
+
+    invariant every row: Row {
+      if usable.has_queued(row) { before.has_queued(row) or before.holds(row, @now) }
+    }
+
+    invariant every row: Row {
+      if @saved.coverage.has_queued(row) { usable.has_queued(row) }
     }
 
     download = usable.downloads[at]
@@ -195,6 +221,13 @@ pub fn Replica.query(edit self, request: Region) -> Answer {
     }
   }
 
+  // Apart from lost downloads, it queues nothing but its remainder.
+  claim every row: Row {
+    if succeeds and @saved.coverage.has_queued(row) and times_in(result.remaining, row) == 0 {
+      last Replica.drop_damaged returned usable and usable.has_queued(row)
+    }
+  }
+
   // No row comes from a region that has expired, or that's reported as missing.
   claim every files: Files {
     if succeeds and folder_has(@folder, files) and (old @saved.coverage).describes(files) {
@@ -240,6 +273,10 @@ pub fn Replica.cancel(edit self, unwanted: Region) -> List<Region> {
     }
   }
 
+  claim every row: Row {
+    if succeeds and unwanted.has(row) { times_in(result, row) == 0 }
+  }
+
   var usable = @drop_damaged(@layout().whole_table(), unwanted)
   usable.cancel(unwanted)
   @saved.coverage.cancel(unwanted)
@@ -276,7 +313,7 @@ pub fn Replica.fetch(edit self, source: Master, part: Region, limit: RowLimit) -
     if succeeds and source.has_files(master_files) { stays_sound(@folder, old @saved, @saved) }
   }
 
-  claim if succeeds { @is_committed() }
+  claim if succeeds { @is_committed() and source.id() == @saved.master_id }
   claim if succeeds and result is some(download) {
     @saved.coverage.has(download)
       and download.fetched_at == @now
@@ -289,6 +326,14 @@ pub fn Replica.fetch(edit self, source: Master, part: Region, limit: RowLimit) -
       (result is some(download) and times_in(download.regions, row) > 0)
         or (@saved.coverage.has_queued(row)
           and (not part.has(row) or (old @saved.coverage).holds(row, @now)))
+    }
+  }
+
+  // It only downloads what's within its conditions, and was queued or has been lost.
+  claim every row: Row {
+    if succeeds and result is some(download) and times_in(download.regions, row) > 0 {
+      part.has(row)
+        and ((old @saved.coverage).has_queued(row) or (old @saved.coverage).holds(row, @now))
     }
   }
 
@@ -457,6 +502,14 @@ spec fn lacks_just(keys: Set<Value>, after: Download, before: Download, files: F
 // Removes the downloads that have expired, and returns how many there were.
 pub fn Replica.expire(edit self) -> Int {
   claim if succeeds { @is_committed() and stays_sound(@folder, old @saved, @saved) }
+  claim every download in old @saved.coverage.downloads {
+    @saved.coverage.has(download) == download.is_fresh(@now)
+  }
+
+  claim every row: Row {
+    @saved.coverage.has_queued(row) == (old @saved.coverage).has_queued(row)
+  }
+
   claim before catalog.make_room(_, in_use) {
     every download in old @saved.coverage.downloads {
       not download.is_fresh(old @now) or every segment in download.segments { in_use.has(segment) }
