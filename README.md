@@ -103,6 +103,8 @@ These hold for every row that the table could have, and not just those that it h
   none that an unexpired download has. A fetch never writes over a file that's in use.
 - A file's recorded bounds include all its rows, and a download's rows are inside its regions.
 - The master's `select` finds, and its `delete` removes, exactly the rows that meet the conditions.
+  A `put` adds its rows, and removes just the old ones that have their keys. Both changes are
+  committed before they succeed.
 
 The proofs about rows take it that a file gives back the rows that were saved in it, and that a
 catalog is loaded as it was last committed. They begin after the conditions are read, and end before
@@ -112,8 +114,7 @@ the answer is printed. A proof says what a call does if it finishes, and not tha
 Random runs of commands are compared with a row-by-row model. They split downloads into several
 files, move the clock both ways, and flip, cut short, remove or make unreadable the replica's
 files. A script checks 500,000 rows.
-- That `put` adds and replaces the right rows, that no answer has a key twice, and that it's in the
-  order of the keys.
+- That no answer has a key twice, and that it's in the order of the keys.
 - That a missing, damaged or unreadable file is found, that its download is then set aside, and that
   `plan`, `status` and `cancel` show it as one to fetch. The I/O errors come from a fake, and not
   from a real card.

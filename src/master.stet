@@ -126,11 +126,27 @@ proof fn none_outside(rows: [Row], bounds: Region) {
 
 // Adds the rows, in place of any that have their keys. Returns how many were replaced.
 pub fn Master.put(edit self, take rows: List<Row>, limit: RowLimit) -> Int {
+  claim if succeeds { @is_committed() }
   claim every files: Files {
     if succeeds and (old self).has_files(files) { @has_files(files) }
   }
 
+  claim every files: Files {
+    if succeeds and (old self).has_files(files) {
+      every row: Row {
+        times_stored(@saved.segments, files, row)
+          == (old rows).count_of(row)
+            + if shares_key(row, old rows) {
+              0
+            } else {
+              times_stored(old @saved.segments, files, row)
+            }
+      }
+    }
+  }
+
   keys = Set.of(rows.map(row => copy row[key_column]))
+  prove every row: Row { schema.has_key_in(row, keys) == shares_key(row, rows) }
   count_before = segments.row_count(@saved.segments)
   kept = segments.without_rows(
     @folder,
@@ -141,7 +157,16 @@ pub fn Master.put(edit self, take rows: List<Row>, limit: RowLimit) -> Int {
 
   // Small segments are folded into the new ones, so that many small changes don't leave many files.
   @saved.segments.clear()
-  for segment in kept {
+  for at, segment in kept {
+    invariant every files: Files {
+      if folder_has(@folder, files) {
+        every row: Row {
+          times_stored(@saved.segments, files, row) + rows.count_of(row)
+            == (old rows).count_of(row) + times_stored(kept[..at], files, row)
+        }
+      }
+    }
+
     if segment.row_count < limit / 2 {
       rows.append(segment.read(@folder))
     } else {
@@ -150,16 +175,18 @@ pub fn Master.put(edit self, take rows: List<Row>, limit: RowLimit) -> Int {
   }
 
   rows.sort_with((a, b) => is_stored_before(a, b))
-  for chunk in rows.chunks(limit) {
-    @saved.segments.push(segments.save(@folder, edit @saved.next_segment, chunk))
-  }
-
+  @saved.segments.append(segments.save_all(@folder, edit @saved.next_segment, rows, limit))
   @commit()
   count_before - segments.row_count(kept)
 }
 
+spec fn shares_key(row: Row, others: [Row]) -> Bool {
+  row.get(key_column) is some(key) and any other in others { other.get(key_column) == key }
+}
+
 // Returns how many rows were deleted.
 pub fn Master.delete(edit self, unwanted: Region) -> Int {
+  claim if succeeds { @is_committed() }
   claim every files: Files {
     if succeeds and (old self).has_files(files) {
       @has_files(files) and every row: Row {
@@ -190,6 +217,21 @@ fn is_stored_before(a: Row, b: Row) -> Bool {
   false
 }
 
+// Whether the latest commit saved the master as it is now.
+spec fn Master.is_committed(self) -> Bool {
+  last Master.commit(committed) returned _ and identical(committed.saved, @saved)
+}
+
 fn Master.commit(self) {
+  claim if succeeds {
+    any catalog.commit(folder, role, contents, _) returned _ {
+      folder == @folder and role is :master and contents == bytes.encode(@saved)
+    }
+  }
+
+  claim before catalog.commit(_, _, _, in_use) {
+    every segment in @saved.segments { in_use.has(segment) }
+  }
+
   catalog.commit(@folder, :master, bytes.encode(@saved), @saved.segments)
 }

@@ -103,6 +103,38 @@ pub fn save(folder: Path, edit next_number: Int, take rows: List<Row>) -> Segmen
   segment
 }
 
+// Saves the rows in their order, in as many segments as they need.
+pub fn save_all(
+  folder: Path,
+  edit next_number: Int,
+  rows: [Row],
+  limit: RowLimit,
+) -> List<Segment> {
+  claim every files: Files {
+    if succeeds and folder_has(folder, files) {
+      are_in_bounds(result, files)
+        and every row: Row { times_stored(result, files, row) == rows.count_of(row) }
+    }
+  }
+
+  var saved = List<Segment>(), done = 0
+  while done < rows.size {
+    invariant every files: Files {
+      if folder_has(folder, files) {
+        are_in_bounds(saved, files) and every row: Row {
+          times_stored(saved, files, row) == rows[..done].count_of(row)
+        }
+      }
+    }
+
+    end = min(done + limit, rows.size)
+    saved.push(save(folder, edit next_number, rows[done..end]))
+    done = end
+  }
+
+  saved
+}
+
 // Whether these are the segment's path and contents, if it has these rows.
 spec fn Segment.is_file(self, folder: Path, path: Path, contents: [u8], rows: [Row]) -> Bool {
   path == @path(folder)
