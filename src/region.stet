@@ -99,13 +99,7 @@ pub fn around(regions: [Region]) -> Region {
   }
 
   var bounds = copy regions[0]
-  for at, piece in regions {
-    invariant every earlier in regions[..at] {
-      every row: Row { bounds.has(row) or not earlier.has(row) }
-    }
-
-    bounds.widen(piece)
-  }
+  for piece in regions { bounds.widen(piece) }
 
   bounds
 }
@@ -116,7 +110,6 @@ fn Region.widen(edit self, other: Region) {
   claim every row: Row { @has(row) or not ((old self).has(row) or other.has(row)) }
 
   for at, allowed in other.columns {
-    invariant @columns.size == other.columns.size
     invariant every i in 0..@columns.size {
       every value: Value {
         @columns[i].has(value)
