@@ -1,6 +1,17 @@
 # Notes
 
 ## Open questions
+- **May a replica fetch from an out-of-date copy of the master?** It may, and takes it as current.
+  If a row is held in Bangula and an old copy still has it in Dolo, fetching Dolo takes it out of
+  Bangula, whose answer still counts as complete. The alternative is to number the master's changes
+  and refuse an older copy, which would also refuse a master that was restored from a backup.
+- **May a complete answer lack a row that moved?** It may. If Bangula is fetched, a row is corrected
+  from Dolo to Bangula, and then Dolo is fetched, neither has it until Bangula is fetched again. The
+  alternative is for each fetch to bring held regions up to date, which is more than the remainder.
+- **Should `fetch` and `expire` believe a wrong clock?** They do. After a clock is reset to 1970,
+  either one deletes every download, queues none, and a fetch doesn't mention it. The alternative is
+  to refuse while a download is dated far ahead, but then one fetch under a fast clock would block
+  them. Nor is a clock that's set back noticed, so rule 4 holds only by the clock as it's set.
 - **What does a combined region expire with?** If January was fetched on Monday and February on
   Friday, one date for both would either fetch February too soon or trust January too long. So
   neighbors are combined in plans, in the queue and in the status, but each download keeps its own
@@ -9,7 +20,9 @@
   queue has only what was missing when someone asked.
 - **When is an unreadable download given up?** A card that fails for a while looks like one that's
   bad for good. So in the field its download only counts as missing while the errors last, and it's
-  a fetch that deletes it, even one whose conditions leave it on the queue.
+  a fetch that deletes it, even one whose conditions leave it on the queue. So does a `cancel` of
+  any of it, even a bare `cancel` in the field. The alternative is to keep it until it's fetched
+  again. Then it couldn't be canceled, and could come back with a second copy of a row that moved.
 - **Can the mechanic change rows?** The spec only speaks of downloads, so a replica is read-only,
   and changes are made in the master.
 
@@ -42,11 +55,13 @@
   back on the queue, with a warning. `plan` and `query` only check the files that they'd read.
 - A file that gives an I/O error three times in a row counts as damaged for that command. Its
   download is held again if the disk recovers, unless a fetch, or a cancel of some of that download,
-  has given it up by then. If a file is forbidden or busy, the command fails.
+  has given it up by then. If a file is forbidden or busy, or goes bad after a command has checked
+  it, that command fails.
 - `plan`, `status`, `downloads` and a complete query save nothing. So if only they have seen that a
   download is lost, it leaves the queue when it expires, and waits until it's asked for again.
 - A damaged catalog or master is an error, and is left as it is.
-- If a query can't save its queue, it still prints its rows, and exits with 1.
+- If a query can't save its queue, it still prints its rows, and exits with 1. It calls its
+  remainder "not queued", though what was queued before stays so.
 - Texts match byte for byte, so `dolo` isn't `Dolo`. `village=` matches a blank text. A number or a
   date can't be blank.
 - A column's name can't start with `-`, or have `=`, `!`, a control character or a direction mark.
@@ -55,6 +70,7 @@
 - Cells are printed unaltered, so a spreadsheet may run one that starts with `=`.
 - Conditions that no row could meet, such as `id=1 id=2`, have a complete, empty answer. A range
   that ends before it starts is a mistake.
-- Regions aren't always combined into the fewest possible. With thousands of pieces, only those that
-  line up exactly may be joined.
-- `create` and `clone` need a directory that's new or empty.
+- Regions aren't always combined into the fewest possible. From about a thousand pieces, only those
+  that line up exactly may be joined, even if together they make the whole table.
+- `create` and `clone` need a directory that's new or empty. Any file there named `rows-` and
+  digits is the store's, and is removed if it isn't in use.

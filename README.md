@@ -72,6 +72,10 @@ names the files that count, with the bounds of each one's rows, so that a query 
 only those that could matter. A command syncs its rows first, and then commits by replacing the
 catalog. Commands on one store take turns.
 
+That depends on the file system. On FAT or exFAT, as on many memory cards, a power cut during a
+commit can lose the catalog. On NFS or SMB, commands on different machines may not take turns. So
+keep the master on a disk with a journal, and change it from one machine.
+
 With a million rows (50 MB of CSV), `put` takes about 2 s and fetching them all 0.5 s. An answer is
 held in memory: all million rows take 1 s and 300 MB, and one village's a few milliseconds. With
 hundreds of requests on three columns, planning takes under a second. Wide requests that cross each
@@ -88,8 +92,10 @@ These hold for every row that the table could have, and not just those that it h
 - Only a fetch records a download, and only if none of its reads or durable saves of rows failed.
 - A download has exactly the master's rows in its regions, however many files they take. Storing it
   takes from older downloads just the rows whose keys it has.
-- A fetch downloads all that's queued, not held and within its conditions. It downloads nothing that
-  an unexpired download covers, and drops no such download, unless one of its files was found bad.
+- A fetch downloads all that's queued, not held and within its conditions. It downloads nothing
+  else, and drops no unexpired download, unless one of that download's files was found bad. It only
+  succeeds with the master that the replica was cloned from, or a copy of it, however old.
+- `expire` removes exactly the expired downloads, and leaves the queue as it is.
 - A query's rows are exactly those in the request that the unexpired downloads have, apart from
   downloads that it sets aside, which it only does for a file that was found bad. No row is from an
   expired region or a remaining piece.
@@ -98,9 +104,9 @@ These hold for every row that the table could have, and not just those that it h
   replica.
 - A query queues its remainder, and takes nothing off the queue. A fetch takes off only what it
   downloaded, and a cancel only what it names. Each has committed that before it reports success.
-- A commit removes no file of rows until its catalog is saved, and a replica's removes none that a
-  download still has. If the disk has no room for the catalog, `expire` removes files first, but
-  none that an unexpired download has. A fetch never writes over a file that's in use.
+- A commit removes no file of rows until its catalog is saved, and none that the catalog names. If
+  the disk has no room for the catalog, `expire` removes files first, but none that an unexpired
+  download has. A fetch never writes over a file that's in use.
 - A file's recorded bounds include all its rows, and a download's rows are inside its regions.
 - The master's `select` finds, and its `delete` removes, exactly the rows that meet the conditions.
   A `put` adds its rows, and removes just the old ones that have their keys. Both changes are
@@ -122,6 +128,8 @@ files. A script checks 500,000 rows.
   name is read back as its number.
 - That a kill, a power cut or a failing disk, at any file operation, leaves the old state or the
   new, and that two commands at once act as if one ran after the other.
+- That a command which fills the disk gives the space back, that this removes no file in use, and
+  that the master never writes over one.
 - That neighbors do get combined, and that no piece is empty.
 - Reading and printing conditions and CSV.
 
