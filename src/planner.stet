@@ -67,7 +67,12 @@ pub fn clip(regions: [Region], window: Region) -> List<Region> {
     times_in(result, row) == if window.has(row) { times_in(regions, row) } else { 0 }
   }
 
-  split_by_one(regions, window).local
+  var inside = List<Region>()
+  for piece in regions {
+    if piece.cut(window).inside is some(shared) { inside.push(shared) }
+  }
+
+  inside
 }
 
 // With no more pieces or candidates than this, it's quickest to compare every pair.
@@ -149,34 +154,6 @@ fn split(regions: [Region], held: [Region]) -> Plan {
     cut = next.piece.cut(held[next.nearby[0]])
     if cut.inside is some(shared) { local.push(shared) }
     waiting.append(unsplit(cut.outside, next.nearby, held))
-  }
-
-  Plan { local, remaining }
-}
-
-fn split_by_one(take regions: List<Region>, hole: Region) -> Plan {
-  claim every row: Row {
-    times_in(result.local, row) == if hole.has(row) { times_in(old regions, row) } else { 0 }
-  }
-
-  claim every row: Row {
-    times_in(result.remaining, row) == if hole.has(row) { 0 } else { times_in(old regions, row) }
-  }
-
-  var local = List<Region>(), remaining = List<Region>()
-  for at, piece in take regions {
-    invariant every row: Row {
-      times_in(remaining, row) == if hole.has(row) { 0 } else { times_in((old regions)[..at], row) }
-    }
-
-    if not piece.overlaps(hole) {
-      remaining.push(piece)
-      continue
-    }
-
-    cut = piece.cut(hole)
-    if cut.inside is some(shared) { local.push(shared) }
-    remaining.append(take cut.outside)
   }
 
   Plan { local, remaining }
