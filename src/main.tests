@@ -28,6 +28,8 @@ fn refusal(exit_code: u8, message: Str) -> CommandResult {
   CommandResult { exit_code, stderr: "remainder: {message}\n" }
 }
 
+const older_copy = "this copy of the master is older than what the replica holds"
+
 // A memory card with bad spots, which the fake disk can't have. A file "bad/PATH" says why reading
 // or removing PATH fails, and how many more times.
 data BadCard {}
@@ -87,6 +89,17 @@ fn ask(request: Str) { expect run_command("query phone {request}").exit_code == 
 fn hold(request: Str) {
   ask(request)
   _ = output_of("fetch phone office")
+}
+
+// The name and the contents of each file in a store.
+fn files_in(folder: Str) -> List<(Text, List<u8>)> {
+  main_host().run_function(() => io.list_names("./{folder}")).map(name => {
+    (copy name, read_file_bytes("{folder}/{name}") else panic("{name} was just listed"))
+  })
+}
+
+fn copy_store(from: Str, to: Str) {
+  for (name, contents) in files_in(from) { write_file("{to}/{name}", contents) }
 }
 
 type Damage = flipped_bit | cut_short | missing | unreadable
@@ -339,6 +352,18 @@ test "a row that moved in the master is only shown where it was last seen" with 
     hold("village=Bangula")
     expect output_of("query phone village=Dolo,Bangula") == header + moved_row_1 + row_2 + row_3
     expect output_of("query phone village=Dolo") == header + row_2
+  })
+}
+
+test "an old copy of the master can't take a row out of a held region" with scenarios {
+  with_replica(() => {
+    copy_store("office", "stick")
+    _ = output_of("put office move.csv")
+    hold("village=Bangula")
+    ask("village=Dolo")
+    ended = run_command("fetch phone stick")
+    expect output_of("query phone village=Bangula") == header + moved_row_1 + row_3
+    expect ended == refusal(1, older_copy)
   })
 }
 
