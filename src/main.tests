@@ -102,6 +102,12 @@ fn copy_store(from: Str, to: Str) {
   for (name, contents) in files_in(from) { write_file("{to}/{name}", contents) }
 }
 
+fn expect_refused(command: Str, reason: Str) {
+  before = files_in("phone")
+  expect run_command(command) == refusal(1, reason)
+  expect files_in("phone") == before
+}
+
 type Damage = flipped_bit | cut_short | missing | unreadable
 
 fn damage(path: Str, how: Damage = :flipped_bit) {
@@ -803,6 +809,8 @@ type Step =
   | query(Request)
   | fetch(Request)
   | query_and_fetch(Request)
+  | copy_to_stick
+  | query_and_fetch_from_stick(Request)
   | cancel(Request)
   | expire
   | wait_a_day
@@ -813,14 +821,25 @@ type Step =
 // `span` is the cells within the bounds of the file's rows. A request for one of them reads it.
 data BadFile { name: Text, is_unreadable: Bool, span: List<Cell> }
 
-data ModelDownload { cells: List<Cell>, rows: List<Cell>, day: Int, bad_file: BadFile? = none }
+type Source = office | stick
+
+data ModelMaster { rows: Map<Int, Cell> = Map(), puts_and_deletes: Int = 0 }
+
+data ModelDownload {
+  cells: List<Cell>,
+  rows: List<Cell>,
+  day: Int,
+  puts_and_deletes: Int,
+  bad_file: BadFile? = none,
+}
 
 // It lasts two days. Commands take a few milliseconds, so a clock that's set back by two days is
 // just short of a whole lifetime behind.
 fn ModelDownload.is_fresh(self, today: Int) -> Bool { -2 <= today - @day < 2 }
 
 type Model {
-  master: Map<Int, Cell> = Map(),
+  office: ModelMaster = ModelMaster {},
+  stick: ModelMaster = ModelMaster {},
   downloads: List<ModelDownload> = [],
   queued: Set<Cell> = Set(),
   today: Int = 0,
@@ -889,15 +908,16 @@ fn Model.to_fetch(self, request: [Condition]) -> List<Cell> {
 }
 
 fn Model.put(edit self, cells: [Cell]) {
-  replaced = cells.count(cell => @master.has(cell.id))
+  replaced = cells.count(cell => @office.rows.has(cell.id))
   expect output_of("put office -", csv_of(cells))
     == "added {report.rows(cells.size - replaced)}, replaced {replaced}\n"
-  for cell in cells { @master[cell.id] = cell }
+  for cell in cells { @office.rows[cell.id] = cell }
+  @office.puts_and_deletes += 1
   @check_master()
 }
 
 fn Model.check_master(self) {
-  expect output_of("select office") == csv_of(@master.values().sorted_by(cell => cell.id))
+  expect output_of("select office") == csv_of(@office.rows.values().sorted_by(cell => cell.id))
 }
 
 fn Model.query(edit self, request: [Condition]) {
@@ -919,22 +939,29 @@ fn Model.query(edit self, request: [Condition]) {
   @queued.extend(remaining)
 }
 
-fn Model.fetch(edit self, request: [Condition]) {
-  output = @output_of("fetch phone office {words_of(request)}")
+fn Model.fetch(edit self, source: Source, request: [Condition]) {
+  command = "fetch phone {source.name} {words_of(request)}"
+  offered = if source is :office { copy @office } else { copy @stick }
+  puts_and_deletes = offered.puts_and_deletes
+  if @downloads.any(held => held.is_fresh(@today) and puts_and_deletes < held.puts_and_deletes) {
+    return expect_refused(command, older_copy)
+  }
+
+  output = @output_of(command)
   _ = @drop_expired()
   @give_up([], (_, _) => true)
   cells = @to_fetch(request)
   expect cells_under("fetched", output) == cells
   if cells.is_empty() { return }
 
-  rows = cells.filter(cell => @master.get(cell.id) == cell)
+  rows = cells.filter(cell => offered.rows.get(cell.id) == cell)
   expect output.starts_with("fetched {report.rows(rows.size)}:")
   for edit older in @downloads {
     older.rows.retain(kept => rows.all(row => row.id != kept.id))
   }
 
   for cell in cells { @queued.swap_remove(cell) }
-  @downloads.push(ModelDownload { cells, rows, day: @today })
+  @downloads.push(ModelDownload { cells, rows, day: @today, puts_and_deletes })
 }
 
 fn Model.cancel(edit self, request: [Condition]) {
@@ -1014,14 +1041,23 @@ fn Model.take_step(edit self, step: Step) {
     :put(id, village, day) => @put([Cell { id, village, day }])
     :delete(id) => {
       _ = output_of("delete office id={id}")
-      _ = @master.swap_remove(id)
+      _ = @office.rows.swap_remove(id)
+      @office.puts_and_deletes += 1
       @check_master()
     }
     :query(request) => @query(request)
-    :fetch(request) => @fetch(request)
+    :fetch(request) => @fetch(:office, request)
     :query_and_fetch(request) => {
       @query(request)
-      @fetch([])
+      @fetch(:office, [])
+    }
+    :copy_to_stick => {
+      copy_store("office", "stick")
+      @stick = @office
+    }
+    :query_and_fetch_from_stick(request) => {
+      @query(request)
+      @fetch(:stick, [])
     }
     :cancel(request) => @cancel(request)
     :expire => @expire()
@@ -1063,6 +1099,7 @@ test "any run of commands matches the model" (
   with_machine(limit.rows, () => {
     _ = output_of("create office id:number village:text date:date")
     _ = output_of("clone office phone --keep 2d")
+    copy_store("office", "stick")
     var model = Model {}
     model.put(List.filled_by(6, i => Cell {
       id: i + 1,
