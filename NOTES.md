@@ -1,10 +1,6 @@
 # Notes
 
 ## Open questions
-- **May a replica fetch from an out-of-date copy of the master?** It may, and takes it as current.
-  If a row is held in Bangula and an old copy still has it in Dolo, fetching Dolo takes it out of
-  Bangula, whose answer still counts as complete. The alternative is to number the master's changes
-  and refuse an older copy, which would also refuse a master that was restored from a backup.
 - **May a complete answer lack a row that moved?** It may. If Bangula is fetched, a row is corrected
   from Dolo to Bangula, and then Dolo is fetched, neither has it until Bangula is fetched again. The
   alternative is for each fetch to bring held regions up to date, which is more than the remainder.
@@ -36,6 +32,8 @@
 5. A local piece gives me the rows that the master had there when it was fetched, apart from any that
    a later fetch found had moved. I never get a row twice.
 6. What I've queued stays queued until it's held, or I cancel it.
+7. A fetch never replaces or removes a held row on the word of an older copy of the master.
+8. A refused fetch changes nothing in the replica.
 
 ## Other rules
 - A download expires exactly `--keep` after its fetch began. Until then, the master's changes in its
@@ -51,6 +49,9 @@
   does, and starts again if a download had expired. `expire` works even on a full disk, if it can
   free enough room for the catalog.
 - A replica only fetches from the master that it was cloned from, or a copy of it, at any path.
+- A `put` or a `delete` that succeeds makes its copy newer even if it changes no row. An older copy
+  is refused before any file is checked, so a download with a bad file refuses it until it's given
+  up.
 - If one of a download's files is missing or damaged, the whole download stops being held and goes
   back on the queue, with a warning. `plan` and `query` only check the files that they'd read.
 - A file that gives an I/O error three times in a row counts as damaged for that command. Its

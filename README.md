@@ -66,6 +66,15 @@ both ends and may leave one open: `id=1..9,40`, `date=2026-01-01..`. In a text, 
 comma and `\\` for a backslash, inside shell quotes. A character that can't be shown is written by
 its code in hex, as `\u{d}` for a carriage return. Pieces are printed in this same form.
 
+## Refusals
+A command that's refused exits with 1, and changes nothing in the replica.
+
+**An old copy of the master.** A copy is older if it has had fewer successful puts and deletes. A
+fetch refuses one that's older than the master was for any unexpired download, even if nothing is
+queued. A restored backup is accepted once those downloads have expired, or by a new replica. Copies
+that were changed separately are compared only by that count. Earlier versions kept no count, so
+their changes aren't in it, and their downloads refuse no copy.
+
 ## Storage
 Rows are kept in checksummed files (`rows-N`) that never change. One catalog (`master` or `replica`)
 names the files that count, with the bounds of each one's rows, so that a query or a fetch reads

@@ -13,6 +13,7 @@ pub data Download {
   fetched_at: Moment,
   expires_at: Moment,
   segments: List<Segment>,
+  master_change_count: Int = 0,  // One that was saved without this refuses no copy of the master.
 }
 
 pub type Coverage { pub readonly downloads: List<Download> = [], queue: List<Region> = [] }
@@ -80,6 +81,11 @@ pub spec fn Coverage.has_queued(self, row: [Value]) -> Bool { times_in(@queue, r
 
 spec fn is_disjoint(regions: [Region]) -> Bool {
   every row: Row { times_in(regions, row) <= 1 }
+}
+
+// Whether an unexpired download came from a master that had had more changes than this.
+pub fn Coverage.is_newer_than(self, change_count: Int, now: Moment) -> Bool {
+  @downloads.any(download => download.is_fresh(now) and download.master_change_count > change_count)
 }
 
 // The regions that haven't expired, with neighbors combined.

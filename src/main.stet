@@ -209,7 +209,7 @@ fn run_command_line(limit: RowLimit) -> u8 {
       row_csv.BadRow(e) => complain(exit_failed, "line {e.line}: {e.message}")
       catalog.Problem(problem) => complain(exit_failed, describe(problem))
       segments.Damaged(e) => complain(exit_failed, "{e.path} is missing or damaged")
-      replica.WrongMaster(_) => complain(exit_failed, "the replica was cloned from another master")
+      replica.Refusal(refusal) => complain(exit_failed, refusal.message)
       io.Error(e) => complain(exit_failed, e.unquoted())
     }
   }

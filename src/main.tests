@@ -373,6 +373,71 @@ test "an old copy of the master can't take a row out of a held region" with scen
   })
 }
 
+test "each put or delete that succeeds makes a copy older, even with no rows" with scenarios {
+  (command, input, exit_code) = each(
+    ("put office -", header, 0),
+    ("delete office id=9", "", 0),
+    ("put office -", "id\n", 1),
+    ("delete office town=Dolo", "", 2),
+  )
+  with_replica(() => {
+    copy_store("office", "stick")
+    expect run_command(command, input: input).exit_code == exit_code
+    hold("village=Ngabu")
+    if exit_code == 0 {
+      expect_refused("fetch phone stick", older_copy)
+    } else {
+      expect output_of("fetch phone stick") == "nothing to fetch\n"
+    }
+  })
+}
+
+test "a copy with as many changes or more is accepted, whatever they were" with scenarios {
+  with_replica(() => {
+    copy_store("office", "stick")
+    _ = output_of("put office move.csv")
+    hold("village=Bangula")
+    for _ in 0..each(1, 2) { _ = output_of("delete stick id=1") }
+    ask("village=Dolo")
+    expect output_of("fetch phone stick") == "fetched 1 row:\n  village=Dolo\n"
+  })
+}
+
+test "a backup is accepted by a new replica, or once the newer downloads expire" with scenarios {
+  with_replica(() => {
+    copy_store("office", "backup")
+    _ = output_of("put office move.csv")
+    hold("village=Bangula")
+    _ = output_of("clone office tablet")
+    copy_store("backup", "office")
+    expect output_of("fetch tablet office") == "nothing to fetch\n"
+
+    _ = tasks.sleep(335h + 59m)
+    expect_refused("fetch phone office", older_copy)
+    _ = tasks.sleep(1m)
+    hold("village=Dolo")
+    expect output_of("query phone village=Dolo") == header + row_1 + row_2
+  })
+}
+
+// The last version that didn't count changes wrote these. The master has rows 1 and 3, and the
+// replica holds Dolo until 2037.
+const old_stores = embed "old_stores/"
+
+test "stores from before changes were counted open, and refuse no copy at first" with scenarios {
+  with_machine(segments.rows_per_segment, () => {
+    for (path, contents) in old_stores { write_file(path, contents) }
+    copy_store("office", "stick")
+    expect output_of("put office -", header + moved_row_1) == "added 0 rows, replaced 1\n"
+    expect output_of("fetch phone stick") == "nothing to fetch\n"
+    expect output_of("query phone village=Dolo") == header + row_1
+
+    hold("village=Bangula")
+    expect output_of("query phone village=Dolo,Bangula") == header + moved_row_1 + row_3
+    expect_refused("fetch phone stick", older_copy)
+  })
+}
+
 test "a download with a damaged file isn't held, and the next fetch mends it" with scenarios {
   with_replica(() => {
     hold("village=Dolo")

@@ -12,6 +12,7 @@ data MasterCatalog {
   layout: Schema,
   segments: List<Segment> = [],
   next_segment: Int = 1,
+  change_count: Int = 0,
 }
 
 MasterCatalog is Bytes { is_saved = true }
@@ -55,6 +56,9 @@ fn load(folder: Path) -> MasterCatalog {
 }
 
 pub fn Master.id(self) -> uuid.Uuid { @saved.id }
+
+// How many puts and deletes have succeeded. Of two copies, the one with fewer is the older.
+pub fn Master.change_count(self) -> Int { @saved.change_count }
 
 pub fn Master.layout(self) -> Schema { @saved.layout }
 
@@ -126,7 +130,10 @@ proof fn none_outside(rows: [Row], bounds: Region) {
 
 // Adds the rows, in place of any that have their keys. Returns how many were replaced.
 pub fn Master.put(edit self, take rows: List<Row>, limit: RowLimit) -> Int {
-  claim if succeeds { @is_committed() }
+  claim if succeeds {
+    @is_committed() and @saved.change_count == old @saved.change_count + 1
+  }
+
   claim every files: Files {
     if succeeds and (old self).has_files(files) { @has_files(files) }
   }
@@ -176,6 +183,7 @@ pub fn Master.put(edit self, take rows: List<Row>, limit: RowLimit) -> Int {
 
   rows.sort_with((a, b) => is_stored_before(a, b))
   @saved.segments.append(segments.save_all(@folder, edit @saved.next_segment, rows, limit))
+  @saved.change_count += 1
   @commit()
   count_before - segments.row_count(kept)
 }
@@ -186,7 +194,10 @@ spec fn shares_key(row: Row, others: [Row]) -> Bool {
 
 // Returns how many rows were deleted.
 pub fn Master.delete(edit self, unwanted: Region) -> Int {
-  claim if succeeds { @is_committed() }
+  claim if succeeds {
+    @is_committed() and @saved.change_count == old @saved.change_count + 1
+  }
+
   claim every files: Files {
     if succeeds and (old self).has_files(files) {
       @has_files(files) and every row: Row {
@@ -203,6 +214,7 @@ pub fn Master.delete(edit self, unwanted: Region) -> Int {
     @saved.segments,
     row => unwanted.has(row),
   )
+  @saved.change_count += 1
   @commit()
   count_before - segments.row_count(@saved.segments)
 }

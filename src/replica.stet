@@ -284,8 +284,14 @@ pub fn Replica.cancel(edit self, unwanted: Region) -> List<Region> {
   usable.to_fetch(@layout().whole_table(), @now)
 }
 
-// Another master would call regions empty only because it has a different table.
-pub data WrongMaster {}
+// Another master would call regions empty only because it has a different table. An older copy
+// would move rows back to where they used to be.
+pub table Refusal | message: Str {
+  wrong_master    | "the replica was cloned from another master"
+  older_copy      | "this copy of the master is older than what the replica holds"
+}
+
+spec fn has_touched_no_file() -> Bool { io.save never called and io.remove never called }
 
 // Downloads what's queued in this part of the table. Returns none if there's nothing to fetch.
 pub fn Replica.fetch(edit self, source: Master, part: Region, limit: RowLimit) -> Download? {
@@ -318,6 +324,20 @@ pub fn Replica.fetch(edit self, source: Master, part: Region, limit: RowLimit) -
     @saved.coverage.has(download)
       and download.fetched_at == @now
       and download.expires_at == @now + @saved.lifetime
+      and download.master_change_count == source.change_count()
+  }
+
+  // No held row is replaced or removed on the word of an older copy.
+  claim every held in old @saved.coverage.downloads {
+    if held.is_fresh(@now) and source.change_count() < held.master_change_count { fails Refusal(_) }
+  }
+
+  claim if fails Refusal(_) { identical(@saved, old @saved) and has_touched_no_file() }
+  claim (fails Refusal.wrong_master) == (source.id() != @saved.master_id)
+  claim if fails Refusal.older_copy {
+    any held in @saved.coverage.downloads {
+      held.is_fresh(@now) and source.change_count() < held.master_change_count
+    }
   }
 
   // A row leaves the queue only with its download, and none that's asked for is left behind.
@@ -359,7 +379,8 @@ pub fn Replica.fetch(edit self, source: Master, part: Region, limit: RowLimit) -
 
   claim before catalog.abandon(_, first_new) { first_new >= old @saved.next_segment }
 
-  if source.id() != @saved.master_id { fail WrongMaster {} }
+  if source.id() != @saved.master_id { fail Refusal.wrong_master }
+  if @saved.coverage.is_newer_than(source.change_count(), @now) { fail Refusal.older_copy }
   _ = @saved.coverage.expire(@now)
 
   // With the master in reach, an unreadable download is given up too.
@@ -440,6 +461,7 @@ fn Replica.download(edit self, source: Master, regions: [Region], limit: RowLimi
     fetched_at: @now,
     expires_at: @now + @saved.lifetime,
     segments: copied.segments,
+    master_change_count: source.change_count(),
   }
 }
 

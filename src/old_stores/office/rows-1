@@ -1,0 +1,1 @@
+ЃЇ™bdБvkБШуGBangulaБШуGAfridevБvkщOdБvkБШуDDoloБШуGAfridevБvkкO

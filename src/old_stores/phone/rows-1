@@ -1,0 +1,1 @@
+ЃЇ™adБvkБШуDDoloБШуGAfridevБvkкO
