@@ -28,6 +28,7 @@ fn refusal(exit_code: u8, message: Str) -> CommandResult {
   CommandResult { exit_code, stderr: "remainder: {message}\n" }
 }
 
+const clock_behind = "the clock is far behind a download: set it, or add --trust-clock"
 const older_copy = "this copy of the master is older than what the replica holds"
 
 // A memory card with bad spots, which the fake disk can't have. A file "bad/PATH" says why reading
@@ -302,6 +303,18 @@ test "a download is trusted until the clock is a whole lifetime behind it" with 
     expect (answer.exit_code, answer.stdout) == (3, header)
     expect output_of("downloads phone")
       == "{heading}, not trusted, as the clock is far behind that:\n  village=Dolo\n"
+  })
+}
+
+test "after the clock is reset to 1970, `fetch` and `expire` delete nothing" with scenarios {
+  with_replica(() => {
+    hold("village=Dolo")
+    error = Moment.epoch() - Clock.now()
+    move_clock(error)
+    ended = run_command(each("fetch phone office", "expire phone"))
+    move_clock(-error)
+    expect output_of("status phone") == "held:\n  village=Dolo\nto fetch: nothing\n"
+    expect ended == refusal(1, clock_behind)
   })
 }
 
