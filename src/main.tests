@@ -928,6 +928,8 @@ fn Model.holds(self, cell: Cell) -> Bool {
   @downloads.any(download => download.is_fresh(@today) and download.cells.has(cell))
 }
 
+fn Model.is_clock_behind(self) -> Bool { @downloads.any(download => download.day - @today > 2) }
+
 // The bad file that this request runs into.
 fn ModelDownload.fault_for(self, request: [Condition], today: Int) -> BadFile? {
   file = try @bad_file
@@ -1019,6 +1021,7 @@ fn Model.query(edit self, request: [Condition]) {
 
 fn Model.fetch(edit self, source: Source, request: [Condition]) {
   command = "fetch phone {source.name} {words_of(request)}"
+  if @is_clock_behind() { return expect_refused(command, clock_behind) }
   offered = if source is :office { copy @office } else { copy @stick }
   puts_and_deletes = offered.puts_and_deletes
   if @downloads.any(held => held.is_fresh(@today) and puts_and_deletes < held.puts_and_deletes) {
@@ -1054,6 +1057,7 @@ fn Model.cancel(edit self, request: [Condition]) {
 }
 
 fn Model.expire(edit self) {
+  if @is_clock_behind() { return expect_refused("expire phone", clock_behind) }
   reads_no_file: List<Condition> = [:since(2), :until(1)]
   output = @output_of("expire phone", reads_no_file)
   expect output.starts_with("removed {@drop_expired()} download")
