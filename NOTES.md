@@ -4,10 +4,6 @@
 - **May a complete answer lack a row that moved?** It may. If Bangula is fetched, a row is corrected
   from Dolo to Bangula, and then Dolo is fetched, neither has it until Bangula is fetched again. The
   alternative is for each fetch to bring held regions up to date, which is more than the remainder.
-- **Should `fetch` and `expire` believe a wrong clock?** They do. After a clock is reset to 1970,
-  either one deletes every download, queues none, and a fetch doesn't mention it. The alternative is
-  to refuse while a download is dated far ahead, but then one fetch under a fast clock would block
-  them. Nor is a clock that's set back noticed, so rule 4 holds only by the clock as it's set.
 - **What does a combined region expire with?** If January was fetched on Monday and February on
   Friday, one date for both would either fetch February too soon or trust January too long. So
   neighbors are combined in plans, in the queue and in the status, but each download keeps its own
@@ -33,14 +29,14 @@
    a later fetch found had moved. I never get a row twice.
 6. What I've queued stays queued until it's held, or I cancel it.
 7. A fetch never replaces or removes a held row on the word of an older copy of the master.
-8. A refused fetch changes nothing in the replica.
+8. A refused fetch or expire changes nothing in the replica.
 
 ## Other rules
 - A download expires exactly `--keep` after its fetch began. Until then, the master's changes in its
   regions aren't seen, so a row that moves into a held region is missing from it.
-- If the clock is a whole `--keep` or more behind a download's date, that download counts as
-  expired. Only `fetch` and `expire` delete expired downloads, so a wrong clock in the field loses
-  nothing once it's put right.
+- If the clock is a whole `--keep` or more behind a download's date, that download isn't held until
+  the clock is put right. With `--trust-clock` it counts as expired, so it's deleted, isn't queued,
+  and refuses no copy of the master.
 - Expiry goes by the clock alone, so setting it back revives a download that hasn't been deleted.
   What's asked for while a download is wrongly taken as expired stays queued, unlisted while it's
   held, and is fetched once it really expires.

@@ -50,11 +50,11 @@ A wider request now gets the local rows, and only the rest is queued.
 | `clone MASTER REPLICA [--keep 14d]` | Makes an empty replica, whose downloads last that long. |
 | `plan REPLICA [CONDITION...]` | Shows the local and remaining pieces, and changes nothing. |
 | `query REPLICA [CONDITION...]` | Prints the local rows as CSV, by key, and queues the remainder. |
-| `fetch REPLICA MASTER [CONDITION...]` | Downloads the queue, or the part that meets the conditions. |
+| `fetch REPLICA MASTER [CONDITION...] [--trust-clock]` | Downloads the queue, or the part that meets the conditions. |
 | `status REPLICA` | Shows what's held, and exactly what remains to be fetched. |
 | `downloads REPLICA` | Lists each download, with its regions and when it expires. |
 | `cancel REPLICA [CONDITION...]` | Takes a region off the queue, or with no conditions, all of it. |
-| `expire REPLICA` | Frees the space of expired downloads, as a fetch also does. |
+| `expire REPLICA [--trust-clock]` | Frees the space of expired downloads, as a fetch also does. |
 
 The exit code is 0 for success, 1 for a failure, 2 for a mistake in the command, and 3 for a query
 whose answer is incomplete. Such a query lists its remaining pieces on standard error, even if its
@@ -74,6 +74,13 @@ fetch refuses one that's older than the master was for any unexpired download, e
 queued. A restored backup is accepted once those downloads have expired, or by a new replica. Copies
 that were changed separately are compared only by that count. Earlier versions kept no count, so
 their changes aren't in it, and their downloads refuse no copy.
+
+**A reset clock.** While any download is dated a whole `--keep` or more ahead of the clock, `fetch`
+and `expire` refuse. Set the clock, and nothing is lost. If it's the download's date that's wrong,
+as after a fetch under a fast clock, add `--trust-clock`: either command then believes the clock,
+and deletes that download. A fast clock, or one that's set back by less, isn't noticed.
+
+A fetch checks for another master first, then the clock, then an older copy.
 
 ## Storage
 Rows are kept in checksummed files (`rows-N`) that never change. One catalog (`master` or `replica`)

@@ -39,7 +39,16 @@ pub fn Download.is_fresh(self, now: Moment) -> Bool {
     result == (@fetched_at.micros() - now.micros() < @expires_at.micros() - @fetched_at.micros())
   }
 
-  now < @expires_at and @fetched_at - now < @expires_at - @fetched_at
+  now < @expires_at and not @is_far_ahead(now)
+}
+
+// Whether it's dated a whole lifetime or more ahead of the clock.
+fn Download.is_far_ahead(self, now: Moment) -> Bool {
+  @fetched_at - now >= @expires_at - @fetched_at
+}
+
+pub fn Coverage.is_clock_far_behind(self, now: Moment) -> Bool {
+  @downloads.any(download => download.is_far_ahead(now))
 }
 
 pub spec fn Coverage.holds(self, row: [Value], now: Moment) -> Bool {

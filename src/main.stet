@@ -42,14 +42,18 @@ type Command =
   | clone(master: cli.File, replica: cli.File, Clone)  // make a replica that holds nothing yet
   | plan(replica: cli.File, conditions: List<Text>)  // show a request's local and remaining pieces
   | query(replica: cli.File, conditions: List<Text>)  // print the local rows, and queue the rest
-  | fetch(replica: cli.File, master: cli.File, conditions: List<Text>)  // download the queue
+  | fetch(replica: cli.File, master: cli.File, conditions: List<Text>, Trust)  // download the queue
   | status(replica: cli.File)  // show what's held and what's left to fetch
   | downloads(replica: cli.File)  // list each download, and when it expires
   | cancel(replica: cli.File, conditions: List<Text>)  // take a region off the queue
-  | expire(replica: cli.File)  // free the space of expired downloads
+  | expire(replica: cli.File, Trust)  // free the space of expired downloads
 
 data Clone {
   keep: Lifetime = 336h,  // how long each download is trusted
+}
+
+data Trust {
+  trust_clock: Bool,  // believe the clock, and delete any download that's dated far ahead of it
 }
 
 Command is cli.Cli
@@ -77,11 +81,12 @@ fn run(command: Command, limit: RowLimit) -> Reply {
     :clone(source, folder, options) => clone(source.path(), folder.path(), options.keep)
     :plan(folder, words) => plan(folder.path(), words)
     :query(folder, words) => query(folder.path(), words)
-    :fetch(folder, source, words) => fetch(folder.path(), source.path(), words, limit)
+    :fetch(folder, source, words, options) =>
+      fetch(folder.path(), source.path(), words, limit, options.trust_clock)
     :status(folder) => status(folder.path())
     :downloads(folder) => downloads(folder.path())
     :cancel(folder, words) => cancel(folder.path(), words)
-    :expire(folder) => expire(folder.path())
+    :expire(folder, options) => expire(folder.path(), options.trust_clock)
   }
 }
 
@@ -137,14 +142,26 @@ fn query(folder: Path, words: [Text]) -> Reply {
 }
 
 // A fetch frees expired downloads as it commits, which is too late if it needed their space.
-fn fetch(folder: Path, master_folder: Path, words: [Text], limit: RowLimit) -> Reply {
-  fetch_once(folder, master_folder, words, limit) catch io.Error(e) {
-    if e.reason is not :full or remove_expired(folder) == 0 { fail e }
-    fetch_once(folder, master_folder, words, limit)
+fn fetch(
+  folder: Path,
+  master_folder: Path,
+  words: [Text],
+  limit: RowLimit,
+  trust_clock: Bool,
+) -> Reply {
+  fetch_once(folder, master_folder, words, limit, trust_clock) catch io.Error(e) {
+    if e.reason is not :full or remove_expired(folder, trust_clock) == 0 { fail e }
+    fetch_once(folder, master_folder, words, limit, trust_clock)
   }
 }
 
-fn fetch_once(folder: Path, master_folder: Path, words: [Text], limit: RowLimit) -> Reply {
+fn fetch_once(
+  folder: Path,
+  master_folder: Path,
+  words: [Text],
+  limit: RowLimit,
+  trust_clock: Bool,
+) -> Reply {
   var store = replica.open(folder)
 
   // Given one folder as both of its stores, it would wait for its own lock.
@@ -153,7 +170,7 @@ fn fetch_once(folder: Path, master_folder: Path, words: [Text], limit: RowLimit)
   }
 
   part = conditions.parse(store.layout(), words)
-  download = store.fetch(master.open_to_read(master_folder), part, limit)
+  download = store.fetch(master.open_to_read(master_folder), part, limit, trust_clock)
     else return Reply { output: "nothing to fetch\n" }
   heading = "fetched {report.rows(segments.row_count(download.segments))}"
   Reply { output: report.section(store.layout(), heading, download.regions) }
@@ -177,13 +194,14 @@ fn cancel(folder: Path, words: [Text]) -> Reply {
   Reply { output: report.section(store.layout(), "to fetch", left) }
 }
 
-fn expire(folder: Path) -> Reply {
-  Reply { output: "removed {remove_expired(folder).with_noun("download", "downloads")}\n" }
+fn expire(folder: Path, trust_clock: Bool) -> Reply {
+  count = remove_expired(folder, trust_clock)
+  Reply { output: "removed {count.with_noun("download", "downloads")}\n" }
 }
 
-fn remove_expired(folder: Path) -> Int {
+fn remove_expired(folder: Path, trust_clock: Bool) -> Int {
   var store = replica.open(folder)
-  store.expire()
+  store.expire(trust_clock)
 }
 
 fn describe(problem: catalog.Problem) -> Text {

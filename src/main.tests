@@ -109,6 +109,10 @@ fn expect_refused(command: Str, reason: Str) {
   expect files_in("phone") == before
 }
 
+fn clock_option(trust_clock: Bool) -> Str {
+  if trust_clock { "--trust-clock" } else { "" }
+}
+
 type Damage = flipped_bit | cut_short | missing | unreadable
 
 fn damage(path: Str, how: Damage = :flipped_bit) {
@@ -318,12 +322,65 @@ test "after the clock is reset to 1970, `fetch` and `expire` delete nothing" wit
   })
 }
 
+test "`--trust-clock` is the way out after a fetch under a fast clock" with scenarios {
+  (command, output) =
+    each(("fetch phone office", "nothing to fetch\n"), ("expire phone", "removed 1 download\n"))
+  with_replica(() => {
+    move_clock(337h)
+    hold("village=Dolo")
+    move_clock(-200h)
+    hold("village=Bangula")
+    move_clock(-137h)
+    expect_refused(command, clock_behind)
+    expect output_of("{command} --trust-clock") == output
+    _ = output_of(command)
+    expect output_of("status phone") == "held:\n  village=Bangula\nto fetch: nothing\n"
+  })
+}
+
+test "a fetch checks for another master, then the clock, then an older copy" with scenarios {
+  with_replica(() => {
+    _ = output_of("create other id:number village:text pump:text date:date")
+    copy_store("office", "stick")
+    _ = output_of("put office move.csv")
+    hold("village=Bangula")
+    move_clock(200h)
+    hold("village=Dolo")
+    move_clock(-400h)
+    write_file("phone/rows-50", "Even a killed command's litter is left.")
+    expect_refused("fetch phone other", "the replica was cloned from another master")
+    expect_refused("fetch phone stick", clock_behind)
+    expect_refused("fetch phone stick --trust-clock", older_copy)
+  })
+}
+
+test "a fetch with conditions, and `expire`, take `--trust-clock` when it's right" with scenarios {
+  with_machine(segments.rows_per_segment, () => {
+    expect output_of("create office id:number village:text") == ""
+    expect output_of("put office -", "id,village\n1,Dolo\n2,Dolo\n3,Bangula\n")
+      == "added 3 rows, replaced 0\n"
+    expect output_of("clone office phone") == ""
+    expect run_command("query phone village=Dolo,Bangula") == CommandResult {
+      exit_code: 3,
+      stdout: "id,village\n",
+      stderr: "incomplete, and queued:\n  village=Bangula,Dolo\n",
+    }
+
+    expect output_of("fetch phone office village=Dolo --trust-clock")
+      == "fetched 2 rows:\n  village=Dolo\n"
+    expect output_of("delete office id=1..3") == "deleted 3 rows\n"
+    expect output_of("fetch phone office") == "fetched 0 rows:\n  village=Bangula\n"
+    expect output_of("expire phone --trust-clock") == "removed 0 downloads\n"
+  })
+}
+
 test "a fetch under a wrong clock leaves no second copy of a row" with scenarios {
   with_replica(() => {
     hold("village=Dolo")
     error = each(-337h, 337h)
     move_clock(error)
-    hold("village=Dolo")
+    ask("village=Dolo")
+    _ = output_of("fetch phone office {clock_option(trust_clock: error < 0s)}")
 
     // Halfway between the two fetches, the clock could trust them both.
     move_clock(-error / 2)
@@ -654,6 +711,16 @@ test "expired downloads never keep a fetch or `expire` from having room" with sc
   })
 }
 
+test "a fetch only makes room by a clock that's far behind if it's told to" with scenarios {
+  with_large_expired(() => {
+    _ = output_of("delete office id=185..")
+    set_free_bytes(0)
+    move_clock(-1000h)
+    expect_refused("fetch phone office", clock_behind)
+    expect output_of("fetch phone office --trust-clock") == "fetched 180 rows:\n  village=Ngabu\n"
+  })
+}
+
 test "whatever fails while a full disk is being freed, what's held stays held" with scenarios {
   set_time_limit(120s)
   with_large_expired(() => {
@@ -885,12 +952,12 @@ type Step =
   | put(Id, Small, Small)
   | delete(Id)
   | query(Request)
-  | fetch(Request)
-  | query_and_fetch(Request)
+  | fetch(Request, trust_clock: Bool)
+  | query_and_fetch(Request, trust_clock: Bool)
   | copy_to_stick
-  | query_and_fetch_from_stick(Request)
+  | query_and_fetch_from_stick(Request, trust_clock: Bool)
   | cancel(Request)
-  | expire
+  | expire(trust_clock: Bool)
   | wait_a_day
   | move_clock(Days)
   | damage(Id, Damage)  // It hits the file that has this row, or the next row that's stored.
@@ -1019,9 +1086,9 @@ fn Model.query(edit self, request: [Condition]) {
   @queued.extend(remaining)
 }
 
-fn Model.fetch(edit self, source: Source, request: [Condition]) {
-  command = "fetch phone {source.name} {words_of(request)}"
-  if @is_clock_behind() { return expect_refused(command, clock_behind) }
+fn Model.fetch(edit self, source: Source, request: [Condition], trust_clock: Bool) {
+  command = "fetch phone {source.name} {words_of(request)} {clock_option(trust_clock)}"
+  if @is_clock_behind() and not trust_clock { return expect_refused(command, clock_behind) }
   offered = if source is :office { copy @office } else { copy @stick }
   puts_and_deletes = offered.puts_and_deletes
   if @downloads.any(held => held.is_fresh(@today) and puts_and_deletes < held.puts_and_deletes) {
@@ -1056,10 +1123,11 @@ fn Model.cancel(edit self, request: [Condition]) {
   expect cells_under("to fetch", output) == @as_seen([]).to_fetch([])
 }
 
-fn Model.expire(edit self) {
-  if @is_clock_behind() { return expect_refused("expire phone", clock_behind) }
+fn Model.expire(edit self, trust_clock: Bool) {
+  command = "expire phone {clock_option(trust_clock)}"
+  if @is_clock_behind() and not trust_clock { return expect_refused(command, clock_behind) }
   reads_no_file: List<Condition> = [:since(2), :until(1)]
-  output = @output_of("expire phone", reads_no_file)
+  output = @output_of(command, reads_no_file)
   expect output.starts_with("removed {@drop_expired()} download")
 }
 
@@ -1128,21 +1196,21 @@ fn Model.take_step(edit self, step: Step) {
       @check_master()
     }
     :query(request) => @query(request)
-    :fetch(request) => @fetch(:office, request)
-    :query_and_fetch(request) => {
+    :fetch(request, trust_clock) => @fetch(:office, request, trust_clock)
+    :query_and_fetch(request, trust_clock) => {
       @query(request)
-      @fetch(:office, [])
+      @fetch(:office, [], trust_clock)
     }
     :copy_to_stick => {
       copy_store("office", "stick")
       @stick = @office
     }
-    :query_and_fetch_from_stick(request) => {
+    :query_and_fetch_from_stick(request, trust_clock) => {
       @query(request)
-      @fetch(:stick, [])
+      @fetch(:stick, [], trust_clock)
     }
     :cancel(request) => @cancel(request)
-    :expire => @expire()
+    :expire(trust_clock) => @expire(trust_clock)
     :wait_a_day => {
       _ = tasks.sleep(24h)
       @today += 1

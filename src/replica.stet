@@ -284,17 +284,24 @@ pub fn Replica.cancel(edit self, unwanted: Region) -> List<Region> {
   usable.to_fetch(@layout().whole_table(), @now)
 }
 
-// Another master would call regions empty only because it has a different table. An older copy
-// would move rows back to where they used to be.
+// Another master would call regions empty only because it has a different table. A clock that was
+// reset would have sound downloads deleted. An older copy would move rows back to where they were.
 pub table Refusal | message: Str {
   wrong_master    | "the replica was cloned from another master"
+  clock_behind    | "the clock is far behind a download: set it, or add --trust-clock"
   older_copy      | "this copy of the master is older than what the replica holds"
 }
 
 spec fn has_touched_no_file() -> Bool { io.save never called and io.remove never called }
 
 // Downloads what's queued in this part of the table. Returns none if there's nothing to fetch.
-pub fn Replica.fetch(edit self, source: Master, part: Region, limit: RowLimit) -> Download? {
+pub fn Replica.fetch(
+  edit self,
+  source: Master,
+  part: Region,
+  limit: RowLimit,
+  trust_clock: Bool,
+) -> Download? {
   // A region is held only after the whole of its download has succeeded.
   claim before Coverage.record(_, recorded) {
     last Replica.download returned stored and identical(recorded, stored)
@@ -334,6 +341,11 @@ pub fn Replica.fetch(edit self, source: Master, part: Region, limit: RowLimit) -
 
   claim if fails Refusal(_) { identical(@saved, old @saved) and has_touched_no_file() }
   claim (fails Refusal.wrong_master) == (source.id() != @saved.master_id)
+  claim (fails Refusal.clock_behind)
+    == (source.id() == @saved.master_id
+      and not trust_clock
+      and (old @saved.coverage).is_clock_far_behind(@now))
+
   claim if fails Refusal.older_copy {
     any held in @saved.coverage.downloads {
       held.is_fresh(@now) and source.change_count() < held.master_change_count
@@ -366,9 +378,11 @@ pub fn Replica.fetch(edit self, source: Master, part: Region, limit: RowLimit) -
     }
   }
 
+  // Unless the clock is to be trusted, a sound download is kept until its own date of expiry.
   claim every older in old @saved.coverage.downloads {
     fails
-      or not older.is_fresh(@now)
+      or @now >= older.expires_at
+      or (trust_clock and not older.is_fresh(@now))
       or was_faulty(older)
       or any kept in @saved.coverage.downloads { kept.is_rewrite_of(older) }
   }
@@ -380,6 +394,7 @@ pub fn Replica.fetch(edit self, source: Master, part: Region, limit: RowLimit) -
   claim before catalog.abandon(_, first_new) { first_new >= old @saved.next_segment }
 
   if source.id() != @saved.master_id { fail Refusal.wrong_master }
+  @check_clock(trust_clock)
   if @saved.coverage.is_newer_than(source.change_count(), @now) { fail Refusal.older_copy }
   _ = @saved.coverage.expire(@now)
 
@@ -522,10 +537,17 @@ spec fn lacks_just(keys: Set<Value>, after: Download, before: Download, files: F
 }
 
 // Removes the downloads that have expired, and returns how many there were.
-pub fn Replica.expire(edit self) -> Int {
+pub fn Replica.expire(edit self, trust_clock: Bool) -> Int {
   claim if succeeds { @is_committed() and stays_sound(@folder, old @saved, @saved) }
+  claim (fails Refusal(_)) == (not trust_clock and (old @saved.coverage).is_clock_far_behind(@now))
+  claim if fails Refusal(_) { identical(@saved, old @saved) and has_touched_no_file() }
   claim every download in old @saved.coverage.downloads {
-    @saved.coverage.has(download) == download.is_fresh(@now)
+    fails Refusal(_) or @saved.coverage.has(download) == download.is_fresh(@now)
+  }
+
+  // However far back the clock is, no download is lost before its own date of expiry.
+  claim every download in old @saved.coverage.downloads {
+    trust_clock or @now >= download.expires_at or @saved.coverage.has(download)
   }
 
   claim every row: Row {
@@ -538,6 +560,7 @@ pub fn Replica.expire(edit self) -> Int {
     }
   }
 
+  @check_clock(trust_clock)
   count = @saved.coverage.expire(@now)
   @commit() catch io.Error { reason: :full, .. } {
     catalog.make_room(@folder, @segments_in_use())
@@ -545,6 +568,10 @@ pub fn Replica.expire(edit self) -> Int {
   }
 
   count
+}
+
+fn Replica.check_clock(self, trust_clock: Bool) {
+  if not trust_clock and @saved.coverage.is_clock_far_behind(@now) { fail Refusal.clock_behind }
 }
 
 // Whether the latest commit saved the replica as it is now.
