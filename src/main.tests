@@ -550,6 +550,41 @@ test "an unreadable download is held again if the card recovers before a fetch" 
   })
 }
 
+test "a cancel, or a fetch of nothing, keeps a download that's only unreadable" with scenarios {
+  (command, stdout) = each(
+    ("cancel phone", "to fetch:\n  village=Dolo\n"),
+    ("cancel phone pump=Malda", "to fetch:\n  village=Dolo\n"),
+    ("fetch phone office village=Bangula", "nothing to fetch\n"),
+  )
+  with_replica(() => {
+    hold("village=Dolo")
+    damage("phone/rows-1", :unreadable)
+    if each(false, true) { ask("village=Dolo") }
+    ended = run_command(command)
+    remove_file("bad/phone/rows-1")
+    expect output_of("status phone") == "held:\n  village=Dolo\nto fetch: nothing\n"
+    expect output_of("query phone village=Dolo") == header + row_1 + row_2
+    expect ended == CommandResult {
+      stdout,
+      stderr: "remainder: rows-1 can't be read, so its download isn't held for now\n",
+    }
+  })
+}
+
+test "a fetch of another region says that it gives up an unreadable download" with scenarios {
+  with_replica(() => {
+    hold("village=Dolo")
+    ask("village=Bangula")
+    set_fault("phone/rows-1", :other, times: 3)
+    expect run_command("fetch phone office village=Bangula") == CommandResult {
+      stdout: "fetched 1 row:\n  village=Bangula\n",
+      stderr: "remainder: rows-1 can't be read, so its download is no longer held\n",
+    }
+
+    expect output_of("status phone") == "held:\n  village=Bangula\nto fetch:\n  village=Dolo\n"
+  })
+}
+
 test "a cancel lists a lost download, and can take it off the queue" with scenarios {
   with_replica(() => {
     hold("village=Dolo")
