@@ -1042,30 +1042,37 @@ fn ModelDownload.fault_for(self, request: [Condition], today: Int) -> BadFile? {
   none
 }
 
-// Queues again the downloads whose bad files this request runs into, if they're among those chosen.
-fn Model.give_up(edit self, request: [Condition], is_chosen: fn(ModelDownload, BadFile) -> Bool) {
+// Queues again the downloads whose bad files this request runs into.
+fn Model.give_up(edit self, request: [Condition], unreadable_too: Bool) {
   for at in reverse 0..@downloads.size {
     file = @downloads[at].fault_for(request, @today) else continue
-    if is_chosen(@downloads[at], file) { @queued.extend(@downloads.remove(at).cells) }
+    if unreadable_too or not file.is_unreadable { @queued.extend(@downloads.remove(at).cells) }
   }
 }
 
 // How the replica looks to a command that checks the files for this request.
 fn Model.as_seen(self, request: [Condition]) -> Model {
   var seen = copy self
-  seen.give_up(request, (_, _) => true)
+  seen.give_up(request, unreadable_too: true)
   seen
 }
 
 // Runs a command that has to warn of each bad file that the request runs into, and of no others.
-fn Model.run(self, command: Str, checked: [Condition]) -> CommandResult {
+// Only one that downloads something may say that an unreadable file's download is lost.
+fn Model.run(self, command: Str, checked: [Condition], is_download: Bool = false) -> CommandResult {
   ended = run_command(command)
   warnings = ended.stderr.lines().filter(line => line.starts_with("remainder: rows-"))
   bad_files = @downloads.filter_map(download => download.fault_for(checked, @today))
   expect warnings.size == bad_files.size
   for file in bad_files {
     problem = if file.is_unreadable { "can't be read" } else { "is missing or damaged" }
-    expect warnings.any(line => line.starts_with("remainder: {file.name} {problem}"))
+    outcome = if file.is_unreadable and not is_download {
+      "isn't held for now"
+    } else {
+      "is no longer held"
+    }
+
+    expect warnings.has("remainder: {file.name} {problem}, so its download {outcome}")
   }
 
   others =
@@ -1079,8 +1086,13 @@ fn Model.is_about_litter(self, line: Str) -> Bool {
   )
 }
 
-fn Model.output_of(self, command: Str, checked: [Condition] = []) -> Text {
-  ended = @run(command, checked)
+fn Model.output_of(
+  self,
+  command: Str,
+  checked: [Condition] = [],
+  is_download: Bool = false,
+) -> Text {
+  ended = @run(command, checked, is_download)
   expect (ended.exit_code, ended.stderr) == (0, "")
   ended.stdout
 }
@@ -1117,7 +1129,7 @@ fn Model.query(edit self, request: [Condition]) {
   expect cells_under("incomplete", answer.stderr) == remaining
   if remaining.is_empty() { return }
 
-  @give_up(request, (_, file) => not file.is_unreadable)
+  @give_up(request, unreadable_too: false)
   @queued.extend(remaining)
 }
 
@@ -1130,12 +1142,13 @@ fn Model.fetch(edit self, source: Source, request: [Condition], trust_clock: Boo
     return expect_refused(command, older_copy)
   }
 
-  output = @output_of(command)
+  cells = @as_seen([]).to_fetch(request)
+  is_download = not cells.is_empty()
+  output = @output_of(command, [], is_download)
   _ = @drop_expired()
-  @give_up([], (_, _) => true)
-  cells = @to_fetch(request)
+  @give_up([], unreadable_too: is_download)
   expect cells_under("fetched", output) == cells
-  if cells.is_empty() { return }
+  if not is_download { return }
 
   rows = cells.filter(cell => offered.rows.get(cell.id) == cell)
   expect output.starts_with("fetched {report.rows(rows.size)}:")
@@ -1149,12 +1162,8 @@ fn Model.fetch(edit self, source: Source, request: [Condition], trust_clock: Boo
 
 fn Model.cancel(edit self, request: [Condition]) {
   output = @output_of("cancel phone {words_of(request)}")
-  cells = cells_in(request)
-  @give_up(
-    [],
-    (download, file) => not file.is_unreadable or cells.any(cell => download.cells.has(cell)),
-  )
-  for cell in cells { @queued.swap_remove(cell) }
+  @give_up([], unreadable_too: false)
+  for cell in cells_in(request) { @queued.swap_remove(cell) }
   expect cells_under("to fetch", output) == @as_seen([]).to_fetch([])
 }
 

@@ -168,6 +168,12 @@ spec fn was_faulty(download: Download) -> Bool {
   }
 }
 
+spec fn was_damaged(download: Download) -> Bool {
+  any first_fault(_, stored, _) returned fault {
+    fault == :damaged and identical(stored, download.segments)
+  }
+}
+
 fn first_fault(folder: Path, stored: [Segment], request: Region) -> Fault? {
   claim if succeeds and result is not none {
     any Segment.find_fault(segment, _) returned fault { fault == result and stored.has(segment) }
@@ -196,7 +202,7 @@ pub data Answer { rows: List<Row>, remaining: List<Region>, queue_failure: io.Er
 pub fn Replica.query(edit self, request: Region) -> Answer {
   // Whatever the clock says, it deletes no sound download.
   claim every download in old @saved.coverage.downloads {
-    fails or @saved.coverage.has(download) or was_faulty(download)
+    @saved.coverage.has(download) or was_damaged(download)
   }
 
   // The answer is planned and read from the same downloads.
@@ -262,7 +268,7 @@ pub fn Replica.query(edit self, request: Region) -> Answer {
 pub fn Replica.cancel(edit self, unwanted: Region) -> List<Region> {
   claim if succeeds { @is_committed() and stays_sound(@folder, old @saved, @saved) }
   claim every download in old @saved.coverage.downloads {
-    fails or @saved.coverage.has(download) or was_faulty(download)
+    @saved.coverage.has(download) or was_damaged(download)
   }
 
   claim every row: Row {
@@ -385,6 +391,13 @@ pub fn Replica.fetch(
       or (trust_clock and not older.is_fresh(@now))
       or was_faulty(older)
       or any kept in @saved.coverage.downloads { kept.is_rewrite_of(older) }
+  }
+
+  // With nothing to fetch, it keeps one that's only unreadable.
+  claim if succeeds and result is none {
+    every older in old @saved.coverage.downloads {
+      not older.is_fresh(@now) or @saved.coverage.has(older) or was_damaged(older)
+    }
   }
 
   // A file that's in use is never written over, or removed after a failure.
