@@ -10,11 +10,6 @@
   date.
 - **Should a region be queued again when it expires?** It isn't, until a query asks for it. The
   queue has only what was missing when someone asked.
-- **When is an unreadable download given up?** A card that fails for a while looks like one that's
-  bad for good. So in the field its download only counts as missing while the errors last, and it's
-  a fetch that deletes it, even one whose conditions leave it on the queue. So does a `cancel` of
-  any of it, even a bare `cancel` in the field. The alternative is to keep it until it's fetched
-  again. Then it couldn't be canceled, and could come back with a second copy of a row that moved.
 - **Can the mechanic change rows?** The spec only speaks of downloads, so a replica is read-only,
   and changes are made in the master.
 
@@ -30,6 +25,7 @@
 6. What I've queued stays queued until it's held, or I cancel it.
 7. A fetch never replaces or removes a held row on the word of an older copy of the master.
 8. A refused fetch or expire changes nothing in the replica.
+9. Canceling never costs me a download whose files are sound.
 
 ## Other rules
 - A download expires exactly `--keep` after its fetch began. Until then, the master's changes in its
@@ -50,10 +46,13 @@
   up.
 - If one of a download's files is missing or damaged, the whole download stops being held and goes
   back on the queue, with a warning. `plan` and `query` only check the files that they'd read.
-- A file that gives an I/O error three times in a row counts as damaged for that command. Its
-  download is held again if the disk recovers, unless a fetch, or a cancel of some of that download,
-  has given it up by then. If a file is forbidden or busy, or goes bad after a command has checked
-  it, that command fails.
+- A file that gives an I/O error three times in a row is unreadable. While that lasts, all of its
+  download is listed as to fetch, even by a `cancel` of it, and afterwards it's held again. If another
+  of its files is missing or damaged, the download counts as damaged.
+- Only a fetch that downloads some region gives up an unreadable download. It queues it, and warns
+  that it's "no longer held". That comes just before the commit, so if the commit fails, the download
+  may be kept after all.
+- If a file is forbidden or busy, or goes bad after a command has checked it, that command fails.
 - `plan`, `status`, `downloads` and a complete query save nothing. So if only they have seen that a
   download is lost, it leaves the queue when it expires, and waits until it's asked for again.
 - A damaged catalog or master is an error, and is left as it is.

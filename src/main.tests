@@ -30,6 +30,7 @@ fn refusal(exit_code: u8, message: Str) -> CommandResult {
 
 const clock_behind = "the clock is far behind a download: set it, or add --trust-clock"
 const older_copy = "this copy of the master is older than what the replica holds"
+const not_held_for_now = "remainder: rows-1 can't be read, so its download isn't held for now\n"
 
 // A memory card with bad spots, which the fake disk can't have. A file "bad/PATH" says why reading
 // or removing PATH fails, and how many more times.
@@ -564,10 +565,7 @@ test "a cancel, or a fetch of nothing, keeps a download that's only unreadable" 
     remove_file("bad/phone/rows-1")
     expect output_of("status phone") == "held:\n  village=Dolo\nto fetch: nothing\n"
     expect output_of("query phone village=Dolo") == header + row_1 + row_2
-    expect ended == CommandResult {
-      stdout,
-      stderr: "remainder: rows-1 can't be read, so its download isn't held for now\n",
-    }
+    expect ended == CommandResult { stdout, stderr: not_held_for_now }
   })
 }
 
@@ -585,14 +583,51 @@ test "a fetch of another region says that it gives up an unreadable download" wi
   })
 }
 
-test "a cancel lists a lost download, and can take it off the queue" with scenarios {
+test "a fetch that's refused, or loses the master, keeps an unreadable download" with scenarios {
+  with_replica(() => {
+    copy_store("office", "stick")
+    _ = output_of("delete office id=9")
+    hold("village=Dolo")
+    damage("phone/rows-1", :unreadable)
+    expect_refused("fetch phone stick", older_copy)
+    damage("office/rows-1")
+    expect run_command("fetch phone office") == CommandResult {
+      exit_code: 1,
+      stderr: "{not_held_for_now}remainder: office/rows-1 is missing or damaged\n",
+    }
+
+    remove_file("bad/phone/rows-1")
+    expect output_of("query phone village=Dolo") == header + row_1 + row_2
+  })
+}
+
+test "a download with a missing file can be canceled, even if another is unreadable"
+    with scenarios {
+  (unreadable, missing) = each(("phone/rows-1", "phone/rows-2"), ("phone/rows-2", "phone/rows-1"))
+  with_replica(1, () => {
+    hold("village=Dolo")
+    damage(unreadable, :unreadable)
+    damage(missing, :missing)
+    expect run_command("cancel phone").stdout == "to fetch: nothing\n"
+    expect output_of("status phone") == "held: nothing\nto fetch: nothing\n"
+  })
+}
+
+test "a cancel lists a lost download, and can take a damaged one off the queue" with scenarios {
   with_replica(() => {
     hold("village=Dolo")
-    damage("phone/rows-1", each(Damage.all))
+    how = each(Damage.all)
+    damage("phone/rows-1", how)
     expect run_command("cancel phone village=Ngabu").stdout == "to fetch:\n  village=Dolo\n"
-    left = "to fetch:\n  village=Dolo pump!=Malda\n"
+    (left, warning) = if how is :unreadable {
+      ("to fetch:\n  village=Dolo\n", not_held_for_now)
+    } else {
+      ("to fetch:\n  village=Dolo pump!=Malda\n", "")
+    }
+
     expect run_command("cancel phone pump=Malda").stdout == left
-    expect output_of("status phone") == "held: nothing\n{left}"
+    expect run_command("status phone")
+      == CommandResult { stdout: "held: nothing\n{left}", stderr: warning }
   })
 }
 

@@ -64,33 +64,41 @@ fn load(folder: Path) -> ReplicaCatalog {
 pub fn Replica.layout(self) -> Schema { @saved.layout }
 
 // Returns what's really held, after checking every file.
-pub fn Replica.checked_coverage(edit self) -> Coverage { @drop_damaged(@layout().whole_table()) }
+pub fn Replica.checked_coverage(edit self) -> Coverage { @usable_for(@layout().whole_table()) }
 
 pub fn Replica.plan(edit self, request: Region) -> Plan {
   claim if succeeds {
-    last Replica.drop_damaged returned usable and every row: Row {
+    last Replica.usable_for returned usable and every row: Row {
       times_in(result.local, row) == Int(request.has(row) and usable.holds(row, @now))
         and times_in(result.remaining, row) == Int(request.has(row) and not usable.holds(row, @now))
     }
   }
 
-  @drop_damaged(request).plan(request, @now)
+  @usable_for(request).plan(request, @now)
 }
 
-// Checks the files that this request would read, and returns the coverage without the downloads
-// that have lost one. Their loss is saved with the next commit, and until then each command finds
-// it out again. But a download that's only unreadable stays in the catalog, in case the disk
-// recovers, unless some of it is `unwanted`.
-fn Replica.drop_damaged(edit self, request: Region, unwanted: Region? = none) -> Coverage {
+fn Replica.usable_for(edit self, request: Region) -> Coverage {
+  checked = @drop_damaged(request)
+  warn_of_unreadable(checked.unreadable_files, is_given_up: false)
+  take checked.usable
+}
+
+// In `usable`, each download that has a bad file is queued instead of held.
+data Checked { usable: Coverage, unreadable_files: List<Text>, unreadable_regions: List<Region> }
+
+// Checks the files that this request would read, and gives up the downloads that have lost one.
+// Their loss is saved with the next commit, and until then each command finds it out again. But a
+// download that's only unreadable stays in the catalog, in case the disk recovers. It's the caller
+// that warns of those, once it knows what becomes of them.
+fn Replica.drop_damaged(edit self, request: Region) -> Checked {
   // Whatever the clock says, a download is only dropped for a fault in one of its own files.
   claim every download in old @saved.coverage.downloads {
-    (succeeds and result.has(download) and @saved.coverage.has(download))
-      or fails
-      or was_faulty(download)
+    (@saved.coverage.has(download) or was_damaged(download))
+      and (fails or result.usable.has(download) or was_faulty(download))
   }
 
   claim if succeeds {
-    every download in result.downloads { (old @saved.coverage).has(download) }
+    every download in result.usable.downloads { (old @saved.coverage).has(download) }
   }
 
   claim every download in @saved.coverage.downloads { (old @saved.coverage).has(download) }
@@ -99,28 +107,29 @@ fn Replica.drop_damaged(edit self, request: Region, unwanted: Region? = none) ->
   claim every row: Row {
     if succeeds
         and ((old @saved.coverage).has_queued(row) or (old @saved.coverage).holds(row, @now)) {
-      result.has_queued(row) or result.holds(row, @now)
+      result.usable.has_queued(row) or result.usable.holds(row, @now)
     }
   }
 
   claim every row: Row {
     if (old @saved.coverage).has_queued(row) {
-      @saved.coverage.has_queued(row) and (fails or result.has_queued(row))
+      @saved.coverage.has_queued(row) and (fails or result.usable.has_queued(row))
     }
   }
 
   // Only what was held is added to the queue.
   claim every row: Row {
-    if succeeds and result.has_queued(row) {
+    if succeeds and result.usable.has_queued(row) {
       (old @saved.coverage).has_queued(row) or (old @saved.coverage).holds(row, @now)
     }
   }
 
   claim every row: Row {
-    if succeeds and @saved.coverage.has_queued(row) { result.has_queued(row) }
+    if succeeds and @saved.coverage.has_queued(row) { result.usable.has_queued(row) }
   }
 
   var usable = copy @saved.coverage
+  var unreadable_files = List<Text>(), unreadable_regions = List<Region>()
   spec before = @saved.coverage
   for at in reverse 0..usable.downloads.size {
     invariant at <= usable.downloads.size and at <= @saved.coverage.downloads.size
@@ -130,7 +139,7 @@ fn Replica.drop_damaged(edit self, request: Region, unwanted: Region? = none) ->
     }
 
     invariant every kept in before.downloads {
-      (usable.has(kept) and @saved.coverage.has(kept)) or was_faulty(kept)
+      (@saved.coverage.has(kept) or was_damaged(kept)) and (usable.has(kept) or was_faulty(kept))
     }
 
     invariant every kept in usable.downloads { before.has(kept) }
@@ -153,46 +162,59 @@ fn Replica.drop_damaged(edit self, request: Region, unwanted: Region? = none) ->
 
     download = usable.downloads[at]
     if not download.is_fresh(@now) { continue }
-    fault = first_fault(@folder, download.segments, request) else continue
-    is_unwanted = unwanted is some(part) and download.regions.any(piece => piece.overlaps(part))
-    if fault is :damaged or is_unwanted { @saved.coverage.lose(at) }
+    (name, fault) = find_bad_file(@folder, download.segments, request) else continue
+    match fault {
+      :damaged => {
+        Log.line("remainder: {name} is missing or damaged, so its download is no longer held")
+        @saved.coverage.lose(at)
+      }
+      :unreadable => {
+        unreadable_files.push(name)
+        unreadable_regions.extend(download.regions)
+      }
+    }
+
     usable.lose(at)
   }
 
-  usable
+  Checked { usable, unreadable_files, unreadable_regions }
+}
+
+fn warn_of_unreadable(files: [Text], is_given_up: Bool) {
+  outcome: LogLine = if is_given_up { "is no longer held" } else { "isn't held for now" }
+  for name in files {
+    Log.line("remainder: {name} can't be read, so its download {outcome}")
+  }
 }
 
 spec fn was_faulty(download: Download) -> Bool {
-  any first_fault(_, stored, _) returned fault {
-    fault is not none and identical(stored, download.segments)
+  any find_bad_file(_, stored, _) returned found {
+    found is not none and identical(stored, download.segments)
   }
 }
 
 spec fn was_damaged(download: Download) -> Bool {
-  any first_fault(_, stored, _) returned fault {
-    fault == :damaged and identical(stored, download.segments)
+  any find_bad_file(_, stored, _) returned found {
+    found is some((_, :damaged)) and identical(stored, download.segments)
   }
 }
 
-fn first_fault(folder: Path, stored: [Segment], request: Region) -> Fault? {
-  claim if succeeds and result is not none {
-    any Segment.find_fault(segment, _) returned fault { fault == result and stored.has(segment) }
+// Returns the file's name and its fault. Damage comes first, since a disk that recovers won't mend
+// it.
+fn find_bad_file(folder: Path, stored: [Segment], request: Region) -> (Text, Fault)? {
+  claim if succeeds and result is some((_, fault)) {
+    any Segment.find_fault(segment, _) returned found { found == fault and stored.has(segment) }
   }
 
+  var unreadable: Text? = none
   for segment in stored {
     if not segment.bounds.overlaps(request) { continue }
     fault = segment.find_fault(folder) else continue
-    name = segment.name()
-    match fault {
-      :damaged =>
-        Log.line("remainder: {name} is missing or damaged, so its download is no longer held")
-      :unreadable => Log.line("remainder: {name} can't be read, so its download isn't held for now")
-    }
-
-    return fault
+    if fault is :damaged { return (segment.name(), fault) }
+    if unreadable is none { unreadable = segment.name() }
   }
 
-  none
+  (try unreadable, :unreadable)
 }
 
 // The rows of the local pieces, in the order of their keys, and the pieces that remain. The rows
@@ -207,14 +229,14 @@ pub fn Replica.query(edit self, request: Region) -> Answer {
 
   // The answer is planned and read from the same downloads.
   claim if succeeds {
-    last Replica.drop_damaged returned usable and every row: Row {
+    last Replica.usable_for returned usable and every row: Row {
       times_in(result.remaining, row) == Int(request.has(row) and not usable.holds(row, @now))
     }
   }
 
   claim every files: Files {
     if succeeds and folder_has(@folder, files) and (old @saved.coverage).describes(files) {
-      last Replica.drop_damaged returned usable and every row: Row {
+      last Replica.usable_for returned usable and every row: Row {
         result.rows.count_of(row)
           == if request.has(row) { times_fresh(usable.downloads, files, row, @now) } else { 0 }
       }
@@ -230,7 +252,7 @@ pub fn Replica.query(edit self, request: Region) -> Answer {
   // Apart from lost downloads, it queues nothing but its remainder.
   claim every row: Row {
     if succeeds and @saved.coverage.has_queued(row) and times_in(result.remaining, row) == 0 {
-      last Replica.drop_damaged returned usable and usable.has_queued(row)
+      last Replica.usable_for returned usable and usable.has_queued(row)
     }
   }
 
@@ -251,7 +273,7 @@ pub fn Replica.query(edit self, request: Region) -> Answer {
 
   claim if succeeds { stays_sound(@folder, old @saved, @saved) }
 
-  usable = @drop_damaged(request)
+  usable = @usable_for(request)
   remaining = usable.plan(request, @now).remaining
   var rows = segments.select(@folder, usable.fresh_segments(@now), request)
   schema.sort_by_key(edit rows)
@@ -264,7 +286,7 @@ pub fn Replica.query(edit self, request: Region) -> Answer {
   answer
 }
 
-// Returns what's still to be fetched.
+// Returns what's still to be fetched, which includes all of each unreadable download.
 pub fn Replica.cancel(edit self, unwanted: Region) -> List<Region> {
   claim if succeeds { @is_committed() and stays_sound(@folder, old @saved, @saved) }
   claim every download in old @saved.coverage.downloads {
@@ -280,11 +302,16 @@ pub fn Replica.cancel(edit self, unwanted: Region) -> List<Region> {
   }
 
   claim every row: Row {
-    if succeeds and unwanted.has(row) { times_in(result, row) == 0 }
+    if succeeds and unwanted.has(row) and times_in(result, row) > 0 {
+      any kept in @saved.coverage.downloads { was_faulty(kept) and times_in(kept.regions, row) > 0 }
+    }
   }
 
-  var usable = @drop_damaged(@layout().whole_table(), unwanted)
+  checked = @drop_damaged(@layout().whole_table())
+  warn_of_unreadable(checked.unreadable_files, is_given_up: false)
+  var usable = take checked.usable
   usable.cancel(unwanted)
+  if not checked.unreadable_regions.is_empty() { usable.enqueue(checked.unreadable_regions) }
   @saved.coverage.cancel(unwanted)
   @commit()
   usable.to_fetch(@layout().whole_table(), @now)
@@ -410,22 +437,26 @@ pub fn Replica.fetch(
   @check_clock(trust_clock)
   if @saved.coverage.is_newer_than(source.change_count(), @now) { fail Refusal.older_copy }
   _ = @saved.coverage.expire(@now)
-
-  // With the master in reach, an unreadable download is given up too.
-  @saved.coverage = @checked_coverage()
-  regions = @saved.coverage.to_fetch(part, @now)
+  checked = @drop_damaged(@layout().whole_table())
+  regions = checked.usable.to_fetch(part, @now)
   if regions.is_empty() {
+    warn_of_unreadable(checked.unreadable_files, is_given_up: false)
     @commit()
     return none
   }
 
+  // An unreadable download is given up, or it could come back with a second copy of a row.
+  @saved.coverage = take checked.usable
   first_new = @saved.next_segment
   catalog.abandon(@folder, first_new)  // A fetch that was killed may have filled the disk.
   download = @download(source, regions, limit) catch e {
+    warn_of_unreadable(checked.unreadable_files, is_given_up: false)
     catalog.abandon(@folder, first_new)
     fail e
   }
 
+  // This comes before the commit, which may take effect even if it fails.
+  warn_of_unreadable(checked.unreadable_files, is_given_up: true)
   @saved.coverage.record(download)
   @commit() catch e {
     if is_uncommitted(@folder, first_new) { catalog.abandon(@folder, first_new) }
