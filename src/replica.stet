@@ -93,7 +93,7 @@ data Checked { usable: Coverage, unreadable_files: List<Text>, unreadable_region
 fn Replica.drop_damaged(edit self, request: Region) -> Checked {
   // Whatever the clock says, a download is only dropped for a fault in one of its own files.
   claim every download in old @saved.coverage.downloads {
-    (@saved.coverage.has(download) or was_damaged(download))
+    (@saved.coverage.has(download) or was_found(download, :damaged))
       and (fails or result.usable.has(download) or was_faulty(download))
   }
 
@@ -128,6 +128,12 @@ fn Replica.drop_damaged(edit self, request: Region) -> Checked {
     if succeeds and @saved.coverage.has_queued(row) { result.usable.has_queued(row) }
   }
 
+  claim every row: Row {
+    if succeeds and times_in(result.unreadable_regions, row) > 0 {
+      was_unreadable_at(old @saved.coverage, row)
+    }
+  }
+
   var usable = copy @saved.coverage
   var unreadable_files = List<Text>(), unreadable_regions = List<Region>()
   spec before = @saved.coverage
@@ -139,7 +145,8 @@ fn Replica.drop_damaged(edit self, request: Region) -> Checked {
     }
 
     invariant every kept in before.downloads {
-      (@saved.coverage.has(kept) or was_damaged(kept)) and (usable.has(kept) or was_faulty(kept))
+      (@saved.coverage.has(kept) or was_found(kept, :damaged))
+        and (usable.has(kept) or was_faulty(kept))
     }
 
     invariant every kept in usable.downloads { before.has(kept) }
@@ -158,6 +165,10 @@ fn Replica.drop_damaged(edit self, request: Region) -> Checked {
 
     invariant every row: Row {
       if @saved.coverage.has_queued(row) { usable.has_queued(row) }
+    }
+
+    invariant every row: Row {
+      if times_in(unreadable_regions, row) > 0 { was_unreadable_at(before, row) }
     }
 
     download = usable.downloads[at]
@@ -193,9 +204,15 @@ spec fn was_faulty(download: Download) -> Bool {
   }
 }
 
-spec fn was_damaged(download: Download) -> Bool {
+spec fn was_found(download: Download, fault: Fault) -> Bool {
   any find_bad_file(_, stored, _) returned found {
-    found is some((_, :damaged)) and identical(stored, download.segments)
+    found is some((_, its_fault)) and its_fault == fault and identical(stored, download.segments)
+  }
+}
+
+spec fn was_unreadable_at(state: Coverage, row: Row) -> Bool {
+  any download in state.downloads {
+    was_found(download, :unreadable) and times_in(download.regions, row) > 0
   }
 }
 
@@ -224,7 +241,7 @@ pub data Answer { rows: List<Row>, remaining: List<Region>, queue_failure: io.Er
 pub fn Replica.query(edit self, request: Region) -> Answer {
   // Whatever the clock says, it deletes no sound download.
   claim every download in old @saved.coverage.downloads {
-    @saved.coverage.has(download) or was_damaged(download)
+    @saved.coverage.has(download) or was_found(download, :damaged)
   }
 
   // The answer is planned and read from the same downloads.
@@ -290,7 +307,7 @@ pub fn Replica.query(edit self, request: Region) -> Answer {
 pub fn Replica.cancel(edit self, unwanted: Region) -> List<Region> {
   claim if succeeds { @is_committed() and stays_sound(@folder, old @saved, @saved) }
   claim every download in old @saved.coverage.downloads {
-    @saved.coverage.has(download) or was_damaged(download)
+    @saved.coverage.has(download) or was_found(download, :damaged)
   }
 
   claim every row: Row {
@@ -303,7 +320,7 @@ pub fn Replica.cancel(edit self, unwanted: Region) -> List<Region> {
 
   claim every row: Row {
     if succeeds and unwanted.has(row) and times_in(result, row) > 0 {
-      any kept in @saved.coverage.downloads { was_faulty(kept) and times_in(kept.regions, row) > 0 }
+      was_unreadable_at(old @saved.coverage, row)
     }
   }
 
@@ -423,7 +440,7 @@ pub fn Replica.fetch(
   // With nothing to fetch, it keeps one that's only unreadable.
   claim if succeeds and result is none {
     every older in old @saved.coverage.downloads {
-      not older.is_fresh(@now) or @saved.coverage.has(older) or was_damaged(older)
+      not older.is_fresh(@now) or @saved.coverage.has(older) or was_found(older, :damaged)
     }
   }
 
@@ -447,6 +464,7 @@ pub fn Replica.fetch(
 
   // An unreadable download is given up, or it could come back with a second copy of a row.
   @saved.coverage = take checked.usable
+  prove stays_sound(@folder, old @saved, @saved)
   first_new = @saved.next_segment
   catalog.abandon(@folder, first_new)  // A fetch that was killed may have filled the disk.
   download = @download(source, regions, limit) catch e {

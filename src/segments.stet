@@ -154,6 +154,16 @@ pub fn Segment.read(self, folder: Path) -> List<Row> {
 
 // Fails on an error that says nothing about the file itself, such as a lack of permission.
 pub fn Segment.find_fault(self, folder: Path) -> Fault? {
+  // A sound file is never taken for a damaged one, however many errors it gives.
+  claim if succeeds and result == :damaged {
+    (any io.read(path, _) returned contents {
+      path == @path(folder) and crc.crc32c(0, contents) != @checksum
+    })
+      or (any io.read(path, _) failed e {
+        path == @path(folder) and e.reason is :missing | :is_folder | :not_file
+      })
+  }
+
   _ = @read_checked(folder) catch failure {
     match failure {
       Damaged(_) => return :damaged
