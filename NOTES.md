@@ -1,17 +1,7 @@
 # Notes
 
 ## Open questions
-- **May a complete answer lack a row that moved?** It may. If Bangula is fetched, a row is corrected
-  from Dolo to Bangula, and then Dolo is fetched, neither has it until Bangula is fetched again. The
-  alternative is for each fetch to bring held regions up to date, which is more than the remainder.
-- **What does a combined region expire with?** If January was fetched on Monday and February on
-  Friday, one date for both would either fetch February too soon or trust January too long. So
-  neighbors are combined in plans, in the queue and in the status, but each download keeps its own
-  date.
-- **Should a region be queued again when it expires?** It isn't, until a query asks for it. The
-  queue has only what was missing when someone asked.
-- **Can the mechanic change rows?** The spec only speaks of downloads, so a replica is read-only,
-  and changes are made in the master.
+None.
 
 ## Rules that must always hold
 1. Every row that I ask for is in exactly one piece, local or remaining, and no piece has a row that
@@ -30,6 +20,10 @@
 ## Other rules
 - A download expires exactly `--keep` after its fetch began. Until then, the master's changes in its
   regions aren't seen, so a row that moves into a held region is missing from it.
+- Each download keeps its own expiry, though neighbors are combined in plans, in the queue and in
+  the status.
+- An expired region is queued only when it's asked for.
+- A replica is read-only. Rows are changed in the master.
 - If the clock is a whole `--keep` or more behind a download's date, that download isn't held until
   the clock is put right. With `--trust-clock` it counts as expired, so it's deleted, isn't queued,
   and refuses no copy of the master.
@@ -47,11 +41,11 @@
 - If one of a download's files is missing or damaged, the whole download stops being held and goes
   back on the queue, with a warning. `plan` and `query` only check the files that they'd read.
 - A file that gives an I/O error three times in a row is unreadable. While that lasts, all of its
-  download is listed as to fetch, even by a `cancel` of it, and afterwards it's held again. If another
-  of its files is missing or damaged, the download counts as damaged.
+  download is listed as to fetch, even by a `cancel` of it, and afterwards it's held again. If
+  another of its files is missing or damaged, the download counts as damaged.
 - Only a fetch that downloads some region gives up an unreadable download. It queues it, and warns
-  that it's "no longer held". That comes just before the commit, so if the commit fails, the download
-  may be kept after all.
+  that it's "no longer held". That comes just before the commit, so if the commit fails, the
+  download may be kept after all.
 - If a file is forbidden or busy, or goes bad after a command has checked it, that command fails.
 - `plan`, `status`, `downloads` and a complete query save nothing. So if only they have seen that a
   download is lost, it leaves the queue when it expires, and waits until it's asked for again.

@@ -60,6 +60,10 @@ The exit code is 0 for success, 1 for a failure, 2 for a mistake in the command,
 whose answer is incomplete. Such a query lists its remaining pieces on standard error, even if its
 reader stops early, as `head` does. The exit code is then 141.
 
+An answer is *complete* when no piece remains. Each piece is as the master had it when that piece
+was fetched, less any rows that a later fetch found elsewhere. So a row that has since moved into a
+held region is missing from it, until that region expires and is fetched again.
+
 A row has to meet all the conditions, so giving none means the whole table. A comma means "or":
 `village=Dolo,Bangula`. `!=` excludes: `pump!=Malda`. Numbers and dates have ranges, which include
 both ends and may leave one open: `id=1..9,40`, `date=2026-01-01..`. In a text, write `\,` for a
@@ -92,6 +96,10 @@ That depends on the file system. On FAT or exFAT, as on many memory cards, a pow
 commit can lose the catalog. On NFS or SMB, commands on different machines may not take turns. So
 keep the master on a disk with a journal, and change it from one machine.
 
+A download whose file gives read errors is listed as to fetch while they last, and is held again
+once the card recovers. A `cancel` never gives it up. A fetch that downloads some region does: it
+queues it, and warns that it's "no longer held".
+
 With a million rows (50 MB of CSV), `put` takes about 2 s and fetching them all 0.5 s. An answer is
 held in memory: all million rows take 1 s and 300 MB, and one village's a few milliseconds. With
 hundreds of requests on three columns, planning takes under a second. Wide requests that cross each
@@ -110,14 +118,22 @@ These hold for every row that the table could have, and not just those that it h
   takes from older downloads just the rows whose keys it has.
 - A fetch downloads all that's queued, not held and within its conditions. It downloads nothing
   else, and drops no unexpired download, unless one of that download's files was found bad. It only
-  succeeds with the master that the replica was cloned from, or a copy of it, however old.
-- `expire` removes exactly the expired downloads, and leaves the queue as it is.
+  succeeds with the master that the replica was cloned from, or a copy of it.
+- Each put or delete that succeeds adds one to its master's count, and a download records that
+  count. A fetch always refuses a copy whose count is below an unexpired download's, and calls no
+  other copy older.
+- Without `--trust-clock`, `fetch` and `expire` refuse while a download is dated a whole lifetime
+  ahead, so they delete none for its date until the clock reaches its expiry. With it, a download
+  that's dated so far ahead counts as expired.
+- A refused `fetch` or `expire` saves and removes no file. A fetch that starts again on a full disk
+  is a new one here.
+- Unless it's refused, `expire` removes exactly the expired downloads. It leaves the queue as it is.
 - A query's rows are exactly those in the request that the unexpired downloads have, apart from
   downloads that it sets aside, which it only does for a file that was found bad. No row is from an
   expired region or a remaining piece.
-- Only `fetch` and `expire` delete a download for its date. Whatever the clock says, `query` and
-  `cancel` only drop one with a file that was found bad, and the other commands commit nothing to a
-  replica.
+- Only `fetch` and `expire` delete a download for its date. Otherwise `query`, `cancel` and a fetch
+  of nothing only drop one with a file that's missing or fails its checksum, and never for read
+  errors. The other commands commit nothing to a replica.
 - A query queues its remainder, and takes nothing off the queue. A fetch takes off only what it
   downloaded, and a cancel only what it names. Each has committed that before it reports success.
 - A commit removes no file of rows until its catalog is saved, and none that the catalog names. If
@@ -134,14 +150,16 @@ the answer is printed. A proof says what a call does if it finishes, and not tha
 
 ## What's only tested
 Random runs of commands are compared with a row-by-row model. They split downloads into several
-files, move the clock both ways, and flip, cut short, remove or make unreadable the replica's
-files. A script checks 500,000 rows.
+files, move the clock both ways, fetch from a second copy of the master, and flip, cut short, remove
+or make unreadable the replica's files. A script checks 500,000 rows.
 - That no answer has a key twice, and that it's in the order of the keys.
 - That a missing, damaged or unreadable file is found, that its download is then set aside, and that
   `plan`, `status` and `cancel` show it as one to fetch. The I/O errors come from a fake, and not
   from a real card.
-- That the command line passes the right regions and times to the proved parts, and that a file's
-  name is read back as its number.
+- That each warning says whether the download is "no longer held", or only "isn't held for now".
+- That stores from before changes were counted still open.
+- That the command line passes the right regions, times and options to the proved parts, and that a
+  file's name is read back as its number.
 - That a kill, a power cut or a failing disk, at any file operation, leaves the old state or the
   new, and that two commands at once act as if one ran after the other.
 - That a command which fills the disk gives the space back, that this removes no file in use, and
