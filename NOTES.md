@@ -6,23 +6,38 @@ None.
 ## Rules that must always hold
 1. Every row that I ask for is in exactly one piece, local or remaining, and no piece has a row that
    I didn't ask for.
-2. What I already hold isn't fetched again until it expires, even if it turned out to be empty.
+2. What I already hold isn't fetched again until it expires, even if it turned out to be empty. Only
+   a sync makes a region expire early, and only one that I follow, within its conditions.
 3. A region counts as held only once all its rows are safely stored, whenever the power or the
    connection fails.
 4. I'm never answered from a region that has expired.
 5. A local piece gives me the rows that the master had there when it was fetched, apart from any that
-   a later fetch found had moved. I never get a row twice.
+   a later fetch or sync found had moved. I never get a row twice.
 6. What I've queued stays queued until it's held, or I cancel it.
-7. A fetch never replaces or removes a held row on the word of an older copy of the master.
-8. A refused fetch or expire changes nothing in the replica.
+7. A fetch or a sync never replaces or removes a held row on the word of an older copy of the master.
+8. A refused fetch, sync or expire changes nothing in the replica.
 9. Canceling never costs me a download whose files are sound.
+10. After a sync succeeds, all that I follow within its conditions is held, and gives exactly the
+    rows that the master had there.
+11. However a sync fails or is cut off, I hold either all that I held before or all of its result. I
+    never get a gap, a mix, or a row twice.
+12. What I follow is always either held or listed as to fetch, until I unfollow it.
 
 ## Other rules
-- A download expires exactly `--keep` after its fetch began. Until then, the master's changes in its
-  regions aren't seen, so a row that moves into a held region is missing from it.
+- What these rules say of a fetch goes for a sync too.
+- A download expires exactly `--keep` after its fetch began. The master's changes in a held region
+  aren't seen until it expires or is renewed, so a row that moves into it is missing from it. If
+  that row left a renewed region, the sync counts it as gone.
 - Each download keeps its own expiry, though neighbors are combined in plans, in the queue and in
   the status.
-- An expired region is queued only when it's asked for.
+- An expired region is queued only when it's asked for. One that's followed is to fetch without
+  being queued, so `unfollow` takes it off that list. But a query queues its remainder, and a lost
+  download is queued, even where they're followed. Those stay after an `unfollow`, until a `cancel`.
+- `follow` and `unfollow` check neither the clock nor the files of rows. It's no mistake to follow a
+  region twice, or to unfollow one that isn't followed. Conditions that no row could meet change
+  nothing.
+- A sync renews a region even if the master hasn't changed. It needs room for the new rows beside
+  the old ones, and never gives up held rows to make that room.
 - A replica is read-only. Rows are changed in the master.
 - If the clock is a whole `--keep` or more behind a download's date, that download isn't held until
   the clock is put right. With `--trust-clock` it counts as expired, so it's deleted, isn't queued,
@@ -48,7 +63,8 @@ None.
   download may be kept after all.
 - If a file is forbidden or busy, or goes bad after a command has checked it, that command fails.
 - `plan`, `status`, `downloads` and a complete query save nothing. So if only they have seen that a
-  download is lost, it leaves the queue when it expires, and waits until it's asked for again.
+  download is lost, it leaves the queue when it expires, and waits until it's asked for again,
+  unless it's followed.
 - A damaged catalog or master is an error, and is left as it is.
 - If a query can't save its queue, it still prints its rows, and exits with 1. It calls its
   remainder "not queued", though what was queued before stays so.
