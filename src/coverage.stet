@@ -1,4 +1,4 @@
-// What a replica holds and what it's waiting for. Nothing here touches a file or the clock.
+// What a replica holds, follows and is waiting for. Nothing here touches a file or the clock.
 import bytes { Bytes }
 import ./neighbors
 import ./planner { Plan }
@@ -16,7 +16,11 @@ pub data Download {
   master_change_count: Int = 0,  // One that was saved without this refuses no copy of the master.
 }
 
-pub type Coverage { pub readonly downloads: List<Download> = [], queue: List<Region> = [] }
+pub type Coverage {
+  pub readonly downloads: List<Download> = [],
+  queue: List<Region> = [],
+  pub readonly followed: List<Region> = [],
+}
   // Nothing is queued twice, so no row is fetched twice.
   claim every method {
     if is_disjoint(old @queue) { is_disjoint(@queue) }
@@ -25,7 +29,7 @@ pub type Coverage { pub readonly downloads: List<Download> = [], queue: List<Reg
 pub Coverage is Bytes
 
 pub fn Coverage.new() -> Coverage {
-  claim result.downloads.is_empty() and result.queue.is_empty()
+  claim result.downloads.is_empty() and result.queue.is_empty() and result.followed.is_empty()
 
   Coverage {}
 }
@@ -87,6 +91,8 @@ pub spec fn Download.is_rewrite_of(self, older: Download) -> Bool {
 }
 
 pub spec fn Coverage.has_queued(self, row: [Value]) -> Bool { times_in(@queue, row) > 0 }
+
+pub spec fn Coverage.follows(self, row: [Value]) -> Bool { times_in(@followed, row) > 0 }
 
 spec fn is_disjoint(regions: [Region]) -> Bool {
   every row: Row { times_in(regions, row) <= 1 }
@@ -150,12 +156,34 @@ pub fn Coverage.plan(self, request: Region, now: Moment) -> Plan {
 // What a fetch of this part of the table has to ask the master for.
 pub fn Coverage.to_fetch(self, part: Region, now: Moment) -> List<Region> {
   claim every row: Row {
-    (times_in(result, row) > 0) == (part.has(row) and @has_queued(row) and not @holds(row, now))
+    (times_in(result, row) > 0)
+      == (part.has(row) and (@has_queued(row) or @follows(row)) and not @holds(row, now))
   }
 
   claim if is_disjoint(@queue) { is_disjoint(result) }
 
-  planner.subtract(planner.clip(@queue, part), @held(now))
+  wanted = planner.union(planner.clip(@queue, part), planner.clip(@followed, part))
+  planner.subtract(wanted, @held(now))
+}
+
+pub fn Coverage.follow(edit self, wanted: Region) {
+  claim every row: Row {
+    @follows(row) == ((old self).follows(row) or wanted.has(row))
+  }
+
+  claim identical(@downloads, old @downloads) and identical(@queue, old @queue)
+
+  if not wanted.is_empty() { @followed = planner.union(@followed, [wanted]) }
+}
+
+pub fn Coverage.unfollow(edit self, unwanted: Region) {
+  claim every row: Row {
+    @follows(row) == ((old self).follows(row) and not unwanted.has(row))
+  }
+
+  claim identical(@downloads, old @downloads) and identical(@queue, old @queue)
+
+  @followed = planner.subtract(@followed, [unwanted])
 }
 
 pub fn Coverage.enqueue(edit self, regions: [Region]) {

@@ -26,6 +26,8 @@ claim never uses catalog.commit except [
   replica.Replica.query,
   replica.Replica.fetch,
   replica.Replica.cancel,
+  replica.Replica.follow,
+  replica.Replica.unfollow,
   replica.Replica.expire,
 ]
 
@@ -43,6 +45,8 @@ type Command =
   | plan(replica: cli.File, conditions: List<Text>)  // show a request's local and remaining pieces
   | query(replica: cli.File, conditions: List<Text>)  // print the local rows, and queue the rest
   | fetch(replica: cli.File, master: cli.File, conditions: List<Text>, Trust)  // download the queue
+  | follow(replica: cli.File, conditions: List<Text>)  // always fetch a region if it isn't held
+  | unfollow(replica: cli.File, conditions: List<Text>)  // stop following a region
   | status(replica: cli.File)  // show what's held and what's left to fetch
   | downloads(replica: cli.File)  // list each download, and when it expires
   | cancel(replica: cli.File, conditions: List<Text>)  // take a region off the queue
@@ -83,6 +87,8 @@ fn run(command: Command, limit: RowLimit) -> Reply {
     :query(folder, words) => query(folder.path(), words)
     :fetch(folder, source, words, options) =>
       fetch(folder.path(), source.path(), words, limit, options.trust_clock)
+    :follow(folder, words) => follow(folder.path(), words)
+    :unfollow(folder, words) => unfollow(folder.path(), words)
     :status(folder) => status(folder.path())
     :downloads(folder) => downloads(folder.path())
     :cancel(folder, words) => cancel(folder.path(), words)
@@ -174,6 +180,18 @@ fn fetch_once(
     else return Reply { output: "nothing to fetch\n" }
   heading = "fetched {report.rows(segments.row_count(download.segments))}"
   Reply { output: report.section(store.layout(), heading, download.regions) }
+}
+
+fn follow(folder: Path, words: [Text]) -> Reply {
+  var store = replica.open(folder)
+  followed = store.follow(conditions.parse(store.layout(), words))
+  Reply { output: report.followed(store.layout(), followed) }
+}
+
+fn unfollow(folder: Path, words: [Text]) -> Reply {
+  var store = replica.open(folder)
+  followed = store.unfollow(conditions.parse(store.layout(), words))
+  Reply { output: report.followed(store.layout(), followed) }
 }
 
 fn status(folder: Path) -> Reply {

@@ -893,6 +893,8 @@ table Concurrent | arguments: Str {
   query          | "query phone pump=Afridev"
   cancel         | "cancel phone village=Bangula"
   expire         | "expire phone"
+  follow         | "follow phone village=Dolo,Tengani"
+  unfollow       | "unfollow phone pump=Malda"
 }
 
 test "two commands at once act as if one ran after the other" (
@@ -932,6 +934,68 @@ test "no warning is lost when a reader goes away" with scenarios {
     process.close_output()
     expect process.wait_for_exit(1m) == 141
     expect process.stderr() == run_command(command).stderr
+  })
+}
+
+// ## Following
+fn start_following(request: Str) { _ = output_of("follow phone {request}") }
+
+test "`follow` and `unfollow` print all that's followed, with no master in reach" with scenarios {
+  with_replica(() => {
+    remove_file("office/master")
+    expect output_of("unfollow phone village=Dolo") == "followed: nothing\n"
+    expect output_of("follow phone id=1 id=2") == "followed: nothing\n"
+    expect output_of("follow phone village=Dolo") == "followed:\n  village=Dolo\n"
+    expect output_of("follow phone village=Bangula") == "followed:\n  village=Bangula,Dolo\n"
+    expect output_of("follow phone village=Dolo id=1") == "followed:\n  village=Bangula,Dolo\n"
+    expect run_command("{each("follow", "unfollow")} phone town=Dolo").exit_code == 2
+
+    left = "  village=Bangula,Dolo pump!=Malda\n"
+    expect output_of("unfollow phone pump=Malda") == "followed:\n{left}"
+    expect output_of("status phone") == "held: nothing\nto fetch:\n{left}followed:\n{left}"
+    expect output_of("follow phone") == "followed:\n  (the whole table)\n"
+    expect output_of("unfollow phone") == "followed: nothing\n"
+    expect output_of("status phone") == "held: nothing\nto fetch: nothing\n"
+  })
+}
+
+test "what's followed is to fetch whenever it isn't held, even after a cancel" with scenarios {
+  with_replica(() => {
+    start_following("village=Dolo")
+    for _ in 0..2 {
+      expect output_of("cancel phone") == "to fetch:\n  village=Dolo\n"
+      expect output_of("fetch phone office") == "fetched 2 rows:\n  village=Dolo\n"
+      expect output_of("fetch phone office") == "nothing to fetch\n"
+      expect output_of("cancel phone") == "to fetch: nothing\n"
+      _ = tasks.sleep(336h)
+    }
+  })
+}
+
+test "`unfollow` leaves what's held, and what a query has queued" with scenarios {
+  with_replica(() => {
+    start_following("village=Dolo,Bangula,Ngabu")
+    _ = output_of("fetch phone office village=Dolo")
+    ask("village=Bangula")
+    _ = output_of("unfollow phone")
+    expect output_of("status phone") == "held:\n  village=Dolo\nto fetch:\n  village=Bangula\n"
+  })
+}
+
+test "a replica from an earlier version follows nothing, until it's told to" with scenarios {
+  with_machine(segments.rows_per_segment, () => {
+    for (path, contents) in old_stores { write_file(path, contents) }
+    expect output_of("status phone") == "held:\n  village=Dolo\nto fetch: nothing\n"
+    start_following("village=Dolo,Bangula")
+    expect output_of("fetch phone office") == "fetched 1 row:\n  village=Bangula\n"
+  })
+}
+
+test "whatever fails, what's followed is the old list or the new" with scenarios {
+  command = each("follow phone village=Tengani", "unfollow phone pump=Malda")
+  with_busy_replica(() => {
+    start_following("village=Dolo")
+    check_all_or_nothing(command, reads: ["status phone", "downloads phone"])
   })
 }
 
@@ -991,6 +1055,8 @@ fn Condition.word(self) -> Text {
 
 type Request = List<Condition> where it.size <= 2
 
+const reads_no_file: List<Condition> = [:since(2), :until(1)]
+
 fn words_of(request: [Condition]) -> Text { request.map(condition => condition.word()).join(" ") }
 
 fn cells_in(request: [Condition]) -> List<Cell> {
@@ -1027,6 +1093,8 @@ type Step =
   | copy_to_stick
   | query_and_fetch_from_stick(Request, trust_clock: Bool)
   | cancel(Request)
+  | follow(Request)
+  | unfollow(Request)
   | expire(trust_clock: Bool)
   | wait_a_day
   | move_clock(Days)
@@ -1057,6 +1125,7 @@ type Model {
   stick: ModelMaster = ModelMaster {},
   downloads: List<ModelDownload> = [],
   queued: Set<Cell> = Set(),
+  followed: Set<Cell> = Set(),
   today: Int = 0,
   bad_spots: Set<Text> = Set(),  // These files can't be removed either, so some are litter.
 }
@@ -1133,7 +1202,7 @@ fn Model.output_of(
 }
 
 fn Model.to_fetch(self, request: [Condition]) -> List<Cell> {
-  cells_in(request).filter(cell => @queued.has(cell) and not @holds(cell))
+  cells_in(request).filter(cell => (@queued.has(cell) or @followed.has(cell)) and not @holds(cell))
 }
 
 fn Model.put(edit self, cells: [Cell]) {
@@ -1202,10 +1271,13 @@ fn Model.cancel(edit self, request: [Condition]) {
   expect cells_under("to fetch", output) == @as_seen([]).to_fetch([])
 }
 
+fn Model.check_followed(self, output: Str) {
+  expect cells_under("followed", output) == all_cells().filter(cell => @followed.has(cell))
+}
+
 fn Model.expire(edit self, trust_clock: Bool) {
   command = "expire phone {clock_option(trust_clock)}"
   if @is_clock_behind() and not trust_clock { return expect_refused(command, clock_behind) }
-  reads_no_file: List<Condition> = [:since(2), :until(1)]
   output = @output_of(command, reads_no_file)
   expect output.starts_with("removed {@drop_expired()} download")
 }
@@ -1289,6 +1361,14 @@ fn Model.take_step(edit self, step: Step) {
       @fetch(:stick, [], trust_clock)
     }
     :cancel(request) => @cancel(request)
+    :follow(request) => {
+      @followed.extend(cells_in(request))
+      @check_followed(@output_of("follow phone {words_of(request)}", reads_no_file))
+    }
+    :unfollow(request) => {
+      for cell in cells_in(request) { @followed.swap_remove(cell) }
+      @check_followed(@output_of("unfollow phone {words_of(request)}", reads_no_file))
+    }
     :expire(trust_clock) => @expire(trust_clock)
     :wait_a_day => {
       _ = tasks.sleep(24h)
@@ -1305,6 +1385,7 @@ fn Model.take_step(edit self, step: Step) {
   (state, seen) = (@output_of("status phone"), @as_seen([]))
   expect cells_under("held", state) == all_cells().filter(cell => seen.holds(cell))
   expect cells_under("to fetch", state) == seen.to_fetch([])
+  @check_followed(state)
 }
 
 // Generated lists are mostly too short to move a row between two fetches, so the length is fixed.

@@ -38,6 +38,7 @@ pub fn union(regions: [Region], more: [Region]) -> List<Region> {
     times_in(result, row) == if times_in(more, row) > 0 { 1 } else { times_in(regions, row) }
   }
 
+  if more.is_empty() { return copy regions }
   combine(overlay(regions, without_overlaps(more)))
 }
 

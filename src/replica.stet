@@ -303,7 +303,8 @@ pub fn Replica.query(edit self, request: Region) -> Answer {
   answer
 }
 
-// Returns what's still to be fetched, which includes all of each unreadable download.
+// Returns what's still to be fetched, which includes all of each unreadable download, and whatever
+// is followed and not held.
 pub fn Replica.cancel(edit self, unwanted: Region) -> List<Region> {
   claim if succeeds { @is_committed() and stays_sound(@folder, old @saved, @saved) }
   claim every download in old @saved.coverage.downloads {
@@ -320,7 +321,7 @@ pub fn Replica.cancel(edit self, unwanted: Region) -> List<Region> {
 
   claim every row: Row {
     if succeeds and unwanted.has(row) and times_in(result, row) > 0 {
-      was_unreadable_at(old @saved.coverage, row)
+      was_unreadable_at(old @saved.coverage, row) or @saved.coverage.follows(row)
     }
   }
 
@@ -332,6 +333,20 @@ pub fn Replica.cancel(edit self, unwanted: Region) -> List<Region> {
   @saved.coverage.cancel(unwanted)
   @commit()
   usable.to_fetch(@layout().whole_table(), @now)
+}
+
+// Returns all that's now followed.
+pub fn Replica.follow(edit self, wanted: Region) -> List<Region> {
+  @saved.coverage.follow(wanted)
+  @commit()
+  @saved.coverage.followed
+}
+
+// Returns all that's still followed.
+pub fn Replica.unfollow(edit self, unwanted: Region) -> List<Region> {
+  @saved.coverage.unfollow(unwanted)
+  @commit()
+  @saved.coverage.followed
 }
 
 // Another master would call regions empty only because it has a different table. A clock that was

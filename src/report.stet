@@ -12,9 +12,13 @@ pub fn plan(layout: Schema, parts: Plan) -> Text {
 }
 
 pub fn status(layout: Schema, state: Coverage, now: Moment) -> Text {
-  section(layout, "held", state.held(now))
+  var text = section(layout, "held", state.held(now))
     + section(layout, "to fetch", state.to_fetch(layout.whole_table(), now))
+  if not state.followed.is_empty() { text += followed(layout, state.followed) }
+  text
 }
+
+pub fn followed(layout: Schema, regions: [Region]) -> Text { section(layout, "followed", regions) }
 
 pub fn downloads(layout: Schema, state: Coverage, now: Moment) -> Text {
   if state.downloads.is_empty() { return "no downloads\n" }
