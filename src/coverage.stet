@@ -240,6 +240,21 @@ pub fn Coverage.replace_segments(edit self, download_at: Int, take segments: Lis
   @downloads[download_at].segments = segments
 }
 
+// Leaves a download just these regions and their rows, or forgets it if there are no regions.
+pub fn Coverage.shrink(
+  edit self,
+  download_at: Int,
+  take regions: List<Region>,
+  take segments: List<Segment>,
+) {
+  if regions.is_empty() {
+    _ = @downloads.remove(download_at)
+  } else {
+    @downloads[download_at].regions = regions
+    @downloads[download_at].segments = segments
+  }
+}
+
 // Forgets the downloads that have expired, and returns how many there were.
 pub fn Coverage.expire(edit self, now: Moment) -> Int {
   claim every row: Row { @holds(row, now) == (old self).holds(row, now) }

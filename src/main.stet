@@ -47,10 +47,12 @@ type Command =
   | fetch(replica: cli.File, master: cli.File, conditions: List<Text>, Trust)  // download the queue
   | follow(replica: cli.File, conditions: List<Text>)  // always fetch a region if it isn't held
   | unfollow(replica: cli.File, conditions: List<Text>)  // stop following a region
-  | status(replica: cli.File)  // show what's held and what's left to fetch
-  | downloads(replica: cli.File)  // list each download, and when it expires
+  // fetch, and renew what's followed
+  | sync(replica: cli.File, master: cli.File, conditions: List<Text>, Trust)
+  | status(replica: cli.File)                          // show what's held and what's left to fetch
+  | downloads(replica: cli.File)                       // list each download, and when it expires
   | cancel(replica: cli.File, conditions: List<Text>)  // take a region off the queue
-  | expire(replica: cli.File, Trust)  // free the space of expired downloads
+  | expire(replica: cli.File, Trust)                   // free the space of expired downloads
 
 data Clone {
   keep: Lifetime = 336h,  // how long each download is trusted
@@ -86,9 +88,11 @@ fn run(command: Command, limit: RowLimit) -> Reply {
     :plan(folder, words) => plan(folder.path(), words)
     :query(folder, words) => query(folder.path(), words)
     :fetch(folder, source, words, options) =>
-      fetch(folder.path(), source.path(), words, limit, options.trust_clock)
+      fetch(:fetch, folder.path(), source.path(), words, limit, options.trust_clock)
     :follow(folder, words) => follow(folder.path(), words)
     :unfollow(folder, words) => unfollow(folder.path(), words)
+    :sync(folder, source, words, options) =>
+      fetch(:sync, folder.path(), source.path(), words, limit, options.trust_clock)
     :status(folder) => status(folder.path())
     :downloads(folder) => downloads(folder.path())
     :cancel(folder, words) => cancel(folder.path(), words)
@@ -149,19 +153,21 @@ fn query(folder: Path, words: [Text]) -> Reply {
 
 // A fetch frees expired downloads as it commits, which is too late if it needed their space.
 fn fetch(
+  mode: replica.Mode,
   folder: Path,
   master_folder: Path,
   words: [Text],
   limit: RowLimit,
   trust_clock: Bool,
 ) -> Reply {
-  fetch_once(folder, master_folder, words, limit, trust_clock) catch io.Error(e) {
+  fetch_once(mode, folder, master_folder, words, limit, trust_clock) catch io.Error(e) {
     if e.reason is not :full or remove_expired(folder, trust_clock) == 0 { fail e }
-    fetch_once(folder, master_folder, words, limit, trust_clock)
+    fetch_once(mode, folder, master_folder, words, limit, trust_clock)
   }
 }
 
 fn fetch_once(
+  mode: replica.Mode,
   folder: Path,
   master_folder: Path,
   words: [Text],
@@ -176,7 +182,7 @@ fn fetch_once(
   }
 
   part = conditions.parse(store.layout(), words)
-  download = store.fetch(master.open_to_read(master_folder), part, limit, trust_clock)
+  download = store.fetch(mode, master.open_to_read(master_folder), part, limit, trust_clock)
     else return Reply { output: "nothing to fetch\n" }
   heading = "fetched {report.rows(segments.row_count(download.segments))}"
   Reply { output: report.section(store.layout(), heading, download.regions) }

@@ -340,6 +340,7 @@ test "`--trust-clock` is the way out after a fetch under a fast clock" with scen
 }
 
 test "a fetch checks for another master, then the clock, then an older copy" with scenarios {
+  command = each("fetch", "sync")
   with_replica(() => {
     _ = output_of("create other id:number village:text pump:text date:date")
     copy_store("office", "stick")
@@ -349,9 +350,9 @@ test "a fetch checks for another master, then the clock, then an older copy" wit
     hold("village=Dolo")
     move_clock(-400h)
     write_file("phone/rows-50", "Even a killed command's litter is left.")
-    expect_refused("fetch phone other", "the replica was cloned from another master")
-    expect_refused("fetch phone stick", clock_behind)
-    expect_refused("fetch phone stick --trust-clock", older_copy)
+    expect_refused("{command} phone other", "the replica was cloned from another master")
+    expect_refused("{command} phone stick", clock_behind)
+    expect_refused("{command} phone stick --trust-clock", older_copy)
   })
 }
 
@@ -999,6 +1000,83 @@ test "whatever fails, what's followed is the old list or the new" with scenarios
   })
 }
 
+// ## Syncing
+fn sync(request: Str = "") -> Text { output_of("sync phone office {request}") }
+
+test "with a sync every ten days, an answer is current and never incomplete" with scenarios {
+  with_replica(() => {
+    start_following("village=Ngabu")
+    for day in 0..90 {
+      _ = output_of("put office -", rows_in_ngabu(day))
+      if day % 10 == 0 { _ = sync() }
+      expect output_of("query phone village=Ngabu") == rows_in_ngabu(day - day % 10)
+      _ = tasks.sleep(24h)
+    }
+  })
+}
+
+test "a sync renews only what's followed and within its conditions, empty or not" with scenarios {
+  with_replica(() => {
+    hold("village=Dolo,Ngabu")
+    expect sync() == "nothing to fetch\n"
+    start_following("village=Ngabu")
+    expect sync("village=Dolo") == "nothing to fetch\n"
+    ask("village=Bangula")
+    _ = output_of("put office -", rows_in_ngabu(1))
+    expect sync() == "fetched 2 rows:\n  village=Bangula,Ngabu\n"
+  })
+}
+
+test "the rest of a renewed download keeps its rows and its expiry" with scenarios {
+  with_replica(() => {
+    hold("village=Dolo,Bangula")
+    start_following("village=Dolo")
+    for _ in 0..2 {
+      _ = tasks.sleep(120h)
+      _ = sync()
+    }
+
+    expect output_of("downloads phone")
+      == "1 row fetched 2027-03-01T09:00Z, expires 2027-03-15T09:00Z:\n  village=Bangula\n"
+        + "2 rows fetched 2027-03-11T09:00Z, expires 2027-03-25T09:00Z:\n  village=Dolo\n"
+    _ = tasks.sleep(120h)
+    expect run_command("query phone").stdout == header + row_1 + row_2
+  })
+}
+
+test "no clock brings back a row that a sync found to be gone" with scenarios {
+  with_replica(() => {
+    hold("village=Dolo,Bangula")
+    start_following("village=Dolo")
+    _ = output_of("put office move.csv")
+    _ = output_of("delete office id=2")
+
+    // Afterwards, the clock trusts only the older download.
+    error = each(-200h, 200h)
+    move_clock(error)
+    _ = sync()
+    move_clock(-error * 2)
+    answer = run_command("query phone village=Dolo,Bangula")
+    expect (answer.exit_code, answer.stdout) == (3, header + row_3)
+  })
+}
+
+fn bytes_in(folder: Str) -> Int { files_in(folder).sum(((_, contents)) => contents.size) }
+
+test "syncing daily doesn't make the replica grow" with scenarios {
+  with_replica(() => {
+    hold("")
+    start_following("pump=Afridev")
+    _ = sync()
+    (file_count, size) = (files_in("phone").size, bytes_in("phone"))
+    for _ in 0..20 {
+      _ = tasks.sleep(24h)
+      _ = sync()
+      expect files_in("phone").size <= file_count and bytes_in("phone") <= size
+    }
+  })
+}
+
 // ## A model
 // It knows nothing of regions: it keeps a note for each row that the table could have.
 type Small = Int where 1 <= it <= 3
@@ -1095,6 +1173,8 @@ type Step =
   | cancel(Request)
   | follow(Request)
   | unfollow(Request)
+  | sync(Source, Request, trust_clock: Bool)
+  | put_and_sync(Id, Small, Small, Request)
   | expire(trust_clock: Bool)
   | wait_a_day
   | move_clock(Days)
@@ -1237,8 +1317,15 @@ fn Model.query(edit self, request: [Condition]) {
   @queued.extend(remaining)
 }
 
-fn Model.fetch(edit self, source: Source, request: [Condition], trust_clock: Bool) {
-  command = "fetch phone {source.name} {words_of(request)} {clock_option(trust_clock)}"
+fn Model.fetch(
+  edit self,
+  source: Source,
+  request: [Condition],
+  trust_clock: Bool,
+  is_sync: Bool = false,
+) {
+  verb = if is_sync { "sync" } else { "fetch" }
+  command = "{verb} phone {source.name} {words_of(request)} {clock_option(trust_clock)}"
   if @is_clock_behind() and not trust_clock { return expect_refused(command, clock_behind) }
   offered = if source is :office { copy @office } else { copy @stick }
   puts_and_deletes = offered.puts_and_deletes
@@ -1246,22 +1333,50 @@ fn Model.fetch(edit self, source: Source, request: [Condition], trust_clock: Boo
     return expect_refused(command, older_copy)
   }
 
-  cells = @as_seen([]).to_fetch(request)
+  missing = @as_seen([]).to_fetch(request)
+  cells = cells_in(request).filter(cell => missing.has(cell) or (is_sync and @followed.has(cell)))
   is_download = not cells.is_empty()
   output = @output_of(command, [], is_download)
   _ = @drop_expired()
   @give_up([], unreadable_too: is_download)
   expect cells_under("fetched", output) == cells
-  if not is_download { return }
+  if not is_download {
+    expect output == "nothing to fetch\n"
+    return
+  }
 
   rows = cells.filter(cell => offered.rows.get(cell.id) == cell)
   expect output.starts_with("fetched {report.rows(rows.size)}:")
   for edit older in @downloads {
     older.rows.retain(kept => rows.all(row => row.id != kept.id))
+    if is_sync {
+      older.cells.retain(cell => not cells.has(cell))
+      older.rows.retain(row => not cells.has(row))
+    }
   }
 
+  @downloads.retain(older => not older.cells.is_empty())
   for cell in cells { @queued.swap_remove(cell) }
   @downloads.push(ModelDownload { cells, rows, day: @today, puts_and_deletes })
+}
+
+fn Model.sync(edit self, source: Source, request: [Condition], trust_clock: Bool) {
+  @fetch(source, request, trust_clock, is_sync: true)
+  @check_downloads()
+}
+
+fn Model.check_downloads(self) {
+  var sections = List<Text>()
+  for line in @output_of("downloads phone").trim_prefix("no downloads\n").lines() {
+    if not line.starts_with("  ") { sections.push("") }
+    sections[sections.size - 1] += "{line}\n"
+  }
+
+  listed = @as_seen([]).downloads
+  expect sections.size == listed.size
+  for at, download in listed {
+    expect cells_under("{report.rows(download.rows.size)} fetched", sections[at]) == download.cells
+  }
 }
 
 fn Model.cancel(edit self, request: [Condition]) {
@@ -1369,6 +1484,11 @@ fn Model.take_step(edit self, step: Step) {
       for cell in cells_in(request) { @followed.swap_remove(cell) }
       @check_followed(@output_of("unfollow phone {words_of(request)}", reads_no_file))
     }
+    :sync(source, request, trust_clock) => @sync(source, request, trust_clock)
+    :put_and_sync(id, village, day, request) => {
+      @put([Cell { id, village, day }])
+      @sync(:office, request, trust_clock: true)
+    }
     :expire(trust_clock) => @expire(trust_clock)
     :wait_a_day => {
       _ = tasks.sleep(24h)
@@ -1389,7 +1509,7 @@ fn Model.take_step(edit self, step: Step) {
 }
 
 // Generated lists are mostly too short to move a row between two fetches, so the length is fixed.
-type Steps = [Step; 60]
+type Steps = [Step; 80]
 
 // With the small limits, a download takes several files. With 4, a `put` folds some and keeps
 // others.

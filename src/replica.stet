@@ -359,9 +359,13 @@ pub table Refusal | message: Str {
 
 spec fn has_touched_no_file() -> Bool { io.save never called and io.remove never called }
 
-// Downloads what's queued in this part of the table. Returns none if there's nothing to fetch.
+// A sync is a fetch that also renews what's followed and held.
+pub type Mode = fetch | sync
+
+// Downloads what's to fetch in this part of the table. Returns none if there's nothing to download.
 pub fn Replica.fetch(
   edit self,
+  mode: Mode,
   source: Master,
   part: Region,
   limit: RowLimit,
@@ -470,7 +474,13 @@ pub fn Replica.fetch(
   if @saved.coverage.is_newer_than(source.change_count(), @now) { fail Refusal.older_copy }
   _ = @saved.coverage.expire(@now)
   checked = @drop_damaged(@layout().whole_table())
-  regions = checked.usable.to_fetch(part, @now)
+  renewed: List<Region> = if mode is :sync {
+    planner.clip(checked.usable.followed, part)
+  } else {
+    []
+  }
+
+  regions = planner.union(checked.usable.to_fetch(part, @now), renewed)
   if regions.is_empty() {
     warn_of_unreadable(checked.unreadable_files, is_given_up: false)
     @commit()
@@ -482,7 +492,10 @@ pub fn Replica.fetch(
   prove stays_sound(@folder, old @saved, @saved)
   first_new = @saved.next_segment
   catalog.abandon(@folder, first_new)  // A fetch that was killed may have filled the disk.
-  download = @download(source, regions, limit) catch e {
+  download = {
+    @expire_early(renewed)
+    @download(source, regions, limit)
+  } catch e {
     warn_of_unreadable(checked.unreadable_files, is_given_up: false)
     catalog.abandon(@folder, first_new)
     fail e
@@ -504,6 +517,23 @@ pub fn Replica.fetch(
 fn is_uncommitted(folder: Path, first_new: Int) -> Bool {
   saved = load(folder) catch _ { return false }
   saved.next_segment <= first_new
+}
+
+// Takes these regions and their rows out of every download. Nothing is lost until the next commit,
+// which has to record their replacement.
+fn Replica.expire_early(edit self, renewed: [Region]) {
+  if renewed.is_empty() { return }
+  for at in reverse 0..@saved.coverage.downloads.size {
+    older = @saved.coverage.downloads[at]
+    left = planner.subtract(older.regions, renewed)
+    kept: List<Segment> = if left.is_empty() {
+      []
+    } else {
+      segments.without_regions(@folder, edit @saved.next_segment, older.segments, renewed)
+    }
+
+    @saved.coverage.shrink(at, left, kept)
+  }
 }
 
 // Stores the regions' rows, which don't count until they're recorded and committed.

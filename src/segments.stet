@@ -281,6 +281,33 @@ pub fn without_rows(
   kept
 }
 
+// The same for the rows in some regions. It reads only the files that could have any.
+pub fn without_regions(
+  folder: Path,
+  edit next_number: Int,
+  segments: [Segment],
+  unwanted: [Region],
+) -> List<Segment> {
+  var kept = List<Segment>()
+  for segment in segments {
+    nearby = unwanted.filter(piece => piece.overlaps(segment.bounds))
+    if nearby.is_empty() {
+      kept.push(segment)
+    } else {
+      kept.append(
+        without_rows(
+          folder,
+          edit next_number,
+          [segment],
+          row => nearby.any(piece => piece.has(row)),
+        )
+      )
+    }
+  }
+
+  kept
+}
+
 pub fn row_count(segments: [Segment]) -> Int { segments.sum(segment => segment.row_count) }
 
 fn bounds_of(rows: [Row]) -> Region {

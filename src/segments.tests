@@ -51,6 +51,15 @@ test "removing rows rewrites only the segments that had some" {
   expect kept.map(segment => (segment.number, segment.row_count)) == [(1, 16), (4, 12), (3, 16)]
 }
 
+test "removing regions doesn't read a file that can't have their rows" {
+  var next_number = 0
+  saved = saved_table(edit next_number)
+  io.remove("store/rows-1")
+  unwanted = [block([:bangula], (0, 3)), block([:dolo], (0, 0))]
+  kept = without_regions("store", edit next_number, saved, unwanted)
+  expect kept.map(segment => (segment.number, segment.row_count)) == [(1, 16), (4, 12), (3, 16)]
+}
+
 test "a column with many texts is bounded by all texts" {
   rows: List<Row> = List.filled_by(max_texts_in_bounds + 1, i => [:text("note {i}")])
   expect bounds_of(rows).columns == [:all_but(Set())]
