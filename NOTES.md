@@ -38,6 +38,7 @@ None.
   nothing.
 - A sync renews a region even if the master hasn't changed. It needs room for the new rows beside
   the old ones, and never gives up held rows to make that room.
+- A sync's three counts have no commas within them, as in `1200 new, 0 changed, 0 gone`.
 - A replica is read-only. Rows are changed in the master.
 - If the clock is a whole `--keep` or more behind a download's date, that download isn't held until
   the clock is put right. With `--trust-clock` it counts as expired, so it's deleted, isn't queued,

@@ -182,10 +182,9 @@ fn fetch_once(
   }
 
   part = conditions.parse(store.layout(), words)
-  download = store.fetch(mode, master.open_to_read(master_folder), part, limit, trust_clock)
+  fetched = store.fetch(mode, master.open_to_read(master_folder), part, limit, trust_clock)
     else return Reply { output: "nothing to fetch\n" }
-  heading = "fetched {report.rows(segments.row_count(download.segments))}"
-  Reply { output: report.section(store.layout(), heading, download.regions) }
+  Reply { output: report.fetched(store.layout(), fetched.download, fetched.counts) }
 }
 
 fn follow(folder: Path, words: [Text]) -> Reply {

@@ -1003,6 +1003,44 @@ test "whatever fails, what's followed is the old list or the new" with scenarios
 // ## Syncing
 fn sync(request: Str = "") -> Text { output_of("sync phone office {request}") }
 
+test "a sync gives a renewed region the master's rows, and says what changed" with scenarios {
+  with_machine(segments.rows_per_segment, () => {
+    names = "id,village,pump\n"
+    expect output_of("create office id:number village:text pump:text") == ""
+    first = "1,Dolo,Afridev\n2,Dolo,Malda\n3,Bangula,Afridev\n4,Dolo,Climax\n"
+    expect output_of("put office -", names + first) == "added 4 rows, replaced 0\n"
+    expect output_of("clone office phone") == ""
+    expect output_of("follow phone village=Tengani,Dolo") == "followed:\n  village=Dolo,Tengani\n"
+    expect output_of("fetch phone office") == "fetched 3 rows:\n  village=Dolo,Tengani\n"
+
+    later = "1,Dolo,Malda\n2,Bangula,Malda\n3,Dolo,Afridev\n5,Dolo,Afridev\n6,Tengani,Malda\n"
+    expect output_of("put office -", names + later) == "added 2 rows, replaced 3\n"
+    expect sync("village=Dolo,Bangula")
+      == "fetched 4 rows:\n  village=Dolo\n2 new, 1 changed, 1 gone\n"
+    expect output_of("query phone village=Dolo,Tengani")
+      == "{names}1,Dolo,Malda\n3,Dolo,Afridev\n4,Dolo,Climax\n5,Dolo,Afridev\n"
+  })
+}
+
+test "a row that moves into a renewed region is changed if it was held, or else new"
+    with scenarios {
+  with_replica(() => {
+    hold("village=Dolo")
+    _ = tasks.sleep(200h)
+    start_following("village=Bangula")
+    _ = sync()
+    _ = output_of("put office move.csv")
+    (has_expired, fault) = (each(false, true), each(none, Damage.missing, :unreadable))
+    if has_expired { _ = tasks.sleep(200h) }
+    if fault is some(how) { damage("phone/rows-1", how) }
+
+    counts = if has_expired or fault is not none { "1 new, 0 changed" } else { "0 new, 1 changed" }
+    expect run_command("sync phone office village=Bangula").stdout
+      == "fetched 2 rows:\n  village=Bangula\n{counts}, 0 gone\n"
+    expect run_command("query phone id=1").stdout == header + moved_row_1
+  })
+}
+
 test "with a sync every ten days, an answer is current and never incomplete" with scenarios {
   with_replica(() => {
     start_following("village=Ngabu")
@@ -1023,7 +1061,7 @@ test "a sync renews only what's followed and within its conditions, empty or not
     expect sync("village=Dolo") == "nothing to fetch\n"
     ask("village=Bangula")
     _ = output_of("put office -", rows_in_ngabu(1))
-    expect sync() == "fetched 2 rows:\n  village=Bangula,Ngabu\n"
+    expect sync() == "fetched 2 rows:\n  village=Bangula,Ngabu\n2 new, 0 changed, 0 gone\n"
   })
 }
 
@@ -1335,7 +1373,7 @@ fn Model.fetch(
 
   missing = @as_seen([]).to_fetch(request)
   cells = cells_in(request).filter(cell => missing.has(cell) or (is_sync and @followed.has(cell)))
-  is_download = not cells.is_empty()
+  (is_download, held_before) = (not cells.is_empty(), @held_rows())
   output = @output_of(command, [], is_download)
   _ = @drop_expired()
   @give_up([], unreadable_too: is_download)
@@ -1358,6 +1396,20 @@ fn Model.fetch(
   @downloads.retain(older => not older.cells.is_empty())
   for cell in cells { @queued.swap_remove(cell) }
   @downloads.push(ModelDownload { cells, rows, day: @today, puts_and_deletes })
+  last_lines = output.lines()[1..].filter(line => not line.starts_with("  ")).join("\n")
+  expect last_lines == if is_sync { changes_line(held_before, @held_rows()) } else { "" }
+}
+
+fn Model.held_rows(self) -> List<Cell> {
+  fresh = @as_seen([]).downloads.filter(download => download.is_fresh(@today))
+  fresh.flat_map(download => copy download.rows)
+}
+
+fn changes_line(before: [Cell], after: [Cell]) -> Text {
+  new = after.count(row => before.all(other => other.id != row.id))
+  changed = after.count(row => before.any(other => other.id == row.id and other != row))
+  gone = before.count(row => after.all(other => other.id != row.id))
+  "{new} new, {changed} changed, {gone} gone"
 }
 
 fn Model.sync(edit self, source: Source, request: [Condition], trust_clock: Bool) {

@@ -3,6 +3,7 @@ import bytes { Bytes }
 import io
 import uuid
 import ./catalog
+import ./changes { Changes }
 import ./coverage { Coverage, Download, times_fresh }
 import ./master { Master }
 import ./planner { Plan }
@@ -362,6 +363,9 @@ spec fn has_touched_no_file() -> Bool { io.save never called and io.remove never
 // A sync is a fetch that also renews what's followed and held.
 pub type Mode = fetch | sync
 
+// Only a sync counts its changes.
+pub data Fetched { download: Download, counts: Changes? }
+
 // Downloads what's to fetch in this part of the table. Returns none if there's nothing to download.
 pub fn Replica.fetch(
   edit self,
@@ -370,7 +374,7 @@ pub fn Replica.fetch(
   part: Region,
   limit: RowLimit,
   trust_clock: Bool,
-) -> Download? {
+) -> Fetched? {
   // A region is held only after the whole of its download has succeeded.
   claim before Coverage.record(_, recorded) {
     last Replica.download returned stored and identical(recorded, stored)
@@ -380,7 +384,7 @@ pub fn Replica.fetch(
   claim every master_files: Files {
     every files: Files {
       if succeeds
-          and result is some(download)
+          and result is some(Fetched { download, .. })
           and source.has_files(master_files)
           and folder_has(@folder, files) {
         every row: Row {
@@ -396,7 +400,7 @@ pub fn Replica.fetch(
   }
 
   claim if succeeds { @is_committed() and source.id() == @saved.master_id }
-  claim if succeeds and result is some(download) {
+  claim if succeeds and result is some(Fetched { download, .. }) {
     @saved.coverage.has(download)
       and download.fetched_at == @now
       and download.expires_at == @now + @saved.lifetime
@@ -424,7 +428,7 @@ pub fn Replica.fetch(
   // A row leaves the queue only with its download, and none that's asked for is left behind.
   claim every row: Row {
     if succeeds and (old @saved.coverage).has_queued(row) {
-      (result is some(download) and times_in(download.regions, row) > 0)
+      (result is some(Fetched { download, .. }) and times_in(download.regions, row) > 0)
         or (@saved.coverage.has_queued(row)
           and (not part.has(row) or (old @saved.coverage).holds(row, @now)))
     }
@@ -432,14 +436,16 @@ pub fn Replica.fetch(
 
   // It only downloads what's within its conditions, and was queued or has been lost.
   claim every row: Row {
-    if succeeds and result is some(download) and times_in(download.regions, row) > 0 {
+    if succeeds
+        and result is some(Fetched { download, .. })
+        and times_in(download.regions, row) > 0 {
       part.has(row)
         and ((old @saved.coverage).has_queued(row) or (old @saved.coverage).holds(row, @now))
     }
   }
 
   // Nothing is fetched again before it expires, unless its download has lost a file.
-  claim if succeeds and result is some(download) {
+  claim if succeeds and result is some(Fetched { download, .. }) {
     every older in old @saved.coverage.downloads {
       not older.is_fresh(@now) or was_faulty(older) or every row: Row {
         times_in(older.regions, row) == 0 or times_in(download.regions, row) == 0
@@ -492,9 +498,17 @@ pub fn Replica.fetch(
   prove stays_sound(@folder, old @saved, @saved)
   first_new = @saved.next_segment
   catalog.abandon(@folder, first_new)  // A fetch that was killed may have filled the disk.
-  download = {
+  held_before = @segments_in_use()
+  fetched = {
     @expire_early(renewed)
-    @download(source, regions, limit)
+    download = @download(source, regions, limit)
+    counts: Changes? = if mode is :sync {
+      changes.between(@folder, held_before, @segments_in_use() + download.segments)
+    } else {
+      none
+    }
+
+    Fetched { download, counts }
   } catch e {
     warn_of_unreadable(checked.unreadable_files, is_given_up: false)
     catalog.abandon(@folder, first_new)
@@ -503,13 +517,13 @@ pub fn Replica.fetch(
 
   // This comes before the commit, which may take effect even if it fails.
   warn_of_unreadable(checked.unreadable_files, is_given_up: true)
-  @saved.coverage.record(download)
+  @saved.coverage.record(fetched.download)
   @commit() catch e {
     if is_uncommitted(@folder, first_new) { catalog.abandon(@folder, first_new) }
     fail e
   }
 
-  download
+  fetched
 }
 
 // Whether no segment from `first_new` on is in use. It asks the disk, since a commit that fails may

@@ -1,5 +1,6 @@
 // Plans and coverage, as people read them.
 import time
+import ./changes { Changes }
 import ./conditions
 import ./coverage { Coverage, Download }
 import ./planner { Plan }
@@ -19,6 +20,12 @@ pub fn status(layout: Schema, state: Coverage, now: Moment) -> Text {
 }
 
 pub fn followed(layout: Schema, regions: [Region]) -> Text { section(layout, "followed", regions) }
+
+pub fn fetched(layout: Schema, download: Download, counts: Changes?) -> Text {
+  text = section(layout, "fetched {rows(segments.row_count(download.segments))}", download.regions)
+  Changes { new, changed, gone } = counts else return text
+  "{text}{new} new, {changed} changed, {gone} gone\n"
+}
 
 pub fn downloads(layout: Schema, state: Coverage, now: Moment) -> Text {
   if state.downloads.is_empty() { return "no downloads\n" }
