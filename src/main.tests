@@ -896,6 +896,7 @@ table Concurrent | arguments: Str {
   expire         | "expire phone"
   follow         | "follow phone village=Dolo,Tengani"
   unfollow       | "unfollow phone pump=Malda"
+  sync           | "sync phone office"
 }
 
 test "two commands at once act as if one ran after the other" (
@@ -1113,6 +1114,71 @@ test "syncing daily doesn't make the replica grow" with scenarios {
       expect files_in("phone").size <= file_count and bytes_in("phone") <= size
     }
   })
+}
+
+// The next sync has to drop an expired download, replace all of one and part of another, take a row
+// that moved out of a fourth, and fetch what's queued.
+fn with_busy_sync(limit: RowLimit = segments.rows_per_segment, scene: fn()) {
+  with_replica(limit, () => {
+    _ = output_of("put office -", rows_in_ngabu(2))
+    hold("village=Tengani")
+    _ = tasks.sleep(200h)
+    for village in ["Dolo", "Bangula", "Ngabu"] { hold("village={village}") }
+    _ = tasks.sleep(200h)
+    start_following("village=Bangula")
+    start_following("village=Ngabu id=5")
+    _ = output_of("put office move.csv")
+    _ = output_of("delete office village=Ngabu")
+    ask("village='Nchalo Boma'")
+    scene()
+  })
+}
+
+const sync_state: List<Text> = ["status phone", "query phone village=Dolo,Bangula,Ngabu"]
+
+test "whatever fails, a sync leaves all that was held, or all of its result" with scenarios {
+  set_time_limit(120s)
+  limit: RowLimit = each(1, segments.rows_per_segment)
+  command = each("sync phone office", "sync phone office village=Ngabu")
+  with_busy_sync(limit, () => check_all_or_nothing(command, reads: sync_state))
+}
+
+test "a sync that loses the master, or is given an old copy, changes no file" with scenarios {
+  with_replica(() => {
+    copy_store("office", "stick")
+    _ = output_of("delete office id=9")
+    hold("village=Dolo")
+    start_following("pump=Malda")
+    expect_refused("sync phone stick", older_copy)
+    damage("office/rows-1")
+    expect_refused("sync phone office", "office/rows-1 is missing or damaged")
+  })
+}
+
+test "wherever the disk fills, a sync gives up no held row to make room" with scenarios {
+  with_busy_sync(() => {
+    before = sync_state.map(command => output_of(command))
+    for room in 0..10_000 by 25 {
+      set_free_bytes(room)
+      ended = run_command("sync phone office")
+      if ended.exit_code == 0 {
+        expect ended.stdout.ends_with("\n1 new, 1 changed, 1 gone\n")
+        return
+      }
+
+      expect ended.exit_code == 1 and ended.stderr.contains("the disk is full")
+      expect free_bytes() >= room
+      expect sync_state.map(command => output_of(command)) == before
+    }
+
+    panic("the sync never had enough room")
+  })
+}
+
+test "a sync and another command at once act as if one ran after the other" (other: Concurrent)
+    with scenarios {
+  set_time_limit(120s)
+  with_busy_sync(() => check_concurrent("sync phone office", other.arguments, sync_state))
 }
 
 // ## A model

@@ -47,3 +47,26 @@ for delay in 0.02 0.05 0.1 0.2; do
 done
 "$PROGRAM" fetch tablet office
 "$PROGRAM" query tablet | cmp repairs.csv -
+
+# A killed sync holds all the old rows or all the new.
+"$PROGRAM" follow tablet
+awk -F, -v OFS=, 'NR > 1 { $2 = "Moved" } NR <= 301' repairs.csv | "$PROGRAM" put office -
+printf 'id,village,pump,date\n500001,V7,P1,2026-01-05\n' | "$PROGRAM" put office -
+"$PROGRAM" delete office id=1001..3000
+"$PROGRAM" select office > current.csv
+for delay in 0.05 0.1 0.2 0.4 0.8; do
+  timeout -s KILL "$delay" "$PROGRAM" sync tablet office > out || [ $? = 137 ]
+  "$PROGRAM" query tablet > out
+  cmp -s repairs.csv out || cmp current.csv out
+done
+
+# One sync replaces many downloads, and syncing again takes no more space.
+"$PROGRAM" follow phone
+printf 'fetched 498,001 rows:\n  (the whole table)\n1 new, 300 changed, 2000 gone\n' > expected
+"$PROGRAM" sync phone office | diff expected -
+size=$(cat phone/* | wc -c)
+for condition in village=V7 pump=P1 date=2024-01-01.. village=V7; do
+  "$PROGRAM" sync phone office "$condition" | grep -x '0 new, 0 changed, 0 gone'
+  [ "$(cat phone/* | wc -c)" -lt $((size + size / 200)) ]
+done
+"$PROGRAM" query phone | cmp current.csv -

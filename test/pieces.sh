@@ -46,3 +46,9 @@ quickly 0 fetch phone office
 quickly 0 downloads phone
 quickly 0 expire phone
 quickly 0 query phone
+quickly 0 follow phone c=200..700
+quickly 0 unfollow phone d=300..400
+quickly 0 sync phone office e=..500
+quickly 0 status phone
+quickly 0 sync phone office
+quickly 0 query phone
