@@ -70,6 +70,16 @@ pub spec fn times_fresh(downloads: [Download], files: Files, row: Row, now: Mome
   })
 }
 
+proof fn none_unless_held(downloads: [Download], files: Files, row: Row, now: Moment) {
+  claim if every each in downloads { each.describes(files) and times_in(each.regions, row) == 0 } {
+    times_fresh(downloads, files, row, now) == 0
+  }
+
+  if downloads.size > 0 {
+    none_unless_held(downloads[..downloads.size - 1], files, row, now)
+  }
+}
+
 pub spec fn Coverage.has(self, download: Download) -> Bool {
   any each in @downloads { identical(each, download) }
 }
@@ -88,6 +98,25 @@ pub spec fn Download.describes(self, files: Files) -> Bool {
 // Whether they differ only in their files.
 pub spec fn Download.is_rewrite_of(self, older: Download) -> Bool {
   identical(self, Download { ..older, segments: @segments })
+}
+
+// Whether it's what's left of the older one without these regions.
+pub spec fn Download.is_rest_of(self, older: Download, renewed: [Region]) -> Bool {
+  @is_dated_as(older) and every row: Row {
+    times_in(@regions, row)
+      == if times_in(renewed, row) > 0 { 0 } else { times_in(older.regions, row) }
+  }
+}
+
+spec fn Download.is_dated_as(self, other: Download) -> Bool {
+  @fetched_at == other.fetched_at
+    and @expires_at == other.expires_at
+    and @master_change_count == other.master_change_count
+}
+
+// Whether the row is in the regions of a download that has the older one's dates.
+pub spec fn Coverage.still_has(self, older: Download, row: Row) -> Bool {
+  any kept in @downloads { kept.is_dated_as(older) and times_in(kept.regions, row) > 0 }
 }
 
 pub spec fn Coverage.has_queued(self, row: [Value]) -> Bool { times_in(@queue, row) > 0 }
@@ -211,6 +240,21 @@ pub fn Coverage.record(edit self, download: Download) {
   claim identical(@downloads, old @downloads + [download])
   claim every row: Row {
     @has_queued(row) == ((old self).has_queued(row) and times_in(download.regions, row) == 0)
+  }
+
+  // It alone answers for a row that's in no older download's regions.
+  claim every files: Files {
+    every row: Row {
+      every now: Moment {
+        if download.is_fresh(now)
+            and (old self).describes(files)
+            and every older in old @downloads { times_in(older.regions, row) == 0 } {
+          times_fresh(@downloads, files, row, now) == times_stored(download.segments, files, row)
+        }
+      }
+    }
+  } by {
+    none_unless_held(old @downloads, files, row, now)
   }
 
   @queue = planner.subtract(@queue, download.regions)

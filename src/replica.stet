@@ -42,6 +42,8 @@ spec fn stays_sound(folder: Path, before: ReplicaCatalog, after: ReplicaCatalog)
   }
 }
 
+spec fn follow_the_same(a: Coverage, b: Coverage) -> Bool { identical(a.followed, b.followed) }
+
 pub fn create(folder: Path, source: Master, lifetime: Duration) {
   saved = ReplicaCatalog {
     master_id: source.id(),
@@ -103,6 +105,8 @@ fn Replica.drop_damaged(edit self, request: Region) -> Checked {
   }
 
   claim every download in @saved.coverage.downloads { (old @saved.coverage).has(download) }
+  claim follow_the_same(@saved.coverage, old @saved.coverage)
+  claim if succeeds { follow_the_same(result.usable, old @saved.coverage) }
 
   // What's no longer held is queued.
   claim every row: Row {
@@ -150,6 +154,7 @@ fn Replica.drop_damaged(edit self, request: Region) -> Checked {
         and (usable.has(kept) or was_faulty(kept))
     }
 
+    invariant follow_the_same(@saved.coverage, before) and follow_the_same(usable, before)
     invariant every kept in usable.downloads { before.has(kept) }
     invariant every kept in @saved.coverage.downloads { before.has(kept) }
     invariant every row: Row {
@@ -290,6 +295,7 @@ pub fn Replica.query(edit self, request: Region) -> Answer {
   }
 
   claim if succeeds { stays_sound(@folder, old @saved, @saved) }
+  claim follow_the_same(@saved.coverage, old @saved.coverage)
 
   usable = @usable_for(request)
   remaining = usable.plan(request, @now).remaining
@@ -326,6 +332,15 @@ pub fn Replica.cancel(edit self, unwanted: Region) -> List<Region> {
     }
   }
 
+  // What's followed stays so, and is held or listed.
+  claim follow_the_same(@saved.coverage, old @saved.coverage)
+  claim every row: Row {
+    if succeeds and @layout().whole_table().has(row) and @saved.coverage.follows(row) {
+      last Replica.drop_damaged returned seen
+        and (times_in(result, row) > 0) != seen.usable.holds(row, @now)
+    }
+  }
+
   checked = @drop_damaged(@layout().whole_table())
   warn_of_unreadable(checked.unreadable_files, is_given_up: false)
   var usable = take checked.usable
@@ -338,6 +353,16 @@ pub fn Replica.cancel(edit self, unwanted: Region) -> List<Region> {
 
 // Returns all that's now followed.
 pub fn Replica.follow(edit self, wanted: Region) -> List<Region> {
+  claim if succeeds {
+    @is_committed() and identical(result, @saved.coverage.followed)
+  }
+
+  claim every row: Row {
+    @saved.coverage.follows(row) == ((old @saved.coverage).follows(row) or wanted.has(row))
+  }
+
+  claim holds_and_queues_the_same(@saved, old @saved) and stays_sound(@folder, old @saved, @saved)
+
   @saved.coverage.follow(wanted)
   @commit()
   @saved.coverage.followed
@@ -345,9 +370,25 @@ pub fn Replica.follow(edit self, wanted: Region) -> List<Region> {
 
 // Returns all that's still followed.
 pub fn Replica.unfollow(edit self, unwanted: Region) -> List<Region> {
+  claim if succeeds {
+    @is_committed() and identical(result, @saved.coverage.followed)
+  }
+
+  claim every row: Row {
+    @saved.coverage.follows(row) == ((old @saved.coverage).follows(row) and not unwanted.has(row))
+  }
+
+  claim holds_and_queues_the_same(@saved, old @saved) and stays_sound(@folder, old @saved, @saved)
+
   @saved.coverage.unfollow(unwanted)
   @commit()
   @saved.coverage.followed
+}
+
+spec fn holds_and_queues_the_same(after: ReplicaCatalog, before: ReplicaCatalog) -> Bool {
+  identical(after.coverage.downloads, before.coverage.downloads) and every row: Row {
+    after.coverage.has_queued(row) == before.coverage.has_queued(row)
+  }
 }
 
 // Another master would call regions empty only because it has a different table. A clock that was
@@ -362,6 +403,10 @@ spec fn has_touched_no_file() -> Bool { io.save never called and io.remove never
 
 // A sync is a fetch that also renews what's followed and held.
 pub type Mode = fetch | sync
+
+spec fn renews(mode: Mode, state: Coverage, part: Region, row: Row) -> Bool {
+  mode is :sync and part.has(row) and state.follows(row)
+}
 
 // Only a sync counts its changes.
 pub data Fetched { download: Download, counts: Changes? }
@@ -434,32 +479,90 @@ pub fn Replica.fetch(
     }
   }
 
-  // It only downloads what's within its conditions, and was queued or has been lost.
+  // It only downloads what's within its conditions, and was queued, followed or lost.
   claim every row: Row {
     if succeeds
         and result is some(Fetched { download, .. })
         and times_in(download.regions, row) > 0 {
       part.has(row)
-        and ((old @saved.coverage).has_queued(row) or (old @saved.coverage).holds(row, @now))
+        and ((old @saved.coverage).has_queued(row)
+          or (old @saved.coverage).follows(row)
+          or (old @saved.coverage).holds(row, @now))
     }
   }
 
-  // Nothing is fetched again before it expires, unless its download has lost a file.
+  // Nothing is fetched again before it expires, unless it's renewed or its download has lost a
+  // file.
   claim if succeeds and result is some(Fetched { download, .. }) {
     every older in old @saved.coverage.downloads {
       not older.is_fresh(@now) or was_faulty(older) or every row: Row {
-        times_in(older.regions, row) == 0 or times_in(download.regions, row) == 0
+        times_in(older.regions, row) == 0
+          or times_in(download.regions, row) == 0
+          or renews(mode, old @saved.coverage, part, row)
       }
     }
   }
 
-  // Unless the clock is to be trusted, a sound download is kept until its own date of expiry.
+  // Unless the clock is to be trusted, a fetch keeps a sound download until its date of expiry.
   claim every older in old @saved.coverage.downloads {
     fails
+      or mode is :sync
       or @now >= older.expires_at
       or (trust_clock and not older.is_fresh(@now))
       or was_faulty(older)
       or any kept in @saved.coverage.downloads { kept.is_rewrite_of(older) }
+  }
+
+  // A sync keeps all that it doesn't renew, with the same dates.
+  claim every older in old @saved.coverage.downloads {
+    fails or not older.is_fresh(@now) or was_faulty(older) or every row: Row {
+      times_in(older.regions, row) == 0
+        or renews(mode, old @saved.coverage, part, row)
+        or @saved.coverage.still_has(older, row)
+    }
+  }
+
+  // What's followed stays so. Within the conditions it's downloaded, unless a fetch finds it held.
+  claim follow_the_same(@saved.coverage, old @saved.coverage)
+  claim every row: Row {
+    if succeeds and part.has(row) and (old @saved.coverage).follows(row) {
+      (result is some(Fetched { download, .. }) and times_in(download.regions, row) > 0)
+        or (mode is :fetch and (old @saved.coverage).holds(row, @now))
+    }
+  }
+
+  // Whatever the clock does later, no older download can answer for a renewed region.
+  claim every row: Row {
+    if succeeds and renews(mode, old @saved.coverage, part, row) {
+      result is some(Fetched { download, .. }) and every other in @saved.coverage.downloads {
+        identical(other, download) or times_in(other.regions, row) == 0
+      }
+    }
+  }
+
+  // After a sync, what's followed is held, with each of the master's rows as often, and no others.
+  claim every master_files: Files {
+    every files: Files {
+      if succeeds
+          and source.has_files(master_files)
+          and folder_has(@folder, files)
+          and (old @saved).is_sound(files)
+          and @now < @now + @saved.lifetime {
+        every row: Row {
+          if renews(mode, old @saved.coverage, part, row) {
+            @saved.coverage.holds(row, @now)
+              and times_fresh(@saved.coverage.downloads, files, row, @now)
+                == times_stored(source.segments(), master_files, row)
+          }
+        }
+      }
+    }
+  }
+
+  // The loss of the old rows is never committed apart from their replacement.
+  claim Replica.commit.calls.size <= 1
+  claim before Replica.commit(_) {
+    Replica.expire_early never called or Coverage.record returned _
   }
 
   // With nothing to fetch, it keeps one that's only unreadable.
@@ -499,6 +602,7 @@ pub fn Replica.fetch(
   first_new = @saved.next_segment
   catalog.abandon(@folder, first_new)  // A fetch that was killed may have filled the disk.
   held_before = @segments_in_use()
+  spec usable = @saved.coverage
   fetched = {
     @expire_early(renewed)
     download = @download(source, regions, limit)
@@ -515,9 +619,48 @@ pub fn Replica.fetch(
     fail e
   }
 
+  prove every older in old @saved.coverage.downloads {
+    not older.is_fresh(@now) or was_faulty(older) or usable.has(older)
+  }
+
+  prove every older in usable.downloads { has_rest_of(@saved.coverage.downloads, older, renewed) }
+  prove if mode is :fetch { are_rewrites(@saved.coverage.downloads, usable.downloads) }
+  prove every row: Row {
+    (times_in(renewed, row) > 0) == renews(mode, old @saved.coverage, part, row)
+  }
+
+  prove every rest in @saved.coverage.downloads {
+    every row: Row {
+      times_in(renewed, row) == 0 or times_in(rest.regions, row) == 0
+    }
+  }
+
+  prove if @now < @now + @saved.lifetime { fetched.download.is_fresh(@now) }
+
   // This comes before the commit, which may take effect even if it fails.
   warn_of_unreadable(checked.unreadable_files, is_given_up: true)
   @saved.coverage.record(fetched.download)
+  prove every older in usable.downloads {
+    every row: Row {
+      times_in(older.regions, row) == 0
+        or times_in(renewed, row) > 0
+        or @saved.coverage.still_has(older, row)
+    }
+  }
+
+  prove every files: Files {
+    every row: Row {
+      if folder_has(@folder, files)
+          and (old @saved).is_sound(files)
+          and fetched.download.is_fresh(@now)
+          and times_in(renewed, row) > 0 {
+        @saved.coverage.holds(row, @now)
+          and times_fresh(@saved.coverage.downloads, files, row, @now)
+            == times_stored(fetched.download.segments, files, row)
+      }
+    }
+  }
+
   @commit() catch e {
     if is_uncommitted(@folder, first_new) { catalog.abandon(@folder, first_new) }
     fail e
@@ -536,8 +679,48 @@ fn is_uncommitted(folder: Path, first_new: Int) -> Bool {
 // Takes these regions and their rows out of every download. Nothing is lost until the next commit,
 // which has to record their replacement.
 fn Replica.expire_early(edit self, renewed: [Region]) {
+  claim if renewed.is_empty() { identical(@saved, old @saved) }
+  claim if succeeds {
+    every rest in @saved.coverage.downloads {
+      any older in old @saved.coverage.downloads {
+        rest.is_rest_of(older, renewed) and keeps_other_rows(@folder, rest, older, renewed)
+      }
+    }
+  }
+
+  claim if succeeds {
+    every older in old @saved.coverage.downloads {
+      has_rest_of(@saved.coverage.downloads, older, renewed)
+    }
+  }
+
+  claim follow_the_same(@saved.coverage, old @saved.coverage)
+  claim every row: Row {
+    @saved.coverage.has_queued(row) == (old @saved.coverage).has_queued(row)
+  }
+
+  claim @saved.next_segment >= old @saved.next_segment and has_saved_only_below(@saved.next_segment)
+  claim if succeeds { stays_sound(@folder, old @saved, @saved) }
+
   if renewed.is_empty() { return }
+  spec before = @saved.coverage.downloads
   for at in reverse 0..@saved.coverage.downloads.size {
+    invariant at <= @saved.coverage.downloads.size
+    invariant every i in 0..at { identical(@saved.coverage.downloads[i], before[i]) }
+    invariant every rest in @saved.coverage.downloads[at..] {
+      any whole in before {
+        rest.is_rest_of(whole, renewed) and keeps_other_rows(@folder, rest, whole, renewed)
+      }
+    }
+
+    invariant every whole in before[at..] {
+      has_rest_of(@saved.coverage.downloads[at..], whole, renewed)
+    }
+
+    invariant @saved.next_segment >= old @saved.next_segment
+      and has_saved_only_below(@saved.next_segment)
+    invariant stays_sound(@folder, old @saved, @saved)
+
     older = @saved.coverage.downloads[at]
     left = planner.subtract(older.regions, renewed)
     kept: List<Segment> = if left.is_empty() {
@@ -547,6 +730,23 @@ fn Replica.expire_early(edit self, renewed: [Region]) {
     }
 
     @saved.coverage.shrink(at, left, kept)
+  }
+}
+
+spec fn keeps_other_rows(folder: Path, rest: Download, older: Download, renewed: [Region]) -> Bool {
+  every files: Files {
+    if folder_has(folder, files) and older.describes(files) {
+      every row: Row {
+        times_in(renewed, row) > 0
+          or times_stored(rest.segments, files, row) == times_stored(older.segments, files, row)
+      }
+    }
+  }
+}
+
+spec fn has_rest_of(downloads: [Download], older: Download, renewed: [Region]) -> Bool {
+  (any rest in downloads { rest.is_rest_of(older, renewed) }) or every row: Row {
+    times_in(older.regions, row) == 0 or times_in(renewed, row) > 0
   }
 }
 
@@ -675,6 +875,7 @@ pub fn Replica.expire(edit self, trust_clock: Bool) -> Int {
     @saved.coverage.has_queued(row) == (old @saved.coverage).has_queued(row)
   }
 
+  claim follow_the_same(@saved.coverage, old @saved.coverage)
   claim before catalog.make_room(_, in_use) {
     every download in old @saved.coverage.downloads {
       not download.is_fresh(old @now) or every segment in download.segments { in_use.has(segment) }

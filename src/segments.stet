@@ -3,7 +3,7 @@ import bytes { Bytes }
 import crc
 import io
 import ./ranges
-import ./region { Region, Row }
+import ./region { Region, Row, times_in }
 import ./values { Values }
 
 // A catalog's record of a segment. Its fields can't be set from outside, so there's no Segment
@@ -288,8 +288,36 @@ pub fn without_regions(
   segments: [Segment],
   unwanted: [Region],
 ) -> List<Segment> {
+  claim every files: Files {
+    if succeeds and folder_has(folder, files) and are_in_bounds(segments, files) {
+      are_in_bounds(result, files) and every row: Row {
+        times_stored(result, files, row)
+          == if times_in(unwanted, row) > 0 { 0 } else { times_stored(segments, files, row) }
+      }
+    }
+  }
+
+  claim next_number >= old next_number and has_saved_only_below(next_number)
+  claim if succeeds and are_numbered_below(segments, old next_number) {
+    are_numbered_below(result, next_number)
+  }
+
   var kept = List<Segment>()
-  for segment in segments {
+  for at, segment in segments {
+    invariant next_number >= old next_number and has_saved_only_below(next_number)
+    invariant every files: Files {
+      if folder_has(folder, files) and are_in_bounds(segments, files) {
+        are_in_bounds(kept, files) and every row: Row {
+          times_stored(kept, files, row)
+            == if times_in(unwanted, row) > 0 {
+              0
+            } else {
+              times_stored(segments[..at], files, row)
+            }
+        }
+      }
+    }
+
     nearby = unwanted.filter(piece => piece.overlaps(segment.bounds))
     if nearby.is_empty() {
       kept.push(segment)
