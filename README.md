@@ -40,6 +40,28 @@ A wider request now gets the local rows, and only the rest is queued.
       village=Bangula,Dolo date=2026-01-01..2026-02-28
     to fetch: nothing
 
+## The routine
+Follow your area once. That needs no connection.
+
+    $ remainder follow phone village=Dolo,Tengani
+    followed:
+      village=Dolo,Tengani
+
+Then sync at each connection. You leave with that area current, and held for a whole `--keep`.
+
+    $ remainder sync phone office
+    fetched 2 rows:
+      village=Dolo,Tengani
+    0 new, 0 changed, 0 gone
+
+The last line compares all the rows held just before with those held just after, by key.
+
+Whatever is followed and not held is always to fetch, with no query needed, and `cancel` doesn't
+change that. A `fetch` never downloads what's held. A `sync` does all that a fetch does, and in the
+same download renews whatever is followed, held and within its conditions. The old rows there give
+way at the moment when the new ones are safely stored, and their space is freed. The rest of an
+older download keeps its own expiry.
+
 ## Commands
 | Command | What it does |
 |-|-|
@@ -50,8 +72,11 @@ A wider request now gets the local rows, and only the rest is queued.
 | `clone MASTER REPLICA [--keep 14d]` | Makes an empty replica, whose downloads last that long. |
 | `plan REPLICA [CONDITION...]` | Shows the local and remaining pieces, and changes nothing. |
 | `query REPLICA [CONDITION...]` | Prints the local rows as CSV, by key, and queues the remainder. |
-| `fetch REPLICA MASTER [CONDITION...] [--trust-clock]` | Downloads the queue, or the part that meets the conditions. |
-| `status REPLICA` | Shows what's held, and exactly what remains to be fetched. |
+| `fetch REPLICA MASTER [CONDITION...] [--trust-clock]` | Downloads what's queued or followed and not held, or the part that meets the conditions. |
+| `follow REPLICA [CONDITION...]` | Adds a region to what's followed, and prints all of that. |
+| `unfollow REPLICA [CONDITION...]` | Takes a region out of it. What's held or queued stays so. |
+| `sync REPLICA MASTER [CONDITION...] [--trust-clock]` | Fetches, renews what's followed and held, and says what changed. |
+| `status REPLICA` | Shows what's held, exactly what remains to be fetched, and anything that's followed. |
 | `downloads REPLICA` | Lists each download, with its regions and when it expires. |
 | `cancel REPLICA [CONDITION...]` | Takes a region off the queue, or with no conditions, all of it. |
 | `expire REPLICA [--trust-clock]` | Frees the space of expired downloads, as a fetch also does. |
@@ -62,7 +87,7 @@ reader stops early, as `head` does. The exit code is then 141.
 
 An answer is *complete* when no piece remains. Each piece is as the master had it when that piece
 was fetched, less any rows that a later fetch found elsewhere. So a row that has since moved into a
-held region is missing from it, until that region expires and is fetched again.
+held region is missing from it, until that region is synced, or expires and is fetched again.
 
 A row has to meet all the conditions, so giving none means the whole table. A comma means "or":
 `village=Dolo,Bangula`. `!=` excludes: `pump!=Malda`. Numbers and dates have ranges, which include
@@ -71,7 +96,8 @@ comma and `\\` for a backslash, inside shell quotes. A character that can't be s
 its code in hex, as `\u{d}` for a carriage return. Pieces are printed in this same form.
 
 ## Refusals
-A command that's refused exits with 1, and changes nothing in the replica.
+A command that's refused exits with 1, and changes nothing in the replica. A sync is refused just as
+a fetch is.
 
 **An old copy of the master.** A copy is older if it has had fewer successful puts and deletes. A
 fetch refuses one that's older than the master was for any unexpired download, even if nothing is
@@ -97,28 +123,41 @@ commit can lose the catalog. On NFS or SMB, commands on different machines may n
 keep the master on a disk with a journal, and change it from one machine.
 
 A download whose file gives read errors is listed as to fetch while they last, and is held again
-once the card recovers. A `cancel` never gives it up. A fetch that downloads some region does: it
-queues it, and warns that it's "no longer held".
+once the card recovers. A `cancel` never gives it up. A fetch or a sync that downloads some region
+does: it queues it, and warns that it's "no longer held".
+
+Stores from earlier versions open, and their replicas follow nothing. But an earlier version can't
+read a replica once this one has saved it.
 
 With a million rows (50 MB of CSV), `put` takes about 2 s and fetching them all 0.5 s. An answer is
 held in memory: all million rows take 1 s and 300 MB, and one village's a few milliseconds. With
 hundreds of requests on three columns, planning takes under a second. Wide requests that cross each
 other in five columns make far more pieces: 150 can make 70,000, and then a query takes up to 8 s.
+A sync holds the files that it replaces in memory, to count its changes: renewing all million rows
+takes 1.5 s and 200 MB, and one village's 0.2 s.
 
 ## What's proved
-These hold for every row that the table could have, and not just those that it has.
+These hold for every row that the table could have, and not just those that it has. What's said of a
+fetch goes for a sync too, apart from the regions that it renews.
 - A plan's local and remaining pieces never overlap, and together equal the request.
 - A piece is local exactly where an unexpired download covers it, with or without rows. What the
-  planner lists for a fetch is exactly what's queued and not covered, with nothing in it twice.
+  planner lists for a fetch is exactly what's queued or followed and not covered, with nothing in it
+  twice.
 - Combining regions never adds, drops or repeats anything.
 - Queueing, canceling and recording a download each change the queue by just their own regions, and
   removing expired downloads doesn't change it.
 - Only a fetch records a download, and only if none of its reads or durable saves of rows failed.
 - A download has exactly the master's rows in its regions, however many files they take. Storing it
   takes from older downloads just the rows whose keys it has.
-- A fetch downloads all that's queued, not held and within its conditions. It downloads nothing
-  else, and drops no unexpired download, unless one of that download's files was found bad. It only
-  succeeds with the master that the replica was cloned from, or a copy of it.
+- A fetch downloads all that's queued or followed, not held and within its conditions. It downloads
+  nothing else, and drops no unexpired download, unless one of that download's files was found bad.
+  It only succeeds with the master that the replica was cloned from, or a copy of it.
+- `follow` and `unfollow` change what's followed by just their own region, and commit that. They
+  leave the downloads and the queue as they are. No other command changes what's followed.
+- After a sync succeeds, all that's followed within its conditions is held, with exactly the
+  master's rows there, and no older download covers any of it. The rest of each sound, unexpired
+  download stays held with its own dates, and loses only rows whose keys the new download has.
+- A sync commits once at most, and never commits the loss of renewed rows without their replacement.
 - Each put or delete that succeeds adds one to its master's count, and a download records that
   count. A fetch always refuses a copy whose count is below an unexpired download's, and calls no
   other copy older.
@@ -133,7 +172,7 @@ These hold for every row that the table could have, and not just those that it h
   expired region or a remaining piece.
 - Only `fetch` and `expire` delete a download for its date. Otherwise `query`, `cancel` and a fetch
   of nothing only drop one with a file that's missing or fails its checksum, and never for read
-  errors. The other commands commit nothing to a replica.
+  errors. Apart from `follow` and `unfollow`, the other commands commit nothing to a replica.
 - A query queues its remainder, and takes nothing off the queue. A fetch takes off only what it
   downloaded, and a cancel only what it names. Each has committed that before it reports success.
 - A commit removes no file of rows until its catalog is saved, and none that the catalog names. If
@@ -150,12 +189,14 @@ the answer is printed. A proof says what a call does if it finishes, and not tha
 
 ## What's only tested
 Random runs of commands are compared with a row-by-row model. They split downloads into several
-files, move the clock both ways, fetch from a second copy of the master, and flip, cut short, remove
-or make unreadable the replica's files. A script checks 500,000 rows.
+files, move the clock both ways, fetch and sync from a second copy of the master, and flip, cut
+short, remove or make unreadable the replica's files. A script checks 500,000 rows.
 - That no answer has a key twice, and that it's in the order of the keys.
 - That a missing, damaged or unreadable file is found, that its download is then set aside, and that
   `plan`, `status` and `cancel` show it as one to fetch. The I/O errors come from a fake, and not
   from a real card.
+- A sync's counts of new, changed and gone rows, that it frees the space of the rows that it
+  replaced, and that a download with no region left is no longer listed.
 - That each warning says whether the download is "no longer held", or only "isn't held for now".
 - That stores from before changes were counted still open.
 - That the command line passes the right regions, times and options to the proved parts, and that a

@@ -44,8 +44,9 @@ type Command =
   | clone(master: cli.File, replica: cli.File, Clone)  // make a replica that holds nothing yet
   | plan(replica: cli.File, conditions: List<Text>)  // show a request's local and remaining pieces
   | query(replica: cli.File, conditions: List<Text>)  // print the local rows, and queue the rest
-  | fetch(replica: cli.File, master: cli.File, conditions: List<Text>, Trust)  // download the queue
-  | follow(replica: cli.File, conditions: List<Text>)  // always fetch a region if it isn't held
+  // download what's missing
+  | fetch(replica: cli.File, master: cli.File, conditions: List<Text>, Trust)
+  | follow(replica: cli.File, conditions: List<Text>)    // always fetch a region if it isn't held
   | unfollow(replica: cli.File, conditions: List<Text>)  // stop following a region
   // fetch, and renew what's followed
   | sync(replica: cli.File, master: cli.File, conditions: List<Text>, Trust)

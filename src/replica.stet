@@ -619,6 +619,7 @@ pub fn Replica.fetch(
     fail e
   }
 
+  // The older downloads have lost the renewed regions, and no others.
   prove every older in old @saved.coverage.downloads {
     not older.is_fresh(@now) or was_faulty(older) or usable.has(older)
   }
