@@ -11,10 +11,11 @@ None.
 3. A region counts as held only once all its rows are safely stored, whenever the power or the
    connection fails.
 4. I'm never answered from a region that has expired.
-5. A local piece gives me the rows that the master had there when it was fetched, apart from any that
-   a later fetch or sync found had moved. I never get a row twice.
+5. A local piece gives me the rows that the master had there when it was fetched, apart from any
+   that a later fetch or sync found had moved. I never get a row twice.
 6. What I've queued stays queued until it's held, or I cancel it.
-7. A fetch or a sync never replaces or removes a held row on the word of an older copy of the master.
+7. A fetch or a sync never replaces or removes a held row on the word of an older copy of the
+   master.
 8. A refused fetch, sync or expire changes nothing in the replica.
 9. Canceling never costs me a download whose files are sound.
 10. After a sync succeeds, all that I follow within its conditions is held, and gives exactly the

@@ -1128,7 +1128,7 @@ fn with_busy_sync(limit: RowLimit = segments.rows_per_segment, scene: fn()) {
     start_following("village=Bangula")
     start_following("village=Ngabu id=5")
     _ = output_of("put office move.csv")
-    _ = output_of("delete office village=Ngabu")
+    _ = output_of("delete office id=5")
     ask("village='Nchalo Boma'")
     scene()
   })
@@ -1139,8 +1139,44 @@ const sync_state: List<Text> = ["status phone", "query phone village=Dolo,Bangul
 test "whatever fails, a sync leaves all that was held, or all of its result" with scenarios {
   set_time_limit(120s)
   limit: RowLimit = each(1, segments.rows_per_segment)
-  command = each("sync phone office", "sync phone office village=Ngabu")
-  with_busy_sync(limit, () => check_all_or_nothing(command, reads: sync_state))
+  with_busy_sync(limit, () => check_all_or_nothing("sync phone office", reads: sync_state))
+}
+
+// Errors can make a download outside its conditions unreadable, which has another result. The next
+// two tests have errors.
+test "wherever a sync with conditions is cut off, it's all done or not at all" with scenarios {
+  set_time_limit(120s)
+  limit: RowLimit = each(1, segments.rows_per_segment)
+  with_busy_sync(limit, () => {
+    check_all_or_nothing("sync phone office village=Ngabu", reads: sync_state, except: [:error])
+  })
+}
+
+test "a sync of another region gives up an unreadable download, as a fetch does" with scenarios {
+  with_busy_sync(1, () => {
+    set_fault("phone/rows-3", :other, times: 3)
+    expect run_command("sync phone office village=Ngabu") == CommandResult {
+      stdout: "fetched 0 rows:\n  id=5 village=Ngabu\n0 new, 0 changed, 1 gone\n",
+      stderr: "remainder: rows-3 can't be read, so its download is no longer held\n",
+    }
+
+    expect output_of("status phone")
+      .starts_with("held:\n  village=Dolo,Ngabu\nto fetch:\n  village='Bangula,Nchalo Boma'\n")
+  })
+}
+
+test "whatever fails, a sync that downloads no rows removes all that are gone, or none"
+    with scenarios {
+  set_time_limit(120s)
+  with_replica(1, () => {
+    hold("village=Dolo")
+    start_following("village=Dolo,Bangula")
+    _ = output_of("delete office village=Dolo")
+    check_all_or_nothing("sync phone office village=Dolo", reads: [
+      "status phone",
+      "query phone village=Dolo",
+    ])
+  })
 }
 
 test "a sync that loses the master, or is given an old copy, changes no file" with scenarios {
