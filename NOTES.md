@@ -1,7 +1,11 @@
 # Notes
 
 ## Open questions
-None.
+- Is it enough that `--max-rows` limits the rows that the replica takes? The master is only a
+  directory, with no index by key. To find the first rows and count the rest, the fetch reads the
+  same files of the master as a plain fetch, once each. So if it's those reads that the bundle pays
+  for, as with a master that's mounted over the phone's link, the option saves no data. That would
+  take a program at the master's end. Conditions do cut down the files that are read.
 
 ## Rules that must always hold
 1. Every row that I ask for is in exactly one piece, local or remaining, and no piece has a row that
@@ -23,9 +27,12 @@ None.
 11. However a sync fails or is cut off, I hold either all that I held before or all of its result. I
     never get a gap, a mix, or a row twice.
 12. What I follow is always either held or listed as to fetch, until I unfollow it.
+13. A fetch never downloads more rows than its `--max-rows`.
+14. While the master is unchanged and nothing expires, repeating such a fetch until there's nothing
+    to fetch leaves me with the same rows as one plain fetch, and downloads no row twice.
 
 ## Other rules
-- What these rules say of a fetch goes for a sync too.
+- What these rules say of a fetch goes for a sync too, apart from `--max-rows`.
 - A download expires exactly `--keep` after its fetch began. The master's changes in a held region
   aren't seen until it expires or is renewed, so a row that moves into it is missing from it. If
   that row left a renewed region, the sync counts it as gone.
@@ -47,7 +54,13 @@ None.
 - Expiry goes by the clock alone, so setting it back revives a download that hasn't been deleted.
   What's asked for while a download is wrongly taken as expired stays queued, unlisted while it's
   held, and is fetched once it really expires.
-- A fetch is all or nothing. On a poor connection, give it conditions, and fetch a part at a time.
+- A fetch is all or nothing. On a poor connection, give it conditions or `--max-rows`, and fetch a
+  part at a time.
+- A fetch that `--max-rows` cuts short holds its pieces up to the last key that it took, as in
+  `id=..5`. Texts have no ranges, so with a text key it holds in each piece just the keys that it
+  took there, by name. The rest stays queued or followed, as it was.
+- The rows left are only those within the fetch's conditions. A fetch that starts again on a full
+  disk has its whole `--max-rows` again, since it kept none of the rows.
 - A command that runs out of room gives back the space that it took. A fetch then does what `expire`
   does, and starts again if a download had expired. `expire` works even on a full disk, if it can
   free enough room for the catalog.
