@@ -7,6 +7,7 @@ import ./catalog
 import ./conditions
 import ./coverage
 import ./master
+import ./portion { MaxRows }
 import ./replica
 import ./report
 import ./row_csv
@@ -45,7 +46,7 @@ type Command =
   | plan(replica: cli.File, conditions: List<Text>)  // show a request's local and remaining pieces
   | query(replica: cli.File, conditions: List<Text>)  // print the local rows, and queue the rest
   // download what's missing
-  | fetch(replica: cli.File, master: cli.File, conditions: List<Text>, Trust)
+  | fetch(replica: cli.File, master: cli.File, conditions: List<Text>, Fetch)
   | follow(replica: cli.File, conditions: List<Text>)    // always fetch a region if it isn't held
   | unfollow(replica: cli.File, conditions: List<Text>)  // stop following a region
   // fetch, and renew what's followed
@@ -63,7 +64,13 @@ data Trust {
   trust_clock: Bool,  // believe the clock, and delete any download that's dated far ahead of it
 }
 
+data Fetch {
+  max_rows: MaxRows?,  // take only the first N rows by key, and leave the rest for later
+  trust_clock: Bool,   // believe the clock, and delete any download that's dated far ahead of it
+}
+
 Command is cli.Cli
+Fetch is cli.Cli { max_rows as "--max-rows N" }
 
 type Lifetime = Duration where it > 0s, "has to be more than 0"
 type SomeWords = List<Text> where it.size > 0
@@ -88,8 +95,14 @@ fn run(command: Command, limit: RowLimit) -> Reply {
     :clone(source, folder, options) => clone(source.path(), folder.path(), options.keep)
     :plan(folder, words) => plan(folder.path(), words)
     :query(folder, words) => query(folder.path(), words)
-    :fetch(folder, source, words, options) =>
-      fetch(:fetch, folder.path(), source.path(), words, limit, options.trust_clock)
+    :fetch(folder, source, words, options) => fetch(
+      :fetch(options.max_rows),
+      folder.path(),
+      source.path(),
+      words,
+      limit,
+      options.trust_clock,
+    )
     :follow(folder, words) => follow(folder.path(), words)
     :unfollow(folder, words) => unfollow(folder.path(), words)
     :sync(folder, source, words, options) =>
@@ -185,7 +198,7 @@ fn fetch_once(
   part = conditions.parse(store.layout(), words)
   fetched = store.fetch(mode, master.open_to_read(master_folder), part, limit, trust_clock)
     else return Reply { output: "nothing to fetch\n" }
-  Reply { output: report.fetched(store.layout(), fetched.download, fetched.counts) }
+  Reply { output: report.fetched(store.layout(), fetched) }
 }
 
 fn follow(folder: Path, words: [Text]) -> Reply {

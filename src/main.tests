@@ -340,7 +340,7 @@ test "`--trust-clock` is the way out after a fetch under a fast clock" with scen
 }
 
 test "a fetch checks for another master, then the clock, then an older copy" with scenarios {
-  command = each("fetch", "sync")
+  command = each("fetch", "fetch --max-rows 1", "sync")
   with_replica(() => {
     _ = output_of("create other id:number village:text pump:text date:date")
     copy_store("office", "stick")
@@ -1215,6 +1215,132 @@ test "a sync and another command at once act as if one ran after the other" (oth
     with scenarios {
   set_time_limit(120s)
   with_busy_sync(() => check_concurrent("sync phone office", other.arguments, sync_state))
+}
+
+// ## Fetching some of the rows
+fn fetch_at_most(max_rows: Int, more: Str = "") -> Text {
+  output_of("fetch phone office --max-rows {max_rows} {more}")
+}
+
+test "a fetch whose rows fit in `--max-rows` takes all its regions" with scenarios {
+  with_machine(segments.rows_per_segment, () => {
+    wanted = "2,Dolo\n3,Bangula\n5,Dolo\n8,Bangula\n10,Dolo\n"
+    expect output_of("create office id:number village:text") == ""
+    expect output_of("put office -", "id,village\n1,Nsanje\n{wanted}")
+      == "added 6 rows, replaced 0\n"
+    expect output_of("clone office phone") == ""
+    expect output_of("follow phone village=Dolo,Bangula,Tengani")
+      == "followed:\n  village=Bangula,Dolo,Tengani\n"
+    expect run_command("fetch phone office --max-rows 0")
+      == refusal(2, "--max-rows: has to be 1 or more (see --help)")
+    expect output_of("fetch phone office village=Dolo,Tengani --max-rows 3")
+      == "fetched 3 rows:\n  village=Dolo,Tengani\n"
+    expect fetch_at_most(4, "--trust-clock") == "fetched 2 rows:\n  village=Bangula\n"
+    expect output_of("query phone village=Bangula,Dolo,Tengani") == "id,village\n{wanted}"
+    expect fetch_at_most(1) == "nothing to fetch\n"
+    ask("village=Ngabu")
+    expect fetch_at_most(Int.max_value()) == "fetched 0 rows:\n  village=Ngabu\n"
+  })
+}
+
+test "`--max-rows` needs a whole number from 1 up, and isn't for `sync`" with scenarios {
+  (command, count) = each(
+    ("fetch", ""),
+    ("fetch", "-1"),
+    ("fetch", "1.5"),
+    ("fetch", "1,000"),
+    ("fetch", "few"),
+    ("sync", "1"),
+  )
+  with_replica(() => {
+    ask("")
+    before = files_in("phone")
+    ended = run_command("{command} phone office --max-rows {count}")
+    expect (ended.exit_code, ended.stdout) == (2, "") and ended.stderr.contains("--max-rows")
+    expect files_in("phone") == before
+  })
+}
+
+test "a fetch takes the first rows by key, and the next carries on" with scenarios {
+  with_replica(each(1, segments.rows_per_segment), () => {
+    ask("pump!=Malda")
+    expect fetch_at_most(1) == "fetched 1 row:\n  id=..1 pump!=Malda\n2 rows left\n"
+    expect run_command("query phone pump!=Malda") == CommandResult {
+      exit_code: 3,
+      stdout: header + row_1,
+      stderr: "incomplete, and queued:\n  id=2.. pump!=Malda\n",
+    }
+
+    _ = tasks.sleep(24h)
+    expect fetch_at_most(1) == "fetched 1 row:\n  id=2..3 pump!=Malda\n1 row left\n"
+    expect output_of("downloads phone")
+      == "1 row fetched 2027-03-01T09:00Z, expires 2027-03-15T09:00Z:\n  id=..1 pump!=Malda\n"
+        + "1 row fetched 2027-03-02T09:00Z, expires 2027-03-16T09:00Z:\n  id=2..3 pump!=Malda\n"
+    expect output_of("fetch phone office") == "fetched 1 row:\n  id=4.. pump!=Malda\n"
+    expect output_of("status phone") == "held:\n  pump!=Malda\nto fetch: nothing\n"
+  })
+}
+
+test "the rows left are those within the conditions, and aren't queued if they weren't"
+    with scenarios {
+  with_replica(() => {
+    _ = output_of("put office -", rows_in_ngabu(2250))
+    start_following("")
+    expect fetch_at_most(1000, "village=Ngabu")
+      == "fetched 1,000 rows:\n  id=..1004 village=Ngabu\n1,250 rows left\n"
+    _ = output_of("unfollow phone")
+    expect output_of("status phone") == "held:\n  id=..1004 village=Ngabu\nto fetch: nothing\n"
+  })
+}
+
+test "`--max-rows` goes by a query's order, whatever the key's kind" with scenarios {
+  (kind, keys, taken, rest) = each(
+    ("number", ["-9223372036854775808", "9", "10"], "key=..9", "key=10.."),
+    ("date", ["0000-01-01", "9999-12-30", "9999-12-31"], "key=..9999-12-30", "key=9999-12-31"),
+    ("text", ["10", "9", "90"], "key=10,9", "key!=10,9"),
+    ("text", ["", "Z", "a"], "key=,Z", "key!=,Z"),
+    ("text", ["e", "z", "é"], "key=e,z", "key!=e,z"),
+  )
+  with_machine(segments.rows_per_segment, () => {
+    (first, last) = ("key,village\n{keys[0]},Ngabu\n{keys[1]},Dolo\n", "{keys[2]},Bangula\n")
+    _ = output_of("create office key:{kind} village:text")
+    _ = output_of("put office -", first + last)
+    _ = output_of("clone office phone")
+    ask("")
+    expect fetch_at_most(2) == "fetched 2 rows:\n  {taken}\n1 row left\n"
+    expect output_of("query phone {taken}") == first
+    expect fetch_at_most(2) == "fetched 1 row:\n  {rest}\n"
+    expect output_of("query phone") == first + last
+    expect output_of("status phone") == "held:\n  (the whole table)\nto fetch: nothing\n"
+  })
+}
+
+test "with a text key, each piece names just the keys that were taken from it" with scenarios {
+  with_machine(segments.rows_per_segment, () => {
+    _ = output_of("create office id:text village:text pump:text date:date")
+    _ = output_of("put office -", header + row_1 + row_2 + row_3 + row_4)
+    _ = output_of("clone office phone")
+    for request in ["village=Dolo pump=Malda", "village=Bangula pump=Afridev", "pump=Climax"] {
+      ask(request)
+    }
+
+    expect fetch_at_most(2)
+      == "fetched 2 rows:\n  id=2 village=Dolo pump=Malda\n  id=3 village=Bangula pump=Afridev\n"
+        + "1 row left\n"
+  })
+}
+
+test "a row that moved stays where it was held until a fetch reaches it" with scenarios {
+  with_replica(() => {
+    hold("village=Bangula")
+    moved_row_3 = row_3.replace("Bangula", "Dolo")
+    _ = output_of("put office -", header + moved_row_3)
+    ask("village=Dolo")
+    _ = fetch_at_most(2)
+    expect run_command("query phone village=Bangula,Dolo").stdout == header + row_1 + row_2 + row_3
+    _ = fetch_at_most(2)
+    expect output_of("query phone village=Bangula,Dolo") == header + row_1 + row_2 + moved_row_3
+  })
 }
 
 // ## A model

@@ -7,13 +7,14 @@ import ./changes { Changes }
 import ./coverage { Coverage, Download, times_fresh }
 import ./master { Master }
 import ./planner { Plan }
+import ./portion { MaxRows }
 import ./region { Region, Row, times_in }
 import ./schema { Schema, key_column }
 import ./segments {
   Fault, Files, RowLimit, Segment, are_in_bounds, are_numbered_below, folder_has,
   has_saved_only_below, times_stored,
 }
-import ./transfer { copy_rows, has_key, times_offered }
+import ./transfer { copy_first_rows, copy_rows, has_key, times_offered }
 import ./values { Value }
 
 data ReplicaCatalog {
@@ -401,15 +402,16 @@ pub table Refusal | message: Str {
 
 spec fn has_touched_no_file() -> Bool { io.save never called and io.remove never called }
 
-// A sync is a fetch that also renews what's followed and held.
-pub type Mode = fetch | sync
+// A sync is a fetch that also renews what's followed and held. It can't stop short, since the rows
+// that it renews have to be replaced.
+pub type Mode = fetch(max_rows: MaxRows?) | sync
 
 spec fn renews(mode: Mode, state: Coverage, part: Region, row: Row) -> Bool {
   mode is :sync and part.has(row) and state.follows(row)
 }
 
-// Only a sync counts its changes.
-pub data Fetched { download: Download, counts: Changes? }
+// Only a sync counts its changes, and only `max_rows` leaves rows.
+pub data Fetched { download: Download, counts: Changes?, rows_left: Int }
 
 // Downloads what's to fetch in this part of the table. Returns none if there's nothing to download.
 pub fn Replica.fetch(
@@ -422,7 +424,7 @@ pub fn Replica.fetch(
 ) -> Fetched? {
   // A region is held only after the whole of its download has succeeded.
   claim before Coverage.record(_, recorded) {
-    last Replica.download returned stored and identical(recorded, stored)
+    last Replica.download returned stored and identical(recorded, stored.0)
   }
 
   // The download has each row that the master has in its regions, as often, and no others.
@@ -527,7 +529,7 @@ pub fn Replica.fetch(
   claim every row: Row {
     if succeeds and part.has(row) and (old @saved.coverage).follows(row) {
       (result is some(Fetched { download, .. }) and times_in(download.regions, row) > 0)
-        or (mode is :fetch and (old @saved.coverage).holds(row, @now))
+        or (mode is :fetch(_) and (old @saved.coverage).holds(row, @now))
     }
   }
 
@@ -605,14 +607,14 @@ pub fn Replica.fetch(
   spec usable = @saved.coverage
   fetched = {
     @expire_early(renewed)
-    download = @download(source, regions, limit)
+    (download, rows_left) = @download(mode, source, regions, limit)
     counts: Changes? = if mode is :sync {
       changes.between(@folder, held_before, @segments_in_use() + download.segments)
     } else {
       none
     }
 
-    Fetched { download, counts }
+    Fetched { download, counts, rows_left }
   } catch e {
     warn_of_unreadable(checked.unreadable_files, is_given_up: false)
     catalog.abandon(@folder, first_new)
@@ -625,7 +627,7 @@ pub fn Replica.fetch(
   }
 
   prove every older in usable.downloads { has_rest_of(@saved.coverage.downloads, older, renewed) }
-  prove if mode is :fetch { are_rewrites(@saved.coverage.downloads, usable.downloads) }
+  prove if mode is :fetch(_) { are_rewrites(@saved.coverage.downloads, usable.downloads) }
   prove every row: Row {
     (times_in(renewed, row) > 0) == renews(mode, old @saved.coverage, part, row)
   }
@@ -751,10 +753,17 @@ spec fn has_rest_of(downloads: [Download], older: Download, renewed: [Region]) -
   }
 }
 
-// Stores the regions' rows, which don't count until they're recorded and committed.
-fn Replica.download(edit self, source: Master, regions: [Region], limit: RowLimit) -> Download {
+// Stores the regions' rows, which don't count until they're recorded and committed. Also returns
+// how many rows it left.
+fn Replica.download(
+  edit self,
+  mode: Mode,
+  source: Master,
+  regions: [Region],
+  limit: RowLimit,
+) -> (Download, Int) {
   claim if succeeds { segments.save never failed and Segment.read never failed }
-  claim if succeeds { identical(result.regions, regions) }
+  claim if succeeds and result.1 == 0 { identical(result.0.regions, regions) }
   claim if succeeds {
     are_rewrites(@saved.coverage.downloads, old @saved.coverage.downloads)
   }
@@ -762,9 +771,9 @@ fn Replica.download(edit self, source: Master, regions: [Region], limit: RowLimi
   claim every master_files: Files {
     every files: Files {
       if succeeds and source.has_files(master_files) and folder_has(@folder, files) {
-        result.describes(files) and every row: Row {
-          times_stored(result.segments, files, row)
-            == times_offered(source.segments(), master_files, regions, row)
+        result.0.describes(files) and every row: Row {
+          times_stored(result.0.segments, files, row)
+            == times_offered(source.segments(), master_files, result.0.regions, row)
         }
       }
     }
@@ -776,7 +785,7 @@ fn Replica.download(edit self, source: Master, regions: [Region], limit: RowLimi
       every at, older in old @saved.coverage.downloads {
         every row: Row {
           times_stored(@saved.coverage.downloads[at].segments, files, row)
-            == if row.get(key_column) is some(key) and has_key(result.segments, files, key) {
+            == if row.get(key_column) is some(key) and has_key(result.0.segments, files, key) {
               0
             } else {
               times_stored(older.segments, files, row)
@@ -788,18 +797,25 @@ fn Replica.download(edit self, source: Master, regions: [Region], limit: RowLimi
 
   claim if succeeds {
     stays_sound(@folder, old @saved, @saved)
-      and are_numbered_below(result.segments, @saved.next_segment)
+      and are_numbered_below(result.0.segments, @saved.next_segment)
   }
 
-  copied = copy_rows(source, regions, @folder, edit @saved.next_segment, limit)
+  copied = if mode is :fetch(some(max_rows)) {
+    copy_first_rows(source, regions, max_rows, @folder, edit @saved.next_segment, limit)
+  } else {
+    copy_rows(source, regions, @folder, edit @saved.next_segment, limit)
+  }
+
   @remove_older_copies(copied.keys)
-  Download {
-    regions,
+  download = Download {
+    regions: copied.regions,
     fetched_at: @now,
     expires_at: @now + @saved.lifetime,
     segments: copied.segments,
     master_change_count: source.change_count(),
   }
+
+  (download, copied.rows_left)
 }
 
 // A row that was corrected in the master can move from a region that's held to one that's being

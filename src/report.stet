@@ -5,6 +5,7 @@ import ./conditions
 import ./coverage { Coverage, Download }
 import ./planner { Plan }
 import ./region { Region }
+import ./replica { Fetched }
 import ./schema { Schema }
 import ./segments
 
@@ -21,8 +22,10 @@ pub fn status(layout: Schema, state: Coverage, now: Moment) -> Text {
 
 pub fn followed(layout: Schema, regions: [Region]) -> Text { section(layout, "followed", regions) }
 
-pub fn fetched(layout: Schema, download: Download, counts: Changes?) -> Text {
+pub fn fetched(layout: Schema, outcome: Fetched) -> Text {
+  Fetched { download, counts, rows_left } = outcome
   text = section(layout, "fetched {rows(segments.row_count(download.segments))}", download.regions)
+  if rows_left > 0 { return "{text}{rows(rows_left)} left\n" }
   Changes { new, changed, gone } = counts else return text
   "{text}{new} new, {changed} changed, {gone} gone\n"
 }

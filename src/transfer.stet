@@ -1,5 +1,6 @@
 // Copies the rows of some regions from a master into a replica's folder.
 import ./master { Master }
+import ./portion { MaxRows, Portion }
 import ./region { Region, Row, times_in }
 import ./schema { key_column }
 import ./segments {
@@ -19,7 +20,7 @@ pub spec fn has_key(stored: [Segment], files: Files, key: Value) -> Bool {
   }
 }
 
-pub data Copied { segments: List<Segment>, keys: Set<Value> }
+pub data Copied { regions: List<Region>, segments: List<Segment>, keys: Set<Value>, rows_left: Int }
 
 // Saves the rows in new segments, a few at a time, so that they needn't all be in memory.
 pub fn copy_rows(
@@ -107,5 +108,20 @@ pub fn copy_rows(
   }
 
   if not rows.is_empty() { saved.push(segments.save(folder, edit next_segment, rows)) }
-  Copied { segments: saved, keys }
+  Copied { regions, segments: saved, keys, rows_left: 0 }
+}
+
+// The same for just the rows that come first by key, which aren't known until all have been seen.
+pub fn copy_first_rows(
+  source: Master,
+  wanted: [Region],
+  max_rows: MaxRows,
+  folder: Path,
+  edit next_segment: Int,
+  limit: RowLimit,
+) -> Copied {
+  Portion { regions, rows, rows_left } = portion.read_first(source, wanted, max_rows)
+  saved = segments.save_all(folder, edit next_segment, rows, limit)
+  keys = Set.of(rows.map(row => copy row[key_column]))
+  Copied { regions, segments: saved, keys, rows_left }
 }
