@@ -61,6 +61,7 @@
   took there, by name. The rest stays queued or followed, as it was.
 - The rows left are only those within the fetch's conditions. A fetch that starts again on a full
   disk has its whole `--max-rows` again, since it kept none of the rows.
+- Like any number here, `--max-rows` has to be less than 2^63.
 - A command that runs out of room gives back the space that it took. A fetch then does what `expire`
   does, and starts again if a download had expired. `expire` works even on a full disk, if it can
   free enough room for the catalog.
@@ -92,6 +93,7 @@
 - Conditions that no row could meet, such as `id=1 id=2`, have a complete, empty answer. A range
   that ends before it starts is a mistake.
 - Regions aren't always combined into the fewest possible. From about a thousand pieces, only those
-  that line up exactly may be joined, even if together they make the whole table.
+  that line up exactly may be joined, even if together they make the whole table. So it is with
+  fewer pieces, if they name thousands of text keys.
 - `create` and `clone` need a directory that's new or empty. Any file there named `rows-` and
   digits is the store's, and is removed if it isn't in use.

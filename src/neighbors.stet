@@ -1,10 +1,14 @@
 // Combines neighboring regions.
 import ./region { Region, Row, times_in }
+import ./schema { key_column }
 import ./values { Values }
 
 // Reslicing can multiply the pieces with each column, and it only makes a list tidier. So it stops
 // after looking at this many, which takes about a tenth of a second.
 const reslicing_budget = 500_000
+
+// In a longer list than this, each key counts as a piece.
+const max_free_keys = 32
 
 // Returns the same rows in fewer regions, if it can.
 pub fn combine(take regions: List<Region>) -> List<Region> {
@@ -35,13 +39,24 @@ fn reslice(regions: [Region], column: Int, edit budget: Int) -> List<Region>? {
       times_in(left, row) + times_in(slices, row) == times_in(regions, row)
     }
 
-    budget -= left.size
+    taken = unbroken_values(left, column)
+    budget -= left.sum(piece => 1 + cost_of_keys(piece.columns[key_column]))
+    if column == key_column { budget -= left.size * cost_of_keys(taken) }
     if budget < 0 { return none }
-    slice = take_slice(edit left, column, unbroken_values(left, column))
+    slice = take_slice(edit left, column, taken)
     slices.append(try reslice(slice, column + 1, edit budget))
   }
 
   join_neighbors(slices)
+}
+
+// A fetch with `--max-rows` can leave thousands of text keys in a piece, and each slice copies
+// them.
+fn cost_of_keys(keys: Values) -> Int {
+  match keys {
+    :only(texts) | :all_but(texts) if texts.size > max_free_keys => texts.size
+    else => 0
+  }
 }
 
 // Returns some of the first region's values in this column, such that each region has all of them

@@ -1,3 +1,4 @@
+import ./ranges
 import ./samples { block }
 
 test "four quarters combine into one region, even if a corner comes second" {
@@ -23,4 +24,15 @@ test "a pinwheel combines, though no two of its pieces are neighbors" {
 
   var small_budget = 10
   expect reslice(pinwheel, 0, edit small_budget) is none
+}
+
+test "long lists of text keys use up the budget before they're copied" {
+  (key_count, fits) = each((max_free_keys / 10, true), (200, false))
+  pieces = List.filled_by(10, day => {
+    keys = Set.of(List.filled_by(key_count, i => "{day}-{i}"))
+    Region { columns: [:all_but(keys), :numbers(ranges.between(day, day))] }
+  })
+
+  var budget = 10_000
+  expect (reslice(pieces, 0, edit budget) is not none) == fits
 }
