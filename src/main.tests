@@ -891,6 +891,7 @@ table Concurrent | arguments: Str {
   delete         | "delete office village=Bangula"
   select         | "select office"
   fetch          | "fetch phone office"
+  fetch_some     | "fetch phone office --max-rows 1"
   query          | "query phone pump=Afridev"
   cancel         | "cancel phone village=Bangula"
   expire         | "expire phone"
@@ -1343,13 +1344,20 @@ test "a row that moved stays where it was held until a fetch reaches it" with sc
   })
 }
 
+test "whatever fails, a fetch holds all of its first rows or none" with scenarios {
+  set_time_limit(120s)
+  with_busy_replica(
+    () => check_all_or_nothing("fetch phone office --max-rows 1", reads: replica_state)
+  )
+}
+
 // ## A model
 // It knows nothing of regions: it keeps a note for each row that the table could have.
 type Small = Int where 1 <= it <= 3
 
 type Id = Int where 1 <= it <= 6
 
-data Cell { id: Id, village: Int, day: Int }
+data Cell { id: Int, village: Int, day: Int }
 
 fn Cell.line(self) -> Text { "{@id},v{@village},2026-01-0{@day}\n" }
 
@@ -1358,10 +1366,11 @@ fn Cell.row(self) -> region.Row { [:number(@id), :text("v{@village}"), :number(2
 
 fn csv_of(cells: [Cell]) -> Text { "id,village,date\n{cells.map(cell => cell.line()).join("")}" }
 
-// Conditions only name 1 to 3, so the cells beyond those stand for all the other values.
+// Conditions only name 1 to 3, so the cells beyond those stand for all the other values. A fetch
+// can stop at any id, so 0 stands for those before the first row.
 fn all_cells() -> List<Cell> {
   var cells = List<Cell>()
-  for id in 1..=6 {
+  for id in 0..=6 {
     for village in 1..=4 {
       for day in 0..=4 { cells.push(Cell { id, village, day }) }
     }
@@ -1434,6 +1443,8 @@ type Step =
   | query(Request)
   | fetch(Request, trust_clock: Bool)
   | query_and_fetch(Request, trust_clock: Bool)
+  | fetch_some(Source, Request, max_rows: Small, trust_clock: Bool)
+  | query_and_fetch_some(Request, max_rows: Small)
   | copy_to_stick
   | query_and_fetch_from_stick(Request, trust_clock: Bool)
   | cancel(Request)
@@ -1589,9 +1600,11 @@ fn Model.fetch(
   request: [Condition],
   trust_clock: Bool,
   is_sync: Bool = false,
+  max_rows: Int? = none,
 ) {
   verb = if is_sync { "sync" } else { "fetch" }
-  command = "{verb} phone {source.name} {words_of(request)} {clock_option(trust_clock)}"
+  var command = "{verb} phone {source.name} {words_of(request)} {clock_option(trust_clock)}"
+  if max_rows is some(most) { command += " --max-rows {most}" }
   if @is_clock_behind() and not trust_clock { return expect_refused(command, clock_behind) }
   offered = if source is :office { copy @office } else { copy @stick }
   puts_and_deletes = offered.puts_and_deletes
@@ -1600,7 +1613,15 @@ fn Model.fetch(
   }
 
   missing = @as_seen([]).to_fetch(request)
-  cells = cells_in(request).filter(cell => missing.has(cell) or (is_sync and @followed.has(cell)))
+  var cells =
+    cells_in(request).filter(cell => missing.has(cell) or (is_sync and @followed.has(cell)))
+  var rows = cells.filter(cell => offered.rows.get(cell.id) == cell), left_line = ""
+  if max_rows is some(most) and rows.size > most {
+    left_line = "{report.rows(rows.size - most)} left"
+    rows.truncate(most)
+    cells.retain(cell => cell.id <= rows[most - 1].id)
+  }
+
   (is_download, held_before) = (not cells.is_empty(), @held_rows())
   output = @output_of(command, [], is_download)
   _ = @drop_expired()
@@ -1611,7 +1632,6 @@ fn Model.fetch(
     return
   }
 
-  rows = cells.filter(cell => offered.rows.get(cell.id) == cell)
   expect output.starts_with("fetched {report.rows(rows.size)}:")
   for edit older in @downloads {
     older.rows.retain(kept => rows.all(row => row.id != kept.id))
@@ -1625,7 +1645,7 @@ fn Model.fetch(
   for cell in cells { @queued.swap_remove(cell) }
   @downloads.push(ModelDownload { cells, rows, day: @today, puts_and_deletes })
   last_lines = output.lines()[1..].filter(line => not line.starts_with("  ")).join("\n")
-  expect last_lines == if is_sync { changes_line(held_before, @held_rows()) } else { "" }
+  expect last_lines == if is_sync { changes_line(held_before, @held_rows()) } else { left_line }
 }
 
 fn Model.held_rows(self) -> List<Cell> {
@@ -1747,6 +1767,13 @@ fn Model.take_step(edit self, step: Step) {
       @query(request)
       @fetch(:office, [], trust_clock)
     }
+    :fetch_some(source, request, max_rows, trust_clock) =>
+      @fetch(source, request, trust_clock, max_rows: max_rows)
+    :query_and_fetch_some(request, max_rows) => {
+      @query(request)
+      @fetch(:office, [], trust_clock: true, max_rows: max_rows)
+      @check_downloads()
+    }
     :copy_to_stick => {
       copy_store("office", "stick")
       @stick = @office
@@ -1820,4 +1847,59 @@ test "any run of commands matches the model" (
     for step in steps { model.take_step(step) }
     model.query([])
   })
+}
+
+test "repeated fetches give the rows of one plain fetch, in order, and none twice" (
+  limit: Limit,
+  kind: schema.Kind,
+  places: [(Small, Small); 12],
+  requests: [Request; 3],
+  max_rows: Small,
+) with scenarios {
+  set_time_limit(120s)
+  with_machine(limit.rows, () => {
+    _ = output_of("create office key:{kind.name} id:number village:text date:date")
+    lines = List.filled_by(12, i => {
+      cell = Cell { id: i % 4, village: places[i].0, day: places[i].1 }
+      "{kind.write(:number(i - 1))},{cell.line()}"
+    })
+
+    _ = output_of("put office -", "key,id,village,date\n{lines.join("")}")
+    for name in ["phone", "tablet"] {
+      _ = output_of("clone office {name}")
+      _ = run_command("query {name} {words_of(requests[0])} id=0,1")
+      _ = output_of("fetch {name} office")
+      _ = run_command("query {name} {words_of(requests[1])}")
+      _ = output_of("follow {name} {words_of(requests[2])}")
+    }
+
+    _ = output_of("fetch tablet office")
+    (held_before, wanted) = (rows_held_in("phone"), rows_held_in("tablet"))
+    var left = wanted.filter(row => not held_before.has(row))
+    loop {
+      output = fetch_at_most(max_rows)
+      if output == "nothing to fetch\n" { break }
+      taken = min(left.size, max_rows)
+      left.remove_range(0, taken)
+      expect output.starts_with("fetched {report.rows(taken)}:")
+      expect rows_held_in("phone") == wanted.filter(row => not left.has(row))
+      if left.is_empty() {
+        expect not output.contains("left") and fetch_at_most(max_rows) == "nothing to fetch\n"
+      } else {
+        expect output.ends_with("\n{report.rows(left.size)} left\n")
+      }
+    }
+
+    expect left.is_empty()
+    for request in requests[1..] {
+      expect output_of("query phone {words_of(request)}")
+        == output_of("query tablet {words_of(request)}")
+    }
+  })
+}
+
+// It asks a copy, since a query would queue the rest of the table.
+fn rows_held_in(folder: Str) -> List<Text> {
+  copy_store(folder, "spare")
+  run_command("query spare").stdout.lines()[1..].map(line => "{line}")
 }
