@@ -97,6 +97,12 @@ pub fn Master.rows_in(self, segment: Segment, regions: [Region]) -> List<Row> {
     }
   }
 
+  claim every files: Files {
+    if succeeds and @has_files(files) and @saved.segments.has(segment) {
+      result.size == segment.rows(files).count(row => times_in(regions, row) > 0)
+    }
+  }
+
   nearby = regions.filter(piece => piece.overlaps(segment.bounds))
   prove every row: Row {
     if segment.bounds.has(row) {
@@ -116,7 +122,23 @@ pub fn Master.rows_in(self, segment: Segment, regions: [Region]) -> List<Row> {
 
   if nearby.is_empty() { return [] }
   var rows = segment.read(@folder)
+  spec stored = rows
   rows.retain(row => nearby.any(piece => piece.has(row)))
+  prove rows.size == stored.count(row => nearby.any(piece => piece.has(row)))
+  prove every files: Files {
+    if @has_files(files) and @saved.segments.has(segment) {
+      rows.size == segment.rows(files).count(row => times_in(regions, row) > 0)
+    }
+  } by {
+    prove identical(stored, segment.rows(files))
+    prove every row in stored { segment.bounds.has(row) }
+    count_same(
+      stored,
+      row => nearby.any(piece => piece.has(row)),
+      row => times_in(regions, row) > 0,
+    )
+  }
+
   rows
 }
 

@@ -2,8 +2,10 @@
 import ./master { Master }
 import ./neighbors
 import ./ranges
-import ./region { Region, Row }
+import ./region { Region, Row, times_in }
 import ./schema { key_column }
+import ./segments { Files, Segment }
+import ./transfer { times_offered }
 import ./values { Value, Values }
 
 pub type MaxRows = Int where it >= 1, "has to be 1 or more"
@@ -15,9 +17,64 @@ pub data Portion { regions: List<Region>, rows: List<Row>, rows_left: Int }
 // Takes the rows of these regions that come first by key. It goes through the master just once,
 // since that may be at the end of a slow link, and keeps about twice `max_rows` in memory.
 pub fn read_first(source: Master, wanted: [Region], max_rows: MaxRows) -> Portion {
+  claim if succeeds { result.rows.size <= max_rows and result.rows_left >= 0 }
+  claim if succeeds and result.rows_left == 0 { identical(result.regions, wanted) }
+  claim if succeeds {
+    every row: Row { times_in(result.regions, row) <= times_in(wanted, row) }
+  }
+
+  claim every files: Files {
+    if succeeds and source.has_files(files) {
+      every row: Row {
+        result.rows.count_of(row) == times_offered(source.segments(), files, result.regions, row)
+      }
+    }
+  }
+
+  // It counts exactly the rows that it leaves, and leaves none if they all fit.
+  claim every files: Files {
+    if succeeds and source.has_files(files) {
+      result.rows.size + result.rows_left == count_offered(source.segments(), files, wanted)
+        and (result.rows_left > 0) == (count_offered(source.segments(), files, wanted) > max_rows)
+    }
+  }
+
+  // Each row that it takes comes before each one that it leaves.
+  claim every files: Files {
+    if succeeds and source.has_files(files) {
+      every left: Row {
+        if times_offered(source.segments(), files, wanted, left) > result.rows.count_of(left) {
+          every taken in result.rows { key_of(taken).precedes(key_of(left)) }
+        }
+      }
+    }
+  }
+
   var rows = List<Row>(), total = 0
   var cutoff: Value? = none
-  for segment in source.segments() {
+  for at, segment in source.segments() {
+    invariant rows.size <= total
+      and if cutoff is none { rows.size == total } else { total > max_rows }
+    invariant every files: Files {
+      if source.has_files(files) {
+        total == count_offered(source.segments()[..at], files, wanted)
+      }
+    }
+
+    invariant every row in rows { is_within(row, cutoff) }
+    invariant every files: Files {
+      if source.has_files(files) {
+        every row: Row {
+          rows.count_of(row)
+            == if is_within(row, cutoff) {
+              times_offered(source.segments()[..at], files, wanted, row)
+            } else {
+              0
+            }
+        }
+      }
+    }
+
     var found = source.rows_in(segment, wanted)
     total += found.size
     found.retain(row => comes_before(row, cutoff))
@@ -26,8 +83,18 @@ pub fn read_first(source: Master, wanted: [Region], max_rows: MaxRows) -> Portio
   }
 
   if total <= max_rows { return Portion { regions: wanted, rows, rows_left: 0 } }
-  if rows.size > max_rows { _ = keep_first(edit rows, max_rows) }
+  if rows.size > max_rows { cutoff = keep_first(edit rows, max_rows) }
   Portion { regions: narrow(wanted, rows), rows_left: total - rows.size, rows }
+}
+
+spec fn count_offered(source: [Segment], files: Files, regions: [Region]) -> Int {
+  source.sum(segment => segment.rows(files).count(row => times_in(regions, row) > 0))
+}
+
+spec fn key_of(row: Row) -> Value { row.get(key_column) else :number(0) }
+
+spec fn is_within(row: Row, cutoff: Value?) -> Bool {
+  cutoff is not some(key) or key_of(row).precedes(key)
 }
 
 fn comes_before(row: Row, cutoff: Value?) -> Bool {
@@ -38,10 +105,30 @@ fn comes_before(row: Row, cutoff: Value?) -> Bool {
 fn keep_first(edit rows: List<Row>, max_rows: MaxRows) -> Value {
   require rows.size > max_rows
 
+  claim rows.size <= max_rows
+  claim any row in old rows { key_of(row) == result }
+  claim every row: Row {
+    rows.count_of(row) == if is_within(row, result) { (old rows).count_of(row) } else { 0 }
+  }
+
   var keys = rows.map(row => copy row[key_column])
+  spec unsorted = keys
   keys.sort_with((a, b) => a.is_before(b))
   cutoff = keys[max_rows]
   rows.retain(row => row[key_column].is_before(cutoff))
+
+  // No comparison panicked, so the keys are all of one kind, and the sort put them in order.
+  prove every row in old rows { (key_of(row) is :text(_)) == (cutoff is :text(_)) }
+  prove every key in unsorted { (key is :text(_)) == (cutoff is :text(_)) }
+  prove every key in keys { (key is :text(_)) == (cutoff is :text(_)) }
+  prove is_strict_weak_order(unsorted, (a, b) => a.is_before(b))
+  prove every at in max_rows..keys.size { not keys[at].precedes(cutoff) }
+  prove keys[max_rows..].count(key => key.precedes(cutoff)) == 0
+  prove keys.count(key => key.precedes(cutoff)) <= max_rows by {
+    count_join(keys[..max_rows], keys[max_rows..], key => key.precedes(cutoff))
+  }
+
+  prove (old rows).count(row => key_of(row).precedes(cutoff)) <= max_rows
   cutoff
 }
 
@@ -49,14 +136,26 @@ fn keep_first(edit rows: List<Row>, max_rows: MaxRows) -> Value {
 fn narrow(regions: [Region], rows: [Row]) -> List<Region> {
   require rows.size > 0
 
+  claim every row: Row { times_in(result, row) <= times_in(regions, row) }
+  claim every row in rows { times_in(result, row) == times_in(regions, row) }
+  claim every row: Row {
+    times_in(result, row) == 0 or any taken in rows { not key_of(taken).precedes(key_of(row)) }
+  }
+
   last = last_key(rows)
   var parts = List<Region>()
-  for piece in regions {
+  for at, piece in regions {
+    invariant every row: Row { times_in(parts, row) <= times_in(regions[..at], row) }
+    invariant every row in rows { times_in(parts, row) == times_in(regions[..at], row) }
+    invariant every row: Row { times_in(parts, row) == 0 or not last.precedes(key_of(row)) }
+
     reached: Values = match last {
       :number(n) => :numbers(ranges.between(Int.min_value(), n))
       :text(_) => :only(text_keys_in(piece, rows))  // Texts have no ranges.
     }
 
+    prove every row in rows { not piece.has(row) or reached.has(key_of(row)) }
+    prove every key: Value { not (reached.has(key) and last.precedes(key)) }
     keys = reached.intersection(piece.columns[key_column])
     if not keys.is_empty() { parts.push(piece.with_column(key_column, keys)) }
   }
@@ -67,6 +166,11 @@ fn narrow(regions: [Region], rows: [Row]) -> List<Region> {
 fn last_key(rows: [Row]) -> Value {
   require rows.size > 0
 
+  claim any row in rows { row.get(key_column) == result }
+  claim every row in rows {
+    not result.precedes(key_of(row)) and (result is :text(_)) == (key_of(row) is :text(_))
+  }
+
   var last = 0
   for at, row in rows {
     if rows[last][key_column].is_before(row[key_column]) { last = at }
@@ -76,6 +180,10 @@ fn last_key(rows: [Row]) -> Value {
 }
 
 fn text_keys_in(piece: Region, rows: [Row]) -> Set<Text> {
+  claim every key: Text {
+    result.has(key) == any row in rows { piece.has(row) and key_of(row) == :text(key) }
+  }
+
   var keys = Set<Text>()
   for row in rows {
     if piece.has(row) and row[key_column] is :text(key) { keys.add(key) }

@@ -410,8 +410,17 @@ spec fn renews(mode: Mode, state: Coverage, part: Region, row: Row) -> Bool {
   mode is :sync and part.has(row) and state.follows(row)
 }
 
+spec fn Mode.allows(self, download: Download, rows_left: Int) -> Bool {
+  :fetch(some(max_rows)) = self else return rows_left == 0
+  segments.total_rows(download.segments) <= max_rows and rows_left >= 0
+}
+
 // Only a sync counts its changes, and only `max_rows` leaves rows.
 pub data Fetched { download: Download, counts: Changes?, rows_left: Int }
+
+spec fn has_left_rows(fetched: Fetched?) -> Bool {
+  fetched is some(Fetched { rows_left, .. }) and rows_left > 0
+}
 
 // Downloads what's to fetch in this part of the table. Returns none if there's nothing to download.
 pub fn Replica.fetch(
@@ -472,12 +481,20 @@ pub fn Replica.fetch(
     }
   }
 
-  // A row leaves the queue only with its download, and none that's asked for is left behind.
+  // It never downloads more than `max_rows`, and without that it leaves no rows.
+  claim if succeeds and result is some(Fetched { download, rows_left, .. }) {
+    mode.allows(download, rows_left)
+  }
+
+  // A row leaves the queue only with its download, and none that's asked for is left behind unless
+  // it says so.
   claim every row: Row {
     if succeeds and (old @saved.coverage).has_queued(row) {
       (result is some(Fetched { download, .. }) and times_in(download.regions, row) > 0)
         or (@saved.coverage.has_queued(row)
-          and (not part.has(row) or (old @saved.coverage).holds(row, @now)))
+          and (not part.has(row)
+            or (old @saved.coverage).holds(row, @now)
+            or has_left_rows(result)))
     }
   }
 
@@ -524,12 +541,14 @@ pub fn Replica.fetch(
     }
   }
 
-  // What's followed stays so. Within the conditions it's downloaded, unless a fetch finds it held.
+  // What's followed stays so. Within the conditions it's downloaded, unless a fetch finds it held
+  // or says that it left rows.
   claim follow_the_same(@saved.coverage, old @saved.coverage)
   claim every row: Row {
     if succeeds and part.has(row) and (old @saved.coverage).follows(row) {
       (result is some(Fetched { download, .. }) and times_in(download.regions, row) > 0)
         or (mode is :fetch(_) and (old @saved.coverage).holds(row, @now))
+        or has_left_rows(result)
     }
   }
 
@@ -764,6 +783,11 @@ fn Replica.download(
 ) -> (Download, Int) {
   claim if succeeds { segments.save never failed and Segment.read never failed }
   claim if succeeds and result.1 == 0 { identical(result.0.regions, regions) }
+  claim if succeeds { mode.allows(result.0, result.1) }
+  claim if succeeds {
+    every row: Row { times_in(result.0.regions, row) <= times_in(regions, row) }
+  }
+
   claim if succeeds {
     are_rewrites(@saved.coverage.downloads, old @saved.coverage.downloads)
   }

@@ -71,6 +71,9 @@ pub spec fn times_stored(segments: [Segment], files: Files, row: Row) -> Int {
   segments.sum(segment => segment.rows(files).count_of(row))
 }
 
+// For claims: `row_count`, in arithmetic that can't overflow.
+pub spec fn total_rows(segments: [Segment]) -> Int { segments.sum(segment => segment.row_count) }
+
 pub fn Segment.name(self) -> Text { "{name_prefix}{@number}" }
 
 fn Segment.path(self, folder: Path) -> Path { "{folder}/{@name()}" }
@@ -117,8 +120,15 @@ pub fn save_all(
     }
   }
 
+  claim if succeeds {
+    total_rows(result) == rows.size and are_numbered_below(result, next_number)
+  }
+
+  claim next_number >= old next_number and has_saved_only_below(next_number)
+
   var saved = List<Segment>(), done = 0
   while done < rows.size {
+    invariant next_number >= old next_number and has_saved_only_below(next_number)
     invariant every files: Files {
       if folder_has(folder, files) {
         are_in_bounds(saved, files) and every row: Row {

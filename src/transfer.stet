@@ -51,6 +51,8 @@ pub fn copy_rows(
   claim next_segment >= old next_segment and has_saved_only_below(next_segment)
   claim if succeeds { are_numbered_below(result.segments, next_segment) }
 
+  claim if succeeds { identical(result.regions, regions) and result.rows_left == 0 }
+
   var saved = List<Segment>(), keys = Set<Value>(), rows = List<Row>()
   for at, segment in source.segments() {
     invariant next_segment >= old next_segment and has_saved_only_below(next_segment)
@@ -120,6 +122,36 @@ pub fn copy_first_rows(
   edit next_segment: Int,
   limit: RowLimit,
 ) -> Copied {
+  claim if succeeds {
+    segments.total_rows(result.segments) <= max_rows and result.rows_left >= 0
+  }
+
+  claim if succeeds and result.rows_left == 0 { identical(result.regions, wanted) }
+  claim if succeeds {
+    every row: Row { times_in(result.regions, row) <= times_in(wanted, row) }
+  }
+
+  claim every master_files: Files {
+    every files: Files {
+      if succeeds and source.has_files(master_files) and folder_has(folder, files) {
+        every row: Row {
+          times_stored(result.segments, files, row)
+            == times_offered(source.segments(), master_files, result.regions, row)
+        }
+      }
+    }
+  }
+
+  claim every files: Files {
+    if succeeds and folder_has(folder, files) {
+      are_in_bounds(result.segments, files)
+        and every key: Value { result.keys.has(key) == has_key(result.segments, files, key) }
+    }
+  }
+
+  claim next_segment >= old next_segment and has_saved_only_below(next_segment)
+  claim if succeeds { are_numbered_below(result.segments, next_segment) }
+
   Portion { regions, rows, rows_left } = portion.read_first(source, wanted, max_rows)
   saved = segments.save_all(folder, edit next_segment, rows, limit)
   keys = Set.of(rows.map(row => copy row[key_column]))

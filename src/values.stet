@@ -6,7 +6,18 @@ import ./ranges { Ranges }
 // A date is kept as its day number.
 pub type Value = text(Text) | number(Int)
 
+// The order of keys, for claims, which also ask it of a text and a number.
+pub spec fn Value.precedes(self, other: Value) -> Bool {
+  match (self, other) {
+    (:text(a), :text(b)) => a < b
+    (:number(a), :number(b)) => a < b
+    else => self is :number(_)
+  }
+}
+
 pub fn Value.is_before(self, other: Value) -> Bool {
+  claim result == @precedes(other)
+
   match (self, other) {
     (:text(a), :text(b)) => a < b
     (:number(a), :number(b)) => a < b
