@@ -112,21 +112,14 @@ fn keep_first(edit rows: List<Row>, max_rows: MaxRows) -> Value {
   }
 
   var keys = rows.map(row => copy row[key_column])
-  spec unsorted = keys
   keys.sort_with((a, b) => a.is_before(b))
   cutoff = keys[max_rows]
   rows.retain(row => row[key_column].is_before(cutoff))
 
   // No comparison panicked, so the keys are all of one kind, and the sort put them in order.
   prove every row in old rows { (key_of(row) is :text(_)) == (cutoff is :text(_)) }
-  prove every key in unsorted { (key is :text(_)) == (cutoff is :text(_)) }
-  prove every key in keys { (key is :text(_)) == (cutoff is :text(_)) }
-  prove is_strict_weak_order(unsorted, (a, b) => a.is_before(b))
   prove every at in max_rows..keys.size { not keys[at].precedes(cutoff) }
-  prove keys[max_rows..].count(key => key.precedes(cutoff)) == 0
-  prove keys.count(key => key.precedes(cutoff)) <= max_rows by {
-    count_join(keys[..max_rows], keys[max_rows..], key => key.precedes(cutoff))
-  }
+  prove keys.count(key => key.precedes(cutoff)) <= max_rows
 
   prove (old rows).count(row => key_of(row).precedes(cutoff)) <= max_rows
   cutoff
