@@ -62,6 +62,30 @@ same download renews whatever is followed, held and within its conditions. The o
 way at the moment when the new ones are safely stored, and their space is freed. The rest of an
 older download keeps its own expiry.
 
+## A few rows at a time
+With `--max-rows N`, a fetch takes at most N rows: those that come first by key. If there were more,
+its last line says how many, and a later fetch carries on with them.
+
+    $ remainder clone office tablet
+    $ remainder follow tablet village=Dolo,Bangula
+    followed:
+      village=Bangula,Dolo
+    $ remainder fetch tablet office --max-rows 2
+    fetched 2 rows:
+      id=..2 village=Bangula,Dolo
+    1 row left
+    $ remainder fetch tablet office --max-rows 2
+    fetched 1 row:
+      id=3.. village=Bangula,Dolo
+
+Each is one download, which queries show at once, and which lasts a whole `--keep`. Texts have no
+ranges, so if the key is a text, the pieces list the keys that were taken: `code=A1,A2` is held, and
+`code!=A1,A2` remains. `sync` doesn't take the option.
+
+It limits the rows that the replica takes, and not what's read in the master's directory. To find
+the first rows and count the rest, it reads the same files there as a plain fetch. To read fewer,
+give it conditions.
+
 ## Commands
 | Command | What it does |
 |-|-|
@@ -72,7 +96,7 @@ older download keeps its own expiry.
 | `clone MASTER REPLICA [--keep 14d]` | Makes an empty replica, whose downloads last that long. |
 | `plan REPLICA [CONDITION...]` | Shows the local and remaining pieces, and changes nothing. |
 | `query REPLICA [CONDITION...]` | Prints the local rows as CSV, by key, and queues the remainder. |
-| `fetch REPLICA MASTER [CONDITION...] [--trust-clock]` | Downloads what's queued or followed and not held, or the part that meets the conditions. |
+| `fetch REPLICA MASTER [CONDITION...] [--max-rows N] [--trust-clock]` | Downloads what's queued or followed and not held, or the part that meets the conditions, up to N rows. |
 | `follow REPLICA [CONDITION...]` | Adds a region to what's followed, and prints all of that. |
 | `unfollow REPLICA [CONDITION...]` | Takes a region out of it. What's held or queued stays so. |
 | `sync REPLICA MASTER [CONDITION...] [--trust-clock]` | Fetches, renews what's followed and held, and says what changed. |
@@ -134,7 +158,9 @@ held in memory: all million rows take 1 s and 300 MB, and one village's a few mi
 hundreds of requests on three columns, planning takes under a second. Wide requests that cross each
 other in five columns make far more pieces: 150 can make 70,000, and then a query takes up to 8 s.
 A sync holds the files that it replaces in memory, to count its changes: renewing all million rows
-takes 1.5 s and 200 MB, and one village's 0.2 s.
+takes 1.5 s and 200 MB, and one village's 0.2 s. A fetch with `--max-rows` holds the rows that it
+takes in memory: the first thousand of a million take 0.1 s, and all of them 0.7 s and 175 MB. Listed
+text keys slow each command until they expire: with 200,000 of them, a query takes 0.4 s.
 
 ## What's proved
 These hold for every row that the table could have, and not just those that it has. What's said of a
@@ -149,9 +175,13 @@ fetch goes for a sync too, apart from the regions that it renews.
 - Only a fetch records a download, and only if none of its reads or durable saves of rows failed.
 - A download has exactly the master's rows in its regions, however many files they take. Storing it
   takes from older downloads just the rows whose keys it has.
-- A fetch downloads all that's queued or followed, not held and within its conditions. It downloads
-  nothing else, and drops no unexpired download, unless one of that download's files was found bad.
-  It only succeeds with the master that the replica was cloned from, or a copy of it.
+- A fetch downloads all that's queued or followed, not held and within its conditions, unless it
+  has `--max-rows` and says that it left rows. It downloads nothing else, and drops no unexpired
+  download, unless one of that download's files was found bad. It only succeeds with the master that
+  the replica was cloned from, or a copy of it.
+- A download never has more rows than its fetch's `--max-rows`. Each row that's chosen for it comes
+  before each one that's left, by key. The rows left are counted exactly, and there are none if all
+  the rows fit. What's left stays queued or followed.
 - `follow` and `unfollow` change what's followed by just their own region, and commit that. They
   leave the downloads and the queue as they are. No other command changes what's followed.
 - After a sync succeeds, all that's followed within its conditions is held, with exactly the
@@ -191,6 +221,8 @@ the answer is printed. A proof says what a call does if it finishes, and not tha
 Random runs of commands are compared with a row-by-row model. They split downloads into several
 files, move the clock both ways, fetch and sync from a second copy of the master, and flip, cut
 short, remove or make unreadable the replica's files. A script checks 500,000 rows.
+- That a fetch which leaves rows takes a full `--max-rows`, and that repeating it ends with the rows
+  of one plain fetch, with none downloaded twice.
 - That no answer has a key twice, and that it's in the order of the keys.
 - That a missing, damaged or unreadable file is found, that its download is then set aside, and that
   `plan`, `status` and `cancel` show it as one to fetch. The I/O errors come from a fake, and not
