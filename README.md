@@ -159,8 +159,8 @@ hundreds of requests on three columns, planning takes under a second. Wide reque
 other in five columns make far more pieces: 150 can make 70,000, and then a query takes up to 8 s.
 A sync holds the files that it replaces in memory, to count its changes: renewing all million rows
 takes 1.5 s and 200 MB, and one village's 0.2 s. A fetch with `--max-rows` holds the rows that it
-takes in memory: the first thousand of a million take 0.1 s, and all of them 0.7 s and 175 MB. Listed
-text keys slow each command until they expire: with 200,000 of them, a query takes 0.4 s.
+takes in memory: the first thousand of a million take 0.1 s, and all of them 0.7 s and 175 MB.
+Listed text keys slow each command until they expire: with 200,000 of them, a query takes 0.4 s.
 
 ## What's proved
 These hold for every row that the table could have, and not just those that it has. What's said of a
