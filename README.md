@@ -164,58 +164,78 @@ Listed text keys slow each command until they expire: with 200,000 of them, a qu
 
 ## What's proved
 These hold for every row that the table could have, and not just those that it has. What's said of a
-fetch goes for a sync too, apart from the regions that it renews.
+fetch goes for a sync too, apart from `--max-rows` and the regions that a sync renews. A download is
+*set aside* when one of its files is found to be missing, damaged or unreadable.
+
+**Plans and queries**
 - A plan's local and remaining pieces never overlap, and together equal the request.
-- A piece is local exactly where an unexpired download covers it, with or without rows. What the
-  planner lists for a fetch is exactly what's queued or followed and not covered, with nothing in it
-  twice.
+- A piece is local exactly where an unexpired download covers it, even one with no rows, unless that
+  download is set aside.
+- A query gives exactly the rows in the request that those downloads have. No row is from an expired
+  region or a remaining piece.
 - Combining regions never adds, drops or repeats anything.
-- Queueing, canceling and recording a download each change the queue by just their own regions, and
-  removing expired downloads doesn't change it.
-- Only a fetch records a download, and only if none of its reads or durable saves of rows failed.
-- A download has exactly the master's rows in its regions, however many files they take. Storing it
-  takes from older downloads just the rows whose keys it has.
-- A fetch downloads all that's queued or followed, not held and within its conditions, unless it
-  has `--max-rows` and says that it left rows. It downloads nothing else, and drops no unexpired
-  download, unless one of that download's files was found bad. It only succeeds with the master that
-  the replica was cloned from, or a copy of it.
-- A download never has more rows than its fetch's `--max-rows`. Each row that's chosen for it comes
-  before each one that's left, by key. The rows left are counted exactly, and there are none if all
-  the rows fit. What's left stays queued or followed.
-- `follow` and `unfollow` change what's followed by just their own region, and commit that. They
-  leave the downloads and the queue as they are. No other command changes what's followed.
-- After a sync succeeds, all that's followed within its conditions is held, with exactly the
-  master's rows there, and no older download covers any of it. The rest of each sound, unexpired
-  download stays held with its own dates, and loses only rows whose keys the new download has.
-- A sync commits once at most, and never commits the loss of renewed rows without their replacement.
-- Each put or delete that succeeds adds one to its master's count, and a download records that
-  count. A fetch always refuses a copy whose count is below an unexpired download's, and calls no
-  other copy older.
-- Without `--trust-clock`, `fetch` and `expire` refuse while a download is dated a whole lifetime
-  ahead, so they delete none for its date until the clock reaches its expiry. With it, a download
-  that's dated so far ahead counts as expired.
-- A refused `fetch` or `expire` saves and removes no file. A fetch that starts again on a full disk
-  is a new one here.
-- Unless it's refused, `expire` removes exactly the expired downloads. It leaves the queue as it is.
-- A query's rows are exactly those in the request that the unexpired downloads have, apart from
-  downloads that it sets aside, which it only does for a file that was found bad. No row is from an
-  expired region or a remaining piece.
-- Only `fetch` and `expire` delete a download for its date. Otherwise `query`, `cancel` and a fetch
-  of nothing only drop one with a file that's missing or fails its checksum, and never for read
-  errors. Apart from `follow` and `unfollow`, the other commands commit nothing to a replica.
+
+**The queue, and what's followed**
+- What's to fetch is exactly what's queued or followed and not held, with nothing in it twice.
 - A query queues its remainder, and takes nothing off the queue. A fetch takes off only what it
-  downloaded, and a cancel only what it names. Each has committed that before it reports success.
+  downloaded, and a cancel only what it names. Each has saved that before it reports success.
+- `follow` and `unfollow` change what's followed by just their own region, and save that. They leave
+  the downloads and the queue as they are. No other command changes what's followed.
+
+**Fetching**
+- A fetch downloads all that's to fetch within its conditions, unless it has `--max-rows` and says
+  that it left rows. It downloads nothing else, apart from regions whose download is set aside.
+- A new download has exactly the master's rows in its regions, however many files they take. Older
+  downloads lose just the rows whose keys it has.
+- Only a fetch records a download, and only once all its rows have been read and durably saved.
+- A download never has more rows than its fetch's `--max-rows`. What's left stays queued or
+  followed.
+- The step that chooses rows for `--max-rows` takes the first ones by key, counts the rest exactly,
+  and leaves none if they all fit. That a fetch reports this same choice and count is only tested.
+
+**Syncing**
+- After a sync succeeds, all that's followed within its conditions is held, with exactly the
+  master's rows there, and no older download covers any of it. The rest of each unexpired download
+  stays held with its own dates, unless that download is set aside.
+- A sync gives up the old rows only in the same commit that records the new ones.
+
+**Refusals**
+- A fetch only succeeds with the master that the replica was cloned from, or a copy of it.
+- Each put or delete that succeeds adds one to its master's count of changes, and a download records
+  that count. A fetch always refuses a copy whose count is below an unexpired download's, and calls
+  no other copy older.
+- Without `--trust-clock`, `fetch` and `expire` refuse while a download is dated a whole `--keep` or
+  more ahead of the clock. With it, that download counts as expired.
+- A refused `fetch` or `expire` saves no file and removes none.
+
+**Keeping downloads**
+- Only `fetch` and `expire` delete a download for its date. Without `--trust-clock`, that's never
+  before the clock reaches its expiry.
+- Unless it's refused, `expire` removes exactly the expired downloads. It leaves the queue as it is.
+- A fetch drops no unexpired download, unless it's set aside.
+- A query, a cancel or a fetch with nothing to fetch never drops a download for read errors, but
+  only for a file that's missing or fails its checksum.
+- `plan`, `status` and `downloads` commit nothing.
+
+**Files and the master**
 - A commit removes no file of rows until its catalog is saved, and none that the catalog names. If
   the disk has no room for the catalog, `expire` removes files first, but none that an unexpired
   download has. A fetch never writes over a file that's in use.
 - A file's recorded bounds include all its rows, and a download's rows are inside its regions.
-- The master's `select` finds, and its `delete` removes, exactly the rows that meet the conditions.
-  A `put` adds its rows, and removes just the old ones that have their keys. Both changes are
-  committed before they succeed.
+- `select` finds, and `delete` removes, exactly the rows that meet the conditions. A `put` adds its
+  rows, and removes just the old ones that have their keys. Both changes are saved before they
+  succeed.
 
-The proofs about rows take it that a file gives back the rows that were saved in it, and that a
-catalog is loaded as it was last committed. They begin after the conditions are read, and end before
-the answer is printed. A proof says what a call does if it finishes, and not that it can't panic.
+**Where the proofs stop**
+- They take it that a file gives back the rows that were saved in it, and that a catalog is loaded
+  as it was last committed.
+- They begin after the conditions are read, and end before the answer is printed.
+- They cover one attempt at a fetch. On a full disk, a fetch or a sync also runs `expire`, and may
+  try again. So it may have removed expired downloads even if it then fails or is refused.
+- The check of the files sets a download aside only for a bad file. That it finds every bad file,
+  and that plans and queries use just the downloads that pass it, is only tested.
+- A proof says what a command does if it finishes. It doesn't rule out a panic, or limit the time or
+  the memory that it takes.
 
 ## What's only tested
 Random runs of commands are compared with a row-by-row model. They split downloads into several
@@ -225,11 +245,12 @@ short, remove or make unreadable the replica's files. A script checks 500,000 ro
   of one plain fetch, with none downloaded twice.
 - That no answer has a key twice, and that it's in the order of the keys.
 - That a missing, damaged or unreadable file is found, that its download is then set aside, and that
-  `plan`, `status` and `cancel` show it as one to fetch. The I/O errors come from a fake, and not
-  from a real card.
+  `plan`, `status` and `cancel` show it as one to fetch. That a fetch then downloads it again. The
+  I/O errors come from a fake, and not from a real card.
 - A sync's counts of new, changed and gone rows, that it frees the space of the rows that it
   replaced, and that a download with no region left is no longer listed.
 - That each warning says whether the download is "no longer held", or only "isn't held for now".
+- That `clone` records its master and its `--keep`.
 - That stores from before changes were counted still open.
 - That the command line passes the right regions, times and options to the proved parts, and that a
   file's name is read back as its number.
