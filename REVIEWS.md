@@ -95,3 +95,87 @@ reproduced.
   of fetches matters too: after 204 of 1,000 rows, planning one village took 1.9 s.
 
 Not tried: a full disk, a power cut, read errors and a reset clock.
+
+## 2027-01-08, second review, at 003d58e
+The code is the same as above, and this looked where that review didn't. It found one more bug of
+time and memory, and a small one with paths. No wrong answer, lost data or panic was found, apart
+from the documented gaps below.
+
+### Bug 3: after fetching long lists of numbers, commands take a minute and gigabytes
+This needs neither a text key nor `--max-rows`. It uses bug 1's rows and `ask`, but the master is
+made with `id:number`.
+
+    remainder clone office phone
+    ask 100 8
+    remainder fetch phone office id=$(seq -s, 1 10 100000)
+    remainder fetch phone office id=$(seq -s, 4 10 100000)
+    remainder query phone village=V1
+    remainder status phone
+    remainder query phone
+
+**Right answer:** each command takes seconds at most, in memory that a phone has. README.md allows
+lists of numbers, and only warns that listed text keys are slow. The master is 3.2 MB, `select`
+answers the first list in 0.02 s, and `status` lists only about 1,200 pieces.
+
+**What it did,** beside the same commands with the ranges `id=1..10000` and `id=30001..40000`:
+
+| | Lists | Ranges |
+|-|-|-|
+| The two fetches | 25 s and 46 s | 0.2 s each |
+| The size of `phone/replica` then | 189 MB | 136 KB |
+| `query phone village=V1`, for about 150 rows | 46 s and 2.1 GB | 0.06 s |
+| `status` | 67 s and 2.6 GB, and prints 226 MB | 0.1 s |
+| `query phone` | 97 s and 3.9 GB | 0.2 s |
+
+After just the first list, the village's query took 22 s, and after a list of 2,000 ids, 4 s. A text
+column that isn't the key shows it too: after a fetch of 2,000 listed serial numbers, that query
+took 4 s and 940 MB.
+
+### Bug 4 (minor): a store's path can't end in `/.`
+
+    remainder status phone/.
+    remainder fetch phone office/.
+
+**Right answer:** the same as for `phone` and `office`, which are the same directories. NOTES.md
+says that the master can be "at any path", and `.`, `phone/` and `phone/./` all work.
+
+**What it did:** each failed with `(an invalid path, such as one with a name that's empty, . or ..,
+or contains a slash): the path or the operation is invalid`, which doesn't say which path.
+
+### More for the owner to decide
+Each of these follows from README.md or NOTES.md, could hurt a user, and was reproduced.
+
+7. **One bad file costs a whole download, with its sound files.** With 99,009 rows held in 25 files,
+   one file gave three read errors during `fetch village=V1 --max-rows 10`, for another region. That
+   fetch warned, deleted all 25, and left 10 rows held. An offline `query` likewise deleted the
+   other 24 while one file was missing, so putting it back didn't help.
+8. **A fetch under a reset clock can lose the queue.** On a replica with no downloads, queue a
+   village and fetch it with the clock at 1970. It succeeds. Once the clock is set, `status` says
+   `held: nothing` and `to fetch: nothing`.
+9. **A fetch under a fast clock deletes everything, with no warning.** With the clock a year ahead,
+   it printed only `nothing to fetch`. With the clock put right, nothing was held or queued.
+10. **A stalled connection blocks offline answers.** While a fetch waited 12 s for one read of the
+    master, a query of a held village waited too. After 10 s it said to end the other run.
+11. **No command mends a master with one damaged file of rows.** A `put` of the whole original CSV
+    fails, and so does a `delete`, even of everything or of a village in other files. That leaves a
+    backup, or a new master, which the replicas refuse.
+12. **A queue that small bundles never empty keeps growing.** With four queries a day, and
+    `--max-rows 500` every third day, on a number key, the catalog was 1.3 MB after four months and
+    8.3 MB after seven. The slowest command then took 10 s. With `sync` it stayed near 0.3 MB.
+
+### What was tried
+- 3,397 random runs of 50 steps through the built program, beside a separate row-by-row model, with
+  a made-up clock that moved both ways, a second copy of the master, `--trust-clock` and
+  `--max-rows`. They compared rows, pieces, refusals, counts and the number of files. All agreed.
+- Clocks before 1970 and after 2038, each edge of `--keep`, and one that ends after the year 9999.
+- 3,124 runs of 13 command lines, in which `strace` gave a file operation an I/O error, a full or
+  read-only disk, or a kill. Each left the old state or the new, or warned of an unreadable download
+  and fetched it again. Also a full disk while a download had expired.
+- 400 days of queries, puts and syncs. After each sync, the followed rows matched the master's.
+- The stores from an earlier version, and paths with spaces, line breaks or bytes that aren't UTF-8.
+- Many pieces over many rows. Fetching 55,000 pieces of a table of 200,000 rows took 12 s. Syncing
+  1,000 followed regions of a million rows took 7 to 23 s.
+- Wide tables. After a fetch with conditions on 60 columns, a whole-table query took 0.1 s. With 300
+  it was stopped after a minute, which isn't counted, since nobody would ask that.
+
+Not tried: a real power cut, a disk that's really full, and FAT, NFS or SMB.
