@@ -323,6 +323,18 @@ test "after the clock is reset to 1970, `fetch` and `expire` delete nothing" wit
   })
 }
 
+test "after the clock is reset to 1970, a new replica's fetch loses nothing" with scenarios {
+  with_replica(() => {
+    ask("village=Dolo")
+    error = Moment.epoch() - Clock.now()
+    move_clock(error)
+    ended = run_command(each("fetch phone office", "sync phone office"))
+    move_clock(-error)
+    expect output_of("status phone") == "held: nothing\nto fetch:\n  village=Dolo\n"
+    expect ended == refusal(1, clock_behind)
+  })
+}
+
 test "`--trust-clock` is the way out after a fetch under a fast clock" with scenarios {
   (command, output) =
     each(("fetch phone office", "nothing to fetch\n"), ("expire phone", "removed 1 download\n"))
