@@ -1496,14 +1496,16 @@ type Model {
   queued: Set<Cell> = Set(),
   followed: Set<Cell> = Set(),
   today: Int = 0,
-  bad_spots: Set<Text> = Set(),  // These files can't be removed either, so some are litter.
+  first_day: Int = 0,
+  download_days: List<Int> = [],  // These include the days of downloads that have been removed.
+  bad_spots: Set<Text> = Set(),   // These files can't be removed either, so some are litter.
 }
 
 fn Model.holds(self, cell: Cell) -> Bool {
   @downloads.any(download => download.is_fresh(@today) and download.cells.has(cell))
 }
 
-fn Model.is_clock_behind(self) -> Bool { @downloads.any(download => download.day - @today > 2) }
+fn Model.is_clock_behind(self) -> Bool { (@download_days.max() else @first_day) - @today > 2 }
 
 // The bad file that this request runs into.
 fn ModelDownload.fault_for(self, request: [Condition], today: Int) -> BadFile? {
@@ -1656,6 +1658,7 @@ fn Model.fetch(
   @downloads.retain(older => not older.cells.is_empty())
   for cell in cells { @queued.swap_remove(cell) }
   @downloads.push(ModelDownload { cells, rows, day: @today, puts_and_deletes })
+  @download_days.push(@today)
   last_lines = output.lines()[1..].filter(line => not line.starts_with("  ")).join("\n")
   expect last_lines == if is_sync { changes_line(held_before, @held_rows()) } else { left_line }
 }
@@ -1758,9 +1761,14 @@ fn Model.recover_card(edit self) {
   }
 }
 
+// A command only gets this far under a clock that's behind if it was told to trust it.
 fn Model.drop_expired(edit self) -> Int {
   (count_before, today) = (@downloads.size, @today)
   @downloads.retain(download => download.is_fresh(today))
+  if @is_clock_behind() {
+    (@first_day, @download_days) = (today, @downloads.map(download => download.day))
+  }
+
   count_before - @downloads.size
 }
 
@@ -1839,12 +1847,10 @@ table Limit | rows: RowLimit {
   usual     | segments.rows_per_segment
 }
 
-test "any run of commands matches the model" (
-  limit: Limit,
-  first_rows: [(Small, Small); 6],
-  steps: Steps,
-) with scenarios {
-  set_time_limit(120s)
+// The village and the day of each row that the master starts with.
+type FirstRows = [(Small, Small); 6]
+
+fn expect_model_matches(limit: Limit, first_rows: FirstRows, steps: [Step]) {
   with_machine(limit.rows, () => {
     _ = output_of("create office id:number village:text date:date")
     _ = output_of("clone office phone --keep 2d")
@@ -1859,6 +1865,32 @@ test "any run of commands matches the model" (
     for step in steps { model.take_step(step) }
     model.query([])
   })
+}
+
+test "any run of commands matches the model" (limit: Limit, first_rows: FirstRows, steps: Steps)
+    with scenarios {
+  set_time_limit(120s)
+  expect_model_matches(limit, first_rows, steps)
+}
+
+type ClockCommand = fetch | sync | expire
+
+test "a run whose clock moves before each command matches the model" (
+  first_rows: FirstRows,
+  moves: [(Days, ClockCommand, Request, Bool); 16],
+) with scenarios {
+  set_time_limit(120s)
+  var steps: List<Step> = [:follow([:since(2)])]
+  for (days, command, request, trust_clock) in moves {
+    steps.push(:move_clock(days))
+    steps.push(match command {
+      :fetch => :query_and_fetch(request, trust_clock)
+      :sync => :sync(:office, request, trust_clock)
+      :expire => :expire(trust_clock)
+    })
+  }
+
+  expect_model_matches(:usual, first_rows, steps)
 }
 
 test "repeated fetches give the rows of one plain fetch, in order, and none twice" (
