@@ -30,6 +30,7 @@
 13. A fetch never downloads more rows than its `--max-rows`.
 14. While the master is unchanged and nothing expires, repeating such a fetch until there's nothing
     to fetch leaves me with the same rows as one plain fetch, and downloads no row twice.
+15. A fetch under a clock that's far behind the replica changes nothing, unless I say to trust it.
 
 ## Other rules
 - What these rules say of a fetch goes for a sync too, apart from `--max-rows`.
@@ -51,6 +52,9 @@
 - If the clock is a whole `--keep` or more behind a download's date, that download isn't held until
   the clock is put right. With `--trust-clock` it counts as expired, so it's deleted, isn't queued,
   and refuses no copy of the master.
+- The replica's latest download is the one with the latest date, which needn't be the last one made.
+  Trusting a clock that's far behind is like cloning at that time, with the downloads that are still
+  held. Under any other clock, `--trust-clock` does nothing.
 - Expiry goes by the clock alone, so setting it back revives a download that hasn't been deleted.
   What's asked for while a download is wrongly taken as expired stays queued, unlisted while it's
   held, and is fetched once it really expires.

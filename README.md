@@ -129,10 +129,15 @@ queued. A restored backup is accepted once those downloads have expired, or by a
 that were changed separately are compared only by that count. Earlier versions kept no count, so
 their changes aren't in it, and their downloads refuse no copy.
 
-**A reset clock.** While any download is dated a whole `--keep` or more ahead of the clock, `fetch`
-and `expire` refuse. Set the clock, and nothing is lost. If it's the download's date that's wrong,
+**A reset clock.** `fetch` and `expire` refuse while the clock is a whole `--keep` or more behind
+the replica's latest download, even one that has since been removed. Before its first download, the
+time of cloning counts. Set the clock, and nothing is lost. If it's the replica's date that's wrong,
 as after a fetch under a fast clock, add `--trust-clock`: either command then believes the clock,
-and deletes that download. A fast clock, or one that's set back by less, isn't noticed.
+and deletes any download that's dated that far ahead. Once it succeeds, that clock doesn't need the
+option again.
+
+Cloning under a reset clock isn't noticed. Nor is a fast clock, or one that's set back by less. A
+replica from an earlier version goes by the downloads that it has, so with none it notices nothing.
 
 A fetch checks for another master first, then the clock, then an older copy.
 

@@ -28,7 +28,7 @@ fn refusal(exit_code: u8, message: Str) -> CommandResult {
   CommandResult { exit_code, stderr: "remainder: {message}\n" }
 }
 
-const clock_behind = "the clock is far behind a download: set it, or add --trust-clock"
+const clock_behind = "the clock is far behind the replica: set it, or add --trust-clock"
 const older_copy = "this copy of the master is older than what the replica holds"
 const not_held_for_now = "remainder: rows-1 can't be read, so its download isn't held for now\n"
 
@@ -332,6 +332,47 @@ test "after the clock is reset to 1970, a new replica's fetch loses nothing" wit
     move_clock(-error)
     expect output_of("status phone") == "held: nothing\nto fetch:\n  village=Dolo\n"
     expect ended == refusal(1, clock_behind)
+  })
+}
+
+test "the clock is checked against a download that's gone, until it's trusted" with scenarios {
+  commands = ["fetch phone office", "sync phone office", "expire phone"]
+  with_replica(() => {
+    _ = tasks.sleep(1000h)
+    hold("village=Dolo")
+    _ = tasks.sleep(400h)
+    expect output_of("expire phone") == "removed 1 download\n"
+    move_clock(-400h - 335h - 59m)
+    for command in commands { _ = output_of("{command} {clock_option(each(false, true))}") }
+
+    move_clock(-2m)
+    for command in commands { expect_refused(command, clock_behind) }
+    _ = output_of("{commands[each(0..3)]} --trust-clock")
+    for command in commands { _ = output_of(command) }
+
+    move_clock(-337h)
+    for command in commands { expect_refused(command, clock_behind) }
+  })
+}
+
+test "the time of cloning only counts until the first download" with scenarios {
+  with_replica(() => {
+    move_clock(-200h)
+    hold("village=Dolo")
+    move_clock(-200h)
+    hold("village=Bangula")
+  })
+}
+
+test "a replica from an earlier version goes by the downloads that it had" with scenarios {
+  with_machine(segments.rows_per_segment, () => {
+    for (path, contents) in old_stores { write_file(path, contents) }
+    move_clock(100_000h)
+    expect output_of("expire phone") == "removed 1 download\n"
+    move_clock(-200_000h)
+    expect_refused("fetch phone office", clock_behind)
+    move_clock(100_000h)
+    expect output_of("fetch phone office") == "nothing to fetch\n"
   })
 }
 

@@ -23,9 +23,45 @@ data ReplicaCatalog {
   lifetime: Duration,
   coverage: Coverage,
   next_segment: Int = 1,
+
+  // When it was cloned, or last trusted a clock that was far behind. Earlier versions didn't say.
+  started_at: Moment? = none,
+
+  // The latest date of any download that it has had since. It catches up whenever the replica is
+  // opened, which is before a download can be removed.
+  latest_download_at: Moment? = none,
 }
 
 ReplicaCatalog is Bytes { is_saved = true }
+
+fn ReplicaCatalog.note_latest_download(edit self) {
+  claim identical(self, ReplicaCatalog { ..old self, latest_download_at: @latest_download_at })
+  claim every download in @coverage.downloads { @remembers(download.fetched_at) }
+  claim if old @latest_download_at is some(noted) { @remembers(noted) }
+  claim @latest_download_at == old @latest_download_at
+    or any download in @coverage.downloads { @latest_download_at == download.fetched_at }
+
+  latest = @coverage.downloads.map(download => download.fetched_at).max() else return
+  @latest_download_at = max(latest, @latest_download_at else latest)
+}
+
+spec fn ReplicaCatalog.remembers(self, date: Moment) -> Bool {
+  @latest_download_at is some(latest) and latest >= date
+}
+
+fn ReplicaCatalog.is_clock_far_behind(self, now: Moment) -> Bool {
+  @coverage.is_clock_far_behind(now)
+    or ((@latest_download_at else @started_at) is some(date) and date - now >= @lifetime)
+}
+
+// Only a clock that's far behind, and so has been trusted, makes the replica forget its dates.
+spec fn accepts_clock(after: ReplicaCatalog, before: ReplicaCatalog, now: Moment) -> Bool {
+  if before.is_clock_far_behind(now) {
+    after.started_at == now and after.latest_download_at is none
+  } else {
+    after.started_at == before.started_at and after.latest_download_at == before.latest_download_at
+  }
+}
 
 // It stays locked for as long as this value lasts. `now` is when it got the lock.
 pub type Replica { folder: Path, saved: ReplicaCatalog, lock: io.Lock, pub readonly now: Moment }
@@ -51,6 +87,7 @@ pub fn create(folder: Path, source: Master, lifetime: Duration) {
     layout: source.layout(),
     lifetime,
     coverage: Coverage.new(),
+    started_at: Clock.now(),
   }
 
   catalog.create(folder, :replica, bytes.encode(saved))
@@ -58,7 +95,9 @@ pub fn create(folder: Path, source: Master, lifetime: Duration) {
 
 pub fn open(folder: Path) -> Replica {
   lock = catalog.lock(folder, :replica, is_shared: false)
-  Replica { folder, saved: load(folder), lock, now: Clock.now() }
+  var saved = load(folder)
+  saved.note_latest_download()
+  Replica { folder, saved, lock, now: Clock.now() }
 }
 
 fn load(folder: Path) -> ReplicaCatalog {
@@ -393,10 +432,11 @@ spec fn holds_and_queues_the_same(after: ReplicaCatalog, before: ReplicaCatalog)
 }
 
 // Another master would call regions empty only because it has a different table. A clock that was
-// reset would have sound downloads deleted. An older copy would move rows back to where they were.
+// reset would have sound downloads deleted, and new ones expire as soon as it's set. An older copy
+// would move rows back to where they were.
 pub table Refusal | message: Str {
   wrong_master    | "the replica was cloned from another master"
-  clock_behind    | "the clock is far behind a download: set it, or add --trust-clock"
+  clock_behind    | "the clock is far behind the replica: set it, or add --trust-clock"
   older_copy      | "this copy of the master is older than what the replica holds"
 }
 
@@ -473,7 +513,17 @@ pub fn Replica.fetch(
   claim (fails Refusal.clock_behind)
     == (source.id() == @saved.master_id
       and not trust_clock
-      and (old @saved.coverage).is_clock_far_behind(@now))
+      and (old @saved).is_clock_far_behind(@now))
+
+  claim if succeeds { accepts_clock(@saved, old @saved, @now) }
+
+  // Unless it's told to, it makes no download that had expired by a time that the replica has seen.
+  claim if succeeds
+      and not trust_clock
+      and result is some(Fetched { download, .. })
+      and ((old @saved).latest_download_at else (old @saved).started_at) is some(seen) {
+    seen - download.fetched_at < @saved.lifetime
+  }
 
   claim if fails Refusal.older_copy {
     any held in @saved.coverage.downloads {
@@ -602,6 +652,7 @@ pub fn Replica.fetch(
   if source.id() != @saved.master_id { fail Refusal.wrong_master }
   @check_clock(trust_clock)
   if @saved.coverage.is_newer_than(source.change_count(), @now) { fail Refusal.older_copy }
+  @accept_clock()
   _ = @saved.coverage.expire(@now)
   checked = @drop_damaged(@layout().whole_table())
   renewed: List<Region> = if mode is :sync {
@@ -901,8 +952,9 @@ spec fn lacks_just(keys: Set<Value>, after: Download, before: Download, files: F
 // Removes the downloads that have expired, and returns how many there were.
 pub fn Replica.expire(edit self, trust_clock: Bool) -> Int {
   claim if succeeds { @is_committed() and stays_sound(@folder, old @saved, @saved) }
-  claim (fails Refusal(_)) == (not trust_clock and (old @saved.coverage).is_clock_far_behind(@now))
+  claim (fails Refusal(_)) == (not trust_clock and (old @saved).is_clock_far_behind(@now))
   claim if fails Refusal(_) { identical(@saved, old @saved) and has_touched_no_file() }
+  claim if succeeds { accepts_clock(@saved, old @saved, @now) }
   claim every download in old @saved.coverage.downloads {
     fails Refusal(_) or @saved.coverage.has(download) == download.is_fresh(@now)
   }
@@ -924,6 +976,7 @@ pub fn Replica.expire(edit self, trust_clock: Bool) -> Int {
   }
 
   @check_clock(trust_clock)
+  @accept_clock()
   count = @saved.coverage.expire(@now)
   @commit() catch io.Error { reason: :full, .. } {
     catalog.make_room(@folder, @segments_in_use())
@@ -934,7 +987,15 @@ pub fn Replica.expire(edit self, trust_clock: Bool) -> Int {
 }
 
 fn Replica.check_clock(self, trust_clock: Bool) {
-  if not trust_clock and @saved.coverage.is_clock_far_behind(@now) { fail Refusal.clock_behind }
+  if not trust_clock and @saved.is_clock_far_behind(@now) { fail Refusal.clock_behind }
+}
+
+// Once this is committed, the same clock needs no `--trust-clock`.
+fn Replica.accept_clock(edit self) {
+  if @saved.is_clock_far_behind(@now) {
+    @saved.started_at = @now
+    @saved.latest_download_at = none
+  }
 }
 
 // Whether the latest commit saved the replica as it is now.
