@@ -584,6 +584,49 @@ test "a download with a damaged file isn't held, and the next fetch mends it" wi
   })
 }
 
+// It holds ids 1 to 5,000. The first 4,096 rows are in one file, and the other four in a second.
+fn with_two_files(scene: fn()) {
+  with_machine(segments.rows_per_segment, () => {
+    expect output_of("create office id:number") == ""
+    expect output_of("put office -", "id\n" + List.filled_by(4100, i => "{i + 1}\n").join(""))
+      == "added 4,100 rows, replaced 0\n"
+    expect output_of("clone office phone") == ""
+    ask("id=1..5000")
+    expect output_of("fetch phone office") == "fetched 4,100 rows:\n  id=1..5000\n"
+    scene()
+  })
+}
+
+test "a damaged file costs only the part of its download within its bounds" with scenarios {
+  with_two_files(() => {
+    write_file("phone/rows-1", "spoilt\n")
+    expect run_command("query phone id=4095..4200") == CommandResult {
+      exit_code: 3,
+      stdout: "id\n4097\n4098\n4099\n4100\n",
+      stderr: "remainder: rows-1 is missing or damaged, so part of its download is no longer held\n"
+        + "incomplete, and queued:\n  id=4095..4096\n",
+    }
+
+    expect output_of("status phone") == "held:\n  id=4097..5000\nto fetch:\n  id=1..4096\n"
+    expect output_of("fetch phone office") == "fetched 4,096 rows:\n  id=1..4096\n"
+  })
+}
+
+test "a fetch gives up only the part of a download that's unreadable" with scenarios {
+  with_two_files(() => {
+    ask("id=6000")
+    _ = tasks.sleep(24h)
+    set_fault("phone/rows-2", :other, times: 3)
+    ended = run_command("fetch phone office id=6000 --max-rows 10")
+    expect output_of("downloads phone").starts_with(
+      "4,096 rows fetched 2027-03-01T09:00Z, expires 2027-03-15T09:00Z:\n  id=1..4096,4101..5000\n"
+    )
+    expect output_of("status phone").ends_with("to fetch:\n  id=4097..4100\n")
+    expect ended.stderr
+      == "remainder: rows-2 can't be read, so part of its download is no longer held\n"
+  })
+}
+
 test "a read that fails only for a moment loses nothing" with scenarios {
   with_replica(() => {
     hold("village=Dolo")
