@@ -1551,11 +1551,11 @@ type Step =
   | expire(trust_clock: Bool)
   | wait_a_day
   | move_clock(Days)
-  | damage(Id, Damage)  // It hits the file that has this row, or the next row that's stored.
+  | damage(Id, Damage)
   | card_recovers
 
 // `span` is the cells within the bounds of the file's rows. A request for one of them reads it.
-data BadFile { name: Text, is_unreadable: Bool, span: List<Cell> }
+data ModelFile { name: Text, rows: List<Cell>, span: List<Cell>, fault: segments.Fault? = none }
 
 type Source = office | stick
 
@@ -1563,11 +1563,13 @@ data ModelMaster { rows: Map<Int, Cell> = Map(), puts_and_deletes: Int = 0 }
 
 data ModelDownload {
   cells: List<Cell>,
-  rows: List<Cell>,
+  rows: List<Cell>,  // Those that a bad file's span has taken out of `cells` are still in files.
   day: Int,
   puts_and_deletes: Int,
-  bad_file: BadFile? = none,
+  files: List<ModelFile> = [],
 }
+
+fn ModelDownload.held_rows(self) -> List<Cell> { @rows.filter(row => @cells.has(row)) }
 
 // It lasts two days. Commands take a few milliseconds, so a clock that's set back by two days is
 // just short of a whole lifetime behind.
@@ -1591,22 +1593,37 @@ fn Model.holds(self, cell: Cell) -> Bool {
 
 fn Model.is_clock_behind(self) -> Bool { (@download_days.max() else @first_day) - @today > 2 }
 
-// The bad file that this request runs into.
-fn ModelDownload.fault_for(self, request: [Condition], today: Int) -> BadFile? {
-  file = try @bad_file
-  if @is_fresh(today) and file.span.any(cell => request.all(condition => condition.allows(cell))) {
-    return file
-  }
-
-  none
+// The bad files that this request runs into.
+fn ModelDownload.bad_files(
+  self,
+  request: [Condition],
+  today: Int,
+  unreadable_too: Bool,
+) -> List<ModelFile> {
+  @files.filter(file => {
+    @is_fresh(today)
+      and (file.fault == :damaged or (unreadable_too and file.fault == :unreadable))
+      and file.span.any(cell => request.all(condition => condition.allows(cell)))
+  })
 }
 
-// Queues again the downloads whose bad files this request runs into.
+// A bad file costs the cells in its span, unless the download has no other file.
+fn ModelDownload.cost_of(self, bad: [ModelFile]) -> List<Cell> {
+  @cells.filter(cell => bad.any(file => file.span.has(cell) or bad.size == @files.size))
+}
+
+// Queues again what's lost with the bad files that this request runs into.
 fn Model.give_up(edit self, request: [Condition], unreadable_too: Bool) {
-  for at in reverse 0..@downloads.size {
-    file = @downloads[at].fault_for(request, @today) else continue
-    if unreadable_too or not file.is_unreadable { @queued.extend(@downloads.remove(at).cells) }
+  for edit download in @downloads {
+    bad = download.bad_files(request, @today, unreadable_too)
+    lost = download.cost_of(bad)
+    download.cells.retain(cell => not lost.has(cell))
+    download.rows.retain(row => not bad.any(file => file.rows.has(row)))
+    download.files.retain(file => not bad.has(file))
+    @queued.extend(lost)
   }
+
+  @downloads.retain(download => not download.cells.is_empty())
 }
 
 // How the replica looks to a command that checks the files for this request.
@@ -1621,19 +1638,24 @@ fn Model.as_seen(self, request: [Condition]) -> Model {
 fn Model.run(self, command: Str, checked: [Condition], is_download: Bool = false) -> CommandResult {
   ended = run_command(command)
   warnings = ended.stderr.lines().filter(line => line.starts_with("remainder: rows-"))
-  bad_files = @downloads.filter_map(download => download.fault_for(checked, @today))
-  expect warnings.size == bad_files.size
-  for file in bad_files {
-    problem = if file.is_unreadable { "can't be read" } else { "is missing or damaged" }
-    outcome = if file.is_unreadable and not is_download {
-      "isn't held for now"
-    } else {
-      "is no longer held"
-    }
+  var expected = List<Text>()
+  for download in @downloads {
+    for file in download.bad_files(checked, @today, unreadable_too: true) {
+      is_unreadable = file.fault == :unreadable
+      problem = if is_unreadable { "can't be read" } else { "is missing or damaged" }
+      lost = download.cost_of(download.bad_files(checked, @today, unreadable_too: is_unreadable))
+      extent = if lost == download.cells { "its download" } else { "part of its download" }
+      outcome = if is_unreadable and not is_download {
+        "isn't held for now"
+      } else {
+        "is no longer held"
+      }
 
-    expect warnings.has("remainder: {file.name} {problem}, so its download {outcome}")
+      expected.push("remainder: {file.name} {problem}, so {extent} {outcome}")
+    }
   }
 
+  expect warnings.sorted().join("\n") == expected.sorted().join("\n")
   others =
     ended.stderr.lines().filter(line => not warnings.has(line) and not @is_about_litter(line))
   CommandResult { ..ended, stderr: others.join("\n") }
@@ -1682,7 +1704,7 @@ fn Model.query(edit self, request: [Condition]) {
   expect cells_under("remaining", parts) == remaining
 
   answer = @run("query phone {words_of(request)}", request)
-  rows = local.filter(cell => @downloads.any(download => download.rows.has(cell)))
+  rows = local.filter(cell => @downloads.any(download => download.held_rows().has(cell)))
   expect answer.stdout == csv_of(rows)
   expect answer.exit_code == if remaining.is_empty() { 0 } else { 3 }
   expect cells_under("incomplete", answer.stderr) == remaining
@@ -1735,7 +1757,7 @@ fn Model.fetch(
     older.rows.retain(kept => rows.all(row => row.id != kept.id))
     if is_sync {
       older.cells.retain(cell => not cells.has(cell))
-      older.rows.retain(row => not cells.has(row))
+      older.rows.retain(row => not (cells.has(row) and @followed.has(row)))
     }
   }
 
@@ -1743,13 +1765,14 @@ fn Model.fetch(
   for cell in cells { @queued.swap_remove(cell) }
   @downloads.push(ModelDownload { cells, rows, day: @today, puts_and_deletes })
   @download_days.push(@today)
+  @find_files()
   last_lines = output.lines()[1..].filter(line => not line.starts_with("  ")).join("\n")
   expect last_lines == if is_sync { changes_line(held_before, @held_rows()) } else { left_line }
 }
 
 fn Model.held_rows(self) -> List<Cell> {
   fresh = @as_seen([]).downloads.filter(download => download.is_fresh(@today))
-  fresh.flat_map(download => copy download.rows)
+  fresh.flat_map(download => download.held_rows())
 }
 
 fn changes_line(before: [Cell], after: [Cell]) -> Text {
@@ -1774,7 +1797,8 @@ fn Model.check_downloads(self) {
   listed = @as_seen([]).downloads
   expect sections.size == listed.size
   for at, download in listed {
-    expect cells_under("{report.rows(download.rows.size)} fetched", sections[at]) == download.cells
+    heading = "{report.rows(download.held_rows().size)} fetched"
+    expect cells_under(heading, sections[at]) == download.cells
   }
 }
 
@@ -1796,51 +1820,56 @@ fn Model.expire(edit self, trust_clock: Bool) {
   expect output.starts_with("removed {@drop_expired()} download")
 }
 
-// A download gets one bad file at a time.
+// Harms the sound file that has this row, or the next row that such a file has.
 fn Model.damage(edit self, id: Id, how: Damage) {
-  sound = @downloads.filter(download => download.bad_file is none)
-  row = sound.flat_map(download => copy download.rows).min_by(cell => (cell.id - id).floor_mod(6))
+  sound = @downloads.flat_map(download => download.files.filter(file => file.fault is none))
+  row = sound.flat_map(file => copy file.rows).min_by(cell => (cell.id - id).floor_mod(6))
     else return
-  [(name, rows)] = @sound_files().filter(((_, rows)) => rows.has(row))
-    else panic("row {row.id} should be in just one file")
-  damage("phone/{name}", how)
-  if how is :unreadable { @bad_spots.add(name) }
-  span = all_cells().filter(cell => {
-    rows.any(stored => stored.village == cell.village)
-      and rows.any(stored => stored.id <= cell.id)
-      and rows.any(stored => stored.id >= cell.id)
-      and rows.any(stored => stored.day <= cell.day)
-      and rows.any(stored => stored.day >= cell.day)
-  })
-
   for edit download in @downloads {
-    if download.rows.has(row) {
-      download.bad_file = BadFile { name, is_unreadable: how is :unreadable, span }
-    }
+    edit file = download.files.first_where(each => each.rows.has(row)) else continue
+    damage("phone/{file.name}", how)
+    file.fault = if how is :unreadable { :unreadable } else { :damaged }
+    if how is :unreadable { @bad_spots.add(file.name) }
   }
 }
 
 data FileOfRows { rows: List<region.Row> }
 FileOfRows is Bytes { is_saved = true }
 
-// The name and the rows of each of the replica's files that hasn't been harmed.
-fn Model.sound_files(self) -> List<(Text, List<Cell>)> {
-  harmed = @downloads.filter_map(download => download.bad_file).map(file => copy file.name)
-  main_host().run_function(() => io.list_names("phone")).filter_map(name => {
-    if not name.starts_with("rows-") or harmed.has(name) or @bad_spots.has(name) { return none }
+// Sees how a fetch has divided the rows among files. Each row has to be in exactly one.
+fn Model.find_files(edit self) {
+  names = main_host().run_function(() => io.list_names("phone"))
+  files = names.filter(name => name.starts_with("rows-") and not @bad_spots.has(name)).map(name => {
     contents = read_file_bytes("phone/{name}") else panic("{name} was just listed")
     file = bytes.try_decode<FileOfRows>(contents) else panic("{name} has no rows")
-    (copy name, all_cells().filter(cell => file.rows.has(cell.row())))
+    rows = all_cells().filter(cell => file.rows.has(cell.row()))
+    ModelFile { name, span: span_of(rows), rows }
+  })
+
+  for edit download in @downloads {
+    download.files = files.filter(file => download.rows.has(file.rows[0]))
+    expect download.files.flat_map(file => copy file.rows).sorted_by(row => row.id) == download.rows
+  }
+}
+
+fn span_of(rows: [Cell]) -> List<Cell> {
+  all_cells().filter(cell => {
+    rows.any(stored => stored.village == cell.village)
+      and rows.any(stored => stored.id <= cell.id)
+      and rows.any(stored => stored.id >= cell.id)
+      and rows.any(stored => stored.day <= cell.day)
+      and rows.any(stored => stored.day >= cell.day)
   })
 }
 
 // Litter stays bad, so that it's never taken for a file that counts.
 fn Model.recover_card(edit self) {
   for edit download in @downloads {
-    if download.bad_file is some(file) and file.is_unreadable {
+    for edit file in download.files {
+      if file.fault != :unreadable { continue }
       remove_file("bad/phone/{file.name}")
       @bad_spots.swap_remove(file.name)
-      download.bad_file = none
+      file.fault = none
     }
   }
 }
@@ -1975,6 +2004,23 @@ test "a run whose clock moves before each command matches the model" (
   }
 
   expect_model_matches(:usual, first_rows, steps)
+}
+
+test "a run that keeps harming the files of wide downloads matches the model" (
+  limit: Limit,
+  first_rows: FirstRows,
+  rounds: [(Request, [(Id, Damage, Request, Step); 3]); 4],
+) with scenarios {
+  set_time_limit(120s)
+  var steps = List<Step>()
+  for (held, harms) in rounds {
+    steps.push(:query_and_fetch(held, trust_clock: true))
+    for (id, how, request, step) in harms {
+      steps.extend([:damage(id, how), :query(request), step])
+    }
+  }
+
+  expect_model_matches(limit, first_rows, steps)
 }
 
 test "repeated fetches give the rows of one plain fetch, in order, and none twice" (
