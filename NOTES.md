@@ -31,6 +31,8 @@
 14. While the master is unchanged and nothing expires, repeating such a fetch until there's nothing
     to fetch leaves me with the same rows as one plain fetch, and downloads no row twice.
 15. A fetch under a clock that's far behind the replica changes nothing, unless I say to trust it.
+16. While a download has a sound file, a bad one never costs me a row outside its own bounds, and no
+    answer that lacks its rows is called complete.
 
 ## Other rules
 - What these rules say of a fetch goes for a sync too, apart from `--max-rows`.
@@ -73,18 +75,21 @@
 - A `put` or a `delete` that succeeds makes its copy newer even if it changes no row. An older copy
   is refused before any file is checked, so a download with a bad file refuses it until it's given
   up.
-- If one of a download's files is missing or damaged, the whole download stops being held and goes
-  back on the queue, with a warning. `plan` and `query` only check the files that they'd read.
-- A file that gives an I/O error three times in a row is unreadable. While that lasts, all of its
-  download is listed as to fetch, even by a `cancel` of it, and afterwards it's held again. If
-  another of its files is missing or damaged, the download counts as damaged.
-- Only a fetch that downloads some region gives up an unreadable download. It queues it, and warns
-  that it's "no longer held". That comes just before the commit, so if the commit fails, the
-  download may be kept after all.
+- Each bad file gets a warning. It says "part of its download", unless none of that stays held. If
+  all of a download's files are bad, it goes whole. `plan` and `query` only check the files that
+  they'd read.
+- A sound file's rows within a lost file's bounds aren't held, so they aren't shown or counted. They
+  keep their space until they've been fetched again, or their download expires.
+- A file that gives an I/O error three times in a row is unreadable. While that lasts, its part is
+  listed as to fetch, even by a `cancel` of it, and afterwards it's held again. What it shares with
+  a missing or damaged file's part counts as damaged.
+- Only a fetch that downloads some region gives up an unreadable part. It queues it, and warns that
+  it's "no longer held". That comes just before the commit, so if the commit fails, the part may be
+  kept after all.
 - If a file is forbidden or busy, or goes bad after a command has checked it, that command fails.
 - `plan`, `status`, `downloads` and a complete query save nothing. So if only they have seen that a
-  download is lost, it leaves the queue when it expires, and waits until it's asked for again,
-  unless it's followed.
+  part is lost, it leaves the queue when it expires, and waits until it's asked for again, unless
+  it's followed.
 - A damaged catalog or master is an error, and is left as it is.
 - If a query can't save its queue, it still prints its rows, and exits with 1. It calls its
   remainder "not queued", though what was queued before stays so.

@@ -151,9 +151,14 @@ That depends on the file system. On FAT or exFAT, as on many memory cards, a pow
 commit can lose the catalog. On NFS or SMB, commands on different machines may not take turns. So
 keep the master on a disk with a journal, and change it from one machine.
 
-A download whose file gives read errors is listed as to fetch while they last, and is held again
-once the card recovers. A `cancel` never gives it up. A fetch or a sync that downloads some region
-does: it queues it, and warns that it's "no longer held".
+A missing or damaged file costs the part of its download that's within the file's bounds. That part
+is queued again, with a warning, and the rest stays held with its own dates. A download with no
+other file goes whole. Bounds run from a file's least number or date to its greatest, and list its
+texts, or allow any if a column has more than 64. So wide bounds can still cost most of a download.
+
+If a file gives read errors, its part is listed as to fetch while they last, and is held again once
+the card recovers. A `cancel` never gives it up. A fetch or a sync that downloads some region does:
+it queues that part, and warns that it's "no longer held".
 
 Stores from earlier versions open, and their replicas follow nothing. But an earlier version can't
 read a replica once this one has saved it.

@@ -14,7 +14,13 @@ pub data Download {
   expires_at: Moment,
   segments: List<Segment>,
   master_change_count: Int = 0,  // One that was saved without this refuses no copy of the master.
+
+  // The bounds of each file that it has lost, which are no longer in its regions. Its other files
+  // may have rows there too, and those aren't held.
+  lost_bounds: List<Region> = [],
 }
+
+pub fn Download.has_lost(self, row: [Value]) -> Bool { @lost_bounds.any(bounds => bounds.has(row)) }
 
 pub type Coverage {
   pub readonly downloads: List<Download> = [],
@@ -61,9 +67,9 @@ pub spec fn Coverage.holds(self, row: [Value], now: Moment) -> Bool {
   }
 }
 
-// How many copies of the row the unexpired downloads have.
+// How many copies of the row the unexpired downloads hold.
 pub spec fn times_fresh(downloads: [Download], files: Files, row: Row, now: Moment) -> Int {
-  downloads.sum(download => if download.is_fresh(now) {
+  downloads.sum(download => if download.is_fresh(now) and times_in(download.regions, row) > 0 {
     times_stored(download.segments, files, row)
   } else {
     0
@@ -71,7 +77,7 @@ pub spec fn times_fresh(downloads: [Download], files: Files, row: Row, now: Mome
 }
 
 proof fn none_unless_held(downloads: [Download], files: Files, row: Row, now: Moment) {
-  claim if every each in downloads { each.describes(files) and times_in(each.regions, row) == 0 } {
+  claim if every each in downloads { times_in(each.regions, row) == 0 } {
     times_fresh(downloads, files, row, now) == 0
   }
 
@@ -84,14 +90,14 @@ pub spec fn Coverage.has(self, download: Download) -> Bool {
   any each in @downloads { identical(each, download) }
 }
 
-// Whether each download's rows are inside its regions, and inside its files' bounds.
+// Whether each download's rows are inside its files' bounds, and either in its regions or lost.
 pub spec fn Coverage.describes(self, files: Files) -> Bool {
   every download in @downloads { download.describes(files) }
 }
 
 pub spec fn Download.describes(self, files: Files) -> Bool {
   are_in_bounds(@segments, files) and every row: Row {
-    times_stored(@segments, files, row) == 0 or times_in(@regions, row) > 0
+    times_stored(@segments, files, row) == 0 or (times_in(@regions, row) > 0) != @has_lost(row)
   }
 }
 
@@ -153,16 +159,6 @@ pub fn Coverage.held(self, now: Moment) -> List<Region> {
 pub fn Coverage.fresh_segments(self, now: Moment) -> List<Segment> {
   claim every segment in result {
     any download in @downloads { download.is_fresh(now) and download.segments.has(segment) }
-  }
-
-  claim every files: Files {
-    every row: Row {
-      times_stored(result, files, row) == times_fresh(@downloads, files, row, now)
-    }
-  }
-
-  claim every files: Files {
-    if @describes(files) { are_in_bounds(result, files) }
   }
 
   var fresh = List<Segment>()
@@ -247,7 +243,7 @@ pub fn Coverage.record(edit self, download: Download) {
     every row: Row {
       every now: Moment {
         if download.is_fresh(now)
-            and (old self).describes(files)
+            and times_in(download.regions, row) > 0
             and every older in old @downloads { times_in(older.regions, row) == 0 } {
           times_fresh(@downloads, files, row, now) == times_stored(download.segments, files, row)
         }
@@ -261,16 +257,89 @@ pub fn Coverage.record(edit self, download: Download) {
   @downloads.push(download)
 }
 
-// Gives up a download whose rows can't be read, and queues its regions again.
-pub fn Coverage.lose(edit self, download_at: Int) {
-  claim identical(@downloads, (old @downloads).without(download_at))
-  claim every row: Row {
-    @has_queued(row)
-      == ((old self).has_queued(row) or times_in((old @downloads)[download_at].regions, row) > 0)
+// Whether losing these files costs a download this row. With no other file, it goes whole.
+pub spec fn Download.loses(self, bad: [Segment], row: Row) -> Bool {
+  any segment in @segments {
+    bad.has(segment) and (segment.bounds.has(row) or every other in @segments { bad.has(other) })
+  }
+}
+
+// Whether it has the whole one's dates, some of its regions, and all of its rows in those.
+pub spec fn Download.is_part_of(self, whole: Download) -> Bool {
+  @is_dated_as(whole)
+    and (every row: Row { times_in(@regions, row) <= times_in(whole.regions, row) })
+    and every files: Files {
+      if whole.describes(files) {
+        @describes(files) and every row: Row {
+          times_in(@regions, row) == 0
+            or times_stored(@segments, files, row) == times_stored(whole.segments, files, row)
+        }
+      }
+    }
+}
+
+pub spec fn Coverage.is_part_of(self, before: Coverage) -> Bool {
+  every part in @downloads {
+    any whole in before.downloads { part.is_part_of(whole) }
+  }
+}
+
+// Returns what's left of it without these files, and the regions that they cost.
+fn Download.without_files(self, bad: [Segment]) -> (Download, List<Region>) {
+  require @segments.any(segment => bad.has(segment))
+
+  claim result.0.is_part_of(self)
+  claim every segment: Segment {
+    result.0.segments.has(segment) == (@segments.has(segment) and not bad.has(segment))
   }
 
-  lost = @downloads.remove(download_at)
-  @enqueue(lost.regions)
+  claim every row: Row {
+    times_in(result.0.regions, row) == if @loses(bad, row) { 0 } else { times_in(@regions, row) }
+  }
+
+  claim every row: Row {
+    (times_in(result.1, row) > 0) == (times_in(@regions, row) > 0 and @loses(bad, row))
+  }
+
+  sound = @segments.filter(segment => not bad.has(segment))
+  if sound.is_empty() {
+    return (Download { ..self, regions: [], segments: [] }, @regions)
+  }
+
+  bounds = @segments.filter(segment => bad.has(segment)).map(segment => copy segment.bounds)
+  parts = planner.divide(@regions, bounds)
+  rest = Download {
+    ..self,
+    regions: parts.remaining,
+    segments: sound,
+    lost_bounds: @lost_bounds + bounds,
+  }
+
+  (rest, parts.local)
+}
+
+pub data Loss { files: List<LostFile> = [], regions: List<Region> = [] }
+pub data LostFile { name: Text, costs_whole_download: Bool }
+
+// Gives up what these bad files cost the unexpired downloads, and queues it again.
+pub fn Coverage.lose(edit self, bad: [Segment], now: Moment) -> Loss {
+  var loss = Loss {}
+  for download in take replace(edit @downloads, []) {
+    own = download.segments.filter(segment => bad.has(segment))
+    if own.is_empty() or not download.is_fresh(now) {
+      @downloads.push(download)
+      continue
+    }
+
+    (rest, lost) = download.without_files(bad)
+    costs_whole_download = rest.regions.is_empty()
+    loss.files.append(own.map(segment => LostFile { name: segment.name(), costs_whole_download }))
+    loss.regions.append(lost)
+    if not costs_whole_download { @downloads.push(rest) }
+  }
+
+  @enqueue(loss.regions)
+  loss
 }
 
 pub fn Coverage.replace_segments(edit self, download_at: Int, take segments: List<Segment>) {

@@ -221,8 +221,8 @@ fn status(folder: Path) -> Reply {
 
 fn downloads(folder: Path) -> Reply {
   var store = replica.open(folder)
-  state = store.checked_coverage()
-  Reply { output: report.downloads(store.layout(), state, store.now) }
+  listed = store.downloads()
+  Reply { output: report.downloads(store.layout(), listed, store.now) }
 }
 
 fn cancel(folder: Path, words: [Text]) -> Reply {

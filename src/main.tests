@@ -698,15 +698,49 @@ test "a fetch that's refused, or loses the master, keeps an unreadable download"
   })
 }
 
-test "a download with a missing file can be canceled, even if another is unreadable"
-    with scenarios {
-  (unreadable, missing) = each(("phone/rows-1", "phone/rows-2"), ("phone/rows-2", "phone/rows-1"))
+test "a missing file's part can be canceled, and doesn't cost an unreadable file's" with scenarios {
+  (unreadable, missing, kept) =
+    each(("phone/rows-1", "phone/rows-2", row_1), ("phone/rows-2", "phone/rows-1", row_2))
   with_replica(1, () => {
     hold("village=Dolo")
     damage(unreadable, :unreadable)
     damage(missing, :missing)
-    expect run_command("cancel phone").stdout == "to fetch: nothing\n"
-    expect output_of("status phone") == "held: nothing\nto fetch: nothing\n"
+    expect run_command("cancel phone").exit_code == 0
+    remove_file("bad/{unreadable}")
+    expect output_of("status phone").ends_with("to fetch: nothing\n")
+    expect run_command("query phone village=Dolo").stdout == header + kept
+  })
+}
+
+test "a download with no sound file left goes whole" with scenarios {
+  with_replica(1, () => {
+    hold("village=Dolo")
+    damage("phone/rows-1", each(Damage.missing, :unreadable))
+    if each(false, true) { ask("id=1 village=Dolo") }
+    damage("phone/rows-2", each(Damage.missing, :unreadable))
+    expect run_command("status phone").stdout == "held: nothing\nto fetch:\n  village=Dolo\n"
+  })
+}
+
+test "a sound file's row inside a lost file's bounds is neither shown nor counted" with scenarios {
+  with_machine(2, () => {
+    _ = output_of("create office id:number village:text")
+    _ = output_of("put office -", "id,village\n1,Dolo\n3,Dolo\n2,Dolo\n4,Dolo\n")
+    _ = output_of("clone office phone")
+    start_following("village=Dolo")
+    _ = sync()
+    damage("phone/rows-1", :missing)
+    expect run_command("query phone village=Dolo").stdout == "id,village\n4,Dolo\n"
+    expect output_of("downloads phone").starts_with("1 row fetched")
+
+    _ = output_of("delete office id=2")
+    if each(false, true) {
+      expect sync() == "fetched 3 rows:\n  village=Dolo\n2 new, 0 changed, 0 gone\n"
+    } else {
+      expect output_of("fetch phone office") == "fetched 2 rows:\n  id=1..3 village=Dolo\n"
+    }
+
+    expect output_of("query phone village=Dolo") == "id,village\n1,Dolo\n3,Dolo\n4,Dolo\n"
   })
 }
 

@@ -17,8 +17,18 @@ pub fn plan(request: Region, held: [Region]) -> Plan {
   }
 
   if request.is_empty() { return Plan { local: [], remaining: [] } }
-  parts = split([request], held)
-  if parts.remaining.is_empty() { return Plan { local: [request], remaining: [] } }
+  divide([request], held)
+}
+
+// Like `plan`, for several regions at once.
+pub fn divide(regions: [Region], held: [Region]) -> Plan {
+  claim every row: Row {
+    times_in(result.local, row) + times_in(result.remaining, row) == times_in(regions, row)
+      and times_in(if times_in(held, row) > 0 { result.remaining } else { result.local }, row) == 0
+  }
+
+  parts = split(regions, held)
+  if parts.remaining.is_empty() { return Plan { local: regions, remaining: [] } }
   Plan { local: combine(parts.local), remaining: combine(parts.remaining) }
 }
 

@@ -4,7 +4,8 @@ import io
 import uuid
 import ./catalog
 import ./changes { Changes }
-import ./coverage { Coverage, Download, times_fresh }
+import ./coverage { Coverage, Download, Loss, times_fresh }
+import ./held_rows
 import ./master { Master }
 import ./planner { Plan }
 import ./portion { MaxRows }
@@ -109,6 +110,11 @@ pub fn Replica.layout(self) -> Schema { @saved.layout }
 // Returns what's really held, after checking every file.
 pub fn Replica.checked_coverage(edit self) -> Coverage { @usable_for(@layout().whole_table()) }
 
+// Returns each download, after checking every file, and how many rows it holds.
+pub fn Replica.downloads(edit self) -> List<(Download, Int)> {
+  @checked_coverage().downloads.map(download => (copy download, held_rows.count(@folder, download)))
+}
+
 pub fn Replica.plan(edit self, request: Region) -> Plan {
   claim if succeeds {
     last Replica.usable_for returned usable and every row: Row {
@@ -122,17 +128,17 @@ pub fn Replica.plan(edit self, request: Region) -> Plan {
 
 fn Replica.usable_for(edit self, request: Region) -> Coverage {
   checked = @drop_damaged(request)
-  warn_of_unreadable(checked.unreadable_files, is_given_up: false)
+  warn_of_unreadable(checked.unreadable, is_given_up: false)
   take checked.usable
 }
 
-// In `usable`, each download that has a bad file is queued instead of held.
-data Checked { usable: Coverage, unreadable_files: List<Text>, unreadable_regions: List<Region> }
+// In `usable`, what each bad file costs its download is queued instead of held.
+data Checked { usable: Coverage, unreadable: Loss }
 
-// Checks the files that this request would read, and gives up the downloads that have lost one.
-// Their loss is saved with the next commit, and until then each command finds it out again. But a
-// download that's only unreadable stays in the catalog, in case the disk recovers. It's the caller
-// that warns of those, once it knows what becomes of them.
+// Checks the files that this request would read, and gives up what the bad ones cost. That loss is
+// saved with the next commit, and until then each command finds it out again. But what's only
+// unreadable stays in the catalog, in case the disk recovers. It's the caller that warns of those
+// files, once it knows what becomes of them.
 fn Replica.drop_damaged(edit self, request: Region) -> Checked {
   // Whatever the clock says, a download is only dropped for a fault in one of its own files.
   claim every download in old @saved.coverage.downloads {
@@ -140,11 +146,8 @@ fn Replica.drop_damaged(edit self, request: Region) -> Checked {
       and (fails or result.usable.has(download) or was_faulty(download))
   }
 
-  claim if succeeds {
-    every download in result.usable.downloads { (old @saved.coverage).has(download) }
-  }
-
-  claim every download in @saved.coverage.downloads { (old @saved.coverage).has(download) }
+  claim if succeeds { result.usable.is_part_of(old @saved.coverage) }
+  claim @saved.coverage.is_part_of(old @saved.coverage)
   claim follow_the_same(@saved.coverage, old @saved.coverage)
   claim if succeeds { follow_the_same(result.usable, old @saved.coverage) }
 
@@ -174,86 +177,39 @@ fn Replica.drop_damaged(edit self, request: Region) -> Checked {
   }
 
   claim every row: Row {
-    if succeeds and times_in(result.unreadable_regions, row) > 0 {
+    if succeeds and times_in(result.unreadable.regions, row) > 0 {
       was_unreadable_at(old @saved.coverage, row)
     }
   }
 
+  faults = find_bad_files(@folder, @saved.coverage.fresh_segments(@now), request)
+  damaged = @saved.coverage.lose(faults.damaged, @now)
+  warn_of(damaged, "is missing or damaged", is_given_up: true)
   var usable = copy @saved.coverage
-  var unreadable_files = List<Text>(), unreadable_regions = List<Region>()
-  spec before = @saved.coverage
-  for at in reverse 0..usable.downloads.size {
-    invariant at <= usable.downloads.size and at <= @saved.coverage.downloads.size
-    invariant every i in 0..at {
-      identical(usable.downloads[i], before.downloads[i])
-        and identical(@saved.coverage.downloads[i], before.downloads[i])
-    }
-
-    invariant every kept in before.downloads {
-      (@saved.coverage.has(kept) or was_found(kept, :damaged))
-        and (usable.has(kept) or was_faulty(kept))
-    }
-
-    invariant follow_the_same(@saved.coverage, before) and follow_the_same(usable, before)
-    invariant every kept in usable.downloads { before.has(kept) }
-    invariant every kept in @saved.coverage.downloads { before.has(kept) }
-    invariant every row: Row {
-      if before.holds(row, @now) { usable.has_queued(row) or usable.holds(row, @now) }
-    }
-
-    invariant every row: Row {
-      if before.has_queued(row) { usable.has_queued(row) and @saved.coverage.has_queued(row) }
-    }
-
-    invariant every row: Row {
-      if usable.has_queued(row) { before.has_queued(row) or before.holds(row, @now) }
-    }
-
-    invariant every row: Row {
-      if @saved.coverage.has_queued(row) { usable.has_queued(row) }
-    }
-
-    invariant every row: Row {
-      if times_in(unreadable_regions, row) > 0 { was_unreadable_at(before, row) }
-    }
-
-    download = usable.downloads[at]
-    if not download.is_fresh(@now) { continue }
-    (name, fault) = find_bad_file(@folder, download.segments, request) else continue
-    match fault {
-      :damaged => {
-        Log.line("remainder: {name} is missing or damaged, so its download is no longer held")
-        @saved.coverage.lose(at)
-      }
-      :unreadable => {
-        unreadable_files.push(name)
-        unreadable_regions.extend(download.regions)
-      }
-    }
-
-    usable.lose(at)
-  }
-
-  Checked { usable, unreadable_files, unreadable_regions }
+  unreadable = usable.lose(faults.unreadable, @now)
+  Checked { usable, unreadable }
 }
 
-fn warn_of_unreadable(files: [Text], is_given_up: Bool) {
+fn warn_of_unreadable(loss: Loss, is_given_up: Bool) { warn_of(loss, "can't be read", is_given_up) }
+
+fn warn_of(loss: Loss, problem: LogLine, is_given_up: Bool) {
   outcome: LogLine = if is_given_up { "is no longer held" } else { "isn't held for now" }
-  for name in files {
-    Log.line("remainder: {name} can't be read, so its download {outcome}")
+  for file in loss.files {
+    cost: LogLine = if file.costs_whole_download { "its download" } else { "part of its download" }
+    Log.line("remainder: {file.name} {problem}, so {cost} {outcome}")
   }
 }
 
-spec fn was_faulty(download: Download) -> Bool {
-  any find_bad_file(_, stored, _) returned found {
-    found is not none and identical(stored, download.segments)
-  }
+spec fn was_found_in(segment: Segment, fault: Fault) -> Bool {
+  any Segment.find_fault(checked, _) returned found { checked == segment and found == fault }
 }
 
 spec fn was_found(download: Download, fault: Fault) -> Bool {
-  any find_bad_file(_, stored, _) returned found {
-    found is some((_, its_fault)) and its_fault == fault and identical(stored, download.segments)
-  }
+  any segment in download.segments { was_found_in(segment, fault) }
+}
+
+spec fn was_faulty(download: Download) -> Bool {
+  was_found(download, :damaged) or was_found(download, :unreadable)
 }
 
 spec fn was_unreadable_at(state: Coverage, row: Row) -> Bool {
@@ -262,22 +218,20 @@ spec fn was_unreadable_at(state: Coverage, row: Row) -> Bool {
   }
 }
 
-// Returns the file's name and its fault. Damage comes first, since a disk that recovers won't mend
-// it.
-fn find_bad_file(folder: Path, stored: [Segment], request: Region) -> (Text, Fault)? {
-  claim if succeeds and result is some((_, fault)) {
-    any Segment.find_fault(segment, _) returned found { found == fault and stored.has(segment) }
-  }
+data Faults { damaged: List<Segment> = [], unreadable: List<Segment> = [] }
 
-  var unreadable: Text? = none
+fn find_bad_files(folder: Path, stored: [Segment], request: Region) -> Faults {
+  var faults = Faults {}
   for segment in stored {
     if not segment.bounds.overlaps(request) { continue }
-    fault = segment.find_fault(folder) else continue
-    if fault is :damaged { return (segment.name(), fault) }
-    if unreadable is none { unreadable = segment.name() }
+    match segment.find_fault(folder) {
+      some(:damaged) => faults.damaged.push(segment)
+      some(:unreadable) => faults.unreadable.push(segment)
+      none => {}
+    }
   }
 
-  (try unreadable, :unreadable)
+  faults
 }
 
 // The rows of the local pieces, in the order of their keys, and the pieces that remain. The rows
@@ -339,7 +293,7 @@ pub fn Replica.query(edit self, request: Region) -> Answer {
 
   usable = @usable_for(request)
   remaining = usable.plan(request, @now).remaining
-  var rows = segments.select(@folder, usable.fresh_segments(@now), request)
+  var rows = held_rows.select(@folder, usable.downloads, request, @now)
   schema.sort_by_key(edit rows)
   var answer = Answer { rows, remaining }
   if not answer.remaining.is_empty() {
@@ -350,8 +304,8 @@ pub fn Replica.query(edit self, request: Region) -> Answer {
   answer
 }
 
-// Returns what's still to be fetched, which includes all of each unreadable download, and whatever
-// is followed and not held.
+// Returns what's still to be fetched, which includes all that's unreadable, and whatever is
+// followed and not held.
 pub fn Replica.cancel(edit self, unwanted: Region) -> List<Region> {
   claim if succeeds { @is_committed() and stays_sound(@folder, old @saved, @saved) }
   claim every download in old @saved.coverage.downloads {
@@ -382,10 +336,10 @@ pub fn Replica.cancel(edit self, unwanted: Region) -> List<Region> {
   }
 
   checked = @drop_damaged(@layout().whole_table())
-  warn_of_unreadable(checked.unreadable_files, is_given_up: false)
+  warn_of_unreadable(checked.unreadable, is_given_up: false)
   var usable = take checked.usable
   usable.cancel(unwanted)
-  if not checked.unreadable_regions.is_empty() { usable.enqueue(checked.unreadable_regions) }
+  if not checked.unreadable.regions.is_empty() { usable.enqueue(checked.unreadable.regions) }
   @saved.coverage.cancel(unwanted)
   @commit()
   usable.to_fetch(@layout().whole_table(), @now)
@@ -663,30 +617,30 @@ pub fn Replica.fetch(
 
   regions = planner.union(checked.usable.to_fetch(part, @now), renewed)
   if regions.is_empty() {
-    warn_of_unreadable(checked.unreadable_files, is_given_up: false)
+    warn_of_unreadable(checked.unreadable, is_given_up: false)
     @commit()
     return none
   }
 
-  // An unreadable download is given up, or it could come back with a second copy of a row.
+  // What's unreadable is given up, or it could come back with a second copy of a row.
   @saved.coverage = take checked.usable
   prove stays_sound(@folder, old @saved, @saved)
   first_new = @saved.next_segment
   catalog.abandon(@folder, first_new)  // A fetch that was killed may have filled the disk.
-  held_before = @segments_in_use()
+  held_before = @saved.coverage.downloads
   spec usable = @saved.coverage
   fetched = {
     @expire_early(renewed)
     (download, rows_left) = @download(mode, source, regions, limit)
     counts: Changes? = if mode is :sync {
-      changes.between(@folder, held_before, @segments_in_use() + download.segments)
+      changes.between(@folder, held_before, @saved.coverage.downloads + [download])
     } else {
       none
     }
 
     Fetched { download, counts, rows_left }
   } catch e {
-    warn_of_unreadable(checked.unreadable_files, is_given_up: false)
+    warn_of_unreadable(checked.unreadable, is_given_up: false)
     catalog.abandon(@folder, first_new)
     fail e
   }
@@ -711,7 +665,7 @@ pub fn Replica.fetch(
   prove if @now < @now + @saved.lifetime { fetched.download.is_fresh(@now) }
 
   // This comes before the commit, which may take effect even if it fails.
-  warn_of_unreadable(checked.unreadable_files, is_given_up: true)
+  warn_of_unreadable(checked.unreadable, is_given_up: true)
   @saved.coverage.record(fetched.download)
   prove every older in usable.downloads {
     every row: Row {

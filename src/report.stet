@@ -30,14 +30,14 @@ pub fn fetched(layout: Schema, outcome: Fetched) -> Text {
   "{text}{new} new, {changed} changed, {gone} gone\n"
 }
 
-pub fn downloads(layout: Schema, state: Coverage, now: Moment) -> Text {
-  if state.downloads.is_empty() { return "no downloads\n" }
-  state.downloads
-    .map(download => section(layout, summary(download, now), download.regions))
+pub fn downloads(layout: Schema, listed: [(Download, Int)], now: Moment) -> Text {
+  if listed.is_empty() { return "no downloads\n" }
+  listed
+    .map(((download, count)) => section(layout, summary(download, count, now), download.regions))
     .join("")
 }
 
-fn summary(download: Download, now: Moment) -> Text {
+fn summary(download: Download, row_count: Int, now: Moment) -> Text {
   validity = if download.is_fresh(now) {
     "expires {to_minute(download.expires_at)}"
   } else if now < download.fetched_at {
@@ -46,7 +46,7 @@ fn summary(download: Download, now: Moment) -> Text {
     "expired"
   }
 
-  "{rows(segments.row_count(download.segments))} fetched {to_minute(download.fetched_at)}, {validity}"
+  "{rows(row_count)} fetched {to_minute(download.fetched_at)}, {validity}"
 }
 
 fn to_minute(moment: Moment) -> Text { "{time.format(moment)[..16]}Z" }

@@ -196,7 +196,7 @@ fn Segment.read_checked(self, folder: Path) -> List<u8> {
   encoded
 }
 
-// One glitch shouldn't cost an answer, or have a whole download fetched again.
+// One glitch shouldn't cost an answer, or have rows fetched again.
 fn read_with_retries(path: Path) -> List<u8> {
   for _ in 1..read_attempts {
     contents = io.read(path) catch io.Error { reason: :other, .. } { continue }
