@@ -1,0 +1,67 @@
+#!/bin/sh
+# Mixes hundreds of ordinary requests with fetches that pick out tens of thousands of a table's
+# 100,000 rows. It starts in an empty folder.
+set -eu
+
+# Runs a command on the replica, whose answer may be incomplete, and checks that the catalog stays
+# small. It's processor time that's limited, since the machine may be busy.
+quickly() {
+  code=0
+  (ulimit -t 10; exec "$PROGRAM" "$@" > out 2> err) || code=$?
+  [ "$code" = 0 ] || [ "$code" = 3 ] || { echo "$1: exit code $code"; exit 1; }
+  size=$(wc -c < phone/replica)
+  [ "$size" -lt 2000000 ] || { echo "$1: the catalog has $size bytes"; exit 1; }
+}
+
+new_master() {
+  rm -rf office
+  "$PROGRAM" create office "id:$1" village:text pump:text date:date cost:number
+  awk 'BEGIN { print "id,village,pump,date,cost"; for (i = 1; i <= 100000; i++)
+    printf "%d,V%d,P%d,%d-%02d-15,%d\n", i, i%101, i%8, 2017+i%9, 1+i%11, i%997 }' |
+    "$PROGRAM" put office -
+}
+
+new_replica() {
+  rm -rf phone
+  "$PROGRAM" clone office phone
+}
+
+# Makes twice $1 requests, none of which names the key.
+ask() {
+  for n in $(seq "$1"); do
+    y=$((2017 + n % 8)) c=$((n * $2))
+    quickly query phone "village=V$n" "date=$y-0$((1 + n % 9))-01..$((y + 1))-12-31"
+    quickly query phone "pump=P$((n % 7))" "cost=$c..$((c + 200))" "date=$y-01-01.."
+  done
+}
+
+# Fetches the rest of the table, which has to leave just the master's rows.
+finish() {
+  quickly status phone
+  quickly fetch phone office
+  quickly query phone
+  "$PROGRAM" select office | cmp - out
+}
+
+new_master text
+
+# Queries after a partial fetch.
+new_replica
+quickly query phone
+quickly fetch phone office --max-rows 20000
+quickly cancel phone
+ask 50 17
+quickly status phone
+quickly fetch phone office --max-rows 20000
+quickly query phone
+[ "$(wc -l < out)" = 40001 ]
+finish
+
+# A partial fetch of many requests.
+new_replica
+ask 100 8
+quickly fetch phone office --max-rows 40000
+quickly query phone date=2020-01-01..
+quickly query phone
+[ "$(wc -l < out)" = 40001 ]
+finish
