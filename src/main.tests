@@ -2106,6 +2106,27 @@ test "repeated fetches give the rows of one plain fetch, in order, and none twic
   })
 }
 
+test "a piece names only where partial fetches stopped, however many rows they took" (
+  kind: schema.Kind,
+  rounds: [(Request, Small); 4],
+) with scenarios {
+  with_machine(segments.rows_per_segment, () => {
+    _ = output_of("create office key:{kind.name} id:number village:text date:date")
+    keys = List.filled_by(240, i => kind.write(:number(7000 + i * 2)))
+    lines = List.filled_by(keys.size, i => {
+      "{keys[i]},{Cell { id: i % 5, village: i % 4, day: 1 + i % 3 }.line()}"
+    })
+
+    _ = output_of("put office -", "key,id,village,date\n{lines.join("")}")
+    _ = output_of("clone office phone")
+    for done, (request, tens) in rounds {
+      _ = run_command("query phone {words_of(request)}")
+      printed = fetch_at_most(tens * 10) + output_of("status phone") + output_of("plan phone")
+      expect keys.count(key => printed.contains(key)) <= done + 1
+    }
+  })
+}
+
 // It asks a copy, since a query would queue the rest of the table.
 fn rows_held_in(folder: Str) -> List<Text> {
   copy_store(folder, "spare")
