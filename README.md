@@ -117,7 +117,9 @@ A row has to meet all the conditions, so giving none means the whole table. A co
 `village=Dolo,Bangula`. `!=` excludes: `pump!=Malda`. Numbers and dates have ranges, which include
 both ends and may leave one open: `id=1..9,40`, `date=2026-01-01..`. In a text, write `\,` for a
 comma and `\\` for a backslash, inside shell quotes. A character that can't be shown is written by
-its code in hex, as `\u{d}` for a carriage return. Pieces are printed in this same form.
+its code in hex, as `\u{d}` for a carriage return. Two dots are just part of a text, so a range of
+texts is written with `\..`, as in `'code=A1\..A9'`. Texts are ordered by their bytes, so `A10` is in
+that range. Pieces are printed in this same form.
 
 ## Refusals
 A command that's refused exits with 1, and changes nothing in the replica. A sync is refused just as

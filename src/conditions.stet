@@ -7,6 +7,9 @@ import ./values { Values }
 
 const comma_or_backslash = ascii_set(`,\`)
 
+// Two dots alone are just part of a text.
+const text_range_mark = `\..`
+
 // Returns the region that meets all the conditions. With none, that's the whole table.
 pub fn parse(layout: Schema, words: [Text]) -> Region {
   var request = layout.whole_table()
@@ -32,22 +35,32 @@ pub fn parse(layout: Schema, words: [Text]) -> Region {
 
 fn parse_list(column: Column, list: Str) -> Values {
   items = split_items(list) else fail Mistake {
-    message: "{column.name}: a backslash needs a comma, a backslash or u\{HEX} after it",
+    message: "{column.name}: a backslash needs a comma, a backslash, two dots or u\{HEX} after it",
   }
 
-  if column.kind is :text { return :only(Set.of(items)) }
-  parse_spans(column, items)
+  parse_items(column, items)
 }
 
 // Works by halves, so that a long list isn't copied once for each of its items.
-fn parse_spans(column: Column, items: [Text]) -> Values {
+fn parse_items(column: Column, items: [Item]) -> Values {
   if items.size > 1 {
     half = items.size / 2
-    return parse_spans(column, items[..half]).union(parse_spans(column, items[half..]))
+    return parse_items(column, items[..half]).union(parse_items(column, items[half..]))
   }
 
-  span = parse_span(column, items[0])
-  :numbers(ranges.between(span.low, span.high))
+  match (column.kind, items[0]) {
+    (:text, [text]) => :texts(ranges.texts_between(text, text))
+    (:text, [low, ""]) => :texts(ranges.texts_between(low, none))
+    (:text, [low, high]) if low <= high => :texts(ranges.texts_between(low, high))
+    (:text, [low, high]) => fail Mistake {
+      message: "{column.name}: {low}\\..{high} ends before it starts",
+    }
+    (_, [item]) => {
+      span = parse_span(column, item)
+      :numbers(ranges.between(span.low, span.high))
+    }
+    else => fail Mistake { message: "{column.name}: \\.. only goes between two texts" }
+  }
 }
 
 fn parse_span(column: Column, item: Str) -> Span {
@@ -71,22 +84,30 @@ fn parse_number(column: Column, written: Str) -> Int {
   n
 }
 
+// One item of a list, split at each `\..`.
+type Item = List<Text>
+
 // Splits at each comma that has no backslash before it.
-fn split_items(list: Str) -> List<Text>? {
-  var items = List<Text>(), item = "", rest = list
+fn split_items(list: Str) -> List<Item>? {
+  var items = List<Item>(), item = List<Text>(), text = "", rest = list
   while rest.find_in(comma_or_backslash) is some(at) {
-    item.add(rest[..at])
+    text.add(rest[..at])
     if rest[at] == ',' {
-      items.push(replace(edit item, ""))
+      item.push(replace(edit text, ""))
+      items.push(replace(edit item, []))
       rest = rest[at + 1..]
+    } else if rest[at..].strip_prefix(text_range_mark) is some(after) {
+      item.push(replace(edit text, ""))
+      rest = after
     } else {
       (c, after) = try read_escape(rest[at + 1..])
-      item.push_char(c)
+      text.push_char(c)
       rest = after
     }
   }
 
-  items.push(item + rest)
+  item.push(text + rest)
+  items.push(item)
   items
 }
 
@@ -105,20 +126,56 @@ pub fn write(layout: Schema, piece: Region) -> Text {
   var words = List<Text>()
   for at, column in layout.columns {
     if piece.columns[at] == column.kind.all_values() { continue }
-    (sign, list) = match piece.columns[at] {
-      :only(texts) => ("=", write_texts(texts))
-      :all_but(texts) => ("!=", write_texts(texts))
-      :numbers(numbers) => ("=", write_spans(column.kind, numbers))
+    lists = match piece.columns[at] {
+      :texts(texts) => text_lists(texts)
+      :numbers(numbers) => Lists { included: write_spans(column.kind, numbers) }
     }
 
-    words.push("{shlex.quote(column.name)}{sign}{shlex.quote(list)}")
+    for (sign, items) in [("=", lists.included), ("!=", lists.excluded)] {
+      if items.is_empty() { continue }
+      words.push("{shlex.quote(column.name)}{sign}{shlex.quote(items.join(","))}")
+    }
   }
 
   if words.is_empty() { "(the whole table)" } else { words.join(" ") }
 }
 
-fn write_texts(texts: Set<Text>) -> Text {
-  texts.keys().sorted().map(text => escape(text)).join(",")
+// The items that follow a column's `=`, and its `!=`. One with no items isn't written.
+data Lists { included: List<Text> = [], excluded: List<Text> = [] }
+
+// A range includes both its ends. So one that stops just short of a text is written up to that
+// text, which is then excluded.
+fn text_lists(texts: Ranges<Text>) -> Lists {
+  others = texts.complement()
+  if ranges.text_spans(others).all(span => span.last() is not none)
+      and open_ends(others).is_empty() {
+    return Lists { excluded: write_text_spans(others) }
+  }
+
+  ends = ranges.only(open_ends(texts))
+  with_ends = others.intersection(ends.complement()).complement()
+  Lists { included: write_text_spans(with_ends), excluded: write_text_spans(ends) }
+}
+
+// The texts that the set's ranges start just after, or stop just short of.
+fn open_ends(texts: Ranges<Text>) -> Set<Text> {
+  var ends = Set<Text>()
+  for span in ranges.text_spans(texts) {
+    if span.last() == span.start { continue }
+    if ranges.previous_text(span.start) is some(before) { ends.add(before) }
+    if span.last() is none and span.end is some(end) { ends.add(end) }
+  }
+
+  ends
+}
+
+// Each range has to have a last text, or no end.
+fn write_text_spans(texts: Ranges<Text>) -> List<Text> {
+  ranges.text_spans(texts).map(span => if span.last() == span.start {
+    escape(span.start)
+  } else {
+    "{escape(span.start)}{text_range_mark}{escape(span.last() else "")}"
+  })
 }
 
 fn escape(text: Str) -> Text {
@@ -135,8 +192,8 @@ fn escape(text: Str) -> Text {
   escaped
 }
 
-fn write_spans(kind: Kind, numbers: Ranges) -> Text {
-  numbers.spans().map(span => write_span(kind, span)).join(",")
+fn write_spans(kind: Kind, numbers: Ranges<Int>) -> List<Text> {
+  ranges.spans(numbers).map(span => write_span(kind, span))
 }
 
 fn write_span(kind: Kind, span: Span) -> Text {

@@ -15,7 +15,21 @@ expect tidied("date=..2024-02-29,2024-03-01..2024-03-31") == "date=..2024-03-31"
 expect tidied("date=0000-01-01..9999-12-31") == "(the whole table)"
 expect tidied(`'village=\u{44}olo\u{0D}'`) == `village='Dolo'\\'u{d}'`
 expect read("village=Dolo village=Bangula").is_empty()
-expect read(`'village=a\,b,,c..d'`).columns[1] == :only(Set.of<Text>(["a,b", "", "c..d"]))
+expect read(`'village=a\,b,,c..d'`).columns[1] == values.only(Set.of<Text>(["a,b", "", "c..d"]))
+
+// It leaves out the shell's quotes, so the texts mustn't have spaces.
+fn retyped(line: Str) -> Text {
+  piece = parse(repairs(), line.words().map(word => "{word}"))
+  (shlex.split(write(repairs(), piece)) else panic("bad quotes")).join(" ")
+}
+
+expect retyped(`village=B\..D,C\..E,A,C`) == `village=A,B\..E`
+expect retyped(`village=D\.. village!=D`) == `village!=\..D`
+expect retyped(`village=\..D village!=\..B`) == `village=B\..D village!=B`
+expect retyped(`village!=D\..`) == `village=\..D village!=D`
+expect retyped(`village=a..\..b..`) == `village=a..\..b..`
+expect retyped(`village=a\\..b`) == `village=a\\..b`
+expect tidied(`'village=\..'`) == "(the whole table)"
 
 test "bad conditions are refused" {
   line = each(
@@ -31,6 +45,10 @@ test "bad conditions are refused" {
     "date=5",
     `'village=a\'`,
     `'village=a\b'`,
+    `'village=a\.b'`,
+    `'village=b\..a'`,
+    `'village=a\..b\..c'`,
+    `'id=1\..2'`,
     `'village=\u{d'`,
     `'village=\u{}'`,
     `'village=\u{d800}'`,
@@ -47,10 +65,45 @@ test "a region reads back as it was written" (
 ) {
   var ids = Kind.number.all_values()
   for (low, high) in holes { ids = ids.minus(:numbers(ranges.between(low, high))) }
-  names: Values = if is_all_but { :all_but(Set.of(villages)) } else { :only(Set.of(villages)) }
+  listed = values.only(Set.of(villages))
+  names = if is_all_but { values.all_texts().minus(listed) } else { listed }
   piece = Region { columns: [ids, names, :numbers(ranges.between(days.0, days.1))] }
   if piece.is_empty() or piece == repairs().whole_table() { return }
   expect read(write(repairs(), piece)) == piece
+}
+
+// Several of these have no text between them.
+table Nearby | text: Str {
+  blank      | ""
+  least      | "\0"
+  dots       | ".."
+  a          | "a"
+  after_a    | "a\0"
+  and_next   | "a\0\0"
+  comma      | "a,\\"
+  b          | "b"
+}
+
+test "ranges of texts have the texts between their ends, and read back as they were written" (
+  lists: List<(Bool, [(Nearby, Nearby); 2])>,
+) {
+  var words = List<Text>(), allowed = copy Nearby.all[..]
+  for (is_excluded, items) in lists.first_items(3) {
+    ends = items.map(((x, y)) => if y is :blank or x.text <= y.text { (x, y) } else { (y, x) })
+    list = ends.map(((low, high)) => "{escape(low.text)}\\..{escape(high.text)}").join(",")
+    words.push(if is_excluded { "village!={list}" } else { "village={list}" })
+    allowed.retain(
+      each => is_excluded != ends.any(((low, high)) => {
+        low.text <= each.text and (high is :blank or each.text <= high.text)
+      })
+    )
+  }
+
+  piece = parse(repairs(), words)
+  expect Nearby.all.filter(each => piece.columns[1].has(:text(each.text))) == allowed
+  if piece.is_empty() or piece == repairs().whole_table() { return }
+  expect read(write(repairs(), piece)) == piece
+  expect Values.from_stand_in(piece.columns[1].stand_in()) == piece.columns[1]
 }
 
 test "whatever its name and its texts, a piece is one line that's safe to print" (
@@ -58,7 +111,7 @@ test "whatever its name and its texts, a piece is one line that's safe to print"
   text: Text,
 ) {
   layout = schema.parse([each("village:text", "{name}:text")]) catch _ { return }
-  piece = Region { columns: [:only(Set.of([text]))] }
+  piece = Region { columns: [values.only(Set.of([text]))] }
   line = write(layout, piece)
   expect not line.char_list().any(c => c.is_unsafe_to_print())
   expect parse(layout, shlex.split(line) else panic("bad quotes")) == piece

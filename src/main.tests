@@ -545,8 +545,8 @@ test "a backup is accepted by a new replica, or once the newer downloads expire"
   })
 }
 
-// The last version that didn't count changes wrote these. The master has rows 1 and 3, and the
-// replica holds Dolo until 2037.
+// The last version that didn't count changes wrote office, which has rows 1 and 3, and phone, which
+// holds Dolo until 2037. The last one with no ranges of texts wrote depot and tablet.
 const old_stores = embed "old_stores/"
 
 test "stores from before changes were counted open, and refuse no copy at first" with scenarios {
@@ -560,6 +560,16 @@ test "stores from before changes were counted open, and refuse no copy at first"
     hold("village=Bangula")
     expect output_of("query phone village=Dolo,Bangula") == header + moved_row_1 + row_3
     expect_refused("fetch phone stick", older_copy)
+  })
+}
+
+test "stores from before texts had ranges open, with their lists" with scenarios {
+  with_machine(segments.rows_per_segment, () => {
+    for (path, contents) in old_stores { write_file(path, contents) }
+    rest = "  code!=A1,A2 cost=1..9,40\n"
+    expect output_of("status tablet") == "held:\n  code=A1,A2 cost=1..9,40\nto fetch:\n{rest}"
+    expect output_of("fetch tablet depot") == "fetched 1 row:\n{rest}"
+    expect output_of("query tablet cost=1..9,40") == "code,cost\nA1,5\nA2,40\nB1,7\n"
   })
 }
 

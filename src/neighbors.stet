@@ -53,10 +53,8 @@ fn reslice(regions: [Region], column: Int, edit budget: Int) -> List<Region>? {
 // A fetch with `--max-rows` can leave thousands of text keys in a piece, and each slice copies
 // them.
 fn cost_of_keys(keys: Values) -> Int {
-  match keys {
-    :only(texts) | :all_but(texts) if texts.size > max_free_keys => texts.size
-    else => 0
-  }
+  count = keys.edge_count() / 2
+  if keys is :texts(_) and count > max_free_keys { count } else { 0 }
 }
 
 // Returns some of the first region's values in this column, such that each region has all of them

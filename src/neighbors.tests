@@ -30,7 +30,9 @@ test "long lists of text keys use up the budget before they're copied" {
   (key_count, fits) = each((max_free_keys / 10, true), (200, false))
   pieces = List.filled_by(10, day => {
     keys = Set.of(List.filled_by(key_count, i => "{day}-{i}"))
-    Region { columns: [:all_but(keys), :numbers(ranges.between(day, day))] }
+    Region {
+      columns: [values.all_texts().minus(values.only(keys)), :numbers(ranges.between(day, day))],
+    }
   })
 
   var budget = 10_000

@@ -144,7 +144,7 @@ fn narrow(regions: [Region], rows: [Row]) -> List<Region> {
 
     reached: Values = match last {
       :number(n) => :numbers(ranges.between(Int.min_value(), n))
-      :text(_) => :only(text_keys_in(piece, rows))  // Texts have no ranges.
+      :text(_) => values.only(text_keys_in(piece, rows))
     }
 
     prove every row in rows { not piece.has(row) or reached.has(key_of(row)) }

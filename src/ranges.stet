@@ -1,19 +1,44 @@
-// Sets of whole numbers, such as "up to 5, and 9 to 12".
-import bytes { Bytes }
+// Sets of whole numbers or of texts, such as "up to 5, and 9 to 12".
+import fnv
 import splitmix
 
-// Going up the number line, each edge is the first number on the other side: the set starts there,
-// or has just ended. Each set can be written in only one way, so ranges that touch are always one
-// range, and `==` compares the members.
-pub type Ranges { starts_inside: Bool, edges: List<Int> }
+pub trait Hashed { hashed(self) -> u64 }
+
+Int is Hashed {
+  fn hashed(self) -> u64 { u64.wrap(self) }
+}
+
+Text is Hashed {
+  fn hashed(self) -> u64 { fnv.hash_64(self) }
+}
+
+// Going up from the least value, each edge is the first one on the other side: the set starts
+// there, or has just ended. Each set can be written in only one way, so ranges that touch are
+// always one range, and `==` compares the members.
+pub type Ranges<T: Ordered + Copy + Owned + Hashed> {
+  pub readonly starts_inside: Bool,
+  pub readonly edges: List<T>,
+}
   claim every i in 1..@edges.size { @edges[i - 1] < @edges[i] }
 
-pub Ranges is Bytes
+pub fn from_edges<T: Ordered + Copy + Owned + Hashed>(
+  starts_inside: Bool,
+  take edges: List<T>,
+) -> Ranges<T>? {
+  if not every i in 1..edges.size { edges[i - 1] < edges[i] } { return none }
+  Ranges { starts_inside, edges }
+}
 
 // The numbers from `low` to `high`, including both.
 pub data Span { low: Int, high: Int }
 
-pub fn between(low: Int, high: Int) -> Ranges {
+// The texts from `start` on, up to but not including any `end`.
+pub data TextSpan { start: Text, end: Text? }
+
+// Returns none if it has no end, or if no text comes just before that.
+pub fn TextSpan.last(self) -> Str? { previous_text(try @end) }
+
+pub fn between(low: Int, high: Int) -> Ranges<Int> {
   claim every n: Int { result.has(n) == (low <= n <= high) }
 
   if low > high { return Ranges { starts_inside: false, edges: [] } }
@@ -23,10 +48,47 @@ pub fn between(low: Int, high: Int) -> Ranges {
   Ranges { starts_inside: low == Int.min_value(), edges }
 }
 
-// Whether a number is in the set, if it has this many edges at or below it.
+// With no `high`, it has every text from `low` on.
+pub fn texts_between(low: Text, high: Text?) -> Ranges<Text> {
+  require high is not some(last) or low <= last
+
+  claim every text: Text {
+    result.has(text) == (low <= text and (high is not some(last) or text <= last))
+  }
+
+  var edges = List<Text>()
+  if not low.is_empty() { edges.push(low) }
+  if high is some(last) { edges.push(next_text(last)) }
+  Ranges { starts_inside: low.is_empty(), edges }
+}
+
+pub fn only(texts: Set<Text>) -> Ranges<Text> {
+  claim every text: Text { result.has(text) == texts.has(text) }
+
+  var edges = List<Text>()
+  for text in texts.keys().sorted() {
+    if edges.last() == text { _ = edges.pop() } else if not text.is_empty() { edges.push(text) }
+
+    edges.push(next_text(text))
+  }
+
+  Ranges { starts_inside: texts.has(""), edges }
+}
+
+// Texts are ordered by their bytes, so there's none between a text and this one.
+fn next_text(text: Str) -> Text {
+  claim every other: Text { (other < result) == (other <= text) }
+
+  text + "\0"
+}
+
+// Most texts have none that comes just before them.
+pub fn previous_text(text: Str) -> Str? { text.strip_suffix("\0") }
+
+// Whether a value is in the set, if it has this many edges at or below it.
 fn Ranges.is_inside_after(self, passed: Int) -> Bool { @starts_inside == (passed % 2 == 0) }
 
-pub fn Ranges.has(self, n: Int) -> Bool {
+pub fn Ranges.has(self, n: T) -> Bool {
   claim result == @is_inside_after(edges_up_to(@edges, n))
 
   passed = @edges.partition_point(edge => edge <= n)
@@ -35,33 +97,34 @@ pub fn Ranges.has(self, n: Int) -> Bool {
 
 pub fn Ranges.is_empty(self) -> Bool {
   claim if result {
-    every n: Int { not @has(n) }
+    every n: T { not @has(n) }
   }
 
   not @starts_inside and @edges.is_empty()
 }
 
-pub fn Ranges.complement(self) -> Ranges {
-  claim every n: Int { result.has(n) == not @has(n) }
+pub fn Ranges.complement(self) -> Ranges<T> {
+  claim every n: T { result.has(n) == not @has(n) }
 
   Ranges { starts_inside: not @starts_inside, edges: @edges }
 }
 
 // Walks up both lists of edges at once, and keeps those where the answer changes.
-pub fn Ranges.intersection(self, other: Ranges) -> Ranges {
-  claim every n: Int { result.has(n) == (@has(n) and other.has(n)) }
+pub fn Ranges.intersection(self, other: Ranges<T>) -> Ranges<T> {
+  claim every n: T { result.has(n) == (@has(n) and other.has(n)) }
 
   starts_inside = @starts_inside and other.starts_inside
-  var edges = List<Int>(), mine = 0, theirs = 0, is_inside = starts_inside
-  spec var reached = Int.min_value() - 1
+  var edges = List<T>(), mine = 0, theirs = 0, is_inside = starts_inside
   while mine < @edges.size or theirs < other.edges.size {
-    invariant is_place_of(@edges, mine, reached) and is_place_of(other.edges, theirs, reached)
-    invariant every kept in edges { kept <= reached }
+    invariant are_level(@edges, mine, other.edges, theirs)
+    invariant every kept in edges {
+      is_before(kept, @edges, mine) and is_before(kept, other.edges, theirs)
+    }
 
     // The walk is inside both sets just when the edges kept so far end inside the result.
     invariant is_inside == (@is_inside_after(mine) and other.is_inside_after(theirs))
     invariant is_inside == (starts_inside == (edges.size % 2 == 0))
-    invariant every n: Int {
+    invariant every n: T {
       if is_before(n, @edges, mine) and is_before(n, other.edges, theirs) {
         (starts_inside == (edges_up_to(edges, n) % 2 == 0))
           == (@is_inside_after(edges_up_to(@edges, n))
@@ -69,7 +132,7 @@ pub fn Ranges.intersection(self, other: Ranges) -> Ranges {
       }
     }
 
-    edge = min(@edges.get(mine) else Int.max_value(), other.edges.get(theirs) else Int.max_value())
+    edge = next_edge(@edges, mine, other.edges, theirs)
     if @edges.get(mine) == edge { mine += 1 }
     if other.edges.get(theirs) == edge { theirs += 1 }
     if is_inside != (@is_inside_after(mine) and other.is_inside_after(theirs)) {
@@ -77,8 +140,7 @@ pub fn Ranges.intersection(self, other: Ranges) -> Ranges {
       is_inside = not is_inside
     }
 
-    spec reached = edge
-    prove every n: Int {
+    prove every n: T {
       if edge <= n and is_before(n, @edges, mine) and is_before(n, other.edges, theirs) {
         edges_up_to(edges, n) == edges.size
           and edges_up_to(@edges, n) == mine
@@ -94,21 +156,22 @@ pub fn Ranges.intersection(self, other: Ranges) -> Ranges {
 }
 
 // Like `intersection`, but stops at the first common member, and builds nothing.
-pub fn Ranges.overlaps(self, other: Ranges) -> Bool {
+pub fn Ranges.overlaps(self, other: Ranges<T>) -> Bool {
   claim if not result {
-    every n: Int { not (@has(n) and other.has(n)) }
+    every n: T { not (@has(n) and other.has(n)) }
   }
 
   var mine = 0, theirs = 0
-  spec var reached = Int.min_value() - 1
   while not (@is_inside_after(mine) and other.is_inside_after(theirs)) {
-    invariant is_place_of(@edges, mine, reached) and is_place_of(other.edges, theirs, reached)
-    invariant every n: Int {
-      if n < reached { not (@has(n) and other.has(n)) }
+    invariant are_level(@edges, mine, other.edges, theirs)
+    invariant every n: T {
+      if (mine > 0 and n < @edges[mine - 1]) or (theirs > 0 and n < other.edges[theirs - 1]) {
+        not (@has(n) and other.has(n))
+      }
     }
 
-    prove every n: Int {
-      if reached <= n and is_before(n, @edges, mine) and is_before(n, other.edges, theirs) {
+    prove every n: T {
+      if is_place_of(@edges, mine, n) and is_place_of(other.edges, theirs, n) {
         edges_up_to(@edges, n) == mine and edges_up_to(other.edges, n) == theirs
       }
     } by {
@@ -117,10 +180,9 @@ pub fn Ranges.overlaps(self, other: Ranges) -> Bool {
     }
 
     if mine == @edges.size and theirs == other.edges.size { return false }
-    edge = min(@edges.get(mine) else Int.max_value(), other.edges.get(theirs) else Int.max_value())
+    edge = next_edge(@edges, mine, other.edges, theirs)
     if @edges.get(mine) == edge { mine += 1 }
     if other.edges.get(theirs) == edge { theirs += 1 }
-    spec reached = edge
   }
 
   true
@@ -128,34 +190,75 @@ pub fn Ranges.overlaps(self, other: Ranges) -> Bool {
 
 pub fn Ranges.hash(self) -> u64 {
   var hash = u64(Int(@starts_inside)) +% splitmix.increment
-  for edge in @edges { hash = splitmix.mix(splitmix.mix(hash) ^ u64.wrap(edge)) }
+  for edge in @edges { hash = splitmix.mix(splitmix.mix(hash) ^ edge.hashed()) }
   hash
 }
 
+// The lesser of the edges at these places. One of the lists may have run out.
+fn next_edge<T: Ordered>(a: [T], a_place: Int, b: [T], b_place: Int) -> read T {
+  if b_place == b.size or (a_place < a.size and a[a_place] < b[b_place]) {
+    a[a_place]
+  } else {
+    b[b_place]
+  }
+}
+
 // The set's ranges, in order.
-pub fn Ranges.spans(self) -> List<Span> {
-  var spans = List<Span>(), low = Int.min_value()
-  for passed, edge in @edges {
-    if @is_inside_after(passed) { spans.push(Span { low, high: edge - 1 }) }
+pub fn spans(numbers: Ranges<Int>) -> List<Span> {
+  var found = List<Span>(), low = Int.min_value()
+  for passed, edge in numbers.edges {
+    if numbers.is_inside_after(passed) { found.push(Span { low, high: edge - 1 }) }
     low = edge
   }
 
-  if @is_inside_after(@edges.size) { spans.push(Span { low, high: Int.max_value() }) }
-  spans
+  if numbers.is_inside_after(numbers.edges.size) { found.push(Span { low, high: Int.max_value() }) }
+  found
 }
 
-spec fn edges_up_to(edges: [Int], n: Int) -> Int { edges.count(edge => edge <= n) }
+pub fn text_spans(texts: Ranges<Text>) -> List<TextSpan> {
+  var found = List<TextSpan>(), start = ""
+  for passed, edge in texts.edges {
+    if texts.is_inside_after(passed) { found.push(TextSpan { start, end: edge }) }
+    start = edge
+  }
 
-spec fn is_before(n: Int, edges: [Int], place: Int) -> Bool {
+  if texts.is_inside_after(texts.edges.size) { found.push(TextSpan { start, end: none }) }
+  found
+}
+
+// The set's texts, in order, unless it has a range of them.
+pub fn listed_texts(texts: Ranges<Text>) -> List<Text>? {
+  var listed = List<Text>()
+  for span in take text_spans(texts) {
+    if span.last() != span.start { return none }
+    listed.push(span.start)
+  }
+
+  listed
+}
+
+spec fn edges_up_to<T: Ordered + Copy + Owned>(edges: [T], n: T) -> Int {
+  edges.count(edge => edge <= n)
+}
+
+spec fn is_before<T: Ordered + Copy + Owned>(n: T, edges: [T], place: Int) -> Bool {
   not 0 <= place < edges.size or n < edges[place]
 }
 
 // Whether `n` lies between the edge before `place` and the one at it.
-spec fn is_place_of(edges: [Int], place: Int, n: Int) -> Bool {
+spec fn is_place_of<T: Ordered + Copy + Owned>(edges: [T], place: Int, n: T) -> Bool {
   0 <= place <= edges.size and (place == 0 or edges[place - 1] <= n) and is_before(n, edges, place)
 }
 
-proof fn counts_to_place(edges: [Int], place: Int, n: Int) {
+// Whether each edge before these places is less than each edge from them on.
+spec fn are_level<T: Ordered + Copy + Owned>(a: [T], a_place: Int, b: [T], b_place: Int) -> Bool {
+  0 <= a_place <= a.size
+    and 0 <= b_place <= b.size
+    and (a_place == 0 or is_before(a[a_place - 1], b, b_place))
+    and (b_place == 0 or is_before(b[b_place - 1], a, a_place))
+}
+
+proof fn counts_to_place<T: Ordered + Copy + Owned>(edges: [T], place: Int, n: T) {
   require every i in 1..edges.size { edges[i - 1] < edges[i] }
 
   claim if is_place_of(edges, place, n) { edges_up_to(edges, n) == place }

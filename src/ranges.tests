@@ -10,7 +10,7 @@ table Point | n: Int {
   most      | Int.max_value()
 }
 
-fn without(holes: [(Point, Point)]) -> Ranges {
+fn without(holes: [(Point, Point)]) -> Ranges<Int> {
   var left = between(Int.min_value(), Int.max_value())
   for (low, high) in holes {
     left = left.intersection(between(low.n, high.n).complement())
@@ -21,23 +21,23 @@ fn without(holes: [(Point, Point)]) -> Ranges {
 
 expect between(3, 2).is_empty()
 
-expect between(1, 9).intersection(between(4, 5).complement()).spans()
+expect spans(between(1, 9).intersection(between(4, 5).complement()))
   == [Span { low: 1, high: 3 }, Span { low: 6, high: 9 }]
 
 test "the spans have the set's members, in order, and never touch" (holes: List<(Point, Point)>) {
-  spans = without(holes).spans()
+  found = spans(without(holes))
   for point in Point.all {
     is_left = not holes.any(((low, high)) => low.n <= point.n <= high.n)
-    expect spans.any(span => span.low <= point.n <= span.high) == is_left
+    expect found.any(span => span.low <= point.n <= span.high) == is_left
   }
 
-  expect spans.all(span => span.low <= span.high)
-  for i in 1..spans.size { expect spans[i - 1].high + 1 < spans[i].low }
+  expect found.all(span => span.low <= span.high)
+  for i in 1..found.size { expect found[i - 1].high + 1 < found[i].low }
 }
 
 test "a set is written in only one way" (holes: List<(Point, Point)>) {
   expect without(holes) == without(holes.reversed())
-  expect without(holes).is_empty() == without(holes).spans().is_empty()
+  expect without(holes).is_empty() == spans(without(holes)).is_empty()
 }
 
 test "sets overlap if their intersection has something" (

@@ -14,8 +14,8 @@ pub data Sketch {
 }
 
 pub fn Sketch.region(self) -> Region {
-  names = Set.of(@villages.map(village => "{village.name}"))
-  villages: Values = if @is_all_but { :all_but(names) } else { :only(names) }
+  names = values.only(Set.of(@villages.map(village => "{village.name}")))
+  villages = if @is_all_but { values.all_texts().minus(names) } else { names }
   Region { columns: [villages, between(@days), between(@costs)] }
 }
 

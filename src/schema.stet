@@ -65,7 +65,7 @@ pub fn Schema.whole_table(self) -> Region {
 }
 
 pub fn Kind.all_values(self) -> Values {
-  if self is :text { return :all_but(Set()) }
+  if self is :text { return values.all_texts() }
   :numbers(ranges.between(@limits().low, @limits().high))
 }
 

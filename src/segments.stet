@@ -376,7 +376,7 @@ fn text_bounds(rows: [Row], column: Int) -> Values {
     if texts.size <= max_texts_in_bounds { texts.add(text) }
   }
 
-  if texts.size > max_texts_in_bounds { :all_but(Set()) } else { :only(texts) }
+  if texts.size > max_texts_in_bounds { values.all_texts() } else { values.only(texts) }
 }
 
 fn number_bounds(rows: [Row], column: Int) -> Values {

@@ -62,6 +62,6 @@ test "removing regions doesn't read a file that can't have their rows" {
 
 test "a column with many texts is bounded by all texts" {
   rows: List<Row> = List.filled_by(max_texts_in_bounds + 1, i => [:text("note {i}")])
-  expect bounds_of(rows).columns == [:all_but(Set())]
-  expect bounds_of(rows[1..]).columns[0] is :only(_)
+  expect bounds_of(rows).columns == [values.all_texts()]
+  expect not bounds_of(rows[1..]).has(rows[0])
 }

@@ -1,6 +1,5 @@
 // The values in a table's cells, and the sets of them that a condition allows in one column.
-import fnv
-import splitmix
+import bytes { Bytes }
 import ./ranges { Ranges }
 
 // A date is kept as its day number.
@@ -25,15 +24,49 @@ pub fn Value.is_before(self, other: Value) -> Bool {
   }
 }
 
-pub type Values =
+pub type Values = texts(Ranges<Text>) | numbers(Ranges<Int>)
+
+// Earlier versions had no ranges of texts. A master's catalog still has none, so they can read it.
+pub type SavedValues =
   | only(Set<Text>)
-  | all_but(Set<Text>)  // This includes texts that no row has yet, such as a new village.
-  | numbers(Ranges)
+  | all_but(Set<Text>)
+  | numbers(SavedNumbers)
+  | texts(starts_inside: Bool, edges: List<Text>)
+
+pub data SavedNumbers { starts_inside: Bool, edges: List<Int> }
+pub SavedNumbers is Bytes
+
+pub Values is StandIn {
+  fn stand_in(self) -> SavedValues {
+    match self {
+      :texts(texts) if ranges.listed_texts(texts) is some(listed) => :only(Set.of(listed))
+      :texts(texts) if ranges.listed_texts(texts.complement()) is some(listed) =>
+        :all_but(Set.of(listed))
+      :texts(texts) => :texts(texts.starts_inside, texts.edges)
+      :numbers(numbers) =>
+        :numbers(SavedNumbers { starts_inside: numbers.starts_inside, edges: numbers.edges })
+    }
+  }
+
+  fn from_stand_in(take saved: SavedValues) -> Values? {
+    match take saved {
+      :only(texts) => only(texts)
+      :all_but(texts) => only(texts).complement()
+      :texts(starts_inside, edges) => :texts(try ranges.from_edges(starts_inside, edges))
+      :numbers(SavedNumbers { starts_inside, edges }) =>
+        :numbers(try ranges.from_edges(starts_inside, edges))
+    }
+  }
+}
+
+pub fn only(texts: Set<Text>) -> Values { :texts(ranges.only(texts)) }
+
+// This includes texts that no row has yet, such as a new village.
+pub fn all_texts() -> Values { :texts(ranges.texts_between("", none)) }
 
 pub fn Values.has(self, value: Value) -> Bool {
   match self {
-    :only(texts) => value is :text(text) and texts.has(text)
-    :all_but(texts) => value is :text(text) and not texts.has(text)
+    :texts(texts) => value is :text(text) and texts.has(text)
     :numbers(numbers) => value is :number(n) and numbers.has(n)
   }
 }
@@ -44,8 +77,7 @@ pub fn Values.is_empty(self) -> Bool {
   }
 
   match self {
-    :only(texts) => texts.is_empty()
-    :all_but(_) => false
+    :texts(texts) => texts.is_empty()
     :numbers(numbers) => numbers.is_empty()
   }
 }
@@ -54,10 +86,7 @@ pub fn Values.intersection(self, other: Values) -> Values {
   claim every value: Value { result.has(value) == (@has(value) and other.has(value)) }
 
   match (self, other) {
-    (:only(a), :only(b)) => :only(a.intersection(b))
-    (:only(a), :all_but(b)) => :only(a.difference(b))
-    (:all_but(a), :only(b)) => :only(b.difference(a))
-    (:all_but(a), :all_but(b)) => :all_but(a.union(b))
+    (:texts(a), :texts(b)) => :texts(a.intersection(b))
     (:numbers(a), :numbers(b)) => :numbers(a.intersection(b))
     else => panic("a column has texts or numbers, never both")
   }
@@ -81,35 +110,32 @@ pub fn Values.overlaps(self, other: Values) -> Bool {
   }
 
   match (self, other) {
-    (:only(a), :only(b)) => if a.size < b.size { b.has_any(a) } else { a.has_any(b) }
-    (:only(a), :all_but(b)) => not b.has_all(a)
-    (:all_but(a), :only(b)) => not a.has_all(b)
-    (:all_but(_), :all_but(_)) => true
+    (:texts(a), :texts(b)) => a.overlaps(b)
     (:numbers(a), :numbers(b)) => a.overlaps(b)
     else => panic("a column has texts or numbers, never both")
   }
 }
 
-// Equal sets have the same hash, in whatever order their texts were added.
+// Equal sets have the same hash.
 pub fn Values.hash(self) -> u64 {
   match self {
-    :only(texts) => hash_of(texts)
-    :all_but(texts) => ~hash_of(texts)
+    :texts(texts) => texts.hash()
     :numbers(numbers) => numbers.hash()
   }
 }
 
-fn hash_of(texts: Set<Text>) -> u64 {
-  var sum: u64 = 0
-  for text in texts { sum = sum +% splitmix.mix(fnv.hash_64(text)) }
-  sum
+// The time that it takes to cut or join sets goes by this.
+pub fn Values.edge_count(self) -> Size {
+  match self {
+    :texts(texts) => texts.edges.size
+    :numbers(numbers) => numbers.edges.size
+  }
 }
 
 // The other texts, or the other numbers.
 fn Values.complement(self) -> Values {
   match self {
-    :only(texts) => :all_but(texts)
-    :all_but(texts) => :only(texts)
+    :texts(texts) => :texts(texts.complement())
     :numbers(numbers) => :numbers(numbers.complement())
   }
 }

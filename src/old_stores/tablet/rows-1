@@ -1,0 +1,1 @@
+ฏbbมุ๓BA1มvkbมุ๓BA2มvk(
