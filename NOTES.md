@@ -1,11 +1,7 @@
 # Notes
 
 ## Open questions
-- Is it enough that `--max-rows` limits the rows that the replica takes? The master is only a
-  directory, with no index by key. To find the first rows and count the rest, the fetch reads the
-  same files of the master as a plain fetch, once each. So if it's those reads that the bundle pays
-  for, as with a master that's mounted over the phone's link, the option saves no data. That would
-  take a program at the master's end. Conditions do cut down the files that are read.
+None.
 
 ## Rules that must always hold
 1. Every row that I ask for is in exactly one piece, local or remaining, and no piece has a row that
@@ -63,8 +59,7 @@
 - A fetch is all or nothing. On a poor connection, give it conditions or `--max-rows`, and fetch a
   part at a time.
 - A fetch that `--max-rows` cuts short holds its pieces up to the last key that it took, as in
-  `id=..5`. Texts have no ranges, so with a text key it holds in each piece just the keys that it
-  took there, by name. The rest stays queued or followed, as it was.
+  `id=..5`. The rest stays queued or followed, as it was.
 - The rows left are only those within the fetch's conditions. A fetch that starts again on a full
   disk has its whole `--max-rows` again, since it kept none of the rows.
 - Like any number here, `--max-rows` has to be less than 2^63.

@@ -78,11 +78,13 @@ its last line says how many, and a later fetch carries on with them.
     fetched 1 row:
       id=3.. village=Bangula,Dolo
 
-Each is one download, which queries show at once, and which lasts a whole `--keep`. Texts have no
-ranges, so if the key is a text, the pieces list the keys that were taken: `code=A1,A2` is held, and
-`code!=A1,A2` remains. `sync` doesn't take the option.
+Each is one download, which queries show at once, and which lasts a whole `--keep`. If the key is a
+text, `'code=\..A2'` is held, and `'code!=\..A2'` remains. `sync` doesn't take the option.
 
-It limits the rows that the replica takes, and not what's read in the master's directory. To find
+Followed rows that expire come first again. So partial fetches never finish, unless those within one
+`--keep` cover all that's followed.
+
+The option limits the rows that the replica takes, and not what's read in the master's directory. To find
 the first rows and count the rest, it reads the same files there as a plain fetch. To read fewer,
 give it conditions.
 

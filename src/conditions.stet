@@ -133,11 +133,19 @@ pub fn write(layout: Schema, piece: Region) -> Text {
 
     for (sign, items) in [("=", lists.included), ("!=", lists.excluded)] {
       if items.is_empty() { continue }
-      words.push("{shlex.quote(column.name)}{sign}{shlex.quote(items.join(","))}")
+      words.push("{shlex.quote(column.name)}{sign}{quote(items.join(","))}")
     }
   }
 
   if words.is_empty() { "(the whole table)" } else { words.join(" ") }
+}
+
+// Alone, `shlex.quote` would write `\..A2` as `''\\'..A2'`.
+fn quote(list: Str) -> Text {
+  if not list.contains(text_range_mark) { return shlex.quote(list) }
+  parts = list.split_text(text_range_mark)
+    .map(part => if part.is_empty() { "" } else { shlex.quote(part) })
+  parts.join("\\{text_range_mark}")
 }
 
 // The items that follow a column's `=`, and its `!=`. One with no items isn't written.

@@ -1438,9 +1438,9 @@ test "`--max-rows` goes by a query's order, whatever the key's kind" with scenar
   (kind, keys, taken, rest) = each(
     ("number", ["-9223372036854775808", "9", "10"], "key=..9", "key=10.."),
     ("date", ["0000-01-01", "9999-12-30", "9999-12-31"], "key=..9999-12-30", "key=9999-12-31"),
-    ("text", ["10", "9", "90"], "key=10,9", "key!=10,9"),
-    ("text", ["", "Z", "a"], "key=,Z", "key!=,Z"),
-    ("text", ["e", "z", "é"], "key=e,z", "key!=e,z"),
+    ("text", ["10", "9", "90"], `key=\\..9`, `key!=\\..9`),
+    ("text", ["", "Z", "a"], `key=\\..Z`, `key!=\\..Z`),
+    ("text", ["e", "z", "é"], `key=\\..z`, `key!=\\..z`),
   )
   with_machine(segments.rows_per_segment, () => {
     (first, last) = ("key,village\n{keys[0]},Ngabu\n{keys[1]},Dolo\n", "{keys[2]},Bangula\n")
@@ -1456,7 +1456,7 @@ test "`--max-rows` goes by a query's order, whatever the key's kind" with scenar
   })
 }
 
-test "with a text key, each piece names just the keys that were taken from it" with scenarios {
+test "with a text key, each piece is held up to the last key that was taken" with scenarios {
   with_machine(segments.rows_per_segment, () => {
     _ = output_of("create office id:text village:text pump:text date:date")
     _ = output_of("put office -", header + row_1 + row_2 + row_3 + row_4)
@@ -1465,9 +1465,14 @@ test "with a text key, each piece names just the keys that were taken from it" w
       ask(request)
     }
 
-    expect fetch_at_most(2)
-      == "fetched 2 rows:\n  id=2 village=Dolo pump=Malda\n  id=3 village=Bangula pump=Afridev\n"
-        + "1 row left\n"
+    expect fetch_at_most(2) == """
+      fetched 2 rows:
+        id=\\\\..3 pump=Climax
+        id=\\\\..3 village=Bangula pump=Afridev
+        id=\\\\..3 village=Dolo pump=Malda
+      1 row left
+
+      """
   })
 }
 

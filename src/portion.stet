@@ -136,19 +136,19 @@ fn narrow(regions: [Region], rows: [Row]) -> List<Region> {
   }
 
   last = last_key(rows)
+  reached: Values = match last {
+    :number(n) => :numbers(ranges.between(Int.min_value(), n))
+    :text(text) => :texts(ranges.texts_between("", text))
+  }
+
+  prove every row in rows { reached.has(key_of(row)) }
+  prove every key: Value { not (reached.has(key) and last.precedes(key)) }
   var parts = List<Region>()
   for at, piece in regions {
     invariant every row: Row { times_in(parts, row) <= times_in(regions[..at], row) }
     invariant every row in rows { times_in(parts, row) == times_in(regions[..at], row) }
     invariant every row: Row { times_in(parts, row) == 0 or not last.precedes(key_of(row)) }
 
-    reached: Values = match last {
-      :number(n) => :numbers(ranges.between(Int.min_value(), n))
-      :text(_) => values.only(text_keys_in(piece, rows))
-    }
-
-    prove every row in rows { not piece.has(row) or reached.has(key_of(row)) }
-    prove every key: Value { not (reached.has(key) and last.precedes(key)) }
     keys = reached.intersection(piece.columns[key_column])
     if not keys.is_empty() { parts.push(piece.with_column(key_column, keys)) }
   }
@@ -170,17 +170,4 @@ fn last_key(rows: [Row]) -> Value {
   }
 
   rows[last][key_column]
-}
-
-fn text_keys_in(piece: Region, rows: [Row]) -> Set<Text> {
-  claim every key: Text {
-    result.has(key) == any row in rows { piece.has(row) and key_of(row) == :text(key) }
-  }
-
-  var keys = Set<Text>()
-  for row in rows {
-    if piece.has(row) and row[key_column] is :text(key) { keys.add(key) }
-  }
-
-  keys
 }
