@@ -65,3 +65,28 @@ quickly query phone date=2020-01-01..
 quickly query phone
 [ "$(wc -l < out)" = 40001 ]
 finish
+
+# Long lists in the conditions of each kind of command.
+for kind in number text; do
+  new_master "$kind"
+  new_replica
+  ask 100 8
+  quickly fetch phone office "id=$(seq -s, 1 10 100000)"
+  quickly fetch phone office "id=$(seq -s, 4 10 100000)"
+  quickly query phone village=V1
+
+  # A piece that leaves out both lists can be given back.
+  quickly status phone
+  piece=$(grep -m 1 'id!=' out)
+  eval "quickly plan phone $piece"
+  printf 'local: nothing\nremaining:\n%s\n' "$piece" | cmp - out
+
+  ask 3 17
+  quickly fetch phone office --max-rows 5000
+  quickly cancel phone "id=$(seq -s, 7 10 100000)"
+  quickly follow phone "id=$(seq -s, 1 15 100000)" pump=P1
+  quickly sync phone office "cost=$(seq -s, 1 2 999)"
+  quickly downloads phone
+  quickly query phone
+  finish
+done
