@@ -1,4 +1,4 @@
-import ./samples { block }
+import ./samples { Small, block, long_list }
 
 fn hour(n: Int) -> Moment { Moment.from_ms(1_800_000_000_000) + 1h * n }
 
@@ -53,4 +53,20 @@ test "what was queued while the clock was ahead isn't fetched once it's put righ
   coverage.record(download_of(everywhere(), 0))
   coverage.enqueue(coverage.plan(everywhere(), hour(1000)).remaining)
   expect coverage.to_fetch(everywhere(), hour(1)).is_empty()
+}
+
+test "long lists are saved once, and come back in their own pieces" (steps: [(Small, Small); 6]) {
+  var coverage = Coverage.new()
+  for at, (action, list) in steps {
+    piece = block([:dolo], (at % 4, at % 4)).with_column(2, long_list(list))
+    match action {
+      0 => coverage.enqueue([piece])
+      1 => coverage.follow(piece)
+      else => coverage.record(download_of(piece, at))
+    }
+  }
+
+  saved = coverage.stand_in()
+  expect saved.long_lists.all(list => saved.long_lists.count(other => other == list) == 1)
+  expect Coverage.from_stand_in(saved) == coverage
 }

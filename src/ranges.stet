@@ -17,16 +17,28 @@ Text is Hashed {
 // always one range, and `==` compares the members.
 pub type Ranges<T: Ordered + Copy + Owned + Hashed> {
   pub readonly starts_inside: Bool,
-  pub readonly edges: List<T>,
+  edges_hash: u64,  // This comes first, so that `==` tells long lists apart at once.
+  pub readonly edges: Frozen<List<T>>,  // Hundreds of pieces can have the same long list.
 }
-  claim every i in 1..@edges.size { @edges[i - 1] < @edges[i] }
+  claim every i in 1..@edges.size { @edges.value[i - 1] < @edges.value[i] }
+
+fn new<T: Ordered + Copy + Owned + Hashed>(starts_inside: Bool, take edges: List<T>) -> Ranges<T> {
+  proved require every i in 1..edges.size { edges[i - 1] < edges[i] }
+
+  var edges_hash = splitmix.increment
+  for edge in edges {
+    edges_hash = splitmix.mix(splitmix.mix(edges_hash) ^ edge.hashed())
+  }
+
+  Ranges { starts_inside, edges_hash, edges: Frozen.of(edges) }
+}
 
 pub fn from_edges<T: Ordered + Copy + Owned + Hashed>(
   starts_inside: Bool,
   take edges: List<T>,
 ) -> Ranges<T>? {
   if not every i in 1..edges.size { edges[i - 1] < edges[i] } { return none }
-  Ranges { starts_inside, edges }
+  new(starts_inside, edges)
 }
 
 // The numbers from `low` to `high`, including both.
@@ -41,11 +53,11 @@ pub fn TextSpan.last(self) -> Str? { previous_text(try @end) }
 pub fn between(low: Int, high: Int) -> Ranges<Int> {
   claim every n: Int { result.has(n) == (low <= n <= high) }
 
-  if low > high { return Ranges { starts_inside: false, edges: [] } }
+  if low > high { return new(false, List<Int>()) }
   var edges = List<Int>()
   if low > Int.min_value() { edges.push(low) }
   if high < Int.max_value() { edges.push(high + 1) }
-  Ranges { starts_inside: low == Int.min_value(), edges }
+  new(low == Int.min_value(), edges)
 }
 
 // With no `high`, it has every text from `low` on.
@@ -59,7 +71,7 @@ pub fn texts_between(low: Text, high: Text?) -> Ranges<Text> {
   var edges = List<Text>()
   if not low.is_empty() { edges.push(low) }
   if high is some(last) { edges.push(next_text(last)) }
-  Ranges { starts_inside: low.is_empty(), edges }
+  new(low.is_empty(), edges)
 }
 
 pub fn only(texts: Set<Text>) -> Ranges<Text> {
@@ -72,7 +84,7 @@ pub fn only(texts: Set<Text>) -> Ranges<Text> {
     edges.push(next_text(text))
   }
 
-  Ranges { starts_inside: texts.has(""), edges }
+  new(texts.has(""), edges)
 }
 
 // Texts are ordered by their bytes, so there's none between a text and this one.
@@ -89,9 +101,9 @@ pub fn previous_text(text: Str) -> Str? { text.strip_suffix("\0") }
 fn Ranges.is_inside_after(self, passed: Int) -> Bool { @starts_inside == (passed % 2 == 0) }
 
 pub fn Ranges.has(self, n: T) -> Bool {
-  claim result == @is_inside_after(edges_up_to(@edges, n))
+  claim result == @is_inside_after(edges_up_to(@edges.value, n))
 
-  passed = @edges.partition_point(edge => edge <= n)
+  passed = @edges.value.partition_point(edge => edge <= n)
   @is_inside_after(passed)
 }
 
@@ -100,13 +112,13 @@ pub fn Ranges.is_empty(self) -> Bool {
     every n: T { not @has(n) }
   }
 
-  not @starts_inside and @edges.is_empty()
+  not @starts_inside and @edges.value.is_empty()
 }
 
 pub fn Ranges.complement(self) -> Ranges<T> {
   claim every n: T { result.has(n) == not @has(n) }
 
-  Ranges { starts_inside: not @starts_inside, edges: @edges }
+  Ranges { ..self, starts_inside: not @starts_inside }
 }
 
 // Walks up both lists of edges at once, and keeps those where the answer changes.
@@ -116,43 +128,45 @@ pub fn Ranges.intersection(self, other: Ranges<T>) -> Ranges<T> {
   starts_inside = @starts_inside and other.starts_inside
   var edges = List<T>(), mine = 0, theirs = 0, is_inside = starts_inside
   while mine < @edges.size or theirs < other.edges.size {
-    invariant are_level(@edges, mine, other.edges, theirs)
+    invariant are_level(@edges.value, mine, other.edges.value, theirs)
     invariant every kept in edges {
-      is_before(kept, @edges, mine) and is_before(kept, other.edges, theirs)
+      is_before(kept, @edges.value, mine) and is_before(kept, other.edges.value, theirs)
     }
 
     // The walk is inside both sets just when the edges kept so far end inside the result.
     invariant is_inside == (@is_inside_after(mine) and other.is_inside_after(theirs))
     invariant is_inside == (starts_inside == (edges.size % 2 == 0))
     invariant every n: T {
-      if is_before(n, @edges, mine) and is_before(n, other.edges, theirs) {
+      if is_before(n, @edges.value, mine) and is_before(n, other.edges.value, theirs) {
         (starts_inside == (edges_up_to(edges, n) % 2 == 0))
-          == (@is_inside_after(edges_up_to(@edges, n))
-            and other.is_inside_after(edges_up_to(other.edges, n)))
+          == (@is_inside_after(edges_up_to(@edges.value, n))
+            and other.is_inside_after(edges_up_to(other.edges.value, n)))
       }
     }
 
-    edge = next_edge(@edges, mine, other.edges, theirs)
-    if @edges.get(mine) == edge { mine += 1 }
-    if other.edges.get(theirs) == edge { theirs += 1 }
+    edge = next_edge(@edges.value, mine, other.edges.value, theirs)
+    if @edges.value.get(mine) == edge { mine += 1 }
+    if other.edges.value.get(theirs) == edge { theirs += 1 }
     if is_inside != (@is_inside_after(mine) and other.is_inside_after(theirs)) {
       edges.push(edge)
       is_inside = not is_inside
     }
 
     prove every n: T {
-      if edge <= n and is_before(n, @edges, mine) and is_before(n, other.edges, theirs) {
+      if edge <= n
+          and is_before(n, @edges.value, mine)
+          and is_before(n, other.edges.value, theirs) {
         edges_up_to(edges, n) == edges.size
-          and edges_up_to(@edges, n) == mine
-          and edges_up_to(other.edges, n) == theirs
+          and edges_up_to(@edges.value, n) == mine
+          and edges_up_to(other.edges.value, n) == theirs
       }
     } by {
-      counts_to_place(@edges, mine, n)
-      counts_to_place(other.edges, theirs, n)
+      counts_to_place(@edges.value, mine, n)
+      counts_to_place(other.edges.value, theirs, n)
     }
   }
 
-  Ranges { starts_inside, edges }
+  new(starts_inside, edges)
 }
 
 // Like `intersection`, but stops at the first common member, and builds nothing.
@@ -163,35 +177,34 @@ pub fn Ranges.overlaps(self, other: Ranges<T>) -> Bool {
 
   var mine = 0, theirs = 0
   while not (@is_inside_after(mine) and other.is_inside_after(theirs)) {
-    invariant are_level(@edges, mine, other.edges, theirs)
+    invariant are_level(@edges.value, mine, other.edges.value, theirs)
     invariant every n: T {
-      if (mine > 0 and n < @edges[mine - 1]) or (theirs > 0 and n < other.edges[theirs - 1]) {
+      if (mine > 0 and n < @edges.value[mine - 1])
+          or (theirs > 0 and n < other.edges.value[theirs - 1]) {
         not (@has(n) and other.has(n))
       }
     }
 
     prove every n: T {
-      if is_place_of(@edges, mine, n) and is_place_of(other.edges, theirs, n) {
-        edges_up_to(@edges, n) == mine and edges_up_to(other.edges, n) == theirs
+      if is_place_of(@edges.value, mine, n) and is_place_of(other.edges.value, theirs, n) {
+        edges_up_to(@edges.value, n) == mine and edges_up_to(other.edges.value, n) == theirs
       }
     } by {
-      counts_to_place(@edges, mine, n)
-      counts_to_place(other.edges, theirs, n)
+      counts_to_place(@edges.value, mine, n)
+      counts_to_place(other.edges.value, theirs, n)
     }
 
     if mine == @edges.size and theirs == other.edges.size { return false }
-    edge = next_edge(@edges, mine, other.edges, theirs)
-    if @edges.get(mine) == edge { mine += 1 }
-    if other.edges.get(theirs) == edge { theirs += 1 }
+    edge = next_edge(@edges.value, mine, other.edges.value, theirs)
+    if @edges.value.get(mine) == edge { mine += 1 }
+    if other.edges.value.get(theirs) == edge { theirs += 1 }
   }
 
   true
 }
 
 pub fn Ranges.hash(self) -> u64 {
-  var hash = u64(Int(@starts_inside)) +% splitmix.increment
-  for edge in @edges { hash = splitmix.mix(splitmix.mix(hash) ^ edge.hashed()) }
-  hash
+  if @starts_inside { ~@edges_hash } else { @edges_hash }
 }
 
 // The lesser of the edges at these places. One of the lists may have run out.
@@ -206,7 +219,7 @@ fn next_edge<T: Ordered>(a: [T], a_place: Int, b: [T], b_place: Int) -> read T {
 // The set's ranges, in order.
 pub fn spans(numbers: Ranges<Int>) -> List<Span> {
   var found = List<Span>(), low = Int.min_value()
-  for passed, edge in numbers.edges {
+  for passed, edge in numbers.edges.value {
     if numbers.is_inside_after(passed) { found.push(Span { low, high: edge - 1 }) }
     low = edge
   }
@@ -217,7 +230,7 @@ pub fn spans(numbers: Ranges<Int>) -> List<Span> {
 
 pub fn text_spans(texts: Ranges<Text>) -> List<TextSpan> {
   var found = List<TextSpan>(), start = ""
-  for passed, edge in texts.edges {
+  for passed, edge in texts.edges.value {
     if texts.is_inside_after(passed) { found.push(TextSpan { start, end: edge }) }
     start = edge
   }

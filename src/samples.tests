@@ -38,3 +38,9 @@ pub fn all_rows() -> List<Row> {
 
   rows
 }
+
+// A few hundred multiples of a number from 2 to 5.
+pub fn long_list(which: Small) -> Values {
+  edges = List.filled_by(600, i => i / 2 * (which + 2) + i % 2)
+  :numbers(ranges.from_edges(false, edges) else panic("the edges rise"))
+}

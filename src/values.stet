@@ -26,6 +26,9 @@ pub fn Value.is_before(self, other: Value) -> Bool {
 
 pub type Values = texts(Ranges<Text>) | numbers(Ranges<Int>)
 
+// Each item of a list has two edges.
+const max_short_edges = 256
+
 // Earlier versions had no ranges of texts. A master's catalog still has none, so they can read it.
 pub type SavedValues =
   | only(Set<Text>)
@@ -42,9 +45,9 @@ pub Values is StandIn {
       :texts(texts) if ranges.listed_texts(texts) is some(listed) => :only(Set.of(listed))
       :texts(texts) if ranges.listed_texts(texts.complement()) is some(listed) =>
         :all_but(Set.of(listed))
-      :texts(texts) => :texts(texts.starts_inside, texts.edges)
+      :texts(texts) => :texts(texts.starts_inside, texts.edges.value)
       :numbers(numbers) =>
-        :numbers(SavedNumbers { starts_inside: numbers.starts_inside, edges: numbers.edges })
+        :numbers(SavedNumbers { starts_inside: numbers.starts_inside, edges: numbers.edges.value })
     }
   }
 
@@ -132,10 +135,29 @@ pub fn Values.edge_count(self) -> Size {
   }
 }
 
+// Whether it's worth some trouble to save, plan or print this set just once.
+pub fn Values.is_long(self) -> Bool { @edge_count() > max_short_edges }
+
 // The other texts, or the other numbers.
 fn Values.complement(self) -> Values {
   match self {
     :texts(texts) => :texts(texts.complement())
     :numbers(numbers) => :numbers(numbers.complement())
   }
+}
+
+// Numbers the different sets that it's given.
+pub type Distinct { pub readonly sets: List<Values> = [], numbers: Map<u64, Int> = Map() }
+
+pub fn Distinct.new() -> Distinct { Distinct {} }
+
+// Returns the set's place in `sets`, which is the last if it's new.
+pub fn Distinct.add(edit self, set: Values) -> Int {
+  claim @sets.get(result) == set
+  claim @sets == old @sets or (@sets == old @sets + [set] and result == (old @sets).size)
+
+  if @numbers.get(set.hash()) is some(number) and @sets[number] == set { return number }
+  @numbers[set.hash()] = @sets.size
+  @sets.push(set)
+  @sets.size - 1
 }
