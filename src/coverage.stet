@@ -1,6 +1,5 @@
 // What a replica holds, follows and is waiting for. Nothing here touches a file or the clock.
 import bytes { Bytes }
-import ./neighbors
 import ./planner { Plan }
 import ./region { Region, Row, times_in }
 import ./segments { Files, Segment, are_in_bounds, times_stored }
@@ -202,7 +201,7 @@ pub fn Coverage.held(self, now: Moment) -> List<Region> {
     if download.is_fresh(now) { regions.extend(download.regions) }
   }
 
-  neighbors.combine(regions)
+  planner.combine(regions)
 }
 
 pub fn Coverage.fresh_segments(self, now: Moment) -> List<Segment> {

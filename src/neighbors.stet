@@ -1,14 +1,10 @@
 // Combines neighboring regions.
 import ./region { Region, Row, times_in }
-import ./schema { key_column }
 import ./values { Values }
 
 // Reslicing can multiply the pieces with each column, and it only makes a list tidier. So it stops
 // after looking at this many, which takes about a tenth of a second.
 const reslicing_budget = 500_000
-
-// In a longer list than this, each key counts as a piece.
-const max_free_keys = 32
 
 // Returns the same rows in fewer regions, if it can.
 pub fn combine(take regions: List<Region>) -> List<Region> {
@@ -40,8 +36,7 @@ fn reslice(regions: [Region], column: Int, edit budget: Int) -> List<Region>? {
     }
 
     taken = unbroken_values(left, column)
-    budget -= left.sum(piece => 1 + cost_of_keys(piece.columns[key_column]))
-    if column == key_column { budget -= left.size * cost_of_keys(taken) }
+    budget -= left.sum(piece => 1 + cost_of_list(piece.columns[column]) + cost_of_list(taken))
     if budget < 0 { return none }
     slice = take_slice(edit left, column, taken)
     slices.append(try reslice(slice, column + 1, edit budget))
@@ -50,11 +45,9 @@ fn reslice(regions: [Region], column: Int, edit budget: Int) -> List<Region>? {
   join_neighbors(slices)
 }
 
-// A fetch with `--max-rows` can leave thousands of text keys in a piece, and each slice copies
-// them.
-fn cost_of_keys(keys: Values) -> Int {
-  count = keys.edge_count() / 2
-  if keys is :texts(_) and count > max_free_keys { count } else { 0 }
+// Each item of a long list counts as a piece. Even a code is long if many lists cross.
+fn cost_of_list(allowed: Values) -> Int {
+  if allowed.is_long() { allowed.edge_count() / 2 } else { 0 }
 }
 
 // Returns some of the first region's values in this column, such that each region has all of them

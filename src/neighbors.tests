@@ -27,7 +27,7 @@ test "a pinwheel combines, though no two of its pieces are neighbors" {
 }
 
 test "long lists of text keys use up the budget before they're copied" {
-  (key_count, fits) = each((max_free_keys / 10, true), (200, false))
+  (key_count, fits) = each((3, true), (200, false))
   pieces = List.filled_by(10, day => {
     keys = Set.of(List.filled_by(key_count, i => "{day}-{i}"))
     Region {

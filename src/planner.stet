@@ -1,6 +1,7 @@
 // Splits a request into what's held and what's missing.
-import ./neighbors { combine }
+import ./neighbors
 import ./region { Region, Row, times_in }
+import ./shorthand { Shortened }
 
 pub data Plan { local: List<Region>, remaining: List<Region> }
 
@@ -27,9 +28,10 @@ pub fn divide(regions: [Region], held: [Region]) -> Plan {
       and times_in(if times_in(held, row) > 0 { result.remaining } else { result.local }, row) == 0
   }
 
-  parts = split(regions, held)
+  var short = shorthand.shorten(regions, held)
+  parts = split(short.first, short.second)
   if parts.remaining.is_empty() { return Plan { local: regions, remaining: [] } }
-  Plan { local: combine(parts.local), remaining: combine(parts.remaining) }
+  Plan { local: finish(edit short, parts.local), remaining: finish(edit short, parts.remaining) }
 }
 
 // Returns what's left of the regions outside all the holes.
@@ -38,7 +40,8 @@ pub fn subtract(regions: [Region], holes: [Region]) -> List<Region> {
     times_in(result, row) == if times_in(holes, row) > 0 { 0 } else { times_in(regions, row) }
   }
 
-  combine(split(regions, holes).remaining)
+  var short = shorthand.shorten(regions, holes)
+  finish(edit short, split(short.first, short.second).remaining)
 }
 
 // Where a new region overlaps old ones, it's the old ones that are cut. So a wide request swallows
@@ -49,7 +52,30 @@ pub fn union(regions: [Region], more: [Region]) -> List<Region> {
   }
 
   if more.is_empty() { return copy regions }
-  combine(overlay(regions, without_overlaps(more)))
+  var short = shorthand.shorten(regions, more)
+  finish(edit short, overlay(short.first, without_overlaps(short.second)))
+}
+
+// Returns the same rows in fewer regions, if it can.
+pub fn combine(regions: [Region]) -> List<Region> {
+  claim every row: Row { times_in(result, row) == times_in(regions, row) }
+
+  var short = shorthand.shorten(regions)
+  finish(edit short, short.first)
+}
+
+// Returns the smallest region that includes all of these.
+pub fn around(regions: [Region]) -> Region {
+  require regions.size > 0
+
+  claim every row: Row { result.has(row) or times_in(regions, row) == 0 }
+
+  var short = shorthand.shorten(regions)
+  short.shorthand.expand([region.around(short.first)])[0]
+}
+
+fn finish(edit short: Shortened, take pieces: List<Region>) -> List<Region> {
+  short.shorthand.expand(neighbors.combine(pieces))
 }
 
 // Returns the upper regions, and what they leave uncovered of the lower ones.
@@ -78,12 +104,12 @@ pub fn clip(regions: [Region], window: Region) -> List<Region> {
     times_in(result, row) == if window.has(row) { times_in(regions, row) } else { 0 }
   }
 
-  var inside = List<Region>()
-  for piece in regions {
-    if piece.cut(window).inside is some(shared) { inside.push(shared) }
+  var short = shorthand.shorten(regions, [window]), inside = List<Region>()
+  for piece in short.first {
+    if piece.cut(short.second[0]).inside is some(shared) { inside.push(shared) }
   }
 
-  inside
+  short.shorthand.expand(inside)
 }
 
 // With no more pieces or candidates than this, it's quickest to compare every pair.

@@ -1,6 +1,6 @@
 // The part of a fetch that fits in `--max-rows`.
 import ./master { Master }
-import ./neighbors
+import ./planner
 import ./ranges
 import ./region { Region, Row, times_in }
 import ./schema { key_column }
@@ -143,17 +143,7 @@ fn narrow(regions: [Region], rows: [Row]) -> List<Region> {
 
   prove every row in rows { reached.has(key_of(row)) }
   prove every key: Value { not (reached.has(key) and last.precedes(key)) }
-  var parts = List<Region>()
-  for at, piece in regions {
-    invariant every row: Row { times_in(parts, row) <= times_in(regions[..at], row) }
-    invariant every row in rows { times_in(parts, row) == times_in(regions[..at], row) }
-    invariant every row: Row { times_in(parts, row) == 0 or not last.precedes(key_of(row)) }
-
-    keys = reached.intersection(piece.columns[key_column])
-    if not keys.is_empty() { parts.push(piece.with_column(key_column, keys)) }
-  }
-
-  neighbors.combine(parts)
+  planner.combine(planner.clip(regions, planner.around(regions).with_column(key_column, reached)))
 }
 
 fn last_key(rows: [Row]) -> Value {

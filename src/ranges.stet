@@ -41,6 +41,24 @@ pub fn from_edges<T: Ordered + Copy + Owned + Hashed>(
   new(starts_inside, edges)
 }
 
+// The borders divide all values into stretches, and `is_inside` says which of those the set has.
+pub fn from_stretches<T: Ordered + Copy + Owned + Hashed>(
+  borders: [T],
+  is_inside: [Bool],
+) -> Ranges<T> {
+  proved require every i in 1..borders.size { borders[i - 1] < borders[i] }
+  require is_inside.size == borders.size + 1
+
+  claim every n: T { is_inside.get(edges_up_to(borders, n)) == result.has(n) }
+
+  var edges = List<T>()
+  for at, border in borders {
+    if is_inside[at] != is_inside[at + 1] { edges.push(border) }
+  }
+
+  new(is_inside[0], edges)
+}
+
 // The numbers from `low` to `high`, including both.
 pub data Span { low: Int, high: Int }
 
@@ -250,7 +268,7 @@ pub fn listed_texts(texts: Ranges<Text>) -> List<Text>? {
   listed
 }
 
-spec fn edges_up_to<T: Ordered + Copy + Owned>(edges: [T], n: T) -> Int {
+pub spec fn edges_up_to<T: Ordered + Copy + Owned>(edges: [T], n: T) -> Int {
   edges.count(edge => edge <= n)
 }
 

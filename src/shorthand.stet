@@ -1,0 +1,116 @@
+// Planning cuts and joins sets many thousands of times, which is too slow for long lists. So in a
+// column that has one, each set is swapped for a short code, and swapped back afterwards. A code is
+// the numbers of the set's classes, so codes overlap, cut and join just as their sets would.
+import ./classes { Classes }
+import ./ranges { Ranges }
+import ./region { Region, Row, times_in }
+import ./values { Distinct, Value, Values }
+
+// Two lists of regions, in the same shorthand.
+pub data Shortened { first: List<Region>, second: List<Region>, shorthand: Shorthand }
+
+pub type Shorthand { books: List<Codebook> }
+
+pub fn shorten(first: [Region], second: [Region] = []) -> Shortened {
+  var short = Shortened { first, second, shorthand: Shorthand { books: [] } }
+  all = first + second
+  for column in 0..(all.first()?.columns.size else 0) {
+    if not all.any(piece => piece.columns[column].is_long()) { continue }
+    var book = Codebook(all, column)
+    short_first = book.shorten(short.first) else continue
+    short_second = book.shorten(short.second) else continue
+    short.first = short_first
+    short.second = short_second
+    short.shorthand.books.push(book)
+  }
+
+  short
+}
+
+pub fn Shorthand.expand(edit self, take regions: List<Region>) -> List<Region> {
+  var expanded = regions
+  for edit book in reverse @books { expanded = book.expand(expanded) }
+  expanded
+}
+
+type ColumnClasses = texts(Classes<Text>) | numbers(Classes<Int>)
+
+fn ColumnClasses.code_for(self, set: Values) -> Values {
+  match (self, set) {
+    (:texts(sorted), :texts(texts)) => :numbers(sorted.classes_in(texts))
+    (:numbers(sorted), :numbers(numbers)) => :numbers(sorted.classes_in(numbers))
+    else => panic("a column has texts or numbers, never both")
+  }
+}
+
+fn ColumnClasses.set_for(self, code: Values) -> Values {
+  match (self, code) {
+    (:texts(sorted), :numbers(wanted)) => :texts(sorted.members(wanted))
+    (:numbers(sorted), :numbers(wanted)) => :numbers(sorted.members(wanted))
+    else => panic("a code has numbers")
+  }
+}
+
+data Entry { set: Values, code: Values }
+
+// Each entry is under the hashes of both its set and its code.
+type Codebook { column: Size, classes: ColumnClasses, entries: Map<u64, Entry> = Map() }
+
+fn Codebook.new(regions: [Region], column: Size) -> Codebook {
+  var distinct = Distinct()
+  for piece in regions { _ = distinct.add(piece.columns[column]) }
+
+  var texts = List<Ranges<Text>>(), numbers = List<Ranges<Int>>()
+  for set in distinct.sets {
+    match set {
+      :texts(each) => texts.push(each)
+      :numbers(each) => numbers.push(each)
+    }
+  }
+
+  if texts.is_empty() {
+    return Codebook { column, classes: :numbers(classes.of(numbers)) }
+  }
+
+  Codebook { column, classes: :texts(classes.of(texts)) }
+}
+
+fn Codebook.remember(edit self, entry: Entry) {
+  @entries[entry.set.hash()] = entry
+  @entries[entry.code.hash()] = entry
+}
+
+// Returns none if a code doesn't give its set back, which takes two classes with the same tags.
+fn Codebook.shorten(edit self, regions: [Region]) -> List<Region>? {
+  var short = List<Region>()
+  for piece in regions {
+    short.push(piece.with_column(@column, try @code_for(piece.columns[@column])))
+  }
+
+  short
+}
+
+fn Codebook.code_for(edit self, set: Values) -> Values? {
+  if @entries.get(set.hash()) is some(entry) and entry.set == set { return entry.code }
+  code = @classes.code_for(set)
+  if @classes.set_for(code) != set { return none }
+  @remember(Entry { set, code })
+  code
+}
+
+fn Codebook.expand(edit self, regions: [Region]) -> List<Region> {
+  var long = List<Region>()
+  for piece in regions {
+    long.push(piece.with_column(@column, @set_for(piece.columns[@column])))
+  }
+
+  long
+}
+
+// Pieces with the same code share one set.
+fn Codebook.set_for(edit self, code: Values) -> Values {
+  if @entries.get(code.hash()) is some(entry) and entry.code == code { return entry.set }
+  set = @classes.set_for(code)
+  @remember(Entry { set, code })
+  set
+}
