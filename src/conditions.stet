@@ -1,9 +1,10 @@
 // Reads and writes regions as conditions, such as `village=Dolo,Bangula date=2026-01-01..`.
 import shlex
+import ./printout { Printout }
 import ./ranges { Ranges, Span }
 import ./region { Region }
 import ./schema { Column, Kind, Mistake, Schema }
-import ./values { Values }
+import ./values { Distinct, Values }
 
 const comma_or_backslash = ascii_set(`,\`)
 
@@ -119,25 +120,45 @@ fn read_escape(text: Str) -> (Char, Str)? {
   (try Char.of(code), rest)
 }
 
-// Returns a line that can be pasted into a shell as the conditions of another command.
-pub fn write(layout: Schema, piece: Region) -> Text {
-  require not piece.is_empty()
+// Returns a line for each piece, which can be pasted into a shell as another command's conditions.
+pub fn write(layout: Schema, pieces: [Region]) -> List<Printout> {
+  require every piece in pieces { not piece.is_empty() }
 
-  var words = List<Text>()
+  var lines = List.filled(pieces.size, Printout())
+  space = Frozen.of<Text>(" ")
   for at, column in layout.columns {
-    if piece.columns[at] == column.kind.all_values() { continue }
-    lists = match piece.columns[at] {
-      :texts(texts) => text_lists(texts)
-      :numbers(numbers) => Lists { included: write_spans(column.kind, numbers) }
-    }
-
-    for (sign, items) in [("=", lists.included), ("!=", lists.excluded)] {
-      if items.is_empty() { continue }
-      words.push("{shlex.quote(column.name)}{sign}{quote(items.join(","))}")
+    everything = column.kind.all_values()
+    var distinct = Distinct(), written = Printout()
+    for number, edit line in lines {
+      allowed = pieces[number].columns[at]
+      if allowed == everything { continue }
+      place = distinct.add(allowed)
+      if place == written.size { written.push(Frozen.of(write_column(column, allowed))) }
+      if not line.is_empty() { line.push(space) }
+      line.push(written[place])
     }
   }
 
-  if words.is_empty() { "(the whole table)" } else { words.join(" ") }
+  for edit line in lines {
+    if line.is_empty() { line = printout.of("(the whole table)") }
+  }
+
+  lines
+}
+
+fn write_column(column: Column, allowed: Values) -> Text {
+  lists = match allowed {
+    :texts(texts) => text_lists(texts)
+    :numbers(numbers) => number_lists(column.kind, numbers)
+  }
+
+  var words = List<Text>()
+  for (sign, items) in [("=", lists.included), ("!=", lists.excluded)] {
+    if items.is_empty() { continue }
+    words.push("{shlex.quote(column.name)}{sign}{quote(items.join(","))}")
+  }
+
+  words.join(" ")
 }
 
 // Alone, `shlex.quote` would write `\..A2` as `''\\'..A2'`.
@@ -198,6 +219,19 @@ fn escape(text: Str) -> Text {
   }
 
   escaped
+}
+
+// The ranges between a long list's items take twice its room, which may not fit in an argument.
+fn number_lists(kind: Kind, numbers: Ranges<Int>) -> Lists {
+  included = write_spans(kind, numbers)
+  if not Values.numbers(numbers).is_long() { return Lists { included } }
+  everything = ranges.between(kind.limits().low, kind.limits().high)
+  excluded = write_spans(kind, everything.intersection(numbers.complement()))
+  if excluded.sum(item => item.size) < included.sum(item => item.size) {
+    Lists { excluded }
+  } else {
+    Lists { included }
+  }
 }
 
 fn write_spans(kind: Kind, numbers: Ranges<Int>) -> List<Text> {

@@ -4,7 +4,11 @@ fn repairs() -> Schema { schema.parse(["id:number", "village:text", "date:date"]
 
 fn read(line: Str) -> Region { parse(repairs(), shlex.split(line) else panic("bad quotes")) }
 
-fn tidied(line: Str) -> Text { write(repairs(), read(line)) }
+fn line_for(layout: Schema, piece: Region) -> Text {
+  write(layout, [piece])[0].map(part => copy part.value).join("")
+}
+
+fn tidied(line: Str) -> Text { line_for(repairs(), read(line)) }
 
 expect tidied("") == "(the whole table)"
 expect tidied("village=Dolo,Bangula,Dolo id=7,1..3,4") == "id=1..4,7 village=Bangula,Dolo"
@@ -20,7 +24,7 @@ expect read(`'village=a\,b,,c..d'`).columns[1] == values.only(Set.of<Text>(["a,b
 // It leaves out the shell's quotes, so the texts mustn't have spaces.
 fn retyped(line: Str) -> Text {
   piece = parse(repairs(), line.words().map(word => "{word}"))
-  (shlex.split(write(repairs(), piece)) else panic("bad quotes")).join(" ")
+  (shlex.split(line_for(repairs(), piece)) else panic("bad quotes")).join(" ")
 }
 
 expect retyped(`village=B\..D,C\..E,A,C`) == `village=A,B\..E`
@@ -30,6 +34,13 @@ expect retyped(`village!=D\..`) == `village=\..D village!=D`
 expect retyped(`village=a..\..b..`) == `village=a..\..b..`
 expect retyped(`village=a\\..b`) == `village=a\\..b`
 expect tidied(`'village=\..'`) == "(the whole table)"
+
+test "a long list is written as it was typed, with `=` or with `!=`" {
+  (name, kind) = each(("id", Kind.number), ("date", Kind.date))
+  list = List.filled_by(200, i => kind.write(:number(i * 10))).join(",")
+  line = "{name}{each("=", "!=")}{list}"
+  expect tidied(line) == line
+}
 
 test "bad conditions are refused" {
   line = each(
@@ -69,7 +80,7 @@ test "a region reads back as it was written" (
   names = if is_all_but { values.all_texts().minus(listed) } else { listed }
   piece = Region { columns: [ids, names, :numbers(ranges.between(days.0, days.1))] }
   if piece.is_empty() or piece == repairs().whole_table() { return }
-  expect read(write(repairs(), piece)) == piece
+  expect read(line_for(repairs(), piece)) == piece
 }
 
 // Several of these have no text between them.
@@ -102,7 +113,7 @@ test "ranges of texts have the texts between their ends, and read back as they w
   piece = parse(repairs(), words)
   expect Nearby.all.filter(each => piece.columns[1].has(:text(each.text))) == allowed
   if piece.is_empty() or piece == repairs().whole_table() { return }
-  expect read(write(repairs(), piece)) == piece
+  expect read(line_for(repairs(), piece)) == piece
   expect Values.from_stand_in(piece.columns[1].stand_in()) == piece.columns[1]
 }
 
@@ -112,7 +123,7 @@ test "whatever its name and its texts, a piece is one line that's safe to print"
 ) {
   layout = schema.parse([each("village:text", "{name}:text")]) catch _ { return }
   piece = Region { columns: [values.only(Set.of([text]))] }
-  line = write(layout, piece)
+  line = line_for(layout, piece)
   expect not line.char_list().any(c => c.is_unsafe_to_print())
   expect parse(layout, shlex.split(line) else panic("bad quotes")) == piece
 }

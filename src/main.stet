@@ -8,6 +8,7 @@ import ./conditions
 import ./coverage
 import ./master
 import ./portion { MaxRows }
+import ./printout { Printout }
 import ./replica
 import ./report
 import ./row_csv
@@ -76,7 +77,7 @@ type Lifetime = Duration where it > 0s, "has to be more than 0"
 type SomeWords = List<Text> where it.size > 0
 
 // What a command prints on standard output and standard error, and its exit code.
-data Reply { output: Text = "", notice: Text = "", exit_code: u8 = 0 }
+data Reply { output: Printout = [], notice: Printout = [], exit_code: u8 = 0 }
 
 const exit_failed: u8 = 1
 const exit_mistake: u8 = 2
@@ -122,21 +123,21 @@ fn put(folder: Path, file: Path?, limit: RowLimit) -> Reply {
     rows = row_csv.read(source.layout(), contents)
     count = rows.size
     replaced = source.put(rows, limit)
-    Reply { output: "added {report.rows(count - replaced)}, replaced {replaced}\n" }
+    Reply { output: printout.of("added {report.rows(count - replaced)}, replaced {replaced}\n") }
   })
 }
 
 fn delete(folder: Path, words: [Text]) -> Reply {
   master.change(folder, (edit source) => {
     count = source.delete(conditions.parse(source.layout(), words))
-    Reply { output: "deleted {report.rows(count)}\n" }
+    Reply { output: printout.of("deleted {report.rows(count)}\n") }
   })
 }
 
 fn select(folder: Path, words: [Text]) -> Reply {
   source = master.open_to_read(folder)
   rows = source.select(conditions.parse(source.layout(), words))
-  Reply { output: row_csv.write(source.layout(), rows) }
+  Reply { output: printout.of(row_csv.write(source.layout(), rows)) }
 }
 
 fn clone(master_folder: Path, folder: Path, lifetime: Duration) -> Reply {
@@ -154,10 +155,11 @@ fn query(folder: Path, words: [Text]) -> Reply {
   var store = replica.open(folder)
   layout = store.layout()
   answer = store.query(conditions.parse(layout, words))
-  output = row_csv.write(layout, answer.rows)
+  output = printout.of(row_csv.write(layout, answer.rows))
   if answer.queue_failure is some(e) {
     notice = report.section(layout, "incomplete, and not queued", answer.remaining)
-    return Reply { output, notice: "{notice}remainder: {e.unquoted()}", exit_code: exit_failed }
+      + printout.of("remainder: {e.unquoted()}\n")
+    return Reply { output, notice, exit_code: exit_failed }
   }
 
   if answer.remaining.is_empty() { return Reply { output } }
@@ -197,7 +199,7 @@ fn fetch_once(
 
   part = conditions.parse(store.layout(), words)
   fetched = store.fetch(mode, master.open_to_read(master_folder), part, limit, trust_clock)
-    else return Reply { output: "nothing to fetch\n" }
+    else return Reply { output: printout.of("nothing to fetch\n") }
   Reply { output: report.fetched(store.layout(), fetched) }
 }
 
@@ -233,7 +235,7 @@ fn cancel(folder: Path, words: [Text]) -> Reply {
 
 fn expire(folder: Path, trust_clock: Bool) -> Reply {
   count = remove_expired(folder, trust_clock)
-  Reply { output: "removed {count.with_noun("download", "downloads")}\n" }
+  Reply { output: printout.of("removed {count.with_noun("download", "downloads")}\n") }
 }
 
 fn remove_expired(folder: Path, trust_clock: Bool) -> Int {
@@ -270,7 +272,7 @@ fn run_command_line(limit: RowLimit) -> u8 {
   }
 
   var exit_code = reply.exit_code
-  io.write_stdout(reply.output) catch e {
+  printout.in_batches(reply.output, lines => io.write_stdout(lines)) catch e {
     exit_code = if e.reason is :closed {
       exit_closed_pipe
     } else {
@@ -279,6 +281,6 @@ fn run_command_line(limit: RowLimit) -> u8 {
   }
 
   // Someone who only reads the first rows, as with `head`, needs the notice too.
-  if not reply.notice.is_empty() { io.print_error(reply.notice.trim_suffix("\n")) }
+  printout.in_batches(reply.notice, lines => io.print_error(lines.trim_suffix("\n")))
   exit_code
 }

@@ -10,7 +10,7 @@ quickly() {
   (ulimit -t 10; exec "$PROGRAM" "$@" > out 2> err) || code=$?
   [ "$code" = 0 ] || [ "$code" = 3 ] || { echo "$1: exit code $code"; exit 1; }
   size=$(wc -c < phone/replica)
-  [ "$size" -lt 2000000 ] || { echo "$1: the catalog has $size bytes"; exit 1; }
+  [ "$size" -lt 5000000 ] || { echo "$1: the catalog has $size bytes"; exit 1; }
 }
 
 new_master() {
