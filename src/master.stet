@@ -105,9 +105,7 @@ pub fn Master.rows_in(self, segment: Segment, regions: [Region]) -> List<Row> {
 
   nearby = regions.filter(piece => piece.overlaps(segment.bounds))
   prove every row: Row {
-    if segment.bounds.has(row) {
-      (times_in(regions, row) > 0) == nearby.any(piece => piece.has(row))
-    }
+    if segment.bounds.has(row) { (times_in(regions, row) > 0) == (times_in(nearby, row) > 0) }
   }
 
   prove every files: Files {
@@ -121,10 +119,10 @@ pub fn Master.rows_in(self, segment: Segment, regions: [Region]) -> List<Row> {
   }
 
   if nearby.is_empty() { return [] }
-  var rows = segment.read(@folder)
-  spec stored = rows
-  rows.retain(row => nearby.any(piece => piece.has(row)))
-  prove rows.size == stored.count(row => nearby.any(piece => piece.has(row)))
+  all = segment.read(@folder)
+  spec stored = all
+  rows = segments.rows_inside(all, nearby)
+  prove rows.size == stored.count(row => times_in(nearby, row) > 0)
   prove every files: Files {
     if @has_files(files) and @saved.segments.has(segment) {
       rows.size == segment.rows(files).count(row => times_in(regions, row) > 0)
@@ -132,11 +130,7 @@ pub fn Master.rows_in(self, segment: Segment, regions: [Region]) -> List<Row> {
   } by {
     prove identical(stored, segment.rows(files))
     prove every row in stored { segment.bounds.has(row) }
-    count_same(
-      stored,
-      row => nearby.any(piece => piece.has(row)),
-      row => times_in(regions, row) > 0,
-    )
+    count_same(stored, row => times_in(nearby, row) > 0, row => times_in(regions, row) > 0)
   }
 
   rows

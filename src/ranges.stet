@@ -143,6 +143,14 @@ pub fn Ranges.complement(self) -> Ranges<T> {
 pub fn Ranges.intersection(self, other: Ranges<T>) -> Ranges<T> {
   claim every n: T { result.has(n) == (@has(n) and other.has(n)) }
 
+  if @edges.size == 0 {
+    return if @starts_inside { other } else { self }
+  }
+
+  if other.edges.size == 0 {
+    return if other.starts_inside { self } else { other }
+  }
+
   starts_inside = @starts_inside and other.starts_inside
   var edges = List<T>(), mine = 0, theirs = 0, is_inside = starts_inside
   while mine < @edges.size or theirs < other.edges.size {
@@ -187,38 +195,31 @@ pub fn Ranges.intersection(self, other: Ranges<T>) -> Ranges<T> {
   new(starts_inside, edges)
 }
 
-// Like `intersection`, but stops at the first common member, and builds nothing.
+// Looks up each range of the set that has fewer in the other.
 pub fn Ranges.overlaps(self, other: Ranges<T>) -> Bool {
   claim if not result {
     every n: T { not (@has(n) and other.has(n)) }
   }
 
-  var mine = 0, theirs = 0
-  while not (@is_inside_after(mine) and other.is_inside_after(theirs)) {
-    invariant are_level(@edges.value, mine, other.edges.value, theirs)
-    invariant every n: T {
-      if (mine > 0 and n < @edges.value[mine - 1])
-          or (theirs > 0 and n < other.edges.value[theirs - 1]) {
-        not (@has(n) and other.has(n))
-      }
-    }
+  if @edges.size <= other.edges.size { @reaches_into(other) } else { other.reaches_into(self) }
+}
 
-    prove every n: T {
-      if is_place_of(@edges.value, mine, n) and is_place_of(other.edges.value, theirs, n) {
-        edges_up_to(@edges.value, n) == mine and edges_up_to(other.edges.value, n) == theirs
-      }
-    } by {
-      counts_to_place(@edges.value, mine, n)
-      counts_to_place(other.edges.value, theirs, n)
-    }
-
-    if mine == @edges.size and theirs == other.edges.size { return false }
-    edge = next_edge(@edges.value, mine, other.edges.value, theirs)
-    if @edges.value.get(mine) == edge { mine += 1 }
-    if other.edges.value.get(theirs) == edge { theirs += 1 }
+fn Ranges.reaches_into(self, other: Ranges<T>) -> Bool {
+  claim if not result {
+    every n: T { not (@has(n) and other.has(n)) }
   }
 
-  true
+  (mine, theirs) = (@edges.value[..], other.edges.value[..])
+  for passed in 0..mine.size + 1 {
+    if not @is_inside_after(passed) { continue }
+
+    // The other set has this range's first value, or else starts again before the range ends.
+    place = if passed == 0 { 0 } else { theirs.partition_point(edge => edge <= mine[passed - 1]) }
+    if other.is_inside_after(place) { return true }
+    if place < theirs.size and (passed == mine.size or theirs[place] < mine[passed]) { return true }
+  }
+
+  false
 }
 
 pub fn Ranges.hash(self) -> u64 {

@@ -34,6 +34,9 @@ pub const rows_per_segment: RowLimit = 4096
 // Listing more texts than this for one column would bloat the catalog, and skip few files.
 const max_texts_in_bounds = 64
 
+// With no more rows or regions than this, it's quickest to try each row in each region.
+const max_compared_in_pairs = 24
+
 const read_attempts = 3
 
 const name_prefix = "rows-"
@@ -344,6 +347,22 @@ pub fn without_regions(
   }
 
   kept
+}
+
+// Returns the rows that are in any of the regions. Those that are close in a file are close in the
+// table. So many are taken by halves, and each half only meets the regions that reach its bounds.
+pub fn rows_inside(take rows: List<Row>, regions: [Region]) -> List<Row> {
+  claim result == (old rows).filter(row => times_in(regions, row) > 0)
+
+  if min(rows.size, regions.size) <= max_compared_in_pairs {
+    rows.retain(row => regions.any(piece => piece.has(row)))
+    return rows
+  }
+
+  bounds = bounds_of(rows)
+  nearby = regions.filter(piece => piece.overlaps(bounds))
+  second_half = rows.split_off(rows.size / 2)
+  rows_inside(rows, nearby) + rows_inside(second_half, nearby)
 }
 
 pub fn row_count(segments: [Segment]) -> Int { segments.sum(segment => segment.row_count) }

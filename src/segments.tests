@@ -60,6 +60,18 @@ test "removing regions doesn't read a file that can't have their rows" {
   expect kept.map(segment => (segment.number, segment.row_count)) == [(1, 16), (4, 12), (3, 16)]
 }
 
+test "the rows inside many regions are those that any of them has" (sketches: [Sketch; 40]) {
+  regions = sketches.map(
+    sketch => Sketch {
+      ..sketch,
+      days: (sketch.days.0, sketch.days.0),
+      costs: (sketch.costs.0, sketch.costs.0),
+    }.region()
+  )
+  expect rows_inside(all_rows(), regions)
+    == all_rows().filter(row => regions.any(piece => piece.has(row)))
+}
+
 test "a column with many texts is bounded by all texts" {
   rows: List<Row> = List.filled_by(max_texts_in_bounds + 1, i => [:text("note {i}")])
   expect bounds_of(rows).columns == [values.all_texts()]
