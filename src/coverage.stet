@@ -282,6 +282,12 @@ pub fn Coverage.cancel(edit self, unwanted: Region) {
 // Moves the download's regions from the queue to what's held.
 pub fn Coverage.record(edit self, download: Download) {
   claim identical(@downloads, old @downloads + [download])
+  claim every older: Download {
+    every row: Row {
+      not (old self).still_has(older, row) or @still_has(older, row)
+    }
+  }
+
   claim every row: Row {
     @has_queued(row) == ((old self).has_queued(row) and times_in(download.regions, row) == 0)
   }
@@ -312,9 +318,10 @@ pub spec fn Download.loses(self, bad: [Segment], row: Row) -> Bool {
   }
 }
 
-// Whether it has the whole one's dates, some of its regions, and all of its rows in those.
+// Whether it has the whole one's dates, some of its files and regions, and all its rows in those.
 pub spec fn Download.is_part_of(self, whole: Download) -> Bool {
   @is_dated_as(whole)
+    and (every segment in @segments { whole.segments.has(segment) })
     and (every row: Row { times_in(@regions, row) <= times_in(whole.regions, row) })
     and every files: Files {
       if whole.describes(files) {
@@ -356,6 +363,16 @@ fn Download.without_files(self, bad: [Segment]) -> (Download, List<Region>) {
 
   bounds = @segments.filter(segment => bad.has(segment)).map(segment => copy segment.bounds)
   parts = planner.divide(@regions, bounds)
+  prove every files: Files {
+    every row: Row {
+      if are_in_bounds(@segments, files) and times_in(bounds, row) == 0 {
+        times_stored(sound, files, row) == times_stored(@segments, files, row)
+      }
+    }
+  } by {
+    keeps_rows_outside(@segments, bad, files, row)
+  }
+
   rest = Download {
     ..self,
     regions: parts.remaining,
@@ -366,11 +383,120 @@ fn Download.without_files(self, bad: [Segment]) -> (Download, List<Region>) {
   (rest, parts.local)
 }
 
+proof fn keeps_rows_outside(stored: [Segment], bad: [Segment], files: Files, row: Row) {
+  claim if are_in_bounds(stored, files)
+      and every segment in stored { not (bad.has(segment) and segment.bounds.has(row)) } {
+    times_stored(stored.filter(segment => not bad.has(segment)), files, row)
+      == times_stored(stored, files, row)
+  }
+
+  if stored.size > 0 {
+    keeps_rows_outside(stored[..stored.size - 1], bad, files, row)
+  }
+}
+
+// Whether it has just the whole one's files, or lacks only bad ones.
+spec fn Download.has_files_of(self, whole: Download, bad: [Segment]) -> Bool {
+  (every segment in @segments { whole.segments.has(segment) })
+    and every segment in whole.segments { @segments.has(segment) or bad.has(segment) }
+}
+
+// Whether each download still has all that these files don't cost it.
+pub spec fn Coverage.has_all_but(self, before: Coverage, bad: [Segment]) -> Bool {
+  every whole in before.downloads {
+    every row: Row {
+      times_in(whole.regions, row) == 0 or whole.loses(bad, row) or any kept in @downloads {
+        kept.is_dated_as(whole)
+          and times_in(kept.regions, row) > 0
+          and kept.has_files_of(whole, bad)
+      }
+    }
+  }
+}
+
+// Losing some files and then others costs no more than losing them all at once.
+pub proof fn losses_add_up(
+  before: Coverage,
+  first: [Segment],
+  between: Coverage,
+  second: [Segment],
+  after: Coverage,
+) {
+  require between.has_all_but(before, first), after.has_all_but(between, second)
+  require between.is_part_of(before), after.is_part_of(between)
+
+  claim after.is_part_of(before)
+  claim every whole in before.downloads {
+    every row: Row {
+      times_in(whole.regions, row) == 0
+        or whole.loses(first + second, row)
+        or after.still_has(whole, row)
+    }
+  }
+
+  prove every whole in before.downloads {
+    every kept in between.downloads {
+      every row: Row {
+        if kept.has_files_of(whole, first) and kept.loses(second, row) {
+          whole.loses(first + second, row)
+        }
+      }
+    }
+  }
+}
+
+// What's still held has all the rows that its download had there.
+pub proof fn held_rows_are_kept(
+  before: Coverage,
+  after: Coverage,
+  files: Files,
+  row: Row,
+  now: Moment,
+) {
+  claim if after.is_part_of(before) and before.describes(files) and after.holds(row, now) {
+    before.has_at_most(times_fresh(after.downloads, files, row, now), files, row, now)
+  }
+
+  prove every kept in after.downloads {
+    if kept.is_fresh(now) and times_in(kept.regions, row) > 0 {
+      times_stored(kept.segments, files, row) <= times_fresh(after.downloads, files, row, now)
+    }
+  }
+}
+
+// Whether an unexpired download covers the row, and has no more than this many copies of it.
+pub spec fn Coverage.has_at_most(self, copies: Int, files: Files, row: Row, now: Moment) -> Bool {
+  any download in @downloads {
+    download.is_fresh(now)
+      and times_in(download.regions, row) > 0
+      and times_stored(download.segments, files, row) <= copies
+  }
+}
+
 pub data Loss { files: List<LostFile> = [], regions: List<Region> = [] }
 pub data LostFile { name: Text, costs_whole_download: Bool }
 
 // Gives up what these bad files cost the unexpired downloads, and queues it again.
 pub fn Coverage.lose(edit self, bad: [Segment], now: Moment) -> Loss {
+  // What's kept has its own dates, and all of its rows.
+  claim @is_part_of(old self)
+  claim every download in old @downloads {
+    @has(download) or any segment in download.segments { bad.has(segment) }
+  }
+
+  claim @has_all_but(old self, bad)
+  claim every row: Row {
+    (times_in(result.regions, row) > 0) == any download in old @downloads {
+      download.is_fresh(now) and times_in(download.regions, row) > 0 and download.loses(bad, row)
+    }
+  }
+
+  claim every row: Row {
+    @has_queued(row) == ((old self).has_queued(row) or times_in(result.regions, row) > 0)
+  }
+
+  claim identical(@followed, old @followed)
+
   var loss = Loss {}
   for download in take replace(edit @downloads, []) {
     own = download.segments.filter(segment => bad.has(segment))

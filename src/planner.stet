@@ -28,10 +28,10 @@ pub fn divide(regions: [Region], held: [Region]) -> Plan {
       and times_in(if times_in(held, row) > 0 { result.remaining } else { result.local }, row) == 0
   }
 
-  var short = shorthand.shorten(regions, held)
+  short = shorthand.shorten(regions, held)
   parts = split(short.first, short.second)
   if parts.remaining.is_empty() { return Plan { local: regions, remaining: [] } }
-  Plan { local: finish(edit short, parts.local), remaining: finish(edit short, parts.remaining) }
+  Plan { local: finish(short, parts.local), remaining: finish(short, parts.remaining) }
 }
 
 // Returns what's left of the regions outside all the holes.
@@ -40,8 +40,8 @@ pub fn subtract(regions: [Region], holes: [Region]) -> List<Region> {
     times_in(result, row) == if times_in(holes, row) > 0 { 0 } else { times_in(regions, row) }
   }
 
-  var short = shorthand.shorten(regions, holes)
-  finish(edit short, split(short.first, short.second).remaining)
+  short = shorthand.shorten(regions, holes)
+  finish(short, split(short.first, short.second).remaining)
 }
 
 // Where a new region overlaps old ones, it's the old ones that are cut. So a wide request swallows
@@ -52,16 +52,16 @@ pub fn union(regions: [Region], more: [Region]) -> List<Region> {
   }
 
   if more.is_empty() { return copy regions }
-  var short = shorthand.shorten(regions, more)
-  finish(edit short, overlay(short.first, without_overlaps(short.second)))
+  short = shorthand.shorten(regions, more)
+  finish(short, overlay(short.first, without_overlaps(short.second)))
 }
 
 // Returns the same rows in fewer regions, if it can.
 pub fn combine(regions: [Region]) -> List<Region> {
   claim every row: Row { times_in(result, row) == times_in(regions, row) }
 
-  var short = shorthand.shorten(regions)
-  finish(edit short, short.first)
+  short = shorthand.shorten(regions)
+  finish(short, short.first)
 }
 
 // Returns the smallest region that includes all of these.
@@ -70,11 +70,16 @@ pub fn around(regions: [Region]) -> Region {
 
   claim every row: Row { result.has(row) or times_in(regions, row) == 0 }
 
-  var short = shorthand.shorten(regions)
-  short.shorthand.expand([region.around(short.first)])[0]
+  short = shorthand.shorten(regions)
+  [bounds] = short.shorthand.expand([region.around(short.first)]) else panic("it was given one")
+  bounds
 }
 
-fn finish(edit short: Shortened, take pieces: List<Region>) -> List<Region> {
+fn finish(short: Shortened, take pieces: List<Region>) -> List<Region> {
+  claim every row: Row {
+    times_in(result, row) == times_in(old pieces, short.shorthand.coded(row))
+  }
+
   short.shorthand.expand(neighbors.combine(pieces))
 }
 
@@ -104,9 +109,20 @@ pub fn clip(regions: [Region], window: Region) -> List<Region> {
     times_in(result, row) == if window.has(row) { times_in(regions, row) } else { 0 }
   }
 
-  var short = shorthand.shorten(regions, [window]), inside = List<Region>()
-  for piece in short.first {
-    if piece.cut(short.second[0]).inside is some(shared) { inside.push(shared) }
+  short = shorthand.shorten(regions, [window])
+  var inside = List<Region>()
+  [short_window] = short.second else panic("it was given one")
+  prove every row: Row {
+    short_window.has(short.shorthand.coded(row)) == window.has(row)
+  }
+
+  for at, piece in short.first {
+    invariant every row: Row {
+      times_in(inside, row)
+        == if short_window.has(row) { times_in(short.first[..at], row) } else { 0 }
+    }
+
+    if piece.cut(short_window).inside is some(shared) { inside.push(shared) }
   }
 
   short.shorthand.expand(inside)

@@ -25,6 +25,8 @@ pub type Ranges<T: Ordered + Copy + Owned + Hashed> {
 fn new<T: Ordered + Copy + Owned + Hashed>(starts_inside: Bool, take edges: List<T>) -> Ranges<T> {
   proved require every i in 1..edges.size { edges[i - 1] < edges[i] }
 
+  claim result.starts_inside == starts_inside and identical(result.edges.value, old edges)
+
   var edges_hash = splitmix.increment
   for edge in edges {
     edges_hash = splitmix.mix(splitmix.mix(edges_hash) ^ edge.hashed())
@@ -53,6 +55,21 @@ pub fn from_stretches<T: Ordered + Copy + Owned + Hashed>(
 
   var edges = List<T>()
   for at, border in borders {
+    invariant every i in 1..edges.size { edges[i - 1] < edges[i] }
+    invariant every kept in edges { is_before(kept, borders, at) }
+    invariant is_inside[at] == (is_inside[0] == (edges.size % 2 == 0))
+    invariant every n: T {
+      is_inside[edges_up_to(borders[..at], n)] == (is_inside[0] == (edges_up_to(edges, n) % 2 == 0))
+    }
+
+    prove every n: T {
+      if border <= n {
+        edges_up_to(borders[..at], n) == at and edges_up_to(edges, n) == edges.size
+      }
+    } by {
+      counts_to_place(borders[..at], at, n)
+    }
+
     if is_inside[at] != is_inside[at + 1] { edges.push(border) }
   }
 
@@ -96,10 +113,45 @@ pub fn only(texts: Set<Text>) -> Ranges<Text> {
   claim every text: Text { result.has(text) == texts.has(text) }
 
   var edges = List<Text>()
-  for text in texts.keys().sorted() {
+  sorted = texts.keys().sorted()
+  prove every i in 1..sorted.size { sorted[i - 1] < sorted[i] }
+  prove every text: Text { sorted.has(text) == texts.has(text) }
+  prove texts.has("") == (sorted.size > 0 and sorted[0] == "")
+  for at, text in sorted {
+    invariant every i in 1..edges.size { edges[i - 1] < edges[i] }
+    invariant at == sorted.size or every kept in edges { kept <= sorted[at] }
+    invariant if at == 0 { edges.is_empty() } else { texts.has("") == (edges.size % 2 == 1) }
+    invariant at == 0 or every other: Text {
+      sorted[..at].has(other) == (texts.has("") == (edges_up_to(edges, other) % 2 == 0))
+    }
+
+    prove every other: Text { other < text or edges_up_to(edges, other) == edges.size }
+    spec before = edges
     if edges.last() == text { _ = edges.pop() } else if not text.is_empty() { edges.push(text) }
 
+    prove every kept in edges { kept <= text }
+    prove texts.has("") == (edges.size % 2 == 0)
+    prove every other: Text {
+      edges_up_to(edges, other)
+        == if other < text { edges_up_to(before, other) } else { edges.size }
+    }
+
+    prove every earlier in sorted[..at] { earlier < text }
     edges.push(next_text(text))
+    prove every other: Text {
+      edges_up_to(edges, other)
+        == if other < text {
+          edges_up_to(before, other)
+        } else if other == text {
+          edges.size - 1
+        } else {
+          edges.size
+        }
+    }
+
+    prove every other: Text {
+      sorted[..at + 1].has(other) == (sorted[..at].has(other) or other == text)
+    }
   }
 
   new(texts.has(""), edges)
@@ -107,9 +159,26 @@ pub fn only(texts: Set<Text>) -> Ranges<Text> {
 
 // Texts are ordered by their bytes, so there's none between a text and this one.
 fn next_text(text: Str) -> Text {
-  claim every other: Text { (other < result) == (other <= text) }
+  claim every other: Text { (other < result) == (other <= text) } by {
+    nothing_between(text, other)
+  }
 
   text + "\0"
+}
+
+proof fn nothing_between(text: [u8], other: [u8]) {
+  claim other.less(text + [0]) == not text.less(other)
+
+  less_past(other, text + [0], 0)
+  less_past(text, other, 0)
+  if other.size > 0 and other[0] == (text + [0])[0] {
+    less_past(other, text + [0], 1)
+    if text.size > 0 {
+      less_past(text, other, 1)
+      prove (text + [0])[1..] == text[1..] + [0]
+      nothing_between(text[1..], other[1..])
+    }
+  }
 }
 
 // Most texts have none that comes just before them.
@@ -211,12 +280,22 @@ fn Ranges.reaches_into(self, other: Ranges<T>) -> Bool {
 
   (mine, theirs) = (@edges.value[..], other.edges.value[..])
   for passed in 0..mine.size + 1 {
+    invariant every n: T {
+      edges_up_to(mine, n) >= passed or not (@has(n) and other.has(n))
+    }
+
     if not @is_inside_after(passed) { continue }
 
     // The other set has this range's first value, or else starts again before the range ends.
     place = if passed == 0 { 0 } else { theirs.partition_point(edge => edge <= mine[passed - 1]) }
     if other.is_inside_after(place) { return true }
     if place < theirs.size and (passed == mine.size or theirs[place] < mine[passed]) { return true }
+    prove every n: T {
+      if edges_up_to(mine, n) == passed { edges_up_to(theirs, n) == place }
+    } by {
+      has_a_place(mine, n)
+      counts_to_place(theirs, place, n)
+    }
   }
 
   false
@@ -298,4 +377,13 @@ proof fn counts_to_place<T: Ordered + Copy + Owned>(edges: [T], place: Int, n: T
   if edges.size > 0 {
     counts_to_place(edges[..edges.size - 1], min(place, edges.size - 1), n)
   }
+}
+
+proof fn has_a_place<T: Ordered + Copy + Owned>(edges: [T], n: T) {
+  require every i in 1..edges.size { edges[i - 1] < edges[i] }
+
+  claim is_place_of(edges, edges_up_to(edges, n), n)
+
+  counts_to_place(edges, edges.size, n)
+  if edges.size > 0 { has_a_place(edges[..edges.size - 1], n) }
 }

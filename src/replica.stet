@@ -69,9 +69,12 @@ pub type Replica { folder: Path, saved: ReplicaCatalog, lock: io.Lock, pub reado
 
 // What claims about rows assume of a catalog. It's true of a new one, and each command keeps it so.
 spec fn ReplicaCatalog.is_sound(self, files: Files) -> Bool {
-  @coverage.describes(files) and every download in @coverage.downloads {
-    are_numbered_below(download.segments, @next_segment)
-  }
+  is_sound(@coverage, @next_segment, files)
+}
+
+spec fn is_sound(state: Coverage, next_segment: Int, files: Files) -> Bool {
+  state.describes(files)
+    and every download in state.downloads { are_numbered_below(download.segments, next_segment) }
 }
 
 spec fn stays_sound(folder: Path, before: ReplicaCatalog, after: ReplicaCatalog) -> Bool {
@@ -146,8 +149,16 @@ fn Replica.drop_damaged(edit self, request: Region) -> Checked {
       and (fails or result.usable.has(download) or was_faulty(download))
   }
 
+  claim loses_only_bad_parts(@saved.coverage, old @saved.coverage)
+  claim if succeeds { loses_only_bad_parts(result.usable, old @saved.coverage) }
   claim if succeeds { result.usable.is_part_of(old @saved.coverage) }
   claim @saved.coverage.is_part_of(old @saved.coverage)
+  claim every files: Files {
+    if (old @saved).is_sound(files) {
+      @saved.is_sound(files) and (fails or is_sound(result.usable, @saved.next_segment, files))
+    }
+  }
+
   claim follow_the_same(@saved.coverage, old @saved.coverage)
   claim if succeeds { follow_the_same(result.usable, old @saved.coverage) }
 
@@ -187,6 +198,14 @@ fn Replica.drop_damaged(edit self, request: Region) -> Checked {
   warn_of(damaged, "is missing or damaged", is_given_up: true)
   var usable = copy @saved.coverage
   unreadable = usable.lose(faults.unreadable, @now)
+  spec before = old @saved.coverage
+  proof coverage.losses_add_up(before, faults.damaged, @saved.coverage, faults.unreadable, usable)
+  spec bad = faults.damaged + faults.unreadable
+  prove every segment in bad { was_bad(segment) }
+  prove every download in before.downloads {
+    every row: Row { not download.loses(bad, row) or was_set_aside(download, row) }
+  }
+
   Checked { usable, unreadable }
 }
 
@@ -212,6 +231,31 @@ spec fn was_faulty(download: Download) -> Bool {
   was_found(download, :damaged) or was_found(download, :unreadable)
 }
 
+spec fn was_bad(segment: Segment) -> Bool {
+  was_found_in(segment, :damaged) or was_found_in(segment, :unreadable)
+}
+
+// Whether the row is within the bounds of one of the download's bad files, or it has no other file.
+spec fn was_set_aside(download: Download, row: Row) -> Bool {
+  any segment in download.segments {
+    was_bad(segment)
+      and (segment.bounds.has(row) or every other in download.segments { was_bad(other) })
+  }
+}
+
+// Whether the download still has all its regions, with its own dates, but for what was set aside.
+spec fn keeps_sound_part(state: Coverage, download: Download) -> Bool {
+  every row: Row {
+    times_in(download.regions, row) == 0
+      or was_set_aside(download, row)
+      or state.still_has(download, row)
+  }
+}
+
+spec fn loses_only_bad_parts(after: Coverage, before: Coverage) -> Bool {
+  every download in before.downloads { keeps_sound_part(after, download) }
+}
+
 spec fn was_unreadable_at(state: Coverage, row: Row) -> Bool {
   any download in state.downloads {
     was_found(download, :unreadable) and times_in(download.regions, row) > 0
@@ -221,6 +265,11 @@ spec fn was_unreadable_at(state: Coverage, row: Row) -> Bool {
 data Faults { damaged: List<Segment> = [], unreadable: List<Segment> = [] }
 
 fn find_bad_files(folder: Path, stored: [Segment], request: Region) -> Faults {
+  claim if succeeds {
+    (every segment in result.damaged { was_found_in(segment, :damaged) })
+      and every segment in result.unreadable { was_found_in(segment, :unreadable) }
+  }
+
   var faults = Faults {}
   for segment in stored {
     if not segment.bounds.overlaps(request) { continue }
@@ -242,6 +291,28 @@ pub fn Replica.query(edit self, request: Region) -> Answer {
   // Whatever the clock says, it deletes no sound download.
   claim every download in old @saved.coverage.downloads {
     @saved.coverage.has(download) or was_found(download, :damaged)
+  }
+
+  claim loses_only_bad_parts(@saved.coverage, old @saved.coverage)
+
+  // A bad file costs the answer nothing outside its own bounds.
+  claim every download in old @saved.coverage.downloads {
+    fails or not download.is_fresh(@now) or every row: Row {
+      times_in(download.regions, row) == 0
+        or times_in(result.remaining, row) == 0
+        or was_set_aside(download, row)
+    }
+  }
+
+  // Whichever files are bad, no piece is called local without the rows that were downloaded there.
+  claim every files: Files {
+    if succeeds and folder_has(@folder, files) and (old @saved.coverage).describes(files) {
+      every row: Row {
+        not request.has(row)
+          or times_in(result.remaining, row) > 0
+          or (old @saved.coverage).has_at_most(result.rows.count_of(row), files, row, @now)
+      }
+    }
   }
 
   // The answer is planned and read from the same downloads.
@@ -293,6 +364,21 @@ pub fn Replica.query(edit self, request: Region) -> Answer {
 
   usable = @usable_for(request)
   remaining = usable.plan(request, @now).remaining
+  prove every files: Files {
+    every row: Row {
+      if (old @saved.coverage).describes(files) and usable.holds(row, @now) {
+        (old @saved.coverage).has_at_most(
+          times_fresh(usable.downloads, files, row, @now),
+          files,
+          row,
+          @now,
+        )
+      }
+    }
+  } by {
+    coverage.held_rows_are_kept(old @saved.coverage, usable, files, row, @now)
+  }
+
   var rows = held_rows.select(@folder, usable.downloads, request, @now)
   schema.sort_by_key(edit rows)
   var answer = Answer { rows, remaining }
@@ -312,6 +398,7 @@ pub fn Replica.cancel(edit self, unwanted: Region) -> List<Region> {
     @saved.coverage.has(download) or was_found(download, :damaged)
   }
 
+  claim loses_only_bad_parts(@saved.coverage, old @saved.coverage)
   claim every row: Row {
     if succeeds and unwanted.has(row) {
       not @saved.coverage.has_queued(row)
@@ -514,12 +601,12 @@ pub fn Replica.fetch(
     }
   }
 
-  // Nothing is fetched again before it expires, unless it's renewed or its download has lost a
-  // file.
+  // Nothing is fetched again before it expires, unless it's renewed or a bad file has cost it.
   claim if succeeds and result is some(Fetched { download, .. }) {
     every older in old @saved.coverage.downloads {
-      not older.is_fresh(@now) or was_faulty(older) or every row: Row {
+      not older.is_fresh(@now) or every row: Row {
         times_in(older.regions, row) == 0
+          or was_set_aside(older, row)
           or times_in(download.regions, row) == 0
           or renews(mode, old @saved.coverage, part, row)
       }
@@ -538,8 +625,9 @@ pub fn Replica.fetch(
 
   // A sync keeps all that it doesn't renew, with the same dates.
   claim every older in old @saved.coverage.downloads {
-    fails or not older.is_fresh(@now) or was_faulty(older) or every row: Row {
+    fails or not older.is_fresh(@now) or every row: Row {
       times_in(older.regions, row) == 0
+        or was_set_aside(older, row)
         or renews(mode, old @saved.coverage, part, row)
         or @saved.coverage.still_has(older, row)
     }
@@ -609,6 +697,18 @@ pub fn Replica.fetch(
   @accept_clock()
   _ = @saved.coverage.expire(@now)
   checked = @drop_damaged(@layout().whole_table())
+  prove stays_sound(@folder, old @saved, @saved)
+  prove every older in old @saved.coverage.downloads {
+    not older.is_fresh(@now)
+      or (keeps_sound_part(@saved.coverage, older) and keeps_sound_part(checked.usable, older))
+  }
+
+  prove every older in old @saved.coverage.downloads {
+    not older.is_fresh(@now) or every row: Row {
+      not checked.usable.still_has(older, row) or checked.usable.holds(row, @now)
+    }
+  }
+
   renewed: List<Region> = if mode is :sync {
     planner.clip(checked.usable.followed, part)
   } else {
@@ -631,7 +731,9 @@ pub fn Replica.fetch(
   spec usable = @saved.coverage
   fetched = {
     @expire_early(renewed)
+    spec rests = @saved.coverage.downloads
     (download, rows_left) = @download(mode, source, regions, limit)
+    proof rewrites_keep_rests(@saved.coverage.downloads, rests, usable.downloads, renewed)
     counts: Changes? = if mode is :sync {
       changes.between(@folder, held_before, @saved.coverage.downloads + [download])
     } else {
@@ -650,6 +752,12 @@ pub fn Replica.fetch(
     not older.is_fresh(@now) or was_faulty(older) or usable.has(older)
   }
 
+  prove every row: Row {
+    times_in(fetched.download.regions, row) == 0
+      or times_in(renewed, row) > 0
+      or not usable.holds(row, @now)
+  }
+
   prove every older in usable.downloads { has_rest_of(@saved.coverage.downloads, older, renewed) }
   prove if mode is :fetch(_) { are_rewrites(@saved.coverage.downloads, usable.downloads) }
   prove every row: Row {
@@ -664,6 +772,14 @@ pub fn Replica.fetch(
 
   prove if @now < @now + @saved.lifetime { fetched.download.is_fresh(@now) }
 
+  prove every older in usable.downloads {
+    every row: Row {
+      times_in(older.regions, row) == 0
+        or times_in(renewed, row) > 0
+        or @saved.coverage.still_has(older, row)
+    }
+  }
+
   // This comes before the commit, which may take effect even if it fails.
   warn_of_unreadable(checked.unreadable, is_given_up: true)
   @saved.coverage.record(fetched.download)
@@ -673,6 +789,22 @@ pub fn Replica.fetch(
         or times_in(renewed, row) > 0
         or @saved.coverage.still_has(older, row)
     }
+  }
+
+  prove every older in old @saved.coverage.downloads {
+    every row: Row {
+      not usable.still_has(older, row)
+        or times_in(renewed, row) > 0
+        or @saved.coverage.still_has(older, row)
+    }
+  }
+
+  prove mode is :sync or every older in usable.downloads {
+    any kept in @saved.coverage.downloads { kept.is_rewrite_of(older) }
+  }
+
+  prove trust_clock or every older in old @saved.coverage.downloads {
+    @now >= older.expires_at or older.is_fresh(@now)
   }
 
   prove every files: Files {
@@ -789,6 +921,7 @@ fn Replica.download(
   claim if succeeds { segments.save never failed and Segment.read never failed }
   claim if succeeds and result.1 == 0 { identical(result.0.regions, regions) }
   claim if succeeds { mode.allows(result.0, result.1) }
+  claim if succeeds and @now < @now + @saved.lifetime { result.0.is_fresh(@now) }
   claim if succeeds {
     every row: Row { times_in(result.0.regions, row) <= times_in(regions, row) }
   }
@@ -894,6 +1027,17 @@ fn Replica.remove_older_copies(edit self, keys: Set<Value>) {
 
 spec fn are_rewrites(after: [Download], before: [Download]) -> Bool {
   after.size == before.size and every at in 0..before.size { after[at].is_rewrite_of(before[at]) }
+}
+
+proof fn rewrites_keep_rests(
+  after: [Download],
+  rests: [Download],
+  wholes: [Download],
+  renewed: [Region],
+) {
+  require are_rewrites(after, rests), every older in wholes { has_rest_of(rests, older, renewed) }
+
+  claim every older in wholes { has_rest_of(after, older, renewed) }
 }
 
 spec fn lacks_just(keys: Set<Value>, after: Download, before: Download, files: Files) -> Bool {

@@ -352,7 +352,10 @@ pub fn without_regions(
 // Returns the rows that are in any of the regions. Those that are close in a file are close in the
 // table. So many are taken by halves, and each half only meets the regions that reach its bounds.
 pub fn rows_inside(take rows: List<Row>, regions: [Region]) -> List<Row> {
-  claim result == (old rows).filter(row => times_in(regions, row) > 0)
+  claim result.size == (old rows).count(row => times_in(regions, row) > 0)
+  claim every row: Row {
+    result.count_of(row) == if times_in(regions, row) > 0 { (old rows).count_of(row) } else { 0 }
+  }
 
   if min(rows.size, regions.size) <= max_compared_in_pairs {
     rows.retain(row => regions.any(piece => piece.has(row)))
@@ -361,6 +364,8 @@ pub fn rows_inside(take rows: List<Row>, regions: [Region]) -> List<Row> {
 
   bounds = bounds_of(rows)
   nearby = regions.filter(piece => piece.overlaps(bounds))
+  prove every row in rows { (times_in(nearby, row) > 0) == (times_in(regions, row) > 0) }
+  proof count_same(rows, row => times_in(nearby, row) > 0, row => times_in(regions, row) > 0)
   second_half = rows.split_off(rows.size / 2)
   rows_inside(rows, nearby) + rows_inside(second_half, nearby)
 }

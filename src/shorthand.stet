@@ -11,10 +11,41 @@ pub data Shortened { first: List<Region>, second: List<Region>, shorthand: Short
 
 pub type Shorthand { books: List<Codebook> }
 
+// The row as a region in this shorthand sees it.
+pub spec fn Shorthand.coded(self, row: Row) -> Row {
+  claim result.size == row.size
+
+  coded_by(@books, row)
+}
+
+spec fn coded_by(books: [Codebook], row: Row) -> Row {
+  claim result.size == row.size
+
+  last = books.last() else return row
+  coded_in(last.classes, last.column, coded_by(books[..books.size - 1], row))
+}
+
+spec fn coded_in(sorted: ColumnClasses, column: Int, row: Row) -> Row {
+  claim result.size == row.size
+
+  value = row.get(column) else return row
+  row.with_item_at(column, sorted.class_of(value))
+}
+
 pub fn shorten(first: [Region], second: [Region] = []) -> Shortened {
+  claim every row: Row {
+    times_in(result.first, result.shorthand.coded(row)) == times_in(first, row)
+      and times_in(result.second, result.shorthand.coded(row)) == times_in(second, row)
+  }
+
   var short = Shortened { first, second, shorthand: Shorthand { books: [] } }
   all = first + second
   for column in 0..(all.first()?.columns.size else 0) {
+    invariant every row: Row {
+      times_in(short.first, short.shorthand.coded(row)) == times_in(first, row)
+        and times_in(short.second, short.shorthand.coded(row)) == times_in(second, row)
+    }
+
     if not all.any(piece => piece.columns[column].is_long()) { continue }
     var book = Codebook(all, column)
     short_first = book.shorten(short.first) else continue
@@ -27,13 +58,36 @@ pub fn shorten(first: [Region], second: [Region] = []) -> Shortened {
   short
 }
 
-pub fn Shorthand.expand(edit self, take regions: List<Region>) -> List<Region> {
+pub fn Shorthand.expand(self, take regions: List<Region>) -> List<Region> {
+  claim every row: Row { times_in(result, row) == times_in(old regions, @coded(row)) }
+
   var expanded = regions
-  for edit book in reverse @books { expanded = book.expand(expanded) }
+  for at in reverse 0..@books.size {
+    invariant every row: Row {
+      times_in(expanded, coded_by(@books[..at], row)) == times_in(old regions, @coded(row))
+    }
+
+    var book = copy @books[at]
+    expanded = book.expand(expanded)
+  }
+
   expanded
 }
 
 type ColumnClasses = texts(Classes<Text>) | numbers(Classes<Int>)
+
+// A value of the wrong kind is in no set, and a text is in no code.
+spec fn ColumnClasses.class_of(self, value: Value) -> Value {
+  match (self, value) {
+    (:texts(sorted), :text(text)) => :number(sorted.class_of(text))
+    (:numbers(sorted), :number(n)) => :number(sorted.class_of(n))
+    else => :text("")
+  }
+}
+
+spec fn ColumnClasses.is_code_for(self, code: Values, set: Values) -> Bool {
+  every value: Value { set.has(value) == code.has(@class_of(value)) }
+}
 
 fn ColumnClasses.code_for(self, set: Values) -> Values {
   match (self, set) {
@@ -44,6 +98,8 @@ fn ColumnClasses.code_for(self, set: Values) -> Values {
 }
 
 fn ColumnClasses.set_for(self, code: Values) -> Values {
+  claim @is_code_for(code, result)
+
   match (self, code) {
     (:texts(sorted), :numbers(wanted)) => :texts(sorted.members(wanted))
     (:numbers(sorted), :numbers(wanted)) => :numbers(sorted.members(wanted))
@@ -55,6 +111,8 @@ data Entry { set: Values, code: Values }
 
 // Each entry is under the hashes of both its set and its code.
 type Codebook { column: Size, classes: ColumnClasses, entries: Map<u64, Entry> = Map() }
+  claim every _, entry in @entries { @classes.is_code_for(entry.code, entry.set) }
+  claim every method { @column == old @column and identical(@classes, old @classes) }
 
 fn Codebook.new(regions: [Region], column: Size) -> Codebook {
   var distinct = Distinct()
@@ -76,12 +134,20 @@ fn Codebook.new(regions: [Region], column: Size) -> Codebook {
 }
 
 fn Codebook.remember(edit self, entry: Entry) {
+  proved require @classes.is_code_for(entry.code, entry.set)
+
   @entries[entry.set.hash()] = entry
   @entries[entry.code.hash()] = entry
 }
 
 // Returns none if a code doesn't give its set back, which takes two classes with the same tags.
 fn Codebook.shorten(edit self, regions: [Region]) -> List<Region>? {
+  claim if result is some(short) {
+    every row: Row {
+      times_in(short, coded_in(@classes, @column, row)) == times_in(regions, row)
+    }
+  }
+
   var short = List<Region>()
   for piece in regions {
     short.push(piece.with_column(@column, try @code_for(piece.columns[@column])))
@@ -91,6 +157,8 @@ fn Codebook.shorten(edit self, regions: [Region]) -> List<Region>? {
 }
 
 fn Codebook.code_for(edit self, set: Values) -> Values? {
+  claim if result is some(code) { @classes.is_code_for(code, set) }
+
   if @entries.get(set.hash()) is some(entry) and entry.set == set { return entry.code }
   code = @classes.code_for(set)
   if @classes.set_for(code) != set { return none }
@@ -99,6 +167,10 @@ fn Codebook.code_for(edit self, set: Values) -> Values? {
 }
 
 fn Codebook.expand(edit self, regions: [Region]) -> List<Region> {
+  claim every row: Row {
+    times_in(result, row) == times_in(regions, coded_in(@classes, @column, row))
+  }
+
   var long = List<Region>()
   for piece in regions {
     long.push(piece.with_column(@column, @set_for(piece.columns[@column])))
@@ -109,6 +181,8 @@ fn Codebook.expand(edit self, regions: [Region]) -> List<Region> {
 
 // Pieces with the same code share one set.
 fn Codebook.set_for(edit self, code: Values) -> Values {
+  claim @classes.is_code_for(code, result)
+
   if @entries.get(code.hash()) is some(entry) and entry.code == code { return entry.set }
   set = @classes.set_for(code)
   @remember(Entry { set, code })

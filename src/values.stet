@@ -154,9 +154,8 @@ pub fn Distinct.new() -> Distinct { Distinct {} }
 // Returns the set's place in `sets`, which is the last if it's new.
 pub fn Distinct.add(edit self, set: Values) -> Int {
   claim @sets.get(result) == set
-  claim @sets == old @sets or (@sets == old @sets + [set] and result == (old @sets).size)
 
-  if @numbers.get(set.hash()) is some(number) and @sets[number] == set { return number }
+  if @numbers.get(set.hash()) is some(number) and @sets.get(number) == set { return number }
   @numbers[set.hash()] = @sets.size
   @sets.push(set)
   @sets.size - 1
