@@ -39,7 +39,7 @@ None.
   the status.
 - An expired region is queued only when it's asked for. One that's followed is to fetch without
   being queued, so `unfollow` takes it off that list. But a query queues its remainder, and a lost
-  download is queued, even where they're followed. Those stay after an `unfollow`, until a `cancel`.
+  part is queued, even where they're followed. Those stay after an `unfollow`, until a `cancel`.
 - `follow` and `unfollow` check neither the clock nor the files of rows. It's no mistake to follow a
   region twice, or to unfollow one that isn't followed. Conditions that no row could meet change
   nothing.
@@ -65,7 +65,7 @@ None.
 - Like any number here, `--max-rows` has to be less than 2^63.
 - A command that runs out of room gives back the space that it took. A fetch then does what `expire`
   does, and starts again if a download had expired. `expire` works even on a full disk, if it can
-  free enough room for the catalog.
+  free enough room for the catalog. So such a fetch may trust the clock for good, and still fail.
 - A replica only fetches from the master that it was cloned from, or a copy of it, at any path.
 - A `put` or a `delete` that succeeds makes its copy newer even if it changes no row. An older copy
   is refused before any file is checked, so a download with a bad file refuses it until it's given
@@ -98,6 +98,9 @@ None.
   that ends before it starts is a mistake.
 - Regions aren't always combined into the fewest possible. From about a thousand pieces, only those
   that line up exactly may be joined, even if together they make the whole table. So it is with
-  fewer pieces, if they name thousands of text keys.
+  fewer pieces, if hundreds of different lists cross in one column.
+- A list of more than 128 numbers, dates or ranges is printed with `!=` if that's shorter. A range
+  of texts that leaves out an end is printed with it, and then excludes it: `code=A\\..B code!=A`.
+- A range of texts with nothing on one side of `\..` is open there. Only texts take that mark.
 - `create` and `clone` need a directory that's new or empty. Any file there named `rows-` and
   digits is the store's, and is removed if it isn't in use.

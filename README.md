@@ -84,9 +84,9 @@ text, `'code=\..A2'` is held, and `'code!=\..A2'` remains. `sync` doesn't take t
 Followed rows that expire come first again. So partial fetches never finish, unless those within one
 `--keep` cover all that's followed.
 
-The option limits the rows that the replica takes, and not what's read in the master's directory. To find
-the first rows and count the rest, it reads the same files there as a plain fetch. To read fewer,
-give it conditions.
+The option limits the rows that the replica takes, and not what's read in the master's directory. To
+find the first rows and count the rest, it reads the same files there as a plain fetch. To read
+fewer, give it conditions.
 
 ## Commands
 | Command | What it does |
@@ -120,8 +120,8 @@ A row has to meet all the conditions, so giving none means the whole table. A co
 both ends and may leave one open: `id=1..9,40`, `date=2026-01-01..`. In a text, write `\,` for a
 comma and `\\` for a backslash, inside shell quotes. A character that can't be shown is written by
 its code in hex, as `\u{d}` for a carriage return. Two dots are just part of a text, so a range of
-texts is written with `\..`, as in `'code=A1\..A9'`. Texts are ordered by their bytes, so `A10` is in
-that range. Pieces are printed in this same form.
+texts is written with `\..`, as in `'code=A1\..A9'`. Texts are ordered by their bytes, so `A10` is
+in that range. Pieces are printed in this same form.
 
 ## Refusals
 A command that's refused exits with 1, and changes nothing in the replica. A sync is refused just as
@@ -174,19 +174,30 @@ other in five columns make far more pieces: 150 can make 70,000, and then a quer
 A sync holds the files that it replaces in memory, to count its changes: renewing all million rows
 takes 1.5 s and 200 MB, and one village's 0.2 s. A fetch with `--max-rows` holds the rows that it
 takes in memory: the first thousand of a million take 0.1 s, and all of them 0.7 s and 175 MB.
-Listed text keys slow each command until they expire: with 200,000 of them, a query takes 0.4 s.
+
+A long list is stored once, however many pieces have it. On 100,000 rows, after 200 requests and two
+fetches of 10,000 listed keys, each command takes about a second or less, and under 50 MB. But each
+piece is printed in full, so `status` then prints 140 MB, and a list of more than about 128 KB is
+too long for the system to pass back as one argument. Ranges in the same column cut a list into
+different ones: if half those requests have their own, there are 9,000 pieces, and a command takes
+up to 8 s and 600 MB. A catalog that an earlier version bloated is slow to load, until a command
+saves it.
 
 ## What's proved
 These hold for every row that the table could have, and not just those that it has. What's said of a
-fetch goes for a sync too, apart from `--max-rows` and the regions that a sync renews. A download is
-*set aside* when one of its files is found to be missing, damaged or unreadable.
+fetch goes for a sync too, apart from `--max-rows` and the regions that a sync renews. When a file
+is found to be missing, damaged or unreadable, the part of its download within its bounds is *set
+aside*. If all of a download's files are, so is all of it.
 
 **Plans and queries**
-- A plan's local and remaining pieces never overlap, and together equal the request.
+- A plan's local and remaining pieces never overlap, and together equal the request, however long
+  the lists in them are.
 - A piece is local exactly where an unexpired download covers it, even one with no rows, unless that
-  download is set aside.
-- A query gives exactly the rows in the request that those downloads have. No row is from an expired
+  part is set aside. So while a download has a sound file, a bad one costs nothing outside its
+  bounds.
+- A query gives exactly the rows in the request that those downloads hold. No row is from an expired
   region or a remaining piece.
+- Whichever files are bad, a local piece has every row that a download of it had there.
 - Combining regions never adds, drops or repeats anything.
 
 **The queue, and what's followed**
@@ -198,7 +209,7 @@ fetch goes for a sync too, apart from `--max-rows` and the regions that a sync r
 
 **Fetching**
 - A fetch downloads all that's to fetch within its conditions, unless it has `--max-rows` and says
-  that it left rows. It downloads nothing else, apart from regions whose download is set aside.
+  that it left rows. It downloads nothing else, apart from what's set aside.
 - A new download has exactly the master's rows in its regions, however many files they take. Older
   downloads lose just the rows whose keys it has.
 - Only a fetch records a download, and only once all its rows have been read and durably saved.
@@ -210,7 +221,7 @@ fetch goes for a sync too, apart from `--max-rows` and the regions that a sync r
 **Syncing**
 - After a sync succeeds, all that's followed within its conditions is held, with exactly the
   master's rows there, and no older download covers any of it. The rest of each unexpired download
-  stays held with its own dates, unless that download is set aside.
+  stays held with its own dates, apart from what's set aside.
 - A sync gives up the old rows only in the same commit that records the new ones.
 
 **Refusals**
@@ -218,24 +229,27 @@ fetch goes for a sync too, apart from `--max-rows` and the regions that a sync r
 - Each put or delete that succeeds adds one to its master's count of changes, and a download records
   that count. A fetch always refuses a copy whose count is below an unexpired download's, and calls
   no other copy older.
-- Without `--trust-clock`, `fetch` and `expire` refuse while a download is dated a whole `--keep` or
-  more ahead of the clock. With it, that download counts as expired.
+- Without `--trust-clock`, `fetch` and `expire` refuse while the clock is a whole `--keep` or more
+  behind a download, or the date that the replica has recorded. With it, such a download counts as
+  expired, and that date starts again from the clock. Otherwise, neither command sets the date back.
 - A refused `fetch` or `expire` saves no file and removes none.
 
 **Keeping downloads**
 - Only `fetch` and `expire` delete a download for its date. Without `--trust-clock`, that's never
   before the clock reaches its expiry.
 - Unless it's refused, `expire` removes exactly the expired downloads. It leaves the queue as it is.
-- A fetch drops no unexpired download, unless it's set aside.
-- A query, a cancel or a fetch with nothing to fetch never drops a download for read errors, but
-  only for a file that's missing or fails its checksum.
+- A query, a cancel or a fetch keeps each unexpired download, with its own dates, apart from what's
+  set aside.
+- A query, a cancel or a fetch with nothing to fetch changes a download only if one of its files is
+  missing or fails its checksum. That it then keeps another file's unreadable part is only tested.
 - `plan`, `status` and `downloads` commit nothing.
 
 **Files and the master**
 - A commit removes no file of rows until its catalog is saved, and none that the catalog names. If
   the disk has no room for the catalog, `expire` removes files first, but none that an unexpired
   download has. A fetch never writes over a file that's in use.
-- A file's recorded bounds include all its rows, and a download's rows are inside its regions.
+- A file's recorded bounds include all its rows, and a download's rows are inside its regions, or
+  the bounds of a file that it has lost.
 - `select` finds, and `delete` removes, exactly the rows that meet the conditions. A `put` adds its
   rows, and removes just the old ones that have their keys. Both changes are saved before they
   succeed.
@@ -246,26 +260,29 @@ fetch goes for a sync too, apart from `--max-rows` and the regions that a sync r
 - They begin after the conditions are read, and end before the answer is printed.
 - They cover one attempt at a fetch. On a full disk, a fetch or a sync also runs `expire`, and may
   try again. So it may have removed expired downloads even if it then fails or is refused.
-- The check of the files sets a download aside only for a bad file. That it finds every bad file,
-  and that plans and queries use just the downloads that pass it, is only tested.
+- The check of the files sets nothing aside but for a bad file. That it finds every bad file, and
+  that plans and queries use just what passes it, is only tested.
 - A proof says what a command does if it finishes. It doesn't rule out a panic, or limit the time or
   the memory that it takes.
 
 ## What's only tested
 Random runs of commands are compared with a row-by-row model. They split downloads into several
 files, move the clock both ways, fetch and sync from a second copy of the master, and flip, cut
-short, remove or make unreadable the replica's files. A script checks 500,000 rows.
+short, remove or make unreadable the replica's files. Scripts check 500,000 rows, and the time and
+the catalog's size with long lists. Memory was measured by hand.
 - That a fetch which leaves rows takes a full `--max-rows`, and that repeating it ends with the rows
   of one plain fetch, with none downloaded twice.
 - That no answer has a key twice, and that it's in the order of the keys.
-- That a missing, damaged or unreadable file is found, that its download is then set aside, and that
-  `plan`, `status` and `cancel` show it as one to fetch. That a fetch then downloads it again. The
+- That a missing, damaged or unreadable file is found, that its part is then set aside, and that
+  `plan`, `status` and `cancel` show it as to fetch. That a fetch then downloads it again. The
   I/O errors come from a fake, and not from a real card.
 - A sync's counts of new, changed and gone rows, that it frees the space of the rows that it
   replaced, and that a download with no region left is no longer listed.
-- That each warning says whether the download is "no longer held", or only "isn't held for now".
-- That `clone` records its master and its `--keep`.
-- That stores from before changes were counted still open.
+- That each warning says whether a part or the whole is "no longer held", or only "isn't held for
+  now". That `downloads` counts just the rows that are held.
+- That `clone` records its master, its `--keep` and its time. That the replica's recorded date is
+  its latest download's, even after that's removed, and that `--trust-clock` is only needed once.
+- That stores from earlier versions still open, and that a catalog's lists read back as they were.
 - That the command line passes the right regions, times and options to the proved parts, and that a
   file's name is read back as its number.
 - That a kill, a power cut or a failing disk, at any file operation, leaves the old state or the
