@@ -124,8 +124,8 @@ pub spec fn times_fresh(downloads: [Download], files: Files, row: Row, now: Mome
   })
 }
 
-proof fn none_unless_held(downloads: [Download], files: Files, row: Row, now: Moment) {
-  claim if every each in downloads { times_in(each.regions, row) == 0 } {
+pub proof fn none_unless_held(downloads: [Download], files: Files, row: Row, now: Moment) {
+  claim if every each in downloads { not each.is_fresh(now) or times_in(each.regions, row) == 0 } {
     times_fresh(downloads, files, row, now) == 0
   }
 

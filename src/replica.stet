@@ -379,6 +379,14 @@ pub fn Replica.query(edit self, request: Region) -> Answer {
     coverage.held_rows_are_kept(old @saved.coverage, usable, files, row, @now)
   }
 
+  prove every files: Files {
+    every row: Row {
+      usable.holds(row, @now) or times_fresh(usable.downloads, files, row, @now) == 0
+    }
+  } by {
+    coverage.none_unless_held(usable.downloads, files, row, @now)
+  }
+
   var rows = held_rows.select(@folder, usable.downloads, request, @now)
   schema.sort_by_key(edit rows)
   var answer = Answer { rows, remaining }
