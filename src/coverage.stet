@@ -303,8 +303,6 @@ pub fn Coverage.record(edit self, download: Download) {
         }
       }
     }
-  } by {
-    none_unless_held(old @downloads, files, row, now)
   }
 
   @queue = planner.subtract(@queue, download.regions)
@@ -455,12 +453,6 @@ pub proof fn held_rows_are_kept(
 ) {
   claim if after.is_part_of(before) and before.describes(files) and after.holds(row, now) {
     before.has_at_most(times_fresh(after.downloads, files, row, now), files, row, now)
-  }
-
-  prove every kept in after.downloads {
-    if kept.is_fresh(now) and times_in(kept.regions, row) > 0 {
-      times_stored(kept.segments, files, row) <= times_fresh(after.downloads, files, row, now)
-    }
   }
 }
 

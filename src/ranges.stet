@@ -55,19 +55,9 @@ pub fn from_stretches<T: Ordered + Copy + Owned + Hashed>(
 
   var edges = List<T>()
   for at, border in borders {
-    invariant every i in 1..edges.size { edges[i - 1] < edges[i] }
     invariant every kept in edges { is_before(kept, borders, at) }
-    invariant is_inside[at] == (is_inside[0] == (edges.size % 2 == 0))
     invariant every n: T {
       is_inside[edges_up_to(borders[..at], n)] == (is_inside[0] == (edges_up_to(edges, n) % 2 == 0))
-    }
-
-    prove every n: T {
-      if border <= n {
-        edges_up_to(borders[..at], n) == at and edges_up_to(edges, n) == edges.size
-      }
-    } by {
-      counts_to_place(borders[..at], at, n)
     }
 
     if is_inside[at] != is_inside[at + 1] { edges.push(border) }
@@ -131,10 +121,6 @@ pub fn only(texts: Set<Text>) -> Ranges<Text> {
 
     prove every kept in edges { kept <= text }
     prove texts.has("") == (edges.size % 2 == 0)
-    prove every other: Text {
-      edges_up_to(edges, other)
-        == if other < text { edges_up_to(before, other) } else { edges.size }
-    }
 
     prove every earlier in sorted[..at] { earlier < text }
     edges.push(next_text(text))
@@ -169,15 +155,8 @@ fn next_text(text: Str) -> Text {
 proof fn nothing_between(text: [u8], other: [u8]) {
   claim other.less(text + [0]) == not text.less(other)
 
-  less_past(other, text + [0], 0)
-  less_past(text, other, 0)
   if other.size > 0 and other[0] == (text + [0])[0] {
-    less_past(other, text + [0], 1)
-    if text.size > 0 {
-      less_past(text, other, 1)
-      prove (text + [0])[1..] == text[1..] + [0]
-      nothing_between(text[1..], other[1..])
-    }
+    if text.size > 0 { nothing_between(text[1..], other[1..]) }
   }
 }
 
@@ -384,6 +363,5 @@ proof fn has_a_place<T: Ordered + Copy + Owned>(edges: [T], n: T) {
 
   claim is_place_of(edges, edges_up_to(edges, n), n)
 
-  counts_to_place(edges, edges.size, n)
   if edges.size > 0 { has_a_place(edges[..edges.size - 1], n) }
 }

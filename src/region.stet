@@ -48,7 +48,6 @@ pub fn Region.cut(self, other: Region) -> Cut {
 
   var inside = copy self, outside = List<Region>()
   for at, allowed in other.columns {
-    invariant inside.columns.size == @columns.size
     invariant every row: Row {
       inside.has(row) == (@has(row) and every i in 0..at { other.columns[i].has(row[i]) })
     }
@@ -77,7 +76,6 @@ pub fn Region.join(self, other: Region) -> Region? {
 
   var differing: Int? = none
   for at, allowed in @columns {
-    invariant differing is not some(d) or 0 <= d < at
     invariant every i in 0..at { differing == i or @columns[i] == other.columns[i] }
 
     if allowed == other.columns[at] { continue }

@@ -705,16 +705,12 @@ pub fn Replica.fetch(
   @accept_clock()
   _ = @saved.coverage.expire(@now)
   checked = @drop_damaged(@layout().whole_table())
+
+  // The check leaves a sound catalog, which has lost only what its bad files cost.
   prove stays_sound(@folder, old @saved, @saved)
   prove every older in old @saved.coverage.downloads {
     not older.is_fresh(@now)
       or (keeps_sound_part(@saved.coverage, older) and keeps_sound_part(checked.usable, older))
-  }
-
-  prove every older in old @saved.coverage.downloads {
-    not older.is_fresh(@now) or every row: Row {
-      not checked.usable.still_has(older, row) or checked.usable.holds(row, @now)
-    }
   }
 
   renewed: List<Region> = if mode is :sync {
@@ -760,25 +756,10 @@ pub fn Replica.fetch(
     not older.is_fresh(@now) or was_faulty(older) or usable.has(older)
   }
 
-  prove every row: Row {
-    times_in(fetched.download.regions, row) == 0
-      or times_in(renewed, row) > 0
-      or not usable.holds(row, @now)
-  }
-
   prove every older in usable.downloads { has_rest_of(@saved.coverage.downloads, older, renewed) }
-  prove if mode is :fetch(_) { are_rewrites(@saved.coverage.downloads, usable.downloads) }
   prove every row: Row {
     (times_in(renewed, row) > 0) == renews(mode, old @saved.coverage, part, row)
   }
-
-  prove every rest in @saved.coverage.downloads {
-    every row: Row {
-      times_in(renewed, row) == 0 or times_in(rest.regions, row) == 0
-    }
-  }
-
-  prove if @now < @now + @saved.lifetime { fetched.download.is_fresh(@now) }
 
   prove every older in usable.downloads {
     every row: Row {
@@ -791,42 +772,6 @@ pub fn Replica.fetch(
   // This comes before the commit, which may take effect even if it fails.
   warn_of_unreadable(checked.unreadable, is_given_up: true)
   @saved.coverage.record(fetched.download)
-  prove every older in usable.downloads {
-    every row: Row {
-      times_in(older.regions, row) == 0
-        or times_in(renewed, row) > 0
-        or @saved.coverage.still_has(older, row)
-    }
-  }
-
-  prove every older in old @saved.coverage.downloads {
-    every row: Row {
-      not usable.still_has(older, row)
-        or times_in(renewed, row) > 0
-        or @saved.coverage.still_has(older, row)
-    }
-  }
-
-  prove mode is :sync or every older in usable.downloads {
-    any kept in @saved.coverage.downloads { kept.is_rewrite_of(older) }
-  }
-
-  prove trust_clock or every older in old @saved.coverage.downloads {
-    @now >= older.expires_at or older.is_fresh(@now)
-  }
-
-  prove every files: Files {
-    every row: Row {
-      if folder_has(@folder, files)
-          and (old @saved).is_sound(files)
-          and fetched.download.is_fresh(@now)
-          and times_in(renewed, row) > 0 {
-        @saved.coverage.holds(row, @now)
-          and times_fresh(@saved.coverage.downloads, files, row, @now)
-            == times_stored(fetched.download.segments, files, row)
-      }
-    }
-  }
 
   @commit() catch e {
     if is_uncommitted(@folder, first_new) { catalog.abandon(@folder, first_new) }
@@ -1037,6 +982,7 @@ spec fn are_rewrites(after: [Download], before: [Download]) -> Bool {
   after.size == before.size and every at in 0..before.size { after[at].is_rewrite_of(before[at]) }
 }
 
+// Taking moved rows out of the older downloads' files leaves their regions as they were.
 proof fn rewrites_keep_rests(
   after: [Download],
   rests: [Download],

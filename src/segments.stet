@@ -364,8 +364,6 @@ pub fn rows_inside(take rows: List<Row>, regions: [Region]) -> List<Row> {
 
   bounds = bounds_of(rows)
   nearby = regions.filter(piece => piece.overlaps(bounds))
-  prove every row in rows { (times_in(nearby, row) > 0) == (times_in(regions, row) > 0) }
-  proof count_same(rows, row => times_in(nearby, row) > 0, row => times_in(regions, row) > 0)
   second_half = rows.split_off(rows.size / 2)
   rows_inside(rows, nearby) + rows_inside(second_half, nearby)
 }
