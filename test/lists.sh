@@ -1,7 +1,5 @@
-#!/bin/sh
-# Mixes hundreds of ordinary requests with fetches that pick out tens of thousands of a table's
-# 100,000 rows. It starts in an empty folder.
-set -eu
+# For the scripts that mix hundreds of ordinary requests with fetches that pick out tens of
+# thousands of a table's 100,000 rows.
 
 # Runs a command on the replica, whose answer may be incomplete, and checks that the catalog stays
 # small. It's processor time that's limited, since the machine may be busy.
@@ -43,32 +41,9 @@ finish() {
   "$PROGRAM" select office | cmp - out
 }
 
-new_master text
-
-# Queries after a partial fetch.
-new_replica
-quickly query phone
-quickly fetch phone office --max-rows 20000
-quickly cancel phone
-ask 50 17
-quickly status phone
-quickly fetch phone office --max-rows 20000
-quickly query phone
-[ "$(wc -l < out)" = 40001 ]
-finish
-
-# A partial fetch of many requests.
-new_replica
-ask 100 8
-quickly fetch phone office --max-rows 40000
-quickly query phone date=2020-01-01..
-quickly query phone
-[ "$(wc -l < out)" = 40001 ]
-finish
-
-# Long lists in the conditions of each kind of command.
-for kind in number text; do
-  new_master "$kind"
+# Gives long lists of keys, whose kind is $1, to each kind of command.
+try_long_lists() {
+  new_master "$1"
   new_replica
   ask 100 8
   quickly fetch phone office "id=$(seq -s, 1 10 100000)"
@@ -89,4 +64,4 @@ for kind in number text; do
   quickly downloads phone
   quickly query phone
   finish
-done
+}
