@@ -231,7 +231,8 @@ aside*. If all of a download's files are, so is all of it.
   no other copy older.
 - Without `--trust-clock`, `fetch` and `expire` refuse while the clock is a whole `--keep` or more
   behind a download, or the date that the replica has recorded. With it, such a download counts as
-  expired, and that date starts again from the clock. Otherwise, neither command sets the date back.
+  expired, and that date becomes the latest held download's, or else the clock's. Otherwise, neither
+  command sets the date back.
 - A refused `fetch` or `expire` saves no file and removes none.
 
 **Keeping downloads**

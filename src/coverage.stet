@@ -109,6 +109,19 @@ pub fn Coverage.is_clock_far_behind(self, now: Moment) -> Bool {
   @downloads.any(download => download.is_far_ahead(now))
 }
 
+// The latest date of any unexpired download.
+pub fn Coverage.latest_held(self, now: Moment) -> Moment? {
+  claim @is_latest_held(result, now)
+
+  @downloads.filter(download => download.is_fresh(now)).map(download => download.fetched_at).max()
+}
+
+pub spec fn Coverage.is_latest_held(self, date: Moment?, now: Moment) -> Bool {
+  latest = date else return every each in @downloads { not each.is_fresh(now) }
+  (any each in @downloads { each.is_fresh(now) and each.fetched_at == latest })
+    and every each in @downloads { not each.is_fresh(now) or each.fetched_at <= latest }
+}
+
 pub spec fn Coverage.holds(self, row: [Value], now: Moment) -> Bool {
   any download in @downloads {
     download.is_fresh(now) and times_in(download.regions, row) > 0

@@ -355,6 +355,20 @@ test "the clock is checked against a download that's gone, until it's trusted" w
   })
 }
 
+test "a sync that trusts the clock remembers the date of a held download that it renews"
+    with scenarios {
+  with_replica(() => {
+    start_following("village=Dolo")
+    _ = sync()
+    move_clock(200h)
+    hold("village=Bangula")
+    move_clock(-400h)
+    _ = sync("--trust-clock")
+    move_clock(-200h)
+    expect_refused("expire phone", clock_behind)
+  })
+}
+
 test "the time of cloning only counts until the first download" with scenarios {
   with_replica(() => {
     move_clock(-200h)

@@ -58,7 +58,7 @@ fn ReplicaCatalog.is_clock_far_behind(self, now: Moment) -> Bool {
 // Only a clock that's far behind, and so has been trusted, makes the replica forget its dates.
 spec fn accepts_clock(after: ReplicaCatalog, before: ReplicaCatalog, now: Moment) -> Bool {
   if before.is_clock_far_behind(now) {
-    after.started_at == now and after.latest_download_at is none
+    after.started_at == now and before.coverage.is_latest_held(after.latest_download_at, now)
   } else {
     after.started_at == before.started_at and after.latest_download_at == before.latest_download_at
   }
@@ -1046,7 +1046,7 @@ fn Replica.check_clock(self, trust_clock: Bool) {
 fn Replica.accept_clock(edit self) {
   if @saved.is_clock_far_behind(@now) {
     @saved.started_at = @now
-    @saved.latest_download_at = none
+    @saved.latest_download_at = @saved.coverage.latest_held(@now)
   }
 }
 
