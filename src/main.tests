@@ -1490,6 +1490,37 @@ test "with a text key, each piece is held up to the last key that was taken" wit
   })
 }
 
+test "what a partial fetch leaves of a text key is planned, and outlasts a cancel" with scenarios {
+  with_machine(segments.rows_per_segment, () => {
+    expect output_of("create depot code:text village:text date:date") == ""
+    write_file(
+      "repairs.csv",
+      """
+        date,code,village
+        2026-01-20,B1,Bangula
+        2026-03-01,A2,Dolo
+        2026-02-10,A10,"Nchalo, Boma"
+        2026-01-05,A1,Dolo
+
+        """,
+    )
+    expect output_of("put depot repairs.csv") == "added 4 rows, replaced 0\n"
+    request = `'code=A1\..A2' 'village=Bangula,Dolo,Nchalo\, Boma' date=..2026-02-10`
+    expect output_of("select depot {request}")
+      == "code,village,date\nA1,Dolo,2026-01-05\nA10,\"Nchalo, Boma\",2026-02-10\n"
+
+    expect output_of("clone depot tablet --keep 7d") == ""
+    expect output_of("follow tablet village!=Bangula") == "followed:\n  village!=Bangula\n"
+    (taken, rest) = (`code=\\..A10`, `code!=\\..A10`)
+    expect output_of("fetch tablet depot --max-rows 2")
+      == "fetched 2 rows:\n  {taken} village!=Bangula\n1 row left\n"
+    dolo = "village=Dolo date=2026-01-01.."
+    expect output_of("plan tablet {dolo}")
+      == "local:\n  {taken} {dolo}\nremaining:\n  {rest} {dolo}\n"
+    expect output_of("cancel tablet") == "to fetch:\n  {rest} village!=Bangula\n"
+  })
+}
+
 test "a row that moved stays where it was held until a fetch reaches it" with scenarios {
   with_replica(() => {
     hold("village=Bangula")
