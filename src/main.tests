@@ -2,130 +2,30 @@
 import bytes { Bytes }
 import crc
 import shlex
-import system { At, FsError }
+import system { FsError }
 import tasks
 import server/scenarios {
-  CommandResult, check_all_or_nothing, check_concurrent, main_host, move_clock, read_file,
-  read_file_bytes, remove_file, run_command, start_command, write_file,
+  CommandResult, check_all_or_nothing, check_concurrent, main_host, move_clock, read_file_bytes,
+  remove_file, run_command, start_command, write_file,
+}
+import ./end_to_end/helpers/commands {
+  SampleCommand, ask, clock_behind, clock_option, expect_refused, fetch_at_most, hold, older_copy,
+  output_of, refusal, start_following, sync,
+}
+import ./end_to_end/helpers/disk {
+  BadCard, Damage, bytes_in, copy_store, damage, files_in, free_bytes, set_fault, set_free_bytes,
+}
+import ./end_to_end/helpers/stores {
+  header, moved_row_1, replica_state, row_1, row_2, row_3, row_4, rows_in_ngabu, sync_state,
+  with_busy_replica, with_busy_sync, with_master, with_replica,
 }
 import ./region
 
-const header = "id,village,pump,date\n"
-const row_1 = "1,Dolo,Afridev,2026-01-05\n"
-const row_2 = "2,Dolo,Malda,2026-02-10\n"
-const row_3 = "3,Bangula,Afridev,2026-01-20\n"
-const row_4 = "4,Nchalo Boma,Climax,2026-03-01\n"
-const moved_row_1 = "1,Bangula,Afridev,2026-01-05\n"
-
-// Runs a command that has to succeed, and returns its output.
-fn output_of(command: Str, input: Str = "") -> Text {
-  ended = run_command(command, input: input)
-  expect (ended.exit_code, ended.stderr) == (0, "")
-  ended.stdout
-}
-
-fn refusal(exit_code: u8, message: Str) -> CommandResult {
-  CommandResult { exit_code, stderr: "remainder: {message}\n" }
-}
-
-const clock_behind = "the clock is far behind the replica: set it, or add --trust-clock"
-const older_copy = "this copy of the master is older than what the replica holds"
 const not_held_for_now = "remainder: rows-1 can't be read, so its download isn't held for now\n"
 
-// A memory card with bad spots, which the fake disk can't have. A file "bad/PATH" says why reading
-// or removing PATH fails, and how many more times.
-data BadCard {}
-
-BadCard is Fs {
-  forward begin, write, list, list_with_stat, stat_path, prefetch, mkdir, mkdir_above, rename
-
-  fn read(self, at: At, max_bytes: Int) -> Fs.read {
-    if next_fault(at) is some(reason) { return :failed(reason) }
-    Fs.read(at, max_bytes)
-  }
-
-  fn remove(self, at: At) -> Fs.remove {
-    if next_fault(at) is some(reason) { return :failed(reason) }
-    Fs.remove(at)
-  }
-}
-
-// It doesn't use `write_file`, whose log line would land in a running command's output.
-fn set_fault(path: Str, reason: FsError, times: Int = Int.max_value()) {
-  main_host().edit_disk(disk => disk.write_file("bad/{path}", "{reason.name} {times}"))
-}
-
-fn next_fault(at: At) -> FsError? {
-  :path(path) = at else return none
-  note = try read_file("bad/{path.display()}")
-  (name, times) = note.cut(' ')
-  (reason, times_left) = (try FsError.from_name(name), try (try times).to_int())
-  if times_left == 0 { return none }
-  set_fault(path.display(), reason, times_left - 1)
-  reason
-}
-
-fn with_machine(limit: RowLimit, scene: fn()) {
+// Runs a scene on an empty disk. A small limit makes a few rows take several files.
+pub fn with_machine(limit: RowLimit = segments.rows_per_segment, scene: fn()) {
   scenarios.run(() => with Fs = BadCard {} { run_command_line(limit) }, autostart: false, scene)
-}
-
-fn with_master(limit: RowLimit = segments.rows_per_segment, scene: fn()) {
-  with_machine(limit, () => {
-    write_file("move.csv", header + moved_row_1)
-    _ = output_of("create office id:number village:text pump:text date:date")
-    _ = output_of("put office -", header + row_4 + row_3 + row_2 + row_1)
-    scene()
-  })
-}
-
-fn with_replica(limit: RowLimit = segments.rows_per_segment, scene: fn()) {
-  with_master(limit, () => {
-    _ = output_of("clone office phone")
-    scene()
-  })
-}
-
-// Asks for something that isn't all held, which queues the rest.
-fn ask(request: Str) { expect run_command("query phone {request}").exit_code == 3 }
-
-fn hold(request: Str) {
-  ask(request)
-  _ = output_of("fetch phone office")
-}
-
-// The name and the contents of each file in a store.
-fn files_in(folder: Str) -> List<(Text, List<u8>)> {
-  main_host().run_function(() => io.list_names("./{folder}")).map(name => {
-    (copy name, read_file_bytes("{folder}/{name}") else panic("{name} was just listed"))
-  })
-}
-
-fn copy_store(from: Str, to: Str) {
-  for (name, contents) in files_in(from) { write_file("{to}/{name}", contents) }
-}
-
-fn expect_refused(command: Str, reason: Str) {
-  before = files_in("phone")
-  expect run_command(command) == refusal(1, reason)
-  expect files_in("phone") == before
-}
-
-fn clock_option(trust_clock: Bool) -> Str {
-  if trust_clock { "--trust-clock" } else { "" }
-}
-
-type Damage = flipped_bit | cut_short | missing | unreadable
-
-fn damage(path: Str, how: Damage = :flipped_bit) {
-  var contents = read_file_bytes(path) else panic("there's no {path}")
-  match how {
-    :flipped_bit => contents[contents.size / 2] ^= 1
-    :cut_short => contents.truncate(contents.size / 2)
-    :missing => return remove_file(path)
-    :unreadable => return set_fault(path, :other)
-  }
-
-  write_file(path, contents)
 }
 
 test "the master answers by key, and a row replaces the one with its key" with scenarios {
@@ -379,8 +279,7 @@ test "the time of cloning only counts until the first download" with scenarios {
 }
 
 test "a replica from an earlier version goes by the downloads that it had" with scenarios {
-  with_machine(segments.rows_per_segment, () => {
-    for (path, contents) in old_stores { write_file(path, contents) }
+  with_old_stores(() => {
     move_clock(100_000h)
     expect output_of("expire phone") == "removed 1 download\n"
     move_clock(-200_000h)
@@ -424,7 +323,7 @@ test "a fetch checks for another master, then the clock, then an older copy" wit
 }
 
 test "a fetch with conditions, and `expire`, take `--trust-clock` when it's right" with scenarios {
-  with_machine(segments.rows_per_segment, () => {
+  with_machine(() => {
     expect output_of("create office id:number village:text") == ""
     expect output_of("put office -", "id,village\n1,Dolo\n2,Dolo\n3,Bangula\n")
       == "added 3 rows, replaced 0\n"
@@ -563,9 +462,15 @@ test "a backup is accepted by a new replica, or once the newer downloads expire"
 // holds Dolo until 2037. The last one with no ranges of texts wrote depot and tablet.
 const old_stores = embed "old_stores/"
 
-test "stores from before changes were counted open, and refuse no copy at first" with scenarios {
-  with_machine(segments.rows_per_segment, () => {
+fn with_old_stores(scene: fn()) {
+  with_machine(() => {
     for (path, contents) in old_stores { write_file(path, contents) }
+    scene()
+  })
+}
+
+test "stores from before changes were counted open, and refuse no copy at first" with scenarios {
+  with_old_stores(() => {
     copy_store("office", "stick")
     expect output_of("put office -", header + moved_row_1) == "added 0 rows, replaced 1\n"
     expect output_of("fetch phone stick") == "nothing to fetch\n"
@@ -578,8 +483,7 @@ test "stores from before changes were counted open, and refuse no copy at first"
 }
 
 test "stores from before texts had ranges open, with their lists" with scenarios {
-  with_machine(segments.rows_per_segment, () => {
-    for (path, contents) in old_stores { write_file(path, contents) }
+  with_old_stores(() => {
     rest = "  code!=A1,A2 cost=1..9,40\n"
     expect output_of("status tablet") == "held:\n  code=A1,A2 cost=1..9,40\nto fetch:\n{rest}"
     expect output_of("fetch tablet depot") == "fetched 1 row:\n{rest}"
@@ -610,7 +514,7 @@ test "a download with a damaged file isn't held, and the next fetch mends it" wi
 
 // It holds ids 1 to 5,000. The first 4,096 rows are in one file, and the other four in a second.
 fn with_two_files(scene: fn()) {
-  with_machine(segments.rows_per_segment, () => {
+  with_machine(() => {
     expect output_of("create office id:number") == ""
     expect output_of("put office -", "id\n" + List.filled_by(4100, i => "{i + 1}\n").join(""))
       == "added 4,100 rows, replaced 0\n"
@@ -853,18 +757,6 @@ test "on a full disk, a query still gives its rows, and a fetch holds nothing" w
   })
 }
 
-fn free_bytes() -> Int {
-  var free = 0
-  main_host().edit_disk(disk => free = disk.free_bytes)
-  free
-}
-
-fn set_free_bytes(free: Int) { main_host().edit_disk(disk => disk.free_bytes = free) }
-
-fn rows_in_ngabu(count: Size) -> Text {
-  header + List.filled_by(count, i => "{i + 5},Ngabu,Malda,2026-04-01\n").join("")
-}
-
 test "a put that's too big for the disk leaves room for a small one" with scenarios {
   with_master(4, () => {
     set_free_bytes(2000)
@@ -874,7 +766,7 @@ test "a put that's too big for the disk leaves room for a small one" with scenar
 }
 
 test "wherever the disk fills, a command that fails gives back what it took" with scenarios {
-  command = each(Concurrent.all).arguments
+  command = each(SampleCommand.all).arguments
   with_busy_replica(1, () => {
     for room in 0..10_000 by 25 {
       set_free_bytes(room)
@@ -984,26 +876,6 @@ test "a fetch doesn't read a part of the master that can't have its rows" with s
   })
 }
 
-// The next fetch has to drop an expired download, store a new one, and rewrite a third, which has a
-// row that moved.
-fn with_busy_replica(limit: RowLimit = segments.rows_per_segment, scene: fn()) {
-  with_replica(limit, () => {
-    hold("village='Nchalo Boma'")
-    _ = tasks.sleep(200h)
-    hold("village=Dolo")
-    _ = tasks.sleep(200h)
-    _ = output_of("put office move.csv")
-    ask("village=Bangula,Ngabu")
-    scene()
-  })
-}
-
-const replica_state: List<Text> = [
-  "status phone",
-  "query phone village=Dolo",
-  "query phone village=Bangula,Ngabu",
-]
-
 test "whatever fails, a region is held with all its rows, or is still queued" with scenarios {
   set_time_limit(120s)
   limit: RowLimit = each(1, segments.rows_per_segment)
@@ -1040,23 +912,9 @@ test "whatever fails, a new replica is there whole or not at all" with scenarios
   with_master(() => check_all_or_nothing("clone office phone", reads: ["status phone"]))
 }
 
-table Concurrent | arguments: Str {
-  put            | "put office move.csv"
-  delete         | "delete office village=Bangula"
-  select         | "select office"
-  fetch          | "fetch phone office"
-  fetch_some     | "fetch phone office --max-rows 1"
-  query          | "query phone pump=Afridev"
-  cancel         | "cancel phone village=Bangula"
-  expire         | "expire phone"
-  follow         | "follow phone village=Dolo,Tengani"
-  unfollow       | "unfollow phone pump=Malda"
-  sync           | "sync phone office"
-}
-
 test "two commands at once act as if one ran after the other" (
-  first: Concurrent,
-  second: Concurrent,
+  first: SampleCommand,
+  second: SampleCommand,
 ) with scenarios {
   set_time_limit(120s)
   reads: List<Text> = ["select office", "status phone"]
@@ -1095,8 +953,6 @@ test "no warning is lost when a reader goes away" with scenarios {
 }
 
 // ## Following
-fn start_following(request: Str) { _ = output_of("follow phone {request}") }
-
 test "`follow` and `unfollow` print all that's followed, with no master in reach" with scenarios {
   with_replica(() => {
     remove_file("office/master")
@@ -1140,8 +996,7 @@ test "`unfollow` leaves what's held, and what a query has queued" with scenarios
 }
 
 test "a replica from an earlier version follows nothing, until it's told to" with scenarios {
-  with_machine(segments.rows_per_segment, () => {
-    for (path, contents) in old_stores { write_file(path, contents) }
+  with_old_stores(() => {
     expect output_of("status phone") == "held:\n  village=Dolo\nto fetch: nothing\n"
     start_following("village=Dolo,Bangula")
     expect output_of("fetch phone office") == "fetched 1 row:\n  village=Bangula\n"
@@ -1157,10 +1012,8 @@ test "whatever fails, what's followed is the old list or the new" with scenarios
 }
 
 // ## Syncing
-fn sync(request: Str = "") -> Text { output_of("sync phone office {request}") }
-
 test "a sync gives a renewed region the master's rows, and says what changed" with scenarios {
-  with_machine(segments.rows_per_segment, () => {
+  with_machine(() => {
     names = "id,village,pump\n"
     expect output_of("create office id:number village:text pump:text") == ""
     first = "1,Dolo,Afridev\n2,Dolo,Malda\n3,Bangula,Afridev\n4,Dolo,Climax\n"
@@ -1255,8 +1108,6 @@ test "no clock brings back a row that a sync found to be gone" with scenarios {
   })
 }
 
-fn bytes_in(folder: Str) -> Int { files_in(folder).sum(((_, contents)) => contents.size) }
-
 test "syncing daily doesn't make the replica grow" with scenarios {
   with_replica(() => {
     hold("")
@@ -1270,26 +1121,6 @@ test "syncing daily doesn't make the replica grow" with scenarios {
     }
   })
 }
-
-// The next sync has to drop an expired download, replace all of one and part of another, take a row
-// that moved out of a fourth, and fetch what's queued.
-fn with_busy_sync(limit: RowLimit = segments.rows_per_segment, scene: fn()) {
-  with_replica(limit, () => {
-    _ = output_of("put office -", rows_in_ngabu(2))
-    hold("village=Tengani")
-    _ = tasks.sleep(200h)
-    for village in ["Dolo", "Bangula", "Ngabu"] { hold("village={village}") }
-    _ = tasks.sleep(200h)
-    start_following("village=Bangula")
-    start_following("village=Ngabu id=5")
-    _ = output_of("put office move.csv")
-    _ = output_of("delete office id=5")
-    ask("village='Nchalo Boma'")
-    scene()
-  })
-}
-
-const sync_state: List<Text> = ["status phone", "query phone village=Dolo,Bangula,Ngabu"]
 
 test "whatever fails, a sync leaves all that was held, or all of its result" with scenarios {
   set_time_limit(120s)
@@ -1366,19 +1197,15 @@ test "wherever the disk fills, a sync gives up no held row to make room" with sc
   })
 }
 
-test "a sync and another command at once act as if one ran after the other" (other: Concurrent)
+test "a sync and another command at once act as if one ran after the other" (other: SampleCommand)
     with scenarios {
   set_time_limit(120s)
   with_busy_sync(() => check_concurrent("sync phone office", other.arguments, sync_state))
 }
 
 // ## Fetching some of the rows
-fn fetch_at_most(max_rows: Int, more: Str = "") -> Text {
-  output_of("fetch phone office --max-rows {max_rows} {more}")
-}
-
 test "a fetch whose rows fit in `--max-rows` takes all its regions" with scenarios {
-  with_machine(segments.rows_per_segment, () => {
+  with_machine(() => {
     wanted = "2,Dolo\n3,Bangula\n5,Dolo\n8,Bangula\n10,Dolo\n"
     expect output_of("create office id:number village:text") == ""
     expect output_of("put office -", "id,village\n1,Nsanje\n{wanted}")
@@ -1456,7 +1283,7 @@ test "`--max-rows` goes by a query's order, whatever the key's kind" with scenar
     ("text", ["", "Z", "a"], `key=\\..Z`, `key!=\\..Z`),
     ("text", ["e", "z", "é"], `key=\\..z`, `key!=\\..z`),
   )
-  with_machine(segments.rows_per_segment, () => {
+  with_machine(() => {
     (first, last) = ("key,village\n{keys[0]},Ngabu\n{keys[1]},Dolo\n", "{keys[2]},Bangula\n")
     _ = output_of("create office key:{kind} village:text")
     _ = output_of("put office -", first + last)
@@ -1471,7 +1298,7 @@ test "`--max-rows` goes by a query's order, whatever the key's kind" with scenar
 }
 
 test "with a text key, each piece is held up to the last key that was taken" with scenarios {
-  with_machine(segments.rows_per_segment, () => {
+  with_machine(() => {
     _ = output_of("create office id:text village:text pump:text date:date")
     _ = output_of("put office -", header + row_1 + row_2 + row_3 + row_4)
     _ = output_of("clone office phone")
@@ -1491,7 +1318,7 @@ test "with a text key, each piece is held up to the last key that was taken" wit
 }
 
 test "what a partial fetch leaves of a text key is planned, and outlasts a cancel" with scenarios {
-  with_machine(segments.rows_per_segment, () => {
+  with_machine(() => {
     expect output_of("create depot code:text village:text date:date") == ""
     write_file(
       "repairs.csv",
@@ -2170,7 +1997,7 @@ test "a piece names only where partial fetches stopped, however many rows they t
   kind: schema.Kind,
   rounds: [(Request, Small); 4],
 ) with scenarios {
-  with_machine(segments.rows_per_segment, () => {
+  with_machine(() => {
     _ = output_of("create office key:{kind.name} id:number village:text date:date")
     keys = List.filled_by(240, i => kind.write(:number(7000 + i * 2)))
     lines = List.filled_by(keys.size, i => {
@@ -2222,7 +2049,7 @@ test "long lists give the same answers as short ones, and the catalog has each j
   steps: [ListStep; 8],
 ) with scenarios {
   set_time_limit(120s)
-  with_machine(segments.rows_per_segment, () => {
+  with_machine(() => {
     serial = "serial:{kind.name}"
     first_two = if is_key { "{serial} id:number" } else { "id:number {serial}" }
     _ = output_of("create office {first_two} village:text date:date")
