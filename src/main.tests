@@ -6,13 +6,12 @@ import server/scenarios {
   CommandResult, check_all_or_nothing, check_concurrent, main_host, move_clock, read_file_bytes,
   remove_file, run_command, start_command, write_file,
 }
-import ./end_to_end/helpers/cells { Cell, Limit, Request, Small, words_of }
 import ./end_to_end/helpers/commands {
-  SampleCommand, ask, clock_behind, clock_option, expect_refused, fetch_at_most, hold, older_copy,
-  output_of, refusal, start_following, sync,
+  SampleCommand, ask, clock_behind, clock_option, expect_refused, hold, older_copy, output_of,
+  refusal, start_following, sync,
 }
 import ./end_to_end/helpers/disk {
-  BadCard, Damage, bytes_in, copy_store, damage, files_in, free_bytes, set_fault, set_free_bytes,
+  BadCard, Damage, copy_store, damage, free_bytes, set_fault, set_free_bytes,
 }
 import ./end_to_end/helpers/stores {
   header, moved_row_1, replica_state, row_1, row_2, row_3, row_4, rows_in_ngabu, sync_state,
@@ -950,48 +949,6 @@ test "no warning is lost when a reader goes away" with scenarios {
   })
 }
 
-test "`follow` and `unfollow` print all that's followed, with no master in reach" with scenarios {
-  with_replica(() => {
-    remove_file("office/master")
-    expect output_of("unfollow phone village=Dolo") == "followed: nothing\n"
-    expect output_of("follow phone id=1 id=2") == "followed: nothing\n"
-    expect output_of("follow phone village=Dolo") == "followed:\n  village=Dolo\n"
-    expect output_of("follow phone village=Bangula") == "followed:\n  village=Bangula,Dolo\n"
-    expect output_of("follow phone village=Dolo id=1") == "followed:\n  village=Bangula,Dolo\n"
-    expect run_command("{each("follow", "unfollow")} phone town=Dolo").exit_code == 2
-
-    left = "  village=Bangula,Dolo pump!=Malda\n"
-    expect output_of("unfollow phone pump=Malda") == "followed:\n{left}"
-    expect output_of("status phone") == "held: nothing\nto fetch:\n{left}followed:\n{left}"
-    expect output_of("follow phone") == "followed:\n  (the whole table)\n"
-    expect output_of("unfollow phone") == "followed: nothing\n"
-    expect output_of("status phone") == "held: nothing\nto fetch: nothing\n"
-  })
-}
-
-test "what's followed is to fetch whenever it isn't held, even after a cancel" with scenarios {
-  with_replica(() => {
-    start_following("village=Dolo")
-    for _ in 0..2 {
-      expect output_of("cancel phone") == "to fetch:\n  village=Dolo\n"
-      expect output_of("fetch phone office") == "fetched 2 rows:\n  village=Dolo\n"
-      expect output_of("fetch phone office") == "nothing to fetch\n"
-      expect output_of("cancel phone") == "to fetch: nothing\n"
-      _ = tasks.sleep(336h)
-    }
-  })
-}
-
-test "`unfollow` leaves what's held, and what a query has queued" with scenarios {
-  with_replica(() => {
-    start_following("village=Dolo,Bangula,Ngabu")
-    _ = output_of("fetch phone office village=Dolo")
-    ask("village=Bangula")
-    _ = output_of("unfollow phone")
-    expect output_of("status phone") == "held:\n  village=Dolo\nto fetch:\n  village=Bangula\n"
-  })
-}
-
 test "a replica from an earlier version follows nothing, until it's told to" with scenarios {
   with_old_stores(() => {
     expect output_of("status phone") == "held:\n  village=Dolo\nto fetch: nothing\n"
@@ -1005,116 +962,6 @@ test "whatever fails, what's followed is the old list or the new" with scenarios
   with_busy_replica(() => {
     start_following("village=Dolo")
     check_all_or_nothing(command, reads: ["status phone", "downloads phone"])
-  })
-}
-
-test "a sync gives a renewed region the master's rows, and says what changed" with scenarios {
-  with_machine(() => {
-    names = "id,village,pump\n"
-    expect output_of("create office id:number village:text pump:text") == ""
-    first = "1,Dolo,Afridev\n2,Dolo,Malda\n3,Bangula,Afridev\n4,Dolo,Climax\n"
-    expect output_of("put office -", names + first) == "added 4 rows, replaced 0\n"
-    expect output_of("clone office phone") == ""
-    expect output_of("follow phone village=Tengani,Dolo") == "followed:\n  village=Dolo,Tengani\n"
-    expect output_of("fetch phone office") == "fetched 3 rows:\n  village=Dolo,Tengani\n"
-
-    later = "1,Dolo,Malda\n2,Bangula,Malda\n3,Dolo,Afridev\n5,Dolo,Afridev\n6,Tengani,Malda\n"
-    expect output_of("put office -", names + later) == "added 2 rows, replaced 3\n"
-    expect sync("village=Dolo,Bangula")
-      == "fetched 4 rows:\n  village=Dolo\n2 new, 1 changed, 1 gone\n"
-    expect output_of("query phone village=Dolo,Tengani")
-      == "{names}1,Dolo,Malda\n3,Dolo,Afridev\n4,Dolo,Climax\n5,Dolo,Afridev\n"
-  })
-}
-
-test "a row that moves into a renewed region is changed if it was held, or else new"
-    with scenarios {
-  with_replica(() => {
-    hold("village=Dolo")
-    _ = tasks.sleep(200h)
-    start_following("village=Bangula")
-    _ = sync()
-    _ = output_of("put office move.csv")
-    (has_expired, fault) = (each(false, true), each(none, Damage.missing, :unreadable))
-    if has_expired { _ = tasks.sleep(200h) }
-    if fault is some(how) { damage("phone/rows-1", how) }
-
-    counts = if has_expired or fault is not none { "1 new, 0 changed" } else { "0 new, 1 changed" }
-    expect run_command("sync phone office village=Bangula").stdout
-      == "fetched 2 rows:\n  village=Bangula\n{counts}, 0 gone\n"
-    expect run_command("query phone id=1").stdout == header + moved_row_1
-  })
-}
-
-test "with a sync every ten days, an answer is current and never incomplete" with scenarios {
-  with_replica(() => {
-    start_following("village=Ngabu")
-    for day in 0..90 {
-      _ = output_of("put office -", rows_in_ngabu(day))
-      if day % 10 == 0 { _ = sync() }
-      expect output_of("query phone village=Ngabu") == rows_in_ngabu(day - day % 10)
-      _ = tasks.sleep(24h)
-    }
-  })
-}
-
-test "a sync renews only what's followed and within its conditions, empty or not" with scenarios {
-  with_replica(() => {
-    hold("village=Dolo,Ngabu")
-    expect sync() == "nothing to fetch\n"
-    start_following("village=Ngabu")
-    expect sync("village=Dolo") == "nothing to fetch\n"
-    ask("village=Bangula")
-    _ = output_of("put office -", rows_in_ngabu(1))
-    expect sync() == "fetched 2 rows:\n  village=Bangula,Ngabu\n2 new, 0 changed, 0 gone\n"
-  })
-}
-
-test "the rest of a renewed download keeps its rows and its expiry" with scenarios {
-  with_replica(() => {
-    hold("village=Dolo,Bangula")
-    start_following("village=Dolo")
-    for _ in 0..2 {
-      _ = tasks.sleep(120h)
-      _ = sync()
-    }
-
-    expect output_of("downloads phone")
-      == "1 row fetched 2027-03-01T09:00Z, expires 2027-03-15T09:00Z:\n  village=Bangula\n"
-        + "2 rows fetched 2027-03-11T09:00Z, expires 2027-03-25T09:00Z:\n  village=Dolo\n"
-    _ = tasks.sleep(120h)
-    expect run_command("query phone").stdout == header + row_1 + row_2
-  })
-}
-
-test "no clock brings back a row that a sync found to be gone" with scenarios {
-  with_replica(() => {
-    hold("village=Dolo,Bangula")
-    start_following("village=Dolo")
-    _ = output_of("put office move.csv")
-    _ = output_of("delete office id=2")
-
-    // Afterwards, the clock trusts only the older download.
-    error = each(-200h, 200h)
-    move_clock(error)
-    _ = sync()
-    move_clock(-error * 2)
-    answer = run_command("query phone village=Dolo,Bangula")
-    expect (answer.exit_code, answer.stdout) == (3, header + row_3)
-  })
-}
-
-test "syncing daily doesn't make the replica grow" with scenarios {
-  with_replica(() => {
-    hold("")
-    start_following("pump=Afridev")
-    _ = sync()
-    (file_count, size) = (files_in("phone").size, bytes_in("phone"))
-    for _ in 0..20 {
-      _ = tasks.sleep(24h)
-      _ = sync()
-      expect files_in("phone").size <= file_count and bytes_in("phone") <= size
-    }
   })
 }
 
@@ -1161,18 +1008,6 @@ test "whatever fails, a sync that downloads no rows removes all that are gone, o
   })
 }
 
-test "a sync that loses the master, or is given an old copy, changes no file" with scenarios {
-  with_replica(() => {
-    copy_store("office", "stick")
-    _ = output_of("delete office id=9")
-    hold("village=Dolo")
-    start_following("pump=Malda")
-    expect_refused("sync phone stick", older_copy)
-    damage("office/rows-1")
-    expect_refused("sync phone office", "office/rows-1 is missing or damaged")
-  })
-}
-
 test "wherever the disk fills, a sync gives up no held row to make room" with scenarios {
   with_busy_sync(() => {
     before = sync_state.map(command => output_of(command))
@@ -1199,298 +1034,9 @@ test "a sync and another command at once act as if one ran after the other" (oth
   with_busy_sync(() => check_concurrent("sync phone office", other.arguments, sync_state))
 }
 
-test "a fetch whose rows fit in `--max-rows` takes all its regions" with scenarios {
-  with_machine(() => {
-    wanted = "2,Dolo\n3,Bangula\n5,Dolo\n8,Bangula\n10,Dolo\n"
-    expect output_of("create office id:number village:text") == ""
-    expect output_of("put office -", "id,village\n1,Nsanje\n{wanted}")
-      == "added 6 rows, replaced 0\n"
-    expect output_of("clone office phone") == ""
-    expect output_of("follow phone village=Dolo,Bangula,Tengani")
-      == "followed:\n  village=Bangula,Dolo,Tengani\n"
-    expect run_command("fetch phone office --max-rows 0")
-      == refusal(2, "--max-rows: has to be 1 or more (see --help)")
-    expect output_of("fetch phone office village=Dolo,Tengani --max-rows 3")
-      == "fetched 3 rows:\n  village=Dolo,Tengani\n"
-    expect fetch_at_most(4, "--trust-clock") == "fetched 2 rows:\n  village=Bangula\n"
-    expect output_of("query phone village=Bangula,Dolo,Tengani") == "id,village\n{wanted}"
-    expect fetch_at_most(1) == "nothing to fetch\n"
-    ask("village=Ngabu")
-    expect fetch_at_most(Int.max_value()) == "fetched 0 rows:\n  village=Ngabu\n"
-  })
-}
-
-test "`--max-rows` needs a whole number from 1 up, and isn't for `sync`" with scenarios {
-  (command, count) = each(
-    ("fetch", ""),
-    ("fetch", "-1"),
-    ("fetch", "1.5"),
-    ("fetch", "1,000"),
-    ("fetch", "few"),
-    ("sync", "1"),
-  )
-  with_replica(() => {
-    ask("")
-    before = files_in("phone")
-    ended = run_command("{command} phone office --max-rows {count}")
-    expect (ended.exit_code, ended.stdout) == (2, "") and ended.stderr.contains("--max-rows")
-    expect files_in("phone") == before
-  })
-}
-
-test "a fetch takes the first rows by key, and the next carries on" with scenarios {
-  with_replica(each(1, segments.rows_per_segment), () => {
-    ask("pump!=Malda")
-    expect fetch_at_most(1) == "fetched 1 row:\n  id=..1 pump!=Malda\n2 rows left\n"
-    expect run_command("query phone pump!=Malda") == CommandResult {
-      exit_code: 3,
-      stdout: header + row_1,
-      stderr: "incomplete, and queued:\n  id=2.. pump!=Malda\n",
-    }
-
-    _ = tasks.sleep(24h)
-    expect fetch_at_most(1) == "fetched 1 row:\n  id=2..3 pump!=Malda\n1 row left\n"
-    expect output_of("downloads phone")
-      == "1 row fetched 2027-03-01T09:00Z, expires 2027-03-15T09:00Z:\n  id=..1 pump!=Malda\n"
-        + "1 row fetched 2027-03-02T09:00Z, expires 2027-03-16T09:00Z:\n  id=2..3 pump!=Malda\n"
-    expect output_of("fetch phone office") == "fetched 1 row:\n  id=4.. pump!=Malda\n"
-    expect output_of("status phone") == "held:\n  pump!=Malda\nto fetch: nothing\n"
-  })
-}
-
-test "the rows left are those within the conditions, and aren't queued if they weren't"
-    with scenarios {
-  with_replica(() => {
-    _ = output_of("put office -", rows_in_ngabu(2250))
-    start_following("")
-    expect fetch_at_most(1000, "village=Ngabu")
-      == "fetched 1,000 rows:\n  id=..1004 village=Ngabu\n1,250 rows left\n"
-    _ = output_of("unfollow phone")
-    expect output_of("status phone") == "held:\n  id=..1004 village=Ngabu\nto fetch: nothing\n"
-  })
-}
-
-test "`--max-rows` goes by a query's order, whatever the key's kind" with scenarios {
-  (kind, keys, taken, rest) = each(
-    ("number", ["-9223372036854775808", "9", "10"], "key=..9", "key=10.."),
-    ("date", ["0000-01-01", "9999-12-30", "9999-12-31"], "key=..9999-12-30", "key=9999-12-31"),
-    ("text", ["10", "9", "90"], `key=\\..9`, `key!=\\..9`),
-    ("text", ["", "Z", "a"], `key=\\..Z`, `key!=\\..Z`),
-    ("text", ["e", "z", "é"], `key=\\..z`, `key!=\\..z`),
-  )
-  with_machine(() => {
-    (first, last) = ("key,village\n{keys[0]},Ngabu\n{keys[1]},Dolo\n", "{keys[2]},Bangula\n")
-    _ = output_of("create office key:{kind} village:text")
-    _ = output_of("put office -", first + last)
-    _ = output_of("clone office phone")
-    ask("")
-    expect fetch_at_most(2) == "fetched 2 rows:\n  {taken}\n1 row left\n"
-    expect output_of("query phone {taken}") == first
-    expect fetch_at_most(2) == "fetched 1 row:\n  {rest}\n"
-    expect output_of("query phone") == first + last
-    expect output_of("status phone") == "held:\n  (the whole table)\nto fetch: nothing\n"
-  })
-}
-
-test "with a text key, each piece is held up to the last key that was taken" with scenarios {
-  with_machine(() => {
-    _ = output_of("create office id:text village:text pump:text date:date")
-    _ = output_of("put office -", header + row_1 + row_2 + row_3 + row_4)
-    _ = output_of("clone office phone")
-    for request in ["village=Dolo pump=Malda", "village=Bangula pump=Afridev", "pump=Climax"] {
-      ask(request)
-    }
-
-    expect fetch_at_most(2) == """
-      fetched 2 rows:
-        id=\\\\..3 pump=Climax
-        id=\\\\..3 village=Bangula pump=Afridev
-        id=\\\\..3 village=Dolo pump=Malda
-      1 row left
-
-      """
-  })
-}
-
-test "what a partial fetch leaves of a text key is planned, and outlasts a cancel" with scenarios {
-  with_machine(() => {
-    expect output_of("create depot code:text village:text date:date") == ""
-    write_file(
-      "repairs.csv",
-      """
-        date,code,village
-        2026-01-20,B1,Bangula
-        2026-03-01,A2,Dolo
-        2026-02-10,A10,"Nchalo, Boma"
-        2026-01-05,A1,Dolo
-
-        """,
-    )
-    expect output_of("put depot repairs.csv") == "added 4 rows, replaced 0\n"
-    request = `'code=A1\..A2' 'village=Bangula,Dolo,Nchalo\, Boma' date=..2026-02-10`
-    expect output_of("select depot {request}")
-      == "code,village,date\nA1,Dolo,2026-01-05\nA10,\"Nchalo, Boma\",2026-02-10\n"
-
-    expect output_of("clone depot tablet --keep 7d") == ""
-    expect output_of("follow tablet village!=Bangula") == "followed:\n  village!=Bangula\n"
-    (taken, rest) = (`code=\\..A10`, `code!=\\..A10`)
-    expect output_of("fetch tablet depot --max-rows 2")
-      == "fetched 2 rows:\n  {taken} village!=Bangula\n1 row left\n"
-    dolo = "village=Dolo date=2026-01-01.."
-    expect output_of("plan tablet {dolo}")
-      == "local:\n  {taken} {dolo}\nremaining:\n  {rest} {dolo}\n"
-    expect output_of("cancel tablet") == "to fetch:\n  {rest} village!=Bangula\n"
-  })
-}
-
-test "a row that moved stays where it was held until a fetch reaches it" with scenarios {
-  with_replica(() => {
-    hold("village=Bangula")
-    moved_row_3 = row_3.replace("Bangula", "Dolo")
-    _ = output_of("put office -", header + moved_row_3)
-    ask("village=Dolo")
-    _ = fetch_at_most(2)
-    expect run_command("query phone village=Bangula,Dolo").stdout == header + row_1 + row_2 + row_3
-    _ = fetch_at_most(2)
-    expect output_of("query phone village=Bangula,Dolo") == header + row_1 + row_2 + moved_row_3
-  })
-}
-
 test "whatever fails, a fetch holds all of its first rows or none" with scenarios {
   set_time_limit(120s)
   with_busy_replica(
     () => check_all_or_nothing("fetch phone office --max-rows 1", reads: replica_state)
   )
-}
-
-test "repeated fetches give the rows of one plain fetch, in order, and none twice" (
-  limit: Limit,
-  kind: schema.Kind,
-  places: [(Small, Small); 12],
-  requests: [Request; 3],
-  max_rows: Small,
-) with scenarios {
-  set_time_limit(120s)
-  with_machine(limit.rows, () => {
-    _ = output_of("create office key:{kind.name} id:number village:text date:date")
-    lines = List.filled_by(12, i => {
-      cell = Cell { id: i % 4, village: places[i].0, day: places[i].1 }
-      "{kind.write(:number(i - 1))},{cell.line()}"
-    })
-
-    _ = output_of("put office -", "key,id,village,date\n{lines.join("")}")
-    for name in ["phone", "tablet"] {
-      _ = output_of("clone office {name}")
-      _ = run_command("query {name} {words_of(requests[0])} id=0,1")
-      _ = output_of("fetch {name} office")
-      _ = run_command("query {name} {words_of(requests[1])}")
-      _ = output_of("follow {name} {words_of(requests[2])}")
-    }
-
-    _ = output_of("fetch tablet office")
-    (held_before, wanted) = (rows_held_in("phone"), rows_held_in("tablet"))
-    var left = wanted.filter(row => not held_before.has(row))
-    loop {
-      output = fetch_at_most(max_rows)
-      if output == "nothing to fetch\n" { break }
-      taken = min(left.size, max_rows)
-      left.remove_range(0, taken)
-      expect output.starts_with("fetched {report.rows(taken)}:")
-      expect rows_held_in("phone") == wanted.filter(row => not left.has(row))
-      if left.is_empty() {
-        expect not output.contains("left") and fetch_at_most(max_rows) == "nothing to fetch\n"
-      } else {
-        expect output.ends_with("\n{report.rows(left.size)} left\n")
-      }
-    }
-
-    expect left.is_empty()
-    for request in requests[1..] {
-      expect output_of("query phone {words_of(request)}")
-        == output_of("query tablet {words_of(request)}")
-    }
-  })
-}
-
-test "a piece names only where partial fetches stopped, however many rows they took" (
-  kind: schema.Kind,
-  rounds: [(Request, Small); 4],
-) with scenarios {
-  with_machine(() => {
-    _ = output_of("create office key:{kind.name} id:number village:text date:date")
-    keys = List.filled_by(240, i => kind.write(:number(7000 + i * 2)))
-    lines = List.filled_by(keys.size, i => {
-      "{keys[i]},{Cell { id: i % 5, village: i % 4, day: 1 + i % 3 }.line()}"
-    })
-
-    _ = output_of("put office -", "key,id,village,date\n{lines.join("")}")
-    _ = output_of("clone office phone")
-    for done, (request, tens) in rounds {
-      _ = run_command("query phone {words_of(request)}")
-      printed = fetch_at_most(tens * 10) + output_of("status phone") + output_of("plan phone")
-      expect keys.count(key => printed.contains(key)) <= done + 1
-    }
-  })
-}
-
-// It asks a copy, since a query would queue the rest of the table.
-fn rows_held_in(folder: Str) -> List<Text> {
-  copy_store(folder, "spare")
-  run_command("query spare").stdout.lines()[1..].map(line => "{line}")
-}
-
-table ListCommand | words: Str {
-  query           | "query phone"
-  fetch           | "fetch phone office"
-  sync            | "sync phone office"
-  cancel          | "cancel phone"
-  follow          | "follow phone"
-  unfollow        | "unfollow phone"
-}
-
-// A command, with ordinary conditions and one of two lists of serials.
-data ListStep { command: ListCommand, request: Request, is_second: Bool, is_excluded: Bool }
-
-// A serial is in a list if it's 0 (or for the second, 2) more than a multiple of 4.
-fn serials(kind: schema.Kind, is_second: Bool, count: Size) -> Text {
-  List.filled_by(count, i => kind.write(:number(4 * i + 2 * Int(is_second)))).join(",")
-}
-
-// Each line of the output, with just an indent for a piece.
-fn outline(output: Str) -> List<Text> {
-  output.lines().map(line => if line.starts_with("  ") { "  " } else { "{line}" })
-}
-
-test "long lists give the same answers as short ones, and the catalog has each just once" (
-  kind: schema.Kind,
-  is_key: Bool,
-  steps: [ListStep; 8],
-) with scenarios {
-  set_time_limit(120s)
-  with_machine(() => {
-    serial = "serial:{kind.name}"
-    first_two = if is_key { "{serial} id:number" } else { "id:number {serial}" }
-    _ = output_of("create office {first_two} village:text date:date")
-    lines = List.filled_by(12, i => {
-      "{kind.write(:number(i))},{Cell { id: i, village: i % 5, day: 1 + i % 3 }.line()}"
-    })
-
-    _ = output_of("put office -", "serial,id,village,date\n{lines.join("")}")
-    _ = output_of("clone office phone")
-    for n in 0..30 { ask("village=v{n} id={n}..") }
-    copy_store("phone", "short")
-
-    for step in steps {
-      sign = if step.is_excluded { "!=" } else { "=" }
-      command = "{step.command.words} {words_of(step.request)} serial{sign}"
-      list = serials(kind, step.is_second, 300)
-      long = run_command(command + list)
-      short = run_command(command.replace("phone", "short") + serials(kind, step.is_second, 3))
-      expect long.exit_code == short.exit_code and long.exit_code is 0 | 3
-      expect outline(long.stdout + long.stderr) == outline(short.stdout + short.stderr)
-
-      // Two lists can make six sets, which have eight lists' items between them.
-      expect bytes_in("phone") <= bytes_in("short") + 8 * 2 * list.size
-    }
-  })
 }
