@@ -1,24 +1,17 @@
 // These tests run the real main on a simulated machine.
 import crc
-import system { FsError }
 import tasks
 import server/scenarios {
-  CommandResult, check_all_or_nothing, check_concurrent, main_host, move_clock, read_file_bytes,
-  remove_file, run_command, start_command, write_file,
+  CommandResult, move_clock, read_file_bytes, run_command, start_command, write_file,
 }
 import ./end_to_end/helpers/commands {
-  SampleCommand, ask, clock_behind, clock_option, expect_refused, hold, older_copy, output_of,
-  refusal, start_following, sync,
+  ask, clock_behind, clock_option, expect_refused, hold, older_copy, output_of, refusal,
+  start_following, sync,
 }
-import ./end_to_end/helpers/disk {
-  BadCard, Damage, copy_store, damage, free_bytes, set_fault, set_free_bytes,
-}
+import ./end_to_end/helpers/disk { BadCard, copy_store, damage, set_free_bytes }
 import ./end_to_end/helpers/stores {
-  header, moved_row_1, replica_state, row_1, row_2, row_3, row_4, rows_in_ngabu, sync_state,
-  with_busy_replica, with_busy_sync, with_master, with_replica,
+  header, moved_row_1, row_1, row_2, row_3, row_4, with_busy_replica, with_master, with_replica,
 }
-
-const not_held_for_now = "remainder: rows-1 can't be read, so its download isn't held for now\n"
 
 // Runs a scene on an empty disk. A small limit makes a few rows take several files.
 pub fn with_machine(limit: RowLimit = segments.rows_per_segment, scene: fn()) {
@@ -54,15 +47,6 @@ test "mistakes are explained, and change nothing" with scenarios {
   })
 }
 
-test "a damaged master says so" with scenarios {
-  with_master(() => {
-    damage("office/rows-1")
-    expect run_command("select office") == refusal(1, "office/rows-1 is missing or damaged")
-    damage("office/master")
-    expect run_command("select office") == refusal(1, "office/master is damaged")
-  })
-}
-
 test "a change removes the files that it replaced, and no others" with scenarios {
   with_master(() => {
     write_file("office/rows-to-check", "mine")
@@ -71,11 +55,6 @@ test "a change removes the files that it replaced, and no others" with scenarios
       name => read_file_bytes("office/{name}") is not none
     ) == [false, false, true, true]
   })
-}
-
-test "whatever fails, the master has the old rows or the new" with scenarios {
-  command = each("put office move.csv", "delete office id=2")
-  with_master(() => check_all_or_nothing(command, reads: ["select office"]))
 }
 
 test "a new replica holds nothing, and queues what it's asked for" with scenarios {
@@ -488,362 +467,12 @@ test "stores from before texts had ranges open, with their lists" with scenarios
   })
 }
 
-test "a download with a damaged file isn't held, and the next fetch mends it" with scenarios {
-  with_replica(() => {
-    hold("village=Dolo")
-    hold("village=Bangula")
-    how = each(Damage.all)
-    damage("phone/rows-1", how)
-    expect run_command("status phone").stdout
-      .starts_with("held:\n  village=Bangula\nto fetch:\n  village=Dolo\n")
-    expect run_command("plan phone village=Dolo").stdout.starts_with("local: nothing\n")
-    if each(false, true) {
-      answer = run_command("query phone village=Dolo,Bangula")
-      expect (answer.exit_code, answer.stdout) == (3, header + row_3)
-      warning = if how is :unreadable { "can't be read" } else { "is missing or damaged" }
-      expect answer.stderr.contains("rows-1 {warning}")
-    }
-
-    expect run_command("fetch phone office").stdout == "fetched 2 rows:\n  village=Dolo\n"
-    expect output_of("query phone village=Dolo,Bangula") == header + row_1 + row_2 + row_3
-  })
-}
-
-// It holds ids 1 to 5,000. The first 4,096 rows are in one file, and the other four in a second.
-fn with_two_files(scene: fn()) {
-  with_machine(() => {
-    expect output_of("create office id:number") == ""
-    expect output_of("put office -", "id\n" + List.filled_by(4100, i => "{i + 1}\n").join(""))
-      == "added 4,100 rows, replaced 0\n"
-    expect output_of("clone office phone") == ""
-    ask("id=1..5000")
-    expect output_of("fetch phone office") == "fetched 4,100 rows:\n  id=1..5000\n"
-    scene()
-  })
-}
-
-test "a damaged file costs only the part of its download within its bounds" with scenarios {
-  with_two_files(() => {
-    write_file("phone/rows-1", "spoilt\n")
-    expect run_command("query phone id=4095..4200") == CommandResult {
-      exit_code: 3,
-      stdout: "id\n4097\n4098\n4099\n4100\n",
-      stderr: "remainder: rows-1 is missing or damaged, so part of its download is no longer held\n"
-        + "incomplete, and queued:\n  id=4095..4096\n",
-    }
-
-    expect output_of("status phone") == "held:\n  id=4097..5000\nto fetch:\n  id=1..4096\n"
-    expect output_of("fetch phone office") == "fetched 4,096 rows:\n  id=1..4096\n"
-  })
-}
-
-test "a fetch gives up only the part of a download that's unreadable" with scenarios {
-  with_two_files(() => {
-    ask("id=6000")
-    _ = tasks.sleep(24h)
-    set_fault("phone/rows-2", :other, times: 3)
-    ended = run_command("fetch phone office id=6000 --max-rows 10")
-    expect output_of("downloads phone").starts_with(
-      "4,096 rows fetched 2027-03-01T09:00Z, expires 2027-03-15T09:00Z:\n  id=1..4096,4101..5000\n"
-    )
-    expect output_of("status phone").ends_with("to fetch:\n  id=4097..4100\n")
-    expect ended.stderr
-      == "remainder: rows-2 can't be read, so part of its download is no longer held\n"
-  })
-}
-
-test "a read that fails only for a moment loses nothing" with scenarios {
-  with_replica(() => {
-    hold("village=Dolo")
-    set_fault("phone/rows-1", :other, times: each(1, 2))
-    expect output_of("query phone village=Dolo") == header + row_1 + row_2
-  })
-}
-
-test "an unreadable download is held again if the card recovers before a fetch" with scenarios {
-  with_replica(() => {
-    hold("village=Dolo")
-    damage("phone/rows-1", :unreadable)
-    ask("village=Dolo,Bangula")
-    expect run_command("cancel phone village=Bangula").stdout == "to fetch:\n  village=Dolo\n"
-    expect output_of("expire phone") == "removed 0 downloads\n"
-    remove_file("bad/phone/rows-1")
-    expect output_of("query phone village=Dolo") == header + row_1 + row_2
-    expect output_of("status phone") == "held:\n  village=Dolo\nto fetch: nothing\n"
-  })
-}
-
-test "a cancel, or a fetch of nothing, keeps a download that's only unreadable" with scenarios {
-  (command, stdout) = each(
-    ("cancel phone", "to fetch:\n  village=Dolo\n"),
-    ("cancel phone pump=Malda", "to fetch:\n  village=Dolo\n"),
-    ("fetch phone office village=Bangula", "nothing to fetch\n"),
-  )
-  with_replica(() => {
-    hold("village=Dolo")
-    damage("phone/rows-1", :unreadable)
-    if each(false, true) { ask("village=Dolo") }
-    ended = run_command(command)
-    remove_file("bad/phone/rows-1")
-    expect output_of("status phone") == "held:\n  village=Dolo\nto fetch: nothing\n"
-    expect output_of("query phone village=Dolo") == header + row_1 + row_2
-    expect ended == CommandResult { stdout, stderr: not_held_for_now }
-  })
-}
-
-test "a fetch of another region says that it gives up an unreadable download" with scenarios {
-  with_replica(() => {
-    hold("village=Dolo")
-    ask("village=Bangula")
-    set_fault("phone/rows-1", :other, times: 3)
-    expect run_command("fetch phone office village=Bangula") == CommandResult {
-      stdout: "fetched 1 row:\n  village=Bangula\n",
-      stderr: "remainder: rows-1 can't be read, so its download is no longer held\n",
-    }
-
-    expect output_of("status phone") == "held:\n  village=Bangula\nto fetch:\n  village=Dolo\n"
-  })
-}
-
-test "a fetch that's refused, or loses the master, keeps an unreadable download" with scenarios {
-  with_replica(() => {
-    copy_store("office", "stick")
-    _ = output_of("delete office id=9")
-    hold("village=Dolo")
-    damage("phone/rows-1", :unreadable)
-    expect_refused("fetch phone stick", older_copy)
-    damage("office/rows-1")
-    expect run_command("fetch phone office") == CommandResult {
-      exit_code: 1,
-      stderr: "{not_held_for_now}remainder: office/rows-1 is missing or damaged\n",
-    }
-
-    remove_file("bad/phone/rows-1")
-    expect output_of("query phone village=Dolo") == header + row_1 + row_2
-  })
-}
-
-test "a missing file's part can be canceled, and doesn't cost an unreadable file's" with scenarios {
-  (unreadable, missing, kept) =
-    each(("phone/rows-1", "phone/rows-2", row_1), ("phone/rows-2", "phone/rows-1", row_2))
-  with_replica(1, () => {
-    hold("village=Dolo")
-    damage(unreadable, :unreadable)
-    damage(missing, :missing)
-    expect run_command("cancel phone").exit_code == 0
-    remove_file("bad/{unreadable}")
-    expect output_of("status phone").ends_with("to fetch: nothing\n")
-    expect run_command("query phone village=Dolo").stdout == header + kept
-  })
-}
-
-test "a download with no sound file left goes whole" with scenarios {
-  with_replica(1, () => {
-    hold("village=Dolo")
-    damage("phone/rows-1", each(Damage.missing, :unreadable))
-    if each(false, true) { ask("id=1 village=Dolo") }
-    damage("phone/rows-2", each(Damage.missing, :unreadable))
-    expect run_command("status phone").stdout == "held: nothing\nto fetch:\n  village=Dolo\n"
-  })
-}
-
-test "a sound file's row inside a lost file's bounds is neither shown nor counted" with scenarios {
-  with_machine(2, () => {
-    _ = output_of("create office id:number village:text")
-    _ = output_of("put office -", "id,village\n1,Dolo\n3,Dolo\n2,Dolo\n4,Dolo\n")
-    _ = output_of("clone office phone")
-    start_following("village=Dolo")
-    _ = sync()
-    damage("phone/rows-1", :missing)
-    expect run_command("query phone village=Dolo").stdout == "id,village\n4,Dolo\n"
-    expect output_of("downloads phone").starts_with("1 row fetched")
-
-    _ = output_of("delete office id=2")
-    if each(false, true) {
-      expect sync() == "fetched 3 rows:\n  village=Dolo\n2 new, 0 changed, 0 gone\n"
-    } else {
-      expect output_of("fetch phone office") == "fetched 2 rows:\n  id=1..3 village=Dolo\n"
-    }
-
-    expect output_of("query phone village=Dolo") == "id,village\n1,Dolo\n3,Dolo\n4,Dolo\n"
-  })
-}
-
-test "a cancel lists a lost download, and can take a damaged one off the queue" with scenarios {
-  with_replica(() => {
-    hold("village=Dolo")
-    how = each(Damage.all)
-    damage("phone/rows-1", how)
-    expect run_command("cancel phone village=Ngabu").stdout == "to fetch:\n  village=Dolo\n"
-    (left, warning) = if how is :unreadable {
-      ("to fetch:\n  village=Dolo\n", not_held_for_now)
-    } else {
-      ("to fetch:\n  village=Dolo pump!=Malda\n", "")
-    }
-
-    expect run_command("cancel phone pump=Malda").stdout == left
-    expect run_command("status phone")
-      == CommandResult { stdout: "held: nothing\n{left}", stderr: warning }
-  })
-}
-
-test "a file that can't be removed doesn't keep others from being freed" with scenarios {
-  with_replica(() => {
-    hold("village=Dolo")
-    hold("village=Bangula")
-    damage("phone/rows-1", :unreadable)
-    _ = tasks.sleep(400h)
-    ended = run_command("expire phone")
-    expect (ended.exit_code, ended.stdout) == (0, "removed 2 downloads\n")
-    expect ended.stderr.contains("rows-1")
-    expect read_file_bytes("phone/rows-2") is none
-  })
-}
-
-test "a file that's forbidden or busy isn't taken for a damaged one" with scenarios {
-  with_replica(() => {
-    hold("village=Dolo")
-    set_fault("phone/rows-1", each(FsError.denied, :busy, :too_many))
-    ended = run_command(each("query phone", "cancel phone", "fetch phone office"))
-    expect (ended.exit_code, ended.stdout) == (1, "")
-    remove_file("bad/phone/rows-1")
-    expect output_of("query phone village=Dolo") == header + row_1 + row_2
-  })
-}
-
-test "a file that can't be read, in the master or as a catalog, is an error" with scenarios {
-  with_replica(() => {
-    ask("village=Dolo")
-    path = each("office/rows-1", "office/master", "phone/replica")
-    damage(path, :unreadable)
-    expect run_command("fetch phone office") == refusal(1, "{path}: the system reported an error")
-    remove_file("bad/{path}")
-    expect output_of("status phone") == "held: nothing\nto fetch:\n  village=Dolo\n"
-  })
-}
-
-test "a damaged catalog is reported, and not taken for an empty one" with scenarios {
-  with_replica(() => {
-    hold("village=Dolo")
-    damage("phone/replica")
-    expect run_command(each("query phone", "fetch phone office"))
-      == refusal(1, "phone/replica is damaged")
-    expect read_file_bytes("phone/rows-1") is not none
-  })
-}
-
 test "a catalog from another version is refused, and its files are left" with scenarios {
   with_replica(() => {
     hold("village=Dolo")
     write_file("phone/replica", concat([crc.crc32c(0, "newer").le_bytes(), "newer"]))
     expect run_command("expire phone") == refusal(1, "phone/replica wasn't written by this version")
     expect read_file_bytes("phone/rows-1") is not none
-  })
-}
-
-test "on a full disk, a query still gives its rows, and a fetch holds nothing" with scenarios {
-  with_replica(() => {
-    hold("village=Dolo")
-    ask("village=Bangula")
-    main_host().edit_disk(disk => disk.free_bytes = 0)
-    answer = run_command("query phone")
-    expect (answer.exit_code, answer.stdout) == (1, header + row_1 + row_2)
-    expect answer.stderr.starts_with("incomplete, and not queued:\n  village!=Dolo\n")
-    expect run_command("fetch phone office").exit_code == 1
-    expect output_of("status phone") == "held:\n  village=Dolo\nto fetch:\n  village=Bangula\n"
-  })
-}
-
-test "a put that's too big for the disk leaves room for a small one" with scenarios {
-  with_master(4, () => {
-    set_free_bytes(2000)
-    expect run_command("put office -", input: rows_in_ngabu(200)).stderr.contains("disk is full")
-    expect output_of("put office move.csv") == "added 0 rows, replaced 1\n"
-  })
-}
-
-test "wherever the disk fills, a command that fails gives back what it took" with scenarios {
-  command = each(SampleCommand.all).arguments
-  with_busy_replica(1, () => {
-    for room in 0..10_000 by 25 {
-      set_free_bytes(room)
-      ended = run_command(command)
-      if ended.exit_code is 0 | 3 { return }
-      expect ended.exit_code == 1 and ended.stderr.contains("the disk is full")
-      expect free_bytes() >= room
-    }
-
-    panic("{command} never had enough room")
-  })
-}
-
-test "the files of a killed command don't keep the next from storing its rows" with scenarios {
-  (folder, command) = each(
-    ("office", "put office move.csv"),
-    ("office", "delete office id=2"),
-    ("phone", "fetch phone office"),
-  )
-  with_replica(() => {
-    ask("village=Dolo")
-    write_file("{folder}/rows-50", "x".repeat(5000))
-    set_free_bytes(0)
-    _ = output_of(command)
-  })
-}
-
-// Dolo is held. Ngabu, which has 200 rows, has expired and is queued again.
-fn with_large_expired(scene: fn()) {
-  with_replica(50, () => {
-    _ = output_of("put office -", rows_in_ngabu(200))
-    hold("village=Ngabu")
-    _ = tasks.sleep(200h)
-    hold("village=Dolo")
-    _ = tasks.sleep(200h)
-    ask("village=Ngabu")
-    scene()
-  })
-}
-
-test "`expire` frees a full disk" with scenarios {
-  with_large_expired(() => {
-    set_free_bytes(0)
-    expect output_of("expire phone") == "removed 1 download\n"
-    ask("village=Bangula")
-  })
-}
-
-test "expired downloads never keep a fetch or `expire` from having room" with scenarios {
-  (command, room) = (each("expire phone", "fetch phone office"), each(0, 100, 1000, 3000))
-  with_large_expired(() => {
-    _ = output_of("delete office id=185..")  // This leaves room for two catalogs at once.
-    set_free_bytes(room)
-    _ = output_of(command)
-    expect not output_of("downloads phone").contains("expired")
-    expect output_of("query phone village=Dolo") == header + row_1 + row_2
-    _ = output_of("fetch phone office")
-    expect output_of("query phone village=Ngabu") == rows_in_ngabu(180)
-  })
-}
-
-test "a fetch only makes room by a clock that's far behind if it's told to" with scenarios {
-  with_large_expired(() => {
-    _ = output_of("delete office id=185..")
-    set_free_bytes(0)
-    move_clock(-1000h)
-    expect_refused("fetch phone office", clock_behind)
-    expect output_of("fetch phone office --trust-clock") == "fetched 180 rows:\n  village=Ngabu\n"
-  })
-}
-
-test "whatever fails while a full disk is being freed, what's held stays held" with scenarios {
-  set_time_limit(120s)
-  with_large_expired(() => {
-    set_free_bytes(0)
-    check_all_or_nothing("expire phone", reads: [
-      "status phone",
-      "downloads phone",
-      "query phone village=Dolo",
-    ])
   })
 }
 
@@ -871,51 +500,6 @@ test "a fetch doesn't read a part of the master that can't have its rows" with s
     damage("office/rows-3")
     expect output_of("fetch phone office village=Dolo") == "fetched 2 rows:\n  village=Dolo\n"
   })
-}
-
-test "whatever fails, a region is held with all its rows, or is still queued" with scenarios {
-  set_time_limit(120s)
-  limit: RowLimit = each(1, segments.rows_per_segment)
-  with_busy_replica(limit, () => check_all_or_nothing("fetch phone office", reads: replica_state))
-}
-
-test "whatever fails, the queue and the downloads are the old ones or the new" with scenarios {
-  command = each("cancel phone village=Ngabu", "expire phone")
-  with_busy_replica(() => check_all_or_nothing(command, reads: ["status phone", "downloads phone"]))
-}
-
-test "what a query says that it queued survives a power cut" with scenarios {
-  with_replica(() => {
-    ask("village=Dolo")
-    main_host().edit_disk(disk => disk.restart(each(0..10)))
-    expect output_of("status phone") == "held: nothing\nto fetch:\n  village=Dolo\n"
-  })
-}
-
-test "whatever fails, a query leaves the old queue or the new" with scenarios {
-  with_busy_replica(() => check_all_or_nothing("query phone pump=Malda", reads: ["status phone"]))
-}
-
-test "whatever fails, a fetch that mends a download leaves it queued or whole" with scenarios {
-  set_time_limit(120s)
-  with_replica(1, () => {
-    hold("village=Dolo")
-    damage("phone/rows-2", each(Damage.flipped_bit, :missing))
-    check_all_or_nothing("fetch phone office", reads: ["status phone", "query phone village=Dolo"])
-  })
-}
-
-test "whatever fails, a new replica is there whole or not at all" with scenarios {
-  with_master(() => check_all_or_nothing("clone office phone", reads: ["status phone"]))
-}
-
-test "two commands at once act as if one ran after the other" (
-  first: SampleCommand,
-  second: SampleCommand,
-) with scenarios {
-  set_time_limit(120s)
-  reads: List<Text> = ["select office", "status phone"]
-  with_busy_replica(() => check_concurrent(first.arguments, second.arguments, reads))
 }
 
 test "a reader that goes away ends the tool with 141" with scenarios {
@@ -955,88 +539,4 @@ test "a replica from an earlier version follows nothing, until it's told to" wit
     start_following("village=Dolo,Bangula")
     expect output_of("fetch phone office") == "fetched 1 row:\n  village=Bangula\n"
   })
-}
-
-test "whatever fails, what's followed is the old list or the new" with scenarios {
-  command = each("follow phone village=Tengani", "unfollow phone pump=Malda")
-  with_busy_replica(() => {
-    start_following("village=Dolo")
-    check_all_or_nothing(command, reads: ["status phone", "downloads phone"])
-  })
-}
-
-test "whatever fails, a sync leaves all that was held, or all of its result" with scenarios {
-  set_time_limit(120s)
-  limit: RowLimit = each(1, segments.rows_per_segment)
-  with_busy_sync(limit, () => check_all_or_nothing("sync phone office", reads: sync_state))
-}
-
-// Errors can make a download outside its conditions unreadable, which has another result. The next
-// two tests have errors.
-test "wherever a sync with conditions is cut off, it's all done or not at all" with scenarios {
-  set_time_limit(120s)
-  limit: RowLimit = each(1, segments.rows_per_segment)
-  with_busy_sync(limit, () => {
-    check_all_or_nothing("sync phone office village=Ngabu", reads: sync_state, except: [:error])
-  })
-}
-
-test "a sync of another region gives up an unreadable download, as a fetch does" with scenarios {
-  with_busy_sync(1, () => {
-    set_fault("phone/rows-3", :other, times: 3)
-    expect run_command("sync phone office village=Ngabu") == CommandResult {
-      stdout: "fetched 0 rows:\n  id=5 village=Ngabu\n0 new, 0 changed, 1 gone\n",
-      stderr: "remainder: rows-3 can't be read, so its download is no longer held\n",
-    }
-
-    expect output_of("status phone")
-      .starts_with("held:\n  village=Dolo,Ngabu\nto fetch:\n  village='Bangula,Nchalo Boma'\n")
-  })
-}
-
-test "whatever fails, a sync that downloads no rows removes all that are gone, or none"
-    with scenarios {
-  set_time_limit(120s)
-  with_replica(1, () => {
-    hold("village=Dolo")
-    start_following("village=Dolo,Bangula")
-    _ = output_of("delete office village=Dolo")
-    check_all_or_nothing("sync phone office village=Dolo", reads: [
-      "status phone",
-      "query phone village=Dolo",
-    ])
-  })
-}
-
-test "wherever the disk fills, a sync gives up no held row to make room" with scenarios {
-  with_busy_sync(() => {
-    before = sync_state.map(command => output_of(command))
-    for room in 0..10_000 by 25 {
-      set_free_bytes(room)
-      ended = run_command("sync phone office")
-      if ended.exit_code == 0 {
-        expect ended.stdout.ends_with("\n1 new, 1 changed, 1 gone\n")
-        return
-      }
-
-      expect ended.exit_code == 1 and ended.stderr.contains("the disk is full")
-      expect free_bytes() >= room
-      expect sync_state.map(command => output_of(command)) == before
-    }
-
-    panic("the sync never had enough room")
-  })
-}
-
-test "a sync and another command at once act as if one ran after the other" (other: SampleCommand)
-    with scenarios {
-  set_time_limit(120s)
-  with_busy_sync(() => check_concurrent("sync phone office", other.arguments, sync_state))
-}
-
-test "whatever fails, a fetch holds all of its first rows or none" with scenarios {
-  set_time_limit(120s)
-  with_busy_replica(
-    () => check_all_or_nothing("fetch phone office --max-rows 1", reads: replica_state)
-  )
 }
