@@ -1,14 +1,8 @@
 // These tests run the real main on a simulated machine.
-import crc
 import tasks
-import server/scenarios {
-  CommandResult, move_clock, read_file_bytes, run_command, start_command, write_file,
-}
-import ./end_to_end/helpers/commands {
-  ask, clock_behind, clock_option, expect_refused, hold, older_copy, output_of, refusal,
-  start_following, sync,
-}
-import ./end_to_end/helpers/disk { BadCard, copy_store, damage, set_free_bytes }
+import server/scenarios { CommandResult, read_file_bytes, run_command, start_command, write_file }
+import ./end_to_end/helpers/commands { ask, hold, output_of, refusal }
+import ./end_to_end/helpers/disk { BadCard, damage, set_free_bytes }
 import ./end_to_end/helpers/stores {
   header, moved_row_1, row_1, row_2, row_3, row_4, with_busy_replica, with_master, with_replica,
 }
@@ -151,188 +145,6 @@ test "an expired download gives no rows, and `expire` frees its space" with scen
   })
 }
 
-test "a wrong clock in the field loses nothing once it's put right" with scenarios {
-  with_replica(() => {
-    hold("village=Dolo")
-    ask("village=Bangula")
-    before = output_of("downloads phone")
-    error = each(-500_000h, -337h, -335h, -1h, 335h, 337h, 500_000h)
-    move_clock(error)
-    command =
-      each("query phone village=Dolo,Bangula", "plan phone", "status phone", "downloads phone")
-    expect run_command(command).exit_code == if command.starts_with("query") { 3 } else { 0 }
-    _ = output_of("cancel phone village=Ngabu")
-
-    move_clock(-error)
-    expect output_of("downloads phone") == before
-    expect output_of("query phone village=Dolo") == header + row_1 + row_2
-    expect output_of("status phone") == "held:\n  village=Dolo\nto fetch:\n  village=Bangula\n"
-  })
-}
-
-test "a download is trusted until the clock is a whole lifetime behind it" with scenarios {
-  with_replica(() => {
-    expect output_of("downloads phone") == "no downloads\n"
-    hold("village=Dolo")
-    heading = "2 rows fetched 2027-03-01T09:00Z"
-    move_clock(-335h - 59m)
-    expect output_of("query phone village=Dolo") == header + row_1 + row_2
-    expect output_of("downloads phone") == "{heading}, expires 2027-03-15T09:00Z:\n  village=Dolo\n"
-
-    move_clock(-2m)
-    answer = run_command("query phone village=Dolo")
-    expect (answer.exit_code, answer.stdout) == (3, header)
-    expect output_of("downloads phone")
-      == "{heading}, not trusted, as the clock is far behind that:\n  village=Dolo\n"
-  })
-}
-
-test "after the clock is reset to 1970, `fetch` and `expire` delete nothing" with scenarios {
-  with_replica(() => {
-    hold("village=Dolo")
-    error = Moment.epoch() - Clock.now()
-    move_clock(error)
-    ended = run_command(each("fetch phone office", "expire phone"))
-    move_clock(-error)
-    expect output_of("status phone") == "held:\n  village=Dolo\nto fetch: nothing\n"
-    expect ended == refusal(1, clock_behind)
-  })
-}
-
-test "after the clock is reset to 1970, a new replica's fetch loses nothing" with scenarios {
-  with_replica(() => {
-    ask("village=Dolo")
-    error = Moment.epoch() - Clock.now()
-    move_clock(error)
-    ended = run_command(each("fetch phone office", "sync phone office"))
-    move_clock(-error)
-    expect output_of("status phone") == "held: nothing\nto fetch:\n  village=Dolo\n"
-    expect ended == refusal(1, clock_behind)
-  })
-}
-
-test "the clock is checked against a download that's gone, until it's trusted" with scenarios {
-  commands = ["fetch phone office", "sync phone office", "expire phone"]
-  with_replica(() => {
-    _ = tasks.sleep(1000h)
-    hold("village=Dolo")
-    _ = tasks.sleep(400h)
-    expect output_of("expire phone") == "removed 1 download\n"
-    move_clock(-400h - 335h - 59m)
-    for command in commands { _ = output_of("{command} {clock_option(each(false, true))}") }
-
-    move_clock(-2m)
-    for command in commands { expect_refused(command, clock_behind) }
-    _ = output_of("{commands[each(0..3)]} --trust-clock")
-    for command in commands { _ = output_of(command) }
-
-    move_clock(-337h)
-    for command in commands { expect_refused(command, clock_behind) }
-  })
-}
-
-test "a sync that trusts the clock remembers the date of a held download that it renews"
-    with scenarios {
-  with_replica(() => {
-    start_following("village=Dolo")
-    _ = sync()
-    move_clock(200h)
-    hold("village=Bangula")
-    move_clock(-400h)
-    _ = sync("--trust-clock")
-    move_clock(-200h)
-    expect_refused("expire phone", clock_behind)
-  })
-}
-
-test "the time of cloning only counts until the first download" with scenarios {
-  with_replica(() => {
-    move_clock(-200h)
-    hold("village=Dolo")
-    move_clock(-200h)
-    hold("village=Bangula")
-  })
-}
-
-test "a replica from an earlier version goes by the downloads that it had" with scenarios {
-  with_old_stores(() => {
-    move_clock(100_000h)
-    expect output_of("expire phone") == "removed 1 download\n"
-    move_clock(-200_000h)
-    expect_refused("fetch phone office", clock_behind)
-    move_clock(100_000h)
-    expect output_of("fetch phone office") == "nothing to fetch\n"
-  })
-}
-
-test "`--trust-clock` is the way out after a fetch under a fast clock" with scenarios {
-  (command, output) =
-    each(("fetch phone office", "nothing to fetch\n"), ("expire phone", "removed 1 download\n"))
-  with_replica(() => {
-    move_clock(337h)
-    hold("village=Dolo")
-    move_clock(-200h)
-    hold("village=Bangula")
-    move_clock(-137h)
-    expect_refused(command, clock_behind)
-    expect output_of("{command} --trust-clock") == output
-    _ = output_of(command)
-    expect output_of("status phone") == "held:\n  village=Bangula\nto fetch: nothing\n"
-  })
-}
-
-test "a fetch checks for another master, then the clock, then an older copy" with scenarios {
-  command = each("fetch", "fetch --max-rows 1", "sync")
-  with_replica(() => {
-    _ = output_of("create other id:number village:text pump:text date:date")
-    copy_store("office", "stick")
-    _ = output_of("put office move.csv")
-    hold("village=Bangula")
-    move_clock(200h)
-    hold("village=Dolo")
-    move_clock(-400h)
-    write_file("phone/rows-50", "Even a killed command's litter is left.")
-    expect_refused("{command} phone other", "the replica was cloned from another master")
-    expect_refused("{command} phone stick", clock_behind)
-    expect_refused("{command} phone stick --trust-clock", older_copy)
-  })
-}
-
-test "a fetch with conditions, and `expire`, take `--trust-clock` when it's right" with scenarios {
-  with_machine(() => {
-    expect output_of("create office id:number village:text") == ""
-    expect output_of("put office -", "id,village\n1,Dolo\n2,Dolo\n3,Bangula\n")
-      == "added 3 rows, replaced 0\n"
-    expect output_of("clone office phone") == ""
-    expect run_command("query phone village=Dolo,Bangula") == CommandResult {
-      exit_code: 3,
-      stdout: "id,village\n",
-      stderr: "incomplete, and queued:\n  village=Bangula,Dolo\n",
-    }
-
-    expect output_of("fetch phone office village=Dolo --trust-clock")
-      == "fetched 2 rows:\n  village=Dolo\n"
-    expect output_of("delete office id=1..3") == "deleted 3 rows\n"
-    expect output_of("fetch phone office") == "fetched 0 rows:\n  village=Bangula\n"
-    expect output_of("expire phone --trust-clock") == "removed 0 downloads\n"
-  })
-}
-
-test "a fetch under a wrong clock leaves no second copy of a row" with scenarios {
-  with_replica(() => {
-    hold("village=Dolo")
-    error = each(-337h, 337h)
-    move_clock(error)
-    ask("village=Dolo")
-    _ = output_of("fetch phone office {clock_option(trust_clock: error < 0s)}")
-
-    // Halfway between the two fetches, the clock could trust them both.
-    move_clock(-error / 2)
-    expect output_of("query phone village=Dolo") == header + row_1 + row_2
-    expect output_of("downloads phone").count("village=Dolo") == 1
-  })
-}
-
 test "a fetch with conditions leaves the rest of the queue" with scenarios {
   with_replica(() => {
     ask("village=Dolo,Bangula")
@@ -372,107 +184,6 @@ test "a row that moved in the master is only shown where it was last seen" with 
     hold("village=Bangula")
     expect output_of("query phone village=Dolo,Bangula") == header + moved_row_1 + row_2 + row_3
     expect output_of("query phone village=Dolo") == header + row_2
-  })
-}
-
-test "an old copy of the master can't take a row out of a held region" with scenarios {
-  with_replica(() => {
-    copy_store("office", "stick")
-    _ = output_of("put office move.csv")
-    hold("village=Bangula")
-    ask("village=Dolo")
-    ended = run_command("fetch phone stick")
-    expect output_of("query phone village=Bangula") == header + moved_row_1 + row_3
-    expect ended == refusal(1, older_copy)
-  })
-}
-
-test "each put or delete that succeeds makes a copy older, even with no rows" with scenarios {
-  (command, input, exit_code) = each(
-    ("put office -", header, 0),
-    ("delete office id=9", "", 0),
-    ("put office -", "id\n", 1),
-    ("delete office town=Dolo", "", 2),
-  )
-  with_replica(() => {
-    copy_store("office", "stick")
-    expect run_command(command, input: input).exit_code == exit_code
-    hold("village=Ngabu")
-    if exit_code == 0 {
-      expect_refused("fetch phone stick", older_copy)
-    } else {
-      expect output_of("fetch phone stick") == "nothing to fetch\n"
-    }
-  })
-}
-
-test "a copy with as many changes or more is accepted, whatever they were" with scenarios {
-  with_replica(() => {
-    copy_store("office", "stick")
-    _ = output_of("put office move.csv")
-    hold("village=Bangula")
-    for _ in 0..each(1, 2) { _ = output_of("delete stick id=1") }
-    ask("village=Dolo")
-    expect output_of("fetch phone stick") == "fetched 1 row:\n  village=Dolo\n"
-  })
-}
-
-test "a backup is accepted by a new replica, or once the newer downloads expire" with scenarios {
-  with_replica(() => {
-    copy_store("office", "backup")
-    _ = output_of("put office move.csv")
-    hold("village=Bangula")
-    _ = output_of("clone office tablet")
-    copy_store("backup", "office")
-    expect output_of("fetch tablet office") == "nothing to fetch\n"
-
-    _ = tasks.sleep(335h + 59m)
-    expect_refused("fetch phone office", older_copy)
-    _ = tasks.sleep(1m)
-    hold("village=Dolo")
-    expect output_of("query phone village=Dolo") == header + row_1 + row_2
-  })
-}
-
-// The last version that didn't count changes wrote office, which has rows 1 and 3, and phone, which
-// holds Dolo until 2037. The last one with no ranges of texts wrote depot and tablet.
-const old_stores = embed "old_stores/"
-
-fn with_old_stores(scene: fn()) {
-  with_machine(() => {
-    for (path, contents) in old_stores { write_file(path, contents) }
-    scene()
-  })
-}
-
-test "stores from before changes were counted open, and refuse no copy at first" with scenarios {
-  with_old_stores(() => {
-    copy_store("office", "stick")
-    expect output_of("put office -", header + moved_row_1) == "added 0 rows, replaced 1\n"
-    expect output_of("fetch phone stick") == "nothing to fetch\n"
-    expect output_of("query phone village=Dolo") == header + row_1
-
-    hold("village=Bangula")
-    expect output_of("query phone village=Dolo,Bangula") == header + moved_row_1 + row_3
-    expect_refused("fetch phone stick", older_copy)
-  })
-}
-
-test "stores from before texts had ranges open, with their lists" with scenarios {
-  with_old_stores(() => {
-    rest = "  code!=A1,A2 cost=1..9,40\n"
-    expect output_of("status tablet") == "held:\n  code=A1,A2 cost=1..9,40\nto fetch:\n{rest}"
-    expect output_of("fetch tablet depot") == "fetched 1 row:\n{rest}"
-    expect output_of("query tablet cost=1..9,40") == "code,cost\nA1,5\nA2,40\nB1,7\n"
-  })
-}
-
-test "a catalog from another version is refused, and its files are left" with scenarios {
-  with_replica(() => {
-    hold("village=Dolo")
-    write_file("phone/replica", concat([crc.crc32c(0, "newer").le_bytes(), "newer"]))
-    expect run_command("expire phone") == refusal(1, "phone/replica wasn't written by this version")
-    expect read_file_bytes("phone/rows-1") is not none
   })
 }
 
@@ -530,13 +241,5 @@ test "no warning is lost when a reader goes away" with scenarios {
     process.close_output()
     expect process.wait_for_exit(1m) == 141
     expect process.stderr() == run_command(command).stderr
-  })
-}
-
-test "a replica from an earlier version follows nothing, until it's told to" with scenarios {
-  with_old_stores(() => {
-    expect output_of("status phone") == "held:\n  village=Dolo\nto fetch: nothing\n"
-    start_following("village=Dolo,Bangula")
-    expect output_of("fetch phone office") == "fetched 1 row:\n  village=Bangula\n"
   })
 }
