@@ -1,6 +1,6 @@
 #!/bin/sh
 # Fetches long lists of numbers from many pieces. It starts in an empty folder.
 set -eu
-. "$(dirname "$0")/lists.sh"
+. "$(dirname "$0")/helpers/many_requests.sh"
 
 try_long_lists number

@@ -1,15 +1,7 @@
 #!/bin/sh
 # Runs the built program, $PROGRAM, on real files. It starts in an empty folder.
 set -eu
-
-# Runs a query, saves what it prints in the files out and err, and checks its exit code.
-query() {
-  expected_code=$1
-  shift
-  code=0
-  "$PROGRAM" query "$@" > out 2> err || code=$?
-  [ "$code" = "$expected_code" ] || { echo "query $*: exit code $code: $(cat err)"; exit 1; }
-}
+. "$(dirname "$0")/helpers/expect_exit.sh"
 
 "$PROGRAM" create office id:number village:text date:date
 cat > repairs.csv <<END
@@ -25,22 +17,22 @@ END
 
 # A piece that's printed can be pasted into a shell.
 "$PROGRAM" clone office phone
-query 3 phone "village=Nchalo\\, T/A Ng'abu"
+expect_exit 3 query phone "village=Nchalo\\, T/A Ng'abu"
 "$PROGRAM" fetch phone office
-eval "query 0 phone $(tail -n 1 err)"
+eval "expect_exit 0 query phone $(tail -n 1 err)"
 sed 2d repairs.csv | diff - out
 
 # What's held is answered with no master in reach.
-query 3 phone
+expect_exit 3 query phone
 "$PROGRAM" fetch phone office
 mv office away
-query 0 phone
+expect_exit 0 query phone
 diff repairs.csv out
 
 # Downloads expire by the real clock.
 "$PROGRAM" clone away brief --keep 1s
-query 3 brief
+expect_exit 3 query brief
 "$PROGRAM" fetch brief away
 sleep 1.1
-query 3 brief
+expect_exit 3 query brief
 head -n 1 repairs.csv | diff - out

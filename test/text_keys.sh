@@ -1,7 +1,7 @@
 #!/bin/sh
 # Makes many queries around partial fetches with a text key. It starts in an empty folder.
 set -eu
-. "$(dirname "$0")/lists.sh"
+. "$(dirname "$0")/helpers/many_requests.sh"
 
 new_master text
 
@@ -10,7 +10,7 @@ new_replica
 quickly query phone
 quickly fetch phone office --max-rows 20000
 quickly cancel phone
-ask 50 17
+ask_without_key 50 17
 quickly status phone
 quickly fetch phone office --max-rows 20000
 quickly query phone
@@ -19,7 +19,7 @@ finish
 
 # A partial fetch of many requests.
 new_replica
-ask 100 8
+ask_without_key 100 8
 quickly fetch phone office --max-rows 40000
 quickly query phone date=2020-01-01..
 quickly query phone

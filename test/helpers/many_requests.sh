@@ -1,12 +1,13 @@
 # For the scripts that mix hundreds of ordinary requests with fetches that pick out tens of
 # thousands of a table's 100,000 rows.
+. "$(dirname "$0")/helpers/expect_exit.sh"
 
-# Runs a command on the replica, whose answer may be incomplete, and checks that the catalog stays
-# small. It's processor time that's limited, since the machine may be busy.
+cpu_seconds=10
+
+# Runs a command on the replica, whose answer may be incomplete, and checks that it's quick and that
+# the catalog stays small.
 quickly() {
-  code=0
-  (ulimit -t 10; exec "$PROGRAM" "$@" > out 2> err) || code=$?
-  [ "$code" = 0 ] || [ "$code" = 3 ] || { echo "$1: exit code $code"; exit 1; }
+  expect_exit 0,3 "$@"
   size=$(wc -c < phone/replica)
   [ "$size" -lt 5000000 ] || { echo "$1: the catalog has $size bytes"; exit 1; }
 }
@@ -25,7 +26,7 @@ new_replica() {
 }
 
 # Makes twice $1 requests, none of which names the key.
-ask() {
+ask_without_key() {
   for n in $(seq "$1"); do
     y=$((2017 + n % 8)) c=$((n * $2))
     quickly query phone "village=V$n" "date=$y-0$((1 + n % 9))-01..$((y + 1))-12-31"
@@ -45,7 +46,7 @@ finish() {
 try_long_lists() {
   new_master "$1"
   new_replica
-  ask 100 8
+  ask_without_key 100 8
   quickly fetch phone office "id=$(seq -s, 1 10 100000)"
   quickly fetch phone office "id=$(seq -s, 4 10 100000)"
   quickly query phone village=V1
@@ -56,7 +57,7 @@ try_long_lists() {
   eval "quickly plan phone $piece"
   printf 'local: nothing\nremaining:\n%s\n' "$piece" | cmp - out
 
-  ask 3 17
+  ask_without_key 3 17
   quickly fetch phone office --max-rows 5000
   quickly cancel phone "id=$(seq -s, 7 10 100000)"
   quickly follow phone "id=$(seq -s, 1 15 100000)" pump=P1
