@@ -26,12 +26,12 @@ test "a pinwheel combines, though no two of its pieces are neighbors" {
   expect reslice(pinwheel, 0, edit small_budget) is none
 }
 
-test "long lists of text keys use up the budget before they're copied" {
-  (key_count, fits) = each((3, true), (200, false))
+test "each item of a long list counts against the budget for reslicing" {
+  (item_count, fits) = each((3, true), (200, false))
   pieces = List.filled_by(10, day => {
-    keys = Set.of(List.filled_by(key_count, i => "{day}-{i}"))
+    items = Set.of(List.filled_by(item_count, i => "{day}-{i}"))
     Region {
-      columns: [values.all_texts().minus(values.only(keys)), :numbers(ranges.between(day, day))],
+      columns: [values.all_texts().minus(values.only(items)), :numbers(ranges.between(day, day))],
     }
   })
 

@@ -29,9 +29,12 @@ pub fn divide(regions: [Region], held: [Region]) -> Plan {
   }
 
   short = shorthand.shorten(regions, held)
-  parts = split(short.first, short.second)
+  parts = split(short.regions, short.others)
   if parts.remaining.is_empty() { return Plan { local: regions, remaining: [] } }
-  Plan { local: finish(short, parts.local), remaining: finish(short, parts.remaining) }
+  Plan {
+    local: combine_and_expand(short, parts.local),
+    remaining: combine_and_expand(short, parts.remaining),
+  }
 }
 
 // Returns what's left of the regions outside all the holes.
@@ -41,7 +44,7 @@ pub fn subtract(regions: [Region], holes: [Region]) -> List<Region> {
   }
 
   short = shorthand.shorten(regions, holes)
-  finish(short, split(short.first, short.second).remaining)
+  combine_and_expand(short, split(short.regions, short.others).remaining)
 }
 
 // Where a new region overlaps old ones, it's the old ones that are cut. So a wide request swallows
@@ -53,7 +56,7 @@ pub fn union(regions: [Region], more: [Region]) -> List<Region> {
 
   if more.is_empty() { return copy regions }
   short = shorthand.shorten(regions, more)
-  finish(short, overlay(short.first, without_overlaps(short.second)))
+  combine_and_expand(short, overlay(short.regions, without_overlaps(short.others)))
 }
 
 // Returns the same rows in fewer regions, if it can.
@@ -61,7 +64,7 @@ pub fn combine(regions: [Region]) -> List<Region> {
   claim every row: Row { times_in(result, row) == times_in(regions, row) }
 
   short = shorthand.shorten(regions)
-  finish(short, short.first)
+  combine_and_expand(short, short.regions)
 }
 
 // Returns the smallest region that includes all of these.
@@ -71,11 +74,12 @@ pub fn around(regions: [Region]) -> Region {
   claim every row: Row { result.has(row) or times_in(regions, row) == 0 }
 
   short = shorthand.shorten(regions)
-  [bounds] = short.shorthand.expand([region.around(short.first)]) else panic("it was given one")
+  [bounds] = short.shorthand.expand([region.around(short.regions)]) else panic("it was given one")
   bounds
 }
 
-fn finish(short: Shortened, take pieces: List<Region>) -> List<Region> {
+// The pieces are in shorthand, where it's quickest to combine them.
+fn combine_and_expand(short: Shortened, take pieces: List<Region>) -> List<Region> {
   claim every row: Row {
     times_in(result, row) == times_in(old pieces, short.shorthand.coded(row))
   }
@@ -111,15 +115,15 @@ pub fn clip(regions: [Region], window: Region) -> List<Region> {
 
   short = shorthand.shorten(regions, [window])
   var inside = List<Region>()
-  [short_window] = short.second else panic("it was given one")
+  [short_window] = short.others else panic("it was given one")
   prove every row: Row {
     short_window.has(short.shorthand.coded(row)) == window.has(row)
   }
 
-  for at, piece in short.first {
+  for at, piece in short.regions {
     invariant every row: Row {
       times_in(inside, row)
-        == if short_window.has(row) { times_in(short.first[..at], row) } else { 0 }
+        == if short_window.has(row) { times_in(short.regions[..at], row) } else { 0 }
     }
 
     if piece.cut(short_window).inside is some(shared) { inside.push(shared) }

@@ -6,8 +6,8 @@ import ./ranges { Ranges }
 import ./region { Region, Row, times_in }
 import ./values { Distinct, Value, Values }
 
-// Two lists of regions, in the same shorthand.
-pub data Shortened { first: List<Region>, second: List<Region>, shorthand: Shorthand }
+// Some regions, and any others that they're to be compared with, in the same shorthand.
+pub data Shortened { regions: List<Region>, others: List<Region>, shorthand: Shorthand }
 
 pub type Shorthand { books: List<Codebook> }
 
@@ -32,26 +32,26 @@ spec fn coded_in(sorted: ColumnClasses, column: Int, row: Row) -> Row {
   row.with_item_at(column, sorted.class_of(value))
 }
 
-pub fn shorten(first: [Region], second: [Region] = []) -> Shortened {
+pub fn shorten(regions: [Region], others: [Region] = []) -> Shortened {
   claim every row: Row {
-    times_in(result.first, result.shorthand.coded(row)) == times_in(first, row)
-      and times_in(result.second, result.shorthand.coded(row)) == times_in(second, row)
+    times_in(result.regions, result.shorthand.coded(row)) == times_in(regions, row)
+      and times_in(result.others, result.shorthand.coded(row)) == times_in(others, row)
   }
 
-  var short = Shortened { first, second, shorthand: Shorthand { books: [] } }
-  all = first + second
+  var short = Shortened { regions, others, shorthand: Shorthand { books: [] } }
+  all = regions + others
   for column in 0..(all.first()?.columns.size else 0) {
     invariant every row: Row {
-      times_in(short.first, short.shorthand.coded(row)) == times_in(first, row)
-        and times_in(short.second, short.shorthand.coded(row)) == times_in(second, row)
+      times_in(short.regions, short.shorthand.coded(row)) == times_in(regions, row)
+        and times_in(short.others, short.shorthand.coded(row)) == times_in(others, row)
     }
 
     if not all.any(piece => piece.columns[column].is_long()) { continue }
     var book = Codebook(all, column)
-    short_first = book.shorten(short.first) else continue
-    short_second = book.shorten(short.second) else continue
-    short.first = short_first
-    short.second = short_second
+    coded_regions = book.encode_column(short.regions) else continue
+    coded_others = book.encode_column(short.others) else continue
+    short.regions = coded_regions
+    short.others = coded_others
     short.shorthand.books.push(book)
   }
 
@@ -68,7 +68,7 @@ pub fn Shorthand.expand(self, take regions: List<Region>) -> List<Region> {
     }
 
     var book = copy @books[at]
-    expanded = book.expand(expanded)
+    expanded = book.decode_column(expanded)
   }
 
   expanded
@@ -89,7 +89,7 @@ spec fn ColumnClasses.is_code_for(self, code: Values, set: Values) -> Bool {
   every value: Value { set.has(value) == code.has(@class_of(value)) }
 }
 
-fn ColumnClasses.code_for(self, set: Values) -> Values {
+fn ColumnClasses.work_out_code(self, set: Values) -> Values {
   match (self, set) {
     (:texts(sorted), :texts(texts)) => :numbers(sorted.classes_in(texts))
     (:numbers(sorted), :numbers(numbers)) => :numbers(sorted.classes_in(numbers))
@@ -97,7 +97,7 @@ fn ColumnClasses.code_for(self, set: Values) -> Values {
   }
 }
 
-fn ColumnClasses.set_for(self, code: Values) -> Values {
+fn ColumnClasses.work_out_set(self, code: Values) -> Values {
   claim @is_code_for(code, result)
 
   match (self, code) {
@@ -109,7 +109,8 @@ fn ColumnClasses.set_for(self, code: Values) -> Values {
 
 data Entry { set: Values, code: Values }
 
-// Each entry is under the hashes of both its set and its code.
+// The codes of one column. It remembers each that it has worked out, under the hashes of both the
+// set and the code.
 type Codebook { column: Size, classes: ColumnClasses, entries: Map<u64, Entry> = Map() }
   claim every _, entry in @entries { @classes.is_code_for(entry.code, entry.set) }
   claim every method { @column == old @column and identical(@classes, old @classes) }
@@ -141,7 +142,7 @@ fn Codebook.remember(edit self, entry: Entry) {
 }
 
 // Returns none if a code doesn't give its set back, which takes two classes with the same tags.
-fn Codebook.shorten(edit self, regions: [Region]) -> List<Region>? {
+fn Codebook.encode_column(edit self, regions: [Region]) -> List<Region>? {
   claim if result is some(short) {
     every row: Row {
       times_in(short, coded_in(@classes, @column, row)) == times_in(regions, row)
@@ -160,13 +161,13 @@ fn Codebook.code_for(edit self, set: Values) -> Values? {
   claim if result is some(code) { @classes.is_code_for(code, set) }
 
   if @entries.get(set.hash()) is some(entry) and entry.set == set { return entry.code }
-  code = @classes.code_for(set)
-  if @classes.set_for(code) != set { return none }
+  code = @classes.work_out_code(set)
+  if @classes.work_out_set(code) != set { return none }
   @remember(Entry { set, code })
   code
 }
 
-fn Codebook.expand(edit self, regions: [Region]) -> List<Region> {
+fn Codebook.decode_column(edit self, regions: [Region]) -> List<Region> {
   claim every row: Row {
     times_in(result, row) == times_in(regions, coded_in(@classes, @column, row))
   }
@@ -184,7 +185,7 @@ fn Codebook.set_for(edit self, code: Values) -> Values {
   claim @classes.is_code_for(code, result)
 
   if @entries.get(code.hash()) is some(entry) and entry.code == code { return entry.set }
-  set = @classes.set_for(code)
+  set = @classes.work_out_set(code)
   @remember(Entry { set, code })
   set
 }
