@@ -58,7 +58,7 @@ fn parse_items(column: Column, items: [Item]) -> Values {
     }
     (_, [item]) => {
       span = parse_span(column, item)
-      :numbers(ranges.between(span.low, span.high))
+      :numbers(ranges.numbers_between(span.low, span.high))
     }
     else => fail Mistake { message: "{column.name}: \\.. only goes between two texts" }
   }
@@ -225,7 +225,7 @@ fn escape(text: Str) -> Text {
 fn number_lists(kind: Kind, numbers: Ranges<Int>) -> Lists {
   included = write_spans(kind, numbers)
   if not Values.numbers(numbers).is_long() { return Lists { included } }
-  everything = ranges.between(kind.limits().low, kind.limits().high)
+  everything = ranges.numbers_between(kind.limits().low, kind.limits().high)
   excluded = write_spans(kind, everything.intersection(numbers.complement()))
   if excluded.sum(item => item.size) < included.sum(item => item.size) {
     Lists { excluded }
@@ -235,7 +235,7 @@ fn number_lists(kind: Kind, numbers: Ranges<Int>) -> Lists {
 }
 
 fn write_spans(kind: Kind, numbers: Ranges<Int>) -> List<Text> {
-  ranges.spans(numbers).map(span => write_span(kind, span))
+  ranges.number_spans(numbers).map(span => write_span(kind, span))
 }
 
 fn write_span(kind: Kind, span: Span) -> Text {

@@ -75,10 +75,10 @@ test "a region reads back as it was written" (
   days: (time.DayNumber, time.DayNumber),
 ) {
   var ids = Kind.number.all_values()
-  for (low, high) in holes { ids = ids.minus(:numbers(ranges.between(low, high))) }
+  for (low, high) in holes { ids = ids.minus(:numbers(ranges.numbers_between(low, high))) }
   listed = values.only(Set.of(villages))
   names = if is_all_but { values.all_texts().minus(listed) } else { listed }
-  piece = Region { columns: [ids, names, :numbers(ranges.between(days.0, days.1))] }
+  piece = Region { columns: [ids, names, :numbers(ranges.numbers_between(days.0, days.1))] }
   if piece.is_empty() or piece == repairs().whole_table() { return }
   expect read(line_for(repairs(), piece)) == piece
 }

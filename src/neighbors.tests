@@ -31,7 +31,10 @@ test "each item of a long list counts against the budget for reslicing" {
   pieces = List.filled_by(10, day => {
     items = Set.of(List.filled_by(item_count, i => "{day}-{i}"))
     Region {
-      columns: [values.all_texts().minus(values.only(items)), :numbers(ranges.between(day, day))],
+      columns: [
+        values.all_texts().minus(values.only(items)),
+        :numbers(ranges.numbers_between(day, day)),
+      ],
     }
   })
 

@@ -137,7 +137,7 @@ fn narrow(regions: [Region], rows: [Row]) -> List<Region> {
 
   last = last_key(rows)
   reached: Values = match last {
-    :number(n) => :numbers(ranges.between(Int.min_value(), n))
+    :number(n) => :numbers(ranges.numbers_between(Int.min_value(), n))
     :text(text) => :texts(ranges.texts_between("", text))
   }
 

@@ -11,21 +11,21 @@ table Point | n: Int {
 }
 
 fn without(holes: [(Point, Point)]) -> Ranges<Int> {
-  var left = between(Int.min_value(), Int.max_value())
+  var left = numbers_between(Int.min_value(), Int.max_value())
   for (low, high) in holes {
-    left = left.intersection(between(low.n, high.n).complement())
+    left = left.intersection(numbers_between(low.n, high.n).complement())
   }
 
   left
 }
 
-expect between(3, 2).is_empty()
+expect numbers_between(3, 2).is_empty()
 
-expect spans(between(1, 9).intersection(between(4, 5).complement()))
+expect number_spans(numbers_between(1, 9).intersection(numbers_between(4, 5).complement()))
   == [Span { low: 1, high: 3 }, Span { low: 6, high: 9 }]
 
 test "the spans have the set's members, in order, and never touch" (holes: List<(Point, Point)>) {
-  found = spans(without(holes))
+  found = number_spans(without(holes))
   for point in Point.all {
     is_left = not holes.any(((low, high)) => low.n <= point.n <= high.n)
     expect found.any(span => span.low <= point.n <= span.high) == is_left
@@ -37,7 +37,7 @@ test "the spans have the set's members, in order, and never touch" (holes: List<
 
 test "a set is written in only one way" (holes: List<(Point, Point)>) {
   expect without(holes) == without(holes.reversed())
-  expect without(holes).is_empty() == spans(without(holes)).is_empty()
+  expect without(holes).is_empty() == number_spans(without(holes)).is_empty()
 }
 
 test "sets overlap if their intersection has something" (

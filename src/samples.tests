@@ -20,7 +20,7 @@ pub fn Sketch.region(self) -> Region {
 }
 
 fn between(ends: (Small, Small)) -> Values {
-  :numbers(ranges.between(min(ends.0, ends.1), max(ends.0, ends.1)))
+  :numbers(ranges.numbers_between(min(ends.0, ends.1), max(ends.0, ends.1)))
 }
 
 pub fn block(villages: [Village], days: (Small, Small), costs: (Small, Small) = (0, 3)) -> Region {

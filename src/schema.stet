@@ -66,7 +66,7 @@ pub fn Schema.whole_table(self) -> Region {
 
 pub fn Kind.all_values(self) -> Values {
   if self is :text { return values.all_texts() }
-  :numbers(ranges.between(@limits().low, @limits().high))
+  :numbers(ranges.numbers_between(@limits().low, @limits().high))
 }
 
 pub fn Kind.limits(self) -> Span {

@@ -414,5 +414,5 @@ fn number_bounds(rows: [Row], column: Int) -> Values {
     (low, high) = (min(low, n), max(high, n))
   }
 
-  :numbers(ranges.between(low, high))
+  :numbers(ranges.numbers_between(low, high))
 }
