@@ -5,8 +5,9 @@ import ./region { Region, Row, times_in }
 import ./segments { Files, Segment, are_in_bounds, times_stored }
 import ./values { Value, Values }
 
-// The segments have every row that the master had in these regions, apart from any that a later
-// download found elsewhere. If there are none, the regions are known to be empty.
+// What's still held of one fetch or sync. Its regions shrink when a sync renews a part, or a bad
+// file loses one. Its segments have every row that the master had in those regions, apart from any
+// that a later download found elsewhere. With no segments, the regions are known to be empty.
 pub data Download {
   regions: List<Region>,
   fetched_at: Moment,
@@ -14,8 +15,8 @@ pub data Download {
   segments: List<Segment>,
   master_change_count: Int = 0,  // One that was saved without this refuses no copy of the master.
 
-  // The bounds of each file that it has lost, which are no longer in its regions. Its other files
-  // may have rows there too, and those aren't held.
+  // The bounds of each bad file that it has given up, which are no longer in its regions. Its other
+  // files may have rows there too, and those aren't held.
   lost_bounds: List<Region> = [],
 }
 
@@ -175,7 +176,7 @@ pub spec fn Download.is_rest_of(self, older: Download, renewed: [Region]) -> Boo
   }
 }
 
-spec fn Download.is_dated_as(self, other: Download) -> Bool {
+pub spec fn Download.is_dated_as(self, other: Download) -> Bool {
   @fetched_at == other.fetched_at
     and @expires_at == other.expires_at
     and @master_change_count == other.master_change_count
@@ -322,13 +323,6 @@ pub fn Coverage.record(edit self, download: Download) {
   @downloads.push(download)
 }
 
-// Whether losing these files costs a download this row. With no other file, it goes whole.
-pub spec fn Download.loses(self, bad: [Segment], row: Row) -> Bool {
-  any segment in @segments {
-    bad.has(segment) and (segment.bounds.has(row) or every other in @segments { bad.has(other) })
-  }
-}
-
 // Whether it has the whole one's dates, some of its files and regions, and all its rows in those.
 pub spec fn Download.is_part_of(self, whole: Download) -> Bool {
   @is_dated_as(whole)
@@ -347,112 +341,6 @@ pub spec fn Download.is_part_of(self, whole: Download) -> Bool {
 pub spec fn Coverage.is_part_of(self, before: Coverage) -> Bool {
   every part in @downloads {
     any whole in before.downloads { part.is_part_of(whole) }
-  }
-}
-
-// Returns what's left of it without these files, and the regions that they cost.
-fn Download.without_files(self, bad: [Segment]) -> (Download, List<Region>) {
-  require @segments.any(segment => bad.has(segment))
-
-  claim result.0.is_part_of(self)
-  claim every segment: Segment {
-    result.0.segments.has(segment) == (@segments.has(segment) and not bad.has(segment))
-  }
-
-  claim every row: Row {
-    times_in(result.0.regions, row) == if @loses(bad, row) { 0 } else { times_in(@regions, row) }
-  }
-
-  claim every row: Row {
-    (times_in(result.1, row) > 0) == (times_in(@regions, row) > 0 and @loses(bad, row))
-  }
-
-  sound = @segments.filter(segment => not bad.has(segment))
-  if sound.is_empty() {
-    return (Download { ..self, regions: [], segments: [] }, @regions)
-  }
-
-  bounds = @segments.filter(segment => bad.has(segment)).map(segment => copy segment.bounds)
-  parts = planner.divide(@regions, bounds)
-  prove every files: Files {
-    every row: Row {
-      if are_in_bounds(@segments, files) and times_in(bounds, row) == 0 {
-        times_stored(sound, files, row) == times_stored(@segments, files, row)
-      }
-    }
-  } by {
-    keeps_rows_outside(@segments, bad, files, row)
-  }
-
-  rest = Download {
-    ..self,
-    regions: parts.remaining,
-    segments: sound,
-    lost_bounds: @lost_bounds + bounds,
-  }
-
-  (rest, parts.local)
-}
-
-proof fn keeps_rows_outside(stored: [Segment], bad: [Segment], files: Files, row: Row) {
-  claim if are_in_bounds(stored, files)
-      and every segment in stored { not (bad.has(segment) and segment.bounds.has(row)) } {
-    times_stored(stored.filter(segment => not bad.has(segment)), files, row)
-      == times_stored(stored, files, row)
-  }
-
-  if stored.size > 0 {
-    keeps_rows_outside(stored[..stored.size - 1], bad, files, row)
-  }
-}
-
-// Whether it has just the whole one's files, or lacks only bad ones.
-spec fn Download.has_files_of(self, whole: Download, bad: [Segment]) -> Bool {
-  (every segment in @segments { whole.segments.has(segment) })
-    and every segment in whole.segments { @segments.has(segment) or bad.has(segment) }
-}
-
-// Whether each download still has all that these files don't cost it.
-pub spec fn Coverage.has_all_but(self, before: Coverage, bad: [Segment]) -> Bool {
-  every whole in before.downloads {
-    every row: Row {
-      times_in(whole.regions, row) == 0 or whole.loses(bad, row) or any kept in @downloads {
-        kept.is_dated_as(whole)
-          and times_in(kept.regions, row) > 0
-          and kept.has_files_of(whole, bad)
-      }
-    }
-  }
-}
-
-// Losing some files and then others costs no more than losing them all at once.
-pub proof fn losses_add_up(
-  before: Coverage,
-  first: [Segment],
-  between: Coverage,
-  second: [Segment],
-  after: Coverage,
-) {
-  require between.has_all_but(before, first), after.has_all_but(between, second)
-  require between.is_part_of(before), after.is_part_of(between)
-
-  claim after.is_part_of(before)
-  claim every whole in before.downloads {
-    every row: Row {
-      times_in(whole.regions, row) == 0
-        or whole.loses(first + second, row)
-        or after.still_has(whole, row)
-    }
-  }
-
-  prove every whole in before.downloads {
-    every kept in between.downloads {
-      every row: Row {
-        if kept.has_files_of(whole, first) and kept.loses(second, row) {
-          whole.loses(first + second, row)
-        }
-      }
-    }
   }
 }
 
@@ -478,47 +366,8 @@ pub spec fn Coverage.has_at_most(self, copies: Int, files: Files, row: Row, now:
   }
 }
 
-pub data Loss { files: List<LostFile> = [], regions: List<Region> = [] }
-pub data LostFile { name: Text, costs_whole_download: Bool }
-
-// Gives up what these bad files cost the unexpired downloads, and queues it again.
-pub fn Coverage.lose(edit self, bad: [Segment], now: Moment) -> Loss {
-  // What's kept has its own dates, and all of its rows.
-  claim @is_part_of(old self)
-  claim every download in old @downloads {
-    @has(download) or any segment in download.segments { bad.has(segment) }
-  }
-
-  claim @has_all_but(old self, bad)
-  claim every row: Row {
-    (times_in(result.regions, row) > 0) == any download in old @downloads {
-      download.is_fresh(now) and times_in(download.regions, row) > 0 and download.loses(bad, row)
-    }
-  }
-
-  claim every row: Row {
-    @has_queued(row) == ((old self).has_queued(row) or times_in(result.regions, row) > 0)
-  }
-
-  claim identical(@followed, old @followed)
-
-  var loss = Loss {}
-  for download in take replace(edit @downloads, []) {
-    own = download.segments.filter(segment => bad.has(segment))
-    if own.is_empty() or not download.is_fresh(now) {
-      @downloads.push(download)
-      continue
-    }
-
-    (rest, lost) = download.without_files(bad)
-    costs_whole_download = rest.regions.is_empty()
-    loss.files.append(own.map(segment => LostFile { name: segment.name(), costs_whole_download }))
-    loss.regions.append(lost)
-    if not costs_whole_download { @downloads.push(rest) }
-  }
-
-  @enqueue(loss.regions)
-  loss
+pub fn Coverage.replace_downloads(edit self, take downloads: List<Download>) {
+  @downloads = downloads
 }
 
 pub fn Coverage.replace_segments(edit self, download_at: Int, take segments: List<Segment>) {

@@ -1,4 +1,4 @@
-// Reads the rows that downloads hold, which leaves out any within the bounds of a lost file.
+// Reads the rows that downloads hold, which leaves out any in a lost part.
 import ./coverage { Download, times_fresh }
 import ./region { Region, Row }
 import ./segments { Files, Segment, folder_has }

@@ -3,6 +3,7 @@
 import cli
 import io
 import system
+import ./bad_files
 import ./catalog
 import ./conditions
 import ./coverage
@@ -17,6 +18,9 @@ import ./segments { RowLimit }
 
 // The only way for a region to become held is a fetch, which has its own claim about that.
 claim never uses coverage.Coverage.record except [replica.Replica.fetch]
+
+// What the check of the files puts in a download's place is proved to be part of it.
+claim never uses coverage.Coverage.replace_downloads except [bad_files.check]
 
 // A wrong clock in the field loses nothing, since no other command deletes by it.
 claim never uses coverage.Coverage.expire except [replica.Replica.fetch, replica.Replica.expire]

@@ -2,9 +2,13 @@
 import bytes { Bytes }
 import io
 import uuid
+import ./bad_files {
+  Checked, has_bad_file, has_damaged_file, is_in_lost_part, is_in_unreadable_download,
+  keeps_sound_part, loses_only_bad_parts,
+}
 import ./catalog
 import ./changes { Changes }
-import ./coverage { Coverage, Download, Loss, times_fresh }
+import ./coverage { Coverage, Download, times_fresh }
 import ./held_rows
 import ./master { Master }
 import ./planner { Plan }
@@ -12,8 +16,8 @@ import ./portion { MaxRows }
 import ./region { Region, Row, times_in }
 import ./schema { Schema, key_column }
 import ./segments {
-  Fault, Files, RowLimit, Segment, are_in_bounds, are_numbered_below, folder_has,
-  has_saved_only_below, times_stored,
+  Files, RowLimit, Segment, are_in_bounds, are_numbered_below, folder_has, has_saved_only_below,
+  times_stored,
 }
 import ./transfer { copy_first_rows, copy_rows, has_key, times_offered }
 import ./values { Value }
@@ -129,158 +133,20 @@ pub fn Replica.plan(edit self, request: Region) -> Plan {
   @usable_for(request).plan(request, @now)
 }
 
-fn Replica.usable_for(edit self, request: Region) -> Coverage {
-  checked = @drop_damaged(request)
-  warn_of_unreadable(checked.unreadable, is_given_up: false)
-  take checked.usable
-}
-
-// In `usable`, what each bad file costs its download is queued instead of held.
-data Checked { usable: Coverage, unreadable: Loss }
-
-// Checks the files that this request would read, and gives up what the bad ones cost. That loss is
-// saved with the next commit, and until then each command finds it out again. But what's only
-// unreadable stays in the catalog, in case the disk recovers. It's the caller that warns of those
-// files, once it knows what becomes of them.
-fn Replica.drop_damaged(edit self, request: Region) -> Checked {
-  // Whatever the clock says, a download is only dropped for a fault in one of its own files.
-  claim every download in old @saved.coverage.downloads {
-    (@saved.coverage.has(download) or was_found(download, :damaged))
-      and (fails or result.usable.has(download) or was_faulty(download))
-  }
-
-  claim loses_only_bad_parts(@saved.coverage, old @saved.coverage)
-  claim if succeeds { loses_only_bad_parts(result.usable, old @saved.coverage) }
-  claim if succeeds { result.usable.is_part_of(old @saved.coverage) }
-  claim @saved.coverage.is_part_of(old @saved.coverage)
+fn Replica.check_files(edit self, request: Region) -> Checked {
   claim every files: Files {
     if (old @saved).is_sound(files) {
       @saved.is_sound(files) and (fails or is_sound(result.usable, @saved.next_segment, files))
     }
   }
 
-  claim follow_the_same(@saved.coverage, old @saved.coverage)
-  claim if succeeds { follow_the_same(result.usable, old @saved.coverage) }
-
-  // What's no longer held is queued.
-  claim every row: Row {
-    if succeeds
-        and ((old @saved.coverage).has_queued(row) or (old @saved.coverage).holds(row, @now)) {
-      result.usable.has_queued(row) or result.usable.holds(row, @now)
-    }
-  }
-
-  claim every row: Row {
-    if (old @saved.coverage).has_queued(row) {
-      @saved.coverage.has_queued(row) and (fails or result.usable.has_queued(row))
-    }
-  }
-
-  // Only what was held is added to the queue.
-  claim every row: Row {
-    if succeeds and result.usable.has_queued(row) {
-      (old @saved.coverage).has_queued(row) or (old @saved.coverage).holds(row, @now)
-    }
-  }
-
-  claim every row: Row {
-    if succeeds and @saved.coverage.has_queued(row) { result.usable.has_queued(row) }
-  }
-
-  claim every row: Row {
-    if succeeds and times_in(result.unreadable.regions, row) > 0 {
-      was_unreadable_at(old @saved.coverage, row)
-    }
-  }
-
-  faults = find_bad_files(@folder, @saved.coverage.fresh_segments(@now), request)
-  damaged = @saved.coverage.lose(faults.damaged, @now)
-  warn_of(damaged, "is missing or damaged", is_given_up: true)
-  var usable = copy @saved.coverage
-  unreadable = usable.lose(faults.unreadable, @now)
-  spec before = old @saved.coverage
-  proof coverage.losses_add_up(before, faults.damaged, @saved.coverage, faults.unreadable, usable)
-  spec bad = faults.damaged + faults.unreadable
-  prove every segment in bad { was_bad(segment) }
-  prove every download in before.downloads {
-    every row: Row { not download.loses(bad, row) or was_set_aside(download, row) }
-  }
-
-  Checked { usable, unreadable }
+  bad_files.check(@folder, edit @saved.coverage, request, @now)
 }
 
-fn warn_of_unreadable(loss: Loss, is_given_up: Bool) { warn_of(loss, "can't be read", is_given_up) }
-
-fn warn_of(loss: Loss, problem: LogLine, is_given_up: Bool) {
-  outcome: LogLine = if is_given_up { "is no longer held" } else { "isn't held for now" }
-  for file in loss.files {
-    cost: LogLine = if file.costs_whole_download { "its download" } else { "part of its download" }
-    Log.line("remainder: {file.name} {problem}, so {cost} {outcome}")
-  }
-}
-
-spec fn was_found_in(segment: Segment, fault: Fault) -> Bool {
-  any Segment.find_fault(checked, _) returned found { checked == segment and found == fault }
-}
-
-spec fn was_found(download: Download, fault: Fault) -> Bool {
-  any segment in download.segments { was_found_in(segment, fault) }
-}
-
-spec fn was_faulty(download: Download) -> Bool {
-  was_found(download, :damaged) or was_found(download, :unreadable)
-}
-
-spec fn was_bad(segment: Segment) -> Bool {
-  was_found_in(segment, :damaged) or was_found_in(segment, :unreadable)
-}
-
-// Whether the row is within the bounds of one of the download's bad files, or it has no other file.
-spec fn was_set_aside(download: Download, row: Row) -> Bool {
-  any segment in download.segments {
-    was_bad(segment)
-      and (segment.bounds.has(row) or every other in download.segments { was_bad(other) })
-  }
-}
-
-// Whether the download still has all its regions, with its own dates, but for what was set aside.
-spec fn keeps_sound_part(state: Coverage, download: Download) -> Bool {
-  every row: Row {
-    times_in(download.regions, row) == 0
-      or was_set_aside(download, row)
-      or state.still_has(download, row)
-  }
-}
-
-spec fn loses_only_bad_parts(after: Coverage, before: Coverage) -> Bool {
-  every download in before.downloads { keeps_sound_part(after, download) }
-}
-
-spec fn was_unreadable_at(state: Coverage, row: Row) -> Bool {
-  any download in state.downloads {
-    was_found(download, :unreadable) and times_in(download.regions, row) > 0
-  }
-}
-
-data Faults { damaged: List<Segment> = [], unreadable: List<Segment> = [] }
-
-fn find_bad_files(folder: Path, stored: [Segment], request: Region) -> Faults {
-  claim if succeeds {
-    (every segment in result.damaged { was_found_in(segment, :damaged) })
-      and every segment in result.unreadable { was_found_in(segment, :unreadable) }
-  }
-
-  var faults = Faults {}
-  for segment in stored {
-    if not segment.bounds.overlaps(request) { continue }
-    match segment.find_fault(folder) {
-      some(:damaged) => faults.damaged.push(segment)
-      some(:unreadable) => faults.unreadable.push(segment)
-      none => {}
-    }
-  }
-
-  faults
+fn Replica.usable_for(edit self, request: Region) -> Coverage {
+  checked = @check_files(request)
+  bad_files.warn_of_unreadable(checked.unreadable, is_given_up: false)
+  take checked.usable
 }
 
 // The rows of the local pieces, in the order of their keys, and the pieces that remain. The rows
@@ -288,9 +154,9 @@ fn find_bad_files(folder: Path, stored: [Segment], request: Region) -> Faults {
 pub data Answer { rows: List<Row>, remaining: List<Region>, queue_failure: io.Error? = none }
 
 pub fn Replica.query(edit self, request: Region) -> Answer {
-  // Whatever the clock says, it deletes no sound download.
+  // Whatever the clock says, a download only changes if it has a damaged file.
   claim every download in old @saved.coverage.downloads {
-    @saved.coverage.has(download) or was_found(download, :damaged)
+    @saved.coverage.has(download) or has_damaged_file(download)
   }
 
   claim loses_only_bad_parts(@saved.coverage, old @saved.coverage)
@@ -300,7 +166,7 @@ pub fn Replica.query(edit self, request: Region) -> Answer {
     fails or not download.is_fresh(@now) or every row: Row {
       times_in(download.regions, row) == 0
         or times_in(result.remaining, row) == 0
-        or was_set_aside(download, row)
+        or is_in_lost_part(download, row)
     }
   }
 
@@ -337,7 +203,7 @@ pub fn Replica.query(edit self, request: Region) -> Answer {
     }
   }
 
-  // Apart from lost downloads, it queues nothing but its remainder.
+  // Apart from lost parts, it queues nothing but its remainder.
   claim every row: Row {
     if succeeds and @saved.coverage.has_queued(row) and times_in(result.remaining, row) == 0 {
       last Replica.usable_for returned usable and usable.has_queued(row)
@@ -403,7 +269,7 @@ pub fn Replica.query(edit self, request: Region) -> Answer {
 pub fn Replica.cancel(edit self, unwanted: Region) -> List<Region> {
   claim if succeeds { @is_committed() and stays_sound(@folder, old @saved, @saved) }
   claim every download in old @saved.coverage.downloads {
-    @saved.coverage.has(download) or was_found(download, :damaged)
+    @saved.coverage.has(download) or has_damaged_file(download)
   }
 
   claim loses_only_bad_parts(@saved.coverage, old @saved.coverage)
@@ -417,7 +283,7 @@ pub fn Replica.cancel(edit self, unwanted: Region) -> List<Region> {
 
   claim every row: Row {
     if succeeds and unwanted.has(row) and times_in(result, row) > 0 {
-      was_unreadable_at(old @saved.coverage, row) or @saved.coverage.follows(row)
+      is_in_unreadable_download(old @saved.coverage, row) or @saved.coverage.follows(row)
     }
   }
 
@@ -425,13 +291,13 @@ pub fn Replica.cancel(edit self, unwanted: Region) -> List<Region> {
   claim follow_the_same(@saved.coverage, old @saved.coverage)
   claim every row: Row {
     if succeeds and @layout().whole_table().has(row) and @saved.coverage.follows(row) {
-      last Replica.drop_damaged returned seen
+      last Replica.check_files returned seen
         and (times_in(result, row) > 0) != seen.usable.holds(row, @now)
     }
   }
 
-  checked = @drop_damaged(@layout().whole_table())
-  warn_of_unreadable(checked.unreadable, is_given_up: false)
+  checked = @check_files(@layout().whole_table())
+  bad_files.warn_of_unreadable(checked.unreadable, is_given_up: false)
   var usable = take checked.usable
   usable.cancel(unwanted)
   if not checked.unreadable.regions.is_empty() { usable.enqueue(checked.unreadable.regions) }
@@ -614,7 +480,7 @@ pub fn Replica.fetch(
     every older in old @saved.coverage.downloads {
       not older.is_fresh(@now) or every row: Row {
         times_in(older.regions, row) == 0
-          or was_set_aside(older, row)
+          or is_in_lost_part(older, row)
           or times_in(download.regions, row) == 0
           or renews(mode, old @saved.coverage, part, row)
       }
@@ -627,7 +493,7 @@ pub fn Replica.fetch(
       or mode is :sync
       or @now >= older.expires_at
       or (trust_clock and not older.is_fresh(@now))
-      or was_faulty(older)
+      or has_bad_file(older)
       or any kept in @saved.coverage.downloads { kept.is_rewrite_of(older) }
   }
 
@@ -635,7 +501,7 @@ pub fn Replica.fetch(
   claim every older in old @saved.coverage.downloads {
     fails or not older.is_fresh(@now) or every row: Row {
       times_in(older.regions, row) == 0
-        or was_set_aside(older, row)
+        or is_in_lost_part(older, row)
         or renews(mode, old @saved.coverage, part, row)
         or @saved.coverage.still_has(older, row)
     }
@@ -686,10 +552,10 @@ pub fn Replica.fetch(
     Replica.expire_early never called or Coverage.record returned _
   }
 
-  // With nothing to fetch, it keeps one that's only unreadable.
+  // With nothing to fetch, it keeps the part of a file that's only unreadable.
   claim if succeeds and result is none {
     every older in old @saved.coverage.downloads {
-      not older.is_fresh(@now) or @saved.coverage.has(older) or was_found(older, :damaged)
+      not older.is_fresh(@now) or @saved.coverage.has(older) or has_damaged_file(older)
     }
   }
 
@@ -704,7 +570,7 @@ pub fn Replica.fetch(
   if @saved.coverage.is_newer_than(source.change_count(), @now) { fail Refusal.older_copy }
   @accept_clock()
   _ = @saved.coverage.expire(@now)
-  checked = @drop_damaged(@layout().whole_table())
+  checked = @check_files(@layout().whole_table())
 
   // The check leaves a sound catalog, which has lost only what its bad files cost.
   prove stays_sound(@folder, old @saved, @saved)
@@ -721,7 +587,7 @@ pub fn Replica.fetch(
 
   regions = planner.union(checked.usable.to_fetch(part, @now), renewed)
   if regions.is_empty() {
-    warn_of_unreadable(checked.unreadable, is_given_up: false)
+    bad_files.warn_of_unreadable(checked.unreadable, is_given_up: false)
     @commit()
     return none
   }
@@ -746,14 +612,14 @@ pub fn Replica.fetch(
 
     Fetched { download, counts, rows_left }
   } catch e {
-    warn_of_unreadable(checked.unreadable, is_given_up: false)
+    bad_files.warn_of_unreadable(checked.unreadable, is_given_up: false)
     catalog.abandon(@folder, first_new)
     fail e
   }
 
   // The older downloads have lost the renewed regions, and no others.
   prove every older in old @saved.coverage.downloads {
-    not older.is_fresh(@now) or was_faulty(older) or usable.has(older)
+    not older.is_fresh(@now) or has_bad_file(older) or usable.has(older)
   }
 
   prove every older in usable.downloads { has_rest_of(@saved.coverage.downloads, older, renewed) }
@@ -770,7 +636,7 @@ pub fn Replica.fetch(
   }
 
   // This comes before the commit, which may take effect even if it fails.
-  warn_of_unreadable(checked.unreadable, is_given_up: true)
+  bad_files.warn_of_unreadable(checked.unreadable, is_given_up: true)
   @saved.coverage.record(fetched.download)
 
   @commit() catch e {
