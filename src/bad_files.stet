@@ -1,7 +1,8 @@
 // What a replica does about bad files of rows. A file is *bad* if it's damaged, which includes
 // missing, or if it's unreadable. The part of its download within its bounds is then *lost*: it's
 // queued instead of held. A download whose files are all bad is lost whole.
-import ./coverage { Coverage, Download }
+import ./coverage { Coverage }
+import ./download { Download }
 import ./planner
 import ./region { Region, Row, times_in }
 import ./segments { Fault, Files, Segment, are_in_bounds, times_stored }

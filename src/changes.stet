@@ -1,5 +1,5 @@
 // What a sync changed in the rows that a replica holds.
-import ./coverage { Download }
+import ./download { Download }
 import ./held_rows
 import ./region { Row }
 import ./schema { key_column }

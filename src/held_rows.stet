@@ -1,5 +1,6 @@
 // Reads the rows that downloads hold, which leaves out any in a lost part.
-import ./coverage { Download, times_fresh }
+import ./coverage { times_fresh }
+import ./download { Download }
 import ./region { Region, Row }
 import ./segments { Files, Segment, folder_has }
 

@@ -8,7 +8,8 @@ import ./bad_files {
 }
 import ./catalog
 import ./changes { Changes }
-import ./coverage { Coverage, Download, times_fresh }
+import ./coverage { Coverage, times_fresh }
+import ./download { Download }
 import ./held_rows
 import ./master { Master }
 import ./planner { Plan }

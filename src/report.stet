@@ -2,7 +2,8 @@
 import time
 import ./changes { Changes }
 import ./conditions
-import ./coverage { Coverage, Download }
+import ./coverage { Coverage }
+import ./download { Download }
 import ./planner { Plan }
 import ./printout { Printout }
 import ./region { Region }
