@@ -86,6 +86,17 @@ pub fn abandon(folder: Path, first_new: Int) {
   sweep(folder, number => number >= first_new)
 }
 
+// The same for a change that may have got as far as its commit. A commit that fails may still have
+// replaced the catalog, so `load_next_segment` has to ask the disk. If it can't, the files stay.
+pub fn abandon_unless_committed<E>(
+  folder: Path,
+  first_new: Int,
+  load_next_segment: fn() -> Int fails E,
+) {
+  next_segment = load_next_segment() catch _ { return }
+  if next_segment <= first_new { abandon(folder, first_new) }
+}
+
 fn save(folder: Path, role: Role, contents: [u8]) {
   claim before io.save(_, _, durable) { durable }
   claim if succeeds { io.save returned _ }

@@ -34,16 +34,9 @@ pub fn change<T: Owned, E>(folder: Path, apply: fn(edit Master) -> T fails E) ->
   first_new = store.saved.next_segment
   catalog.abandon(folder, first_new)
   apply(edit store) catch e {
-    if is_uncommitted(folder, first_new) { catalog.abandon(folder, first_new) }
+    catalog.abandon_unless_committed(folder, first_new, () => load(folder).next_segment)
     fail e
   }
-}
-
-// Whether no segment from `first_new` on is in use. It asks the disk, since a commit that fails may
-// still have replaced the catalog.
-fn is_uncommitted(folder: Path, first_new: Int) -> Bool {
-  saved = load(folder) catch _ { return false }
-  saved.next_segment <= first_new
 }
 
 fn open(folder: Path, is_shared: Bool) -> Master {

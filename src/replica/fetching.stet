@@ -284,16 +284,9 @@ pub fn Replica.fetch(
   @saved.coverage.record(fetched.download)
 
   @commit() catch e {
-    if is_uncommitted(@folder, first_new) { catalog.abandon(@folder, first_new) }
+    catalog.abandon_unless_committed(@folder, first_new, () => load(@folder).next_segment)
     fail e
   }
 
   fetched
-}
-
-// Whether no segment from `first_new` on is in use. It asks the disk, since a commit that fails may
-// still have replaced the catalog.
-fn is_uncommitted(folder: Path, first_new: Int) -> Bool {
-  saved = load(folder) catch _ { return false }
-  saved.next_segment <= first_new
 }
