@@ -70,10 +70,6 @@ pub fn Coverage.is_newer_than(self, change_count: Int, now: Moment) -> Bool {
   @downloads.any(download => download.is_fresh(now) and download.master_change_count > change_count)
 }
 
-pub fn Coverage.is_clock_far_behind(self, now: Moment) -> Bool {
-  @downloads.any(download => download.is_far_ahead(now))
-}
-
 // The latest date of any unexpired download.
 pub fn Coverage.latest_held(self, now: Moment) -> Moment? {
   claim @is_latest_held(result, now)

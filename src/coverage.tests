@@ -39,15 +39,6 @@ test "a download from far in the future isn't trusted" {
   expect not download.is_fresh(each(hour(-10), Moment.epoch()))
 }
 
-test "the clock is far behind from exactly a lifetime before any download" {
-  var coverage = Coverage.new()
-  expect not coverage.is_clock_far_behind(Moment.epoch())
-  coverage.record(download_of(block([:dolo], (0, 1)), 5))
-  coverage.record(download_of(block([:dolo], (2, 3)), 0))
-  expect coverage.is_clock_far_behind(hour(-5))
-  expect not coverage.is_clock_far_behind(each(hour(-5) + 1us, hour(1000)))
-}
-
 test "what was queued while the clock was ahead isn't fetched once it's put right" {
   var coverage = Coverage.new()
   coverage.record(download_of(everywhere(), 0))

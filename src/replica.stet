@@ -37,8 +37,7 @@ data ReplicaCatalog {
   // When it was cloned, or last trusted a clock that was far behind. Earlier versions didn't say.
   started_at: Moment? = none,
 
-  // The latest date of any download that it has had since. It catches up whenever the replica is
-  // opened, which is before a download can be removed.
+  // The latest date of any download that it has had since, as of when it was last opened.
   latest_download_at: Moment? = none,
 }
 

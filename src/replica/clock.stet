@@ -13,11 +13,22 @@ fn Replica.accept_clock(edit self) {
   }
 }
 
+// Whether the clock is a whole lifetime or more behind a date that the replica has seen.
+//
+// The recorded date is what decides in practice: it's never before a download's, and it outlasts
+// them. The downloads are asked too, because each goes by its own two dates when it's removed, and
+// those are less than a lifetime apart if its expiry was cut off at the greatest Moment. Asking
+// them is what proves, of any catalog, that only `--trust-clock` removes a download before its
+// expiry.
 fn ReplicaCatalog.is_clock_far_behind(self, now: Moment) -> Bool {
-  @coverage.is_clock_far_behind(now)
-    or ((@latest_download_at else @started_at) is some(date) and date - now >= @lifetime)
+  (@recorded_date() is some(date) and date - now >= @lifetime)
+    or @coverage.downloads.any(download => download.is_far_ahead(now))
 }
 
+// The time of cloning only counts until the first download.
+fn ReplicaCatalog.recorded_date(self) -> Moment? { @latest_download_at else @started_at }
+
+// Opening a replica does this, so a download's date is recorded before it can be removed.
 fn ReplicaCatalog.note_latest_download(edit self) {
   claim identical(self, ReplicaCatalog { ..old self, latest_download_at: @latest_download_at })
   claim every download in @coverage.downloads { @remembers(download.fetched_at) }
@@ -29,6 +40,7 @@ fn ReplicaCatalog.note_latest_download(edit self) {
   @latest_download_at = max(latest, @latest_download_at else latest)
 }
 
+// ## Terms for claims
 spec fn ReplicaCatalog.remembers(self, date: Moment) -> Bool {
   @latest_download_at is some(latest) and latest >= date
 }
