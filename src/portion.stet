@@ -4,8 +4,7 @@ import ./planner
 import ./ranges
 import ./region { Region, Row, times_in }
 import ./schema { key_column }
-import ./segments { Files, Segment }
-import ./transfer { times_offered }
+import ./segments { Files, Segment, times_offered }
 import ./values { Value, Values }
 
 pub type MaxRows = Int where it >= 1, "has to be 1 or more"

@@ -14,14 +14,14 @@ import ./download { Download }
 import ./held_rows
 import ./master { Master }
 import ./planner { Plan }
-import ./portion { MaxRows }
+import ./portion { MaxRows, Portion }
 import ./region { Region, Row, times_in }
 import ./schema { Schema, key_column }
 import ./segments {
-  Files, RowLimit, Segment, are_in_bounds, are_numbered_below, folder_has, has_saved_only_below,
-  times_stored,
+  Files, RowLimit, Segment, are_in_bounds, are_numbered_below, folder_has, has_key,
+  has_saved_only_below, times_offered, times_stored,
 }
-import ./transfer { copy_first_rows, copy_rows, has_key, times_offered }
+import ./transfer { Copied }
 import ./values { Value }
 
 part replica/querying, replica/wanting, replica/expiring, replica/clock

@@ -4,7 +4,8 @@ import crc
 import io
 import ./ranges
 import ./region { Region, Row, times_in }
-import ./values { Values }
+import ./schema { key_column }
+import ./values { Value, Values }
 
 // A catalog's record of a segment. Its fields can't be set from outside, so there's no Segment
 // until its file is durable.
@@ -72,6 +73,17 @@ pub spec fn has_saved_only_below(next_number: Int) -> Bool {
 // How many copies of the row the segments have.
 pub spec fn times_stored(segments: [Segment], files: Files, row: Row) -> Int {
   segments.sum(segment => segment.rows(files).count_of(row))
+}
+
+// How many copies of the row a download of these regions from these segments should have.
+pub spec fn times_offered(source: [Segment], files: Files, regions: [Region], row: Row) -> Int {
+  if times_in(regions, row) > 0 { times_stored(source, files, row) } else { 0 }
+}
+
+pub spec fn has_key(stored: [Segment], files: Files, key: Value) -> Bool {
+  any segment in stored {
+    any row in segment.rows(files) { row.get(key_column) == key }
+  }
 }
 
 // For claims: `row_count`, in arithmetic that can't overflow.

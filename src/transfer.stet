@@ -1,26 +1,15 @@
 // Copies the rows of some regions from a master into a replica's folder.
 import ./master { Master }
-import ./portion { MaxRows, Portion }
-import ./region { Region, Row, times_in }
+import ./region { Region, Row }
 import ./schema { key_column }
 import ./segments {
-  Files, RowLimit, Segment, are_in_bounds, are_numbered_below, folder_has, has_saved_only_below,
-  times_stored,
+  Files, RowLimit, Segment, are_in_bounds, are_numbered_below, folder_has, has_key,
+  has_saved_only_below, times_offered, times_stored,
 }
 import ./values { Value }
 
-// How many copies of the row a download of these regions from these segments should have.
-pub spec fn times_offered(source: [Segment], files: Files, regions: [Region], row: Row) -> Int {
-  if times_in(regions, row) > 0 { times_stored(source, files, row) } else { 0 }
-}
-
-pub spec fn has_key(stored: [Segment], files: Files, key: Value) -> Bool {
-  any segment in stored {
-    any row in segment.rows(files) { row.get(key_column) == key }
-  }
-}
-
-pub data Copied { regions: List<Region>, segments: List<Segment>, keys: Set<Value>, rows_left: Int }
+// The new files, and the keys of their rows.
+pub data Copied { segments: List<Segment>, keys: Set<Value> }
 
 // Saves the rows in new segments, a few at a time, so that they needn't all be in memory.
 pub fn copy_rows(
@@ -50,8 +39,6 @@ pub fn copy_rows(
 
   claim next_segment >= old next_segment and has_saved_only_below(next_segment)
   claim if succeeds { are_numbered_below(result.segments, next_segment) }
-
-  claim if succeeds { identical(result.regions, regions) and result.rows_left == 0 }
 
   var saved = List<Segment>(), keys = Set<Value>(), rows = List<Row>()
   for at, segment in source.segments() {
@@ -110,34 +97,21 @@ pub fn copy_rows(
   }
 
   if not rows.is_empty() { saved.push(segments.save(folder, edit next_segment, rows)) }
-  Copied { regions, segments: saved, keys, rows_left: 0 }
+  Copied { segments: saved, keys }
 }
 
-// The same for just the rows that come first by key, which aren't known until all have been seen.
-pub fn copy_first_rows(
-  source: Master,
-  wanted: [Region],
-  max_rows: MaxRows,
+// The same for rows that have already been read from the master.
+pub fn save_rows(
+  take rows: List<Row>,
   folder: Path,
   edit next_segment: Int,
   limit: RowLimit,
 ) -> Copied {
-  claim if succeeds {
-    segments.total_rows(result.segments) <= max_rows and result.rows_left >= 0
-  }
-
-  claim if succeeds and result.rows_left == 0 { identical(result.regions, wanted) }
-  claim if succeeds {
-    every row: Row { times_in(result.regions, row) <= times_in(wanted, row) }
-  }
-
-  claim every master_files: Files {
-    every files: Files {
-      if succeeds and source.has_files(master_files) and folder_has(folder, files) {
-        every row: Row {
-          times_stored(result.segments, files, row)
-            == times_offered(source.segments(), master_files, result.regions, row)
-        }
+  claim if succeeds { segments.total_rows(result.segments) == (old rows).size }
+  claim every files: Files {
+    if succeeds and folder_has(folder, files) {
+      every row: Row {
+        times_stored(result.segments, files, row) == (old rows).count_of(row)
       }
     }
   }
@@ -152,8 +126,6 @@ pub fn copy_first_rows(
   claim next_segment >= old next_segment and has_saved_only_below(next_segment)
   claim if succeeds { are_numbered_below(result.segments, next_segment) }
 
-  Portion { regions, rows, rows_left } = portion.read_first(source, wanted, max_rows)
   saved = segments.save_all(folder, edit next_segment, rows, limit)
-  keys = Set.of(rows.map(row => copy row[key_column]))
-  Copied { regions, segments: saved, keys, rows_left }
+  Copied { segments: saved, keys: Set.of(rows.map(row => copy row[key_column])) }
 }

@@ -1,21 +1,26 @@
 // Stores the master's rows as a new download, and takes their older copies out of the others.
 part of replica
 
-// Stores the regions' rows, which don't count until they're recorded and committed. Also returns
-// how many rows it left.
+// What a fetch or a sync did. Only `max_rows` leaves rows, and only a sync counts its changes.
+pub data Fetched { download: Download, rows_left: Int = 0, counts: Changes? = none }
+
+// Stores the wanted regions' rows, or just the first `max_rows` of them. They don't count until
+// they're recorded and committed.
 fn Replica.download(
   edit self,
-  mode: Mode,
   source: Master,
-  regions: [Region],
+  wanted: [Region],
+  max_rows: MaxRows?,
   limit: RowLimit,
-) -> (Download, Int) {
+) -> Fetched {
   claim if succeeds { segments.save never failed and Segment.read never failed }
-  claim if succeeds and result.1 == 0 { identical(result.0.regions, regions) }
-  claim if succeeds { mode.allows(result.0, result.1) }
-  claim if succeeds and @now < @now + @saved.lifetime { result.0.is_fresh(@now) }
+  claim if succeeds and result.rows_left == 0 { identical(result.download.regions, wanted) }
+  claim if succeeds { result.fits(max_rows) }
+  claim if succeeds and @now < @now + @saved.lifetime { result.download.is_fresh(@now) }
   claim if succeeds {
-    every row: Row { times_in(result.0.regions, row) <= times_in(regions, row) }
+    every row: Row {
+      times_in(result.download.regions, row) <= times_in(wanted, row)
+    }
   }
 
   claim if succeeds {
@@ -25,9 +30,9 @@ fn Replica.download(
   claim every master_files: Files {
     every files: Files {
       if succeeds and source.has_files(master_files) and folder_has(@folder, files) {
-        result.0.describes(files) and every row: Row {
-          times_stored(result.0.segments, files, row)
-            == times_offered(source.segments(), master_files, result.0.regions, row)
+        result.download.describes(files) and every row: Row {
+          times_stored(result.download.segments, files, row)
+            == times_offered(source.segments(), master_files, result.download.regions, row)
         }
       }
     }
@@ -39,11 +44,12 @@ fn Replica.download(
       every at, older in old @saved.coverage.downloads {
         every row: Row {
           times_stored(@saved.coverage.downloads[at].segments, files, row)
-            == if row.get(key_column) is some(key) and has_key(result.0.segments, files, key) {
-              0
-            } else {
-              times_stored(older.segments, files, row)
-            }
+            == if row.get(key_column) is some(key)
+                and has_key(result.download.segments, files, key) {
+                  0
+                } else {
+                  times_stored(older.segments, files, row)
+                }
         }
       }
     }
@@ -51,25 +57,29 @@ fn Replica.download(
 
   claim if succeeds {
     stays_sound(@folder, old @saved, @saved)
-      and are_numbered_below(result.0.segments, @saved.next_segment)
+      and are_numbered_below(result.download.segments, @saved.next_segment)
   }
 
-  copied = if mode is :fetch(some(max_rows)) {
-    copy_first_rows(source, regions, max_rows, @folder, edit @saved.next_segment, limit)
-  } else {
-    copy_rows(source, regions, @folder, edit @saved.next_segment, limit)
+  if max_rows is some(most) {
+    Portion { regions, rows, rows_left } = portion.read_first(source, wanted, most)
+    copied = transfer.save_rows(rows, @folder, edit @saved.next_segment, limit)
+    return Fetched { download: @make_download(source, regions, copied), rows_left }
   }
 
+  copied = transfer.copy_rows(source, wanted, @folder, edit @saved.next_segment, limit)
+  Fetched { download: @make_download(source, wanted, copied) }
+}
+
+// Dates the copied rows, and makes them the replica's only ones with their keys.
+fn Replica.make_download(edit self, source: Master, regions: [Region], copied: Copied) -> Download {
   @remove_older_copies(copied.keys)
-  download = Download {
-    regions: copied.regions,
+  Download {
+    regions,
     fetched_at: @now,
     expires_at: @now + @saved.lifetime,
     segments: copied.segments,
     master_change_count: source.change_count(),
   }
-
-  (download, copied.rows_left)
 }
 
 // A row that was corrected in the master can move from a region that's held to one that's being
@@ -115,6 +125,12 @@ fn Replica.remove_older_copies(edit self, keys: Set<Value>) {
     )
     @saved.coverage.replace_segments(at, kept)
   }
+}
+
+// ## Terms for claims
+spec fn Fetched.fits(self, max_rows: MaxRows?) -> Bool {
+  most = max_rows else return @rows_left == 0
+  segments.total_rows(@download.segments) <= most and @rows_left >= 0
 }
 
 spec fn are_rewrites(after: [Download], before: [Download]) -> Bool {

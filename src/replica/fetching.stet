@@ -9,13 +9,9 @@ spec fn renews(mode: Mode, state: Coverage, part: Region, row: Row) -> Bool {
   mode is :sync and part.has(row) and state.follows(row)
 }
 
-spec fn Mode.allows(self, download: Download, rows_left: Int) -> Bool {
-  :fetch(some(max_rows)) = self else return rows_left == 0
-  segments.total_rows(download.segments) <= max_rows and rows_left >= 0
+fn Mode.max_rows(self) -> MaxRows? {
+  if self is :fetch(max_rows) { max_rows } else { none }
 }
-
-// Only a sync counts its changes, and only `max_rows` leaves rows.
-pub data Fetched { download: Download, counts: Changes?, rows_left: Int }
 
 spec fn has_left_rows(fetched: Fetched?) -> Bool {
   fetched is some(Fetched { rows_left, .. }) and rows_left > 0
@@ -32,7 +28,7 @@ pub fn Replica.fetch(
 ) -> Fetched? {
   // A region is held only after the whole of its download has succeeded.
   claim before Coverage.record(_, recorded) {
-    last Replica.download returned stored and identical(recorded, stored.0)
+    last Replica.download returned stored and identical(recorded, stored.download)
   }
 
   // The download has each row that the master has in its regions, as often, and no others.
@@ -91,9 +87,7 @@ pub fn Replica.fetch(
   }
 
   // It never downloads more than `max_rows`, and without that it leaves no rows.
-  claim if succeeds and result is some(Fetched { download, rows_left, .. }) {
-    mode.allows(download, rows_left)
-  }
+  claim if succeeds and result is some(fetched) { fetched.fits(mode.max_rows()) }
 
   // A row leaves the queue only with its download, and none that's asked for is left behind unless
   // it says so.
@@ -246,15 +240,15 @@ pub fn Replica.fetch(
   fetched = {
     @expire_early(renewed)
     spec rests = @saved.coverage.downloads
-    (download, rows_left) = @download(mode, source, regions, limit)
+    stored = @download(source, regions, mode.max_rows(), limit)
     proof rewrites_keep_rests(@saved.coverage.downloads, rests, usable.downloads, renewed)
     counts: Changes? = if mode is :sync {
-      changes.between(@folder, held_before, @saved.coverage.downloads + [download])
+      changes.between(@folder, held_before, @saved.coverage.downloads + [stored.download])
     } else {
       none
     }
 
-    Fetched { download, counts, rows_left }
+    Fetched { ..stored, counts }
   } catch e {
     bad_files.warn_of_unreadable(checked.unreadable, is_given_up: false)
     catalog.abandon(@folder, first_new)
