@@ -4,6 +4,44 @@ part of replica
 // What a fetch or a sync did. Only `max_rows` leaves rows, and only a sync counts its changes.
 pub data Fetched { download: Download, rows_left: Int = 0, counts: Changes? = none }
 
+// Downloads what's to fetch in this part of the table, or returns none if there's nothing.
+fn Replica.download_missing(
+  edit self,
+  take usable: Coverage,
+  source: Master,
+  part: Region,
+  max_rows: MaxRows?,
+  limit: RowLimit,
+) -> Fetched? {
+  claim follow_the_same(@saved.coverage, old @saved.coverage)
+    or follow_the_same(@saved.coverage, old usable)
+  claim if succeeds and result is none { identical(@saved, old @saved) }
+  claim if succeeds and result is some(Fetched { download, .. }) {
+    @is_ready_to_record(download, source, old usable, old @saved.next_segment)
+  }
+
+  claim if succeeds and result is not none {
+    every older in (old usable).downloads {
+      every row: Row {
+        times_in(older.regions, row) == 0 or @saved.coverage.still_has(older, row)
+      }
+    }
+  }
+
+  regions = usable.to_fetch(part, @now)
+  if regions.is_empty() { return none }
+  @prepare_to_download(usable)
+  @download(source, regions, max_rows, limit)
+}
+
+fn Replica.prepare_to_download(edit self, take usable: Coverage) {
+  // What's unreadable is given up, or it could come back with a second copy of a row.
+  @saved.coverage = usable
+
+  // A fetch that was killed may have filled the disk.
+  catalog.abandon(@folder, @saved.next_segment)
+}
+
 // Stores the wanted regions' rows, or just the first `max_rows` of them. They don't count until
 // they're recorded and committed.
 fn Replica.download(
@@ -131,6 +169,27 @@ fn Replica.remove_older_copies(edit self, keys: Set<Value>) {
 spec fn Fetched.fits(self, max_rows: MaxRows?) -> Bool {
   most = max_rows else return @rows_left == 0
   segments.total_rows(@download.segments) <= most and @rows_left >= 0
+}
+
+// Whether the catalog and the new download are both sound, if what they were made from was.
+spec fn Replica.is_ready_to_record(
+  self,
+  download: Download,
+  source: Master,
+  usable: Coverage,
+  first_new: Int,
+) -> Bool {
+  every master_files: Files {
+    every files: Files {
+      if source.has_files(master_files)
+          and folder_has(@folder, files)
+          and is_sound(usable, first_new, files) {
+        @saved.is_sound(files)
+          and download.describes(files)
+          and are_numbered_below(download.segments, @saved.next_segment)
+      }
+    }
+  }
 }
 
 spec fn are_rewrites(after: [Download], before: [Download]) -> Bool {

@@ -5,19 +5,8 @@ part of replica
 // that it renews have to be replaced.
 pub type Mode = fetch(max_rows: MaxRows?) | sync
 
-spec fn renews(mode: Mode, state: Coverage, part: Region, row: Row) -> Bool {
-  mode is :sync and part.has(row) and state.follows(row)
-}
-
-fn Mode.max_rows(self) -> MaxRows? {
-  if self is :fetch(max_rows) { max_rows } else { none }
-}
-
-spec fn has_left_rows(fetched: Fetched?) -> Bool {
-  fetched is some(Fetched { rows_left, .. }) and rows_left > 0
-}
-
 // Downloads what's to fetch in this part of the table. Returns none if there's nothing to download.
+// Its claims are about the whole call, and each is listed under the stage that it most depends on.
 pub fn Replica.fetch(
   edit self,
   mode: Mode,
@@ -26,51 +15,13 @@ pub fn Replica.fetch(
   limit: RowLimit,
   trust_clock: Bool,
 ) -> Fetched? {
-  // A region is held only after the whole of its download has succeeded.
-  claim before Coverage.record(_, recorded) {
-    last Replica.download returned stored and identical(recorded, stored.download)
-  }
-
-  // The download has each row that the master has in its regions, as often, and no others.
-  claim every master_files: Files {
-    every files: Files {
-      if succeeds
-          and result is some(Fetched { download, .. })
-          and source.has_files(master_files)
-          and folder_has(@folder, files) {
-        every row: Row {
-          times_stored(download.segments, files, row)
-            == times_offered(source.segments(), master_files, download.regions, row)
-        }
-      }
-    }
-  }
-
-  claim every master_files: Files {
-    if succeeds and source.has_files(master_files) { stays_sound(@folder, old @saved, @saved) }
-  }
-
-  claim if succeeds { @is_committed() and source.id() == @saved.master_id }
-  claim if succeeds and result is some(Fetched { download, .. }) {
-    @saved.coverage.has(download)
-      and download.fetched_at == @now
-      and download.expires_at == @now + @saved.lifetime
-      and download.master_change_count == source.change_count()
-  }
-
-  // No held row is replaced or removed on the word of an older copy.
-  claim every held in old @saved.coverage.downloads {
-    if held.is_fresh(@now) and source.change_count() < held.master_change_count { fails Refusal(_) }
-  }
-
+  // ## 1. Refusing, in `check_refusals`
   claim if fails Refusal(_) { identical(@saved, old @saved) and has_touched_no_file() }
   claim (fails Refusal.wrong_master) == (source.id() != @saved.master_id)
   claim (fails Refusal.clock_behind)
     == (source.id() == @saved.master_id
       and not trust_clock
       and (old @saved).is_clock_far_behind(@now))
-
-  claim if succeeds { accepts_clock(@saved, old @saved, @now) }
 
   // Unless it's told to, it makes no download that had expired by a time that the replica has seen.
   claim if succeeds
@@ -80,27 +31,38 @@ pub fn Replica.fetch(
     seen - download.fetched_at < @saved.lifetime
   }
 
+  // No held row is replaced or removed on the word of an older copy.
+  claim every held in old @saved.coverage.downloads {
+    if held.is_fresh(@now) and source.change_count() < held.master_change_count { fails Refusal(_) }
+  }
+
   claim if fails Refusal.older_copy {
     any held in @saved.coverage.downloads {
       held.is_fresh(@now) and source.change_count() < held.master_change_count
     }
   }
 
-  // It never downloads more than `max_rows`, and without that it leaves no rows.
-  claim if succeeds and result is some(fetched) { fetched.fits(mode.max_rows()) }
+  // ## 2. Clearing out what has expired or is lost, in `clear_out`
+  claim if succeeds { accepts_clock(@saved, old @saved, @now) }
 
-  // A row leaves the queue only with its download, and none that's asked for is left behind unless
-  // it says so.
-  claim every row: Row {
-    if succeeds and (old @saved.coverage).has_queued(row) {
-      (result is some(Fetched { download, .. }) and times_in(download.regions, row) > 0)
-        or (@saved.coverage.has_queued(row)
-          and (not part.has(row)
-            or (old @saved.coverage).holds(row, @now)
-            or has_left_rows(result)))
+  // Unless the clock is to be trusted, a fetch keeps a sound download until its date of expiry.
+  claim every older in old @saved.coverage.downloads {
+    fails
+      or mode is :sync
+      or @now >= older.expires_at
+      or (trust_clock and not older.is_fresh(@now))
+      or has_bad_file(older)
+      or any kept in @saved.coverage.downloads { kept.is_rewrite_of(older) }
+  }
+
+  // With nothing to fetch, it keeps the part of a file that's only unreadable.
+  claim if succeeds and result is none {
+    every older in old @saved.coverage.downloads {
+      not older.is_fresh(@now) or @saved.coverage.has(older) or has_damaged_file(older)
     }
   }
 
+  // ## 3a. Downloading, which a fetch does in `download_missing`, and a sync does too
   // It only downloads what's within its conditions, and was queued, followed or lost.
   claim every row: Row {
     if succeeds
@@ -125,23 +87,15 @@ pub fn Replica.fetch(
     }
   }
 
-  // Unless the clock is to be trusted, a fetch keeps a sound download until its date of expiry.
-  claim every older in old @saved.coverage.downloads {
-    fails
-      or mode is :sync
-      or @now >= older.expires_at
-      or (trust_clock and not older.is_fresh(@now))
-      or has_bad_file(older)
-      or any kept in @saved.coverage.downloads { kept.is_rewrite_of(older) }
-  }
-
-  // A sync keeps all that it doesn't renew, with the same dates.
-  claim every older in old @saved.coverage.downloads {
-    fails or not older.is_fresh(@now) or every row: Row {
-      times_in(older.regions, row) == 0
-        or is_in_lost_part(older, row)
-        or renews(mode, old @saved.coverage, part, row)
-        or @saved.coverage.still_has(older, row)
+  // A row leaves the queue only with its download, and none that's asked for is left behind unless
+  // it says so.
+  claim every row: Row {
+    if succeeds and (old @saved.coverage).has_queued(row) {
+      (result is some(Fetched { download, .. }) and times_in(download.regions, row) > 0)
+        or (@saved.coverage.has_queued(row)
+          and (not part.has(row)
+            or (old @saved.coverage).holds(row, @now)
+            or has_left_rows(result)))
     }
   }
 
@@ -153,6 +107,40 @@ pub fn Replica.fetch(
       (result is some(Fetched { download, .. }) and times_in(download.regions, row) > 0)
         or (mode is :fetch(_) and (old @saved.coverage).holds(row, @now))
         or has_left_rows(result)
+    }
+  }
+
+  // It never downloads more than `max_rows`, and without that it leaves no rows.
+  claim if succeeds and result is some(fetched) { fetched.fits(mode.max_rows()) }
+
+  // The download has each row that the master has in its regions, as often, and no others.
+  claim every master_files: Files {
+    every files: Files {
+      if succeeds
+          and result is some(Fetched { download, .. })
+          and source.has_files(master_files)
+          and folder_has(@folder, files) {
+        every row: Row {
+          times_stored(download.segments, files, row)
+            == times_offered(source.segments(), master_files, download.regions, row)
+        }
+      }
+    }
+  }
+
+  // A file that's in use is never written over, or removed after a failure.
+  claim before segments.save(_, number, _) { number >= old @saved.next_segment }
+  claim before segments.save(_, number, _) { has_saved_only_below(number) }
+  claim before catalog.abandon(_, first_new) { first_new >= old @saved.next_segment }
+
+  // ## 3b. Renewing, which only a sync does, in `download_and_renew`
+  // A sync keeps all that it doesn't renew, with the same dates.
+  claim every older in old @saved.coverage.downloads {
+    fails or not older.is_fresh(@now) or every row: Row {
+      times_in(older.regions, row) == 0
+        or is_in_lost_part(older, row)
+        or renews(mode, old @saved.coverage, part, row)
+        or @saved.coverage.still_has(older, row)
     }
   }
 
@@ -184,103 +172,105 @@ pub fn Replica.fetch(
     }
   }
 
+  // ## 4. Committing, in `commit_fetch`
+  // A region is held only after the whole of its download has succeeded.
+  claim before Coverage.record(_, recorded) {
+    last Replica.download returned stored and identical(recorded, stored.download)
+  }
+
+  claim if succeeds { @is_committed() and source.id() == @saved.master_id }
+  claim if succeeds and result is some(Fetched { download, .. }) {
+    @saved.coverage.has(download)
+      and download.fetched_at == @now
+      and download.expires_at == @now + @saved.lifetime
+      and download.master_change_count == source.change_count()
+  }
+
+  claim every master_files: Files {
+    if succeeds and source.has_files(master_files) { stays_sound(@folder, old @saved, @saved) }
+  }
+
   // The loss of the old rows is never committed apart from their replacement.
   claim Replica.commit.calls.size <= 1
   claim before Replica.commit(_) {
     Replica.expire_early never called or Coverage.record returned _
   }
 
-  // With nothing to fetch, it keeps the part of a file that's only unreadable.
-  claim if succeeds and result is none {
-    every older in old @saved.coverage.downloads {
-      not older.is_fresh(@now) or @saved.coverage.has(older) or has_damaged_file(older)
-    }
-  }
+  @check_refusals(source, trust_clock)
+  Checked { usable, unreadable } = @clear_out()
 
-  // A file that's in use is never written over, or removed after a failure.
-  claim before segments.save(_, number, _) { number >= old @saved.next_segment }
-  claim before segments.save(_, number, _) { has_saved_only_below(number) }
-
-  claim before catalog.abandon(_, first_new) { first_new >= old @saved.next_segment }
-
-  if source.id() != @saved.master_id { fail Refusal.wrong_master }
-  @check_clock(trust_clock)
-  if @saved.coverage.is_newer_than(source.change_count(), @now) { fail Refusal.older_copy }
-  @accept_clock()
-  _ = @saved.coverage.expire(@now)
-  checked = @check_files(@layout().whole_table())
-
-  // The check leaves a sound catalog, which has lost only what its bad files cost.
-  prove stays_sound(@folder, old @saved, @saved)
-  prove every older in old @saved.coverage.downloads {
-    not older.is_fresh(@now)
-      or (keeps_sound_part(@saved.coverage, older) and keeps_sound_part(checked.usable, older))
-  }
-
-  renewed: List<Region> = if mode is :sync {
-    planner.clip(checked.usable.followed, part)
-  } else {
-    []
-  }
-
-  regions = planner.union(checked.usable.to_fetch(part, @now), renewed)
-  if regions.is_empty() {
-    bad_files.warn_of_unreadable(checked.unreadable, is_given_up: false)
-    @commit()
-    return none
-  }
-
-  // What's unreadable is given up, or it could come back with a second copy of a row.
-  @saved.coverage = take checked.usable
-  prove stays_sound(@folder, old @saved, @saved)
   first_new = @saved.next_segment
-  catalog.abandon(@folder, first_new)  // A fetch that was killed may have filled the disk.
-  held_before = @saved.coverage.downloads
-  spec usable = @saved.coverage
-  fetched = {
-    @expire_early(renewed)
-    spec rests = @saved.coverage.downloads
-    stored = @download(source, regions, mode.max_rows(), limit)
-    proof rewrites_keep_rests(@saved.coverage.downloads, rests, usable.downloads, renewed)
-    counts: Changes? = if mode is :sync {
-      changes.between(@folder, held_before, @saved.coverage.downloads + [stored.download])
-    } else {
-      none
-    }
-
-    Fetched { ..stored, counts }
+  fetched = match mode {
+    :fetch(max_rows) => @download_missing(usable, source, part, max_rows, limit)
+    :sync => @download_and_renew(usable, source, part, limit)
   } catch e {
-    bad_files.warn_of_unreadable(checked.unreadable, is_given_up: false)
+    bad_files.warn_of_unreadable(unreadable, is_given_up: false)
     catalog.abandon(@folder, first_new)
     fail e
   }
 
-  // The older downloads have lost the renewed regions, and no others.
-  prove every older in old @saved.coverage.downloads {
-    not older.is_fresh(@now) or has_bad_file(older) or usable.has(older)
-  }
+  // This comes before the commit, which may take effect even if it fails.
+  bad_files.warn_of_unreadable(unreadable, is_given_up: fetched is not none)
+  @commit_fetch(fetched, first_new)
+  fetched
+}
 
-  prove every older in usable.downloads { has_rest_of(@saved.coverage.downloads, older, renewed) }
-  prove every row: Row {
-    (times_in(renewed, row) > 0) == renews(mode, old @saved.coverage, part, row)
-  }
+fn Replica.check_refusals(self, source: Master, trust_clock: Bool) {
+  if source.id() != @saved.master_id { fail Refusal.wrong_master }
+  @check_clock(trust_clock)
+  if @saved.coverage.is_newer_than(source.change_count(), @now) { fail Refusal.older_copy }
+}
 
-  prove every older in usable.downloads {
-    every row: Row {
-      times_in(older.regions, row) == 0
-        or times_in(renewed, row) > 0
-        or @saved.coverage.still_has(older, row)
+// Forgets the expired downloads, and checks every file of the others.
+fn Replica.clear_out(edit self) -> Checked {
+  // It leaves a sound catalog, which has lost only what its bad files cost.
+  claim every files: Files {
+    if succeeds and (old @saved).is_sound(files) {
+      @saved.is_sound(files) and is_sound(result.usable, @saved.next_segment, files)
     }
   }
 
-  // This comes before the commit, which may take effect even if it fails.
-  bad_files.warn_of_unreadable(checked.unreadable, is_given_up: true)
-  @saved.coverage.record(fetched.download)
+  claim every older in old @saved.coverage.downloads {
+    fails
+      or not older.is_fresh(@now)
+      or (keeps_sound_part(@saved.coverage, older) and keeps_sound_part(result.usable, older))
+  }
 
+  claim every older in old @saved.coverage.downloads {
+    fails or not older.is_fresh(@now) or has_bad_file(older) or result.usable.has(older)
+  }
+
+  claim follow_the_same(@saved.coverage, old @saved.coverage)
+  claim if succeeds { follow_the_same(result.usable, old @saved.coverage) }
+
+  @accept_clock()
+  _ = @saved.coverage.expire(@now)
+  prove every older in old @saved.coverage.downloads {
+    not older.is_fresh(@now) or @saved.coverage.downloads.has(older)
+  }
+
+  @check_files(@layout().whole_table())
+}
+
+// Even with nothing downloaded, it commits what was cleared out.
+fn Replica.commit_fetch(edit self, fetched: Fetched?, first_new: Int) {
+  Fetched { download, .. } = fetched else return @commit()
+  @saved.coverage.record(download)
   @commit() catch e {
     catalog.abandon_unless_committed(@folder, first_new, () => load(@folder).next_segment)
     fail e
   }
+}
 
-  fetched
+// ## Terms for claims
+spec fn renews(mode: Mode, state: Coverage, part: Region, row: Row) -> Bool {
+  mode is :sync and part.has(row) and state.follows(row)
+}
+
+spec fn has_left_rows(fetched: Fetched?) -> Bool {
+  fetched is some(Fetched { rows_left, .. }) and rows_left > 0
+}
+
+spec fn Mode.max_rows(self) -> MaxRows? {
+  if self is :fetch(max_rows) { max_rows } else { none }
 }

@@ -1,5 +1,64 @@
-// Takes the regions that a sync renews out of the older downloads.
+// What a sync does beyond a fetch: it replaces what's followed and held, and counts the changes.
 part of replica
+
+// Downloads all that's followed or to fetch in this part of the table, or returns none if there's
+// nothing.
+fn Replica.download_and_renew(
+  edit self,
+  take usable: Coverage,
+  source: Master,
+  part: Region,
+  limit: RowLimit,
+) -> Fetched? {
+  claim follow_the_same(@saved.coverage, old @saved.coverage)
+    or follow_the_same(@saved.coverage, old usable)
+  claim if succeeds and result is none { identical(@saved, old @saved) }
+  claim if succeeds and result is some(Fetched { download, .. }) {
+    @is_ready_to_record(download, source, old usable, old @saved.next_segment)
+  }
+
+  // The older downloads lose the renewed regions, and no others.
+  claim if succeeds and result is not none {
+    every older in (old usable).downloads {
+      every row: Row {
+        times_in(older.regions, row) == 0
+          or renews(:sync, old usable, part, row)
+          or @saved.coverage.still_has(older, row)
+      }
+    }
+  }
+
+  claim if succeeds and result is not none {
+    every rest in @saved.coverage.downloads {
+      every row: Row {
+        times_in(rest.regions, row) == 0 or not renews(:sync, old usable, part, row)
+      }
+    }
+  }
+
+  renewed = planner.clip(usable.followed, part)
+  regions = planner.union(usable.to_fetch(part, @now), renewed)
+  if regions.is_empty() { return none }
+  @prepare_to_download(usable)
+
+  held_before = @saved.coverage.downloads
+  @expire_early(renewed)
+  spec rests = @saved.coverage.downloads
+  prove every row: Row {
+    (times_in(renewed, row) > 0) == renews(:sync, old usable, part, row)
+  }
+
+  prove every rest in rests {
+    every row: Row {
+      times_in(rest.regions, row) == 0 or times_in(renewed, row) == 0
+    }
+  }
+
+  stored = @download(source, regions, max_rows: none, limit)
+  proof rewrites_keep_rests(@saved.coverage.downloads, rests, held_before, renewed)
+  counts = changes.between(@folder, held_before, @saved.coverage.downloads + [stored.download])
+  Fetched { ..stored, counts }
+}
 
 // Takes these regions and their rows out of every download. Nothing is lost until the next commit,
 // which has to record their replacement.
@@ -58,6 +117,7 @@ fn Replica.expire_early(edit self, renewed: [Region]) {
   }
 }
 
+// ## Terms and lemmas for claims
 spec fn keeps_other_rows(folder: Path, rest: Download, older: Download, renewed: [Region]) -> Bool {
   every files: Files {
     if folder_has(folder, files) and older.describes(files) {
