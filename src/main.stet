@@ -100,18 +100,22 @@ fn run(command: Command, limit: RowLimit) -> Reply {
     :clone(source, folder, options) => clone(source.path(), folder.path(), options.keep)
     :plan(folder, words) => plan(folder.path(), words)
     :query(folder, words) => query(folder.path(), words)
-    :fetch(folder, source, words, options) => fetch(
-      :fetch(options.max_rows),
-      folder.path(),
-      source.path(),
+    :fetch(folder, source, words, options) => FetchOrSync {
+      mode: :fetch(options.max_rows),
+      folder: folder.path(),
+      master_folder: source.path(),
       words,
-      limit,
-      options.trust_clock,
-    )
+      trust_clock: options.trust_clock,
+    }.run(limit)
     :follow(folder, words) => follow(folder.path(), words)
     :unfollow(folder, words) => unfollow(folder.path(), words)
-    :sync(folder, source, words, options) =>
-      fetch(:sync, folder.path(), source.path(), words, limit, options.trust_clock)
+    :sync(folder, source, words, options) => FetchOrSync {
+      mode: :sync,
+      folder: folder.path(),
+      master_folder: source.path(),
+      words,
+      trust_clock: options.trust_clock,
+    }.run(limit)
     :status(folder) => status(folder.path())
     :downloads(folder) => downloads(folder.path())
     :cancel(folder, words) => cancel(folder.path(), words)
@@ -171,38 +175,32 @@ fn query(folder: Path, words: [Text]) -> Reply {
   Reply { output, notice, exit_code: exit_incomplete }
 }
 
-// A fetch frees expired downloads as it commits, which is too late if it needed their space.
-fn fetch(
+data FetchOrSync {
   mode: replica.Mode,
   folder: Path,
   master_folder: Path,
-  words: [Text],
-  limit: RowLimit,
+  words: List<Text>,
   trust_clock: Bool,
-) -> Reply {
-  fetch_once(mode, folder, master_folder, words, limit, trust_clock) catch io.Error(e) {
-    if e.reason is not :full or remove_expired(folder, trust_clock) == 0 { fail e }
-    fetch_once(mode, folder, master_folder, words, limit, trust_clock)
+}
+
+// An attempt frees expired downloads as it commits, which is too late if it needed their space.
+fn FetchOrSync.run(self, limit: RowLimit) -> Reply {
+  @attempt(limit) catch io.Error(e) {
+    if e.reason is not :full or remove_expired(@folder, @trust_clock) == 0 { fail e }
+    @attempt(limit)
   }
 }
 
-fn fetch_once(
-  mode: replica.Mode,
-  folder: Path,
-  master_folder: Path,
-  words: [Text],
-  limit: RowLimit,
-  trust_clock: Bool,
-) -> Reply {
-  var store = replica.open(folder)
+fn FetchOrSync.attempt(self, limit: RowLimit) -> Reply {
+  var store = replica.open(@folder)
 
   // Given one folder as both of its stores, it would wait for its own lock.
-  if io.is_same_file(folder, master_folder) {
-    fail catalog.Problem.not_a_store("{master_folder}", :master)
+  if io.is_same_file(@folder, @master_folder) {
+    fail catalog.Problem.not_a_store("{@master_folder}", :master)
   }
 
-  part = conditions.parse(store.layout(), words)
-  fetched = store.fetch(mode, master.open_to_read(master_folder), part, limit, trust_clock)
+  part = conditions.parse(store.layout(), @words)
+  fetched = store.fetch(@mode, master.open_to_read(@master_folder), part, limit, @trust_clock)
     else return Reply { output: printout.of("nothing to fetch\n") }
   Reply { output: report.fetched(store.layout(), fetched) }
 }
