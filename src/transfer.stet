@@ -127,5 +127,7 @@ pub fn save_rows(
   claim if succeeds { are_numbered_below(result.segments, next_segment) }
 
   saved = segments.save_all(folder, edit next_segment, rows, limit)
-  Copied { segments: saved, keys: Set.of(rows.map(row => copy row[key_column])) }
+  keys = rows.map(row => copy row[key_column])
+  _ = take rows  // The set can then have their memory.
+  Copied { segments: saved, keys: Set.of(keys) }
 }

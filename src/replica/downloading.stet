@@ -109,13 +109,18 @@ fn Replica.download(
 }
 
 // Dates the copied rows, and makes them the replica's only ones with their keys.
-fn Replica.make_download(edit self, source: Master, regions: [Region], copied: Copied) -> Download {
+fn Replica.make_download(
+  edit self,
+  source: Master,
+  take regions: List<Region>,
+  take copied: Copied,
+) -> Download {
   @remove_older_copies(copied.keys)
   Download {
     regions,
     fetched_at: @now,
     expires_at: @now + @saved.lifetime,
-    segments: copied.segments,
+    segments: take copied.segments,
     master_change_count: source.change_count(),
   }
 }
