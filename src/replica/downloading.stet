@@ -17,13 +17,14 @@ fn Replica.download_missing(
     or follow_the_same(@saved.coverage, old usable)
   claim if succeeds and result is none { identical(@saved, old @saved) }
   claim if succeeds and result is some(Fetched { download, .. }) {
-    @is_ready_to_record(download, source, old usable, old @saved.next_segment)
+    download.fetched_at == @now
+      and @is_ready_to_record(download, source, old usable, old @saved.next_segment)
   }
 
   claim if succeeds and result is not none {
-    every older in (old usable).downloads {
+    every older: Download {
       every row: Row {
-        times_in(older.regions, row) == 0 or @saved.coverage.still_has(older, row)
+        not (old usable).still_has(older, row) or @saved.coverage.still_has(older, row)
       }
     }
   }

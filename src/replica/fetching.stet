@@ -216,6 +216,10 @@ pub fn Replica.fetch(
 }
 
 fn Replica.check_refusals(self, source: Master, trust_clock: Bool) {
+  claim if succeeds and not trust_clock and @saved.recorded_date() is some(date) {
+    date - @now < @saved.lifetime
+  }
+
   if source.id() != @saved.master_id { fail Refusal.wrong_master }
   @check_clock(trust_clock)
   if @saved.coverage.is_newer_than(source.change_count(), @now) { fail Refusal.older_copy }
@@ -254,6 +258,12 @@ fn Replica.clear_out(edit self) -> Checked {
 
 // Even with nothing downloaded, it commits what was cleared out.
 fn Replica.commit_fetch(edit self, fetched: Fetched?, first_new: Int) {
+  claim every older: Download {
+    every row: Row {
+      not (old @saved.coverage).still_has(older, row) or @saved.coverage.still_has(older, row)
+    }
+  }
+
   Fetched { download, .. } = fetched else return @commit()
   @saved.coverage.record(download)
   @commit() catch e {

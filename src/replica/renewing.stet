@@ -14,14 +14,15 @@ fn Replica.download_and_renew(
     or follow_the_same(@saved.coverage, old usable)
   claim if succeeds and result is none { identical(@saved, old @saved) }
   claim if succeeds and result is some(Fetched { download, .. }) {
-    @is_ready_to_record(download, source, old usable, old @saved.next_segment)
+    download.fetched_at == @now
+      and @is_ready_to_record(download, source, old usable, old @saved.next_segment)
   }
 
   // The older downloads lose the renewed regions, and no others.
   claim if succeeds and result is not none {
-    every older in (old usable).downloads {
+    every older: Download {
       every row: Row {
-        times_in(older.regions, row) == 0
+        not (old usable).still_has(older, row)
           or renews(:sync, old usable, part, row)
           or @saved.coverage.still_has(older, row)
       }
