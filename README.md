@@ -1,92 +1,63 @@
 # remainder
 
-An offline query store. A *replica* remembers which regions of a *master's* table it holds. It
-splits each request into local pieces, which it answers, and remaining pieces, which it queues for
-the next time that the master is in reach. Each store is a directory.
+`remainder` lets you carry part of a table and query it offline, as a pump mechanic might carry a
+few villages from the district's repair database. The whole table is in a *master*, and the part
+that you carry is in a *replica*. Each is a directory, and rows are only changed in the master.
 
-Build it with `stet build -o out/remainder`, and put that on your PATH.
+The replica remembers which regions of the table it has downloaded. It splits each request into
+local pieces, which it answers at once, and remaining pieces, which it queues until the master is in
+reach. Only those are fetched. Read [Limits](#limits) before you rely on it.
 
-## Example
-Make a master. The first column is the key.
+## An example
+Build the program with `stet build -o out/remainder`, put it on your PATH, and go to an empty
+directory. First make a master, whose first column is its key, and a replica.
 
-    remainder create office id:number village:text pump:text date:date
-    remainder put office - <<END
+    $ remainder create office id:number village:text pump:text date:date
+    $ remainder put office - <<END
     id,village,pump,date
     1,Dolo,Afridev,2026-01-05
     2,Dolo,Malda,2026-02-10
     3,Bangula,Afridev,2026-01-20
     END
+    added 3 rows, replaced 0
+    $ remainder clone office phone
 
-Make a replica, ask it for Dolo in January, and fetch that.
+A new replica holds nothing, so it queues your first request. A fetch then downloads it.
 
-    remainder clone office phone --keep 14d
-    remainder query phone village=Dolo date=2026-01-01..2026-01-31
-    remainder fetch phone office
+    $ remainder query phone village=Dolo date=..2026-01-31
+    id,village,pump,date
+    incomplete, and queued:
+      village=Dolo date=..2026-01-31
+    $ remainder fetch phone office
+    fetched 1 row:
+      village=Dolo date=..2026-01-31
 
-A wider request now gets the local rows, and only the rest is queued.
+A wider request now gets the local row, and only the remainder is fetched.
 
-    $ remainder query phone village=Dolo,Bangula date=2026-01-01..2026-02-28
+    $ remainder query phone village=Dolo
     id,village,pump,date
     1,Dolo,Afridev,2026-01-05
     incomplete, and queued:
-      village=Bangula date=2026-01-01..2026-02-28
-      village=Dolo date=2026-02-01..2026-02-28
+      village=Dolo date=2026-02-01..
     $ remainder fetch phone office
-    fetched 2 rows:
-      village=Bangula date=2026-01-01..2026-02-28
-      village=Dolo date=2026-02-01..2026-02-28
+    fetched 1 row:
+      village=Dolo date=2026-02-01..
     $ remainder status phone
     held:
-      village=Bangula,Dolo date=2026-01-01..2026-02-28
+      village=Dolo
     to fetch: nothing
 
-## The routine
-Follow your area once. That needs no connection.
+A download expires after 14 days, unless you clone with another `--keep`. To keep your own area
+current, follow it once, and then sync at each connection. A sync is a fetch that also *renews* what
+you follow, by downloading it again.
 
-    $ remainder follow phone village=Dolo,Tengani
-    followed:
-      village=Dolo,Tengani
-
-Then sync at each connection. You leave with that area current, and held for a whole `--keep`.
-
-    $ remainder sync phone office
-    fetched 2 rows:
-      village=Dolo,Tengani
-    0 new, 0 changed, 0 gone
-
-The last line compares all the rows held just before with those held just after, by key.
-
-Whatever is followed and not held is always to fetch, with no query needed, and `cancel` doesn't
-change that. A `fetch` never downloads what's held. A `sync` does all that a fetch does, and in the
-same download renews whatever is followed, held and within its conditions. The old rows there give
-way at the moment when the new ones are safely stored, and their space is freed. The rest of an
-older download keeps its own expiry.
-
-## A few rows at a time
-With `--max-rows N`, a fetch takes at most N rows: those that come first by key. If there were more,
-its last line says how many, and a later fetch carries on with them.
-
-    $ remainder clone office tablet
-    $ remainder follow tablet village=Dolo,Bangula
+    $ remainder follow phone village=Dolo,Bangula
     followed:
       village=Bangula,Dolo
-    $ remainder fetch tablet office --max-rows 2
-    fetched 2 rows:
-      id=..2 village=Bangula,Dolo
-    1 row left
-    $ remainder fetch tablet office --max-rows 2
-    fetched 1 row:
-      id=3.. village=Bangula,Dolo
-
-Each is one download, which queries show at once, and which lasts a whole `--keep`. If the key is a
-text, `'code=\..A2'` is held, and `'code!=\..A2'` remains. `sync` doesn't take the option.
-
-Followed rows that expire come first again. So partial fetches never finish, unless those within one
-`--keep` cover all that's followed.
-
-The option limits the rows that the replica takes, and not what's read in the master's directory. To
-find the first rows and count the rest, it reads the same files there as a plain fetch. To read
-fewer, give it conditions.
+    $ remainder sync phone office
+    fetched 3 rows:
+      village=Bangula,Dolo
+    1 new, 0 changed, 0 gone
 
 ## Commands
 | Command | What it does |
@@ -98,199 +69,149 @@ fewer, give it conditions.
 | `clone MASTER REPLICA [--keep 14d]` | Makes an empty replica, whose downloads last that long. |
 | `plan REPLICA [CONDITION...]` | Shows the local and remaining pieces, and changes nothing. |
 | `query REPLICA [CONDITION...]` | Prints the local rows as CSV, by key, and queues the remainder. |
-| `fetch REPLICA MASTER [CONDITION...] [--max-rows N] [--trust-clock]` | Downloads what's queued or followed and not held, or the part that meets the conditions, up to N rows. |
-| `follow REPLICA [CONDITION...]` | Adds a region to what's followed, and prints all of that. |
-| `unfollow REPLICA [CONDITION...]` | Takes a region out of it. What's held or queued stays so. |
-| `sync REPLICA MASTER [CONDITION...] [--trust-clock]` | Fetches, renews what's followed and held, and says what changed. |
-| `status REPLICA` | Shows what's held, exactly what remains to be fetched, and anything that's followed. |
+| `fetch REPLICA MASTER [CONDITION...] [--max-rows N] [--trust-clock]` | Downloads what's queued or followed, and isn't held. With `--max-rows`, it takes the first N rows by key, and says how many are left. |
+| `sync REPLICA MASTER [CONDITION...] [--trust-clock]` | Fetches, renews what's followed, and says what changed. |
+| `follow REPLICA [CONDITION...]` | Adds a region to what's followed. |
+| `unfollow REPLICA [CONDITION...]` | Takes a region out of what's followed. |
+| `cancel REPLICA [CONDITION...]` | Takes a region off the queue. |
+| `status REPLICA` | Shows what's held, what's to fetch and what's followed. |
 | `downloads REPLICA` | Lists each download, with its regions and when it expires. |
-| `cancel REPLICA [CONDITION...]` | Takes a region off the queue, or with no conditions, all of it. |
 | `expire REPLICA [--trust-clock]` | Frees the space of expired downloads, as a fetch also does. |
 
-The exit code is 0 for success, 1 for a failure, 2 for a mistake in the command, and 3 for a query
-whose answer is incomplete. Such a query lists its remaining pieces on standard error, even if its
-reader stops early, as `head` does. The exit code is then 141.
+A command applies to the rows that meet all its conditions, so giving none means the whole table. A
+comma means "or", as in `village=Dolo,Bangula`, and `pump!=Malda` excludes. A range includes both
+its ends and may leave one open, as in `id=1..9,40` or `date=2026-01-01..`. A range of texts is
+written `'code=A1\..A9'`. In a text, write `\,` for a comma and `\\` for a backslash.
 
-An answer is *complete* when no piece remains. Each piece is as the master had it when that piece
-was fetched, less any rows that a later fetch found elsewhere. So a row that has since moved into a
-held region is missing from it, until that region is synced, or expires and is fetched again.
+The exit code is 0 for success, 1 for a failure or a refusal, 2 for a mistake in the command, and 3
+for a query whose answer is incomplete.
 
-A row has to meet all the conditions, so giving none means the whole table. A comma means "or":
-`village=Dolo,Bangula`. `!=` excludes: `pump!=Malda`. Numbers and dates have ranges, which include
-both ends and may leave one open: `id=1..9,40`, `date=2026-01-01..`. In a text, write `\,` for a
-comma and `\\` for a backslash, inside shell quotes. A character that can't be shown is written by
-its code in hex, as `\u{d}` for a carriage return. Two dots are just part of a text, so a range of
-texts is written with `\..`, as in `'code=A1\..A9'`. Texts are ordered by their bytes, so `A10` is
-in that range. Pieces are printed in this same form.
+## When something goes wrong
+A change is committed by replacing one file, the store's *catalog*, so a crash leaves the old state
+or the new. A fetch is all or nothing too, so on a poor connection give it conditions or
+`--max-rows`, and fetch a part at a time.
 
-## Refusals
-A command that's refused exits with 1, and changes nothing in the replica. A sync is refused just as
-a fetch is.
+A file of rows is *bad* if it's missing, damaged or unreadable. In a replica, the part of a download
+that a bad file spans is *lost*. You get a warning, and that part is to be fetched again.
 
-**An old copy of the master.** A copy is older if it has had fewer successful puts and deletes. A
-fetch refuses one that's older than the master was for any unexpired download, even if nothing is
-queued. A restored backup is accepted once those downloads have expired, or by a new replica. Copies
-that were changed separately are compared only by that count. Earlier versions kept no count, so
-their changes aren't in it, and their downloads refuse no copy.
+A fetch or a sync refuses another master, or a copy of the master that's older than it was for any
+unexpired download. They and `expire` also refuse while the clock is a whole `--keep` or more behind
+the replica's latest download. Set the clock, and nothing is lost. If it's the replica's date that's
+wrong, add `--trust-clock`, which deletes any download that's dated that far ahead.
 
-**A reset clock.** `fetch` and `expire` refuse while the clock is a whole `--keep` or more behind
-the replica's latest download, even one that has since been removed. Before its first download, the
-time of cloning counts. Set the clock, and nothing is lost. If it's the replica's date that's wrong,
-as after a fetch under a fast clock, add `--trust-clock`: either command then believes the clock,
-and deletes any download that's dated that far ahead. Once it succeeds, that clock doesn't need the
-option again.
+## Limits
+**Answers**
+- Each piece is as the master had it when it was fetched, less any rows that a later fetch found
+  elsewhere. So even a complete answer lacks a row that has since moved into a held region.
+- A row that moves from a renewed region into another held one is missing until that one is renewed
+  or fetched again.
+- Commands on one store take turns, so a query waits while a fetch on that replica is stalled.
+- `--max-rows` limits the rows that are taken, but reads as much of the master as a plain fetch. To
+  read less, give conditions. `sync` doesn't have the option.
+- Followed rows that expire come first again. So fetches with `--max-rows` never finish, unless
+  those within one `--keep` cover all that's followed.
 
-Cloning under a reset clock isn't noticed. Nor is a fast clock, or one that's set back by less. A
-replica from an earlier version goes by the downloads that it has, so with none it notices nothing.
+**The clock, and copies of the master**
+- A fast clock isn't noticed. Under one that's a whole `--keep` fast, a fetch or a sync deletes
+  every download, with no warning.
+- Cloning under a reset clock isn't noticed, and nor is a clock that's less than `--keep` behind.
+- Copies of the master are compared only by how many puts and deletes they've had. Any `put` or
+  `delete` on a stale copy counts toward its being accepted, even if it changes no row.
+- A restored backup is refused until the newer downloads have expired, except by a new replica.
 
-A fetch checks for another master first, then the clock, then an older copy.
+**Files**
+- One damaged file of rows in the master stops every `put` and `delete`, so keep a backup.
+- Keep the master on a disk with a journal, and change it from one machine. On FAT or exFAT, as on
+  many memory cards, a power cut during a commit can lose a store's catalog. On NFS or SMB, commands
+  on different machines may not take turns.
+- One bad file can cost most of a download. A file spans from its least number or date to its
+  greatest, and all texts in a column where it has more than 64. If all of a download's files are
+  bad, it's lost whole.
+- A lost part that only `status` has seen leaves the list to fetch when it expires, unless it's
+  followed. So it is with `plan`, `downloads` and a complete query, which also save nothing.
+- A store's path can't end in `/.`.
 
-## Storage
-Rows are kept in checksummed files (`rows-N`) that never change. One catalog (`master` or `replica`)
-names the files that count, with the bounds of each one's rows, so that a query or a fetch reads
-only those that could matter. A command syncs its rows first, and then commits by replacing the
-catalog. Commands on one store take turns.
+**Earlier versions**
+- Their stores open, but an earlier version can't read a replica once this one has saved it.
+- They kept no count of changes, so their changes aren't counted, and their downloads refuse no copy
+  of the master. A replica of theirs that has no downloads notices no reset clock.
+- A catalog that they bloated with long lists is slow to load, until a command saves it.
 
-That depends on the file system. On FAT or exFAT, as on many memory cards, a power cut during a
-commit can lose the catalog. On NFS or SMB, commands on different machines may not take turns. So
-keep the master on a disk with a journal, and change it from one machine.
+**Time and memory**
 
-A missing or damaged file costs the part of its download that's within the file's bounds. That part
-is queued again, with a warning, and the rest stays held with its own dates. A download with no
-other file goes whole. Bounds run from a file's least number or date to its greatest, and list its
-texts, or allow any if a column has more than 64. So wide bounds can still cost most of a download.
+An answer is held in memory, and so are the rows that `--max-rows` takes and the files that a sync
+replaces. Pieces are printed in full, and a list of more than about 128 KB is too long for the
+system to pass back as one argument.
 
-If a file gives read errors, its part is listed as to fetch while they last, and is held again once
-the card recovers. A `cancel` never gives it up. A fetch or a sync that downloads some region does:
-it queues that part, and warns that it's "no longer held".
-
-Stores from earlier versions open, and their replicas follow nothing. But an earlier version can't
-read a replica once this one has saved it.
-
-With a million rows (50 MB of CSV), `put` takes about 2 s and fetching them all 0.5 s. An answer is
-held in memory: all million rows take 1 s and 300 MB, and one village's a few milliseconds. With
-hundreds of requests on three columns, planning takes under a second. Wide requests that cross each
-other in five columns make far more pieces: 150 can make 70,000, and then a query takes up to 8 s.
-A sync holds the files that it replaces in memory, to count its changes: renewing all million rows
-takes 1.5 s and 200 MB, and one village's 0.2 s. A fetch with `--max-rows` holds the rows that it
-takes in memory: the first thousand of a million take 0.1 s, and all of them 0.7 s and 175 MB.
-
-A long list is stored once, however many pieces have it. On 100,000 rows, after 200 requests and two
-fetches of 10,000 listed keys, each command takes about a second or less, and under 50 MB. But each
-piece is printed in full, so `status` then prints 140 MB, and a list of more than about 128 KB is
-too long for the system to pass back as one argument. Ranges in the same column cut a list into
-different ones: if half those requests have their own, there are 9,000 pieces, and a command takes
-up to 8 s and 600 MB. A catalog that an earlier version bloated is slow to load, until a command
-saves it.
+| The case | What it takes |
+|-|-|
+| Putting a million rows (50 MB of CSV), and fetching them | 2 s, and 0.5 s |
+| Querying them all | 1 s and 300 MB, or a few milliseconds for one village |
+| Syncing them all | 1.5 s and 200 MB, or 0.2 s for one village |
+| Fetching them all with `--max-rows` | 0.7 s and 175 MB, or 0.1 s for the first thousand |
+| Planning after hundreds of requests on three columns | Under 1 s |
+| A query after 150 wide requests that cross in five columns, which can make 70,000 pieces | Up to 8 s |
+| Any command on 100,000 rows, after 200 requests and two fetches of 10,000 listed keys | About 1 s and under 50 MB, but `status` prints 140 MB |
+| The same if half those requests have their own ranges of keys, which makes 9,000 pieces | Up to 8 s and 600 MB |
 
 ## What's proved
-These hold for every row that the table could have, and not just those that it has. What's said of a
-fetch goes for a sync too, apart from `--max-rows` and the regions that a sync renews. When a file
-is found to be missing, damaged or unreadable, the part of its download within its bounds is *set
-aside*. If all of a download's files are, so is all of it.
+`stet prove --thorough` proves these for every row that the table could have. What's said of a fetch
+goes for a sync too, apart from the regions that it renews.
 
-**Plans and queries**
-- A plan's local and remaining pieces never overlap, and together equal the request, however long
-  the lists in them are.
+- A plan's local and remaining pieces never overlap, and together equal the request. Combining
+  regions never adds, drops or repeats anything.
 - A piece is local exactly where an unexpired download covers it, even one with no rows, unless that
-  part is set aside. So while a download has a sound file, a bad one costs nothing outside its
-  bounds.
-- A query gives exactly the rows in the request that those downloads hold. No row is from an expired
-  region or a remaining piece.
-- Whichever files are bad, a local piece has every row that a download of it had there.
-- Combining regions never adds, drops or repeats anything.
-
-**The queue, and what's followed**
-- What's to fetch is exactly what's queued or followed and not held, with nothing in it twice.
-- A query queues its remainder, and takes nothing off the queue. A fetch takes off only what it
-  downloaded, and a cancel only what it names. Each has saved that before it reports success.
-- `follow` and `unfollow` change what's followed by just their own region, and save that. They leave
-  the downloads and the queue as they are. No other command changes what's followed.
-
-**Fetching**
-- A fetch downloads all that's to fetch within its conditions, unless it has `--max-rows` and says
-  that it left rows. It downloads nothing else, apart from what's set aside.
-- A new download has exactly the master's rows in its regions, however many files they take. Older
-  downloads lose just the rows whose keys it has.
-- Only a fetch records a download, and only once all its rows have been read and durably saved.
-- A download never has more rows than its fetch's `--max-rows`. What's left stays queued or
-  followed.
-- The step that chooses rows for `--max-rows` takes the first ones by key, counts the rest exactly,
-  and leaves none if they all fit. That a fetch reports this same choice and count is only tested.
-
-**Syncing**
-- After a sync succeeds, all that's followed within its conditions is held, with exactly the
-  master's rows there, and no older download covers any of it. The rest of each unexpired download
-  stays held with its own dates, apart from what's set aside.
-- A sync gives up the old rows only in the same commit that records the new ones.
-
-**Refusals**
-- A fetch only succeeds with the master that the replica was cloned from, or a copy of it.
-- Each put or delete that succeeds adds one to its master's count of changes, and a download records
-  that count. A fetch always refuses a copy whose count is below an unexpired download's, and calls
-  no other copy older.
-- Without `--trust-clock`, `fetch` and `expire` refuse while the clock is a whole `--keep` or more
-  behind a download, or the date that the replica has recorded. With it, such a download counts as
-  expired, and that date becomes the latest held download's, or else the clock's. Otherwise, neither
-  command sets the date back.
-- A refused `fetch` or `expire` saves no file and removes none.
-
-**Keeping downloads**
-- Only `fetch` and `expire` delete a download for its date. Without `--trust-clock`, that's never
+  part is lost. A query gives exactly the rows that those downloads hold there.
+- While a download has a sound file, a bad one costs nothing outside its span. A `cancel` changes a
+  download only if one of its files is missing or damaged.
+- What's to fetch is exactly what's queued or followed and not held. A region leaves the queue only
+  when it's downloaded or canceled, and only `follow` and `unfollow` change what's followed.
+- A fetch downloads all that's to fetch within its conditions, and nothing else. With `--max-rows`,
+  it never takes more, and what it leaves stays queued or followed.
+- A new download has exactly the master's rows in its regions, and is recorded only once they're all
+  durably saved. Older downloads lose just the rows whose keys it has.
+- After a sync, all that's followed within its conditions is held, with exactly the master's rows.
+  The old rows are given up in the same commit that records the new ones.
+- A fetch refuses another master or an older copy. Without `--trust-clock`, it and `expire` refuse a
+  clock that's far behind a download or the replica's recorded date. A refused command saves no file
+  and removes none.
+- Only a fetch and `expire` delete a download for its date. Without `--trust-clock`, that's never
   before the clock reaches its expiry.
-- Unless it's refused, `expire` removes exactly the expired downloads. It leaves the queue as it is.
-- A query, a cancel or a fetch keeps each unexpired download, with its own dates, apart from what's
-  set aside.
-- A query, a cancel or a fetch with nothing to fetch changes a download only if one of its files is
-  missing or fails its checksum. That it then keeps another file's unreadable part is only tested.
-- `plan`, `status` and `downloads` commit nothing.
+- A commit removes no file that the catalog names, and a fetch never writes over one. On a full
+  disk, `expire` removes files before its commit, but none that an unexpired download has.
+- `select`, `put` and `delete` find or change exactly the rows that they should, and a change is
+  saved before it succeeds.
 
-**Files and the master**
-- A commit removes no file of rows until its catalog is saved, and none that the catalog names. If
-  the disk has no room for the catalog, `expire` removes files first, but none that an unexpired
-  download has. A fetch never writes over a file that's in use.
-- A file's recorded bounds include all its rows, and a download's rows are inside its regions, or
-  the bounds of a file that it has lost.
-- `select` finds, and `delete` removes, exactly the rows that meet the conditions. A `put` adds its
-  rows, and removes just the old ones that have their keys. Both changes are saved before they
-  succeed.
-
-**Where the proofs stop**
-- They take it that a file gives back the rows that were saved in it, and that a catalog is loaded
-  as it was last committed.
-- They begin after the conditions are read, and end before the answer is printed.
-- They cover one attempt at a fetch. On a full disk, a fetch or a sync also runs `expire`, and may
-  try again. So it may have removed expired downloads even if it then fails or is refused.
-- The check of the files sets nothing aside but for a bad file. That it finds every bad file, and
-  that plans and queries use just what passes it, is only tested.
-- A proof says what a command does if it finishes. It doesn't rule out a panic, or limit the time or
-  the memory that it takes.
+The proofs assume that a file gives back what was saved in it, and checksums test that on every
+read. They begin after the conditions are read, and end before the answer is printed. They don't
+rule out a panic, or limit time or memory. They cover one attempt at a fetch: on a full disk it also
+runs `expire` and may try again, so it may have removed expired downloads even if it then fails or
+is refused.
 
 ## What's only tested
-Random runs of commands are compared with a row-by-row model. They split downloads into several
-files, move the clock both ways, fetch and sync from a second copy of the master, and flip, cut
-short, remove or make unreadable the replica's files. Scripts check 500,000 rows, and the time and
-the catalog's size with long lists. Memory was measured by hand.
-- That a fetch which leaves rows takes a full `--max-rows`, and that repeating it ends with the rows
-  of one plain fetch, with none downloaded twice.
-- That no answer has a key twice, and that it's in the order of the keys.
-- That a missing, damaged or unreadable file is found, that its part is then set aside, and that
-  `plan`, `status` and `cancel` show it as to fetch. That a fetch then downloads it again. The
-  I/O errors come from a fake, and not from a real card.
-- A sync's counts of new, changed and gone rows, that it frees the space of the rows that it
-  replaced, and that a download with no region left is no longer listed.
-- That each warning says whether a part or the whole is "no longer held", or only "isn't held for
-  now". That `downloads` counts just the rows that are held.
-- That `clone` records its master, its `--keep` and its time. That the replica's recorded date is
-  its latest download's, even after that's removed, and that `--trust-clock` is only needed once.
-- That stores from earlier versions still open, and that a catalog's lists read back as they were.
-- That the command line passes the right regions, times and options to the proved parts, and that a
-  file's name is read back as its number.
-- That a kill, a power cut or a failing disk, at any file operation, leaves the old state or the
-  new, and that two commands at once act as if one ran after the other.
-- That a command which fills the disk gives the space back, that this removes no file in use, and
-  that the master never writes over one.
-- That neighbors do get combined, and that no piece is empty.
-- Reading and printing conditions and CSV.
+`stet test --thorough --scripts` compares random runs of commands with a row-by-row model, while it
+moves the clock and harms files. Its scripts try 500,000 rows and long lists. These are only tested:
 
-Checksums are checked at run time, on every read.
+- A kill, a power cut or a failing disk leaves the old state or the new, and two commands at once
+  act as if one ran after the other. The disk's faults come from a fake, and not from a real card.
+- Every bad file is found and warned of, and commands use just what passes that check. An unreadable
+  file's part is kept even if another file of its download is damaged.
+- No answer has a key twice, and each is in the order of the keys.
+- Neighboring regions do get combined, and no piece is empty.
+- A fetch with `--max-rows` takes a full share of the first rows, and reports the rest correctly.
+  Repeating it ends with the rows of one plain fetch, and downloads none twice.
+- A sync's counts are right, and so is what `downloads` lists.
+- A sync frees the rows that it replaced, and a command that fills the disk gives the space back.
+  That removes no file that's in use, and the master never writes over one.
+- A replica records its master, its `--keep` and the date of its latest download, and needs
+  `--trust-clock` only once.
+- Conditions, CSV, catalogs and files' names are read back as they were written, and stores from
+  earlier versions open. The command line passes the right values to the proved parts.
+
+Memory was only measured by hand.
+
+## Finding your way in the code
+Start at src/main.stet, which is the command line. src/replica/ has a file for each of a replica's
+jobs, src/coverage.stet keeps track of what's held and wanted, and src/planner.stet splits requests.
+The tests of whole commands are in src/end_to_end/, by topic, and the scripts are in test/.
+[NOTES.md](NOTES.md) has the rules that must always hold, and the finer ones.
