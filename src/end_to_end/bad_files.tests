@@ -71,7 +71,7 @@ test "a download with no sound file left goes whole" with scenarios {
   })
 }
 
-test "a sound file's row inside a lost file's bounds is neither shown nor counted" with scenarios {
+test "a sound file's row inside a lost part is neither shown nor counted" with scenarios {
   with_machine(2, () => {
     _ = output_of("create office id:number village:text")
     _ = output_of("put office -", "id,village\n1,Dolo\n3,Dolo\n2,Dolo\n4,Dolo\n")
@@ -107,7 +107,7 @@ test "a missing file's part can be canceled, and doesn't cost an unreadable file
   })
 }
 
-test "a cancel lists a lost download, and can take a damaged one off the queue" with scenarios {
+test "a cancel lists a lost part, and can take a damaged file's off the queue" with scenarios {
   with_replica(() => {
     hold("village=Dolo")
     how = each(Damage.all)
