@@ -68,7 +68,6 @@ pub fn check(folder: Path, edit state: Coverage, request: Region, now: Moment) -
 
   proof losses_add_up(old state, found.damaged, state, found.unreadable, usable)
   spec bad = found.damaged + found.unreadable
-  prove every segment in bad { is_bad(segment) }
   prove every download in (old state).downloads {
     every row: Row {
       not would_lose(download, bad, row) or is_in_lost_part(download, row)

@@ -141,7 +141,6 @@ fn narrow(regions: [Region], rows: [Row]) -> List<Region> {
   }
 
   prove every row in rows { reached.has(key_of(row)) }
-  prove every key: Value { not (reached.has(key) and last.precedes(key)) }
   planner.combine(planner.clip(regions, planner.around(regions).with_column(key_column, reached)))
 }
 

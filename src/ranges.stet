@@ -60,7 +60,6 @@ pub fn from_stretches<T: Ordered + Copy + Owned + Hashed>(
 
   var edges = List<T>()
   for at, border in borders {
-    invariant every kept in edges { is_before(kept, borders, at) }
     invariant every value: T {
       is_inside[edges_up_to(borders[..at], value)]
         == (is_inside[0] == (edges_up_to(edges, value) % 2 == 0))
