@@ -126,6 +126,19 @@ pub fn Replica.query(edit self, request: Region) -> Answer {
 
   var rows = held_rows.select(@folder, usable.downloads, request, @now)
   schema.sort_by_key(edit rows)
+
+  // A local row is held, so the answer has all its copies.
+  prove every files: Files {
+    if folder_has(@folder, files) and (old @saved.coverage).describes(files) {
+      every row: Row {
+        if request.has(row) and times_in(remaining, row) == 0 {
+          usable.holds(row, @now)
+            and rows.count_of(row) == times_fresh(usable.downloads, files, row, @now)
+        }
+      }
+    }
+  }
+
   var answer = Answer { rows, remaining }
   if not answer.remaining.is_empty() {
     @saved.coverage.enqueue(answer.remaining)
